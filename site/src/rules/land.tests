@@ -1,0 +1,7 @@
+test "land is kept between the bed of the lake and the highest peak" {
+  land = Land.shaped_by(peg => (peg.x - 10) * 100 + peg.y)
+  expect land.height(Peg { x: 12, y: 7 }) == 207
+  expect land.height(Peg { x: 0, y: 0 }) == -200
+  expect land.height(Peg { x: 127, y: 0 }) == 5000
+  expect land.is_dry(Peg { x: 10, y: 0 }) and not land.is_dry(Peg { x: 9, y: 95 })
+}
