@@ -90,3 +90,14 @@ pub proof fn every_turn_is_offered(from: Heading, to: Heading) {
 
   claim any turn in -2..=2 { turned(from, turn) == to }
 }
+
+// A run of strides is at least as long as its rounded lengths add up to.
+pub proof fn strides_are_no_shorter(from: Peg, to: Peg, heading: Heading, strides: u8) {
+  require from.ahead(heading, strides) == to
+
+  spec meters = stride(heading).meters * strides
+  claim meters * meters
+      <= from.squared_distance(to) * meters_between_pegs * meters_between_pegs by {
+    cases heading
+  }
+}

@@ -1,0 +1,56 @@
+const facing_east = Station { peg: Peg { x: 10, y: 10 }, heading: 0, level: 0 }
+
+fn ramp(decimeters_per_peg: Int) -> Land { Land.shaped_by(peg => peg.x * decimeters_per_peg) }
+
+// A plain that's crossed from north to south by three columns of another height.
+fn plain_with_strip(height: Int) -> Land {
+  Land.shaped_by(peg => if 11 <= peg.x <= 13 { height } else { 100 })
+}
+
+test "a road may climb or fall by 1 in 10, and no more" {
+  from = Station { ..facing_east, heading: each(0, 8) }
+  expect plan_road(ramp(20), from, 0, 0)?.price == 20
+  expect plan_road(ramp(21), from, 0, 0) is none
+}
+
+test "a cutting eases a slope that's too steep, and a deep one costs more" {
+  expect plan_road(ramp(45), facing_east, 0, -1)?.price == 21
+  expect plan_road(ramp(45), facing_east, 0, -2)?.price == 27
+  expect plan_road(ramp(71), facing_east, 0, -2) is none
+}
+
+test "a sharp bend costs more than a slight one" {
+  expect plan_road(ramp(0), facing_east, 1, 0)?.price == 44 + 4
+  expect plan_road(ramp(0), facing_east, -2, 0)?.price == 28 + 16
+}
+
+test "a gorge is bridged and a ridge is tunneled" {
+  bridge = plan_span(plain_with_strip(70), facing_east, 4)
+  tunnel = plan_span(plain_with_strip(130), facing_east, 4)
+  expect bridge?.kind == :bridge and bridge?.price == 400
+  expect tunnel?.kind == :tunnel and tunnel?.price == 640
+}
+
+test "a span can't graze the ground, or start from a bank" {
+  expect plan_span(plain_with_strip(each(71, 129)), facing_east, 4) is none
+  expect plan_span(plain_with_strip(0), facing_east, 5) is none
+  expect plan_span(plain_with_strip(0), Station { ..facing_east, level: 1 }, 4) is none
+}
+
+test "only a bridge crosses a river, however narrow and whichever way it runs" {
+  slant = each(0, 1)
+  land = Land.shaped_by(peg => if peg.x + (peg.y - 10) * slant == 11 { -1 } else { 0 })
+  var kinds = Set<Kind>()
+  for move in 0..move_count {
+    piece = plan(land, facing_east, move) else continue
+    if piece.to.peg.x + (piece.to.peg.y - 10) * slant >= 11 { kinds.add(piece.kind) }
+  }
+
+  expect kinds == Set.of([Kind.bridge])
+}
+
+test "nothing leads off the map" {
+  corner = Station { peg: Peg { x: 0, y: 0 }, heading: 10, level: 0 }
+  land = ramp(0)
+  for move in 0..move_count { expect plan(land, corner, move) is none }
+}
