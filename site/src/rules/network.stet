@@ -1,0 +1,89 @@
+// The land, the market town, and the roads that have been built out from it.
+import ./grid { Peg }
+import ./land { Land }
+import ./pieces { Piece }
+import ./route { Route, price_of }
+import ./stations { Station, stops_at }
+
+pub type Network {
+  pub readonly land: Land,
+  pub readonly town: Peg,
+  pub readonly pieces: List<Piece> = [],
+}
+  // No road is too steep, turns too tightly or ends in the lake, however the land is changed later.
+  claim every piece in @pieces { piece.suits_a_cart(@land) }
+  // Each piece begins at the town or just as an earlier one ends, with its heading and its level.
+  // So a cart meets no step and no sharp corner at a junction either.
+  claim every k, piece in @pieces {
+    piece.from.is_stop_at(@town) or any earlier in 0..k { @pieces[earlier].to == piece.from }
+  }
+
+pub fn Network.new(take land: Land, town: Peg) -> Network { Network { land, town } }
+
+pub spec fn Network.reaches(self, station: Station) -> Bool {
+  station.is_stop_at(@town) or any piece in @pieces { piece.to == station }
+}
+
+// All the places where a new road could branch off.
+pub fn Network.stations(self) -> List<Station> {
+  claim every station: Station { result.has(station) == @reaches(station) }
+
+  stops_at(@town) + @pieces.map(piece => piece.to)
+}
+
+// The route could be built, and would take a cart from the existing roads to the goal.
+pub spec fn Network.could_serve(self, goal: Peg, route: Route) -> Bool {
+  @reaches(route.start) and route.is_buildable(@land) and route.end().is_stop_at(goal)
+}
+
+pub spec fn Network.is_cheapest(self, goal: Peg, route: Route) -> Bool {
+  @could_serve(goal, route) and every other: Route {
+    if @could_serve(goal, other) { price_of(route.pieces) <= price_of(other.pieces) }
+  }
+}
+
+pub spec fn Network.has_no_route(self, goal: Peg) -> Bool {
+  every route: Route { not @could_serve(goal, route) }
+}
+
+pub fn Network.build(edit self, route: Route) {
+  proved require @reaches(route.start) and route.is_buildable(@land)
+  claim @pieces == old @pieces + route.pieces and @land == old @land and @town == old @town
+
+  @pieces.extend(route.pieces)
+}
+
+// Changes the land to `wanted`, except under the town and the roads.
+pub fn Network.reshape(edit self, take wanted: Land) {
+  claim @pieces == old @pieces and @town == old @town
+  claim every piece in @pieces { has_same_ground(piece, @land, old @land) }
+
+  wanted.set_height(@town, @land.height(@town))
+  for k, piece in @pieces {
+    invariant every done in 0..k { has_same_ground(@pieces[done], wanted, @land) }
+
+    restore_ground(edit wanted, @land, piece)
+  }
+
+  @land = wanted
+}
+
+spec fn has_same_ground(piece: Piece, a: Land, b: Land) -> Bool {
+  every strides in 0..piece.strides + 1 {
+    if piece.from.peg.ahead(piece.to.heading, u8(strides)) is some(peg) {
+      a.height(peg) == b.height(peg)
+    }
+  }
+}
+
+fn restore_ground(edit land: Land, original: Land, piece: Piece) {
+  claim has_same_ground(piece, land, original)
+  claim every peg: Peg {
+    land.height(peg) == (old land).height(peg) or land.height(peg) == original.height(peg)
+  }
+
+  for strides in 0..piece.strides + 1 {
+    peg = piece.from.peg.ahead(piece.to.heading, strides) else continue
+    land.set_height(peg, original.height(peg))
+  }
+}

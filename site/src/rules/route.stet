@@ -1,0 +1,31 @@
+// A line that a road could follow.
+import ./land { Land }
+import ./pieces { Piece, move_count, plan }
+import ./stations { Station }
+
+// It has no pieces if it ends where it starts.
+pub data Route { start: Station, pieces: List<Piece> = [] }
+
+// Where a cart is once it has driven so many of the pieces.
+pub spec fn Route.station_after(self, count: Int) -> Station {
+  if 0 < count <= @pieces.size { @pieces[count - 1].to } else { @start }
+}
+
+pub fn Route.end(self) -> Station {
+  claim result == @station_after(@pieces.size)
+
+  @pieces.last()?.to else @start
+}
+
+pub fn Route.price(self) -> Int { @pieces.sum(piece => Int(piece.price)) }
+
+pub spec fn price_of(pieces: [Piece]) -> Int { pieces.sum(piece => Int(piece.price)) }
+
+// The land allows each piece, and each begins where the one before it ends.
+pub spec fn Route.is_buildable(self, land: Land) -> Bool {
+  every k, piece in @pieces { piece.from == @station_after(k) and is_allowed(land, piece) }
+}
+
+pub spec fn is_allowed(land: Land, piece: Piece) -> Bool {
+  any move in 0..move_count { plan(land, piece.from, move) == piece }
+}
