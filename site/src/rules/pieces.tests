@@ -14,9 +14,9 @@ test "a road may climb or fall by 1 in 10, and no more" {
 }
 
 test "a cutting eases a slope that's too steep, and a deep one costs more" {
-  expect plan_road(ramp(45), facing_east, 0, -1)?.price == 21
-  expect plan_road(ramp(45), facing_east, 0, -2)?.price == 27
-  expect plan_road(ramp(71), facing_east, 0, -2) is none
+  expect plan_road(ramp(60), facing_east, 0, -1)?.price == 21
+  expect plan_road(ramp(100), facing_east, 0, -2)?.price == 27
+  expect plan_road(ramp(101), facing_east, 0, -2) is none
 }
 
 test "a sharp bend costs more than a slight one" {

@@ -4,7 +4,7 @@ import ./land { Land }
 
 // A road can lie on the ground, in a cutting below it or on a bank above it.
 pub const level_count = 5
-pub const decimeters_per_level = 25
+pub const decimeters_per_level = 40
 pub type Level = Int where -2 <= it <= 2
 
 // `heading` is the way that a cart from the town is facing as it arrives.
