@@ -13,6 +13,7 @@ const tunnel_price_per_meter = 8
 
 // A bridge has to clear the ground by this many decimeters, and a tunnel needs as much over it.
 const clearance = 30
+const deepest_earthworks = 100
 
 pub type Kind = road | bridge | tunnel
 
@@ -55,7 +56,7 @@ fn plan_road(land: Land, from: Station, turn: Turn, level: Level) -> Piece? {
   heading = turned(from.heading, turn)
   to = Station { peg: try from.peg.ahead(heading, 1), heading, level }
   meters = Int(stride(heading).meters)
-  if not can_join(land, from, to, meters) or is_wet_between(land, from.peg, to.peg) { return none }
+  if not can_join(land, from, to, meters) or not keeps_to_the_ground(land, from, to) { return none }
 
   // A cutting that's twice as deep is also twice as wide.
   earthworks = level * level * earthworks_price * meters / 100
@@ -83,11 +84,14 @@ fn can_join(land: Land, from: Station, to: Station, meters: Int) -> Bool {
   (to.height(land) - from.height(land)).abs() <= meters and land.is_dry(to.peg)
 }
 
-// A slanting stride passes between two pegs, and mustn't hop over a river there.
-fn is_wet_between(land: Land, a: Peg, b: Peg) -> Bool {
+// A slanting stride passes between two pegs, and mustn't hop over a river or a ridge there.
+fn keeps_to_the_ground(land: Land, from: Station, to: Station) -> Bool {
+  (a, b) = (from.peg, to.peg)
   (half_x, half_y) = ((b.x - a.x) / 2, (b.y - a.y) / 2)
-  not land.is_dry(Peg { x: a.x + half_x, y: b.y - half_y })
-    or not land.is_dry(Peg { x: b.x - half_x, y: a.y + half_y })
+  one_side = land.height(Peg { x: a.x + half_x, y: b.y - half_y })
+  other_side = land.height(Peg { x: b.x - half_x, y: a.y + half_y })
+  gap = (from.height(land) + to.height(land) - one_side - other_side) / 2
+  one_side >= 0 and other_side >= 0 and gap.abs() <= deepest_earthworks
 }
 
 // A span has to be in the air at every peg that it passes, or else underground at every one.

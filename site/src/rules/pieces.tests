@@ -54,3 +54,8 @@ test "nothing leads off the map" {
   land = ramp(0)
   for move in 0..move_count { expect plan(land, corner, move) is none }
 }
+
+test "a slanting stride can't hop over a thin ridge" {
+  land = Land.shaped_by(peg => if peg.x == 11 { 900 } else { 0 })
+  expect plan_road(land, facing_east, each(-1, 1), 0) is none
+}
