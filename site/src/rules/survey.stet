@@ -29,8 +29,19 @@ pub fn Survey.new(take network: Network) -> Survey {
 // Whether it has been everywhere that a road can go.
 pub fn Survey.is_exhausted(self) -> Bool { @reach >= @buckets.size }
 
+// Spreads until it gets to the goal, has gone so many crowns, or has looked at so many stations.
+pub fn Survey.spread_toward(edit self, goal: Peg, crowns: Size, most_stations: Size) {
+  claim @network == old @network
+
+  var looked_at = 0
+  for _ in 0..crowns {
+    if looked_at >= most_stations or @is_exhausted() or @best_stop_at(goal) is not none { return }
+    looked_at += @spread()
+  }
+}
+
 // Reaches one crown further, and returns how many stations that took.
-pub fn Survey.spread(edit self) -> Size {
+fn Survey.spread(edit self) -> Size {
   if @is_exhausted() { return 0 }
 
   due = replace(edit @buckets[@reach], [])

@@ -1,0 +1,92 @@
+// The county has one budget, and buys each farm its road in turn.
+import ./farms { Farm }
+import ./grid { Peg }
+import ./land { Land }
+import ./network { Network }
+import ./route { Route, price_of }
+import ./survey { Survey }
+
+pub type County {
+  pub readonly roads: Network,
+  pub readonly budget: Int,
+  pub readonly spent: Int = 0,
+  pub readonly farms: List<Farm> = [],
+  pub readonly survey: Survey? = none,
+}
+  // Money spent is the sum of the pieces built, and the county is never in debt.
+  claim @spent == price_of(@roads.pieces) and @spent <= @budget
+  claim every farm in @farms { farm.is_told_the_truth(@roads, @budget - @spent) }
+  claim if @survey is some(under_way) { under_way.network == @roads }
+  // Roads are permanent.
+  claim every method { (old @roads.pieces).is_prefix_of(@roads.pieces) }
+
+pub fn County.new(take country: Land, town: Peg, budget: Size) -> County {
+  County { roads: Network(country, town), budget }
+}
+
+pub fn County.funds(self) -> Int { @budget - @spent }
+
+pub fn County.add_farm(edit self, name: Str, peg: Peg) { @farms.push(Farm { name, peg }) }
+
+pub fn County.grant(edit self, crowns: Size) {
+  claim @budget == old @budget + crowns
+
+  reopen(edit @farms)
+  @budget += crowns
+}
+
+pub fn County.reshape(edit self, take wanted: Land) {
+  reopen(edit @farms)
+  @survey = none
+  @roads.reshape(wanted)
+}
+
+// The farm that the survey is for. New farms go before those that have been refused once.
+pub fn County.next_farm(self) -> Size? {
+  @farms.find_where(farm => farm.answer is :waiting)
+    else @farms.find_where(farm => farm.answer is :reopened)
+}
+
+// Surveys for the next farm, until that has gone so many crowns further or has looked at so many
+// stations. If that settles the matter, this returns the farm's position in the list.
+pub fn County.work(edit self, crowns: Size, stations: Size) -> Size? {
+  // The only roads that are built are the cheapest that the farm could have had.
+  claim if result is some(k) and @farms.get(k) is some(farm) and farm.answer is :served(road) {
+    (old @roads).is_cheapest(farm.peg, road) and @roads.pieces == old @roads.pieces + road.pieces
+  } else {
+    @roads == old @roads
+  }
+
+  under_way = @survey.take()
+  k = try @next_farm()
+  var search = under_way else Survey(@roads)
+  search.spread_toward(@farms[k].peg, crowns, stations)
+  found = search.route_to(@farms[k].peg)
+  is_exhausted = search.is_exhausted()
+  @survey = search
+  match found {
+    some(road) if road.price() <= @funds() => @buy(k, road)
+    some(line) => @farms[k].answer = :short(line, line.price() - @funds())
+    none if is_exhausted => @farms[k].answer = :cut_off
+    none => return none
+  }
+
+  k
+}
+
+fn County.buy(edit self, k: Size, road: Route) {
+  proved require k < @farms.size and @roads.could_serve(@farms[k].peg, road)
+  proved require price_of(road.pieces) <= @budget - @spent
+
+  reopen(edit @farms)
+  @survey = none
+  @roads.build(road)
+  @spent += road.price()
+  @farms[k].answer = :served(road)
+}
+
+fn reopen(edit all: List<Farm>) {
+  for edit farm in all {
+    if farm.is_refused() { farm.answer = :reopened }
+  }
+}

@@ -1,0 +1,88 @@
+import ./islands { answer_every_farm, island, town }
+
+fn plain(budget: Size) -> County { County(island(16, 8, _ => 50), town, budget) }
+
+fn settle(edit shire: County, x: Int, y: Int) {
+  shire.add_farm("Farm", Peg { x, y })
+  answer_every_farm(edit shire)
+}
+
+fn missing(farm: Farm) -> Int? {
+  if farm.answer is :short(_, crowns) { crowns } else { none }
+}
+
+test "a road can be bought with the very last crown" {
+  var shire = plain(200)
+  settle(edit shire, 11, 1)
+  expect shire.farms[0].paid() == 200 and shire.funds() == 0 and shire.roads.pieces.size == 10
+}
+
+test "a farm that's too dear is told what's missing, and gets its road once that's granted" {
+  var shire = plain(150)
+  settle(edit shire, 11, 1)
+  expect missing(shire.farms[0]) == 50 and shire.spent == 0
+  shire.grant(49)
+  answer_every_farm(edit shire)
+  expect missing(shire.farms[0]) == 1
+  shire.grant(1)
+  answer_every_farm(edit shire)
+  expect shire.farms[0].paid() == 200
+}
+
+test "what's missing is worked out again after money goes to another farm" {
+  var shire = plain(150)
+  settle(edit shire, 11, 1)
+  settle(edit shire, 1, 5)
+  expect shire.spent == 80 and missing(shire.farms[0]) == 130
+}
+
+test "a farm that's cut off is served once its pillar is leveled" {
+  var shire = County(island(8, 4, peg => if peg.x == 7 { 900 } else { 50 }), town, 1000)
+  settle(edit shire, 7, 1)
+  expect shire.farms[0].answer == :cut_off
+  shire.reshape(island(8, 4, _ => 50))
+  answer_every_farm(edit shire)
+  expect shire.farms[0].paid() == 120
+}
+
+test "a ridge that's raised during a survey is paid for" {
+  var shire = plain(1000)
+  shire.add_farm("Farm", Peg { x: 11, y: 1 })
+  expect shire.work(150, 100_000) is none
+  shire.reshape(island(16, 8, peg => if peg.x == 3 { 900 } else { 50 }))
+  answer_every_farm(edit shire)
+  expect shire.spent == 8 * 20 + 40 * 8
+}
+
+test "the same farms cost more in one order than in another" {
+  var near_first = plain(1000), far_first = plain(1000)
+  settle(edit near_first, 5, 5)
+  settle(edit near_first, 15, 1)
+  settle(edit far_first, 15, 1)
+  settle(edit far_first, 5, 5)
+  expect near_first.spent != far_first.spent
+}
+
+type Place = Int where 0 <= it < 36
+type Event = farm(Place) | grant(u8) | hill(Place, u8) | work(u8) | finish
+
+fn peg_at(place: Place) -> Peg { Peg { x: place % 6, y: place / 6 } }
+
+test "whatever happens, and in whatever order, every farm gets an answer" (events: [Event; 10]) {
+  set_time_limit(120s)
+  var shire = County(island(6, 6, _ => 50), town, 150)
+  for event in events {
+    match event {
+      :farm(place) => shire.add_farm("Farm", peg_at(place))
+      :grant(crowns) => shire.grant(crowns)
+      :hill(place, height) =>
+        shire.reshape(island(6, 6, peg => Int(height) - peg.squared_distance(peg_at(place)) * 8))
+      :work(crowns) => _ = shire.work(crowns, 100)
+      :finish => answer_every_farm(edit shire)
+    }
+  }
+
+  answer_every_farm(edit shire)
+  expect shire.farms.all(farm => farm.is_refused() or farm.paid() is not none)
+  expect shire.spent == shire.farms.sum(farm => farm.paid() else 0)
+}

@@ -1,0 +1,26 @@
+// A farm, and what the survey has told it.
+import ./grid { Peg }
+import ./network { Network }
+import ./route { Route, price_of }
+
+// A farm that was refused is `reopened` when the land, the roads or the budget change.
+pub type Answer = waiting | reopened | served(Route) | short(route: Route, missing: Int) | cut_off
+
+pub data Farm { name: Text, peg: Peg, answer: Answer = :waiting }
+
+pub fn Farm.paid(self) -> Int? {
+  if @answer is :served(road) { road.price() } else { none }
+}
+
+pub fn Farm.is_refused(self) -> Bool { @answer is :short(_, _) | :cut_off }
+
+// What the farm has been told is true of these roads, with this much money left.
+pub spec fn Farm.is_told_the_truth(self, roads: Network, funds: Int) -> Bool {
+  match @answer {
+    :waiting | :reopened => true
+    :served(road) => roads.reaches(road.end()) and road.end().is_stop_at(@peg)
+    :short(line, missing) =>
+      roads.is_cheapest(@peg, line) and 0 < missing == price_of(line.pieces) - funds
+    :cut_off => roads.has_no_route(@peg)
+  }
+}
