@@ -5,31 +5,39 @@ import ../rules/land { Land }
 import ../rules/network { Network }
 import ./drainage { Drainage }
 
+// The first surface is only noise that leans toward the lake, so its streams wander and branch.
+// Each round builds slopes up from those streams, which then find their courses again.
 pub fn new_country(seed: Int) -> Network {
-  var heights = List.filled_by(peg_count, k => F64(uplift(Peg.numbered(k), seed)))
-  for _ in 0..8 {
-    erode(edit heights)
-    heights = weathered(heights)
+  places = List.filled_by(peg_count, k => vec2(F32(k % columns), F32(k / columns)))
+  hardness = places.map(at => F64(hardness_at(at, seed)))
+  var heights = places.map(at => F64(first_surface(at, seed)))
+  for round in 0..16 {
+    slopes = built_up_from_streams(heights, hardness)
+    share = if round == 0 { 1.0 } else { 0.6 }
+    heights = List.filled_by(peg_count, k => heights[k] + (slopes[k] - heights[k]) * share)
   }
 
+  for _ in 0..2 { heights = weathered(heights) }
   country = Land.shaped_by(peg => heights[peg.index()].floor().to_int_clamped())
   Network(country, town_site(country))
 }
 
-// The height of the rock before any rain has fallen on it, in decimeters.
-fn uplift(peg: Peg, seed: Int) -> F32 {
-  at = vec2(F32(peg.x), F32(peg.y))
-  somewhere = at + vec2(random(seed), random(seed + 1)) * 900
-  inland = distance_from_lake(at, seed) + (noise(somewhere / 7) - 0.5) * 3
-  if inland < 0 { return inland * 30 - 2 }
-
-  massif = 0.35 + ridges(somewhere / 38) * 0.75 + ridges(somewhere / 15) * 0.2
-  inland * 6 + smoothstep(-2, 42, inland) * smoothstep(0, 8, inland) * (
-    massif * 2100 + noise(somewhere / 3) * 70
-  )
+// Noise from 0 to 1, whose bumps are about `size` pegs apart.
+fn bumps(at: Vec2, size: F32, seed: Int) -> F32 {
+  noise(at.rotate(vec2(0.8, 0.6)) / size + vec2(random(seed), random(seed + 1)) * 200)
 }
 
-fn ridges(at: Vec2) -> F32 { 1 - abs(noise(at.rotate(vec2(0.8, 0.6))) * 2 - 1) }
+fn first_surface(at: Vec2, seed: Int) -> F32 {
+  inland = distance_from_lake(at, seed)
+  if inland < 0 { return inland * 30 - 1 }
+  inland * 5 + bumps(at, 20, seed) * 200 + bumps(at, 5, seed) * 60 + bumps(at, 2, seed) * 30
+}
+
+// Hard rock stands as crags, and soft rock wears down to slopes that a road can climb.
+fn hardness_at(at: Vec2, seed: Int) -> F32 {
+  inland = smoothstep(-6, 9, distance_from_lake(at, seed))
+  inland * (0.95 + smoothstep(0.45, 0.9, bumps(at, 24, seed + 9)) * 1.1)
+}
 
 // The lake crosses the map from west to east, and narrows here and there to a river.
 fn distance_from_lake(at: Vec2, seed: Int) -> F32 {
@@ -39,19 +47,26 @@ fn distance_from_lake(at: Vec2, seed: Int) -> F32 {
     + sin(at.x / 17 + phase) * 8
     + sin(at.x / 6.5 + phase * 3) * 2
   half_width = 1.5 + smoothstep(0, 1, sin(at.x / 14 + phase * 7)) * 5
-  abs(at.y - middle) - half_width
+  abs(at.y - middle + (bumps(at, 6, seed) - 0.5) * 4)
+    - half_width * (0.8 + bumps(at, 4, seed + 5) * 0.6)
 }
 
-// Each peg is worn down toward its outlet, and the more so the more water passes it.
-fn erode(edit heights: List<F64>) {
+// Each peg stands above its outlet, by less the more water passes it.
+fn built_up_from_streams(heights: [F64], hardness: [F64]) -> List<F64> {
   rain = Drainage.of(heights)
+  var built: List<F64> = heights
   for k in rain.order {
-    below = max(heights[rain.outlet[k]], 0.0) + 6.0
-    wear = 0.045 * F64(rain.flow[k] - 1).sqrt()
-    if heights[k] >= 0.0 { heights[k] = (heights[k] + below * wear) / (1.0 + wear) }
+    if heights[k] < 0.0 { continue }
+    below = rain.outlet[k]
+    run = F64(Peg.numbered(k).squared_distance(Peg.numbered(below))).sqrt()
+    built[k] =
+      max(built[below], 0.0) + run * hardness[k] * 92.0 / (1.0 + F64(rain.flow[k]) / 14.0).pow(0.42)
   }
+
+  built
 }
 
+// Smooths the land, and leaves the shore where it is.
 fn weathered(heights: [F64]) -> List<F64> {
   List.filled_by(peg_count, k => {
     var around = 0.0
@@ -59,7 +74,7 @@ fn weathered(heights: [F64]) -> List<F64> {
       around += heights[Peg.numbered(k).ahead(heading, 1)?.index() else k]
     }
 
-    heights[k] * 0.7 + around / 4.0 * 0.3
+    if heights[k] < 0.0 { heights[k] } else { max(heights[k] * 0.6 + around * 0.1, 1.0) }
   })
 }
 
