@@ -1,0 +1,44 @@
+// All of the map that only changes with the land. It's costly to draw, so it's kept in a texture.
+import graphics { Extent, Grid, Sampler, Texture }
+import shading { Camera2d }
+import ../rules/land { Land }
+import ./ground { Ground, ground_of }
+import ./relief { paper, relief_color }
+
+pub type Backdrop {
+  country: Land,
+  cells: Grid<Ground>,
+  camera: Camera2d? = none,
+  pub readonly picture: Texture,
+}
+
+pub fn Backdrop.new(country: Land) -> Backdrop {
+  Backdrop { country, cells: ground_of(country), picture: blank(1, 1) }
+}
+
+fn blank(width: Extent, height: Extent) -> Texture {
+  graphics.create_texture_by_drawing(
+    width,
+    height,
+    paper.opaque(),
+    (edit _) => {},
+    format: :rgba8,
+    sampler: Sampler { mipmaps: false },
+  )
+}
+
+// Draws the picture again if anything that it shows has changed.
+pub fn Backdrop.refresh(edit self, country: Land, camera: Camera2d, width: Extent, height: Extent) {
+  if country != @country { self = Backdrop { ..Backdrop(country), picture: @picture } }
+  if (width, height) != (@picture.width, @picture.height) {
+    (@picture, @camera) = (blank(width, height), none)
+  }
+
+  if @camera == camera { return }
+  @camera = camera
+  pixel_size = camera.size.y / F32(height)
+  @picture.redraw(none, (edit pass) => {
+    pass.camera = camera
+    pass.fill(pixel => relief_color(@cells, pixel.position_2d(), pixel_size))
+  })
+}

@@ -1,0 +1,39 @@
+// Helpers for the tests that look at the page.
+import shading { Vec2 }
+import test_tabs { BrowserTab, TestColor, css, open_blank_tab, wait }
+
+// Drawing in software is slow, so it's only turned on by `draw`.
+pub fn open_map() -> BrowserTab {
+  tab = open_blank_tab()
+  tab.add_gpu()
+  tab.resize(1300, 800)
+  tab.set_frame_rate(20)
+  tab.visit("/")
+  draw(tab)
+  tab
+}
+
+pub fn draw(tab: BrowserTab) {
+  tab.set_gpu_drawing(true)
+  wait(100ms)
+  tab.set_gpu_drawing(false)
+}
+
+// The sheet is 132 pegs by 100 with its margin, and is centered in its canvas.
+pub fn pixel_of(tab: BrowserTab, place: Vec2) -> (F64, F64) {
+  box = tab.bounding_box(css("canvas"))
+  scale = min(box.width / 132.0, box.height / 100.0)
+  (
+    box.width / 2.0 + (F64(place.x) - 63.5) * scale,
+    box.height / 2.0 + (F64(place.y) - 47.5) * scale,
+  )
+}
+
+pub fn color_of(tab: BrowserTab, place: Vec2) -> TestColor {
+  (x, y) = pixel_of(tab, place)
+  tab.color_at(css("canvas"), x, y)
+}
+
+pub fn is_blue(color: TestColor) -> Bool { color.b > color.r + 30 and color.b >= color.g }
+
+pub fn is_green(color: TestColor) -> Bool { color.g > color.r and color.g > color.b + 10 }

@@ -1,0 +1,39 @@
+// Which part of the map a canvas shows.
+import shading { Camera2d, Vec2, vec2 }
+import extra/gestures { Motion }
+import extra/zoomable/zoom { Extent, Zoom, point_at }
+import ../world/places { map_size }
+
+pub const closest_zoom = 6.0
+
+// The map is printed on a sheet with a margin this many pegs wide.
+const margin = 2.5
+const sheet_size = map_size + margin * 2
+
+// The size is in CSS pixels, as a pointer's position is.
+pub data Viewport { width: F64 = 1, height: F64 = 1, zoom: Zoom = Zoom() }
+
+fn Viewport.extents(self) -> (Extent, Extent) {
+  sheet = sheet_size.to_f64()
+  fit = min(@width / sheet.x, @height / sheet.y)
+  (Extent(@width, sheet.x * fit), Extent(@height, sheet.y * fit))
+}
+
+pub fn Viewport.follow(edit self, motion: Motion) {
+  (across, down) = @extents()
+  @zoom.follow(motion, across, down, closest_zoom)
+}
+
+pub fn Viewport.place_under(self, x: F64, y: F64) -> Vec2 {
+  (across, down) = @extents()
+  on_sheet = vec2(
+    F32(point_at(x, @zoom.x, @zoom.scale, across)),
+    F32(point_at(y, @zoom.y, @zoom.scale, down)),
+  )
+  on_sheet * sheet_size - margin
+}
+
+pub fn Viewport.camera(self) -> Camera2d {
+  top_left = @place_under(0, 0)
+  Camera2d { top_left, size: @place_under(@width, @height) - top_left }
+}
