@@ -1,0 +1,18 @@
+import ../rules/grid { Peg }
+import ../rules/islands { island, town }
+
+fn run(edit sheet: Sheet, tenths: Int) {
+  for _ in 0..tenths { sheet.step(0.1) }
+}
+
+test "a road takes time to build, and the next farm waits for it" {
+  var sheet = Sheet(County(island(44, 4, _ => 50), town, 5000))
+  sheet.county.add_farm("Far", Peg { x: 41, y: 1 })
+  sheet.county.add_farm("Near", Peg { x: 9, y: 2 })
+  run(edit sheet, 5)
+  expect sheet.roads.is_empty() and sheet.is_busy()
+  run(edit sheet, 15)
+  expect sheet.roads.size == 1 and sheet.is_building()
+  run(edit sheet, 15)
+  expect sheet.roads.map(road => Int(road.farm)) == [0, 1] and not sheet.is_busy()
+}
