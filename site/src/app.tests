@@ -5,7 +5,7 @@ import ./looking { color_of, draw, is_blue, is_green, open_map }
 with test_tabs
 
 const in_the_lake = vec2(25, 41)
-const on_the_snow = vec2(31, 5)
+const on_the_snow = vec2(35.7, 5.5)
 
 test "the map has a lake, meadows, snow and a paper margin, even after the GPU has been lost" {
   set_time_limit(120s)

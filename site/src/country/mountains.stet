@@ -36,7 +36,7 @@ fn first_surface(at: Vec2, seed: Int) -> F32 {
 // Hard rock stands as crags, and soft rock wears down to slopes that a road can climb.
 fn hardness_at(at: Vec2, seed: Int) -> F32 {
   inland = smoothstep(-6, 9, distance_from_lake(at, seed))
-  inland * (0.95 + smoothstep(0.45, 0.9, bumps(at, 24, seed + 9)) * 1.1)
+  inland * (0.92 + smoothstep(0.5, 0.9, bumps(at, 24, seed + 9)) * 1.5)
 }
 
 // The lake crosses the map from west to east, and narrows here and there to a river.
@@ -60,7 +60,7 @@ fn built_up_from_streams(heights: [F64], hardness: [F64]) -> List<F64> {
     below = rain.outlet[k]
     run = F64(Peg.numbered(k).squared_distance(Peg.numbered(below))).sqrt()
     built[k] =
-      max(built[below], 0.0) + run * hardness[k] * 92.0 / (1.0 + F64(rain.flow[k]) / 14.0).pow(0.42)
+      max(built[below], 0.0) + run * hardness[k] * 70.0 / (1.0 + F64(rain.flow[k]) / 24.0).pow(0.32)
   }
 
   built

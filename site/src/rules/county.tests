@@ -40,7 +40,7 @@ test "a farm that's cut off is served once its pillar is leveled" {
   var shire = County(island(8, 4, peg => if peg.x == 7 { 900 } else { 50 }), town, 1000)
   settle(edit shire, 7, 1)
   expect shire.farms[0].answer == :cut_off
-  shire.reshape(island(8, 4, _ => 50))
+  shire.reshape(island(10, 4, _ => 50))
   answer_every_farm(edit shire)
   expect shire.farms[0].paid() == 120
 }
@@ -49,9 +49,9 @@ test "a ridge that's raised during a survey is paid for" {
   var shire = plain(1000)
   shire.add_farm("Farm", Peg { x: 11, y: 1 })
   expect shire.work(150, 100_000) is none
-  shire.reshape(island(16, 8, peg => if peg.x == 3 { 900 } else { 50 }))
+  shire.reshape(island(16, 8, peg => if peg.x == 2 { 900 } else { 50 }))
   answer_every_farm(edit shire)
-  expect shire.spent == 8 * 20 + 40 * 8
+  expect shire.spent == 40 * 6 + 8 * 20
 }
 
 test "the same farms cost more in one order than in another" {

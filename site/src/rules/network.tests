@@ -1,8 +1,8 @@
 import ./pieces { plan }
 
 // Going straight on at ground level, and a span of four strides.
-const straight_on = 12
-const span_of_four = 27
+const straight_on = 17
+const span_of_four = 37
 
 test "the land can be changed anywhere but under the town, a road or a bridge" {
   gorge = Land.shaped_by(peg => if 12 <= peg.x <= 14 { 0 } else { 100 })

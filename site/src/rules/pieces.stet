@@ -1,15 +1,18 @@
 // The pieces that roads are made of: which ones can be built, and what each costs.
 import ./grid { Peg, Turn, cart_can_turn, meters_between_pegs, stride, turned }
 import ./land { Land }
-import ./stations { Level, Station, level_count }
+import ./stations { Level, Station, level_count, top_level }
 
-// Money is in crowns. A plain road costs one for each meter.
-pub type Price = Int where 1 <= it <= 1_000_000
+// No road is steeper than 1 in 16.
+pub const run_per_rise = 16
 
-const bend_price = 4
-const earthworks_price = 9
-const bridge_price_per_meter = 5
-const tunnel_price_per_meter = 8
+// Money is in crowns. A straight road over flat ground costs one for each meter.
+pub type Price = Int where 1 <= it <= 100_000_000
+
+const bend_price = 2
+const deck_price_per_meter = 4
+const pier_price_per_meter = 8
+const tunnel_price_per_meter = 6
 
 // A bridge has to clear the ground by this many decimeters, and a tunnel needs as much over it.
 const clearance = 30
@@ -30,11 +33,12 @@ pub data Piece { from: Station, to: Station, kind: Kind, strides: Strides, price
 
 pub fn Piece.meters(self) -> Int { Int(stride(@to.heading).meters) * @strides }
 
-// The piece rises or falls by no more than 1 in 10, which is a decimeter for each meter between its
-// ends. Both sides are squared, to keep the distance exact.
+// The piece keeps to the gradient limit. Both sides are squared, to keep the distance between its
+// ends exact, and are in decimeters.
 pub spec fn Piece.is_gentle(self, land: Land) -> Bool {
-  rise = @to.height(land) - @from.height(land)
-  rise * rise <= @from.peg.squared_distance(@to.peg) * meters_between_pegs * meters_between_pegs
+  run_needed = (@to.height(land) - @from.height(land)) * run_per_rise
+  spacing = meters_between_pegs * 10
+  run_needed * run_needed <= @from.peg.squared_distance(@to.peg) * spacing * spacing
 }
 
 pub spec fn Piece.suits_a_cart(self, land: Land) -> Bool {
@@ -49,7 +53,7 @@ pub fn plan(land: Land, from: Station, move: Move) -> Piece? {
   claim if result is some(piece) { piece.from == from and piece.suits_a_cart(land) }
 
   if move >= road_count { return plan_span(land, from, move - road_count + 2) }
-  plan_road(land, from, Int(move) / level_count - 2, Int(move) % level_count - 2)
+  plan_road(land, from, Int(move) / level_count - 2, Int(move) % level_count - top_level)
 }
 
 fn plan_road(land: Land, from: Station, turn: Turn, level: Level) -> Piece? {
@@ -58,9 +62,14 @@ fn plan_road(land: Land, from: Station, turn: Turn, level: Level) -> Piece? {
   meters = Int(stride(heading).meters)
   if not can_join(land, from, to, meters) or not keeps_to_the_ground(land, from, to) { return none }
 
-  // A cutting that's twice as deep is also twice as wide.
-  earthworks = level * level * earthworks_price * meters / 100
+  earthworks = meters * earthworks_percent(land, to) / 100
   Piece { from, to, kind: :road, strides: 1, price: meters + earthworks + turn * turn * bend_price }
+}
+
+// What the digging adds to a road's price. A cutting that's twice as deep is also twice as wide,
+// and a ledge on a hillside grows with the slope in the same way.
+fn earthworks_percent(land: Land, at: Station) -> Int {
+  at.level * at.level * 3 + land.squared_slope(at.peg) / 6
 }
 
 fn plan_span(land: Land, from: Station, strides: Strides) -> Piece? {
@@ -72,16 +81,15 @@ fn plan_span(land: Land, from: Station, strides: Strides) -> Piece? {
   if not can_join(land, from, to, meters) { return none }
 
   proof grid.strides_are_no_shorter(from.peg, to.peg, from.heading, strides)
-  kind = try span_kind(land, from, to, strides)
-  rate = if kind == :bridge { bridge_price_per_meter } else { tunnel_price_per_meter }
-  Piece { from, to, kind, strides, price: meters * rate }
+  (kind, price) = try price_span(land, from, to, strides)
+  Piece { from, to, kind, strides, price }
 }
 
 fn can_join(land: Land, from: Station, to: Station, meters: Int) -> Bool {
-  spec rise = to.height(land) - from.height(land)
-  claim if result { rise * rise <= meters * meters }
+  spec run_needed = (to.height(land) - from.height(land)) * run_per_rise
+  claim if result { run_needed * run_needed <= meters * meters * 100 }
 
-  (to.height(land) - from.height(land)).abs() <= meters and land.is_dry(to.peg)
+  (to.height(land) - from.height(land)).abs() * run_per_rise <= meters * 10 and land.is_dry(to.peg)
 }
 
 // A slanting stride passes between two pegs, and mustn't hop over a river or a ridge there.
@@ -94,17 +102,21 @@ fn keeps_to_the_ground(land: Land, from: Station, to: Station) -> Bool {
   one_side >= 0 and other_side >= 0 and gap.abs() <= deepest_earthworks
 }
 
-// A span has to be in the air at every peg that it passes, or else underground at every one.
-fn span_kind(land: Land, from: Station, to: Station, strides: Strides) -> Kind? {
+// A span has to be in the air at every peg that it passes, or else underground at every one. A
+// bridge has a pier at each.
+fn price_span(land: Land, from: Station, to: Station, strides: Strides) -> (Kind, Int)? {
   rise = to.height(land) - from.height(land)
-  var is_aloft = true, is_buried = true
+  var is_aloft = true, is_buried = true, pier_meters = 0
   for passed in 1..strides {
     ground = land.height(try from.peg.ahead(from.heading, passed))
-    deck = from.height(land) + rise * passed / strides
-    is_aloft = is_aloft and (ground <= deck - clearance or ground < 0)
-    is_buried = is_buried and ground >= deck + clearance
+    gap = from.height(land) + rise * passed / strides - ground
+    is_aloft = is_aloft and (gap >= clearance or ground < 0)
+    is_buried = is_buried and gap <= -clearance
     if not is_aloft and not is_buried { return none }
+    pier_meters += gap.abs() / 10
   }
 
-  if is_aloft { :bridge } else { :tunnel }
+  meters = Int(stride(from.heading).meters) * strides
+  if is_buried { return (:tunnel, meters * tunnel_price_per_meter) }
+  (:bridge, meters * deck_price_per_meter + pier_meters * pier_price_per_meter)
 }

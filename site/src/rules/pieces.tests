@@ -7,28 +7,35 @@ fn plain_with_strip(height: Int) -> Land {
   Land.shaped_by(peg => if 11 <= peg.x <= 13 { height } else { 100 })
 }
 
-test "a road may climb or fall by 1 in 10, and no more" {
+test "a road may climb or fall by 1 in 16, and no more" {
   from = Station { ..facing_east, heading: each(0, 8) }
-  expect plan_road(ramp(20), from, 0, 0)?.price == 20
-  expect plan_road(ramp(21), from, 0, 0) is none
+  expect plan_road(ramp(12), from, 0, 0)?.price == 20 + 1
+  expect plan_road(ramp(13), from, 0, 0) is none
 }
 
+// The slope is 30%, whose square over 6 adds 150%. The cutting adds 3% times its level squared.
 test "a cutting eases a slope that's too steep, and a deep one costs more" {
-  expect plan_road(ramp(60), facing_east, 0, -1)?.price == 21
-  expect plan_road(ramp(100), facing_east, 0, -2)?.price == 27
-  expect plan_road(ramp(101), facing_east, 0, -2) is none
+  expect plan_road(ramp(60), facing_east, 0, -1) is none
+  expect plan_road(ramp(60), facing_east, 0, -2)?.price == 20 + 30 + 2
+  expect plan_road(ramp(60), Station { ..facing_east, level: -1 }, 0, -3)?.price == 20 + 30 + 5
+}
+
+test "a level road costs more along a steep hillside" {
+  facing_south = Station { ..facing_east, heading: 4 }
+  expect plan_road(ramp(60), facing_south, 0, 0)?.price == 20 + 30
+  expect plan_road(ramp(120), facing_south, 0, 0)?.price == 20 + 120
 }
 
 test "a sharp bend costs more than a slight one" {
-  expect plan_road(ramp(0), facing_east, 1, 0)?.price == 44 + 4
-  expect plan_road(ramp(0), facing_east, -2, 0)?.price == 28 + 16
+  expect plan_road(ramp(0), facing_east, 1, 0)?.price == 44 + 2
+  expect plan_road(ramp(0), facing_east, -2, 0)?.price == 28 + 8
 }
 
 test "a gorge is bridged and a ridge is tunneled" {
   bridge = plan_span(plain_with_strip(70), facing_east, 4)
   tunnel = plan_span(plain_with_strip(130), facing_east, 4)
-  expect bridge?.kind == :bridge and bridge?.price == 400
-  expect tunnel?.kind == :tunnel and tunnel?.price == 640
+  expect bridge?.kind == :bridge and bridge?.price == 80 * 4 + 3 * 3 * 8
+  expect tunnel?.kind == :tunnel and tunnel?.price == 80 * 6
 }
 
 test "a span can't graze the ground, or start from a bank" {

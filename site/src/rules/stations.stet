@@ -3,9 +3,10 @@ import ./grid { Heading, Peg, heading_count, peg_count }
 import ./land { Land }
 
 // A road can lie on the ground, in a cutting below it or on a bank above it.
-pub const level_count = 5
-pub const decimeters_per_level = 40
-pub type Level = Int where -2 <= it <= 2
+pub const top_level = 3
+pub const level_count = 2 * top_level + 1
+pub const decimeters_per_level = 25
+pub type Level = Int where -top_level <= it <= top_level
 
 // `heading` is the way that a cart from the town is facing as it arrives.
 pub data Station { peg: Peg, heading: Heading, level: Level }
@@ -16,14 +17,14 @@ pub type StationIndex = Int where 0 <= it < station_count
 pub fn Station.index(self) -> StationIndex {
   claim Station.numbered(result) == self
 
-  (@peg.index() * heading_count + @heading) * level_count + @level + 2
+  (@peg.index() * heading_count + @heading) * level_count + @level + top_level
 }
 
 pub fn Station.numbered(index: StationIndex) -> Station {
   Station {
     peg: Peg.numbered(index / level_count / heading_count),
     heading: index / level_count % heading_count,
-    level: index % level_count - 2,
+    level: index % level_count - top_level,
   }
 }
 

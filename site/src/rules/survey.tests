@@ -26,13 +26,13 @@ test "a road climbs a narrow slope by switchbacks" {
   }
 
   expect hairpins >= 3
-  expect found.pieces.sum(piece => piece.meters()) >= 21 * 55
+  expect found.pieces.sum(piece => piece.meters()) >= 21 * 55 * 16 / 10
 }
 
 test "a river is bridged, and a wall of rock is tunneled" {
-  (height, price) = each((-50, 4 * 20 + 400), (900, 4 * 20 + 640))
+  (height, kind) = each((-50, pieces.Kind.bridge), (900, pieces.Kind.tunnel))
   found = first_route(island(12, 4, peg => if 4 <= peg.x <= 6 { height } else { 50 }), 9, 1)
-  expect found.price() == price
+  expect found.pieces.map(piece => piece.kind) == [:road, :road, kind, :road, :road]
 }
 
 test "no route leads to the top of a pillar" {
@@ -42,9 +42,9 @@ test "no route leads to the top of a pillar" {
 }
 
 test "a second road branches from the first, and a farm beside the road is served for nothing" {
-  var roads = Network(island(12, 6, _ => 50), town)
+  var roads = Network(island(14, 6, _ => 50), town)
   roads.build(first_route(roads.land, 11, 1))
-  expect cheapest_route(roads, Peg { x: 9, y: 2 })?.price() == 28 + 16
+  expect cheapest_route(roads, Peg { x: 9, y: 2 })?.price() == 28 + 8
   expect cheapest_route(roads, Peg { x: 9, y: 1 })?.price() == 0
 }
 
