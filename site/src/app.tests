@@ -1,6 +1,10 @@
 import shading { vec2 }
 import test_tabs { TestColor, open_tab, wait }
-import ./looking { color_of, draw, is_blue, is_green, open_map }
+import ./looking { color_of, draw, is_blue, is_green, open_map, tap }
+import ./rules/county { County }
+import ./rules/islands { answer_every_farm }
+import ./rules/pieces { Kind, Piece }
+import ./world/places { place_of, stride_of }
 
 with test_tabs
 
@@ -26,4 +30,47 @@ test "without a GPU, the page says what it needs" {
   tab = open_tab("/")
   wait(100ms)
   expect tab.is_visible("This page needs WebGPU.")
+}
+
+// The county as it will be once farms at these places have had their answers.
+fn county_with(farms: [Vec2]) -> County {
+  var scene = World(1)
+  for place in farms { scene.place_farm(place) }
+  var shire = scene.map.county
+  answer_every_farm(edit shire)
+  shire
+}
+
+fn middle_of(piece: Piece) -> Vec2 { place_of(piece.from.peg).mix(place_of(piece.to.peg), 0.5) }
+
+fn beside(piece: Piece, distance: F32) -> Vec2 {
+  middle_of(piece) + stride_of(piece.to.heading).normalize_or_zero().perpendicular() * distance
+}
+
+fn longest(shire: County, kind: Kind) -> Piece {
+  shire.roads.pieces.filter(piece => piece.kind == kind).max_by(piece => piece.meters())
+    else panic("there's no {kind.name}")
+}
+
+const over_the_river = vec2(62, 56)
+const among_the_crags = vec2(100, 32)
+const lane_color = TestColor { r: 255, g: 253, b: 242, a: 255 }
+
+test "roads are drawn where they were bought, with parapets on a bridge and no surface in a tunnel" {
+  set_time_limit(180s)
+  shire = county_with([over_the_river, among_the_crags])
+  tab = open_map()
+  tap(tab, over_the_river)
+  tap(tab, among_the_crags)
+  wait(25s)
+  draw(tab)
+  for k in 3..shire.roads.pieces.size - 2 by 7 {
+    piece = shire.roads.pieces[k]
+    expect (color_of(tab, middle_of(piece)) == lane_color) == (piece.kind != :tunnel)
+  }
+
+  expect color_of(tab, beside(longest(shire, :bridge), 0.3)).r < 100
+  tunnel = longest(shire, :tunnel)
+  expect color_of(tab, middle_of(tunnel)) != lane_color
+  expect looking.colors_around(tab, middle_of(tunnel)).any(color => color.r < 90)
 }

@@ -34,6 +34,19 @@ pub fn color_of(tab: BrowserTab, place: Vec2) -> TestColor {
   tab.color_at(css("canvas"), x, y)
 }
 
+// The 25 pixels that are nearest to a place.
+pub fn colors_around(tab: BrowserTab, place: Vec2) -> List<TestColor> {
+  (x, y) = pixel_of(tab, place)
+  List.filled_by(25, k => tab.color_at(css("canvas"), x + F64(k % 5 - 2), y + F64(k / 5 - 2)))
+}
+
+pub fn tap(tab: BrowserTab, place: Vec2) {
+  (x, y) = pixel_of(tab, place)
+  tab.point_at(css("canvas"), x, y)
+  tab.pointer_down()
+  tab.pointer_up()
+}
+
 pub fn is_blue(color: TestColor) -> Bool { color.b > color.r + 30 and color.b >= color.g }
 
 pub fn is_green(color: TestColor) -> Bool { color.g > color.r and color.g > color.b + 10 }

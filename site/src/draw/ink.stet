@@ -1,5 +1,8 @@
 // Shapes and paint, for all the shaders.
-import shading { Rgb, Rgba, Vec2, saturate }
+import shading { Rgb, Rgba, Vec2, fract, saturate, srgb }
+
+pub const dark_ink = srgb(0x2e2620)
+pub const shadow_ink = srgb(0x1c2a44)
 
 // How much of a pixel a shape covers, given how far outside the shape the pixel's center is.
 pub fn coverage(distance: F32, pixel_size: F32) -> F32 { saturate(0.5 - distance / pixel_size) }
@@ -16,3 +19,8 @@ pub fn distance_to_box(offset: Vec2, half_size: Vec2) -> F32 {
 
 // Adds a coat of paint. The result is premultiplied, so draw it with that blend.
 pub fn coat(under: Rgba, color: Rgb, alpha: F32) -> Rgba { under.mix(color.opaque(), alpha) }
+
+// The coverage of dashes that are `length` long, and begin every `period`.
+pub fn dashes(along: F32, period: F32, length: F32, pixel_size: F32) -> F32 {
+  coverage((fract(along / period) - 0.5).abs() * period - length / 2, pixel_size)
+}

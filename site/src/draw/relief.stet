@@ -23,7 +23,7 @@ pub const water_ink = srgb(0x3f86ad)
 const meters_between_contours = 10
 
 pub fn relief_color(cells: Grid<Ground>, at: Vec2, pixel_size: F32) -> Rgb {
-  outside = distance_to_box(at - map_size / 2, map_size / 2)
+  outside = distance_to_box(at - map_size / 2, map_size / 2 + 0.5)
   if outside > 0 { return margin_color(at, outside, pixel_size) }
 
   here = ground_at(cells, at)

@@ -1,10 +1,9 @@
 // The GPU, and the canvas that it draws on.
 import browser
 import gpu
-import graphics { Frame }
 import ../draw/backdrop { Backdrop }
-import ../draw/relief { paper }
-import ../rules/land { Land }
+import ../draw/picture { draw_map }
+import ../world/world { World }
 import ./viewport { Viewport }
 
 pub var has_gpu: Bool? = none
@@ -27,7 +26,7 @@ task find_gpu {
 
 pub fn attach(element: HTMLCanvasElement) { @canvas = element }
 
-pub fn draw(country: Land) {
+pub fn draw(scene: World) {
   element = @canvas else return
   if @has_gpu != true { return }
   @shown = Viewport {
@@ -36,14 +35,7 @@ pub fn draw(country: Land) {
     height: F64(element.client_height),
   }
 
-  graphics.resize_to_display(element)
-  frame = Frame(element)
-  var scenery = @kept.take() else Backdrop(country)
-  scenery.refresh(country, @shown.camera(), frame.width, frame.height)
-  picture = scenery.picture
-  frame.render_to_screen(
-    paper,
-    (edit pass) => pass.fill(pixel => picture.load(pixel.column(), pixel.row()).rgb()),
-  )
+  var scenery = @kept.take() else Backdrop(scene.map.county.roads.land)
+  draw_map(element, scene.map, @shown.camera(), edit scenery)
   @kept = scenery
 }

@@ -31,6 +31,18 @@ pub fn Network.stations(self) -> List<Station> {
   stops_at(@town) + @pieces.map(piece => piece.to)
 }
 
+// The pieces that a cart drives over, from the town to a station.
+pub fn Network.way_to(self, end: Station) -> List<Piece> {
+  var way = List<Piece>(), here = end
+  for piece in reverse @pieces {
+    if piece.to != here { continue }
+    way.push(piece)
+    here = piece.from
+  }
+
+  way.reversed()
+}
+
 // The route could be built, and would take a cart from the existing roads to the goal.
 pub spec fn Network.could_serve(self, goal: Peg, route: Route) -> Bool {
   @reaches(route.start) and route.is_buildable(@land) and route.end().is_stop_at(goal)

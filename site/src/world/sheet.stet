@@ -1,16 +1,19 @@
 // One map as it unfolds in time: the survey spreads, and then the road creeps along its line.
 import ../rules/county { County }
+import ../rules/pieces { Piece }
 import ../rules/route { Route }
+import ../rules/stations { StationIndex }
 import ./centerline { Centerline }
 
-const crowns_surveyed_per_second = 1100
+const crowns_surveyed_per_second = 700
 const pegs_built_per_second = 20
 
 // This keeps a wide survey from holding up the frames.
-const most_stations_per_step = 4000
+const most_stations_per_second = 200_000
 
-// `farm` is a position in the county's list, and `began` is the time when the work did.
-pub data Road { farm: Size, route: Route, line: Centerline, began: F32 }
+// `farm` is a position in the county's list, and `began` is the time when the work did. `line` is
+// only the new road, while `journey` goes all the way from the town.
+pub data Road { farm: Size, route: Route, line: Centerline, journey: Centerline, began: F32 }
 
 pub fn Road.opens(self) -> F32 { @began + @line.length / pegs_built_per_second }
 
@@ -20,6 +23,7 @@ pub type Sheet {
   pub county: County,
   pub readonly roads: List<Road> = [],
   pub readonly time: F32 = 0,
+  journeys_through: Map<StationIndex, Int> = Map(),
 }
 
 pub fn Sheet.new(take shire: County) -> Sheet { Sheet { county: shire } }
@@ -32,9 +36,20 @@ pub fn Sheet.step(edit self, seconds: F32) {
   @time += seconds
   if @is_building() { return }
 
-  crowns = (seconds * crowns_surveyed_per_second).to_int_clamped(1, 10_000)
-  farm = @county.work(crowns, most_stations_per_step) else return
-  if @county.farms[farm].answer is :served(bought) {
-    @roads.push(Road { farm, route: bought, line: Centerline.of(bought.pieces), began: @time })
-  }
+  // A survey gathers pace, so that a hopeless one doesn't drag on.
+  pace = crowns_surveyed_per_second + F32(@county.survey?.reach else 0) / 2
+  crowns = (seconds * pace).to_int_clamped(1, 10_000)
+  stations = (seconds * most_stations_per_second).to_int_clamped(1, 10_000)
+  farm = @county.work(crowns, stations) else return
+  if @county.farms[farm].answer is :served(bought) { @begin_road(farm, bought) }
 }
+
+fn Sheet.begin_road(edit self, farm: Size, take bought: Route) {
+  from_town = @county.roads.way_to(bought.end())
+  for piece in from_town { @journeys_through.get_or_insert(piece.to.index(), 0) += 1 }
+  (line, journey) = (Centerline.of(bought.pieces), Centerline.of(from_town))
+  @roads.push(Road { farm, route: bought, line, journey, began: @time })
+}
+
+// The number of farms whose carts go over a piece.
+pub fn Sheet.traffic(self, piece: Piece) -> Int { @journeys_through.get(piece.to.index()) else 0 }

@@ -13,6 +13,14 @@ test "a road takes time to build, and the next farm waits for it" {
   expect sheet.roads.is_empty() and sheet.is_busy()
   run(edit sheet, 15)
   expect sheet.roads.size == 1 and sheet.is_building()
-  run(edit sheet, 15)
+  run(edit sheet, 20)
   expect sheet.roads.map(road => Int(road.farm)) == [0, 1] and not sheet.is_busy()
+}
+
+test "a branch adds to the traffic of the road that it leaves, as far as the junction" {
+  var sheet = Sheet(County(island(12, 4, _ => 50), town, 5000))
+  sheet.county.add_farm("Far", Peg { x: 7, y: 1 })
+  sheet.county.add_farm("Near", Peg { x: 5, y: 2 })
+  run(edit sheet, 20)
+  expect sheet.roads[0].route.pieces.map(piece => sheet.traffic(piece)) == [2, 2, 2, 1, 1, 1]
 }

@@ -1,0 +1,20 @@
+// Draws one map on its canvas, from the ground up.
+import browser
+import graphics { Frame }
+import shading { Camera2d }
+import ../world/sheet { Sheet }
+import ./backdrop { Backdrop }
+import ./relief { paper }
+import ./roads { draw_roads }
+
+pub fn draw_map(canvas: HTMLCanvasElement, map: Sheet, camera: Camera2d, edit scenery: Backdrop) {
+  graphics.resize_to_display(canvas)
+  frame = Frame(canvas)
+  pixel_size = camera.size.y / F32(frame.height)
+  scenery.refresh(map.county.roads.land, camera, frame.width, frame.height)
+  frame.render_to_screen(paper, (edit pass) => {
+    pass.camera = camera
+    pass.fill(pixel => scenery.picture.load(pixel.column(), pixel.row()).rgb())
+    draw_roads(edit pass, map, pixel_size)
+  })
+}

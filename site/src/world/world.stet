@@ -1,0 +1,28 @@
+// Everything that the page shows, and the things that a person can do to it.
+import shading { Vec2 }
+import ../country/mountains { new_country }
+import ../rules/county { County }
+import ./places { peg_near }
+import ./sheet { Sheet }
+
+const first_budget = 50_000
+
+pub type Refusal = off_the_map | in_the_lake | too_close
+
+pub type World { pub readonly seed: Int, pub readonly map: Sheet }
+
+pub fn World.new(seed: Int) -> World {
+  country = new_country(seed)
+  World { seed, map: Sheet(County(country.land, country.town, first_budget)) }
+}
+
+pub fn World.step(edit self, seconds: F32) { @map.step(seconds) }
+
+pub fn World.place_farm(edit self, place: Vec2) {
+  peg = peg_near(place) else fail Refusal.off_the_map
+  edit shire = @map.county
+  if not shire.roads.land.is_dry(peg) { fail Refusal.in_the_lake }
+  neighbors = shire.farms.map(farm => farm.peg) + [shire.roads.town]
+  if neighbors.any(other => other.squared_distance(peg) < 3 * 3) { fail Refusal.too_close }
+  shire.add_farm("Farm", peg)
+}
