@@ -50,6 +50,10 @@ pub fn County.next_farm(self) -> Size? {
 // Surveys for the next farm, until that has gone so many crowns further or has looked at so many
 // stations. If that settles the matter, this returns the farm's position in the list.
 pub fn County.work(edit self, crowns: Size, stations: Size) -> Size? {
+  claim if result is some(k) {
+    @farms.get(k) is some(farm) and farm.answer is not :waiting | :reopened
+  }
+
   // The only roads that are built are the cheapest that the farm could have had.
   claim if result is some(k) and @farms.get(k) is some(farm) and farm.answer is :served(road) {
     (old @roads).is_cheapest(farm.peg, road) and @roads.pieces == old @roads.pieces + road.pieces

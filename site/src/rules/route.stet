@@ -1,6 +1,6 @@
 // A line that a road could follow.
 import ./land { Land }
-import ./pieces { Piece, move_count, plan }
+import ./pieces { Move, Piece, plan }
 import ./stations { Station }
 
 // It has no pieces if it ends where it starts.
@@ -27,5 +27,9 @@ pub spec fn Route.is_buildable(self, land: Land) -> Bool {
 }
 
 pub spec fn is_allowed(land: Land, piece: Piece) -> Bool {
-  any move in 0..move_count { plan(land, piece.from, move) == piece }
+  any move: Move { plan(land, piece.from, move) == piece }
+}
+
+pub proof fn allows_what_is_planned(land: Land, from: Station, move: Move) {
+  claim if plan(land, from, move) is some(piece) { is_allowed(land, piece) }
 }

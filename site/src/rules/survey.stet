@@ -1,33 +1,34 @@
 // The search for the cheapest route. It spreads from every existing road at once, a crown at a
 // time, so that it can be watched. This is Dijkstra's algorithm, with a bucket for each price.
+import ./bids { Bid, Bids }
 import ./grid { Peg }
 import ./network { Network }
-import ./pieces { Move, Piece, move_count, plan }
-import ./route { Route }
-import ./stations { Station, StationIndex, station_count, stops_at }
+import ./pieces { Piece, move_count, plan }
+import ./route { Route, price_of }
+import ./stations { Station, StationIndex, stops_at }
 
-// The best way to a station that's known so far: its whole price, and its last move.
-data Bid { price: Size, from: StationIndex, move: Move }
+part survey_proof
 
-// Each station that can be had for less than `reach` has been looked out from. `buckets` lists the
-// others by the price of their bids, and keeps a station under its old price when it gets a new
-// one.
-pub type Survey {
-  pub readonly network: Network,
-  pub readonly reach: Size = 0,
-  bids: List<Bid?>,
-  buckets: List<List<StationIndex>>,
-} where bids.size == station_count
+pub type Survey { pub readonly network: Network, pub readonly reach: Size = 0, known: Bids }
+  claim starts_from_the_roads(@known, @network)
+  claim are_honest(@known, @network)
+  claim is_complete_below(@known, @network, @reach)
 
-pub fn Survey.new(take network: Network) -> Survey {
-  starts = network.stations().map(station => station.index())
-  var bids = List<Bid?>.filled(station_count, none)
-  for start in starts { bids[start] = Bid { price: 0, from: start, move: 0 } }
-  Survey { network, bids, buckets: [starts] }
+pub fn Survey.new(take roads: Network) -> Survey {
+  claim result.network == roads
+
+  var known = Bids()
+  for start in roads.stations() {
+    invariant are_honest(known, roads)
+
+    known.offer(start.index(), Bid { price: 0, from: start.index(), move: 0 })
+  }
+
+  Survey { network: roads, known }
 }
 
 // Whether it has been everywhere that a road can go.
-pub fn Survey.is_exhausted(self) -> Bool { @reach >= @buckets.size }
+pub fn Survey.is_exhausted(self) -> Bool { @known.are_all_under(@reach) }
 
 // Spreads until it gets to the goal, has gone so many crowns, or has looked at so many stations.
 pub fn Survey.spread_toward(edit self, goal: Peg, crowns: Size, most_stations: Size) {
@@ -42,55 +43,91 @@ pub fn Survey.spread_toward(edit self, goal: Peg, crowns: Size, most_stations: S
 
 // Reaches one crown further, and returns how many stations that took.
 fn Survey.spread(edit self) -> Size {
-  if @is_exhausted() { return 0 }
+  claim @network == old @network
 
-  due = replace(edit @buckets[@reach], [])
-  for index in due {
-    if @bids[index]?.price == @reach { @look_out_from(index) }
+  due = @known.stations_priced(@reach)
+  for k, index in due {
+    invariant are_honest(@known, @network) and only_improves(old @known, @known, @reach)
+    invariant every done in 0..k { has_looked_out(@known, @network, due[done], @reach) }
+
+    look_out(edit @known, @network, index, @reach)
   }
 
   @reach += 1
   due.size
 }
 
-fn Survey.look_out_from(edit self, from: StationIndex) {
+// Bids for each station that's one move from this one, which can be had for `price`.
+fn look_out(edit known: Bids, roads: Network, from: StationIndex, price: Size) {
+  proved require are_honest(known, roads) and known.has_at_most(from, price)
+  claim are_honest(known, roads) and only_improves(old known, known, price)
+  claim has_looked_out(known, roads, from, price)
+
   station = Station.numbered(from)
   for move in 0..move_count {
-    piece = plan(@network.land, station, move) else continue
-    @offer(piece.to.index(), Bid { price: @reach + piece.price, from, move })
+    invariant are_honest(known, roads) and only_improves(old known, known, price)
+    invariant every tried in 0..move { has_tried(known, roads, from, price, tried) }
+
+    piece = plan(roads.land, station, move) else continue
+    known.offer(piece.to.index(), Bid { price: price + piece.price, from, move })
   }
-}
-
-fn Survey.offer(edit self, to: StationIndex, bid: Bid) {
-  if @bids[to] is some(best) and best.price <= bid.price { return }
-
-  @bids[to] = bid
-  while @buckets.size <= bid.price { @buckets.push([]) }
-  @buckets[bid.price].push(to)
 }
 
 // The cheapest way to stop at a peg. It's none until the survey has reached far enough to be sure.
 pub fn Survey.best_stop_at(self, peg: Peg) -> Station? {
-  var best: Station? = none, limit = Int(@reach)
-  for stop in stops_at(peg) {
-    bid = @bids[stop.index()] else continue
-    if bid.price <= limit { (best, limit) = (stop, bid.price) }
+  claim if result is some(best) { best.is_stop_at(peg) and @price_so_far(best) <= @reach }
+  claim every stop: Station {
+    if stop.is_stop_at(peg) and @price_so_far(stop) <= @reach {
+      result is some(best) and @price_so_far(best) <= @price_so_far(stop)
+    }
   }
 
-  best
+  best = try stops_at(peg).min_by(stop => @price_so_far(stop))
+  if @price_so_far(best) <= @reach { best } else { none }
+}
+
+fn Survey.price_so_far(self, station: Station) -> Int {
+  @known.best[station.index()]?.price else Int.max_value()
 }
 
 // The last piece of the best route to a station. It's none if the station is on an existing road.
 pub fn Survey.piece_into(self, station: Station) -> Piece? {
-  bid = try @bids[station.index()]
+  claim if result is some(piece) {
+    piece.to == station and route.is_allowed(@network.land, piece)
+  }
+
+  bid = try @known.best[station.index()]
   if bid.price == 0 { return none }
+  proof route.allows_what_is_planned(@network.land, Station.numbered(bid.from), bid.move)
   plan(@network.land, Station.numbered(bid.from), bid.move)
 }
 
 // This is none if the survey hasn't got there yet.
 pub fn Survey.route_to(self, goal: Peg) -> Route? {
-  var found = Route { start: try @best_stop_at(goal) }
+  claim if result is some(found) { @network.is_cheapest(goal, found) }
+  claim if result is none and @is_exhausted() { @network.has_no_route(goal) }
+
+  prove every other: Route {
+    if @network.could_serve(goal, other) and (price_of(other.pieces) <= @reach or @is_exhausted()) {
+      @known.has_at_most(other.end().index(), price_of(other.pieces))
+    }
+  } by {
+    overlooks_no_route(self, other, other.pieces.size)
+  }
+
+  @trace_back(try @best_stop_at(goal))
+}
+
+fn Survey.trace_back(self, end: Station) -> Route {
+  proved require @known.best[end.index()] is not none
+  claim @network.reaches(result.start) and result.is_buildable(@network.land)
+  claim result.end() == end and price_of(result.pieces) <= @price_so_far(end)
+
+  var found = Route { start: end }
   while @piece_into(found.start) is some(piece) {
+    invariant found.is_buildable(@network.land) and found.end() == end
+    invariant @known.has_at_most(found.start.index(), @price_so_far(end) - price_of(found.pieces))
+
     found = Route { start: piece.from, pieces: [piece] + found.pieces }
   }
 
