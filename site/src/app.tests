@@ -1,6 +1,6 @@
 import shading { vec2 }
 import test_tabs { TestColor, open_tab, wait }
-import ./looking { color_of, draw, is_blue, is_green, open_map, tap }
+import ./looking { color_of, colors_around, colors_from, draw, is_blue, is_green, open_map, tap }
 import ./rules/county { County }
 import ./rules/islands { answer_every_farm }
 import ./rules/pieces { Kind, Piece }
@@ -72,5 +72,18 @@ test "roads are drawn where they were bought, with parapets on a bridge and no s
   expect color_of(tab, beside(longest(shire, :bridge), 0.3)).r < 100
   tunnel = longest(shire, :tunnel)
   expect color_of(tab, middle_of(tunnel)) != lane_color
-  expect looking.colors_around(tab, middle_of(tunnel)).any(color => color.r < 90)
+  expect colors_around(tab, middle_of(tunnel)).any(color => color.r < 90)
+}
+
+test "a new farm gets a pin, and a survey spreads from the town and not from the farm" {
+  set_time_limit(120s)
+  tab = open_map()
+  (near_town, near_farm) = (vec2(62, 33), vec2(103, 32))
+  before = (colors_from(tab, near_town, 40), colors_from(tab, near_farm, 40))
+  tap(tab, among_the_crags)
+  wait(1500ms)
+  draw(tab)
+  expect color_of(tab, among_the_crags) == TestColor { r: 91, g: 63, b: 168, a: 255 }
+  expect colors_from(tab, near_town, 40) != before.0
+  expect colors_from(tab, near_farm, 40) == before.1
 }

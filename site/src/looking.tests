@@ -40,6 +40,12 @@ pub fn colors_around(tab: BrowserTab, place: Vec2) -> List<TestColor> {
   List.filled_by(25, k => tab.color_at(css("canvas"), x + F64(k % 5 - 2), y + F64(k / 5 - 2)))
 }
 
+// A row of pixels that runs east from a place.
+pub fn colors_from(tab: BrowserTab, place: Vec2, count: Size) -> List<TestColor> {
+  (x, y) = pixel_of(tab, place)
+  List.filled_by(count, k => tab.color_at(css("canvas"), x + F64(k), y))
+}
+
 pub fn tap(tab: BrowserTab, place: Vec2) {
   (x, y) = pixel_of(tab, place)
   tab.point_at(css("canvas"), x, y)

@@ -6,6 +6,7 @@ import ../world/sheet { Sheet }
 import ./backdrop { Backdrop }
 import ./relief { paper }
 import ./roads { draw_roads }
+import ./surveying { draw_pins, draw_survey, draw_unpaid_lines }
 
 pub fn draw_map(canvas: HTMLCanvasElement, map: Sheet, camera: Camera2d, edit scenery: Backdrop) {
   graphics.resize_to_display(canvas)
@@ -15,6 +16,9 @@ pub fn draw_map(canvas: HTMLCanvasElement, map: Sheet, camera: Camera2d, edit sc
   frame.render_to_screen(paper, (edit pass) => {
     pass.camera = camera
     pass.fill(pixel => scenery.picture.load(pixel.column(), pixel.row()).rgb())
+    draw_survey(edit pass, map, pixel_size)
+    draw_unpaid_lines(edit pass, map, pixel_size)
     draw_roads(edit pass, map, pixel_size)
+    draw_pins(edit pass, map, pixel_size)
   })
 }

@@ -4,6 +4,7 @@ import ../rules/pieces { Piece }
 import ../rules/route { Route }
 import ../rules/stations { StationIndex }
 import ./centerline { Centerline }
+import ./tracery { Tracery }
 
 const crowns_surveyed_per_second = 700
 const pegs_built_per_second = 20
@@ -23,6 +24,7 @@ pub type Sheet {
   pub county: County,
   pub readonly roads: List<Road> = [],
   pub readonly time: F32 = 0,
+  pub readonly tracery: Tracery = Tracery(),
   journeys_through: Map<StationIndex, Int> = Map(),
 }
 
@@ -32,6 +34,10 @@ pub fn Sheet.is_building(self) -> Bool { @roads.last() is some(road) and @time <
 
 pub fn Sheet.is_busy(self) -> Bool { @is_building() or @county.next_farm() is not none }
 
+pub fn Sheet.has_open_road(self, farm: Size) -> Bool {
+  @roads.any(road => road.farm == farm and road.opens() <= @time)
+}
+
 pub fn Sheet.step(edit self, seconds: F32) {
   @time += seconds
   if @is_building() { return }
@@ -40,8 +46,16 @@ pub fn Sheet.step(edit self, seconds: F32) {
   pace = crowns_surveyed_per_second + F32(@county.survey?.reach else 0) / 2
   crowns = (seconds * pace).to_int_clamped(1, 10_000)
   stations = (seconds * most_stations_per_second).to_int_clamped(1, 10_000)
-  farm = @county.work(crowns, stations) else return
-  if @county.farms[farm].answer is :served(bought) { @begin_road(farm, bought) }
+  is_fresh = @county.survey is none
+  answered = @county.work(crowns, stations)
+  if @county.survey is some(search) {
+    if is_fresh { @tracery = Tracery() }
+    @tracery.follow(search, @time)
+  }
+
+  if answered is some(farm) and @county.farms[farm].answer is :served(bought) {
+    @begin_road(farm, bought)
+  }
 }
 
 fn Sheet.begin_road(edit self, farm: Size, take bought: Route) {
