@@ -1,6 +1,8 @@
 import shading { vec2 }
 import test_tabs { TestColor, open_tab, wait }
-import ./looking { color_of, colors_around, colors_from, draw, is_blue, is_green, open_map, tap }
+import ./looking {
+  color_of, colors_around, colors_from, draw, is_blue, is_green, is_red, open_map, tap,
+}
 import ./rules/county { County }
 import ./rules/islands { answer_every_farm }
 import ./rules/pieces { Kind, Piece }
@@ -86,4 +88,21 @@ test "a new farm gets a pin, and a survey spreads from the town and not from the
   expect color_of(tab, among_the_crags) == TestColor { r: 91, g: 63, b: 168, a: 255 }
   expect colors_from(tab, near_town, 40) != before.0
   expect colors_from(tab, near_farm, 40) == before.1
+}
+
+test "the town has its hall, and a farm gets a house and fields when its road arrives" {
+  set_time_limit(120s)
+  shire = county_with([over_the_river])
+  last = shire.roads.pieces[shire.roads.pieces.size - 1]
+  aside = beside(last, 1) - middle_of(last)
+  tab = open_map()
+  hall = color_of(tab, place_of(shire.roads.town))
+  expect hall.g > hall.r + 60 and hall.b > hall.r + 50
+  meadow = color_of(tab, over_the_river + aside * 2.2)
+
+  tap(tab, over_the_river)
+  wait(10s)
+  draw(tab)
+  expect is_red(color_of(tab, over_the_river + aside))
+  expect color_of(tab, over_the_river + aside * 2.2) != meadow
 }

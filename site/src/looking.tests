@@ -56,3 +56,5 @@ pub fn tap(tab: BrowserTab, place: Vec2) {
 pub fn is_blue(color: TestColor) -> Bool { color.b > color.r + 30 and color.b >= color.g }
 
 pub fn is_green(color: TestColor) -> Bool { color.g > color.r and color.g > color.b + 10 }
+
+pub fn is_red(color: TestColor) -> Bool { color.r > color.g + 60 and color.r > color.b + 60 }

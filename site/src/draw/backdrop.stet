@@ -7,7 +7,7 @@ import ./relief { paper, relief_color }
 
 pub type Backdrop {
   country: Land,
-  cells: Grid<Ground>,
+  pub readonly cells: Grid<Ground>,
   camera: Camera2d? = none,
   pub readonly picture: Texture,
 }

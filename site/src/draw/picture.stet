@@ -4,6 +4,8 @@ import graphics { Frame }
 import shading { Camera2d }
 import ../world/sheet { Sheet }
 import ./backdrop { Backdrop }
+import ./buildings { draw_buildings }
+import ./fields { draw_fields }
 import ./relief { paper }
 import ./roads { draw_roads }
 import ./surveying { draw_pins, draw_survey, draw_unpaid_lines }
@@ -16,9 +18,11 @@ pub fn draw_map(canvas: HTMLCanvasElement, map: Sheet, camera: Camera2d, edit sc
   frame.render_to_screen(paper, (edit pass) => {
     pass.camera = camera
     pass.fill(pixel => scenery.picture.load(pixel.column(), pixel.row()).rgb())
+    draw_fields(edit pass, map, scenery.cells, pixel_size)
     draw_survey(edit pass, map, pixel_size)
     draw_unpaid_lines(edit pass, map, pixel_size)
     draw_roads(edit pass, map, pixel_size)
+    draw_buildings(edit pass, map, pixel_size)
     draw_pins(edit pass, map, pixel_size)
   })
 }

@@ -22,8 +22,10 @@ pub const water_ink = srgb(0x3f86ad)
 
 const meters_between_contours = 10
 
+pub fn distance_off_map(at: Vec2) -> F32 { distance_to_box(at - map_size / 2, map_size / 2 + 0.5) }
+
 pub fn relief_color(cells: Grid<Ground>, at: Vec2, pixel_size: F32) -> Rgb {
-  outside = distance_to_box(at - map_size / 2, map_size / 2 + 0.5)
+  outside = distance_off_map(at)
   if outside > 0 { return margin_color(at, outside, pixel_size) }
 
   here = ground_at(cells, at)
@@ -48,7 +50,7 @@ pub fn rockiness(here: Ground) -> F32 {
   smoothstep(0.55, 1.0, here.slope().length() + here.height / 900)
 }
 
-fn light(here: Ground, at: Vec2) -> Rgb {
+pub fn light(here: Ground, at: Vec2) -> Rgb {
   slope = here.slope() * 1.7 + crags(at) * (0.05 + rockiness(here) * 0.4)
   facing = vec3(-slope.x, -slope.y, 1).normalize_or_zero().dot(vec3(-0.52, -0.52, 0.68))
   contrast = mix(0.75, 1.1, saturate(here.height / 180))

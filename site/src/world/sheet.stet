@@ -1,9 +1,11 @@
 // One map as it unfolds in time: the survey spreads, and then the road creeps along its line.
+import shading { Vec2 }
 import ../rules/county { County }
 import ../rules/pieces { Piece }
 import ../rules/route { Route }
 import ../rules/stations { StationIndex }
 import ./centerline { Centerline }
+import ./places { place_of, stride_of }
 import ./tracery { Tracery }
 
 const crowns_surveyed_per_second = 700
@@ -15,6 +17,10 @@ const most_stations_per_second = 200_000
 // `farm` is a position in the county's list, and `began` is the time when the work did. `line` is
 // only the new road, while `journey` goes all the way from the town.
 pub data Road { farm: Size, route: Route, line: Centerline, journey: Centerline, began: F32 }
+
+pub fn Road.end(self) -> Vec2 { place_of(@route.end().peg) }
+
+pub fn Road.last_direction(self) -> Vec2 { stride_of(@route.end().heading).normalize_or_zero() }
 
 pub fn Road.opens(self) -> F32 { @began + @line.length / pegs_built_per_second }
 
