@@ -19,14 +19,14 @@ pub fn draw_fields(edit pass: RenderPass, map: Sheet, cells: Grid<Ground>, pixel
   clearings = map.roads.map(road => Clearing {
     at: road.end(),
     grain: road.last_direction(),
-    radius: smoothstep(0, 4, map.time - road.opens()) * 4.2,
+    radius: smoothstep(0, 4, map.time - road.opens()) * 4.7,
     seed: u16(road.route.end().peg.index()),
   })
 
   pass.draw_quads(
     gpu.Buffer.of(clearings),
     :alpha,
-    clearing => Quad.square(clearing.at, 5.6),
+    clearing => Quad.square(clearing.at, 6.4),
     (pixel, clearing) => clearing.color_at(pixel.position_2d(), cells, pixel_size),
   )
 }

@@ -1,33 +1,57 @@
 // The surveyor's marks: the spreading survey, the farms that have no road yet, and the lines that
 // there's no money for.
 import gpu
-import graphics { RenderPass }
-import shading { Quad, Rgb, Rgba, Vec2, abs, exp, fract, smoothstep, srgb, transparent, white }
+import graphics { Grid, RenderPass }
+import shading {
+  Quad, Rgb, Rgba, Vec2, abs, exp, fract, smoothstep, srgb, step, transparent, white,
+}
 import ../rules/farms { Farm }
 import ../world/centerline { Centerline, Stroke }
-import ../world/places { place_of }
+import ../world/places { map_size, place_of }
 import ../world/sheet { Sheet }
+import ../world/tracery { watched_columns, watched_rows }
 import ./ink { coat, coverage, dark_ink, dashes, distance_to_stroke }
+import ./relief { distance_off_map }
 
 const survey_ink = srgb(0x5b3fa8)
 const debt_ink = srgb(0xc81e2e)
 
-// A thread is bright when it's found and then dries to a faint line. They all fade once the survey
-// is over.
+// A survey fades away once it's over.
 pub fn draw_survey(edit pass: RenderPass, map: Sheet, pixel_size: F32) {
-  time = map.time
-  strength = smoothstep(3, 0, time - map.tracery.last_grown)
+  strength = smoothstep(3, 0, map.time - map.tracery.last_grown)
   if strength == 0 { return }
 
+  draw_wash(edit pass, map, strength)
+  draw_threads(edit pass, map, strength, pixel_size)
+}
+
+// The ground that has been covered is tinted, and its edge glows.
+fn draw_wash(edit pass: RenderPass, map: Sheet, strength: F32) {
+  var covered = Grid.filled(watched_columns, watched_rows, F32(0))
+  covered.cells = gpu.Buffer.of(
+    map.tracery.reached_at.map(time => smoothstep(0, 0.5, map.time - (time else map.time)))
+  )
+  pass.fill_with_alpha(:premultiplied, pixel => {
+    at = pixel.position_2d()
+    amount = covered.sample((at + 1) / (map_size + 1), shading.mix) * step(distance_off_map(at), 0)
+    edge = 4 * amount * (1 - amount)
+    coat(coat(transparent, survey_ink, amount * 0.13), white, edge * edge * 0.4) * strength
+  })
+}
+
+// A thread is bright when it's found, and then dries to a faint line.
+fn draw_threads(edit pass: RenderPass, map: Sheet, strength: F32, pixel_size: F32) {
+  time = map.time
   pass.draw_quads(
     gpu.Buffer.of(map.tracery.threads),
     :alpha,
     thread => Quad.stroke(thread.from, thread.to, 0.15 + pixel_size),
     (pixel, thread) => {
-      freshness = exp((thread.found_at - time) * 3)
+      freshness = exp((thread.found_at - time) * 5)
       distance = distance_to_stroke(pixel.position_2d(), thread.from, thread.to)
-      line = coverage(distance - 0.045 - freshness * 0.06, pixel_size)
-      survey_ink.mix(white, freshness).with_alpha(line * strength * (0.5 + freshness * 0.4))
+      line = coverage(distance - 0.06 - freshness * 0.06, pixel_size)
+      survey_ink.mix(white, freshness * freshness)
+        .with_alpha(line * strength * (0.62 + freshness * 0.38))
     },
   )
 }
