@@ -1,24 +1,30 @@
 import shading { vec2 }
-import test_tabs { TestColor, open_tab, wait }
+import test_tabs { BrowserTab, TestColor, open_tab, wait }
 import ./looking {
-  color_of, colors_around, colors_from, draw, is_blue, is_green, is_red, open_map, tap,
+  color_of, colors_around, colors_from, draw, is_blue, is_green, is_red, is_violet, open_map, tap,
 }
 import ./rules/county { County }
 import ./rules/islands { answer_every_farm }
 import ./rules/pieces { Kind, Piece }
+import ./world/centerline { Centerline }
 import ./world/places { place_of, stride_of }
 
 with test_tabs
 
 const in_the_lake = vec2(25, 41)
+const on_a_meadow = vec2(84, 52)
+const in_the_woods = vec2(48, 57)
+const west_of_a_stream = vec2(109, 41)
 const on_the_snow = vec2(35.7, 5.5)
 
-test "the map has a lake, meadows, snow and a paper margin, even after the GPU has been lost" {
+test "the map has a lake, meadows, woods, streams, snow and a margin, even after losing the GPU" {
   set_time_limit(120s)
   tab = open_map()
   for _ in 0..2 {
     expect is_blue(color_of(tab, in_the_lake))
-    expect is_green(color_of(tab, vec2(64, 50)))
+    expect is_green(color_of(tab, on_a_meadow))
+    expect colors_from(tab, in_the_woods, 30).any(color => color.g > color.r + 30)
+    expect colors_from(tab, west_of_a_stream, 30).any(is_blue)
     expect color_of(tab, on_the_snow).b > 215
     expect color_of(tab, vec2(-2, 40)) == TestColor { r: 243, g: 236, b: 220, a: 255 }
     tab.lose_gpu(missing_for: 1s)
@@ -56,6 +62,7 @@ fn longest(shire: County, kind: Kind) -> Piece {
 
 const over_the_river = vec2(62, 56)
 const among_the_crags = vec2(100, 32)
+const far_south = vec2(96, 90)
 const lane_color = TestColor { r: 255, g: 253, b: 242, a: 255 }
 
 test "roads are drawn where they were bought, with parapets on a bridge and no surface in a tunnel" {
@@ -80,14 +87,14 @@ test "roads are drawn where they were bought, with parapets on a bridge and no s
 test "a new farm gets a pin, and a survey spreads from the town and not from the farm" {
   set_time_limit(120s)
   tab = open_map()
-  (near_town, near_farm) = (vec2(62, 33), vec2(103, 32))
-  before = (colors_from(tab, near_town, 40), colors_from(tab, near_farm, 40))
-  tap(tab, among_the_crags)
+  (near_town, near_farm) = (vec2(75, 40), vec2(94, 86))
+  expect not colors_from(tab, near_town, 60).any(is_violet)
+  tap(tab, far_south)
   wait(1500ms)
   draw(tab)
-  expect color_of(tab, among_the_crags) == TestColor { r: 91, g: 63, b: 168, a: 255 }
-  expect colors_from(tab, near_town, 40) != before.0
-  expect colors_from(tab, near_farm, 40) == before.1
+  expect color_of(tab, far_south) == TestColor { r: 91, g: 63, b: 168, a: 255 }
+  expect colors_from(tab, near_town, 60).any(is_violet)
+  expect not colors_from(tab, near_farm, 60).any(is_violet)
 }
 
 test "the town has its hall, and a farm gets a house and fields when its road arrives" {
@@ -105,4 +112,25 @@ test "the town has its hall, and a farm gets a house and fields when its road ar
   draw(tab)
   expect is_red(color_of(tab, over_the_river + aside))
   expect color_of(tab, over_the_river + aside * 2.2) != meadow
+}
+
+// How far along the line there's a load of hay, if it's within twenty pegs of the end.
+fn hay_along(tab: BrowserTab, line: Centerline) -> F32? {
+  List.filled_by(80, k => line.length - F32(k) / 4).first_where(distance => {
+    line.stroke_at(distance) is some(stroke)
+      and color_of(tab, stroke.to) == TestColor { r: 246, g: 221, b: 122, a: 255 }
+  })
+}
+
+test "a cart takes hay down the road toward the town" {
+  set_time_limit(120s)
+  line = Centerline.of(county_with([over_the_river]).roads.pieces)
+  tab = open_map()
+  tap(tab, over_the_river)
+  wait(8s)
+  draw(tab)
+  first = hay_along(tab, line) else panic("there's no cart")
+  wait(900ms)
+  draw(tab)
+  expect hay_along(tab, line) is some(later) and 2.5 < first - later < 4
 }

@@ -58,3 +58,5 @@ pub fn is_blue(color: TestColor) -> Bool { color.b > color.r + 30 and color.b >=
 pub fn is_green(color: TestColor) -> Bool { color.g > color.r and color.g > color.b + 10 }
 
 pub fn is_red(color: TestColor) -> Bool { color.r > color.g + 60 and color.r > color.b + 60 }
+
+pub fn is_violet(color: TestColor) -> Bool { color.b > color.r + 15 and color.r > color.g }

@@ -5,10 +5,12 @@ import shading { Camera2d }
 import ../world/sheet { Sheet }
 import ./backdrop { Backdrop }
 import ./buildings { draw_buildings }
+import ./clouds { draw_cloud_shadows }
 import ./fields { draw_fields }
 import ./relief { paper }
 import ./roads { draw_roads }
 import ./surveying { draw_pins, draw_survey, draw_unpaid_lines }
+import ./traffic { draw_carts }
 
 pub fn draw_map(canvas: HTMLCanvasElement, map: Sheet, camera: Camera2d, edit scenery: Backdrop) {
   graphics.resize_to_display(canvas)
@@ -19,9 +21,11 @@ pub fn draw_map(canvas: HTMLCanvasElement, map: Sheet, camera: Camera2d, edit sc
     pass.camera = camera
     pass.fill(pixel => scenery.picture.load(pixel.column(), pixel.row()).rgb())
     draw_fields(edit pass, map, scenery.cells, pixel_size)
+    draw_cloud_shadows(edit pass, map.time)
     draw_survey(edit pass, map, pixel_size)
     draw_unpaid_lines(edit pass, map, pixel_size)
     draw_roads(edit pass, map, pixel_size)
+    draw_carts(edit pass, map, pixel_size)
     draw_buildings(edit pass, map, pixel_size)
     draw_pins(edit pass, map, pixel_size)
   })

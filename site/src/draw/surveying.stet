@@ -14,6 +14,7 @@ import ./ink { coat, coverage, dark_ink, dashes, distance_to_stroke }
 import ./relief { distance_off_map }
 
 const survey_ink = srgb(0x5b3fa8)
+const survey_wash = srgb(0xe6dcff)
 const debt_ink = srgb(0xc81e2e)
 
 // A survey fades away once it's over.
@@ -35,7 +36,7 @@ fn draw_wash(edit pass: RenderPass, map: Sheet, strength: F32) {
     at = pixel.position_2d()
     amount = covered.sample((at + 1) / (map_size + 1), shading.mix) * step(distance_off_map(at), 0)
     edge = 4 * amount * (1 - amount)
-    coat(coat(transparent, survey_ink, amount * 0.13), white, edge * edge * 0.4) * strength
+    coat(coat(transparent, survey_wash, amount * 0.16), white, edge * edge * 0.4) * strength
   })
 }
 

@@ -1,0 +1,33 @@
+// Horses and carts.
+import gpu
+import graphics { RenderPass }
+import shading { Quad, Rgba, Vec2, srgb, transparent, vec2 }
+import ../world/carts { Cart, cart_on }
+import ../world/sheet { Sheet }
+import ./ink { coat, coverage, distance_to_box, distance_to_stroke }
+
+const chestnut = srgb(0x4a2a16)
+const wagon_blue = srgb(0x17408b)
+const hay = srgb(0xf6dd7a)
+
+pub fn draw_carts(edit pass: RenderPass, map: Sheet, pixel_size: F32) {
+  pass.draw_quads(
+    gpu.Buffer.of(map.roads.filter_map(road => cart_on(road, map.time))),
+    :premultiplied,
+    cart => Quad.square(cart.at, 1.3),
+    (pixel, cart) => cart_color(cart, pixel.position_2d() - cart.at, pixel_size),
+  )
+}
+
+fn cart_color(cart: Cart, offset: Vec2, pixel_size: F32) -> Rgba {
+  at = vec2(cart.facing.dot(offset), cart.facing.cross(offset))
+  horse = distance_to_stroke(at, vec2(0.68, 0), vec2(1.05, 0)) - 0.28 + at.x * 0.17
+  wagon = distance_to_box(at, vec2(0.44, 0.32))
+  load: F32 = if cart.is_loaded { coverage(wagon + 0.16, pixel_size) } else { 0 }
+  team = coat(
+    coat(transparent, chestnut, coverage(horse, pixel_size)),
+    wagon_blue,
+    coverage(wagon, pixel_size),
+  )
+  coat(team, hay, load)
+}
