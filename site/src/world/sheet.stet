@@ -31,6 +31,7 @@ pub type Sheet {
   pub readonly roads: List<Road> = [],
   pub readonly time: F32 = 0,
   pub readonly tracery: Tracery = Tracery(),
+  pub readonly last_answered: Size? = none,
   journeys_through: Map<StationIndex, Int> = Map(),
 }
 
@@ -59,9 +60,9 @@ pub fn Sheet.step(edit self, seconds: F32) {
     @tracery.follow(search, @time)
   }
 
-  if answered is some(farm) and @county.farms[farm].answer is :served(bought) {
-    @begin_road(farm, bought)
-  }
+  farm = answered else return
+  @last_answered = farm
+  if @county.farms[farm].answer is :served(bought) { @begin_road(farm, bought) }
 }
 
 fn Sheet.begin_road(edit self, farm: Size, take bought: Route) {

@@ -1,6 +1,7 @@
 // Everything that the page shows, and the things that a person can do to it.
 import shading { Vec2 }
 import ../country/mountains { new_country }
+import ../country/names { farm_name }
 import ../rules/county { County }
 import ./places { peg_near }
 import ./sheet { Sheet }
@@ -9,9 +10,9 @@ const first_budget = 50_000
 
 pub type Refusal = off_the_map | in_the_lake | too_close
 
-pub type World { pub readonly seed: Int, pub readonly map: Sheet }
+pub type World { pub readonly seed: Size, pub readonly map: Sheet }
 
-pub fn World.new(seed: Int) -> World {
+pub fn World.new(seed: Size) -> World {
   country = new_country(seed)
   World { seed, map: Sheet(County(country.land, country.town, first_budget)) }
 }
@@ -24,5 +25,5 @@ pub fn World.place_farm(edit self, place: Vec2) {
   if not shire.roads.land.is_dry(peg) { fail Refusal.in_the_lake }
   neighbors = shire.farms.map(farm => farm.peg) + [shire.roads.town]
   if neighbors.any(other => other.squared_distance(peg) < 3 * 3) { fail Refusal.too_close }
-  shire.add_farm("Farm", peg)
+  shire.add_farm(farm_name(@seed, shire.farms.size), peg)
 }

@@ -1,0 +1,115 @@
+// A map in words and figures, for the page to show.
+import shading { Vec2 }
+import ../rules/farms { Farm }
+import ../rules/grid { heading_count }
+import ../rules/pieces { Kind, Piece }
+import ./places { place_of }
+import ./sheet { Sheet }
+
+// `verdict` is the price of the farm's road, or else why it has none.
+pub data FarmReport { name: Text, place: Vec2, verdict: Text, is_refused: Bool }
+
+pub data Outlay { kind: Kind, meters: Int, crowns: Int }
+
+pub data Report {
+  town: Vec2,
+  budget: Int,
+  spent: Int,
+  outlays: List<Outlay>,
+  farms: List<FarmReport>,
+  news: Text,
+  is_busy: Bool,
+}
+
+pub fn Report.of(map: Sheet) -> Report {
+  shire = map.county
+  Report {
+    town: place_of(shire.roads.town),
+    budget: shire.budget,
+    spent: shire.spent,
+    outlays: Kind.all.map(kind => outlay(shire.roads.pieces, kind)),
+    farms: shire.farms.map(farm => FarmReport {
+      name: farm.name,
+      place: place_of(farm.peg),
+      verdict: verdict(farm),
+      is_refused: farm.is_refused(),
+    }),
+    news: news(map),
+    is_busy: map.is_busy(),
+  }
+}
+
+fn outlay(built: [Piece], kind: Kind) -> Outlay {
+  chosen = built.filter(piece => piece.kind == kind)
+  Outlay {
+    kind,
+    meters: chosen.sum(piece => piece.meters()),
+    crowns: chosen.sum(piece => Int(piece.price)),
+  }
+}
+
+fn verdict(farm: Farm) -> Text {
+  match farm.answer {
+    :waiting | :reopened => "waiting"
+    :served(road) => road.price().with_commas()
+    :short(_, missing) => "{missing.with_commas()} short"
+    :cut_off => "no route"
+  }
+}
+
+fn news(map: Sheet) -> Text {
+  all = map.county.farms
+  if not map.is_building() and map.county.next_farm() is some(k) {
+    return "Surveying for {all[k].name}…"
+  }
+
+  k = map.last_answered else return "Tap the map to place a farm."
+  name = all[k].name
+  match all[k].answer {
+    :served(road) if road.pieces.is_empty() => "{name} is already on the road, and costs nothing."
+    :served(road) => "{name} gets {describe(road.pieces)}, for {in_crowns(road.price())}."
+    :short(line, missing) => "The road to {name} would cost {in_crowns(line.price())}, which is {missing.with_commas()} more than is left."
+    else => "No cart can reach {name} at any price. Try reshaping the land."
+  }
+}
+
+pub fn in_crowns(amount: Int) -> Text {
+  if amount == 1 { "1 crown" } else { "{amount.with_commas()} crowns" }
+}
+
+pub fn as_distance(meters: Int) -> Text {
+  if meters < 1000 { "{meters} m" } else { "{(F64(meters) / 1000.0).to_fixed(1)} km" }
+}
+
+fn describe(road: [Piece]) -> Text {
+  length = "{as_distance(road.sum(piece => piece.meters()))} of road"
+  counts = [
+    (hairpins(road), "hairpin"),
+    (Int(road.count(piece => piece.kind == :bridge)), "bridge"),
+    (Int(road.count(piece => piece.kind == :tunnel)), "tunnel"),
+  ]
+  match counts
+      .filter(((count, _)) => count > 0)
+      .map(((count, noun)) => count.with_noun(noun, "{noun}s")) {
+    [only] => "{length} with {only}"
+    [first, second] => "{length} with {first} and {second}"
+    [first, second, third] => "{length} with {first}, {second} and {third}"
+    else => length
+  }
+}
+
+// A hairpin turns through six headings or more, which is about 135 degrees, within four pieces.
+fn hairpins(road: [Piece]) -> Int {
+  turns =
+    road.map(piece => (piece.to.heading - piece.from.heading + 8).floor_mod(heading_count) - 8)
+  var count = 0, k = 0
+  while k < turns.size {
+    if turns[k..min(k + 4, turns.size)].sum().abs() >= 6 {
+      (count, k) = (count + 1, k + 5)
+    } else {
+      k += 1
+    }
+  }
+
+  count
+}
