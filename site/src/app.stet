@@ -1,36 +1,31 @@
-// The page.
-import browser
-import shading { Vec2 }
+// The page: a map, and a panel beside it. page/session.stet runs the world that they show.
+import extra/zoomable/buttons
+import widgets/toasts
+import ./page/accounts { Budget, Ledger }
+import ./page/map_view { MapView }
 import ./page/screen
-import ./world/world { World }
-
-var taps: List<Vec2> = []
-
-task play {
-  var scene = World(1), last_frame = await Window.next_frame()
-  loop {
-    now = await Window.next_frame()
-    for place in replace(edit @taps, []) {
-      scene.place_farm(place) catch _ {}
-    }
-
-    // A hidden tab gets no frames, so the gap is limited.
-    scene.step(F32(min(now - last_frame, 100.0) / 1000.0))
-    last_frame = now
-    screen.draw(scene)
-  }
-}
+import ./page/session
+import ./page/viewport { closest_zoom }
 
 view Page() {
-  <main>
-    <div class="map">
-      <canvas
-        role="img"
-        aria-label="A relief map"
-        on.mount={screen.attach(element)}
-        on.pointerup={@taps.push(screen.shown.place_under(event.x, event.y))}
-      ></canvas>
-    </div>
-    if screen.has_gpu == false { <p>"This page needs WebGPU."</p> }
+  <main class="light">
+    if session.ours is some(ours) {
+      <div class="maps">
+        <MapView facts={ours}/>
+        <buttons.Buttons
+          can_zoom_in={screen.shown.zoom.scale < closest_zoom}
+          can_zoom_out={screen.shown.zoom.scale > 1.0}
+          on.zoom={screen.zoom_by(value)}
+        />
+        if screen.has_gpu == false { <p class="alert no-gpu">"This page needs WebGPU."</p> }
+      </div>
+      <aside>
+        <h1>"Switchbacks " <span>"to Every Farm"</span></h1>
+        <p class="news" role="status">{ours.news}</p>
+        <Budget facts={ours}/>
+        <Ledger facts={ours}/>
+      </aside>
+    }
+    <toasts.ToastList/>
   </main>
 }

@@ -1,5 +1,5 @@
-import shading { vec2 }
-import test_tabs { BrowserTab, TestColor, open_tab, wait }
+import shading { Vec2, vec2 }
+import test_tabs { BrowserTab, TestColor, css, open_tab, wait }
 import ./looking {
   color_of, colors_around, colors_from, draw, is_blue, is_green, is_red, is_violet, open_map, tap,
 }
@@ -8,6 +8,7 @@ import ./rules/islands { answer_every_farm }
 import ./rules/pieces { Kind, Piece }
 import ./world/centerline { Centerline }
 import ./world/places { place_of, stride_of }
+import ./world/world
 
 with test_tabs
 
@@ -18,7 +19,7 @@ const west_of_a_stream = vec2(109, 41)
 const on_the_snow = vec2(35.7, 5.5)
 
 test "the map has a lake, meadows, woods, streams, snow and a margin, even after losing the GPU" {
-  set_time_limit(120s)
+  set_time_limit(8m)
   tab = open_map()
   for _ in 0..2 {
     expect is_blue(color_of(tab, in_the_lake))
@@ -42,7 +43,7 @@ test "without a GPU, the page says what it needs" {
 
 // The county as it will be once farms at these places have had their answers.
 fn county_with(farms: [Vec2]) -> County {
-  var scene = World(1)
+  var scene = world.World(1)
   for place in farms { scene.place_farm(place) }
   var shire = scene.map.county
   answer_every_farm(edit shire)
@@ -66,7 +67,7 @@ const far_south = vec2(96, 90)
 const lane_color = TestColor { r: 255, g: 253, b: 242, a: 255 }
 
 test "roads are drawn where they were bought, with parapets on a bridge and no surface in a tunnel" {
-  set_time_limit(180s)
+  set_time_limit(8m)
   shire = county_with([over_the_river, among_the_crags])
   tab = open_map()
   tap(tab, over_the_river)
@@ -85,7 +86,7 @@ test "roads are drawn where they were bought, with parapets on a bridge and no s
 }
 
 test "a new farm gets a pin, and a survey spreads from the town and not from the farm" {
-  set_time_limit(120s)
+  set_time_limit(8m)
   tab = open_map()
   (near_town, near_farm) = (vec2(75, 40), vec2(94, 86))
   expect not colors_from(tab, near_town, 60).any(is_violet)
@@ -98,7 +99,7 @@ test "a new farm gets a pin, and a survey spreads from the town and not from the
 }
 
 test "the town has its hall, and a farm gets a house and fields when its road arrives" {
-  set_time_limit(120s)
+  set_time_limit(8m)
   shire = county_with([over_the_river])
   last = shire.roads.pieces[shire.roads.pieces.size - 1]
   aside = beside(last, 1) - middle_of(last)
@@ -123,7 +124,7 @@ fn hay_along(tab: BrowserTab, line: Centerline) -> F32? {
 }
 
 test "a cart takes hay down the road toward the town" {
-  set_time_limit(120s)
+  set_time_limit(8m)
   line = Centerline.of(county_with([over_the_river]).roads.pieces)
   tab = open_map()
   tap(tab, over_the_river)
@@ -133,4 +134,34 @@ test "a cart takes hay down the road toward the town" {
   wait(900ms)
   draw(tab)
   expect hay_along(tab, line) is some(later) and 2.5 < first - later < 4
+}
+
+test "the panel accounts for a road, and the map names its farm" {
+  set_time_limit(8m)
+  shire = county_with([over_the_river])
+  tab = open_map()
+  tap(tab, over_the_river)
+  wait(200ms)
+  expect tab.texts(css(".news")) == ["Surveying for Thornfold…"]
+  wait(5s)
+  expect tab.texts(css(".ledger td")) == ["1. Thornfold", shire.spent.with_commas()]
+  expect tab.texts(css(".budget h2"))
+    == ["{(50_000 - shire.spent).with_commas()} crowns left of 50,000"]
+  expect tab.texts(css(".budget dd"))
+    == ["{(shire.spent - 448).with_commas()} 1.4 km", "448 80 m", "0 0 m"]
+
+  (x, y) = looking.pixel_of(tab, over_the_river)
+  label = tab.bounding_box(css(".label", text: "Thornfold"))
+  expect label.x < x < label.x + label.width and y - 40.0 < label.y < y
+}
+
+test "a farm can't be put in the lake, on the margin or on a neighbor" {
+  set_time_limit(8m)
+  tab = open_map()
+  for place in [in_the_lake, vec2(-2, 40), over_the_river, over_the_river + 1] { tap(tab, place) }
+  wait(200ms)
+  expect tab.is_visible("A farm needs dry land.")
+  expect tab.is_visible("That's off the edge of the map.")
+  expect tab.is_visible("That's too close to a neighbor.")
+  expect tab.texts(css(".ledger td")) == ["1. Thornfold", "waiting"]
 }

@@ -6,9 +6,10 @@ import test_tabs { BrowserTab, TestColor, css, open_blank_tab, wait }
 pub fn open_map() -> BrowserTab {
   tab = open_blank_tab()
   tab.add_gpu()
-  tab.resize(1300, 800)
+  tab.resize(1390, 800)
   tab.set_frame_rate(20)
   tab.visit("/")
+  wait(50ms)
   draw(tab)
   tab
 }

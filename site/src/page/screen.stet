@@ -1,6 +1,7 @@
 // The GPU, and the canvas that it draws on.
 import browser
 import gpu
+import extra/gestures { Motion }
 import ../draw/backdrop { Backdrop }
 import ../draw/picture { draw_map }
 import ../world/world { World }
@@ -26,14 +27,17 @@ task find_gpu {
 
 pub fn attach(element: HTMLCanvasElement) { @canvas = element }
 
+pub fn follow(motion: Motion) { @shown.follow(motion) }
+
+pub fn zoom_by(scale: F64) {
+  follow(Motion { x: @shown.width / 2.0, y: @shown.height / 2.0, scale })
+}
+
 pub fn draw(scene: World) {
   element = @canvas else return
+  (@shown.width, @shown.height) =
+    (F64(max(element.client_width, 1)), F64(max(element.client_height, 1)))
   if @has_gpu != true { return }
-  @shown = Viewport {
-    ..@shown,
-    width: F64(element.client_width),
-    height: F64(element.client_height),
-  }
 
   var scenery = @kept.take() else Backdrop(scene.map.county.roads.land)
   draw_map(element, scene.map, @shown.camera(), edit scenery)

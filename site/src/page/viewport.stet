@@ -37,3 +37,9 @@ pub fn Viewport.camera(self) -> Camera2d {
   top_left = @place_under(0, 0)
   Camera2d { top_left, size: @place_under(@width, @height) - top_left }
 }
+
+// Where a place is drawn, from (0, 0) at the canvas's top left corner to (1, 1).
+pub fn Viewport.fraction_at(self, place: Vec2) -> Vec2 {
+  seen = @camera()
+  (place - seen.top_left) / seen.size
+}

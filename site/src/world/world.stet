@@ -7,6 +7,7 @@ import ./places { peg_near }
 import ./sheet { Sheet }
 
 const first_budget = 50_000
+pub const grant_size = 5000
 
 pub type Refusal = off_the_map | in_the_lake | too_close
 
@@ -18,6 +19,8 @@ pub fn World.new(seed: Size) -> World {
 }
 
 pub fn World.step(edit self, seconds: F32) { @map.step(seconds) }
+
+pub fn World.grant(edit self) { @map.county.grant(grant_size) }
 
 pub fn World.place_farm(edit self, place: Vec2) {
   peg = peg_near(place) else fail Refusal.off_the_map

@@ -1,0 +1,66 @@
+// The budget, and what it has gone on.
+import fields
+import icons { Icon }
+import extra/data_table
+import ../rules/pieces { Kind }
+import ../world/report { Report, as_distance, in_crowns }
+import ../world/world { grant_size }
+import ./session
+
+table plural(kind: Kind) -> Str {
+  :road   => "Roads"
+  :bridge => "Bridges"
+  :tunnel => "Tunnels"
+}
+
+pub view Budget(facts: Report) {
+  <section class="budget" aria-label="Budget">
+    <header>
+      <h2>
+        "{in_crowns(facts.budget - facts.spent)} "
+        <small>"left of {facts.budget.with_commas()}"</small>
+      </h2>
+      <button class="small" on.click={session.send(:grant)}>
+        <Icon name={icons.coins}/>"Grant {grant_size.with_commas()}"
+      </button>
+    </header>
+    <div class="bar">
+      for part in facts.outlays key part.kind {
+        <span
+          class="kind-{part.kind.name}"
+          style.width="{F64(part.crowns) * 100.0 / F64(facts.budget)}%"
+        ></span>
+      }
+    </div>
+    <dl>
+      for part in facts.outlays key part.kind {
+        <div class="kind-{part.kind.name}">
+          <dt>{plural(part.kind)}</dt>
+          <dd>"{part.crowns.with_commas()} " <small>{as_distance(part.meters)}</small></dd>
+        </div>
+      }
+    </dl>
+  </section>
+}
+
+data Entry { number: Int, name: Text, verdict: Text }
+Entry is fields.Fields
+
+pub view Ledger(facts: Report) {
+  live entries = List.filled_by(facts.farms.size, k => {
+    Entry { number: k + 1, name: facts.farms[k].name, verdict: facts.farms[k].verdict }
+  })
+
+  live columns = [
+    data_table.column("name", "Farm", sortable: false),
+    data_table.column("verdict", "Crowns", sortable: false, numeric: true),
+  ]
+  live book = data_table.table(@entries, entry => "{entry.number}", @columns, is_paged: false)
+
+  <data_table.Table table={@book} label="Farms" empty="No farms yet." cards={false} class="ledger">
+    view cell(entry, field) {
+      if field == "name" { <span class="muted">"{entry.number}. "</span> }
+      {@book.cell_text(entry, field)}
+    }
+  </data_table.Table>
+}

@@ -1,0 +1,47 @@
+// A map's canvas, with its lettering laid over it.
+import browser
+import shading { Vec2 }
+import ../world/report { Report }
+import ./hand
+import ./screen
+import ./session
+
+pub view MapView(facts: Report) {
+  <div class="map">
+    <canvas
+      role="img"
+      aria-label="A shaded relief map of {session.town_name}, its farms and their roads"
+      on.mount={screen.attach(element)}
+      on.pointerdown={hand.press(event)}
+      on.pointermove={hand.move(event)}
+      on.pointerup={hand.lift(event)}
+      on.pointercancel={hand.cancel(event)}
+      on.wheel.prevent={hand.turn_wheel(event)}
+    ></canvas>
+    <Label above={facts.town} clearance={5}><b>{session.town_name}</b></Label>
+    for k, farm in facts.farms key k {
+      <Label above={farm.place} clearance={1.7}>
+        <i>{farm.name}</i>
+        if farm.is_refused { <strong>{farm.verdict}</strong> }
+      </Label>
+    }
+  </div>
+}
+
+// A label is `clearance` pegs above its place, or below one that's at the top of the map. It's
+// shifted toward the middle, so that it doesn't run off either side.
+view Label(above: Vec2, clearance: F32, children: view()) {
+  is_below = above.y < clearance + 5
+  at = screen.shown.fraction_at(
+    above + shading.vec2(0, if is_below { clearance } else { -clearance })
+  ) * 100
+
+  <div
+    class="label"
+    style.left="{at.x}%"
+    style.top="{at.y}%"
+    style.translate="{-10 - at.x * 0.8}% {if is_below { 0 } else { -100 }}%"
+  >
+    children()
+  </div>
+}

@@ -1,0 +1,48 @@
+// Runs the world. It's large and changes at every frame, so it isn't in a var: the views send it
+// commands, and it sends them reports.
+import shading { Vec2 }
+import widgets/toasts
+import ../country/names
+import ../world/report { Report }
+import ../world/world { Refusal, World }
+import ./screen
+
+pub type Command = place_farm(Vec2) | grant
+
+pub var ours: Report? = none
+pub var town_name = ""
+var inbox: List<Command> = []
+
+pub fn send(command: Command) { @inbox.push(command) }
+
+task play {
+  var scene = World(1), last_frame = await Window.next_frame()
+  loop {
+    now = await Window.next_frame()
+    for command in replace(edit @inbox, []) { obey(edit scene, command) }
+
+    // A hidden tab gets no frames, so the gap is limited.
+    scene.step(F32(min(now - last_frame, 100.0) / 1000.0))
+    last_frame = now
+    publish(scene)
+    screen.draw(scene)
+  }
+}
+
+fn obey(edit scene: World, command: Command) {
+  match command {
+    :place_farm(place) => scene.place_farm(place) catch refusal { toasts.show(explain(refusal)) }
+    :grant => scene.grant()
+  }
+}
+
+table explain(refusal: Refusal) -> Str {
+  :off_the_map => "That's off the edge of the map."
+  :in_the_lake => "A farm needs dry land."
+  :too_close   => "That's too close to a neighbor."
+}
+
+fn publish(scene: World) {
+  latest = Report.of(scene.map)
+  if @ours != latest { (@ours, @town_name) = (latest, names.town_name(scene.seed)) }
+}
