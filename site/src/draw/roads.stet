@@ -1,7 +1,9 @@
 // Roads, in the symbols of a printed map.
 import gpu
 import graphics { RenderPass }
-import shading { Rgb, Rgba, Vec2, abs, srgb, transparent, vec2 }
+import shading { Quad, Rgb, Rgba, Vec2, abs, srgb, transparent, vec2 }
+import ../rules/grid { meters_between_pegs }
+import ../rules/pieces { loop_radius }
 import ../world/centerline { Stroke }
 import ../world/sheet { Sheet }
 import ./ink { coat, coverage, dark_ink, dashes, distance_to_stroke, shadow_ink }
@@ -35,13 +37,17 @@ pub fn draw_roads(edit pass: RenderPass, map: Sheet, pixel_size: F32) {
   pass.draw_quads(
     all,
     :premultiplied,
-    paving => shading.Quad.stroke(paving.stroke.from, paving.stroke.to, 1),
+    paving => Quad.stroke(
+      paving.stroke.from,
+      paving.stroke.to,
+      if paving.stroke.is_spiral { 3.2 } else { 1.1 },
+    ),
     (pixel, paving) => paving.edges(pixel.position_2d(), pixel_size),
   )
   pass.draw_quads(
     all,
     :alpha,
-    paving => shading.Quad.stroke(paving.stroke.from, paving.stroke.to, 0.5),
+    paving => Quad.stroke(paving.stroke.from, paving.stroke.to, 0.5),
     (pixel, paving) => paving.surface(pixel.position_2d(), pixel_size),
   )
 }
@@ -55,36 +61,52 @@ fn Paving.surface(self, at: Vec2, pixel_size: F32) -> Rgba {
 }
 
 fn Paving.edges(self, at: Vec2, pixel_size: F32) -> Rgba {
-  along = (at - @stroke.from).dot(@stroke.direction())
-  aside = abs((at - @stroke.from).cross(@stroke.direction())) - @half_width
-  past_the_end = max(-along, along - @stroke.length())
-  within = coverage(past_the_end, pixel_size)
   match @stroke.kind {
-    :road => {
-      // Hachures show how wide a cutting or a bank is.
-      hachures = dashes(@stroke.start + along, 0.3, 0.11, pixel_size)
-        * coverage(aside - abs(@stroke.level) * 0.18, pixel_size)
-      coat(
-        coat(transparent, earth, hachures * within * 0.85),
-        dark_ink,
-        coverage(@distance(at) - 0.06 - pixel_size * 0.7, pixel_size),
-      )
-    }
-    :bridge => {
-      // The parapets splay out at each end.
-      splay = max(past_the_end + 0.1, 0)
-      parapets = coverage(max(abs(aside - 0.12 - splay) - 0.14, past_the_end - 0.3), pixel_size)
-      shadow = coverage(@distance(at - vec2(0.35, 0.35)) - 0.1, 0.3)
-      coat(coat(transparent, shadow_ink, shadow * 0.4), dark_ink, parapets)
-    }
-    :tunnel => {
-      walls = dashes(along, 0.6, 0.36, pixel_size)
-        * coverage(abs(aside - 0.08) - 0.06 - pixel_size * 0.5, pixel_size)
-      portals = coverage(
-        abs(min((at - @stroke.from).length(), (at - @stroke.to).length()) - 0.45) - 0.13,
-        pixel_size,
-      )
-      coat(transparent, dark_ink, max(walls, portals) * within)
-    }
+    :road => @verges(at, pixel_size)
+    :bridge => @parapets(at, pixel_size)
+    :tunnel => @tunnel_walls(at, pixel_size)
   }
+}
+
+fn Paving.along(self, at: Vec2) -> F32 { (at - @stroke.from).dot(@stroke.direction()) }
+
+fn Paving.past_the_side(self, at: Vec2) -> F32 {
+  abs((at - @stroke.from).cross(@stroke.direction())) - @half_width
+}
+
+fn Paving.past_the_end(self, at: Vec2) -> F32 { max(-@along(at), @along(at) - @stroke.length()) }
+
+// Hachures show how wide a cutting or a bank is.
+fn Paving.verges(self, at: Vec2, pixel_size: F32) -> Rgba {
+  earthworks = max(@past_the_side(at) - abs(@stroke.level) * 0.18, @past_the_end(at))
+  hachures = dashes(@stroke.start + @along(at), 0.3, 0.11, pixel_size)
+  dug = coat(transparent, earth, hachures * coverage(earthworks, pixel_size) * 0.85)
+  coat(dug, dark_ink, coverage(@distance(at) - 0.06 - pixel_size * 0.7, pixel_size))
+}
+
+// The parapets splay out at each end, and the piers stand out from them.
+fn Paving.parapets(self, at: Vec2, pixel_size: F32) -> Rgba {
+  splay = max(@past_the_end(at) + 0.1, 0)
+  thickness = 0.16 + dashes(@along(at), 0.9, 0.3, pixel_size) * 0.14
+  walls = max(abs(@past_the_side(at) - 0.12 - splay) - thickness, @past_the_end(at) - 0.3)
+  shadow = coverage(@distance(at - vec2(0.4, 0.4)) - 0.15, 0.3)
+  coat(coat(transparent, shadow_ink, shadow * 0.4), dark_ink, coverage(walls, pixel_size))
+}
+
+fn Paving.tunnel_walls(self, at: Vec2, pixel_size: F32) -> Rgba {
+  pen = 0.06 + pixel_size * 0.5
+  walls = coverage(abs(@past_the_side(at) - 0.08) - pen, pixel_size)
+  from_portal = min((at - @stroke.from).length(), (at - @stroke.to).length())
+  portals = coverage(abs(from_portal - 0.45) - 0.13, pixel_size)
+  bore = max(walls * dashes(@along(at), 0.6, 0.36, pixel_size), portals)
+  loops: F32 = if @stroke.is_spiral { @loop_walls(at, pen, pixel_size) } else { 0 }
+  coat(transparent, dark_ink, max(bore * coverage(@past_the_end(at), pixel_size), loops))
+}
+
+// A spiral's loops lie one above another, so they're drawn as one circle.
+fn Paving.loop_walls(self, at: Vec2, pen: F32, pixel_size: F32) -> F32 {
+  radius = F32(loop_radius) / meters_between_pegs
+  offset = at - @stroke.from.mix(@stroke.to, 0.5) - @stroke.direction().perpendicular() * radius
+  walls = abs(abs(offset.length() - radius) - @half_width - 0.08) - pen
+  coverage(walls, pixel_size) * dashes(offset.y.atan2(offset.x) * radius, 0.6, 0.36, pixel_size)
 }

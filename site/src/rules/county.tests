@@ -36,8 +36,8 @@ test "what's missing is worked out again after money goes to another farm" {
   expect shire.spent == 80 and missing(shire.farms[0]) == 130
 }
 
-test "a farm that's cut off is served once its pillar is leveled" {
-  var shire = County(island(8, 4, peg => if peg.x == 7 { 900 } else { 50 }), town, 1000)
+test "a farm that's cut off is served once it's raised from the lake" {
+  var shire = County(island(8, 4, peg => if peg.x == 7 { -10 } else { 50 }), town, 1000)
   settle(edit shire, 7, 1)
   expect shire.farms[0].answer == :cut_off
   shire.reshape(island(10, 4, _ => 50))

@@ -13,30 +13,49 @@ const bend_price = 2
 const deck_price_per_meter = 4
 const pier_price_per_meter = 8
 const tunnel_price_per_meter = 6
+const spiral_price_per_meter = 10
 
 // A bridge has to clear the ground by this many decimeters, and a tunnel needs as much over it.
 const clearance = 30
 const deepest_earthworks = 100
 
+// A spiral tunnel gains its height by whole loops inside the mountain. A loop's length is rounded
+// down.
+pub const loop_radius = 25
+const loop_meters = loop_radius * 628 / 100
+claim loop_radius >= grid.turning_radius
+
 pub type Kind = road | bridge | tunnel
 
+const spiral_strides = 3
 const longest_span = 12
 pub type Strides = u8 where 1 <= it <= longest_span
 
 // The ways to go on from a station are numbered. A road goes one stride, with any turn and to any
-// level. A span, which is a bridge or a tunnel, goes straight on for two strides or more.
+// level. A span, which is a bridge or a tunnel, goes straight on for two strides or more. The last
+// move is a spiral.
 const road_count = 5 * level_count
-pub const move_count: u8 = road_count + longest_span - 1
+pub const move_count: u8 = road_count + longest_span
 pub type Move = u8 where it < move_count
 
-pub data Piece { from: Station, to: Station, kind: Kind, strides: Strides, price: Price }
+pub data Piece {
+  from: Station,
+  to: Station,
+  kind: Kind,
+  strides: Strides,
+  loops: u8 = 0,
+  price: Price,
+}
 
-pub fn Piece.meters(self) -> Int { Int(stride(@to.heading).meters) * @strides }
+pub fn Piece.meters(self) -> Int {
+  Int(stride(@to.heading).meters) * @strides + Int(@loops) * loop_meters
+}
 
-// The piece keeps to the gradient limit. Both sides are squared, to keep the distance between its
-// ends exact, and are in decimeters.
+// The piece keeps to the gradient limit: whatever run its loops don't give it, the distance between
+// its ends does. Both sides are in decimeters, and are squared to keep that distance exact.
 pub spec fn Piece.is_gentle(self, land: Land) -> Bool {
-  run_needed = (@to.height(land) - @from.height(land)) * run_per_rise
+  rise = (@to.height(land) - @from.height(land)).abs()
+  run_needed = max(rise * run_per_rise - @loops * loop_meters * 10, 0)
   spacing = meters_between_pegs * 10
   run_needed * run_needed <= @from.peg.squared_distance(@to.peg) * spacing * spacing
 }
@@ -52,6 +71,7 @@ pub spec fn Piece.suits_a_cart(self, land: Land) -> Bool {
 pub fn plan(land: Land, from: Station, move: Move) -> Piece? {
   claim if result is some(piece) { piece.from == from and piece.suits_a_cart(land) }
 
+  if move == move_count - 1 { return plan_spiral(land, from) }
   if move >= road_count { return plan_span(land, from, move - road_count + 2) }
   plan_road(land, from, Int(move) / level_count - 2, Int(move) % level_count - top_level)
 }
@@ -83,6 +103,22 @@ fn plan_span(land: Land, from: Station, strides: Strides) -> Piece? {
   proof grid.strides_are_no_shorter(from.peg, to.peg, from.heading, strides)
   (kind, price) = try price_span(land, from, to, strides)
   Piece { from, to, kind, strides, price }
+}
+
+// This is the last resort, which gives even a summit its price.
+fn plan_spiral(land: Land, from: Station) -> Piece? {
+  claim if result is some(piece) { piece.from == from and piece.suits_a_cart(land) }
+
+  if from.level != 0 { return none }
+  to = Station { ..from, peg: try from.peg.ahead(from.heading, spiral_strides) }
+  straight = Int(stride(from.heading).meters) * spiral_strides
+  run_lacking = (to.height(land) - from.height(land)).abs() * run_per_rise - straight * 10
+  if run_lacking <= 0 or not land.is_dry(to.peg) { return none }
+
+  proof grid.strides_are_no_shorter(from.peg, to.peg, from.heading, spiral_strides)
+  loops = run_lacking.ceil_div(loop_meters * 10)
+  price = (straight + loops * loop_meters) * spiral_price_per_meter
+  Piece { from, to, kind: :tunnel, strides: spiral_strides, loops: u8(loops), price }
 }
 
 fn can_join(land: Land, from: Station, to: Station, meters: Int) -> Bool {

@@ -66,3 +66,11 @@ test "a slanting stride can't hop over a thin ridge" {
   land = Land.shaped_by(peg => if peg.x == 11 { 900 } else { 0 })
   expect plan_road(land, facing_east, each(-1, 1), 0) is none
 }
+
+// A rise of 20 meters needs a run of 320, and three strides only give 60.
+test "a spiral has just enough loops for its height" {
+  spiral = plan_spiral(plain_with_strip(300), facing_east)
+  expect spiral?.loops == 2 and spiral?.meters() == 60 + 2 * 157 and spiral?.price == 3740
+  expect plan_spiral(plain_with_strip(130), facing_east) is none
+  expect plan_spiral(plain_with_strip(-100), facing_east) is none
+}

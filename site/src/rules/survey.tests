@@ -35,10 +35,16 @@ test "a river is bridged, and a wall of rock is tunneled" {
   expect found.pieces.map(piece => piece.kind) == [:road, :road, kind, :road, :road]
 }
 
-test "no route leads to the top of a pillar" {
-  pillar = Peg { x: 5, y: 2 }
-  country = island(8, 5, peg => if peg == pillar { 900 } else { 50 })
-  expect cheapest_route(Network(country, town), pillar) is none
+test "even the top of a pillar can be reached, by a spiral" {
+  pillar = Peg { x: 5, y: 1 }
+  found = first_route(island(8, 5, peg => if peg == pillar { 900 } else { 50 }), 5, 1)
+  expect found.pieces.map(piece => Int(piece.loops)).last() == (85 * 16 - 60).ceil_div(157)
+}
+
+test "no route leads to an island that's beyond the longest bridge" {
+  rock = Peg { x: 40, y: 2 }
+  country = island(41, 5, peg => if peg.x < 8 or peg == rock { 50 } else { -50 })
+  expect cheapest_route(Network(country, town), rock) is none
 }
 
 test "a second road branches from the first, and a farm beside the road is served for nothing" {

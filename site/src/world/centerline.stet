@@ -5,7 +5,15 @@ import ./places { place_of, stride_of }
 
 // `start` is the distance along the road, and `piece` is a position in the road's list of pieces.
 // `level` is that of a station, and changes gradually from one to the next.
-pub data Stroke { from: Vec2, to: Vec2, start: F32, kind: Kind, level: F32, piece: u32 }
+pub data Stroke {
+  from: Vec2,
+  to: Vec2,
+  start: F32,
+  kind: Kind,
+  level: F32,
+  piece: u32,
+  is_spiral: Bool,
+}
 
 pub fn Stroke.length(self) -> F32 { (@to - @from).length() }
 
@@ -28,10 +36,15 @@ pub fn Centerline.of(pieces: [Piece]) -> Centerline {
     line.round_corner(piece, k)
     end = place_of(piece.to.peg)
     if piece.strides > 1 {
-      line.extend(end - stride_of(piece.to.heading) / 2, piece.kind, 0, k)
+      line.extend(
+        end - stride_of(piece.to.heading) / 2,
+        k,
+        kind: piece.kind,
+        is_spiral: piece.loops > 0,
+      )
     }
 
-    if k == pieces.size - 1 { line.extend(end, :road, 0, k) }
+    if k == pieces.size - 1 { line.extend(end, k) }
   }
 
   line
@@ -43,12 +56,19 @@ fn Centerline.round_corner(edit self, piece: Piece, k: Size) {
   for part in 1..=strokes_per_corner {
     t = F32(part) / strokes_per_corner
     level = mix(@strokes.last()?.level else 0, F32(piece.from.level), 0.5)
-    @extend(entry.mix(corner, t).mix(corner.mix(exit, t), t), :road, level, k)
+    @extend(entry.mix(corner, t).mix(corner.mix(exit, t), t), k, level: level)
   }
 }
 
-fn Centerline.extend(edit self, to: Vec2, kind: Kind, level: F32, piece: Size) {
-  stroke = Stroke { from: @end, to, start: @length, kind, level, piece: u32(piece) }
+fn Centerline.extend(
+  edit self,
+  to: Vec2,
+  piece: Size,
+  kind: Kind = :road,
+  level: F32 = 0,
+  is_spiral: Bool = false,
+) {
+  stroke = Stroke { from: @end, to, start: @length, kind, level, piece: u32(piece), is_spiral }
   @length += stroke.length()
   @end = to
   @strokes.push(stroke)

@@ -69,7 +69,7 @@ fn news(map: Sheet) -> Text {
     :served(road) if road.pieces.is_empty() => "{name} is already on the road, and costs nothing."
     :served(road) => "{name} gets {describe(road.pieces)}, for {in_crowns(road.price())}."
     :short(line, missing) => "The road to {name} would cost {in_crowns(line.price())}, which is {missing.with_commas()} more than is left."
-    else => "No cart can reach {name} at any price. Try reshaping the land."
+    else => "{name} is cut off by water, and no road can reach it at any price."
   }
 }
 
