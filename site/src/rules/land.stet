@@ -18,12 +18,12 @@ pub fn Land.height(self, peg: Peg) -> Height { @heights[peg.index()] }
 
 pub fn Land.is_dry(self, peg: Peg) -> Bool { @height(peg) >= 0 }
 
-// The square of the ground's steepness, where that's in percent.
+// The square of the ground's steepness, where that's in percent. At the map's edge, it's measured
+// one peg in.
 pub fn Land.squared_slope(self, peg: Peg) -> Int {
-  across = @height(Peg { ..peg, x: min(peg.x + 1, columns - 1) })
-    - @height(Peg { ..peg, x: max(peg.x - 1, 0) })
-  down = @height(Peg { ..peg, y: min(peg.y + 1, rows - 1) })
-    - @height(Peg { ..peg, y: max(peg.y - 1, 0) })
+  (x, y) = (peg.x.clamp(1, columns - 2), peg.y.clamp(1, rows - 2))
+  across = @height(Peg { x: x + 1, y }) - @height(Peg { x: x - 1, y })
+  down = @height(Peg { x, y: y + 1 }) - @height(Peg { x, y: y - 1 })
 
   // Each of those is over 400 decimeters.
   (across * across + down * down) / 16

@@ -5,3 +5,8 @@ test "land is kept between the bed of the lake and the highest peak" {
   expect land.height(Peg { x: 127, y: 0 }) == 5000
   expect land.is_dry(Peg { x: 10, y: 0 }) and not land.is_dry(Peg { x: 9, y: 95 })
 }
+
+test "a slope is as steep at the map's edge as in its middle" {
+  land = Land.shaped_by(peg => peg.x * 6 + peg.y * 8)
+  expect land.squared_slope(Peg { x: each(0, 50, 127), y: each(0, 50, 95) }) == 25
+}
