@@ -22,6 +22,8 @@ main { display: grid; grid-template: minmax(0, 1fr) / minmax(0, 1fr) 330px; heig
 .map canvas { position: absolute; width: 100%; height: 100%; touch-action: none; cursor: crosshair; }
 .no-gpu { position: absolute; inset: 2rem 2rem auto; }
 
+.ring { position: absolute; aspect-ratio: 1; border: 1.5px dashed var(--ink); border-radius: 50%; opacity: 0.6; pointer-events: none; }
+
 .label {
   position: absolute;
   display: grid;
@@ -49,6 +51,9 @@ aside {
 aside > * { flex: none; margin: 0; }
 h1 { font-size: 28px; line-height: 1.1; }
 h1 span { display: block; font-size: 18px; font-style: italic; font-weight: normal; }
+.tools { display: grid; gap: 6px; }
+.tools .segmented { display: flex; width: auto; }
+.tools button { flex: auto; gap: 4px; padding-inline: 6px; }
 .news { min-height: 4.2em; padding-left: 12px; border-left: 3px solid #5b3fa8; font: italic 15px / 1.4 var(--serif); }
 
 .kind-road { --kind: #e3a92b; }

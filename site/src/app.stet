@@ -2,6 +2,7 @@
 import extra/zoomable/buttons
 import widgets/toasts
 import ./page/accounts { Budget, Ledger }
+import ./page/controls { Tools }
 import ./page/map_view { MapView }
 import ./page/screen
 import ./page/session
@@ -21,6 +22,7 @@ view Page() {
       </div>
       <aside>
         <h1>"Switchbacks " <span>"to Every Farm"</span></h1>
+        <Tools/>
         <p class="news" role="status">{ours.news}</p>
         <Budget facts={ours}/>
         <Ledger facts={ours}/>

@@ -165,3 +165,28 @@ test "a farm can't be put in the lake, on the margin or on a neighbor" {
   expect tab.is_visible("That's too close to a neighbor.")
   expect tab.texts(css(".ledger td")) == ["1. Thornfold", "waiting"]
 }
+
+test "holding the pointer digs a lake, and raising the ground dries it again" {
+  set_time_limit(8m)
+  tab = open_map()
+  for (tool, time) in [("Lower", 1s), ("Raise", 2s)] {
+    tab.click(tool)
+    (x, y) = looking.pixel_of(tab, on_a_meadow)
+    tab.point_at(css("canvas"), x, y)
+    tab.pointer_down()
+    wait(time)
+    draw(tab)
+    tab.pointer_up()
+    expect is_blue(color_of(tab, on_a_meadow - 2)) == (tool == "Lower")
+  }
+
+  expect tab.is_visible("No farms yet.")
+}
+
+test "a farm can be placed with the keys" {
+  set_time_limit(8m)
+  tab = open_map()
+  for key in ["down", "down", "down", "enter"] { tab.press_in(css("canvas"), key) }
+  wait(200ms)
+  expect tab.texts(css(".news")) == ["Surveying for Thornfold…"]
+}

@@ -1,24 +1,82 @@
-// What the pointer does to the map.
+// What the pointer and the keys do to the map.
+import shading { Vec2, vec2 }
 import extra/gestures { Pointers }
+import ../country/brush { Brush, Effect }
+import ../world/places { map_size }
 import ./screen
 import ./session
 
+pub table Tool | label: Str | effect: Effect? | hint: Str {
+  farm         | "Farm"     | none            | "Tap to place a farm. Drag to pan, and scroll to zoom."
+  raise        | "Raise"    | :raise          | "Hold or drag to raise a mountain. Roads stay put."
+  lower        | "Lower"    | :lower          | "Hold or drag to dig a valley or a lake."
+  smooth       | "Smooth"   | :smooth         | "Hold or drag to wear crags down."
+}
+
+pub var tool = Tool.farm
+
+// The place that the tool is over.
+pub var aim: Vec2? = none
+var is_held = false
 var pointers = Pointers()
 
+pub fn choose(chosen: Tool) { @tool = chosen }
+
+pub fn held_brush() -> Brush? {
+  if @is_held { Brush { at: try @aim, effect: try @tool.effect } } else { none }
+}
+
+// ## The pointer
+
 pub fn press(event: PointerEvent) {
-  if event.button == 0 { @pointers.press(event) }
+  if event.button != 0 { return }
+  @pointers.press(event)
+  @aim = screen.shown.place_under(event.x, event.y)
+
+  // A second finger makes it a pinch.
+  @is_held = @pointers.count() == 1
 }
 
 pub fn move(event: PointerEvent) {
-  if @pointers.move(event) is some(motion) { screen.follow(motion) }
+  if @pointers.move(event) is some(motion) and held_brush() is none { screen.follow(motion) }
+  @aim = screen.shown.place_under(event.x, event.y)
 }
 
 pub fn lift(event: PointerEvent) {
-  if @pointers.lift(event) {
-    session.send(:place_farm(screen.shown.place_under(event.x, event.y)))
-  }
+  @is_held = false
+  if @pointers.lift(event) { tap() }
 }
 
-pub fn cancel(event: PointerEvent) { @pointers.cancel(event) }
+pub fn cancel(event: PointerEvent) {
+  @pointers.cancel(event)
+  leave()
+}
+
+pub fn leave() { (@aim, @is_held) = (none, false) }
 
 pub fn turn_wheel(event: PointerEvent) { screen.follow(gestures.wheel(event, always_zooms: true)) }
+
+fn tap() {
+  if @tool == :farm and @aim is some(place) { session.send(:place_farm(place)) }
+}
+
+// ## The keys
+
+pub fn press_key(event: KeyEvent) {
+  match event.key {
+    "ArrowLeft" => nudge(vec2(-2, 0))
+    "ArrowRight" => nudge(vec2(2, 0))
+    "ArrowUp" => nudge(vec2(0, -2))
+    "ArrowDown" => nudge(vec2(0, 2))
+    "Enter" => if not replace(edit @is_held, true) { tap() }
+    else => return
+  }
+
+  event.prevent_default()
+}
+
+pub fn let_go() { @is_held = false }
+
+fn nudge(offset: Vec2) {
+  @aim = ((@aim else map_size / 2) + offset).max(Vec2.zero()).min(map_size)
+}

@@ -1,6 +1,7 @@
 // A map's canvas, with its lettering laid over it.
 import browser
 import shading { Vec2 }
+import ../country/brush { brush_radius }
 import ../world/report { Report }
 import ./hand
 import ./screen
@@ -9,15 +10,21 @@ import ./session
 pub view MapView(facts: Report) {
   <div class="map">
     <canvas
-      role="img"
-      aria-label="A shaded relief map of {session.town_name}, its farms and their roads"
+      role="application"
+      tabindex="0"
+      aria-label="A shaded relief map of {session.town_name}. The arrow keys aim, and Enter uses the tool."
       on.mount={screen.attach(element)}
       on.pointerdown={hand.press(event)}
       on.pointermove={hand.move(event)}
       on.pointerup={hand.lift(event)}
       on.pointercancel={hand.cancel(event)}
+      on.pointerleave={hand.leave()}
+      on.keydown={hand.press_key(event)}
+      on.keyup={if event.key == "Enter" { hand.let_go() }}
+      on.blur={hand.let_go()}
       on.wheel.prevent={hand.turn_wheel(event)}
     ></canvas>
+    if hand.aim is some(place) { <Ring around={place}/> }
     <Label above={facts.town} clearance={5}><b>{session.town_name}</b></Label>
     for k, farm in facts.farms key k {
       <Label above={farm.place} clearance={1.7}>
@@ -44,4 +51,12 @@ view Label(above: Vec2, clearance: F32, children: view()) {
   >
     children()
   </div>
+}
+
+view Ring(around: Vec2) {
+  radius: F32 = if hand.tool == :farm { 1 } else { brush_radius }
+  corner = screen.shown.fraction_at(around - radius) * 100
+  size = screen.shown.fraction_at(around + radius) * 100 - corner
+
+  <div class="ring" style.left="{corner.x}%" style.top="{corner.y}%" style.width="{size.x}%"></div>
 }

@@ -5,6 +5,7 @@ import widgets/toasts
 import ../country/names
 import ../world/report { Report }
 import ../world/world { Refusal, World }
+import ./hand
 import ./screen
 
 pub type Command = place_farm(Vec2) | grant
@@ -22,7 +23,7 @@ task play {
     for command in replace(edit @inbox, []) { obey(edit scene, command) }
 
     // A hidden tab gets no frames, so the gap is limited.
-    scene.step(F32(min(now - last_frame, 100.0) / 1000.0))
+    scene.step(F32(min(now - last_frame, 100.0) / 1000.0), hand.held_brush())
     last_frame = now
     publish(scene)
     screen.draw(scene)

@@ -1,5 +1,6 @@
 // One map as it unfolds in time: the survey spreads, and then the road creeps along its line.
 import shading { Vec2 }
+import ../country/brush { Brush }
 import ../rules/county { County }
 import ../rules/pieces { Piece }
 import ../rules/route { Route }
@@ -43,6 +44,12 @@ pub fn Sheet.is_busy(self) -> Bool { @is_building() or @county.next_farm() is no
 
 pub fn Sheet.has_open_road(self, farm: Size) -> Bool {
   @roads.any(road => road.farm == farm and road.opens() <= @time)
+}
+
+// Time passes, but nothing can be surveyed while the ground is moving.
+pub fn Sheet.sculpt(edit self, held: Brush, seconds: F32) {
+  @time += seconds
+  @county.reshape(held.sculpt(@county.roads, seconds, @time))
 }
 
 pub fn Sheet.step(edit self, seconds: F32) {

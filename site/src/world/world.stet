@@ -1,5 +1,6 @@
 // Everything that the page shows, and the things that a person can do to it.
 import shading { Vec2 }
+import ../country/brush { Brush }
 import ../country/mountains { new_country }
 import ../country/names { farm_name }
 import ../rules/county { County }
@@ -18,7 +19,9 @@ pub fn World.new(seed: Size) -> World {
   World { seed, map: Sheet(County(country.land, country.town, first_budget)) }
 }
 
-pub fn World.step(edit self, seconds: F32) { @map.step(seconds) }
+pub fn World.step(edit self, seconds: F32, held: Brush? = none) {
+  if held is some(tool) { @map.sculpt(tool, seconds) } else { @map.step(seconds) }
+}
 
 pub fn World.grant(edit self) { @map.county.grant(grant_size) }
 

@@ -1,0 +1,33 @@
+import shading { vec2 }
+
+const center = Peg { x: 40, y: 40 }
+
+fn after_a_second(take roads: Network, effect: Effect, frames: Int) -> Network {
+  for frame in 0..frames {
+    roads.reshape(
+      Brush { at: vec2(40, 40), effect }.sculpt(roads, 1 / F32(frames), F32(frame) / F32(frames))
+    )
+  }
+
+  roads
+}
+
+fn plain() -> Network { Network(Land.shaped_by(_ => 100), Peg { x: 1, y: 1 }) }
+
+test "a brush raises a hill or digs a lake, and only within its radius" {
+  hill = after_a_second(plain(), :raise, 10).land
+  expect hill.height(center) > hill.height(Peg { x: 45, y: 40 }) > 100
+  expect hill.height(Peg { x: 50, y: 40 }) == 100
+  expect not after_a_second(plain(), :lower, 10).land.is_dry(center)
+}
+
+test "smoothing wears a peak down" {
+  hill = after_a_second(plain(), :raise, 10)
+  expect 100 < after_a_second(hill, :smooth, 10).land.height(center) < hill.land.height(center) - 50
+}
+
+test "a fast screen sculpts as much as a slow one" {
+  (slow, fast) =
+    (after_a_second(plain(), :raise, 10).land, after_a_second(plain(), :raise, 144).land)
+  for k, height in slow.heights { expect (height - fast.heights[k]).abs() <= 5 }
+}
