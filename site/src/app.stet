@@ -1,8 +1,9 @@
 // The page: a map, and a panel beside it. page/session.stet runs the world that they show.
 import extra/zoomable/buttons
+import widgets/dialog
 import widgets/toasts
 import ./page/accounts { Budget, Ledger }
-import ./page/controls { Tools }
+import ./page/controls { Beginnings, Tools }
 import ./page/map_view { MapView }
 import ./page/screen
 import ./page/session
@@ -26,8 +27,10 @@ view Page() {
         <p class="news" role="status">{ours.news}</p>
         <Budget facts={ours}/>
         <Ledger facts={ours}/>
+        <Beginnings has_farms={not ours.farms.is_empty()}/>
       </aside>
     }
+    <dialog.ConfirmDialog/>
     <toasts.ToastList/>
   </main>
 }

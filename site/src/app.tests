@@ -190,3 +190,17 @@ test "a farm can be placed with the keys" {
   wait(200ms)
   expect tab.texts(css(".news")) == ["Surveying for Thornfold…"]
 }
+
+test "settlers come until the person places a farm, and a new country starts afresh" {
+  set_time_limit(8m)
+  tab = open_tab("/")
+  wait(1s)
+  expect tab.texts(css(".label")) == ["Wethermere", "Thornfold"]
+  tap(tab, over_the_river)
+  wait(100ms)
+  expect not tab.is_checked("Let settlers come")
+  tab.click("New country")
+  tab.click("Leave")
+  wait(100ms)
+  expect tab.is_visible("No farms yet.") and not tab.is_visible("Wethermere")
+}

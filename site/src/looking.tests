@@ -2,14 +2,16 @@
 import shading { Vec2 }
 import test_tabs { BrowserTab, TestColor, css, open_blank_tab, wait }
 
-// Drawing in software is slow, so it's only turned on by `draw`.
+// The map has no farms, and no settlers are coming. Drawing in software is slow, so it's only
+// turned on by `draw`.
 pub fn open_map() -> BrowserTab {
   tab = open_blank_tab()
   tab.add_gpu()
   tab.resize(1390, 800)
   tab.set_frame_rate(20)
   tab.visit("/")
-  wait(50ms)
+  wait(100ms)
+  tab.click("Let settlers come")
   draw(tab)
   tab
 }

@@ -1,6 +1,8 @@
 // The buttons in the panel.
 import icons { Icon }
+import widgets/dialog
 import ./hand { Tool }
+import ./session
 
 table icon_for(tool: Tool) -> icons.Drawing {
   :farm   => icons.house
@@ -20,4 +22,36 @@ pub view Tools() {
     </div>
     <small class="muted">{hand.tool.hint}</small>
   </section>
+}
+
+pub view Beginnings(has_farms: Bool) {
+  action start_again() {
+    skip if running
+
+    if has_farms
+        and not await dialog.confirm(
+          "Leave this country?",
+          detail: "Its farms and roads will be lost.",
+          accept: "Leave",
+        ) {
+      return
+    }
+
+    session.send(:new_country(2 + Random.below(1_000_000)))
+  }
+
+  <footer class="row">
+    <label>
+      <input
+        type="checkbox"
+        role="switch"
+        checked={session.settlers_may_come}
+        on.change={session.invite_settlers(checked)}
+      />
+      "Let settlers come"
+    </label>
+    <button class="small end" on.click={start_again()}>
+      <Icon name={icons.dices}/>"New country"
+    </button>
+  </footer>
 }

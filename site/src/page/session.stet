@@ -8,13 +8,16 @@ import ../world/world { Refusal, World }
 import ./hand
 import ./screen
 
-pub type Command = place_farm(Vec2) | grant
+pub type Command = place_farm(Vec2) | grant | new_country(seed: Size)
 
 pub var ours: Report? = none
 pub var town_name = ""
+pub var settlers_may_come = true
 var inbox: List<Command> = []
 
 pub fn send(command: Command) { @inbox.push(command) }
+
+pub fn invite_settlers(may_come: Bool) { @settlers_may_come = may_come }
 
 task play {
   var scene = World(1), last_frame = await Window.next_frame()
@@ -23,17 +26,29 @@ task play {
     for command in replace(edit @inbox, []) { obey(edit scene, command) }
 
     // A hidden tab gets no frames, so the gap is limited.
-    scene.step(F32(min(now - last_frame, 100.0) / 1000.0), hand.held_brush())
+    advance(edit scene, F32(min(now - last_frame, 100.0) / 1000.0))
     last_frame = now
     publish(scene)
     screen.draw(scene)
   }
 }
 
+// Settlers stop coming as soon as the person does something to the map.
+fn advance(edit scene: World, seconds: F32) {
+  held = hand.held_brush()
+  if held is not none { @settlers_may_come = false }
+  if @settlers_may_come { scene.welcome_settlers() }
+  scene.step(seconds, held)
+}
+
 fn obey(edit scene: World, command: Command) {
   match command {
-    :place_farm(place) => scene.place_farm(place) catch refusal { toasts.show(explain(refusal)) }
+    :place_farm(place) => {
+      @settlers_may_come = false
+      scene.place_farm(place) catch refusal { toasts.show(explain(refusal)) }
+    }
     :grant => scene.grant()
+    :new_country(seed) => scene = World(seed)
   }
 }
 

@@ -3,7 +3,9 @@ import shading { Vec2 }
 import ../country/brush { Brush }
 import ../country/mountains { new_country }
 import ../country/names { farm_name }
+import ../country/settlers { settlers_choice, solitude }
 import ../rules/county { County }
+import ../rules/grid { Peg }
 import ./places { peg_near }
 import ./sheet { Sheet }
 
@@ -27,9 +29,21 @@ pub fn World.grant(edit self) { @map.county.grant(grant_size) }
 
 pub fn World.place_farm(edit self, place: Vec2) {
   peg = peg_near(place) else fail Refusal.off_the_map
-  edit shire = @map.county
+  shire = @map.county
   if not shire.roads.land.is_dry(peg) { fail Refusal.in_the_lake }
-  neighbors = shire.farms.map(farm => farm.peg) + [shire.roads.town]
-  if neighbors.any(other => other.squared_distance(peg) < 3 * 3) { fail Refusal.too_close }
-  shire.add_farm(farm_name(@seed, shire.farms.size), peg)
+  if solitude(shire, peg) < 3 { fail Refusal.too_close }
+  @add_farm(peg)
+}
+
+// A settler comes once the road builders have had a rest, unless the money has run out.
+pub fn World.welcome_settlers(edit self) {
+  shire = @map.county
+  rested_at = (@map.roads.last()?.opens() else -1) + 1.6
+  if @map.is_busy() or @map.time < rested_at { return }
+  if shire.farms.any(farm => farm.answer is :short(_, _)) { return }
+  if settlers_choice(shire, @seed) is some(peg) { @add_farm(peg) }
+}
+
+fn World.add_farm(edit self, peg: Peg) {
+  @map.county.add_farm(farm_name(@seed, @map.county.farms.size), peg)
 }

@@ -1,0 +1,27 @@
+// Settlers choose their own farms, for someone who would rather watch.
+import random
+import ../rules/county { County }
+import ../rules/grid { Peg, columns, rows }
+import ./mountains { is_well_inland }
+
+const steepest_percent = 38
+const elbow_room = 9
+
+// They look at a few dozen sites, and like the high and lonely ones. This is none if they found no
+// room.
+pub fn settlers_choice(shire: County, seed: Size) -> Peg? {
+  var dice = random.stream(seed, shire.farms.size)
+  country = shire.roads.land
+  List
+    .filled_by(40, _ => Peg { x: dice.between(6, columns - 7), y: dice.between(6, rows - 7) })
+    .filter(peg => is_well_inland(country, peg) and solitude(shire, peg) >= elbow_room)
+    .filter(peg => country.squared_slope(peg) <= steepest_percent * steepest_percent)
+    .max_by(peg => min(solitude(shire, peg), 30) * 60 + country.height(peg))
+}
+
+// The distance to the town or the nearest farm, in whole pegs.
+pub fn solitude(shire: County, peg: Peg) -> Int {
+  var least = peg.squared_distance(shire.roads.town)
+  for farm in shire.farms { least = min(least, peg.squared_distance(farm.peg)) }
+  F64(least).sqrt().floor().to_int_clamped()
+}

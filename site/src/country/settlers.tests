@@ -1,0 +1,11 @@
+test "settlers keep to dry land, and away from each other" {
+  seed = each(1, 2, 3)
+  country = mountains.new_country(seed)
+  var shire = County(country.land, country.town, 0)
+  for _ in 0..12 {
+    site = settlers_choice(shire, seed) else panic("there's room for a dozen")
+    expect country.land.is_dry(site)
+    expect shire.farms.all(farm => farm.peg.squared_distance(site) >= 81)
+    shire.add_farm("Farm", site)
+  }
+}
