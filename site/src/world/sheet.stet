@@ -52,13 +52,14 @@ pub fn Sheet.sculpt(edit self, held: Brush, seconds: F32) {
   @county.reshape(held.sculpt(@county.roads, seconds, @time))
 }
 
-pub fn Sheet.step(edit self, seconds: F32) {
-  @time += seconds
+// Time runs `haste` times as fast while there's work to do.
+pub fn Sheet.step(edit self, seconds: F32, haste: F32 = 1) {
+  @time += if @is_busy() { seconds * haste } else { seconds }
   if @is_building() { return }
 
   // A survey gathers pace, so that a hopeless one doesn't drag on.
   pace = crowns_surveyed_per_second + F32(@county.survey?.reach else 0) / 2
-  crowns = (seconds * pace).to_int_clamped(1, 10_000)
+  crowns = (seconds * haste * pace).to_int_clamped(1, 10_000)
   stations = (seconds * most_stations_per_second).to_int_clamped(1, 10_000)
   is_fresh = @county.survey is none
   answered = @county.work(crowns, stations)

@@ -6,6 +6,7 @@ import ../country/names { farm_name }
 import ../country/settlers { settlers_choice, solitude }
 import ../rules/county { County }
 import ../rules/grid { Peg }
+import ./orders { Order, replay }
 import ./places { peg_near }
 import ./sheet { Sheet }
 
@@ -14,7 +15,15 @@ pub const grant_size = 5000
 
 pub type Refusal = off_the_map | in_the_lake | too_close
 
-pub type World { pub readonly seed: Size, pub readonly map: Sheet }
+// The second map is made this many times as fast as the first.
+const rival_haste = 3
+
+// `rival` is the map that the same farms would have made in another order.
+pub type World {
+  pub readonly seed: Size,
+  pub readonly map: Sheet,
+  pub readonly rival: Sheet? = none,
+}
 
 pub fn World.new(seed: Size) -> World {
   country = new_country(seed)
@@ -22,10 +31,35 @@ pub fn World.new(seed: Size) -> World {
 }
 
 pub fn World.step(edit self, seconds: F32, held: Brush? = none) {
-  if held is some(tool) { @map.sculpt(tool, seconds) } else { @map.step(seconds) }
+  if held is some(tool) {
+    // The two maps share their land, and the rival's roads wouldn't suit the new shape.
+    @rival = none
+    @map.sculpt(tool, seconds)
+    return
+  }
+
+  @map.step(seconds)
+  if edit @rival is some(other) { other.step(seconds, haste: rival_haste) }
 }
 
-pub fn World.grant(edit self) { @map.county.grant(grant_size) }
+pub fn World.compare(edit self, order: Order, shuffle_seed: Size) {
+  @rival = Sheet(replay(@map.county, order.arrange(@map.county, shuffle_seed)))
+}
+
+// Starts the rival again, with one of its farms at another place in the order.
+pub fn World.move_rival_farm(edit self, from: Size, to: Size) {
+  other = @rival else return
+  var positions = List<Size>.filled_by(other.county.farms.size, k => k)
+  positions.insert(to, positions.remove(from))
+  @rival = Sheet(replay(other.county, positions))
+}
+
+pub fn World.stop_comparing(edit self) { @rival = none }
+
+pub fn World.grant(edit self) {
+  @map.county.grant(grant_size)
+  if edit @rival is some(other) { other.county.grant(grant_size) }
+}
 
 pub fn World.place_farm(edit self, place: Vec2) {
   peg = peg_near(place) else fail Refusal.off_the_map
@@ -45,5 +79,7 @@ pub fn World.welcome_settlers(edit self) {
 }
 
 fn World.add_farm(edit self, peg: Peg) {
-  @map.county.add_farm(farm_name(@seed, @map.county.farms.size), peg)
+  name = farm_name(@seed, @map.county.farms.size)
+  @map.county.add_farm(name, peg)
+  if edit @rival is some(other) { other.county.add_farm(name, peg) }
 }
