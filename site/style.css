@@ -12,12 +12,15 @@
 }
 
 body { margin: 0; background: var(--paper); }
-main { display: grid; grid-template: minmax(0, 1fr) / minmax(0, 1fr) 330px; height: 100dvh; }
+main { display: grid; grid-template: minmax(0, 1fr) / minmax(0, 1fr) 330px; height: 100dvh; background: var(--paper); }
 .toasts { --toasts-inset: auto auto 1.5rem 1.5rem; }
 
 /* The maps */
 
 .maps { position: relative; display: flex; }
+figure { display: flex; flex: 1; flex-direction: column; min-width: 0; margin: 0; }
+figcaption { margin: 0; padding-top: 10px; font: 16px var(--serif); color: var(--ink); text-align: center; white-space: nowrap; }
+figcaption b { margin-right: 0.5em; }
 .map { position: relative; flex: 1; overflow: hidden; container-type: size; user-select: none; }
 .map canvas { position: absolute; width: 100%; height: 100%; touch-action: none; cursor: crosshair; }
 .no-gpu { position: absolute; inset: 2rem 2rem auto; }
@@ -73,9 +76,24 @@ aside > .ledger { flex: 1 1 0; min-height: 150px; }
 .ledger { --row-background: #faf6ec; --background: #faf6ec; }
 .ledger :is(td, th) { height: auto; padding-block: 4px; }
 
-@media (max-width: 760px) and (orientation: portrait) {
+.comparison { display: grid; gap: 10px; align-content: start; }
+.orders { display: flex; flex-wrap: wrap; gap: 4px; }
+.orders button { flex: auto; }
+.comparison ul { gap: 4px; }
+.comparison li { gap: 0; min-height: 0; padding: 0 8px 0 0; font-size: 12px; }
+
+/* Two maps need the whole width, so the panel goes below them. */
+@media (orientation: landscape) and (min-height: 560px) {
+  .comparing { grid-template: minmax(0, 1fr) max(240px, 30dvh) / minmax(0, 1fr); }
+  .comparing aside { flex-direction: row; gap: 32px; border-left: none; border-top: 1px solid var(--rule); }
+  .comparing aside > * { flex: 1 1 0; min-width: 0; align-content: start; }
+  .comparing h1 { display: none; }
+}
+
+@media (orientation: portrait) {
   main { grid-template: auto minmax(0, 1fr) / minmax(0, 1fr); }
   .maps { height: min(80vw, 55dvh); }
+  .comparing .maps { flex-direction: column; height: min(170vw, 72dvh); }
   aside { border-left: none; border-top: 1px solid var(--rule); }
   h1 { font-size: 20px; }
   h1 span { display: inline; }

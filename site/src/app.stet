@@ -1,36 +1,54 @@
-// The page: a map, and a panel beside it. page/session.stet runs the world that they show.
+// The page: one map or two, and a panel. page/session.stet runs the world that they show.
 import extra/zoomable/buttons
 import widgets/dialog
 import widgets/toasts
 import ./page/accounts { Budget, Ledger }
+import ./page/comparison { CompareButton, Comparison }
 import ./page/controls { Beginnings, Tools }
 import ./page/map_view { MapView }
 import ./page/screen
 import ./page/session
 import ./page/viewport { closest_zoom }
+import ./world/report { Report }
 
 view Page() {
-  <main class="light">
+  <main class="light" class.comparing={session.theirs is not none}>
     if session.ours is some(ours) {
-      <div class="maps">
-        <MapView facts={ours}/>
-        <buttons.Buttons
-          can_zoom_in={screen.shown.zoom.scale < closest_zoom}
-          can_zoom_out={screen.shown.zoom.scale > 1.0}
-          on.zoom={screen.zoom_by(value)}
-        />
-        if screen.has_gpu == false { <p class="alert no-gpu">"This page needs WebGPU."</p> }
-      </div>
-      <aside>
-        <h1>"Switchbacks " <span>"to Every Farm"</span></h1>
-        <Tools/>
-        <p class="news" role="status">{ours.news}</p>
-        <Budget facts={ours}/>
-        <Ledger facts={ours}/>
-        <Beginnings has_farms={not ours.farms.is_empty()}/>
-      </aside>
+      <Maps ours={ours}/>
+      <Panel ours={ours}/>
     }
     <dialog.ConfirmDialog/>
     <toasts.ToastList/>
   </main>
+}
+
+view Maps(ours: Report) {
+  <div class="maps">
+    <MapView side={:ours} facts={ours}/>
+    if session.theirs is some(theirs) { <MapView side={:theirs} facts={theirs}/> }
+    <buttons.Buttons
+      can_zoom_in={screen.shown.zoom.scale < closest_zoom}
+      can_zoom_out={screen.shown.zoom.scale > 1.0}
+      on.zoom={screen.zoom_by(value)}
+    />
+    if screen.has_gpu == false { <p class="alert no-gpu">"This page needs WebGPU."</p> }
+  </div>
+}
+
+view Panel(ours: Report) {
+  <aside>
+    <h1>"Switchbacks " <span>"to Every Farm"</span></h1>
+    if session.theirs is some(theirs) {
+      <Comparison ours={ours} theirs={theirs}/>
+    } else {
+      <Tools/>
+      <p class="news" role="status">{ours.news}</p>
+      <Budget facts={ours}/>
+    }
+    <Ledger ours={ours} theirs={session.theirs}/>
+    if session.theirs is none {
+      <CompareButton ours={ours}/>
+      <Beginnings has_farms={not ours.farms.is_empty()}/>
+    }
+  </aside>
 }

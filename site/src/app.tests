@@ -172,7 +172,7 @@ test "holding the pointer digs a lake, and raising the ground dries it again" {
   for (tool, time) in [("Lower", 1s), ("Raise", 2s)] {
     tab.click(tool)
     (x, y) = looking.pixel_of(tab, on_a_meadow)
-    tab.point_at(css("canvas"), x, y)
+    tab.point_at(looking.our_map, x, y)
     tab.pointer_down()
     wait(time)
     draw(tab)
@@ -186,7 +186,7 @@ test "holding the pointer digs a lake, and raising the ground dries it again" {
 test "a farm can be placed with the keys" {
   set_time_limit(8m)
   tab = open_map()
-  for key in ["down", "down", "down", "enter"] { tab.press_in(css("canvas"), key) }
+  for key in ["down", "down", "down", "enter"] { tab.press_in(looking.our_map, key) }
   wait(200ms)
   expect tab.texts(css(".news")) == ["Surveying for Thornfold…"]
 }
@@ -203,4 +203,52 @@ test "settlers come until the person places a farm, and a new country starts afr
   tab.click("Leave")
   wait(100ms)
   expect tab.is_visible("No farms yet.") and not tab.is_visible("Wethermere")
+}
+
+const up_north = vec2(80, 24)
+const further_north = vec2(66, 20)
+
+test "the same farms in another order are drawn beside the first map, and priced" {
+  set_time_limit(8m)
+  (ours, theirs) = (county_with([up_north, further_north]), county_with([further_north, up_north]))
+  tab = open_map()
+  tap(tab, up_north)
+  expect tab.is_disabled("Compare with another order")
+  tap(tab, further_north)
+  wait(100ms)
+  tab.click("Compare with another order")
+  draw(tab)
+  wait(15s)
+  draw(tab)
+
+  for (place, is_ours) in [
+    (road_only_in(ours, theirs), true),
+    (road_only_in(theirs, ours), false),
+  ] {
+    (x, y) = looking.pixel_of(tab, place)
+    expect (tab.color_at(css(".ours canvas"), x, y).r > 220) == is_ours
+    expect (tab.color_at(css(".theirs canvas"), x, y).r > 220) != is_ours
+  }
+
+  expect tab.texts(css(".news"))
+    == ["The other order costs {theirs.spent - ours.spent} crowns more than yours."]
+  expect tab.texts(css(".ledger td"))[2] == theirs.farms[1].paid()?.with_commas()
+  tab.press_in("Move Thornfold", "space")
+  tab.press("left")
+  tab.press("space")
+  wait(8s)
+  expect tab.texts(css(".news")) == ["The two orders cost the same."]
+  tab.click("Back to one map")
+  wait(100ms)
+  expect tab.count(css("canvas")) == 1
+}
+
+// The place on one county's roads that's farthest from all of the other's.
+fn road_only_in(shire: County, other: County) -> Vec2 {
+  shire.roads.pieces.map(middle_of).max_by(place => {
+    other.roads.pieces
+        .map(piece => (middle_of(piece) - place).length_squared().to_int_clamped())
+        .min()
+      else 0
+  }) else panic("there are no roads")
 }

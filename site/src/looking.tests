@@ -2,6 +2,8 @@
 import shading { Vec2 }
 import test_tabs { BrowserTab, TestColor, css, open_blank_tab, wait }
 
+pub const our_map = css(".ours canvas")
+
 // The map has no farms, and no settlers are coming. Drawing in software is slow, so it's only
 // turned on by `draw`.
 pub fn open_map() -> BrowserTab {
@@ -24,7 +26,7 @@ pub fn draw(tab: BrowserTab) {
 
 // The sheet is 132 pegs by 100 with its margin, and is centered in its canvas.
 pub fn pixel_of(tab: BrowserTab, place: Vec2) -> (F64, F64) {
-  box = tab.bounding_box(css("canvas"))
+  box = tab.bounding_box(our_map)
   scale = min(box.width / 132.0, box.height / 100.0)
   (
     box.width / 2.0 + (F64(place.x) - 63.5) * scale,
@@ -34,24 +36,24 @@ pub fn pixel_of(tab: BrowserTab, place: Vec2) -> (F64, F64) {
 
 pub fn color_of(tab: BrowserTab, place: Vec2) -> TestColor {
   (x, y) = pixel_of(tab, place)
-  tab.color_at(css("canvas"), x, y)
+  tab.color_at(our_map, x, y)
 }
 
 // The 25 pixels that are nearest to a place.
 pub fn colors_around(tab: BrowserTab, place: Vec2) -> List<TestColor> {
   (x, y) = pixel_of(tab, place)
-  List.filled_by(25, k => tab.color_at(css("canvas"), x + F64(k % 5 - 2), y + F64(k / 5 - 2)))
+  List.filled_by(25, k => tab.color_at(our_map, x + F64(k % 5 - 2), y + F64(k / 5 - 2)))
 }
 
 // A row of pixels that runs east from a place.
 pub fn colors_from(tab: BrowserTab, place: Vec2, count: Size) -> List<TestColor> {
   (x, y) = pixel_of(tab, place)
-  List.filled_by(count, k => tab.color_at(css("canvas"), x + F64(k), y))
+  List.filled_by(count, k => tab.color_at(our_map, x + F64(k), y))
 }
 
 pub fn tap(tab: BrowserTab, place: Vec2) {
   (x, y) = pixel_of(tab, place)
-  tab.point_at(css("canvas"), x, y)
+  tab.point_at(our_map, x, y)
   tab.pointer_down()
   tab.pointer_up()
 }

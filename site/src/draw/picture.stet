@@ -13,7 +13,6 @@ import ./surveying { draw_pins, draw_survey, draw_unpaid_lines }
 import ./traffic { draw_carts }
 
 pub fn draw_map(canvas: HTMLCanvasElement, map: Sheet, camera: Camera2d, edit scenery: Backdrop) {
-  graphics.resize_to_display(canvas)
   frame = Frame(canvas)
   pixel_size = camera.size.y / F32(frame.height)
   scenery.refresh(map.county.roads.land, camera, frame.width, frame.height)

@@ -43,17 +43,31 @@ pub view Budget(facts: Report) {
   </section>
 }
 
-data Entry { number: Int, name: Text, verdict: Text }
+data Entry { number: Int, name: Text, ours: Text, theirs: Text }
 Entry is fields.Fields
 
-pub view Ledger(facts: Report) {
-  live entries = List.filled_by(facts.farms.size, k => {
-    Entry { number: k + 1, name: facts.farms[k].name, verdict: facts.farms[k].verdict }
+pub view Ledger(ours: Report, theirs: Report?) {
+  live entries = List.filled_by(ours.farms.size, k => {
+    farm = ours.farms[k]
+    twin = theirs?.farms.first_where(other => other.peg == farm.peg)
+    Entry { number: k + 1, name: farm.name, ours: farm.verdict, theirs: twin?.verdict else "" }
   })
 
   live columns = [
     data_table.column("name", "Farm", sortable: false),
-    data_table.column("verdict", "Crowns", sortable: false, numeric: true),
+    data_table.column(
+      "ours",
+      if theirs is none { "Crowns" } else { "Your order" },
+      sortable: false,
+      numeric: true,
+    ),
+    data_table.column(
+      "theirs",
+      "The other",
+      sortable: false,
+      hidden: theirs is none,
+      numeric: true,
+    ),
   ]
   live book = data_table.table(@entries, entry => "{entry.number}", @columns, is_paged: false)
 

@@ -2,18 +2,30 @@
 import browser
 import shading { Vec2 }
 import ../country/brush { brush_radius }
-import ../world/report { Report }
+import ../world/places { place_of }
+import ../world/report { Report, as_distance, in_crowns }
 import ./hand
-import ./screen
+import ./screen { Side }
 import ./session
 
-pub view MapView(facts: Report) {
-  <div class="map">
+pub view MapView(side: Side, facts: Report) {
+  <figure>
+    if session.theirs is not none {
+      <figcaption>
+        <b>{side.title}</b>" {in_crowns(facts.spent)} for {as_distance(facts.meters())}"
+      </figcaption>
+    }
+    <Picture side={side} facts={facts}/>
+  </figure>
+}
+
+view Picture(side: Side, facts: Report) {
+  <div class="map {side.name}">
     <canvas
       role="application"
       tabindex="0"
       aria-label="A shaded relief map of {session.town_name}. The arrow keys aim, and Enter uses the tool."
-      on.mount={screen.attach(element)}
+      on.mount={screen.attach(side, element)}
       on.pointerdown={hand.press(event)}
       on.pointermove={hand.move(event)}
       on.pointerup={hand.lift(event)}
@@ -25,10 +37,13 @@ pub view MapView(facts: Report) {
       on.wheel.prevent={hand.turn_wheel(event)}
     ></canvas>
     if hand.aim is some(place) { <Ring around={place}/> }
-    <Label above={facts.town} clearance={5}><b>{session.town_name}</b></Label>
+    <Label above={place_of(facts.town)} clearance={5}><b>{session.town_name}</b></Label>
     for k, farm in facts.farms key k {
-      <Label above={farm.place} clearance={1.7}>
-        <i>{farm.name}</i>
+      <Label above={place_of(farm.peg)} clearance={1.7}>
+        <i>
+          if session.theirs is not none { "{k + 1}. " }
+          {farm.name}
+        </i>
         if farm.is_refused { <strong>{farm.verdict}</strong> }
       </Label>
     }

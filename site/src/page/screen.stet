@@ -1,15 +1,21 @@
-// The GPU, and the canvas that it draws on.
+// The GPU, and the canvases that it draws on.
 import browser
 import gpu
+import graphics
 import extra/gestures { Motion }
 import ../draw/backdrop { Backdrop }
 import ../draw/picture { draw_map }
 import ../world/world { World }
 import ./viewport { Viewport }
 
+pub table Side | title: Str {
+  ours         | "Your order"
+  theirs       | "The other order"
+}
+
 pub var has_gpu: Bool? = none
 pub var shown = Viewport {}
-var canvas: HTMLCanvasElement? = none
+var canvases = Map<Side, HTMLCanvasElement>()
 var kept: Backdrop? = none
 
 // A browser may take its GPU away, as after a long sleep, and then have none for a while.
@@ -25,7 +31,7 @@ task find_gpu {
   }
 }
 
-pub fn attach(element: HTMLCanvasElement) { @canvas = element }
+pub fn attach(side: Side, element: HTMLCanvasElement) { @canvases[side] = element }
 
 pub fn follow(motion: Motion) { @shown.follow(motion) }
 
@@ -33,13 +39,21 @@ pub fn zoom_by(scale: F64) {
   follow(Motion { x: @shown.width / 2.0, y: @shown.height / 2.0, scale })
 }
 
+// Both canvases are the same size and show the same ground, so they share a backdrop.
 pub fn draw(scene: World) {
-  element = @canvas else return
+  element = @canvases.get(:ours) else return
   (@shown.width, @shown.height) =
     (F64(max(element.client_width, 1)), F64(max(element.client_height, 1)))
   if @has_gpu != true { return }
 
+  graphics.resize_to_display(element)
   var scenery = @kept.take() else Backdrop(scene.map.county.roads.land)
   draw_map(element, scene.map, @shown.camera(), edit scenery)
+  if scene.rival is some(other) and @canvases.get(:theirs) is some(second) {
+    if second.width != element.width { second.width = element.width }
+    if second.height != element.height { second.height = element.height }
+    draw_map(second, other, @shown.camera(), edit scenery)
+  }
+
   @kept = scenery
 }

@@ -3,14 +3,22 @@
 import shading { Vec2 }
 import widgets/toasts
 import ../country/names
+import ../world/orders { Order }
 import ../world/report { Report }
 import ../world/world { Refusal, World }
 import ./hand
 import ./screen
 
-pub type Command = place_farm(Vec2) | grant | new_country(seed: Size)
+pub type Command =
+  | place_farm(Vec2)
+  | grant
+  | new_country(seed: Size)
+  | compare(order: Order, seed: Size)
+  | move_rival_farm(from: Size, to: Size)
+  | stop_comparing
 
 pub var ours: Report? = none
+pub var theirs: Report? = none
 pub var town_name = ""
 pub var settlers_may_come = true
 var inbox: List<Command> = []
@@ -49,6 +57,12 @@ fn obey(edit scene: World, command: Command) {
     }
     :grant => scene.grant()
     :new_country(seed) => scene = World(seed)
+    :compare(order, seed) => {
+      @settlers_may_come = false
+      scene.compare(order, seed)
+    }
+    :move_rival_farm(from, to) => scene.move_rival_farm(from, to)
+    :stop_comparing => scene.stop_comparing()
   }
 }
 
@@ -58,7 +72,10 @@ table explain(refusal: Refusal) -> Str {
   :too_close   => "That's too close to a neighbor."
 }
 
+// The views are only disturbed when there's something new.
 fn publish(scene: World) {
-  latest = Report.of(scene.map)
-  if @ours != latest { (@ours, @town_name) = (latest, names.town_name(scene.seed)) }
+  (first, second) = (Report.of(scene.map), scene.rival.map(other => Report.of(other)))
+  if @ours != first { @ours = first }
+  if @theirs != second { @theirs = second }
+  @town_name = names.town_name(scene.seed)
 }

@@ -1,18 +1,17 @@
 // A map in words and figures, for the page to show.
-import shading { Vec2 }
 import ../rules/farms { Farm }
-import ../rules/grid { heading_count }
+import ../rules/grid { Peg, heading_count }
 import ../rules/pieces { Kind, Piece }
 import ./places { place_of }
 import ./sheet { Sheet }
 
 // `verdict` is the price of the farm's road, or else why it has none.
-pub data FarmReport { name: Text, place: Vec2, verdict: Text, is_refused: Bool }
+pub data FarmReport { name: Text, peg: Peg, verdict: Text, is_refused: Bool }
 
 pub data Outlay { kind: Kind, meters: Int, crowns: Int }
 
 pub data Report {
-  town: Vec2,
+  town: Peg,
   budget: Int,
   spent: Int,
   outlays: List<Outlay>,
@@ -24,13 +23,13 @@ pub data Report {
 pub fn Report.of(map: Sheet) -> Report {
   shire = map.county
   Report {
-    town: place_of(shire.roads.town),
+    town: shire.roads.town,
     budget: shire.budget,
     spent: shire.spent,
     outlays: Kind.all.map(kind => outlay(shire.roads.pieces, kind)),
     farms: shire.farms.map(farm => FarmReport {
       name: farm.name,
-      place: place_of(farm.peg),
+      peg: farm.peg,
       verdict: verdict(farm),
       is_refused: farm.is_refused(),
     }),
@@ -71,6 +70,27 @@ fn news(map: Sheet) -> Text {
     :short(line, missing) => "The road to {name} would cost {in_crowns(line.price())}, which is {missing.with_commas()} more than is left."
     else => "{name} is cut off by water, and no road can reach it at any price."
   }
+}
+
+pub fn Report.meters(self) -> Int { @outlays.sum(part => part.meters) }
+
+// Two totals are only worth comparing if they served the same farms.
+pub fn compared(ours: Report, theirs: Report) -> Text {
+  if theirs.is_busy { return theirs.news }
+  if ours.is_busy { return ours.news }
+
+  (here, there) = (left_out(ours), left_out(theirs))
+  if here != there {
+    return "The other order leaves {there.size.with_noun("farm", "farms")} without a road, and yours leaves {here.size}."
+  }
+
+  difference = theirs.spent - ours.spent
+  if difference == 0 { return "The two orders cost the same." }
+  "The other order costs {in_crowns(difference.abs())} {if difference > 0 { "more" } else { "less" }} than yours."
+}
+
+fn left_out(facts: Report) -> Set<Peg> {
+  Set.of(facts.farms.filter(farm => farm.is_refused).map(farm => farm.peg))
 }
 
 pub fn in_crowns(amount: Int) -> Text {
