@@ -2,9 +2,10 @@
 import random
 import ../rules/county { County }
 import ../rules/grid { Peg, columns, rows }
+import ../rules/land { Land }
 import ./mountains { is_well_inland }
 
-const steepest_percent = 38
+const steepest_percent = 42
 const elbow_room = 9
 
 // They look at a few dozen sites, and like the high and lonely ones. This is none if they found no
@@ -15,8 +16,15 @@ pub fn settlers_choice(shire: County, seed: Size) -> Peg? {
   List
     .filled_by(40, _ => Peg { x: dice.between(6, columns - 7), y: dice.between(6, rows - 7) })
     .filter(peg => is_well_inland(country, peg) and solitude(shire, peg) >= elbow_room)
-    .filter(peg => country.squared_slope(peg) <= steepest_percent * steepest_percent)
+    .filter(peg => has_room_for_fields(country, peg))
     .max_by(peg => min(solitude(shire, peg), 30) * 60 + country.height(peg))
+}
+
+// The crest of a ridge is level, so this looks at the ground on every side.
+fn has_room_for_fields(country: Land, peg: Peg) -> Bool {
+  every heading in 0..16 {
+    country.squared_slope(peg.ahead(heading, 1) else peg) <= steepest_percent * steepest_percent
+  }
 }
 
 // The distance to the town or the nearest farm, in whole pegs.

@@ -9,3 +9,8 @@ test "settlers keep to dry land, and away from each other" {
     shire.add_farm("Farm", site)
   }
 }
+
+expect not has_room_for_fields(Land.shaped_by(peg => 3000 - (peg.x - 20).abs() * 150), Peg {
+  x: 20,
+  y: 20,
+})
