@@ -76,6 +76,12 @@ aside > .ledger { flex: 1 1 0; min-height: 150px; }
 .ledger { --row-background: #faf6ec; --background: #faf6ec; }
 .ledger :is(td, th) { height: auto; padding-block: 4px; }
 
+.key { display: flex; justify-content: space-between; font-size: 12px; }
+.key span::before { content: ""; display: inline-block; width: 22px; height: 6px; margin-right: 5px; border-block: 1px solid var(--ink); background: var(--paving); }
+.lane { --paving: #fffdf2; }
+.byway { --paving: #ffd34e; }
+.highway { --paving: #ee6a3c; }
+
 .comparison { display: grid; gap: 10px; align-content: start; }
 .orders { display: flex; flex-wrap: wrap; gap: 4px; }
 .orders button { flex: auto; }

@@ -5,7 +5,7 @@ import widgets/toasts
 import ./page/accounts { Budget, Ledger }
 import ./page/comparison { CompareButton, Comparison }
 import ./page/controls { Beginnings, Tools }
-import ./page/map_view { MapView }
+import ./page/map_view { Key, MapView }
 import ./page/screen
 import ./page/session
 import ./page/viewport { closest_zoom }
@@ -15,7 +15,8 @@ view Page() {
   <main class="light" class.comparing={session.theirs is not none}>
     if session.ours is some(ours) {
       <Maps ours={ours}/>
-      <Panel ours={ours}/>
+      // The key makes the panel start at its top when a comparison begins or ends.
+      <Panel ours={ours} key={session.theirs is none}/>
     }
     <dialog.ConfirmDialog/>
     <toasts.ToastList/>
@@ -47,6 +48,7 @@ view Panel(ours: Report) {
     }
     <Ledger ours={ours} theirs={session.theirs}/>
     if session.theirs is none {
+      <Key/>
       <CompareButton ours={ours}/>
       <Beginnings has_farms={not ours.farms.is_empty()}/>
     }

@@ -216,8 +216,7 @@ test "the same farms in another order are drawn beside the first map, and priced
   expect tab.is_disabled("Compare with another order")
   tap(tab, further_north)
   wait(100ms)
-  tab.click("Compare with another order")
-  draw(tab)
+  looking.while_drawing(tab, () => tab.click("Compare with another order"))
   wait(15s)
   draw(tab)
 

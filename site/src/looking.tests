@@ -18,6 +18,14 @@ pub fn open_map() -> BrowserTab {
   tab
 }
 
+// The relief is only drawn when it changes, and is kept after that. So a step that changes it has
+// to be taken in here.
+pub fn while_drawing(tab: BrowserTab, step: fn()) {
+  tab.set_gpu_drawing(true)
+  step()
+  draw(tab)
+}
+
 pub fn draw(tab: BrowserTab) {
   tab.set_gpu_drawing(true)
   wait(100ms)

@@ -5,7 +5,7 @@ import ../rules/land { Land }
 import ../rules/network { Network }
 import ../world/places { place_of }
 
-pub const brush_radius = 10
+pub const brush_radius = 13
 const decimeters_per_second = 420
 
 pub type Effect = raise | lower | smooth
@@ -48,7 +48,9 @@ fn height_around(country: Land, peg: Peg) -> F32 {
 // The ground under a road can't move. The brush eases off near one, so as not to leave it in a
 // slot.
 fn freedom(place: Vec2, fixed: [Vec2]) -> F32 {
-  smoothstep(0.5, 5, fixed.map(other => (other - place).length()).min() else 5)
+  var nearest: F32 = 25
+  for other in fixed { nearest = min(nearest, (other - place).length_squared()) }
+  smoothstep(0.5, 5, nearest.sqrt())
 }
 
 fn fixed_places(roads: Network) -> List<Vec2> {

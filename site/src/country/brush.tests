@@ -17,7 +17,7 @@ fn plain() -> Network { Network(Land.shaped_by(_ => 100), Peg { x: 1, y: 1 }) }
 test "a brush raises a hill or digs a lake, and only within its radius" {
   hill = after_a_second(plain(), :raise, 10).land
   expect hill.height(center) > hill.height(Peg { x: 45, y: 40 }) > 100
-  expect hill.height(Peg { x: 50, y: 40 }) == 100
+  expect hill.height(Peg { x: 53, y: 40 }) == 100
   expect not after_a_second(plain(), :lower, 10).land.is_dry(center)
 }
 

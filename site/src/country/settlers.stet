@@ -6,15 +6,15 @@ import ../rules/land { Land }
 import ./mountains { is_well_inland }
 
 const steepest_percent = 42
-const elbow_room = 9
+const elbow_room = 13
 
-// They look at a few dozen sites, and like the high and lonely ones. This is none if they found no
+// They look at eighty sites, and like the high and lonely ones. This is none if they found no
 // room.
 pub fn settlers_choice(shire: County, seed: Size) -> Peg? {
   var dice = random.stream(seed, shire.farms.size)
   country = shire.roads.land
   List
-    .filled_by(40, _ => Peg { x: dice.between(6, columns - 7), y: dice.between(6, rows - 7) })
+    .filled_by(80, _ => Peg { x: dice.between(6, columns - 7), y: dice.between(6, rows - 7) })
     .filter(peg => is_well_inland(country, peg) and solitude(shire, peg) >= elbow_room)
     .filter(peg => has_room_for_fields(country, peg))
     .max_by(peg => min(solitude(shire, peg), 30) * 60 + country.height(peg))

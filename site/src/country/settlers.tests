@@ -5,7 +5,7 @@ test "settlers keep to dry land, and away from each other" {
   for _ in 0..12 {
     site = settlers_choice(shire, seed) else panic("there's room for a dozen")
     expect country.land.is_dry(site)
-    expect shire.farms.all(farm => farm.peg.squared_distance(site) >= 81)
+    expect shire.farms.all(farm => farm.peg.squared_distance(site) >= 13 * 13)
     shire.add_farm("Farm", site)
   }
 }

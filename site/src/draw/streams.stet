@@ -1,14 +1,14 @@
 // Mountain streams. They're only scenery, and a road crosses one for nothing.
 import gpu
 import graphics { Grid, RenderPass }
-import shading { Quad, Vec2, noise, smoothstep, vec2 }
+import shading { Quad, Vec2, noise, smoothstep, step, vec2 }
 import ../country/drainage { Drainage }
 import ../rules/grid { Peg, PegIndex }
 import ../rules/land { Land }
 import ../world/places { place_of }
 import ./ground { Ground, ground_at }
 import ./ink { coverage, distance_to_stroke }
-import ./relief { water_ink }
+import ./relief { distance_off_map, water_ink }
 
 // A stream begins where it carries the rain of this many pegs.
 const least_flow = 45
@@ -26,9 +26,9 @@ pub fn streams_of(country: Land) -> List<Rill> {
     })
 }
 
-// The way out of a hollow leads uphill, and isn't drawn.
+// The way out of a deep hollow leads plainly uphill, and isn't drawn.
 fn runs_downhill(country: Land, rain: Drainage, k: PegIndex) -> Bool {
-  rain.outlet[k] != k and country.heights[rain.outlet[k]] <= country.heights[k]
+  rain.outlet[k] != k and country.heights[rain.outlet[k]] <= country.heights[k] + 20
 }
 
 // Averaging a peg with the two below it hides the steps of the grid, and noise hides its straight
@@ -55,7 +55,9 @@ pub fn draw_streams(
     (pixel, rill) => {
       at = pixel.position_2d()
       line = coverage(distance_to_stroke(at, rill.from, rill.to) - rill.half_width, pixel_size)
-      water_ink.with_alpha(line * smoothstep(-0.2, 0, ground_at(cells, at).height))
+      water_ink.with_alpha(
+        line * smoothstep(-0.2, 0, ground_at(cells, at).height) * step(distance_off_map(at), 0)
+      )
     },
   )
 }

@@ -10,12 +10,15 @@ const chestnut = srgb(0x4a2a16)
 const wagon_blue = srgb(0x17408b)
 const hay = srgb(0xf6dd7a)
 
+// Carts are drawn far larger than life, as the symbols on a map are.
+const scale = 1.3
+
 pub fn draw_carts(edit pass: RenderPass, map: Sheet, pixel_size: F32) {
   pass.draw_quads(
     gpu.Buffer.of(map.roads.filter_map(road => cart_on(road, map.time))),
     :premultiplied,
-    cart => Quad.square(cart.at, 1.3),
-    (pixel, cart) => cart_color(cart, pixel.position_2d() - cart.at, pixel_size),
+    cart => Quad.square(cart.at, 1.3 * scale),
+    (pixel, cart) => cart_color(cart, (pixel.position_2d() - cart.at) / scale, pixel_size / scale),
   )
 }
 

@@ -7,7 +7,7 @@ import ./screen
 import ./session
 
 pub table Tool | label: Str | effect: Effect? | hint: Str {
-  farm         | "Farm"     | none            | "Tap to place a farm. Drag to pan, and scroll to zoom."
+  farm         | "Farm"     | none            | "Tap the map to place a farm. Scroll to zoom."
   raise        | "Raise"    | :raise          | "Hold or drag to raise a mountain. Roads stay put."
   lower        | "Lower"    | :lower          | "Hold or drag to dig a valley or a lake."
   smooth       | "Smooth"   | :smooth         | "Hold or drag to wear crags down."

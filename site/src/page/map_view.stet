@@ -39,7 +39,7 @@ view Picture(side: Side, facts: Report) {
     if hand.aim is some(place) { <Ring around={place}/> }
     <Label above={place_of(facts.town)} clearance={5}><b>{session.town_name}</b></Label>
     for k, farm in facts.farms key k {
-      <Label above={place_of(farm.peg)} clearance={1.7}>
+      <Label above={place_of(farm.peg)} clearance={2.1}>
         <i>
           if session.theirs is not none { "{k + 1}. " }
           {farm.name}
@@ -74,4 +74,13 @@ view Ring(around: Vec2) {
   size = screen.shown.fraction_at(around + radius) * 100 - corner
 
   <div class="ring" style.left="{corner.x}%" style.top="{corner.y}%" style.width="{size.x}%"></div>
+}
+
+pub view Key() {
+  <p class="key muted">
+    "Road to "
+    <span class="lane">"1 farm"</span> <span class="byway">"2 to 4"</span> <span class="highway">
+      "5 or more"
+    </span>
+  </p>
 }

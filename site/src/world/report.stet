@@ -1,7 +1,7 @@
 // A map in words and figures, for the page to show.
 import ../rules/farms { Farm }
 import ../rules/grid { Peg, heading_count }
-import ../rules/pieces { Kind, Piece }
+import ../rules/pieces { Kind, Piece, run_per_rise }
 import ./places { place_of }
 import ./sheet { Sheet }
 
@@ -62,7 +62,8 @@ fn news(map: Sheet) -> Text {
     return "Surveying for {all[k].name}…"
   }
 
-  k = map.last_answered else return "Tap the map to place a farm."
+  k = map.last_answered
+    else return "No road may be steeper than 1 in {run_per_rise}, so a high farm will need hairpins."
   name = all[k].name
   match all[k].answer {
     :served(road) if road.pieces.is_empty() => "{name} is already on the road, and costs nothing."
@@ -79,9 +80,9 @@ pub fn compared(ours: Report, theirs: Report) -> Text {
   if theirs.is_busy { return theirs.news }
   if ours.is_busy { return ours.news }
 
-  (here, there) = (left_out(ours), left_out(theirs))
+  (here, there) = (served(ours), served(theirs))
   if here != there {
-    return "The other order leaves {there.size.with_noun("farm", "farms")} without a road, and yours leaves {here.size}."
+    return "The orders serve different farms. The other reaches {there.size}, and yours {here.size}."
   }
 
   difference = theirs.spent - ours.spent
@@ -89,8 +90,8 @@ pub fn compared(ours: Report, theirs: Report) -> Text {
   "The other order costs {in_crowns(difference.abs())} {if difference > 0 { "more" } else { "less" }} than yours."
 }
 
-fn left_out(facts: Report) -> Set<Peg> {
-  Set.of(facts.farms.filter(farm => farm.is_refused).map(farm => farm.peg))
+fn served(facts: Report) -> Set<Peg> {
+  Set.of(facts.farms.filter(farm => not farm.is_refused).map(farm => farm.peg))
 }
 
 pub fn in_crowns(amount: Int) -> Text {

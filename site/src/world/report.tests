@@ -48,5 +48,5 @@ test "two reports are compared by price, unless they serve different farms" {
   expect compared(bought, Report { ..bought, spent: 579 })
     == "The other order costs 1 crown less than yours."
   expect compared(bought, report_on_farm_at(10, 500))
-    == "The other order leaves 1 farm without a road, and yours leaves 0."
+    == "The orders serve different farms. The other reaches 0, and yours 1."
 }
