@@ -9,6 +9,7 @@ import ../world/sheet { Sheet }
 import ./ink { coat, coverage, dark_ink, dashes, distance_to_stroke, shadow_ink }
 
 const earth = srgb(0x7a4f28)
+const stone = srgb(0xb9b0a2)
 
 // A road is drawn wider and warmer the more farms depend on it.
 data Paving { stroke: Stroke, color: Rgb, half_width: F32 }
@@ -90,7 +91,8 @@ fn Paving.parapets(self, at: Vec2, pixel_size: F32) -> Rgba {
   thickness = 0.16 + dashes(@along(at), 0.9, 0.3, pixel_size) * 0.14
   walls = max(abs(@past_the_side(at) - 0.12 - splay) - thickness, @past_the_end(at) - 0.3)
   shadow = coverage(@distance(at - vec2(0.4, 0.4)) - 0.15, 0.3)
-  coat(coat(transparent, shadow_ink, shadow * 0.4), dark_ink, coverage(walls, pixel_size))
+  outline = coat(coat(transparent, shadow_ink, shadow * 0.4), dark_ink, coverage(walls, pixel_size))
+  coat(outline, stone, coverage(walls + 0.02 + pixel_size * 1.6, pixel_size))
 }
 
 fn Paving.tunnel_walls(self, at: Vec2, pixel_size: F32) -> Rgba {

@@ -50,7 +50,7 @@ fn draw_threads(edit pass: RenderPass, map: Sheet, strength: F32, pixel_size: F3
     (pixel, thread) => {
       freshness = exp((thread.found_at - time) * 5)
       distance = distance_to_stroke(pixel.position_2d(), thread.from, thread.to)
-      line = coverage(distance - 0.06 - freshness * 0.06, pixel_size)
+      line = coverage(distance - min(0.06, pixel_size) * (1 + freshness), pixel_size)
       survey_ink.mix(white, freshness * freshness)
         .with_alpha(line * strength * (0.62 + freshness * 0.38))
     },

@@ -24,13 +24,17 @@ pub fn draw_carts(edit pass: RenderPass, map: Sheet, pixel_size: F32) {
 
 fn cart_color(cart: Cart, offset: Vec2, pixel_size: F32) -> Rgba {
   at = vec2(cart.facing.dot(offset), cart.facing.cross(offset))
-  horse = distance_to_stroke(at, vec2(0.68, 0), vec2(1.05, 0)) - 0.28 + at.x * 0.17
-  wagon = distance_to_box(at, vec2(0.44, 0.32))
-  load: F32 = if cart.is_loaded { coverage(wagon + 0.16, pixel_size) } else { 0 }
-  team = coat(
-    coat(transparent, chestnut, coverage(horse, pixel_size)),
-    wagon_blue,
-    coverage(wagon, pixel_size),
+  horse = min(
+    distance_to_stroke(at, vec2(0.66, 0), vec2(0.92, 0)) - 0.13,
+    distance_to_stroke(at, vec2(0.4, 0), vec2(1.18, 0)) - 0.06,
   )
-  coat(team, hay, load)
+  wheels = distance_to_box(at.abs() - vec2(0.23, 0.33), vec2(0.16, 0.05))
+  wagon = distance_to_box(at, vec2(0.44, 0.28))
+  team = coat(transparent, chestnut, coverage(min(horse, wheels), pixel_size))
+  load = if cart.is_loaded { hay } else { wagon_blue * 3 }
+  coat(
+    coat(team, wagon_blue, coverage(wagon, pixel_size)),
+    load,
+    coverage(wagon + 0.09, pixel_size),
+  )
 }

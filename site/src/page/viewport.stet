@@ -4,7 +4,7 @@ import extra/gestures { Motion }
 import extra/zoomable/zoom { Extent, Zoom, point_at }
 import ../world/places { map_size }
 
-pub const closest_zoom = 6.0
+pub const closest_zoom = 4.0
 
 // The map is printed on a sheet with a margin this many pegs wide.
 const margin = 2.5
