@@ -1,22 +1,29 @@
-import shading { Vec2, vec2 }
-import test_tabs { BrowserTab, TestColor, css, open_tab, wait }
+import shading { vec2 }
+import test_tabs { BrowserTab, TestColor, becomes_true, css, open_tab, wait }
+import ./forecasts { beside, county_with, longest, middle_of, road_only_in }
 import ./looking {
-  color_of, colors_around, colors_from, draw, is_blue, is_green, is_red, is_violet, open_map, tap,
+  color_of, colors_around, colors_from, draw, is_blue, is_green, is_red, is_violet, open_map,
+  our_map, pixel_of, tap, while_drawing,
 }
-import ./rules/county { County }
-import ./rules/islands { answer_every_farm }
-import ./rules/pieces { Kind, Piece }
 import ./world/centerline { Centerline }
-import ./world/places { place_of, stride_of }
-import ./world/world
+import ./world/places { place_of }
 
 with test_tabs
 
+// These are places in the country that the page opens with.
 const in_the_lake = vec2(25, 41)
 const on_a_meadow = vec2(84, 52)
 const in_the_woods = vec2(48, 57)
 const west_of_a_stream = vec2(109, 41)
 const on_the_snow = vec2(35.7, 5.5)
+const over_the_river = vec2(62, 56)
+const among_the_crags = vec2(100, 32)
+const far_south = vec2(96, 90)
+const up_north = vec2(80, 24)
+const further_north = vec2(66, 20)
+
+const lane_color = TestColor { r: 255, g: 253, b: 242, a: 255 }
+const debt_color = TestColor { r: 200, g: 30, b: 46, a: 255 }
 
 test "the map has a lake, meadows, woods, streams, snow and a margin, even after losing the GPU" {
   set_time_limit(8m)
@@ -40,31 +47,6 @@ test "without a GPU, the page says what it needs" {
   wait(100ms)
   expect tab.is_visible("This page needs WebGPU.")
 }
-
-// The county as it will be once farms at these places have had their answers.
-fn county_with(farms: [Vec2]) -> County {
-  var scene = world.World(1)
-  for place in farms { scene.place_farm(place) }
-  var shire = scene.map.county
-  answer_every_farm(edit shire)
-  shire
-}
-
-fn middle_of(piece: Piece) -> Vec2 { place_of(piece.from.peg).mix(place_of(piece.to.peg), 0.5) }
-
-fn beside(piece: Piece, distance: F32) -> Vec2 {
-  middle_of(piece) + stride_of(piece.to.heading).normalize_or_zero().perpendicular() * distance
-}
-
-fn longest(shire: County, kind: Kind) -> Piece {
-  shire.roads.pieces.filter(piece => piece.kind == kind).max_by(piece => piece.meters())
-    else panic("there's no {kind.name}")
-}
-
-const over_the_river = vec2(62, 56)
-const among_the_crags = vec2(100, 32)
-const far_south = vec2(96, 90)
-const lane_color = TestColor { r: 255, g: 253, b: 242, a: 255 }
 
 test "roads are drawn where they were bought, with parapets on a bridge and no surface in a tunnel" {
   set_time_limit(8m)
@@ -150,7 +132,7 @@ test "the panel accounts for a road, and the map names its farm" {
   expect tab.texts(css(".budget dd"))
     == ["{(shire.spent - 448).with_commas()} 1.4 km", "448 80 m", "0 0 m"]
 
-  (x, y) = looking.pixel_of(tab, over_the_river)
+  (x, y) = pixel_of(tab, over_the_river)
   label = tab.bounding_box(css(".label", text: "Thornfold"))
   expect label.x < x < label.x + label.width and y - 40.0 < label.y < y
 }
@@ -171,8 +153,8 @@ test "holding the pointer digs a lake, and raising the ground dries it again" {
   tab = open_map()
   for (tool, time) in [("Lower", 1s), ("Raise", 2s)] {
     tab.click(tool)
-    (x, y) = looking.pixel_of(tab, on_a_meadow)
-    tab.point_at(looking.our_map, x, y)
+    (x, y) = pixel_of(tab, on_a_meadow)
+    tab.point_at(our_map, x, y)
     tab.pointer_down()
     wait(time)
     draw(tab)
@@ -186,7 +168,7 @@ test "holding the pointer digs a lake, and raising the ground dries it again" {
 test "a farm can be placed with the keys" {
   set_time_limit(8m)
   tab = open_map()
-  for key in ["down", "down", "down", "enter"] { tab.press_in(looking.our_map, key) }
+  for key in ["down", "down", "down", "enter"] { tab.press_in(our_map, key) }
   wait(200ms)
   expect tab.texts(css(".news")) == ["Surveying for Thornfold…"]
 }
@@ -205,9 +187,6 @@ test "settlers come until the person places a farm, and a new country starts afr
   expect tab.is_visible("No farms yet.") and not tab.is_visible("Wethermere")
 }
 
-const up_north = vec2(80, 24)
-const further_north = vec2(66, 20)
-
 test "the same farms in another order are drawn beside the first map, and priced" {
   set_time_limit(8m)
   (ours, theirs) = (county_with([up_north, further_north]), county_with([further_north, up_north]))
@@ -216,7 +195,7 @@ test "the same farms in another order are drawn beside the first map, and priced
   expect tab.is_disabled("Compare with another order")
   tap(tab, further_north)
   wait(100ms)
-  looking.while_drawing(tab, () => tab.click("Compare with another order"))
+  while_drawing(tab, () => tab.click("Compare with another order"))
   wait(15s)
   draw(tab)
 
@@ -224,7 +203,7 @@ test "the same farms in another order are drawn beside the first map, and priced
     (road_only_in(ours, theirs), true),
     (road_only_in(theirs, ours), false),
   ] {
-    (x, y) = looking.pixel_of(tab, place)
+    (x, y) = pixel_of(tab, place)
     expect (tab.color_at(css(".ours canvas"), x, y).r > 220) == is_ours
     expect (tab.color_at(css(".theirs canvas"), x, y).r > 220) != is_ours
   }
@@ -242,12 +221,40 @@ test "the same farms in another order are drawn beside the first map, and priced
   expect tab.count(css("canvas")) == 1
 }
 
-// The place on one county's roads that's farthest from all of the other's.
-fn road_only_in(shire: County, other: County) -> Vec2 {
-  shire.roads.pieces.map(middle_of).max_by(place => {
-    other.roads.pieces
-        .map(piece => (middle_of(piece) - place).length_squared().to_int_clamped())
-        .min()
-      else 0
-  }) else panic("there are no roads")
+test "one summit gets a spiral, and the next is told what's missing until that's granted" {
+  set_time_limit(10m)
+  summits = [vec2(64, 80), vec2(37, 5)]
+  shire = county_with(summits)
+  :short(line, missing) = shire.farms[1].answer else panic("two summits cost more than the budget")
+  tab = open_map()
+  for summit in summits { tap(tab, summit) }
+  expect becomes_true(60s, () => tab.count(css(".label strong")) == 1)
+  draw(tab)
+  expect tab.texts(css(".label strong")) == ["{missing.with_commas()} short"]
+  expect color_of(tab, summits[1]) == debt_color
+  expect line.pieces[..30].any(piece => color_of(tab, middle_of(piece)) == debt_color)
+  spiral = shire.roads.pieces.first_where(piece => piece.loops > 0) else panic("there's no spiral")
+  expect colors_around(tab, beside(spiral, 2.5)).any(color => color.b < 70)
+
+  for _ in 0..missing.ceil_div(5000) { tab.click("Grant 5,000") }
+  wait(200ms)
+  expect tab.texts(css(".news")) == ["Surveying for Ashthwaite…"]
+  expect becomes_true(30s, () => not tab.is_visible("waiting"))
+  expect tab.count(css(".label strong")) == 0
+  expect tab.texts(css(".ledger td"))[3] == line.price().with_commas()
+}
+
+test "a road that two farms share turns yellow, and the map can be enlarged" {
+  set_time_limit(8m)
+  farms = [over_the_river, vec2(56, 54)]
+  bridge = middle_of(longest(county_with(farms), :bridge))
+  tab = open_map()
+  for farm in farms { tap(tab, farm) }
+  wait(8s)
+  while_drawing(tab, () => tab.click("Zoom in"))
+
+  // Everything is now twice as far from the middle of the map.
+  middle = vec2(63.5, 47.5)
+  expect color_of(tab, bridge * 2 - middle) == TestColor { r: 255, g: 211, b: 78, a: 255 }
+  expect is_blue(color_of(tab, vec2(33, 44) * 2 - middle))
 }
