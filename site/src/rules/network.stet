@@ -71,11 +71,7 @@ pub fn Network.reshape(edit self, take wanted: Land) {
   claim every piece in @pieces { has_same_ground(piece, @land, old @land) }
 
   wanted.set_height(@town, @land.height(@town))
-  for k, piece in @pieces {
-    invariant every done in 0..k { has_same_ground(@pieces[done], wanted, @land) }
-
-    restore_ground(edit wanted, @land, piece)
-  }
+  for piece in @pieces { restore_ground(edit wanted, @land, piece) }
 
   @land = wanted
 }

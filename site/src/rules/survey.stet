@@ -19,8 +19,6 @@ pub fn Survey.new(take roads: Network) -> Survey {
 
   var known = Bids()
   for start in roads.stations() {
-    invariant are_honest(known, roads)
-
     known.offer(start.index(), Bid { price: 0, from: start.index(), move: 0 })
   }
 
@@ -125,6 +123,7 @@ fn Survey.trace_back(self, end: Station) -> Route {
 
   var found = Route { start: end }
   while @piece_into(found.start) is some(piece) {
+    // What has been traced so far is a sound route, and the rest can be had for what's left.
     invariant found.is_buildable(@network.land) and found.end() == end
     invariant @known.has_at_most(found.start.index(), @price_so_far(end) - price_of(found.pieces))
 

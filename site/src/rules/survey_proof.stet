@@ -73,6 +73,8 @@ proof fn overlooks_no_route(survey: Survey, other: Route, count: Int) {
   if count > 0 {
     overlooks_no_route(survey, other, count - 1)
     (last, before) = (other.pieces[count - 1], price_of(other.pieces[..count - 1]))
+
+    // Every piece costs something, so the station before the last one is strictly within reach.
     prove price_of(other.pieces[..count]) == before + last.price
     overlooks_no_piece(survey, last, before)
   }
