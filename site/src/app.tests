@@ -2,8 +2,8 @@ import shading { vec2 }
 import test_tabs { BrowserTab, TestColor, becomes_true, css, open_tab, wait }
 import ./forecasts { beside, county_with, longest, middle_of, road_only_in }
 import ./looking {
-  color_of, colors_around, colors_from, draw, is_blue, is_green, is_red, is_violet, open_map,
-  our_map, pixel_of, tap, while_drawing,
+  color_of, colors_around, colors_from, draw, is_blue, is_golden, is_green, is_red, is_violet,
+  open_map, our_map, pixel_of, tap, while_drawing,
 }
 import ./world/centerline { Centerline }
 import ./world/places { place_of }
@@ -88,13 +88,14 @@ test "the town has its hall, and a farm gets a house and fields when its road ar
   tab = open_map()
   hall = color_of(tab, place_of(shire.roads.town))
   expect hall.g > hall.r + 60 and hall.b > hall.r + 50
-  meadow = color_of(tab, over_the_river + aside * 2.2)
+  around_the_farm = List.filled_by(24, k => over_the_river + shading.direction(F32(k) * 0.26) * 2.4)
+  expect not around_the_farm.any(place => is_golden(color_of(tab, place)))
 
   tap(tab, over_the_river)
   wait(10s)
   draw(tab)
   expect is_red(color_of(tab, over_the_river + aside))
-  expect color_of(tab, over_the_river + aside * 2.2) != meadow
+  expect around_the_farm.count(place => is_golden(color_of(tab, place))) >= 4
 }
 
 // How far along the line there's a load of hay, if it's within twenty pegs of the end.
@@ -257,4 +258,14 @@ test "a road that two farms share turns yellow, and the map can be enlarged" {
   middle = vec2(63.5, 47.5)
   expect color_of(tab, bridge * 2 - middle) == TestColor { r: 255, g: 211, b: 78, a: 255 }
   expect is_blue(color_of(tab, vec2(33, 44) * 2 - middle))
+}
+
+test "the shadows of clouds drift over the land" {
+  set_time_limit(8m)
+  tab = open_map()
+  places = List.filled_by(192, k => vec2(F32(k % 16), F32(k / 16)) * 7.5 + 6)
+  before = places.map(place => color_of(tab, place).r)
+  wait(10s)
+  draw(tab)
+  expect any k, place in places { color_of(tab, place).r < before[k] - 10 }
 }

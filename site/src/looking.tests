@@ -73,3 +73,5 @@ pub fn is_green(color: TestColor) -> Bool { color.g > color.r and color.g > colo
 pub fn is_red(color: TestColor) -> Bool { color.r > color.g + 60 and color.r > color.b + 60 }
 
 pub fn is_violet(color: TestColor) -> Bool { color.b > color.r + 15 and color.r > color.g }
+
+pub fn is_golden(color: TestColor) -> Bool { color.r > color.g and color.g > color.b + 30 }
