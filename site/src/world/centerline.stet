@@ -1,6 +1,7 @@
 // The line down the middle of a road, with its corners rounded, as short straight strokes.
-import shading { Vec2, mix }
+import shading { Vec2, direction, mix }
 import ../rules/pieces { Kind, Piece }
+import ../rules/stations { Level }
 import ./places { place_of, stride_of }
 
 // `start` is the distance along the road, and `piece` is a position in the road's list of pieces.
@@ -50,14 +51,33 @@ pub fn Centerline.of(pieces: [Piece]) -> Centerline {
   line
 }
 
+// The corner is the arc that `cart_can_turn` measures, which takes up half of the shorter stride.
+// What's left of the longer one is straight.
 fn Centerline.round_corner(edit self, piece: Piece, k: Size) {
-  (entry, corner) = (@end, place_of(piece.from.peg))
-  exit = corner + stride_of(piece.to.heading) / 2
+  (before, after) = (stride_of(piece.from.heading) / 2, stride_of(piece.to.heading) / 2)
+  (corner, reach) = (place_of(piece.from.peg), min(before.length(), after.length()))
+  entry = corner - before * (reach / before.length())
+  exit = corner + after * (reach / after.length())
+  bend = before.cross(after).atan2(before.dot(after))
+
+  if before.length() > reach { @ease_to(entry, k, piece.from.level) }
   for part in 1..=strokes_per_corner {
-    t = F32(part) / strokes_per_corner
-    level = mix(@strokes.last()?.level else 0, F32(piece.from.level), 0.5)
-    @extend(entry.mix(corner, t).mix(corner.mix(exit, t), t), k, level: level)
+    @ease_to(along_arc(entry, exit, bend, F32(part) / strokes_per_corner), k, piece.from.level)
   }
+
+  if after.length() > reach { @ease_to(corner + after, k, piece.from.level) }
+}
+
+// The place that's a fraction of the way along an arc, which turns through `bend` radians in all.
+fn along_arc(entry: Vec2, exit: Vec2, bend: F32, fraction: F32) -> Vec2 {
+  if bend == 0 { return entry.mix(exit, fraction) }
+
+  chord = (exit - entry).rotate(direction((fraction - 1) * bend / 2))
+  entry + chord * ((fraction * bend / 2).sin() / (bend / 2).sin())
+}
+
+fn Centerline.ease_to(edit self, to: Vec2, piece: Size, level: Level) {
+  @extend(to, piece, level: mix(@strokes.last()?.level else 0, F32(level), 0.5))
 }
 
 fn Centerline.extend(

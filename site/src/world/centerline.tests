@@ -1,5 +1,5 @@
 import shading { vec2 }
-import ../rules/grid { Peg }
+import ../rules/grid { Heading, Peg, Turn, turned }
 import ../rules/stations { Station }
 
 // A bridge runs east from (2, 2) to (6, 2), and a road then bears right to (7, 3).
@@ -30,3 +30,68 @@ test "part of a line stops at the right place, even halfway over a bridge" {
 }
 
 expect Centerline.of([]).up_to(1).is_empty()
+
+// A road of one stride for each turn.
+fn winding_road(start: Peg, heading: Heading, turns: [Turn]) -> List<Piece> {
+  var road = List<Piece>(), from = Station { peg: start, heading, level: 0 }
+  for turn in turns {
+    onward = turned(from.heading, turn)
+    peg = from.peg.ahead(onward, 1) else panic("the road runs off the map")
+    to = Station { peg, heading: onward, level: 0 }
+    road.push(Piece { from, to, kind: :road, strides: 1, price: 1 })
+    from = to
+  }
+
+  road
+}
+
+// The radius of the tightest bend, in meters. Two strokes that meet are taken for chords of one
+// circle, both as short as the shorter, so a long straight can't hide a kink.
+fn tightest_radius(line: Centerline) -> F32 {
+  var tightest: F32 = 1_000_000
+  for k in 1..line.strokes.size {
+    (before, after) = (line.strokes[k - 1], line.strokes[k])
+    expect after.from == before.to and after.start == before.start + before.length()
+    swerve = max((after.direction() - before.direction()).length(), 0.000001)
+    tightest = min(tightest, min(before.length(), after.length()) * 20 / swerve)
+  }
+
+  tightest
+}
+
+// A corner only touches the ones on either side of it, so these are all the shapes that there are.
+// Floats are coarsest in the south-east.
+test "no line bends more tightly than 24 m, for any heading and any two turns in a row" {
+  start = each(Peg { x: 4, y: 4 }, Peg { x: 123, y: 91 })
+  road = winding_road(start, each(0..16), [each(-2..3), each(-2..3)])
+  expect tightest_radius(Centerline.of(road)) >= 24
+}
+
+test "nor does a line bend more tightly on its way onto a bridge, or off it" {
+  approach = winding_road(Peg { x: 60, y: 45 }, each(0..16), [each(-2..3)])
+  (from, strides) = (approach[0].to, each(u8(2), 12))
+  to = Station { ..from, peg: from.peg.ahead(from.heading, strides) else panic("there's room") }
+  bridge = Piece { from, to, kind: :bridge, strides, price: 1 }
+  road = approach + [bridge] + winding_road(to.peg, to.heading, [each(-2..3)])
+  expect tightest_radius(Centerline.of(road)) >= 24
+}
+
+// The arc begins 10 m before the peg, and 10 m over the tangent of 22.5 degrees is 24.14 m.
+test "the sharpest corner is the arc that the rule about headings supposes" {
+  line = Centerline.of(winding_road(Peg { x: 4, y: 4 }, 0, [2]))
+  expect (tightest_radius(line) - 24.14).abs() < 0.01
+}
+
+// That's where a branch begins, so it leaves its road without a gap or a kink.
+test "a line passes through the middle of every stride, on that stride's heading" {
+  road = winding_road(Peg { x: 9, y: 9 }, each(0..16), [each(-2..3), each(-2..3)])
+  strokes = Centerline.of(road).strokes
+  for station in [road[0].from, road[0].to, road[1].to] {
+    way = stride_of(station.heading)
+    middle = place_of(station.peg) - way / 2
+    expect strokes.any(stroke => {
+      (stroke.from - middle).length() < 0.001
+        and stroke.direction().dot(way.normalize_or_zero()) > 0.99
+    })
+  }
+}
