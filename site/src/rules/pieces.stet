@@ -23,7 +23,7 @@ const deepest_earthworks = 100
 // down.
 pub const loop_radius = 25
 const loop_meters = loop_radius * 628 / 100
-claim loop_radius >= grid.turning_radius
+claim loop_radius >= grid.turning_radius and loop_meters * 10_000 <= 2 * 31_415 * loop_radius
 
 pub type Kind = road | bridge | tunnel
 
@@ -51,20 +51,43 @@ pub fn Piece.meters(self) -> Int {
   Int(stride(@to.heading).meters) * @strides + Int(@loops) * loop_meters
 }
 
-// The piece keeps to the gradient limit: whatever run its loops don't give it, the distance between
-// its ends does. Both sides are in decimeters, and are squared to keep that distance exact.
+// The rules below have the figures from README.md written out, so that changing one of the code's
+// constants can't change what's claimed.
+
+// Only a tunnel has loops, and every meter of it is paid for at a spiral's price.
+pub spec fn Piece.is_paid_spiral(self) -> Bool {
+  meters = stride(@to.heading).meters * @strides + @loops * 157
+  @kind == :tunnel and @loops > 0 and @price == meters * 10
+}
+
+// The piece keeps to 1 in 16: whatever run its paid loops don't give it, the distance between its
+// ends does. Both sides are in decimeters, and are squared to keep that distance exact.
 pub spec fn Piece.is_gentle(self, land: Land) -> Bool {
   rise = (@to.height(land) - @from.height(land)).abs()
-  run_needed = max(rise * run_per_rise - @loops * loop_meters * 10, 0)
-  spacing = meters_between_pegs * 10
-  run_needed * run_needed <= @from.peg.squared_distance(@to.peg) * spacing * spacing
+  run_in_loops = if @is_paid_spiral() { @loops * 1570 } else { 0 }
+  run_needed = max(rise * 16 - run_in_loops, 0)
+  run_needed * run_needed <= @from.peg.squared_distance(@to.peg) * 200 * 200
 }
 
 pub spec fn Piece.suits_a_cart(self, land: Land) -> Bool {
   @is_gentle(land)
+    and (@loops == 0 or @is_paid_spiral())
     and cart_can_turn(@from.heading, @to.heading)
     and land.is_dry(@to.peg)
     and @from.peg.ahead(@to.heading, @strides) == @to.peg
+}
+
+// Whatever else a piece says of itself, it only gains more than 2.8 m in a stride if it's a tunnel,
+// and then each meter of height costs at least as much as 16 m of road.
+pub proof fn no_cliff_is_climbed_for_nothing(piece: Piece, land: Land) {
+  require piece.suits_a_cart(land)
+
+  spec rise = (piece.to.height(land) - piece.from.height(land)).abs()
+  claim if rise > 28 * piece.strides { piece.kind == :tunnel and piece.price * 10 >= rise * 16 }
+
+  spec (apart, longest) = (piece.from.peg.squared_distance(piece.to.peg), 448 * piece.strides)
+  prove apart * 200 * 200 <= longest * longest by { cases piece.to.heading }
+  prove if rise * 16 > longest { (rise * 16) * (rise * 16) > longest * longest }
 }
 
 // The piece that a move would build, or none if the land doesn't allow it.
