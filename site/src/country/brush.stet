@@ -1,5 +1,6 @@
 // Sculpting the land.
 import shading { Vec2, abs, fract, noise, saturate, smoothstep }
+import ../rules/footprint { pegs_under }
 import ../rules/grid { Peg }
 import ../rules/land { Land }
 import ../rules/network { Network }
@@ -57,6 +58,7 @@ fn fixed_places(roads: Network) -> List<Vec2> {
   var places =
     List.filled_by(8, k => place_of(roads.town) + shading.direction(F32(k) * 0.785) * 2.5)
   for piece in roads.pieces {
+    if piece.loops > 0 { places.extend(pegs_under(piece).map(place_of)) }
     for passed in 0..=piece.strides {
       places.push(
         place_of(piece.from.peg).mix(place_of(piece.to.peg), F32(passed) / F32(piece.strides))

@@ -45,6 +45,13 @@ test "a farm that's cut off is served once it's raised from the lake" {
   expect shire.farms[0].paid() == 120
 }
 
+test "a farm on a high bank beyond a river isn't sold a spiral across the water" {
+  (heights, depth) = ([10, 10, 10, 10, -100, -100, 400, 400], each(1, 6))
+  var shire = County(island(8, depth, peg => heights[peg.x]), Peg { x: 0, y: 0 }, 50_000)
+  settle(edit shire, 7, 0)
+  expect shire.farms[0].answer == :cut_off
+}
+
 test "a ridge that's raised during a survey is paid for" {
   var shire = plain(1000)
   shire.add_farm("Farm", Peg { x: 11, y: 1 })

@@ -1,4 +1,5 @@
 // The land, the market town, and the roads that have been built out from it.
+import ./footprint { passes_over, pegs_under }
 import ./grid { Peg }
 import ./land { Land }
 import ./pieces { Piece }
@@ -10,7 +11,8 @@ pub type Network {
   pub readonly town: Peg,
   pub readonly pieces: List<Piece> = [],
 }
-  // No road is too steep, turns too tightly or ends in the lake, however the land is changed later.
+  // No road is too steep, turns too tightly or ends in the lake, and only a bridge crosses water,
+  // however the land is changed later.
   claim every piece in @pieces { piece.suits_a_cart(@land) }
   // Each piece begins at the town or just as an earlier one ends, with its heading and its level.
   // So a cart meets no step and no sharp corner at a junction either.
@@ -68,30 +70,55 @@ pub fn Network.build(edit self, route: Route) {
 // Changes the land to `wanted`, except under the town and the roads.
 pub fn Network.reshape(edit self, take wanted: Land) {
   claim @pieces == old @pieces and @town == old @town
-  claim every piece in @pieces { has_same_ground(piece, @land, old @land) }
+  claim every peg: Peg {
+    is_fixed = peg == @town or any piece in @pieces { passes_over(piece, peg) }
+    @land.height(peg) == if is_fixed { (old @land).height(peg) } else { (old wanted).height(peg) }
+  }
 
   wanted.set_height(@town, @land.height(@town))
-  for piece in @pieces { restore_ground(edit wanted, @land, piece) }
+  for k, piece in @pieces {
+    invariant every peg: Peg {
+      is_fixed = peg == @town or any done in 0..k { passes_over(@pieces[done], peg) }
+      wanted.height(peg) == if is_fixed { @land.height(peg) } else { (old wanted).height(peg) }
+    }
+
+    restore_ground(edit wanted, @land, piece)
+  }
+
+  prove every piece in @pieces { piece.suits_a_cart(wanted) } by {
+    needs_only_its_own_ground(piece, @land, wanted)
+  }
 
   @land = wanted
 }
 
-spec fn has_same_ground(piece: Piece, a: Land, b: Land) -> Bool {
-  every strides in 0..piece.strides + 1 {
-    if piece.from.peg.ahead(piece.to.heading, u8(strides)) is some(peg) {
-      a.height(peg) == b.height(peg)
+fn restore_ground(edit land: Land, original: Land, piece: Piece) {
+  proved require piece.is_straight()
+  claim every peg: Peg {
+    land.height(peg)
+      == if passes_over(piece, peg) { original.height(peg) } else { (old land).height(peg) }
+  }
+
+  under = pegs_under(piece)
+  for k, next in under {
+    invariant every peg: Peg {
+      land.height(peg)
+        == if under[..k].has(peg) { original.height(peg) } else { (old land).height(peg) }
     }
+
+    land.set_height(next, original.height(next))
   }
 }
 
-fn restore_ground(edit land: Land, original: Land, piece: Piece) {
-  claim has_same_ground(piece, land, original)
-  claim every peg: Peg {
-    land.height(peg) == (old land).height(peg) or land.height(peg) == original.height(peg)
+proof fn needs_only_its_own_ground(piece: Piece, before: Land, after: Land) {
+  require piece.suits_a_cart(before)
+  require every peg: Peg {
+    if passes_over(piece, peg) { after.height(peg) == before.height(peg) }
   }
 
-  for strides in 0..piece.strides + 1 {
-    peg = piece.from.peg.ahead(piece.to.heading, strides) else continue
-    land.set_height(peg, original.height(peg))
+  claim piece.suits_a_cart(after)
+
+  prove passes_over(piece, piece.from.peg) and passes_over(piece, piece.to.peg) by {
+    cases piece.to.heading
   }
 }

@@ -1,4 +1,5 @@
 // The pieces that roads are made of: which ones can be built, and what each costs.
+import ./footprint { crosses_water, is_over_dry_land }
 import ./grid { Peg, Turn, cart_can_turn, meters_between_pegs, stride, turned }
 import ./land { Land }
 import ./stations { Level, Station, level_count, top_level }
@@ -69,12 +70,15 @@ pub spec fn Piece.is_gentle(self, land: Land) -> Bool {
   run_needed * run_needed <= @from.peg.squared_distance(@to.peg) * 200 * 200
 }
 
+pub spec fn Piece.is_straight(self) -> Bool { @from.peg.ahead(@to.heading, @strides) == @to.peg }
+
 pub spec fn Piece.suits_a_cart(self, land: Land) -> Bool {
   @is_gentle(land)
     and (@loops == 0 or @is_paid_spiral())
     and cart_can_turn(@from.heading, @to.heading)
     and land.is_dry(@to.peg)
-    and @from.peg.ahead(@to.heading, @strides) == @to.peg
+    and @is_straight()
+    and (@kind == :bridge or is_over_dry_land(self, land))
 }
 
 // Whatever else a piece says of itself, it only gains more than 2.8 m in a stride if it's a tunnel,
@@ -100,6 +104,10 @@ pub fn plan(land: Land, from: Station, move: Move) -> Piece? {
 }
 
 fn plan_road(land: Land, from: Station, turn: Turn, level: Level) -> Piece? {
+  claim if result is some(piece) { piece.from == from and piece.suits_a_cart(land) } by {
+    cases turned(from.heading, turn)
+  }
+
   heading = turned(from.heading, turn)
   to = Station { peg: try from.peg.ahead(heading, 1), heading, level }
   meters = Int(stride(heading).meters)
@@ -125,7 +133,8 @@ fn plan_span(land: Land, from: Station, strides: Strides) -> Piece? {
 
   proof grid.strides_are_no_shorter(from.peg, to.peg, from.heading, strides)
   (kind, price) = try price_span(land, from, to, strides)
-  Piece { from, to, kind, strides, price }
+  span = Piece { from, to, kind, strides, price }
+  if kind != :bridge and crosses_water(span, land) { none } else { span }
 }
 
 // This is the last resort, which gives even a summit its price.
@@ -141,7 +150,8 @@ fn plan_spiral(land: Land, from: Station) -> Piece? {
   proof grid.strides_are_no_shorter(from.peg, to.peg, from.heading, spiral_strides)
   loops = run_lacking.ceil_div(loop_meters * 10)
   price = (straight + loops * loop_meters) * spiral_price_per_meter
-  Piece { from, to, kind: :tunnel, strides: spiral_strides, loops: u8(loops), price }
+  spiral = Piece { from, to, kind: :tunnel, strides: spiral_strides, loops: u8(loops), price }
+  if crosses_water(spiral, land) { none } else { spiral }
 }
 
 fn can_join(land: Land, from: Station, to: Station, meters: Int) -> Bool {
@@ -158,7 +168,7 @@ fn keeps_to_the_ground(land: Land, from: Station, to: Station) -> Bool {
   one_side = land.height(Peg { x: a.x + half_x, y: b.y - half_y })
   other_side = land.height(Peg { x: b.x - half_x, y: a.y + half_y })
   gap = (from.height(land) + to.height(land) - one_side - other_side) / 2
-  one_side >= 0 and other_side >= 0 and gap.abs() <= deepest_earthworks
+  land.is_dry(a) and one_side >= 0 and other_side >= 0 and gap.abs() <= deepest_earthworks
 }
 
 // A span has to be in the air at every peg that it passes, or else underground at every one. A

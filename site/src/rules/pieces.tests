@@ -56,6 +56,29 @@ test "only a bridge crosses a river, however narrow and whichever way it runs" {
   expect kinds == Set.of([Kind.bridge])
 }
 
+test "a spiral can't cross open water to a high bank" {
+  land = Land.shaped_by(peg => if peg.x <= 10 { 10 } else if peg.x <= 12 { -100 } else { 400 })
+  expect plan_spiral(land, facing_east) is none
+}
+
+test "a slanting tunnel or spiral can't slip over a river that runs between its pegs" {
+  (from, river) = (Station { ..facing_east, heading: each(1, 15) }, each(11, 13))
+  for depth in [0, 1] {
+    ridge =
+      Land.shaped_by(peg => if peg.x == river { -depth } else if peg.x == 12 { 90 } else { 0 })
+    cliff =
+      Land.shaped_by(peg => if peg.x == river { -depth } else if peg.x > 11 { 400 } else { 0 })
+    expect (plan_span(ridge, from, 2) is none) == (depth > 0)
+    expect (plan_spiral(cliff, from) is none) == (depth > 0)
+  }
+}
+
+test "a spiral's loops, which lie to its right, can't swing out over the lake" {
+  shore = each(8, 12)
+  land = Land.shaped_by(peg => if peg.y == shore { -1 } else if peg.x > 10 { 400 } else { 10 })
+  expect (plan_spiral(land, facing_east) is none) == (shore == 12)
+}
+
 test "nothing leads off the map" {
   corner = Station { peg: Peg { x: 0, y: 0 }, heading: 10, level: 0 }
   land = ramp(0)
