@@ -1,5 +1,5 @@
 // The county has one budget, and buys each farm its road in turn.
-import ./farms { Farm }
+import ./farms { Farm, are_kept }
 import ./grid { Peg }
 import ./land { Land }
 import ./network { Network }
@@ -15,27 +15,53 @@ pub type County {
 }
   // Money spent is the sum of the pieces built, and the county is never in debt.
   claim @spent == price_of(@roads.pieces) and @spent <= @budget
+  // It all went on the farms' roads.
+  claim @spent == @farms.sum(farm => farm.cost())
   claim every farm in @farms { farm.is_told_the_truth(@roads, @budget - @spent) }
   claim if @survey is some(under_way) { under_way.network == @roads }
-  // Roads are permanent.
-  claim every method { (old @roads.pieces).is_prefix_of(@roads.pieces) }
+  // No farm gets its first answer before one that came earlier.
+  claim every later, farm in @farms {
+    farm.answer is :waiting or every earlier in 0..later { @farms[earlier].answer is not :waiting }
+  }
+  claim every method { @follows(old self) }
+  claim every method except [add_farm] { @farms.size == old @farms.size }
+  claim every method except [grant] { @budget == old @budget }
+  claim every method except [reshape] { @roads.land == old @roads.land }
+  claim every pub method except [work] { @roads.pieces == old @roads.pieces }
+
+// The town, the roads and the farms are permanent.
+pub spec fn County.follows(self, earlier: County) -> Bool {
+  @roads.town == earlier.roads.town
+    and earlier.roads.pieces.is_prefix_of(@roads.pieces)
+    and are_kept(earlier.farms, @farms)
+}
 
 pub fn County.new(take country: Land, town: Peg, budget: Size) -> County {
+  claim result.roads.land == country and result.roads.town == town and result.budget == budget
+  claim result.roads.pieces.is_empty() and result.farms.is_empty()
+
   County { roads: Network(country, town), budget }
 }
 
 pub fn County.funds(self) -> Int { @budget - @spent }
 
-pub fn County.add_farm(edit self, name: Str, peg: Peg) { @farms.push(Farm { name, peg }) }
+pub fn County.add_farm(edit self, name: Str, peg: Peg) {
+  claim @farms == old @farms + [Farm { name, peg, answer: :waiting }]
+
+  @farms.push(Farm { name, peg })
+}
 
 pub fn County.grant(edit self, crowns: Size) {
   claim @budget == old @budget + crowns
+  claim @farms == (old @farms).map(farm => farm.reconsidered())
 
   reopen(edit @farms)
   @budget += crowns
 }
 
 pub fn County.reshape(edit self, take wanted: Land) {
+  claim @farms == (old @farms).map(farm => farm.reconsidered())
+
   reopen(edit @farms)
   @survey = none
   @roads.reshape(wanted)
@@ -43,6 +69,14 @@ pub fn County.reshape(edit self, take wanted: Land) {
 
 // The farm that the survey is for. New farms go before those that have been refused once.
 pub fn County.next_farm(self) -> Size? {
+  claim (result is none) == every farm in @farms { farm.is_answered() }
+  claim if result is some(k) { k < @farms.size and not @farms[k].is_answered() }
+  claim if result is some(k) and @farms.get(k)?.answer != :waiting {
+    every other, farm in @farms {
+      farm.answer != :waiting and (other >= k or farm.is_answered())
+    }
+  }
+
   @farms.find_where(farm => farm.answer is :waiting)
     else @farms.find_where(farm => farm.answer is :reopened)
 }
@@ -50,8 +84,15 @@ pub fn County.next_farm(self) -> Size? {
 // Surveys for the next farm, until that has gone so many crowns further or has looked at so many
 // stations. If that settles the matter, this returns the farm's position in the list.
 pub fn County.work(edit self, crowns: Size, stations: Size) -> Size? {
+  // Only the farm whose turn it is gets an answer.
   claim if result is some(k) {
-    @farms.get(k) is some(farm) and farm.answer is not :waiting | :reopened
+    k == old @next_farm() and @farms.get(k) is some(farm) and farm.is_answered()
+  }
+
+  claim every k, farm in old @farms {
+    result == k
+      or @farms.get(k) == farm
+      or (result is not none and @farms.get(k) == farm.reconsidered())
   }
 
   // The only roads that are built are the cheapest that the farm could have had.
@@ -81,6 +122,8 @@ pub fn County.work(edit self, crowns: Size, stations: Size) -> Size? {
 fn County.buy(edit self, k: Size, road: Route) {
   proved require k < @farms.size and @roads.could_serve(@farms[k].peg, road)
   proved require price_of(road.pieces) <= @budget - @spent
+  proved require not @farms[k].is_answered()
+  proved require every earlier in 0..k { @farms[earlier].answer is not :waiting }
 
   reopen(edit @farms)
   @survey = none
@@ -90,6 +133,9 @@ fn County.buy(edit self, k: Size, road: Route) {
 }
 
 fn reopen(edit all: List<Farm>) {
+  claim all == (old all).map(farm => farm.reconsidered())
+  claim all.sum(farm => farm.cost()) == (old all).sum(farm => farm.cost())
+
   for edit farm in all {
     if farm.is_refused() { farm.answer = :reopened }
   }

@@ -36,6 +36,18 @@ test "what's missing is worked out again after money goes to another farm" {
   expect shire.spent == 80 and missing(shire.farms[0]) == 130
 }
 
+test "farms are answered as they came, and a new one goes before any that were refused" {
+  var shire = plain(100), answered = List<Int>()
+  for x in [15, 13] { settle(edit shire, x, 1) }
+  shire.grant(10)
+  for y in [4, 2] { shire.add_farm("Farm", Peg { x: 1, y }) }
+  while shire.next_farm() is not none {
+    if shire.work(7, 100) is some(k) { answered.push(k) }
+  }
+
+  expect answered == [2, 3, 0, 1]
+}
+
 test "a farm that's cut off is served once it's raised from the lake" {
   var shire = County(island(8, 4, peg => if peg.x == 7 { -10 } else { 50 }), town, 1000)
   settle(edit shire, 7, 1)

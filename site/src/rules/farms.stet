@@ -14,6 +14,26 @@ pub fn Farm.paid(self) -> Int? {
 
 pub fn Farm.is_refused(self) -> Bool { @answer is :short(_, _) | :cut_off }
 
+pub spec fn Farm.is_answered(self) -> Bool { @answer is :served(_) | :short(_, _) | :cut_off }
+
+pub spec fn Farm.cost(self) -> Int {
+  if @answer is :served(road) { price_of(road.pieces) } else { 0 }
+}
+
+// The farm with any refusal taken back.
+pub spec fn Farm.reconsidered(self) -> Farm {
+  if @answer is :short(_, _) | :cut_off { Farm { ..self, answer: :reopened } } else { self }
+}
+
+// No farm has been dropped, moved, renamed or put in another's place, and none has lost its road.
+pub spec fn are_kept(before: [Farm], after: [Farm]) -> Bool {
+  before.size <= after.size and every k, farm in before {
+    after[k].name == farm.name
+      and after[k].peg == farm.peg
+      and if farm.answer is :served(_) { after[k].answer == farm.answer }
+  }
+}
+
 // What the farm has been told is true of these roads, with this much money left.
 pub spec fn Farm.is_told_the_truth(self, roads: Network, funds: Int) -> Bool {
   match @answer {
