@@ -1,7 +1,6 @@
 // Helpers that work out where the page's roads should be, so that a test knows where to look.
 import shading { Vec2 }
-import ./rules/county { County }
-import ./rules/islands { answer_every_farm }
+import ./rules/county { County, answer_every_farm }
 import ./rules/pieces { Kind, Piece }
 import ./world/places { place_of, stride_of }
 import ./world/world { World }

@@ -22,10 +22,14 @@ pub spec fn Bids.has_at_most(self, index: StationIndex, price: Int) -> Bool {
   @best[index] is some(bid) and bid.price <= price
 }
 
+// Every bid so far has been under this.
+pub spec fn Bids.ceiling(self) -> Int { @buckets.size }
+
 // Keeps the bid if it beats the best so far.
 pub fn Bids.offer(edit self, to: StationIndex, bid: Bid) {
   claim @best[to] == if (old self).has_at_most(to, bid.price) { (old self).best[to] } else { bid }
   claim every other: StationIndex { other == to or @best[other] == (old self).best[other] }
+  claim @ceiling() <= max(old @ceiling(), bid.price + 1)
 
   if @best[to] is some(rival) and rival.price <= bid.price { return }
   while @buckets.size <= bid.price { @buckets.push([]) }

@@ -81,6 +81,17 @@ pub fn County.next_farm(self) -> Size? {
     else @farms.find_where(farm => farm.answer is :reopened)
 }
 
+// These are compared from the left, and none can fall for ever. Buying a road reopens other farms,
+// but leaves fewer to be served.
+pub spec fn County.work_left(self) -> (Int, Int, Int, Int) {
+  (
+    @farms.count(farm => farm.answer is not :served(_)),
+    @farms.count(farm => not farm.is_answered()),
+    Int(@survey is none),
+    if @survey is some(under_way) { under_way.crowns_to_go() } else { 0 },
+  )
+}
+
 // Surveys for the next farm, until that has gone so many crowns further or has looked at so many
 // stations. If that settles the matter, this returns the farm's position in the list.
 pub fn County.work(edit self, crowns: Size, stations: Size) -> Size? {
@@ -102,6 +113,13 @@ pub fn County.work(edit self, crowns: Size, stations: Size) -> Size? {
     @roads == old @roads
   }
 
+  // Each call gets somewhere, however little it's allowed to do.
+  claim terminates
+  claim never panics
+  claim if crowns > 0 and stations > 0 and old @next_farm() is not none {
+    @work_left() < old @work_left()
+  }
+
   under_way = @survey.take()
   k = try @next_farm()
   var search = under_way else Survey(@roads)
@@ -117,6 +135,19 @@ pub fn County.work(edit self, crowns: Size, stations: Size) -> Size? {
   }
 
   k
+}
+
+// Every survey ends, and every farm gets its answer. The page makes the same calls, one a frame.
+pub fn answer_every_farm(edit shire: County) {
+  claim terminates
+  claim shire.follows(old shire) and every farm in shire.farms { farm.is_answered() }
+
+  while shire.next_farm() is not none {
+    invariant shire.follows(old shire)
+    decreases (shire.work_left().0, shire.work_left().1, shire.work_left().2, shire.work_left().3)
+
+    _ = shire.work(500, 100_000)
+  }
 }
 
 fn County.buy(edit self, k: Size, road: Route) {

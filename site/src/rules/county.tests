@@ -1,4 +1,4 @@
-import ./islands { answer_every_farm, island, town }
+import ./islands { island, town }
 
 fn plain(budget: Size) -> County { County(island(16, 8, _ => 50), town, budget) }
 
@@ -46,6 +46,16 @@ test "farms are answered as they came, and a new one goes before any that were r
   }
 
   expect answered == [2, 3, 0, 1]
+}
+
+test "a survey that's given the least that it can be, time after time, comes to the same answers" {
+  var slow = County(island(7, 3, _ => 50), town, 70)
+  for x in [5, 40, 3] { slow.add_farm("Farm", Peg { x, y: 1 }) }
+  var quick = copy slow
+  answer_every_farm(edit quick)
+  while slow.next_farm() is not none { _ = slow.work(1, 1) }
+  expect slow.farms == quick.farms
+  expect missing(slow.farms[0]) == 10 and slow.farms[1].answer == :cut_off and slow.spent == 40
 }
 
 test "a farm that's cut off is served once it's raised from the lake" {

@@ -8,7 +8,8 @@ import ./stations { Level, Station, level_count, top_level }
 pub const run_per_rise = 16
 
 // Money is in crowns. A straight road over flat ground costs one for each meter.
-pub type Price = Int where 1 <= it <= 100_000_000
+pub const highest_price = 100_000_000
+pub type Price = Int where 1 <= it <= highest_price
 
 const bend_price = 2
 const deck_price_per_meter = 4

@@ -3,7 +3,7 @@
 import ./bids { Bid, Bids }
 import ./grid { Peg }
 import ./network { Network }
-import ./pieces { Piece, move_count, plan }
+import ./pieces { Piece, highest_price, move_count, plan }
 import ./route { Route, price_of }
 import ./stations { Station, StationIndex, stops_at }
 
@@ -28,12 +28,25 @@ pub fn Survey.new(take roads: Network) -> Survey {
 // Whether it has been everywhere that a road can go.
 pub fn Survey.is_exhausted(self) -> Bool { @known.are_all_under(@reach) }
 
+// It can't spread by more crowns than this before it's exhausted. Each station that it has yet to
+// look out from can raise the highest bid by at most the price of one piece.
+pub spec fn Survey.crowns_to_go(self) -> Int {
+  claim result >= 0
+
+  stations_ahead(@known.best, @reach) * (highest_price + 1) + max(@known.ceiling() - @reach, 0)
+}
+
 // Spreads until it gets to the goal, has gone so many crowns, or has looked at so many stations.
 pub fn Survey.spread_toward(edit self, goal: Peg, crowns: Size, most_stations: Size) {
   claim @network == old @network
+  claim if crowns > 0 and most_stations > 0 {
+    @is_exhausted() or @best_stop_at(goal) is not none or @crowns_to_go() < old @crowns_to_go()
+  }
 
   var looked_at = 0
-  for _ in 0..crowns {
+  for gone in 0..crowns {
+    invariant @crowns_to_go() + gone <= old @crowns_to_go() and (gone > 0 or looked_at == 0)
+
     if looked_at >= most_stations or @is_exhausted() or @best_stop_at(goal) is not none { return }
     looked_at += @spread()
   }
@@ -42,15 +55,19 @@ pub fn Survey.spread_toward(edit self, goal: Peg, crowns: Size, most_stations: S
 // Reaches one crown further, and returns how many stations that took.
 fn Survey.spread(edit self) -> Size {
   claim @network == old @network
+  claim old @is_exhausted() or @crowns_to_go() < old @crowns_to_go()
 
   due = @known.stations_priced(@reach)
   for k, index in due {
     invariant are_honest(@known, @network) and only_improves(old @known, @known, @reach)
     invariant every done in 0..k { has_looked_out(@known, @network, due[done], @reach) }
+    invariant @known.ceiling() <= max(old @known.ceiling(), @reach + highest_price + 1)
+    invariant k > 0 or @known.ceiling() == old @known.ceiling()
 
     look_out(edit @known, @network, index, @reach)
   }
 
+  proof leaves_stations_behind(old @known, @known, @reach, due.first())
   @reach += 1
   due.size
 }
@@ -60,11 +77,13 @@ fn look_out(edit known: Bids, roads: Network, from: StationIndex, price: Size) {
   proved require are_honest(known, roads) and known.has_at_most(from, price)
   claim are_honest(known, roads) and only_improves(old known, known, price)
   claim has_looked_out(known, roads, from, price)
+  claim known.ceiling() <= max(old known.ceiling(), price + highest_price + 1)
 
   station = Station.numbered(from)
   for move in 0..move_count {
     invariant are_honest(known, roads) and only_improves(old known, known, price)
     invariant every tried in 0..move { has_tried(known, roads, from, price, tried) }
+    invariant known.ceiling() <= max(old known.ceiling(), price + highest_price + 1)
 
     piece = plan(roads.land, station, move) else continue
     known.offer(piece.to.index(), Bid { price: price + piece.price, from, move })
@@ -104,6 +123,7 @@ pub fn Survey.piece_into(self, station: Station) -> Piece? {
 pub fn Survey.route_to(self, goal: Peg) -> Route? {
   claim if result is some(found) { @network.is_cheapest(goal, found) }
   claim if result is none and @is_exhausted() { @network.has_no_route(goal) }
+  claim (result is none) == (@best_stop_at(goal) is none)
 
   prove every other: Route {
     if @network.could_serve(goal, other) and (price_of(other.pieces) <= @reach or @is_exhausted()) {
@@ -126,6 +146,7 @@ fn Survey.trace_back(self, end: Station) -> Route {
     // What has been traced so far is a sound route, and the rest can be had for what's left.
     invariant found.is_buildable(@network.land) and found.end() == end
     invariant @known.has_at_most(found.start.index(), @price_so_far(end) - price_of(found.pieces))
+    decreases @price_so_far(found.start)
 
     found = Route { start: piece.from, pieces: [piece] + found.pieces }
   }

@@ -1,4 +1,4 @@
-// Why the survey's route is the cheapest. Nothing here is run.
+// Why the survey's route is the cheapest, and why a survey ends. Nothing here is run.
 part of survey
 
 spec fn starts_from_the_roads(known: Bids, roads: Network) -> Bool {
@@ -86,4 +86,25 @@ proof fn overlooks_no_piece(survey: Survey, piece: Piece, before: Int) {
   require before < survey.reach or survey.is_exhausted()
 
   claim survey.known.has_at_most(piece.to.index(), before + piece.price)
+}
+
+spec fn is_ahead(best: Bid?, reach: Int) -> Bool {
+  if best is some(bid) { bid.price >= reach }
+}
+
+// How many stations the survey has yet to look out from.
+spec fn stations_ahead(best: [Bid?], reach: Int) -> Int { best.count(bid => is_ahead(bid, reach)) }
+
+// A station that the survey has passed is never ahead of it again.
+proof fn leaves_stations_behind(before: Bids, after: Bids, reach: Int, passed: StationIndex?) {
+  require only_improves(before, after, reach)
+  require if passed is some(index) { before.best[index]?.price == reach }
+
+  claim stations_ahead(after.best, reach + 1) + Int(passed is not none)
+    <= stations_ahead(before.best, reach)
+
+  prove every count in 0..before.best.size + 1 {
+    stations_ahead(after.best[..count], reach + 1) + Int(passed is some(index) and index < count)
+      <= stations_ahead(before.best[..count], reach)
+  }
 }
