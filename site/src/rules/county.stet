@@ -43,6 +43,10 @@ pub fn County.new(take country: Land, town: Peg, budget: Size) -> County {
   County { roads: Network(country, town), budget }
 }
 
+pub spec fn County.is_unsurveyed(self) -> Bool {
+  @roads.pieces.is_empty() and every farm in @farms { farm.answer is :waiting }
+}
+
 pub fn County.funds(self) -> Int { @budget - @spent }
 
 pub fn County.add_farm(edit self, name: Str, peg: Peg) {

@@ -6,7 +6,7 @@ import ./sheet { Sheet }
 
 test "a cart goes to town loaded, is hidden in the tunnel, rests, and comes back empty" {
   var map = Sheet(County(island(20, 4, peg => if 5 <= peg.x <= 9 { 900 } else { 50 }), town, 5000))
-  map.county.add_farm("Farm", Peg { x: 17, y: 1 })
+  map.add_farm("Farm", Peg { x: 17, y: 1 })
   while map.is_busy() { map.step(0.1) }
   road = map.roads[0]
   after = [0, 1, 3, 6, 12].map(seconds => cart_on(road, road.opens() + F32(seconds)))
@@ -18,8 +18,8 @@ test "a cart goes to town loaded, is hidden in the tunnel, rests, and comes back
 // radian in that. A cart faces along a stroke, which can add one stroke's share of a corner.
 test "a cart never jumps or swerves, on hairpins or where its road leaves another" {
   var map = Sheet(County(island(12, 16, peg => peg.y * 35), town, 50_000))
-  map.county.add_farm("High", Peg { x: 1, y: 14 })
-  map.county.add_farm("Branch", Peg { x: 10, y: 15 })
+  map.add_farm("High", Peg { x: 1, y: 14 })
+  map.add_farm("Branch", Peg { x: 10, y: 15 })
   while map.is_busy() { map.step(0.1) }
   expect map.roads.size == 2 and 0 < map.roads[1].line.length < map.roads[1].journey.length
   for road in map.roads {

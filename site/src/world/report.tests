@@ -7,7 +7,7 @@ import ../rules/stations { Station }
 fn report_on_farm_at(x: Int, budget: Size) -> Report {
   var map =
     Sheet(County(island(14, 4, peg => if 2 <= peg.x <= 4 { 900 } else { 50 }), town, budget))
-  map.county.add_farm("Far End", Peg { x, y: 1 })
+  map.add_farm("Far End", Peg { x, y: 1 })
   expect Report.of(map).news == "Surveying for Far End…"
   while map.is_busy() { map.step(0.1) }
   Report.of(map)

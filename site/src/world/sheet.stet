@@ -2,6 +2,8 @@
 import shading { Vec2 }
 import ../country/brush { Brush }
 import ../rules/county { County }
+import ../rules/farms { Farm }
+import ../rules/grid { Peg }
 import ../rules/pieces { Piece }
 import ../rules/route { Route }
 import ../rules/stations { StationIndex }
@@ -28,15 +30,50 @@ pub fn Road.opens(self) -> F32 { @began + @line.length / pegs_built_per_second }
 pub fn Road.length_built(self, time: F32) -> F32 { (time - @began) * pegs_built_per_second }
 
 pub type Sheet {
-  pub county: County,
+  pub readonly county: County,
   pub readonly roads: List<Road> = [],
   pub readonly time: F32 = 0,
   pub readonly tracery: Tracery = Tracery(),
   pub readonly last_answered: Size? = none,
   journeys_through: Map<StationIndex, Int> = Map(),
 }
+  // The roads that are drawn are made of the pieces that were paid for, each exactly once.
+  claim @roads.flat_map(road => road.route.pieces) == @county.roads.pieces
+  claim every road in @roads { identical(road.line, Centerline.of(road.route.pieces)) }
+  // Each is the road that its farm was sold, and each farm that's served has just one.
+  claim every road in @roads { @county.farms.get(road.farm)?.answer == :served(road.route) }
+  claim every k, farm in @county.farms {
+    if farm.answer is :served(_) {
+      any road in @roads { road.farm == k }
+    }
+  }
+  claim every later, road in @roads {
+    every earlier in 0..later { @roads[earlier].farm != road.farm }
+  }
+  // No method can put another county in this one's place.
+  claim every method { @county.follows(old @county) }
+  claim every method except [add_farm] { @county.farms.size == old @county.farms.size }
+  claim every method except [grant] { @county.budget == old @county.budget }
+  claim every method except [sculpt] { @county.roads.land == old @county.roads.land }
 
-pub fn Sheet.new(take shire: County) -> Sheet { Sheet { county: shire } }
+pub fn Sheet.new(take shire: County) -> Sheet {
+  proved require shire.is_unsurveyed()
+  claim result.county == shire
+
+  Sheet { county: shire }
+}
+
+pub fn Sheet.add_farm(edit self, name: Str, peg: Peg) {
+  claim @county.farms == old @county.farms + [Farm { name, peg }]
+
+  @county.add_farm(name, peg)
+}
+
+pub fn Sheet.grant(edit self, crowns: Size) {
+  claim @county.budget == old @county.budget + crowns
+
+  @county.grant(crowns)
+}
 
 pub fn Sheet.is_building(self) -> Bool { @roads.last() is some(road) and @time < road.opens() }
 
@@ -54,6 +91,11 @@ pub fn Sheet.sculpt(edit self, held: Brush, seconds: F32) {
 
 // Time runs `haste` times as fast while there's work to do.
 pub fn Sheet.step(edit self, seconds: F32, haste: F32 = 1) {
+  // Unless a road is being built, even the shortest frame brings the farms nearer to their answers.
+  claim @is_building()
+    or old @county.next_farm() is none
+    or @county.work_left() < old @county.work_left()
+
   @time += if @is_busy() { seconds * haste } else { seconds }
   if @is_building() { return }
 
@@ -70,10 +112,7 @@ pub fn Sheet.step(edit self, seconds: F32, haste: F32 = 1) {
 
   farm = answered else return
   @last_answered = farm
-  if @county.farms[farm].answer is :served(bought) { @begin_road(farm, bought) }
-}
-
-fn Sheet.begin_road(edit self, farm: Size, take bought: Route) {
+  :served(bought) = @county.farms[farm].answer else return
   from_town = @county.roads.way_to(bought.end())
   for piece in from_town { @journeys_through.get_or_insert(piece.to.index(), 0) += 1 }
   (line, journey) = (Centerline.of(bought.pieces), Centerline.of(from_town))

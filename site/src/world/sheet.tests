@@ -7,8 +7,8 @@ fn run(edit sheet: Sheet, tenths: Int) {
 
 test "a road takes time to build, and the next farm waits for it" {
   var sheet = Sheet(County(island(44, 4, _ => 50), town, 5000))
-  sheet.county.add_farm("Far", Peg { x: 41, y: 1 })
-  sheet.county.add_farm("Near", Peg { x: 9, y: 2 })
+  sheet.add_farm("Far", Peg { x: 41, y: 1 })
+  sheet.add_farm("Near", Peg { x: 9, y: 2 })
   run(edit sheet, 5)
   expect sheet.roads.is_empty() and sheet.is_busy()
   run(edit sheet, 15)
@@ -19,8 +19,8 @@ test "a road takes time to build, and the next farm waits for it" {
 
 test "a branch adds to the traffic of the road that it leaves, as far as the junction" {
   var sheet = Sheet(County(island(12, 4, _ => 50), town, 5000))
-  sheet.county.add_farm("Far", Peg { x: 7, y: 1 })
-  sheet.county.add_farm("Near", Peg { x: 5, y: 2 })
+  sheet.add_farm("Far", Peg { x: 7, y: 1 })
+  sheet.add_farm("Near", Peg { x: 5, y: 2 })
   run(edit sheet, 20)
   expect sheet.roads[0].route.pieces.map(piece => sheet.traffic(piece)) == [2, 2, 2, 1, 1, 1]
 }

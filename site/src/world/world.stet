@@ -57,8 +57,8 @@ pub fn World.move_rival_farm(edit self, from: Size, to: Size) {
 pub fn World.stop_comparing(edit self) { @rival = none }
 
 pub fn World.grant(edit self) {
-  @map.county.grant(grant_size)
-  if edit @rival is some(other) { other.county.grant(grant_size) }
+  @map.grant(grant_size)
+  if edit @rival is some(other) { other.grant(grant_size) }
 }
 
 pub fn World.place_farm(edit self, place: Vec2) {
@@ -80,6 +80,6 @@ pub fn World.welcome_settlers(edit self) {
 
 fn World.add_farm(edit self, peg: Peg) {
   name = farm_name(@seed, @map.county.farms.size)
-  @map.county.add_farm(name, peg)
-  if edit @rival is some(other) { other.county.add_farm(name, peg) }
+  @map.add_farm(name, peg)
+  if edit @rival is some(other) { other.add_farm(name, peg) }
 }
