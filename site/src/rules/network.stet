@@ -3,7 +3,7 @@ import ./footprint { passes_over, pegs_under }
 import ./grid { Peg }
 import ./land { Land }
 import ./pieces { Piece }
-import ./route { Route, price_of }
+import ./route { Route, is_drivable, price_of }
 import ./stations { Station, stops_at }
 
 pub type Network {
@@ -33,10 +33,27 @@ pub fn Network.stations(self) -> List<Station> {
   stops_at(@town) + @pieces.map(piece => piece.to)
 }
 
+// The way leads from the town to `end` without a break, and only over pieces that have been built.
+pub spec fn Network.leads_to(self, end: Station, way: [Piece]) -> Bool {
+  is_drivable(way)
+    and (every piece in way { @pieces.has(piece) })
+    and (way.first()?.from else end).is_stop_at(@town)
+    and (way.last()?.to else end) == end
+}
+
 // The pieces that a cart drives over, from the town to a station.
 pub fn Network.way_to(self, end: Station) -> List<Piece> {
+  proved require @reaches(end)
+  claim @leads_to(end, result)
+
   var way = List<Piece>(), here = end
-  for piece in reverse @pieces {
+  for k, piece in reverse @pieces {
+    invariant here.is_stop_at(@town) or any earlier in 0..k { @pieces[earlier].to == here }
+    invariant here == (way.last()?.from else end)
+    invariant every n, later in way {
+      @pieces.has(later) and later.to == if n == 0 { end } else { way[n - 1].from }
+    }
+
     if piece.to != here { continue }
     way.push(piece)
     here = piece.from

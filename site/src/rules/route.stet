@@ -1,4 +1,5 @@
 // A line that a road could follow.
+import ./grid { cart_can_turn }
 import ./land { Land }
 import ./pieces { Move, Piece, plan }
 import ./stations { Station }
@@ -24,6 +25,15 @@ pub spec fn price_of(pieces: [Piece]) -> Int { pieces.sum(piece => Int(piece.pri
 // The land allows each piece, and each begins where the one before it ends.
 pub spec fn Route.is_buildable(self, land: Land) -> Bool {
   every k, piece in @pieces { piece.from == @station_after(k) and is_allowed(land, piece) }
+}
+
+// Each piece goes on from the one before it, by a turn that a cart can make.
+pub spec fn is_drivable(pieces: [Piece]) -> Bool {
+  every k, piece in pieces {
+    piece.is_straight()
+      and cart_can_turn(piece.from.heading, piece.to.heading)
+      and (k == 0 or piece.from == pieces[k - 1].to)
+  }
 }
 
 pub spec fn is_allowed(land: Land, piece: Piece) -> Bool {

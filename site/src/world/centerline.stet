@@ -1,6 +1,7 @@
 // The line down the middle of a road, with its corners rounded, as short straight strokes.
 import shading { Vec2, direction, mix }
 import ../rules/pieces { Kind, Piece }
+import ../rules/route { is_drivable }
 import ../rules/stations { Level }
 import ./places { place_of, stride_of }
 
@@ -31,6 +32,9 @@ const strokes_per_corner = 4
 // A corner is rounded from halfway along one stride to halfway along the next. So a line begins on
 // the road that it leaves, and curves away from it.
 pub fn Centerline.of(pieces: [Piece]) -> Centerline {
+  // The tests measure every corner that such pieces can make.
+  proved require is_drivable(pieces)
+
   first = pieces.first() else return Centerline { end: Vec2.zero() }
   var line = Centerline { end: place_of(first.from.peg) - stride_of(first.from.heading) / 2 }
   for k, piece in pieces {

@@ -5,7 +5,7 @@ import ../rules/county { County }
 import ../rules/farms { Farm }
 import ../rules/grid { Peg }
 import ../rules/pieces { Piece }
-import ../rules/route { Route }
+import ../rules/route { Route, is_drivable }
 import ../rules/stations { StationIndex }
 import ./centerline { Centerline }
 import ./places { place_of, stride_of }
@@ -18,8 +18,15 @@ const pegs_built_per_second = 20
 const most_stations_per_second = 200_000
 
 // `farm` is a position in the county's list, and `began` is the time when the work did. `line` is
-// only the new road, while `journey` goes all the way from the town.
-pub data Road { farm: Size, route: Route, line: Centerline, journey: Centerline, began: F32 }
+// only the new road, while `journey` follows the pieces all the way `from_town`.
+pub data Road {
+  farm: Size,
+  route: Route,
+  line: Centerline,
+  from_town: List<Piece>,
+  journey: Centerline,
+  began: F32,
+}
 
 pub fn Road.end(self) -> Vec2 { place_of(@route.end().peg) }
 
@@ -39,7 +46,14 @@ pub type Sheet {
 }
   // The roads that are drawn are made of the pieces that were paid for, each exactly once.
   claim @roads.flat_map(road => road.route.pieces) == @county.roads.pieces
-  claim every road in @roads { identical(road.line, Centerline.of(road.route.pieces)) }
+  claim every road in @roads {
+    is_drivable(road.route.pieces) and identical(road.line, Centerline.of(road.route.pieces))
+  }
+  // A cart's journey goes from the town to its farm, over those same pieces.
+  claim every road in @roads {
+    @county.roads.leads_to(road.route.end(), road.from_town)
+      and identical(road.journey, Centerline.of(road.from_town))
+  }
   // Each is the road that its farm was sold, and each farm that's served has just one.
   claim every road in @roads { @county.farms.get(road.farm)?.answer == :served(road.route) }
   claim every k, farm in @county.farms {
@@ -116,7 +130,7 @@ pub fn Sheet.step(edit self, seconds: F32, haste: F32 = 1) {
   from_town = @county.roads.way_to(bought.end())
   for piece in from_town { @journeys_through.get_or_insert(piece.to.index(), 0) += 1 }
   (line, journey) = (Centerline.of(bought.pieces), Centerline.of(from_town))
-  @roads.push(Road { farm, route: bought, line, journey, began: @time })
+  @roads.push(Road { farm, route: bought, line, from_town, journey, began: @time })
 }
 
 // The number of farms whose carts go over a piece.
