@@ -43,6 +43,8 @@ pub fn County.new(take country: Land, town: Peg, budget: Size) -> County {
   County { roads: Network(country, town), budget }
 }
 
+pub spec fn County.sites(self) -> List<(Text, Peg)> { @farms.map(farm => farm.site()) }
+
 pub spec fn County.is_unsurveyed(self) -> Bool {
   @roads.pieces.is_empty() and every farm in @farms { farm.answer is :waiting }
 }

@@ -14,6 +14,9 @@ pub fn Farm.paid(self) -> Int? {
 
 pub fn Farm.is_refused(self) -> Bool { @answer is :short(_, _) | :cut_off }
 
+// Which farm it is, whatever it has been told.
+pub spec fn Farm.site(self) -> (Text, Peg) { (@name, @peg) }
+
 pub spec fn Farm.is_answered(self) -> Bool { @answer is :served(_) | :short(_, _) | :cut_off }
 
 pub spec fn Farm.cost(self) -> Int {

@@ -79,6 +79,7 @@ pub fn Sheet.new(take shire: County) -> Sheet {
 
 pub fn Sheet.add_farm(edit self, name: Str, peg: Peg) {
   claim @county.farms == old @county.farms + [Farm { name, peg }]
+  claim @county.sites() == old @county.sites() + [Farm { name, peg }.site()]
 
   @county.add_farm(name, peg)
 }
@@ -103,12 +104,16 @@ pub fn Sheet.sculpt(edit self, held: Brush, seconds: F32) {
   @county.reshape(held.sculpt(@county.roads, seconds, @time))
 }
 
+// Unless a road is being built or there was nothing to do, the farms are nearer to their answers.
+pub spec fn Sheet.has_got_on(self, earlier: Sheet) -> Bool {
+  @is_building()
+    or earlier.county.next_farm() is none
+    or @county.work_left() < earlier.county.work_left()
+}
+
 // Time runs `haste` times as fast while there's work to do.
 pub fn Sheet.step(edit self, seconds: F32, haste: F32 = 1) {
-  // Unless a road is being built, even the shortest frame brings the farms nearer to their answers.
-  claim @is_building()
-    or old @county.next_farm() is none
-    or @county.work_left() < old @county.work_left()
+  claim @has_got_on(old self)
 
   @time += if @is_busy() { seconds * haste } else { seconds }
   if @is_building() { return }

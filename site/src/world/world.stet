@@ -6,7 +6,7 @@ import ../country/names { farm_name }
 import ../country/settlers { settlers_choice, solitude }
 import ../rules/county { County }
 import ../rules/grid { Peg }
-import ./orders { Order, replay }
+import ./orders { Order, differ_only_in_order, first_to_last, replay }
 import ./places { peg_near }
 import ./sheet { Sheet }
 
@@ -24,6 +24,15 @@ pub type World {
   pub readonly map: Sheet,
   pub readonly rival: Sheet? = none,
 }
+  claim if @rival is some(other) { differ_only_in_order(@map.county, other.county) }
+  // No method can put another map in this one's place.
+  claim every method { @map.county.follows(old @map.county) }
+  claim every method except [grant] { @map.county.budget == old @map.county.budget }
+  claim every method except [step] { @map.county.roads == old @map.county.roads }
+  // The rival's roads and farms are permanent too, until it starts again.
+  claim every method except [compare, move_rival_farm] {
+    if @rival is some(now) { old @rival is some(was) and now.county.follows(was.county) }
+  }
 
 pub fn World.new(seed: Size) -> World {
   country = new_country(seed)
@@ -31,6 +40,12 @@ pub fn World.new(seed: Size) -> World {
 }
 
 pub fn World.step(edit self, seconds: F32, held: Brush? = none) {
+  claim if held is none {
+    @map.county.roads.land == old @map.county.roads.land
+      and @map.has_got_on(old @map)
+      and if old @rival is some(was) { @rival is some(now) and now.has_got_on(was) }
+  }
+
   if held is some(tool) {
     // The two maps share their land, and the rival's roads wouldn't suit the new shape.
     @rival = none
@@ -43,13 +58,23 @@ pub fn World.step(edit self, seconds: F32, held: Brush? = none) {
 }
 
 pub fn World.compare(edit self, order: Order, shuffle_seed: Size) {
+  claim identical(@map, old @map)
+  claim @rival?.county == replay(@map.county, order.arrange(@map.county, shuffle_seed))
+
   @rival = Sheet(replay(@map.county, order.arrange(@map.county, shuffle_seed)))
 }
 
 // Starts the rival again, with one of its farms at another place in the order.
 pub fn World.move_rival_farm(edit self, from: Size, to: Size) {
+  claim identical(@map, old @map)
+  claim if old @rival is some(was) {
+    @rival is some(now)
+      and now.county.sites()[to] == was.county.sites()[from]
+      and now.county.sites().without(to) == was.county.sites().without(from)
+  }
+
   other = @rival else return
-  var positions = List<Size>.filled_by(other.county.farms.size, k => k)
+  var positions = first_to_last(other.county)
   positions.insert(to, positions.remove(from))
   @rival = Sheet(replay(other.county, positions))
 }
@@ -57,6 +82,8 @@ pub fn World.move_rival_farm(edit self, from: Size, to: Size) {
 pub fn World.stop_comparing(edit self) { @rival = none }
 
 pub fn World.grant(edit self) {
+  claim @map.county.budget == old @map.county.budget + grant_size
+
   @map.grant(grant_size)
   if edit @rival is some(other) { other.grant(grant_size) }
 }
