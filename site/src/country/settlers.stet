@@ -11,6 +11,8 @@ const elbow_room = 13
 // They look at eighty sites, and like the high and lonely ones. This is none if they found no
 // room.
 pub fn settlers_choice(shire: County, seed: Size) -> Peg? {
+  claim every farm in shire.farms { result != farm.peg }
+
   var dice = random.stream(seed, shire.farms.size)
   country = shire.roads.land
   List
@@ -29,7 +31,14 @@ fn has_room_for_fields(country: Land, peg: Peg) -> Bool {
 
 // The distance to the town or the nearest farm, in whole pegs.
 pub fn solitude(shire: County, peg: Peg) -> Int {
+  claim every farm in shire.farms { farm.peg != peg or result == 0 }
+
   var least = peg.squared_distance(shire.roads.town)
-  for farm in shire.farms { least = min(least, peg.squared_distance(farm.peg)) }
+  for k, farm in shire.farms {
+    invariant least >= 0 and every done in 0..k { shire.farms[done].peg != peg or least == 0 }
+
+    least = min(least, peg.squared_distance(farm.peg))
+  }
+
   F64(least).sqrt().floor().to_int_clamped()
 }

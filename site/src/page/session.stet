@@ -43,6 +43,9 @@ task play {
 
 // Settlers stop coming as soon as the person does something to the map.
 fn advance(edit scene: World, seconds: F32) {
+  claim scene.map.county.follows(old scene.map.county)
+  claim scene.map.county.budget == old scene.map.county.budget
+
   held = hand.held_brush()
   if held is not none { @settlers_may_come = false }
   if @settlers_may_come { scene.welcome_settlers() }
@@ -50,6 +53,10 @@ fn advance(edit scene: World, seconds: F32) {
 }
 
 fn obey(edit scene: World, command: Command) {
+  claim command is :new_country(_) or scene.map.county.follows(old scene.map.county)
+  claim command is :new_country(_) | :grant
+    or scene.map.county.budget == old scene.map.county.budget
+
   match command {
     :place_farm(place) => {
       @settlers_may_come = false

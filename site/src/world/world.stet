@@ -25,6 +25,8 @@ pub type World {
   pub readonly rival: Sheet? = none,
 }
   claim if @rival is some(other) { differ_only_in_order(@map.county, other.county) }
+  // No two farms share a peg, which is how the ledger pairs them up.
+  claim @map.county.sites().all_distinct(site => site.1)
   // No method can put another map in this one's place.
   claim every method { @map.county.follows(old @map.county) }
   claim every method except [grant] { @map.county.budget == old @map.county.budget }
@@ -89,6 +91,13 @@ pub fn World.grant(edit self) {
 }
 
 pub fn World.place_farm(edit self, place: Vec2) {
+  claim if fails {
+    identical(self, old self)
+  } else {
+    @map.county.farms.size == old @map.county.farms.size + 1
+      and @map.county.farms.last()?.peg == peg_near(place)
+  }
+
   peg = peg_near(place) else fail Refusal.off_the_map
   shire = @map.county
   if not shire.roads.land.is_dry(peg) { fail Refusal.in_the_lake }
@@ -106,6 +115,8 @@ pub fn World.welcome_settlers(edit self) {
 }
 
 fn World.add_farm(edit self, peg: Peg) {
+  proved require every farm in @map.county.farms { farm.peg != peg }
+
   name = farm_name(@seed, @map.county.farms.size)
   @map.add_farm(name, peg)
   if edit @rival is some(other) { other.add_farm(name, peg) }

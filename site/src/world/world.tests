@@ -51,3 +51,12 @@ test "a new farm and a grant go to both maps, and sculpting ends the comparison"
   scene.step(0.1, Brush { at: vec2(9, 4), effect: :raise })
   expect scene.rival is none
 }
+
+test "a farm needs dry land, and three pegs between it and the town or a neighbor" {
+  var scene = three_farms()
+  expect scene.place_farm(vec2(-1, 4)) fails Refusal.off_the_map
+  expect scene.place_farm(vec2(18, 4)) fails Refusal.in_the_lake
+  expect scene.place_farm(each(vec2(9, 7), vec2(11, 5), vec2(3, 1))) fails Refusal.too_close
+  expect scene.place_farm(vec2(12.4, 6.6)) succeeds
+  expect scene.map.county.farms.size == 4 and scene.map.county.farms[3].peg == Peg { x: 12, y: 7 }
+}
