@@ -130,6 +130,7 @@ test "the panel accounts for a road, and the map names its farm" {
   expect tab.texts(css(".ledger td")) == ["1. Thornfold", shire.spent.with_commas()]
   expect tab.texts(css(".budget h2"))
     == ["{(50_000 - shire.spent).with_commas()} crowns left of 50,000"]
+  expect tab.texts(css(".budget dt")) == ["Roads", "Bridges", "Tunnels"]
   expect tab.texts(css(".budget dd"))
     == ["{(shire.spent - 448).with_commas()} 1.4 km", "448 80 m", "0 0 m"]
 
@@ -211,7 +212,16 @@ test "the same farms in another order are drawn beside the first map, and priced
 
   expect tab.texts(css(".news"))
     == ["The other order costs {theirs.spent - ours.spent} crowns more than yours."]
-  expect tab.texts(css(".ledger td"))[2] == theirs.farms[1].paid()?.with_commas()
+  cells = tab.texts(css(".ledger td"))
+  expect cells.size == 6
+  for k in 0..2 {
+    expect cells[k * 3 + 1] == ours.farms[k].paid()?.with_commas()
+    expect cells[k * 3 + 2] == theirs.farms[1 - k].paid()?.with_commas()
+  }
+
+  captions = tab.texts(css("figcaption"))
+  expect captions[0].starts_with("Your order {ours.spent.with_commas()} crowns")
+  expect captions[1].starts_with("The other order {theirs.spent.with_commas()} crowns")
   tab.press_in("Move Thornfold", "space")
   tab.press("left")
   tab.press("space")

@@ -1,8 +1,8 @@
 // The budget, and what it has gone on.
-import fields
 import icons { Icon }
 import extra/data_table
 import ../rules/pieces { Kind }
+import ../world/ledger
 import ../world/report { Report, as_distance, in_crowns }
 import ../world/world { grant_size }
 import ./session
@@ -43,16 +43,8 @@ pub view Budget(facts: Report) {
   </section>
 }
 
-data Entry { number: Int, name: Text, ours: Text, theirs: Text }
-Entry is fields.Fields
-
 pub view Ledger(ours: Report, theirs: Report?) {
-  live entries = List.filled_by(ours.farms.size, k => {
-    farm = ours.farms[k]
-    twin = theirs?.farms.first_where(other => other.peg == farm.peg)
-    Entry { number: k + 1, name: farm.name, ours: farm.verdict, theirs: twin?.verdict else "" }
-  })
-
+  live entries = ledger.entries(ours, theirs)
   live columns = [
     data_table.column("name", "Farm", sortable: false),
     data_table.column(

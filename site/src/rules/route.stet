@@ -18,7 +18,11 @@ pub fn Route.end(self) -> Station {
   @pieces.last()?.to else @start
 }
 
-pub fn Route.price(self) -> Int { @pieces.sum(piece => Int(piece.price)) }
+pub fn Route.price(self) -> Int {
+  claim result == price_of(@pieces)
+
+  @pieces.sum(piece => Int(piece.price))
+}
 
 pub spec fn price_of(pieces: [Piece]) -> Int { pieces.sum(piece => Int(piece.price)) }
 

@@ -2,6 +2,7 @@
 import ../rules/farms { Farm }
 import ../rules/grid { Peg, heading_count }
 import ../rules/pieces { Kind, Piece, run_per_rise }
+import ../rules/route { price_of }
 import ./places { place_of }
 import ./sheet { Sheet }
 
@@ -20,8 +21,29 @@ pub data Report {
   is_busy: Bool,
 }
 
+// The row is about this farm, and gives the sum of its road's pieces, or what it's short of.
+pub spec fn FarmReport.is_true_of(self, farm: Farm) -> Bool {
+  @name == farm.name and @peg == farm.peg and match farm.answer {
+    :waiting | :reopened => not @is_refused and @verdict == "waiting"
+    :served(road) => not @is_refused and @verdict == road.price().with_commas()
+    :short(_, missing) => @is_refused and @verdict == "{missing.with_commas()} short"
+    :cut_off => @is_refused and @verdict == "no route"
+  }
+}
+
 pub fn Report.of(map: Sheet) -> Report {
+  spec paid_for = map.county.roads.pieces
+  claim result.budget == map.county.budget and result.spent == price_of(paid_for)
+
+  // Each piece is in the outlay for its kind, so the three add up to what was spent.
+  claim result.outlays.map(part => part.kind) == [Kind.road, :bridge, :tunnel]
+  claim every part in result.outlays { part.is_true_of(paid_for) }
+  claim result.outlays.sum(part => part.crowns) == result.spent
+  claim result.farms.size == map.county.farms.size
+    and every k, farm in map.county.farms { result.farms[k].is_true_of(farm) }
+
   shire = map.county
+  proof outlays_add_up(paid_for)
   Report {
     town: shire.roads.town,
     budget: shire.budget,
@@ -38,7 +60,25 @@ pub fn Report.of(map: Sheet) -> Report {
   }
 }
 
+spec fn spent_on(kind: Kind, built: [Piece]) -> Int {
+  built.sum(piece => if piece.kind == kind { Int(piece.price) } else { 0 })
+}
+
+pub spec fn Outlay.is_true_of(self, built: [Piece]) -> Bool {
+  @crowns == spent_on(@kind, built)
+    and @meters == built.sum(piece => if piece.kind == @kind { piece.meters() } else { 0 })
+}
+
+proof fn outlays_add_up(built: [Piece]) {
+  claim spent_on(:road, built) + spent_on(:bridge, built) + spent_on(:tunnel, built)
+    == price_of(built)
+
+  if built.size > 0 { outlays_add_up(built[..built.size - 1]) }
+}
+
 fn outlay(built: [Piece], kind: Kind) -> Outlay {
+  claim result.kind == kind and result.is_true_of(built)
+
   chosen = built.filter(piece => piece.kind == kind)
   Outlay {
     kind,

@@ -1,5 +1,8 @@
 import shading { vec2 }
+import ../country/brush { Effect }
 import ../rules/islands { island, town }
+import ./ledger
+import ./report { Report }
 
 fn three_farms() -> World {
   var scene = World { seed: 0, map: Sheet(County(island(18, 9, peg => 50 + peg.y), town, 1000)) }
@@ -59,4 +62,42 @@ test "a farm needs dry land, and three pegs between it and the town or a neighbo
   expect scene.place_farm(each(vec2(9, 7), vec2(11, 5), vec2(3, 1))) fails Refusal.too_close
   expect scene.place_farm(vec2(12.4, 6.6)) succeeds
   expect scene.map.county.farms.size == 4 and scene.map.county.farms[3].peg == Peg { x: 12, y: 7 }
+}
+
+type Event =
+  | farm(u8, u8)
+  | grant
+  | sculpt(u8, u8, Effect)
+  | compare(Order, u8)
+  | move(u8, u8)
+  | wait(u8)
+
+fn spot(x: u8, y: u8) -> Vec2 { vec2(F32(x % 9), F32(y % 7)) }
+
+fn crowns_in(cell: Str) -> Int { cell.replace(",", "").to_int() else 0 }
+
+test "whatever a person does, both maps come to rest, and their ledgers add up" (
+  events: [Event; 8],
+) {
+  set_time_limit(240s)
+  var scene = World { seed: 0, map: Sheet(County(island(9, 7, peg => 50 + peg.y), town, 200)) }
+  for place in [vec2(7, 5), vec2(6, 1)] { scene.place_farm(place) }
+  for event in events {
+    count = scene.map.county.farms.size
+    match event {
+      :farm(x, y) => scene.place_farm(spot(x, y)) catch _ { continue }
+      :grant => scene.grant()
+      :sculpt(x, y, effect) => scene.step(0.1, Brush { at: spot(x, y), effect })
+      :compare(order, seed) => scene.compare(order, seed)
+      :move(from, to) => scene.move_rival_farm(Int(from) % count, Int(to) % count)
+      :wait(frames) => for _ in 0..frames { scene.step(0.01) }
+    }
+  }
+
+  finish(edit scene)
+  rows = ledger.entries(Report.of(scene.map), scene.rival.map(other => Report.of(other)))
+  expect rows.all(row => row.ours != "waiting" and row.theirs != "waiting")
+  expect rows.all(row => row.theirs.is_empty() == (scene.rival is none))
+  expect rows.sum(row => crowns_in(row.ours)) == scene.map.county.spent
+  expect rows.sum(row => crowns_in(row.theirs)) == (scene.rival?.county.spent else 0)
 }
