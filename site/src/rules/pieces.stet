@@ -1,8 +1,12 @@
 // The pieces that roads are made of: which ones can be built, and what each costs.
+import ./catalog
 import ./footprint { crosses_water, is_over_dry_land }
 import ./grid { Peg, Turn, cart_can_turn, meters_between_pegs, stride, turned }
 import ./land { Land }
+import ./route
 import ./stations { Level, Station, level_count, top_level }
+
+part pieces_proof
 
 // No road is steeper than 1 in 16.
 pub const run_per_rise = 16
@@ -175,9 +179,26 @@ fn keeps_to_the_ground(land: Land, from: Station, to: Station) -> Bool {
 // A span has to be in the air at every peg that it passes, or else underground at every one. A
 // bridge has a pier at each.
 fn price_span(land: Land, from: Station, to: Station, strides: Strides) -> (Kind, Int)? {
+  proved require from.peg.ahead(from.heading, strides) is not none
+  spec run = stride(from.heading).meters * strides
+  claim if catalog.is_buried(land, from, to, strides, strides) {
+    result is some((:tunnel, price)) and price == 6 * run
+  } else if catalog.is_aloft(land, from, to, strides, strides) {
+    result is some((:bridge, price))
+      and price == 4 * run + 8 * catalog.pier_meters(land, from, to, strides, strides)
+  } else {
+    result is none
+  }
+
   rise = to.height(land) - from.height(land)
   var is_aloft = true, is_buried = true, pier_meters = 0
   for passed in 1..strides {
+    invariant is_aloft == catalog.is_aloft(land, from, to, strides, passed)
+    invariant is_buried == catalog.is_buried(land, from, to, strides, passed)
+    invariant pier_meters == catalog.pier_meters(land, from, to, strides, passed)
+    invariant is_aloft or is_buried
+
+    prove from.peg.ahead(from.heading, passed) is not none by { cases from.heading }
     ground = land.height(try from.peg.ahead(from.heading, passed))
     gap = from.height(land) + rise * passed / strides - ground
     is_aloft = is_aloft and (gap >= clearance or ground < 0)
