@@ -1,4 +1,6 @@
 import shading { vec2 }
+import ../rules/pieces { move_count, plan }
+import ../rules/route { Route }
 
 const center = Peg { x: 40, y: 40 }
 
@@ -30,4 +32,15 @@ test "a fast screen sculpts as much as a slow one" {
   (slow, fast) =
     (after_a_second(plain(), :raise, 10).land, after_a_second(plain(), :raise, 144).land)
   for k, height in slow.heights { expect (height - fast.heights[k]).abs() <= 5 }
+}
+
+test "digging eases off beside a spiral's loops, and leaves the ground over them alone" {
+  var roads =
+    Network(Land.shaped_by(peg => if peg.x > 38 { 900 } else { 100 }), Peg { x: 38, y: 36 })
+  start = roads.stations()[0]
+  spiral = plan(roads.land, start, move_count - 1) else panic("there's a cliff to climb")
+  roads.build(Route { start, pieces: [spiral] })
+  dug = after_a_second(roads, :lower, 10).land
+  expect dug.height(Peg { x: 40, y: 39 }) == 900 and 880 < dug.height(center) < 900
+  expect dug.height(Peg { x: 40, y: 44 }) < 750
 }

@@ -95,3 +95,13 @@ test "a line passes through the middle of every stride, on that stride's heading
     })
   }
 }
+
+// The gradient limit is measured from peg to peg, and an arc is a little shorter than its corner.
+// Half of what each corner saves comes out of the piece between them.
+test "cutting corners leaves the steepest road at 1 in 15.3 or gentler along its line" {
+  road = winding_road(Peg { x: 9, y: 9 }, each(0..16), [each(-2..3), each(-2..3)])
+  strides = [road[0].from, road[0].to, road[1].to].map(at => stride_of(at.heading).length())
+  saved = strides[0] / 2 + strides[1] + strides[2] - Centerline.of(road).length
+  highest_rise = F32(road[0].meters() * 10 / 16) / 10
+  expect (strides[1] - saved / 2) * 20 >= highest_rise * 15.3
+}
