@@ -149,7 +149,6 @@ pub fn answer_every_farm(edit shire: County) {
   claim shire.follows(old shire) and every farm in shire.farms { farm.is_answered() }
 
   while shire.next_farm() is not none {
-    invariant shire.follows(old shire)
     decreases (shire.work_left().0, shire.work_left().1, shire.work_left().2, shire.work_left().3)
 
     _ = shire.work(500, 100_000)

@@ -64,8 +64,6 @@ pub fn pegs_under(piece: Piece) -> List<Peg> {
   (first, last) = bounds(piece)
   var found = List<Peg>()
   for y in first.y..last.y + 1 {
-    invariant every peg: Peg { found.has(peg) == (passes_over(piece, peg) and peg.y < y) }
-
     for x in first.x..last.x + 1 {
       invariant every peg: Peg {
         found.has(peg) == (passes_over(piece, peg) and (peg.y < y or (peg.y == y and peg.x < x)))

@@ -96,8 +96,5 @@ pub proof fn strides_are_no_shorter(from: Peg, to: Peg, heading: Heading, stride
   require from.ahead(heading, strides) == to
 
   spec meters = stride(heading).meters * strides
-  claim meters * meters
-      <= from.squared_distance(to) * meters_between_pegs * meters_between_pegs by {
-    cases heading
-  }
+  claim meters * meters <= from.squared_distance(to) * meters_between_pegs * meters_between_pegs
 }

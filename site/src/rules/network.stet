@@ -93,14 +93,7 @@ pub fn Network.reshape(edit self, take wanted: Land) {
   }
 
   wanted.set_height(@town, @land.height(@town))
-  for k, piece in @pieces {
-    invariant every peg: Peg {
-      is_fixed = peg == @town or any done in 0..k { passes_over(@pieces[done], peg) }
-      wanted.height(peg) == if is_fixed { @land.height(peg) } else { (old wanted).height(peg) }
-    }
-
-    restore_ground(edit wanted, @land, piece)
-  }
+  for piece in @pieces { restore_ground(edit wanted, @land, piece) }
 
   prove every piece in @pieces { piece.suits_a_cart(wanted) } by {
     needs_only_its_own_ground(piece, @land, wanted)
@@ -135,7 +128,5 @@ proof fn needs_only_its_own_ground(piece: Piece, before: Land, after: Land) {
 
   claim piece.suits_a_cart(after)
 
-  prove passes_over(piece, piece.from.peg) and passes_over(piece, piece.to.peg) by {
-    cases piece.to.heading
-  }
+  prove passes_over(piece, piece.from.peg) and passes_over(piece, piece.to.peg)
 }

@@ -95,7 +95,7 @@ pub proof fn no_cliff_is_climbed_for_nothing(piece: Piece, land: Land) {
   claim if rise > 28 * piece.strides { piece.kind == :tunnel and piece.price * 10 >= rise * 16 }
 
   spec (apart, longest) = (piece.from.peg.squared_distance(piece.to.peg), 448 * piece.strides)
-  prove apart * 200 * 200 <= longest * longest by { cases piece.to.heading }
+  prove apart * 200 * 200 <= longest * longest
   prove if rise * 16 > longest { (rise * 16) * (rise * 16) > longest * longest }
 }
 

@@ -21,6 +21,7 @@ proof fn lists_what_is_planned(land: Land, from: Station, move: Move) {
   claim if plan(land, from, move) is some(piece) { catalog.is_listed(land, piece) }
 
   if move == move_count - 1 {
+    // Each sort of move makes its own sort of piece.
     prove if plan_spiral(land, from) is some(piece) { catalog.is_spiral(land, piece) }
   } else if move >= road_count {
     prove if plan_span(land, from, move - road_count + 2) is some(piece) {
@@ -45,6 +46,8 @@ proof fn offers_each_road(land: Land, piece: Piece) {
   turn = (piece.to.heading - piece.from.heading + 24) % 16 - 8
   grid.every_turn_is_offered(piece.from.heading, piece.to.heading)
   prove -2 <= turn <= 2 and turned(piece.from.heading, turn) == piece.to.heading
+
+  // Both ends are dry, and so are the two pegs that the stride passes between.
   (a, b) = (piece.from.peg, piece.to.peg)
   (half_x, half_y) = ((b.x - a.x) / 2, (b.y - a.y) / 2)
   prove footprint.passes_over(piece, a)
@@ -69,6 +72,7 @@ proof fn offers_each_span(land: Land, piece: Piece) {
 
   prove plan_span(land, piece.from, piece.strides) == piece
 
+  // This is the move that makes it.
   route.allows_what_is_planned(land, piece.from, road_count + piece.strides - 2)
 }
 
@@ -77,6 +81,7 @@ proof fn offers_each_spiral(land: Land, piece: Piece) {
 
   claim route.is_allowed(land, piece)
 
+  // Only one number of loops is just enough.
   prove plan_spiral(land, piece.from) == piece
 
   route.allows_what_is_planned(land, piece.from, move_count - 1)

@@ -103,6 +103,7 @@ proof fn leaves_stations_behind(before: Bids, after: Bids, reach: Int, passed: S
   claim stations_ahead(after.best, reach + 1) + Int(passed is not none)
     <= stations_ahead(before.best, reach)
 
+  // Count them a station at a time.
   prove every count in 0..before.best.size + 1 {
     stations_ahead(after.best[..count], reach + 1) + Int(passed is some(index) and index < count)
       <= stations_ahead(before.best[..count], reach)

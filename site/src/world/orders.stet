@@ -52,7 +52,6 @@ pub fn replay(shire: County, positions: [Size]) -> County {
 
   var other = County(shire.roads.land, shire.roads.town, shire.budget)
   for done, k in positions {
-    invariant other.roads.land == shire.roads.land and other.roads.town == shire.roads.town
     invariant other.budget == shire.budget and other.is_unsurveyed() and other.farms.size == done
     invariant every at, farm in other.farms { farm.site() == shire.farms[positions[at]].site() }
 
