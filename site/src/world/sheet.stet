@@ -42,6 +42,7 @@ pub type Sheet {
   pub readonly time: F32 = 0,
   pub readonly tracery: Tracery = Tracery(),
   pub readonly last_answered: Size? = none,
+  clock: F64 = 0,
   journeys_through: Map<StationIndex, Int> = Map(),
 }
   // The roads that are drawn are made of the pieces that were paid for, each exactly once.
@@ -54,7 +55,7 @@ pub type Sheet {
     @county.roads.leads_to(road.route.end(), road.from_town)
       and identical(road.journey, Centerline.of(road.from_town))
   }
-  // Each is the road that its farm was sold, and each farm that's served has just one.
+  // Each road is the one that its farm was sold, and each farm that's served has just one.
   claim every road in @roads { @county.farms.get(road.farm)?.answer == :served(road.route) }
   claim every k, farm in @county.farms {
     if farm.answer is :served(_) {
@@ -98,9 +99,15 @@ pub fn Sheet.has_open_road(self, farm: Size) -> Bool {
   @roads.any(road => road.farm == farm and road.opens() <= @time)
 }
 
+// After some days, one frame would be too short to add to an F32, and no road would ever open.
+fn Sheet.pass_time(edit self, seconds: F32) {
+  @clock += F64(seconds)
+  @time = F32(@clock)
+}
+
 // Time passes, but nothing can be surveyed while the ground is moving.
 pub fn Sheet.sculpt(edit self, held: Brush, seconds: F32) {
-  @time += seconds
+  @pass_time(seconds)
   @county.reshape(held.sculpt(@county.roads, seconds, @time))
 }
 
@@ -115,7 +122,7 @@ pub spec fn Sheet.has_got_on(self, earlier: Sheet) -> Bool {
 pub fn Sheet.step(edit self, seconds: F32, haste: F32 = 1) {
   claim @has_got_on(old self)
 
-  @time += if @is_busy() { seconds * haste } else { seconds }
+  @pass_time(if @is_busy() { seconds * haste } else { seconds })
   if @is_building() { return }
 
   // A survey gathers pace, so that a hopeless one doesn't drag on.

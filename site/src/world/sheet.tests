@@ -24,3 +24,12 @@ test "a branch adds to the traffic of the road that it leaves, as far as the jun
   run(edit sheet, 20)
   expect sheet.roads[0].route.pieces.map(piece => sheet.traffic(piece)) == [2, 2, 2, 1, 1, 1]
 }
+
+test "a road is still finished, and the next farm answered, after the page has been open a week" {
+  var sheet = Sheet(County(island(12, 4, _ => 50), town, 5000))
+  sheet.step(7 * 24 * 3600)
+  sheet.add_farm("Far", Peg { x: 7, y: 1 })
+  sheet.add_farm("Near", Peg { x: 5, y: 2 })
+  for _ in 0..120 { sheet.step(1.0 / 60.0) }
+  expect sheet.roads.size == 2 and not sheet.is_busy()
+}
