@@ -27,36 +27,42 @@ Pegs are 20 m apart. A road passes a peg on one of 16 headings and at one of 7 l
 
 ## The rules, and what's proved
 
-These are proved of a `County`, whatever farms are added, money is granted or land is sculpted, in any order:
+These are proved of both maps, whatever farms are added, money is granted or land is sculpted, in any order:
 
-- **No road is steeper than 1 in 16,** from the start of a piece to its end.
-- **No road turns more tightly than a cart can,** which is a radius of 24 m. That includes junctions, since each piece begins at the town or exactly as an earlier one ends.
-- **A farm's road is the cheapest on the survey grid,** from the roads and the land as they were when it was built.
+- **No road is steeper than 1 in 16,** from the peg where a piece starts to the one where it ends. Loops count only in a spiral tunnel that has paid for every meter of them.
+- **No road turns more tightly than a cart can.** Every change of heading has room for an arc with a radius of 24 m. That includes junctions, since each piece begins at the town or exactly as an earlier one ends. Drawing that arc is only tested.
+- **Only a bridge crosses a lake or a river.** Every peg within 15 m of any other piece is dry, and so is a square of 70 m around a spiral's loops. Sculpting changes none of that ground, nor a bridge's or the town's.
+- **A farm's road is the cheapest on the survey grid,** from the roads and the land as they were when it was built. From any dry peg, the survey is offered exactly the pieces and prices in rules/catalog.stet, which spells out the table above.
 - **A farm that's refused is told the truth.** What's missing is the price of its cheapest route, less the money that's left. "No route" means that there's none at any price.
-- **Money spent equals the sum of the pieces built,** and is never more than the budget.
-- **Roads are permanent.**
+- **Every survey ends, and every farm gets an answer.** The work that's left can't fall for ever, and it falls at each step of the world, unless a road is being built or the brush is held. That building comes to an end is only tested.
+- **Farms get their first answers in the order that they came.** Refused ones are then tried again, in that order too.
+- **Money spent equals the sum of the pieces built,** and of the farms' roads, and is never more than the budget. Only a grant changes the budget.
+- **Roads and farms are permanent.** No piece is taken up, no served farm loses or changes its road, and no farm is dropped, moved or renamed. No command but "New country" undoes your map. The other map lasts until its order changes or the comparison ends.
+- **The roads that a map has to draw are the pieces that were paid for,** each once, with one road for each served farm. A cart's journey goes from the town to its farm over those pieces, without a break. Painting them is only tested.
+- **The figures for the panel are what was paid.** Each farm's row has its road's price or its shortfall, and the three outlays are the pieces of each kind, and add up to what was spent. Putting them on the page is only tested.
+- **The other order has the same land, town and budget, and each farm exactly once,** even after more farms, grants and dragging. Reversed, nearest first and highest first are what they say.
 
-"Cheapest" and "no route" are about the pieces and prices that `plan`, in rules/pieces.stet, offers.
+The proofs stop at the pegs, so a bridge's clearance and a tunnel's cover are only known there. They're about calls that return: the county's surveying and buying are also proved not to panic, but the code that animates and draws isn't. No rule is left to a check at run time.
 
 These are only tested:
 
-- That `plan` offers the right pieces at the right prices: a bridge clears the ground at its piers, a straight tunnel is under it, and a road doesn't hop over a river.
-- That a survey ends, so that every farm gets an answer.
-- That the second map has the same land, budget and farms.
-- Making country, the brush, the settlers and the carts.
-- The words and the picture. The page's tests read the panel, and look in the picture for the lake, woods, streams, snow, clouds, survey, pins, roads, bridges, tunnels, buildings, fields and carts. They use a software GPU, so the frame rate on a real one hasn't been measured.
+- That the line that's drawn, and that carts follow, is unbroken and keeps to 24 m. It's measured for every heading and every two turns in a row, and it's proved that no line is made from any other turns.
+- That the pegs that count as under a piece take in its line and its loops, and the measuring of strides, slopes and a piece's length. The claims share those with the code.
+- Making country, with its town on dry land, and the brush, the settlers, where a farm may be put, and how carts move.
+- The words and the picture, and the loop that passes commands to the world and its reports to the views. The page's tests read the panel, and look in the picture for the lake, woods, streams, snow, clouds, survey, pins, roads, bridges, tunnels, buildings, fields and carts. They use a software GPU, so the frame rate on a real one hasn't been measured.
 
 ## Where the brief was silent
 
-- A farm in water, or beyond more water than a bridge can span, has no price. It's told "no route" in place of a sum.
-- A refused farm is surveyed again whenever the land, the roads or the budget change.
+- **An open question:** should the gradient be measured along the rounded line? It's measured from peg to peg. An arc cuts its corner, so between two sharp bends the line can be nearly as steep as 1 in 15.3, and a test holds it to that. Allowing for it would change many routes and prices.
+- A farm in water has no price, and nor has one beyond water that's too wide to bridge, or whose banks are too unequal. It's told "no route" in place of a sum.
+- A refused farm is surveyed again whenever the land, the roads or the budget change. It waits behind any new farm, which may spend a grant first.
 - The other order is built on the land as it is now, with all the money granted so far. So if you sculpted or granted between farms, even your own order may come out differently. You can't sculpt while comparing.
 - Roads cross streams, each other and themselves for nothing, and nothing checks the headroom there. A crossing isn't a junction.
-- A spiral is a last resort that gives a summit its price. Nothing checks that there's rock over its loops.
+- A spiral is a last resort that gives a summit its price. Its loops are always on its right, and need dry ground, but nothing checks that there's rock over it.
 
 ## The code
 
-It's all in site/src. rules/ is in whole numbers and has the claims, so start with county.stet and survey.stet there. country/ makes and sculpts the land, world/ sets the rules going in time, draw/ has the shaders, and page/ has the views.
+It's all in site/src. rules/ is in whole numbers and has most of the claims, so start with county.stet and survey.stet there. country/ makes and sculpts the land, world/ sets the rules going in time and has the claims about what's shown, draw/ has the shaders, and page/ has the views.
 
 The relief is kept in a texture until the land or the view changes. So to take a picture in a test, have the GPU drawing during any step that sculpts, zooms, resizes or compares, as `while_drawing` in looking.tests does.
 
