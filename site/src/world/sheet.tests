@@ -33,3 +33,17 @@ test "a road is still finished, and the next farm answered, after the page has b
   for _ in 0..120 { sheet.step(1.0 / 60.0) }
   expect sheet.roads.size == 2 and not sheet.is_busy()
 }
+
+// The strip is too steep to go straight up, and so narrow that the road is all corners.
+test "a road that zigzags up a narrow strip is 16 times as long as it's high, as it's drawn" {
+  country = island(23, 4, peg => peg.x * 27 / 2)
+  farm = Peg { x: 21, y: 1 }
+  var sheet = Sheet(County(country, town, 50_000))
+  sheet.add_farm("Top", farm)
+  while sheet.is_busy() { sheet.step(0.1) }
+
+  // A line begins half a stride behind the town.
+  road = sheet.roads[0]
+  meters = (road.line.length - stride_of(road.route.start.heading).length() / 2) * 20
+  expect meters * 10 / F32(country.height(farm) - country.height(town)) >= 16
+}
