@@ -2,7 +2,7 @@
 // "Cheapest" and "no route" are about what `plan` offers, so they'd stay true if it overcharged or
 // left a piece out. This rules that out. Nothing here is run.
 import ./footprint { is_over_dry_land }
-import ./grid { Peg, cart_can_turn, stride }
+import ./grid { Peg, cart_can_turn, corner_cut, stride }
 import ./land { Land }
 import ./pieces { Piece, Strides }
 import ./stations { Station }
@@ -64,9 +64,11 @@ spec fn goes_straight_on(land: Land, piece: Piece) -> Bool {
 // The meters from one end to the other.
 spec fn run(piece: Piece) -> Int { stride(piece.to.heading).meters * piece.strides }
 
-// How many more decimeters than that it would take to keep to 1 in 16.
+// How many more decimeters than that it would take to keep to 1 in 16, once its corner is rounded.
 spec fn run_lacking(land: Land, piece: Piece) -> Int {
-  (piece.to.height(land) - piece.from.height(land)).abs() * 16 - run(piece) * 10
+  (piece.to.height(land) - piece.from.height(land)).abs() * 16
+    + corner_cut(piece.from.heading, piece.to.heading)
+    - run(piece) * 10
 }
 
 // The middle of a stride is halfway between two pegs.

@@ -75,6 +75,18 @@ pub spec fn cart_can_turn(from: Heading, to: Heading) -> Bool {
   dot > 0 and min(a.meters, b.meters) / 2 * (a.meters * b.meters + dot) >= turning_radius * cross
 }
 
+// That arc is shorter than the corner, by at most this many decimeters. The odd headings have the
+// long strides, and a turn between two of them is either 37 degrees or 53.
+pub fn corner_cut(from: Heading, to: Heading) -> u8 {
+  match ((to - from + heading_count) % heading_count, from % 4) {
+    (0, _) => 0
+    (1 | 15, _) => 4
+    (_, 0 | 2) => 11
+    (2, 1) | (14, 3) => 17
+    else => 34
+  }
+}
+
 // A change of heading. One to the right is positive.
 pub type Turn = Int where -2 <= it <= 2
 

@@ -1,7 +1,7 @@
 // The pieces that roads are made of: which ones can be built, and what each costs.
 import ./catalog
 import ./footprint { crosses_water, is_over_dry_land }
-import ./grid { Peg, Turn, cart_can_turn, meters_between_pegs, stride, turned }
+import ./grid { Peg, Turn, cart_can_turn, corner_cut, meters_between_pegs, stride, turned }
 import ./land { Land }
 import ./route
 import ./stations { Level, Station, level_count, top_level }
@@ -67,11 +67,12 @@ pub spec fn Piece.is_paid_spiral(self) -> Bool {
 }
 
 // The piece keeps to 1 in 16: whatever run its paid loops don't give it, the distance between its
-// ends does. Both sides are in decimeters, and are squared to keep that distance exact.
+// ends does, less what's cut off the corner that it begins with. Both sides are in decimeters, and
+// are squared to keep that distance exact.
 pub spec fn Piece.is_gentle(self, land: Land) -> Bool {
   rise = (@to.height(land) - @from.height(land)).abs()
   run_in_loops = if @is_paid_spiral() { @loops * 1570 } else { 0 }
-  run_needed = max(rise * 16 - run_in_loops, 0)
+  run_needed = max(rise * 16 + corner_cut(@from.heading, @to.heading) - run_in_loops, 0)
   run_needed * run_needed <= @from.peg.squared_distance(@to.peg) * 200 * 200
 }
 

@@ -1,5 +1,7 @@
 import shading { vec2 }
-import ../rules/grid { Heading, Peg, Turn, turned }
+import ../rules/grid { Heading, Peg, Turn, corner_cut, turned }
+import ../rules/land { Land }
+import ../rules/pieces { move_count, plan }
 import ../rules/stations { Station }
 
 // A bridge runs east from (2, 2) to (6, 2), and a road then bears right to (7, 3).
@@ -96,12 +98,32 @@ test "a line passes through the middle of every stride, on that stride's heading
   }
 }
 
-// The gradient limit is measured from peg to peg, and an arc is a little shorter than its corner.
-// Half of what each corner saves comes out of the piece between them.
-test "cutting corners leaves the steepest road at 1 in 15.3 or gentler along its line" {
-  road = winding_road(Peg { x: 9, y: 9 }, each(0..16), [each(-2..3), each(-2..3)])
-  strides = [road[0].from, road[0].to, road[1].to].map(at => stride_of(at.heading).length())
-  saved = strides[0] / 2 + strides[1] + strides[2] - Centerline.of(road).length
-  highest_rise = F32(road[0].meters() * 10 / 16) / 10
-  expect (strides[1] - saved / 2) * 20 >= highest_rise * 15.3
+// How much longer the last piece makes a road's line, in decimeters.
+fn run_of_last(road: [Piece]) -> F32 {
+  (Centerline.of(road).length - Centerline.of(road[..road.size - 1]).length) * 200
+}
+
+test "a corner takes no more off a line than the gradient rule allows for, nor much less" {
+  start = each(Peg { x: 4, y: 4 }, Peg { x: 123, y: 91 })
+  road = winding_road(start, each(0..16), [each(-2..3), each(-2..3)])
+  cut = stride_of(road[1].to.heading).length() * 200 - run_of_last(road)
+  expect -0.01 < F32(corner_cut(road[1].from.heading, road[1].to.heading)) - cut < 2
+}
+
+// All the land is so much higher than the one peg that the piece leaves from.
+test "every stride that's offered adds 16 times its rise or fall to the line that's drawn" {
+  set_time_limit(120s)
+  rise = each(-30..31)
+  for heading in 0..16 {
+    approach = winding_road(Peg { x: 9, y: 9 }, heading, [0])
+    from = approach[0].to
+    country = Land.shaped_by(peg => if peg == from.peg { 100 } else { 100 + rise })
+    offered = List.filled_by(move_count, move => plan(country, from, u8(move)))
+    roads = offered.filter_map(piece => piece).filter(piece => piece.kind == :road)
+    expect not roads.is_empty()
+    for piece in roads {
+      climb = (piece.to.height(country) - from.height(country)).abs()
+      expect run_of_last(approach + [piece]) >= F32(climb * 16)
+    }
+  }
 }
