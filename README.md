@@ -29,7 +29,7 @@ Pegs are 20 m apart. A road passes a peg on one of 16 headings and at one of 7 l
 
 These are proved of both maps, whatever farms are added, money is granted or land is sculpted, in any order:
 
-- **No road is steeper than 1 in 16,** from the peg where a piece starts to the one where it ends. Loops count only in a spiral tunnel that has paid for every meter of them.
+- **No road is steeper than 1 in 16.** A piece's run is from peg to peg, less an allowance for rounding the corner that it begins with. That the allowance is enough is only tested, on the drawn line of every corner. Loops count only in a spiral tunnel that has paid for every meter of them.
 - **No road turns more tightly than a cart can.** Every change of heading has room for an arc with a radius of 24 m. That includes junctions, since each piece begins at the town or exactly as an earlier one ends. Drawing that arc is only tested.
 - **Only a bridge crosses a lake or a river.** Every peg within 15 m of any other piece is dry, and so is a square of 70 m around a spiral's loops. Sculpting changes none of that ground, nor a bridge's or the town's.
 - **A farm's road is the cheapest on the survey grid,** from the roads and the land as they were when it was built. From any dry peg, the survey is offered exactly the pieces and prices in rules/catalog.stet, which spells out the table above.
@@ -53,7 +53,6 @@ These are only tested:
 
 ## Where the brief was silent
 
-- **An open question:** should the gradient be measured along the rounded line? It's measured from peg to peg. An arc cuts its corner, so between two sharp bends the line can be nearly as steep as 1 in 15.3, and a test holds it to that. Allowing for it would change many routes and prices.
 - A farm in water has no price, and nor has one beyond water that's too wide to bridge, or whose banks are too unequal. It's told "no route" in place of a sum.
 - A refused farm is surveyed again whenever the land, the roads or the budget change. It waits behind any new farm, which may spend a grant first.
 - The other order is built on the land as it is now, with all the money granted so far. So if you sculpted or granted between farms, even your own order may come out differently. You can't sculpt while comparing.

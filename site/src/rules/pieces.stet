@@ -72,8 +72,8 @@ pub spec fn Piece.is_paid_spiral(self) -> Bool {
 pub spec fn Piece.is_gentle(self, land: Land) -> Bool {
   rise = (@to.height(land) - @from.height(land)).abs()
   run_in_loops = if @is_paid_spiral() { @loops * 1570 } else { 0 }
-  run_needed = max(rise * 16 + corner_cut(@from.heading, @to.heading) - run_in_loops, 0)
-  run_needed * run_needed <= @from.peg.squared_distance(@to.peg) * 200 * 200
+  run_left = max(rise * 16 + corner_cut(@from.heading, @to.heading) - run_in_loops, 0)
+  run_left * run_left <= @from.peg.squared_distance(@to.peg) * 200 * 200
 }
 
 pub spec fn Piece.is_straight(self) -> Bool { @from.peg.ahead(@to.heading, @strides) == @to.peg }
@@ -150,7 +150,7 @@ fn plan_spiral(land: Land, from: Station) -> Piece? {
   if from.level != 0 { return none }
   to = Station { ..from, peg: try from.peg.ahead(from.heading, spiral_strides) }
   straight = Int(stride(from.heading).meters) * spiral_strides
-  run_lacking = (to.height(land) - from.height(land)).abs() * run_per_rise - straight * 10
+  run_lacking = run_needed(land, from, to) - straight * 10
   if run_lacking <= 0 or not land.is_dry(to.peg) { return none }
 
   proof grid.strides_are_no_shorter(from.peg, to.peg, from.heading, spiral_strides)
@@ -161,10 +161,15 @@ fn plan_spiral(land: Land, from: Station) -> Piece? {
 }
 
 fn can_join(land: Land, from: Station, to: Station, meters: Int) -> Bool {
-  spec run_needed = (to.height(land) - from.height(land)) * run_per_rise
-  claim if result { run_needed * run_needed <= meters * meters * 100 }
+  spec needed = run_needed(land, from, to)
+  claim if result { needed * needed <= meters * meters * 100 }
 
-  (to.height(land) - from.height(land)).abs() * run_per_rise <= meters * 10 and land.is_dry(to.peg)
+  run_needed(land, from, to) <= meters * 10 and land.is_dry(to.peg)
+}
+
+// The decimeters that it takes to climb from one station to the other, and to round the corner.
+fn run_needed(land: Land, from: Station, to: Station) -> Int {
+  (to.height(land) - from.height(land)).abs() * run_per_rise + corner_cut(from.heading, to.heading)
 }
 
 // A slanting stride passes between two pegs, and mustn't hop over a river or a ridge there.
