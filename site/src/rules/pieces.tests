@@ -79,6 +79,13 @@ test "a spiral's loops, which lie to its right, can't swing out over the lake" {
   expect (plan_spiral(land, facing_east) is none) == (shore == 12)
 }
 
+test "nor can a spiral's loops swing out past the edge of the map" {
+  land = Land.shaped_by(peg => if peg.x > 10 { 400 } else { 10 })
+  y = each(0, 92, 93, 95)
+  from = Station { ..facing_east, peg: Peg { x: 10, y } }
+  expect (plan_spiral(land, from) is none) == (y > 92)
+}
+
 test "nothing leads off the map" {
   corner = Station { peg: Peg { x: 0, y: 0 }, heading: 10, level: 0 }
   land = ramp(0)
