@@ -1,7 +1,7 @@
 // The pieces and prices in README.md, said without the code's constants or its numbered moves.
 // "Cheapest" and "no route" are about what `plan` offers, so they'd stay true if it overcharged or
 // left a piece out. This rules that out. Nothing here is run.
-import ./footprint { is_over_dry_land }
+import ./footprint { is_on_the_map, is_over_dry_land }
 import ./grid { Peg, cart_can_turn, corner_cut, stride }
 import ./land { Land }
 import ./pieces { Piece, Strides }
@@ -50,6 +50,7 @@ pub spec fn is_spiral(land: Land, piece: Piece) -> Bool {
     and piece.strides == 3
     and piece.is_paid_spiral()
     and (piece.loops - 1) * 1570 < run_lacking(land, piece) <= piece.loops * 1570
+    and is_on_the_map(piece)
     and is_over_dry_land(piece, land)
 }
 

@@ -25,6 +25,19 @@ pub spec fn is_over_dry_land(piece: Piece, land: Land) -> Bool {
   }
 }
 
+// A spiral's loops are a circle of 25 m, which touches the middle of its line on the right. No
+// other piece strays from its line, so its ends keep it on the map.
+pub fn is_on_the_map(piece: Piece) -> Bool {
+  if piece.loops == 0 { return true }
+
+  // The circle's center is in meters, multiplied by the stride's length.
+  (way, a, b) = (stride(piece.to.heading), piece.from.peg, piece.to.peg)
+  meters = Int(way.meters)
+  (x, y) = ((a.x + b.x) * 10 * meters - way.y * 500, (a.y + b.y) * 10 * meters + way.x * 500)
+  25 * meters <= x <= ((columns - 1) * 20 - 25) * meters
+    and 25 * meters <= y <= ((rows - 1) * 20 - 25) * meters
+}
+
 // The corners of a box that has all the pegs that a piece passes over.
 fn bounds(piece: Piece) -> (Peg, Peg) {
   proved require piece.is_straight()

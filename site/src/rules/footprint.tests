@@ -1,11 +1,15 @@
 import shading { Vec2, direction }
-import ../world/places { peg_near, place_of, stride_of }
+import ../world/places { map_size, peg_near, place_of, stride_of }
 import ./stations { Station }
 
-fn tunnel(heading: grid.Heading, strides: pieces.Strides, loops: u8) -> Piece {
-  from = Station { peg: Peg { x: 60, y: 45 }, heading, level: 0 }
-  to = Station { ..from, peg: from.peg.ahead(heading, strides) else panic("there's room") }
+fn tunnel_from(start: Peg, heading: grid.Heading, strides: pieces.Strides, loops: u8) -> Piece? {
+  from = Station { peg: start, heading, level: 0 }
+  to = Station { ..from, peg: try start.ahead(heading, strides) }
   Piece { from, to, kind: :tunnel, strides, loops, price: 1 }
+}
+
+fn tunnel(heading: grid.Heading, strides: pieces.Strides, loops: u8) -> Piece {
+  tunnel_from(Peg { x: 60, y: 45 }, heading, strides, loops) else panic("there's room")
 }
 
 fn covers(piece: Piece, place: Vec2) -> Bool {
@@ -31,4 +35,17 @@ test "a spiral passes over the nearest peg to every point on its loops, and noth
   }
 
   expect not covers(piece, middle - right * 1.5) and not covers(piece, middle + right * 4)
+}
+
+// A stride's length is rounded down, so within half a meter of the edge it may go either way.
+test "a spiral is on the map just if its loops are, from every peg and on every heading" {
+  heading = each(0..16)
+  right = stride_of(heading).normalize_or_zero().perpendicular()
+  for k in 0..grid.peg_count {
+    piece = tunnel_from(Peg.numbered(k), heading, 3, 1) else continue
+    center = place_of(piece.from.peg).mix(place_of(piece.to.peg), 0.5) + right * 1.25
+    to_edge = center.min(map_size - center)
+    meters_clear = (min(to_edge.x, to_edge.y) - 1.25) * 20
+    expect if is_on_the_map(piece) { meters_clear > -0.5 } else { meters_clear < 0.5 }
+  }
 }

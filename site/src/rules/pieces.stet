@@ -1,6 +1,6 @@
 // The pieces that roads are made of: which ones can be built, and what each costs.
 import ./catalog
-import ./footprint { crosses_water, is_over_dry_land }
+import ./footprint { crosses_water, is_on_the_map, is_over_dry_land }
 import ./grid { Peg, Turn, cart_can_turn, corner_cut, meters_between_pegs, stride, turned }
 import ./land { Land }
 import ./route
@@ -84,6 +84,7 @@ pub spec fn Piece.suits_a_cart(self, land: Land) -> Bool {
     and cart_can_turn(@from.heading, @to.heading)
     and land.is_dry(@to.peg)
     and @is_straight()
+    and is_on_the_map(self)
     and (@kind == :bridge or is_over_dry_land(self, land))
 }
 
