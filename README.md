@@ -32,6 +32,7 @@ These are proved of both maps, whatever farms are added, money is granted or lan
 - **No road is steeper than 1 in 16.** A piece's run is from peg to peg, less an allowance for rounding the corner that it begins with. That the allowance is enough is only tested, on the drawn line of every corner. Loops count only in a spiral tunnel that has paid for every meter of them.
 - **No road turns more tightly than a cart can.** Every change of heading has room for an arc with a radius of 24 m. That includes junctions, since each piece begins at the town or exactly as an earlier one ends. Drawing that arc is only tested.
 - **Only a bridge crosses a lake or a river.** Every peg within 15 m of any other piece is dry, and so is a square of 70 m around a spiral's loops. Sculpting changes none of that ground, nor a bridge's or the town's.
+- **No road leaves the map,** even by a spiral's loops.
 - **A farm's road is the cheapest on the survey grid,** from the roads and the land as they were when it was built. From any dry peg, the survey is offered exactly the pieces and prices in rules/catalog.stet, which spells out the table above.
 - **A farm that's refused is told the truth.** What's missing is the price of its cheapest route, less the money that's left. "No route" means that there's none at any price.
 - **Every survey ends, and every farm gets an answer.** The work that's left can't fall for ever, and it falls at each step of the world, unless a road is being built or the brush is held. That building comes to an end is only tested.
@@ -47,8 +48,8 @@ The proofs stop at the pegs, so a bridge's clearance and a tunnel's cover are on
 These are only tested:
 
 - That the line that's drawn, and that carts follow, is unbroken and keeps to 24 m. It's measured for every heading and every two turns in a row, and it's proved that no line is made from any other turns.
-- That the pegs that count as under a piece take in its line and its loops, and the measuring of strides, slopes and a piece's length. The claims share those with the code.
-- Making country, with its town on dry land, and the brush, the settlers, where a farm may be put, and how carts move.
+- That the pegs that count as under a piece take in its line and its loops, and the measuring of strides, slopes, a piece's length and how near its loops come to the edge. The claims share those with the code.
+- Making country, with its town on dry land and a route to every dry peg, and the brush, the settlers, where a farm may be put, and how carts move.
 - The words and the picture, and the loop that passes commands to the world and its reports to the views. The page's tests read the panel, and look in the picture for the lake, woods, streams, snow, clouds, survey, pins, roads, bridges, tunnels, buildings, fields and carts. They use a software GPU, so the frame rate on a real one hasn't been measured.
 
 ## Where the brief was silent

@@ -158,7 +158,7 @@ fn plan_spiral(land: Land, from: Station) -> Piece? {
   loops = run_lacking.ceil_div(loop_meters * 10)
   price = (straight + loops * loop_meters) * spiral_price_per_meter
   spiral = Piece { from, to, kind: :tunnel, strides: spiral_strides, loops: u8(loops), price }
-  if crosses_water(spiral, land) { none } else { spiral }
+  if is_on_the_map(spiral) and not crosses_water(spiral, land) { spiral } else { none }
 }
 
 fn can_join(land: Land, from: Station, to: Station, meters: Int) -> Bool {
