@@ -1,3 +1,4 @@
+import shading { vec2 }
 import ../rules/grid { Peg }
 import ../rules/islands { island, town }
 
@@ -46,4 +47,14 @@ test "a road that zigzags up a narrow strip is 16 times as long as it's high, as
   road = sheet.roads[0]
   meters = (road.line.length - stride_of(road.route.start.heading).length() / 2) * 20
   expect meters * 10 / F32(country.height(farm) - country.height(town)) >= 16
+}
+
+test "digging still fades out toward the brush's rim, after the page has been open a week" {
+  var sheet = Sheet(County(island(60, 60, _ => 50), town, 0))
+  sheet.step(7 * 24 * 3600)
+  for _ in 0..60 {
+    sheet.sculpt(Brush { at: vec2(30, 30), effect: :lower }, 1.0 / 60.0)
+  }
+
+  expect 45 <= sheet.county.roads.land.height(Peg { x: 42, y: 34 }) < 50
 }
