@@ -1,4 +1,5 @@
 import shading { vec2 }
+import ../country/brush { Effect }
 import ../rules/grid { Peg }
 import ../rules/islands { island, town }
 
@@ -57,4 +58,30 @@ test "digging still fades out toward the brush's rim, after the page has been op
   }
 
   expect 45 <= sheet.county.roads.land.height(Peg { x: 42, y: 34 }) < 50
+}
+
+type Doing = farm | sculpt(Effect)
+
+fn after_doing(deeds: [(Doing, u8, u8)], idle_hours: u16) -> County {
+  var sheet = Sheet(County(island(14, 10, peg => 50 + peg.y * peg.y), town, 400))
+  sheet.step(F32(idle_hours) * 3600)
+  for (deed, x, y) in deeds {
+    peg = Peg { x: x % 14, y: y % 10 }
+    match deed {
+      :farm => sheet.add_farm("Farm", peg)
+      :sculpt(effect) => for _ in 0..3 { sheet.sculpt(Brush { at: place_of(peg), effect }, 0.02) }
+    }
+
+    while sheet.is_busy() { sheet.step(0.1) }
+  }
+
+  sheet.county
+}
+
+test "the same deeds make the same land and roads, however long the page has been open" (
+  deeds: [(Doing, u8, u8); 3],
+  idle_hours: u16,
+) {
+  set_time_limit(120s)
+  expect after_doing(deeds, idle_hours) == after_doing(deeds, 0)
 }
