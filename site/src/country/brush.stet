@@ -1,5 +1,5 @@
 // Sculpting the land.
-import shading { Vec2, abs, fract, noise, saturate, smoothstep }
+import shading { Vec2, abs, noise, saturate, smoothstep }
 import ../rules/footprint { pegs_under }
 import ../rules/grid { Peg }
 import ../rules/land { Land }
@@ -12,13 +12,14 @@ const decimeters_per_second = 420
 pub type Effect = raise | lower | smooth
 pub data Brush { at: Vec2, effect: Effect }
 
-// The land as the brush leaves it after so many seconds. `time` is any clock that's running.
-pub fn Brush.sculpt(self, roads: Network, seconds: F32, time: F32) -> Land {
+// The land as the brush leaves it after so many seconds. `dab` counts the calls so far.
+pub fn Brush.sculpt(self, roads: Network, seconds: F32, dab: Size) -> Land {
   fixed = fixed_places(roads).filter(place => (place - @at).length() < brush_radius + 5)
 
   // Heights are whole numbers, and one frame's change is often less than one. Rounding at a point
-  // that varies lets those changes add up.
-  rounding = fract(time * 37.08)
+  // that varies lets those changes add up, and steps of the golden ratio spread those points
+  // evenly.
+  rounding = (F32(dab % 144 * 89 % 144) + 0.5) / 144
   Land.shaped_by(peg => {
     (place, height) = (place_of(peg), roads.land.height(peg))
     nearness = saturate(1 - (place - @at).length() / brush_radius)

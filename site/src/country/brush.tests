@@ -6,9 +6,7 @@ const center = Peg { x: 40, y: 40 }
 
 fn after_a_second(take roads: Network, effect: Effect, frames: Int) -> Network {
   for frame in 0..frames {
-    roads.reshape(
-      Brush { at: vec2(40, 40), effect }.sculpt(roads, 1 / F32(frames), F32(frame) / F32(frames))
-    )
+    roads.reshape(Brush { at: vec2(40, 40), effect }.sculpt(roads, 1 / F32(frames), frame))
   }
 
   roads

@@ -43,6 +43,7 @@ pub type Sheet {
   pub readonly tracery: Tracery = Tracery(),
   pub readonly last_answered: Size? = none,
   clock: F64 = 0,
+  dabs: Size = 0,
   journeys_through: Map<StationIndex, Int> = Map(),
 }
   // The roads that are drawn are made of the pieces that were paid for, each exactly once.
@@ -108,7 +109,8 @@ fn Sheet.pass_time(edit self, seconds: F32) {
 // Time passes, but nothing can be surveyed while the ground is moving.
 pub fn Sheet.sculpt(edit self, held: Brush, seconds: F32) {
   @pass_time(seconds)
-  @county.reshape(held.sculpt(@county.roads, seconds, @time))
+  @county.reshape(held.sculpt(@county.roads, seconds, @dabs))
+  @dabs += 1
 }
 
 // Unless a road is being built or there was nothing to do, the farms are nearer to their answers.
