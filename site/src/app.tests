@@ -3,7 +3,7 @@ import test_tabs { BrowserTab, TestColor, becomes_true, css, open_tab, wait }
 import ./forecasts { beside, county_with, longest, middle_of, road_only_in }
 import ./looking {
   color_of, colors_around, colors_from, draw, is_blue, is_golden, is_green, is_red, is_violet,
-  open_map, our_map, pixel_of, tap, while_drawing,
+  open_map, open_unlit_map, our_map, pixel_of, tap, while_drawing,
 }
 import ./world/centerline { Centerline }
 import ./world/places { place_of }
@@ -187,6 +187,35 @@ test "settlers come until the person places a farm, and a new country starts afr
   tab.click("Leave")
   wait(100ms)
   expect tab.is_visible("No farms yet.") and not tab.is_visible("Wethermere")
+}
+
+fn hold_on(tab: BrowserTab, place: shading.Vec2) {
+  (x, y) = pixel_of(tab, place)
+  tab.point_at(our_map, x, y)
+  tab.pointer_down()
+  wait(200ms)
+  tab.pointer_up()
+  wait(100ms)
+}
+
+test "a mountain that was raised isn't given up for a new country without asking" {
+  set_time_limit(8m)
+  tab = open_unlit_map()
+  tab.click("Raise")
+  hold_on(tab, on_a_meadow)
+  tab.click("New country")
+  expect tab.is_visible("Leave this country?")
+  tab.click("Cancel")
+  wait(100ms)
+  expect tab.is_visible("Wethermere")
+}
+
+test "a reload asks before it loses a farm" {
+  set_time_limit(8m)
+  tab = open_unlit_map()
+  hold_on(tab, on_a_meadow)
+  tab.reload()
+  expect tab.browser_messages() == ["Leave site?"]
 }
 
 test "the same farms in another order are drawn beside the first map, and priced" {

@@ -1,6 +1,6 @@
 // Helpers for the tests that look at the page.
 import shading { Vec2 }
-import test_tabs { BrowserTab, TestColor, css, open_blank_tab, wait }
+import test_tabs { BrowserTab, TestColor, css, open_blank_tab, open_tab, wait }
 
 pub const our_map = css(".ours canvas")
 
@@ -15,6 +15,14 @@ pub fn open_map() -> BrowserTab {
   wait(100ms)
   tab.click("Let settlers come")
   draw(tab)
+  tab
+}
+
+// The same with no GPU, which is much quicker for a test that doesn't look at the picture.
+pub fn open_unlit_map() -> BrowserTab {
+  tab = open_tab("/")
+  wait(100ms)
+  tab.click("Let settlers come")
   tab
 }
 
