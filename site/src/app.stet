@@ -50,7 +50,7 @@ view Panel(ours: Report) {
     if session.theirs is none {
       <Key/>
       <CompareButton ours={ours}/>
-      <Beginnings has_farms={not ours.farms.is_empty()}/>
+      <Beginnings is_blank={ours.is_blank}/>
     }
   </aside>
 }

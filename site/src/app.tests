@@ -5,6 +5,7 @@ import ./looking {
   color_of, colors_around, colors_from, draw, is_blue, is_golden, is_green, is_red, is_violet,
   open_map, open_unlit_map, our_map, pixel_of, tap, while_drawing,
 }
+import ./page/hand { Tool }
 import ./world/centerline { Centerline }
 import ./world/places { place_of }
 
@@ -216,6 +217,25 @@ test "a reload asks before it loses a farm" {
   hold_on(tab, on_a_meadow)
   tab.reload()
   expect tab.browser_messages() == ["Leave site?"]
+}
+
+// This is whether New country asks first, and whether a reload does.
+fn asks_before_leaving(tab: BrowserTab) -> (Bool, Bool) {
+  tab.click("New country")
+  has_dialog = tab.is_visible("Leave this country?")
+  if has_dialog { tab.click("Cancel") }
+  wait(100ms)
+  tab.reload()
+  (has_dialog, tab.browser_messages() == ["Leave site?"])
+}
+
+test "each way of leaving asks first once any tool has been used, and not before" {
+  set_time_limit(8m)
+  (tool, is_used) = (each(Tool.all), each(true, false))
+  tab = open_unlit_map()
+  tab.click(tool.label)
+  if is_used { hold_on(tab, on_a_meadow) }
+  expect asks_before_leaving(tab) == (is_used, is_used)
 }
 
 test "the same farms in another order are drawn beside the first map, and priced" {

@@ -24,11 +24,11 @@ pub view Tools() {
   </section>
 }
 
-pub view Beginnings(has_farms: Bool) {
+pub view Beginnings(is_blank: Bool) {
   action start_again() {
     skip if running
 
-    if has_farms
+    if not is_blank
         and not await dialog.confirm(
           "Leave this country?",
           detail: "Its farms and roads will be lost.",

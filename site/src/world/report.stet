@@ -19,6 +19,7 @@ pub data Report {
   farms: List<FarmReport>,
   news: Text,
   is_busy: Bool,
+  is_blank: Bool,
 }
 
 // The row is about this farm, and gives the sum of its road's pieces, or what it's short of.
@@ -34,6 +35,7 @@ pub spec fn FarmReport.is_true_of(self, farm: Farm) -> Bool {
 pub fn Report.of(map: Sheet) -> Report {
   spec paid_for = map.county.roads.pieces
   claim result.budget == map.county.budget and result.spent == price_of(paid_for)
+  claim result.is_blank == map.is_blank()
 
   // Each piece is in the outlay for its kind, so the three add up to what was spent.
   claim result.outlays.map(part => part.kind) == [Kind.road, :bridge, :tunnel]
@@ -57,6 +59,7 @@ pub fn Report.of(map: Sheet) -> Report {
     }),
     news: news(map),
     is_busy: map.is_busy(),
+    is_blank: map.is_blank(),
   }
 }
 

@@ -71,6 +71,12 @@ pub type Sheet {
   claim every method except [add_farm] { @county.farms.size == old @county.farms.size }
   claim every method except [grant] { @county.budget == old @county.budget }
   claim every method except [sculpt] { @county.roads.land == old @county.roads.land }
+  // A map only counts as blank while it has no farms, and its land is as it began.
+  claim every method {
+    if @is_blank() {
+      (old self).is_blank() and @county.farms.is_empty() and @county.roads == old @county.roads
+    }
+  }
 
 pub fn Sheet.new(take shire: County) -> Sheet {
   proved require shire.is_unsurveyed()
@@ -91,6 +97,9 @@ pub fn Sheet.grant(edit self, crowns: Size) {
 
   @county.grant(crowns)
 }
+
+// Nothing would be lost by leaving it.
+pub fn Sheet.is_blank(self) -> Bool { @county.farms.is_empty() }
 
 pub fn Sheet.is_building(self) -> Bool { @roads.last() is some(road) and @time < road.opens() }
 
