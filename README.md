@@ -5,7 +5,7 @@ A shaded relief map of steep country, drawn in the browser by WebGPU. For each n
 - **Tap** to place a farm. Until you do, settlers choose their own.
 - **Raise, lower or smooth** the land. Streams and woods follow, and the ground under a road stays put.
 - **Compare** your map with the one that the same farms make in another order: reversed, nearest first, highest first, shuffled, or dragged into an order of your own.
-- **Grant** more money when a farm is short, or move to a **new country**. Nothing is saved.
+- **Grant** more money when a farm is short, or move to a **new country**. Nothing is saved, so the page asks before you leave a map that has farms or has been sculpted.
 - Drag to pan, and scroll or pinch to zoom. When the map has the focus, the arrow keys aim and Enter uses the tool.
 
 ```
@@ -39,6 +39,7 @@ These are proved of both maps, whatever farms are added, money is granted or lan
 - **Farms get their first answers in the order that they came.** Refused ones are then tried again, in that order too.
 - **Money spent equals the sum of the pieces built,** and of the farms' roads, and is never more than the budget. Only a grant changes the budget.
 - **Roads and farms are permanent.** No piece is taken up, no served farm loses or changes its road, and no farm is dropped, moved or renamed. No command but "New country" undoes your map. The other map lasts until its order changes or the comparison ends.
+- **A map only counts as blank while it has no farms and its land is as it began.** Asking before any other is left is only tested.
 - **The roads that a map has to draw are the pieces that were paid for,** each once, with one road for each served farm. A cart's journey goes from the town to its farm over those pieces, without a break. Painting them is only tested.
 - **The figures for the panel are what was paid.** Each farm's row has its road's price or its shortfall, and the three outlays are the pieces of each kind, and add up to what was spent. Putting them on the page is only tested.
 - **The other order has the same land, town and budget, and each farm exactly once,** even after more farms, grants and dragging. Reversed, nearest first and highest first are what they say.

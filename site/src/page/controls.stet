@@ -31,7 +31,7 @@ pub view Beginnings(is_blank: Bool) {
     if not is_blank
         and not await dialog.confirm(
           "Leave this country?",
-          detail: "Its farms and roads will be lost.",
+          detail: "Its mountains, farms and roads will be lost.",
           accept: "Leave",
         ) {
       return

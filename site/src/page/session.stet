@@ -1,5 +1,6 @@
 // Runs the world. It's large and changes at every frame, so it isn't in a var: the views send it
 // commands, and it sends them reports.
+import router
 import shading { Vec2 }
 import widgets/toasts
 import ../country/names
@@ -39,6 +40,13 @@ task play {
     publish(scene)
     screen.draw(scene)
   }
+}
+
+// Nothing is saved, so a reload or a closed tab would lose the map.
+task guard_the_map {
+  run while @ours?.is_blank == false
+
+  await router.ask_before_leaving("Leave this country?")
 }
 
 // Settlers stop coming as soon as the person does something to the map.

@@ -99,7 +99,7 @@ pub fn Sheet.grant(edit self, crowns: Size) {
 }
 
 // Nothing would be lost by leaving it.
-pub fn Sheet.is_blank(self) -> Bool { @county.farms.is_empty() }
+pub fn Sheet.is_blank(self) -> Bool { @county.farms.is_empty() and @dabs == 0 }
 
 pub fn Sheet.is_building(self) -> Bool { @roads.last() is some(road) and @time < road.opens() }
 
