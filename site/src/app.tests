@@ -176,6 +176,31 @@ test "a farm can be placed with the keys" {
   expect tab.texts(css(".news")) == ["Surveying for Thornfold…"]
 }
 
+fn shows_the_aim(tab: BrowserTab) -> Bool {
+  (map, ring) = (tab.bounding_box(our_map), tab.bounding_box(css(".ring")))
+  map.x <= ring.x <= map.x + map.width - ring.width
+    and map.y <= ring.y <= map.y + map.height - ring.height
+}
+
+test "an enlarged map follows the arrow keys" {
+  set_time_limit(8m)
+  tab = open_unlit_map()
+  tab.click("Zoom in")
+  for _ in 0..25 { tab.press_in(our_map, "left") }
+  expect shows_the_aim(tab)
+}
+
+test "with Shift, the arrow keys aim at the very next peg" {
+  set_time_limit(8m)
+  tab = open_unlit_map()
+  tab.press_in(our_map, "down")
+  before = tab.bounding_box(css(".ring"))
+  tab.press("shift+right")
+
+  // The ring is two pegs wide, besides its border.
+  expect 0.4 < (tab.bounding_box(css(".ring")).x - before.x) / before.width < 0.6
+}
+
 test "settlers come until the person places a farm, and a new country starts afresh" {
   set_time_limit(8m)
   tab = open_tab("/")
