@@ -190,6 +190,27 @@ test "an enlarged map follows the arrow keys" {
   expect shows_the_aim(tab)
 }
 
+// The zoom changes between one key and the next, as it does when someone tabs to its buttons.
+test "the aim is in sight after any of the map's keys, at every edge and at any zoom" {
+  set_time_limit(8m)
+  tab = open_unlit_map()
+  for key in ["left", "up", "right", "down"] {
+    for _ in 0..2 {
+      tab.click("Zoom in")
+      for _ in 0..33 {
+        tab.press_in(our_map, key)
+        expect shows_the_aim(tab)
+      }
+    }
+
+    tab.click("Show all")
+    tab.click("Zoom in")
+    tab.press_in(our_map, "enter")
+    expect shows_the_aim(tab)
+    tab.click("Show all")
+  }
+}
+
 test "with Shift, the arrow keys aim at the very next peg" {
   set_time_limit(8m)
   tab = open_unlit_map()
