@@ -6,7 +6,7 @@ A shaded relief map of steep country, drawn in the browser by WebGPU. For each n
 - **Raise, lower or smooth** the land. Streams and woods follow, and the ground under a road stays put.
 - **Compare** your map with the one that the same farms make in another order: reversed, nearest first, highest first, shuffled, or dragged into an order of your own.
 - **Grant** more money when a farm is short, or move to a **new country**. Nothing is saved, so the page asks before you leave a map that has farms or has been sculpted.
-- Drag to pan, and scroll or pinch to zoom. When the map has the focus, the arrow keys aim and Enter uses the tool.
+- Drag to pan, and scroll or pinch to zoom. When the map has the focus, the arrow keys aim, a peg at a time with Shift, and the view follows. Enter uses the tool.
 
 ```
 stet run      # serves it at http://127.0.0.1:8080

@@ -218,7 +218,7 @@ test "with Shift, the arrow keys aim at the very next peg" {
   before = tab.bounding_box(css(".ring"))
   tab.press("shift+right")
 
-  // The ring is two pegs wide, besides its border.
+  // The ring is two pegs wide.
   expect 0.4 < (tab.bounding_box(css(".ring")).x - before.x) / before.width < 0.6
 }
 

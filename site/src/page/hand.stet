@@ -63,20 +63,23 @@ fn tap() {
 // ## The keys
 
 pub fn press_key(event: KeyEvent) {
+  pegs: F32 = if event.shift { 1 } else { 2 }
   match event.key {
-    "ArrowLeft" => nudge(vec2(-2, 0))
-    "ArrowRight" => nudge(vec2(2, 0))
-    "ArrowUp" => nudge(vec2(0, -2))
-    "ArrowDown" => nudge(vec2(0, 2))
+    "ArrowLeft" => nudge(vec2(-pegs, 0))
+    "ArrowRight" => nudge(vec2(pegs, 0))
+    "ArrowUp" => nudge(vec2(0, -pegs))
+    "ArrowDown" => nudge(vec2(0, pegs))
     "Enter" => if not replace(edit @is_held, true) { tap() }
     else => return
   }
 
+  if @aim is some(place) { screen.bring_into_view(place) }
   event.prevent_default()
 }
 
 pub fn let_go() { @is_held = false }
 
 fn nudge(offset: Vec2) {
-  @aim = ((@aim else map_size / 2) + offset).max(Vec2.zero()).min(map_size)
+  seen = screen.shown.camera()
+  @aim = ((@aim else (seen.top_left + seen.size / 2)) + offset).max(Vec2.zero()).min(map_size)
 }

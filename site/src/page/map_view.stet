@@ -24,7 +24,7 @@ view Picture(side: Side, facts: Report) {
     <canvas
       role="application"
       tabindex="0"
-      aria-label="A shaded relief map of {session.town_name}. The arrow keys aim, and Enter uses the tool."
+      aria-label="A shaded relief map of {session.town_name}. The arrow keys aim, more finely with Shift, and Enter uses the tool."
       on.mount={screen.attach(side, element)}
       on.pointerdown={hand.press(event)}
       on.pointermove={hand.move(event)}

@@ -2,6 +2,7 @@
 import browser
 import gpu
 import graphics
+import shading { Vec2 }
 import extra/gestures { Motion }
 import ../draw/backdrop { Backdrop }
 import ../draw/picture { draw_map }
@@ -34,6 +35,8 @@ task find_gpu {
 pub fn attach(side: Side, element: HTMLCanvasElement) { @canvases[side] = element }
 
 pub fn follow(motion: Motion) { @shown.follow(motion) }
+
+pub fn bring_into_view(place: Vec2) { @shown.bring_into_view(place) }
 
 pub fn zoom_by(scale: F64) {
   follow(Motion { x: @shown.width / 2.0, y: @shown.height / 2.0, scale })

@@ -24,6 +24,14 @@ pub fn Viewport.follow(edit self, motion: Motion) {
   @zoom.follow(motion, across, down, closest_zoom)
 }
 
+// Pans by as little as it takes to show a place, and the two pegs around it.
+pub fn Viewport.bring_into_view(edit self, place: Vec2) {
+  seen = @camera()
+  nearest_shown = place.max(seen.top_left + 2).min(seen.top_left + seen.size - 2)
+  shift = ((nearest_shown - place) / seen.size).to_f64()
+  @follow(Motion { x: 0, y: 0, dx: shift.x * @width, dy: shift.y * @height })
+}
+
 pub fn Viewport.place_under(self, x: F64, y: F64) -> Vec2 {
   (across, down) = @extents()
   on_sheet = vec2(
