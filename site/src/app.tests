@@ -327,6 +327,23 @@ test "the same farms in another order are drawn beside the first map, and priced
   expect tab.count(css("canvas")) == 1
 }
 
+// Both maps have finished, so their captions have long figures.
+fn open_comparison() -> BrowserTab {
+  tab = open_unlit_map()
+  for place in [over_the_river, up_north] { tap(tab, place) }
+  wait(100ms)
+  tab.click("Compare with another order")
+  expect becomes_true(30s, () => not tab.is_visible("waiting"))
+  tab
+}
+
+test "on a phone that's held sideways, the two captions don't run into each other" {
+  set_time_limit(8m)
+  tab = open_comparison()
+  tab.resize(740, 360)
+  expect not tab.overflows_horizontally(css("figcaption"))
+}
+
 test "one summit gets a spiral, and the next is told what's missing until that's granted" {
   set_time_limit(10m)
   summits = [vec2(64, 80), vec2(37, 5)]
