@@ -344,6 +344,20 @@ test "on a phone that's held sideways, the two captions don't run into each othe
   expect not tab.overflows_horizontally(css("figcaption"))
 }
 
+// The maps share a backdrop and a viewport, so they have to be the same size.
+test "in any window, nothing spills sideways, and the two maps are the same size" {
+  set_time_limit(8m)
+  tab = open_comparison()
+  for width in [320, 390, 568, 740, 932, 1390] {
+    for height in [320, 430, 559, 560, 800, 1200] {
+      tab.resize(width, height)
+      for part in ["html", "figcaption"] { expect not tab.overflows_horizontally(css(part)) }
+      (ours, theirs) = (tab.bounding_box(our_map), tab.bounding_box(css(".theirs canvas")))
+      expect (ours.width - theirs.width).abs() < 1.0 and (ours.height - theirs.height).abs() < 1.0
+    }
+  }
+}
+
 test "one summit gets a spiral, and the next is told what's missing until that's granted" {
   set_time_limit(10m)
   summits = [vec2(64, 80), vec2(37, 5)]
