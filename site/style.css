@@ -18,9 +18,16 @@ main { display: grid; grid-template: minmax(0, 1fr) / minmax(0, 1fr) 330px; heig
 /* The maps */
 
 .maps { position: relative; display: flex; }
-figure { display: flex; flex: 1; flex-direction: column; min-width: 0; margin: 0; }
+figure { display: flex; flex: 1; flex-direction: column; min-width: 0; margin: 0; container-type: inline-size; }
 figcaption { margin: 0; padding-top: 10px; font: 16px var(--serif); color: var(--ink); text-align: center; white-space: nowrap; }
 figcaption b { margin-right: 0.5em; }
+
+/* Both captions break at the same width, so that the maps stay the same height. */
+@container (width < 320px) {
+  figcaption { font-size: min(16px, 8cqi); }
+  figcaption b { display: block; margin: 0; }
+}
+
 .map { position: relative; flex: 1; overflow: hidden; container-type: size; user-select: none; }
 .map canvas { position: absolute; width: 100%; height: 100%; touch-action: none; cursor: crosshair; }
 .no-gpu { position: absolute; inset: 2rem 2rem auto; }
