@@ -13,7 +13,7 @@ expect new_country(1).land != new_country(2).land
 // A claim about the cheapest route would still hold if the rules allowed too few pieces to get
 // there.
 test "every dry peg in a new country has a price, right up to its summits and its corners" {
-  set_time_limit(240s)
+  set_time_limit(120s)
   country = new_country(each(1, 3))
   var search = Survey(country)
   pegs = List.filled_by(peg_count, k => Peg.numbered(k))

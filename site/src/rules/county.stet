@@ -29,11 +29,14 @@ pub type County {
   claim every method except [reshape] { @roads.land == old @roads.land }
   claim every pub method except [work] { @roads.pieces == old @roads.pieces }
 
-// The town, the roads and the farms are permanent.
+// The town, the roads and the farms are permanent, and so is the ground under the town and roads.
 pub spec fn County.follows(self, earlier: County) -> Bool {
   @roads.town == earlier.roads.town
     and earlier.roads.pieces.is_prefix_of(@roads.pieces)
     and are_kept(earlier.farms, @farms)
+    and every peg: Peg {
+      if earlier.roads.stands_on(peg) { @roads.land.height(peg) == earlier.roads.land.height(peg) }
+    }
 }
 
 pub fn County.new(take country: Land, town: Peg, budget: Size) -> County {

@@ -84,11 +84,15 @@ pub fn Network.build(edit self, route: Route) {
   @pieces.extend(route.pieces)
 }
 
+pub spec fn Network.stands_on(self, peg: Peg) -> Bool {
+  peg == @town or any piece in @pieces { passes_over(piece, peg) }
+}
+
 // Changes the land to `wanted`, except under the town and the roads.
 pub fn Network.reshape(edit self, take wanted: Land) {
   claim @pieces == old @pieces and @town == old @town
   claim every peg: Peg {
-    is_fixed = peg == @town or any piece in @pieces { passes_over(piece, peg) }
+    is_fixed = (old self).stands_on(peg)
     @land.height(peg) == if is_fixed { (old @land).height(peg) } else { (old wanted).height(peg) }
   }
 
