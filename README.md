@@ -4,7 +4,7 @@ A shaded relief map of steep country, drawn in the browser by WebGPU. For each n
 
 - **Tap** to place a farm. Until you do, settlers choose their own.
 - **Raise, lower or smooth** the land. Streams and woods follow, and the ground under a road stays put.
-- **Compare** your map with the one that the same farms make in another order: reversed, nearest first, highest first, shuffled, or dragged into an order of your own.
+- **Compare** your map with the one that the same farms make in another order: reversed, nearest first, highest first, shuffled, or dragged into an order of your own. You can't sculpt while comparing.
 - **Grant** more money when a farm is short, or move to a **new country**. Nothing is saved, so the page asks before you leave a map that has farms or has been sculpted.
 - Drag to pan, and scroll or pinch to zoom. When the map has the focus, the arrow keys aim, a peg at a time with Shift, and the view follows. Enter uses the tool.
 
@@ -23,7 +23,7 @@ Pegs are 20 m apart. A road passes a peg on one of 16 headings and at one of 7 l
 | Road | 1 a meter, and more for a bend, a cutting, a bank or a ledge on a hillside |
 | Bridge | 4 a meter, and 8 for each meter of its piers |
 | Tunnel | 6 a meter |
-| Spiral tunnel, which loops to gain height | 10 a meter |
+| Spiral tunnel, which loops to its right to gain height | 10 a meter |
 
 ## The rules, and what's proved
 
@@ -44,7 +44,7 @@ These are proved of both maps, whatever farms are added, money is granted or lan
 - **The figures for the panel are what was paid.** Each farm's row has its road's price or its shortfall, and the three outlays are the pieces of each kind, and add up to what was spent. Putting them on the page is only tested.
 - **The other order has the same land, town and budget, and each farm exactly once,** even after more farms, grants and dragging. Reversed, nearest first and highest first are what they say.
 
-The proofs stop at the pegs, so a bridge's clearance and a tunnel's cover are only known there. They're about calls that return: the county's surveying and buying are also proved not to panic, but the code that animates and draws isn't. No rule is left to a check at run time.
+The proofs stop at the pegs, so a bridge's clearance and a tunnel's cover are only known there, and a spiral's cover isn't known at all. They're about calls that return: the county's surveying and buying are also proved not to panic, but the code that animates and draws isn't. No rule is left to a check at run time.
 
 These are only tested:
 
@@ -53,13 +53,17 @@ These are only tested:
 - Making country, with its town on dry land and a route to every dry peg, and the brush, the settlers, where a farm may be put, and how carts move.
 - The words and the picture, and the loop that passes commands to the world and its reports to the views. The page's tests read the panel, and look in the picture for the lake, woods, streams, snow, clouds, survey, pins, roads, bridges, tunnels, buildings, fields and carts. They use a software GPU, so the frame rate on a real one hasn't been measured.
 
-## Where the brief was silent
+## Open questions for the owner
 
-- A farm in water has no price, and nor has one beyond water that's too wide to bridge, or whose banks are too unequal. It's told "no route" in place of a sum.
-- A refused farm is surveyed again whenever the land, the roads or the budget change. It waits behind any new farm, which may spend a grant first.
-- The other order is built on the land as it is now, with all the money granted so far. So if you sculpted or granted between farms, even your own order may come out differently. You can't sculpt while comparing.
-- Roads cross streams, each other and themselves for nothing, and nothing checks the headroom there. A crossing isn't a junction.
-- A spiral is a last resort that gives a summit its price. Its loops are always on its right, and need dry ground, but nothing checks that there's rock over it.
+The brief is silent on these, and each lets something happen that a person might not want.
+
+- **Should a spiral have to be underground?** Nothing checks that there's rock over it, and nearly all of them break the surface, by up to 70 m in the opening country. The survey takes one whenever it's cheapest, which there is for about one site in eleven. Refusing them would leave some 630 of that country's 11,238 dry pegs with no price. They could be called viaducts, and drawn as such.
+- **Should a crossing need headroom, or be a junction?** Roads cross streams, each other and themselves for nothing, sometimes only 2.5 m apart in height. A crossing is drawn like a junction, but no cart turns there. A map of 16 farms has several. A rule against them would make the survey remember its own route.
+- **Is "no route" an acceptable answer?** The brief only has a route or a sum. A farm in water has no price, and nor has one beyond water that's too wide to bridge, or whose banks are too unequal. That has only been seen after sculpting. A ferry or a causeway would give it one.
+- **Should a grant go first to a farm that's short?** A refused farm is surveyed again whenever the land, the roads or the budget change. It waits behind any new farm, which may spend the grant and leave it shorter than before.
+- **Should the other order replay the sculpting and the grants?** It's built on the land as it is now, with all the money granted so far. So if you sculpted or granted between farms, even your own order may come out differently, and the page puts that down to the order.
+- **Should a span be checked between its pegs, and a cutting against the lake?** A slanting bridge can graze a spur, or a tunnel come out in a gully, by up to 3.4 m in 30 new countries and 12 m in sculpted ones. A cutting on the shore can lie up to 2 m below the lake. Both are rare, and refusing them would change a few routes.
+- **Should a map be saved?** The page asks before one is lost, but a crash or a phone that drops the tab gives no warning.
 
 ## The code
 
