@@ -136,6 +136,9 @@ pub fn County.work(edit self, crowns: Size, stations: Size) -> Size? {
   found = search.route_to(@farms[k].peg)
   is_exhausted = search.is_exhausted()
   @survey = search
+
+  // The survey is of the roads as they are now. Saying so here keeps the proof quick.
+  prove if found is some(line) { @roads.is_cheapest(@farms[k].peg, line) }
   match found {
     some(road) if road.price() <= @funds() => @buy(k, road)
     some(line) => @farms[k].answer = :short(line, line.price() - @funds())
@@ -163,6 +166,14 @@ fn County.buy(edit self, k: Size, road: Route) {
   proved require price_of(road.pieces) <= @budget - @spent
   proved require not @farms[k].is_answered()
   proved require every earlier in 0..k { @farms[earlier].answer is not :waiting }
+  claim @roads.pieces == old @roads.pieces + road.pieces
+  claim every at, farm in old @farms {
+    @farms.get(at)
+      == if at == k { Farm { ..farm, answer: :served(road) } } else { farm.reconsidered() }
+  }
+
+  // This is why the work that's left falls, though other farms are reopened.
+  claim @work_left().0 < old @work_left().0
 
   reopen(edit @farms)
   @survey = none
