@@ -57,7 +57,7 @@ These are only tested:
 
 The brief is silent on these, and each lets something happen that a person might not want.
 
-- **Should a spiral have to be underground?** Nothing checks that there's rock over it, and nearly all of them break the surface, by up to 70 m in the opening country. The survey takes one whenever it's cheapest, which there is for about one site in eleven. Refusing them would leave some 630 of that country's 11,238 dry pegs with no price. They could be called viaducts, and drawn as such.
+- **Should a spiral have to be underground?** Nothing checks that there's rock over it, and nearly all of them break the surface, by up to 70 m in the opening country. The survey takes one whenever that's cheapest, as it is for about one site in eleven there. Refusing them would leave some 630 of that country's 11,238 dry pegs with no price. They could be called viaducts, and drawn as such.
 - **Should a crossing need headroom, or be a junction?** Roads cross streams, each other and themselves for nothing, sometimes only 2.5 m apart in height. A crossing is drawn like a junction, but no cart turns there. A map of 16 farms has several. A rule against them would make the survey remember its own route.
 - **Is "no route" an acceptable answer?** The brief only has a route or a sum. A farm in water has no price, and nor has one beyond water that's too wide to bridge, or whose banks are too unequal. That has only been seen after sculpting. A ferry or a causeway would give it one.
 - **Should a grant go first to a farm that's short?** A refused farm is surveyed again whenever the land, the roads or the budget change. It waits behind any new farm, which may spend the grant and leave it shorter than before.
