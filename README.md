@@ -53,17 +53,18 @@ These are only tested:
 - Making country, with its town on dry land and a route to every dry peg, and the brush, the settlers, where a farm may be put, and how carts move.
 - The words and the picture, and the loop that passes commands to the world and its reports to the views. The page's tests read the panel, and look in the picture for the lake, woods, streams, snow, clouds, survey, pins, roads, bridges, tunnels, buildings, fields and carts. They use a software GPU, so the frame rate on a real one hasn't been measured.
 
+## Other rules and limits
+
+- **A crossing is free, needs no headroom, and isn't a junction.** Roads cross streams, each other and themselves, sometimes only 2.5 m apart in height. A crossing is drawn like a junction, but no cart turns there.
+- **"No route" is the answer where there's none at any price,** as for a farm that sculpting has put in water, or beyond water that can't be bridged.
+- **A grant isn't set aside for any farm, and new farms are answered first.** A refused farm is surveyed again whenever the land, the roads or the budget change, but a new farm may spend the grant and leave it shorter than before.
+- **Clearance and cover are checked at the pegs only, and a cutting may lie below the lake.** So a slanting bridge can graze a spur, and a tunnel can come out in a gully.
+- **A map isn't saved.** The page asks before one is lost, but a crash or a phone that drops the tab gives no warning.
+
 ## Open questions for the owner
 
-The brief is silent on these, and each lets something happen that a person might not want.
-
 - **Should a spiral have to be underground?** Nothing checks that there's rock over it, and nearly all of them break the surface, by up to 70 m in the opening country. The survey takes one whenever that's cheapest, as it is for about one site in eleven there. Refusing them would leave some 630 of that country's 11,238 dry pegs with no price. They could be called viaducts, and drawn as such.
-- **Should a crossing need headroom, or be a junction?** Roads cross streams, each other and themselves for nothing, sometimes only 2.5 m apart in height. A crossing is drawn like a junction, but no cart turns there. A map of 16 farms has several. A rule against them would make the survey remember its own route.
-- **Is "no route" an acceptable answer?** The brief only has a route or a sum. A farm in water has no price, and nor has one beyond water that's too wide to bridge, or whose banks are too unequal. That has only been seen after sculpting. A ferry or a causeway would give it one.
-- **Should a grant go first to a farm that's short?** A refused farm is surveyed again whenever the land, the roads or the budget change. It waits behind any new farm, which may spend the grant and leave it shorter than before.
 - **Should the other order replay the sculpting and the grants?** It's built on the land as it is now, with all the money granted so far. So if you sculpted or granted between farms, even your own order may come out differently, and the page puts that down to the order.
-- **Should a span be checked between its pegs, and a cutting against the lake?** A slanting bridge can graze a spur, or a tunnel come out in a gully, by up to 3.4 m in 30 new countries and 12 m in sculpted ones. A cutting on the shore can lie up to 2 m below the lake. Both are rare, and refusing them would change a few routes.
-- **Should a map be saved?** The page asks before one is lost, but a crash or a phone that drops the tab gives no warning.
 
 ## The code
 
