@@ -1,0 +1,79 @@
+// What the page says of two orders, in the country that it opens with.
+import shading { Vec2, vec2 }
+import test_tabs { BrowserTab, becomes_true, css, wait }
+import ./looking { open_unlit_map, our_map, pixel_of, tap }
+
+with test_tabs
+
+const the_three = [vec2(64, 80), vec2(37, 5), vec2(55, 20)]
+
+fn await_answers(tab: BrowserTab) {
+  wait(200ms)
+  expect becomes_true(300s, () => tab.count(css(".ledger td", text: "waiting")) == 0)
+}
+
+// The window is tall, so that the notice about WebGPU doesn't cover the map.
+fn open_with(farms: [Vec2]) -> BrowserTab {
+  tab = open_unlit_map()
+  tab.resize(1390, 1200)
+  tab.set_frame_rate(10)
+  wait(200ms)
+  for place in farms {
+    tap(tab, place)
+    await_answers(tab)
+  }
+
+  tab
+}
+
+fn grant_twice(tab: BrowserTab) {
+  for _ in 0..2 {
+    tab.click("Grant 5,000")
+    await_answers(tab)
+  }
+}
+
+fn move_left(tab: BrowserTab, farm: Str, places: Int) {
+  tab.press_in("Move {farm}", "space")
+  for _ in 0..places { tab.press("left") }
+  tab.press("space")
+  wait(200ms)
+}
+
+// Until there's a verdict, the page has news of a survey or a road.
+fn await_verdict(tab: BrowserTab) -> Text {
+  wait(200ms)
+  expect becomes_true(300s, () => tab.texts(css(".news"))[0].starts_with("The "))
+  tab.texts(css(".news"))[0]
+}
+
+test "my own order costs the same as mine, though I granted money after its first answers" {
+  set_time_limit(10m)
+  tab = open_with(the_three)
+  grant_twice(tab)
+  tab.click("Compare with another order")
+  wait(200ms)
+  move_left(tab, "Thornfold", 2)
+  move_left(tab, "Ashthwaite", 1)
+  await_answers(tab)
+  expect await_verdict(tab) == "The two orders cost the same."
+}
+
+test "my own order costs the same as mine, though I dug between two farms" {
+  set_time_limit(10m)
+  tab = open_with([vec2(80, 24)])
+  tab.click("Lower")
+  (x, y) = pixel_of(tab, vec2(90, 28))
+  tab.point_at(our_map, x, y)
+  tab.pointer_down()
+  wait(2s)
+  tab.pointer_up()
+  tab.click("Farm")
+  tap(tab, vec2(100, 32))
+  await_answers(tab)
+  tab.click("Compare with another order")
+  wait(200ms)
+  move_left(tab, "Thornfold", 1)
+  await_answers(tab)
+  expect await_verdict(tab) == "The two orders cost the same."
+}
