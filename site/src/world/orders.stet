@@ -17,6 +17,15 @@ pub spec fn differ_only_in_order(ours: County, theirs: County) -> Bool {
     and is_permutation(theirs.sites(), ours.sites())
 }
 
+// A county either starts from nothing, or goes on with the land, the budget and the roads it had.
+pub spec fn keeps_its_terms(before: County?, after: County) -> Bool {
+  after.is_unsurveyed()
+    or before is some(was)
+      and after.roads.land == was.roads.land
+      and after.budget == was.budget
+      and after.follows(was)
+}
+
 pub fn first_to_last(shire: County) -> List<Size> { List<Size>.filled_by(shire.farms.size, k => k) }
 
 // Gives positions in the county's list of farms. Only a shuffle depends on the seed.

@@ -6,7 +6,7 @@ import ../country/names { farm_name }
 import ../country/settlers { settlers_choice, solitude }
 import ../rules/county { County }
 import ../rules/grid { Peg }
-import ./orders { Order, differ_only_in_order, first_to_last, replay }
+import ./orders { Order, differ_only_in_order, first_to_last, keeps_its_terms, replay }
 import ./places { peg_near }
 import ./sheet { Sheet }
 
@@ -34,6 +34,10 @@ pub type World {
   // The rival's roads and farms are permanent too, until it starts again.
   claim every method except [compare, move_rival_farm] {
     if @rival is some(now) { old @rival is some(was) and now.county.follows(was.county) }
+  }
+  // The rival has had today's land and all of today's money since before its first answer.
+  claim every method {
+    if @rival is some(now) { keeps_its_terms(old @rival?.county, now.county) }
   }
 
 pub fn World.new(seed: Size) -> World {

@@ -2,7 +2,7 @@ import shading { vec2 }
 import ../country/brush { Effect }
 import ../rules/islands { island, town }
 import ./ledger
-import ./report { Report }
+import ./report { Report, compared }
 
 fn three_farms() -> World {
   var scene = World { seed: 0, map: Sheet(County(island(18, 9, peg => 50 + peg.y), town, 1000)) }
@@ -76,10 +76,8 @@ fn spot(x: u8, y: u8) -> Vec2 { vec2(F32(x % 9), F32(y % 7)) }
 
 fn crowns_in(cell: Str) -> Int { cell.replace(",", "").to_int() else 0 }
 
-test "whatever a person does, both maps come to rest, and their ledgers add up" (
-  events: [Event; 8],
-) {
-  set_time_limit(240s)
+// There isn't the money for both of the first two farms.
+fn after(events: [Event]) -> World {
   var scene = World { seed: 0, map: Sheet(County(island(9, 7, peg => 50 + peg.y), town, 200)) }
   for place in [vec2(7, 5), vec2(6, 1)] { scene.place_farm(place) }
   for event in events {
@@ -95,9 +93,56 @@ test "whatever a person does, both maps come to rest, and their ledgers add up" 
   }
 
   finish(edit scene)
+  scene
+}
+
+test "whatever a person does, both maps come to rest, and their ledgers add up" (
+  events: [Event; 8],
+) {
+  set_time_limit(240s)
+  scene = after(events)
   rows = ledger.entries(Report.of(scene.map), scene.rival.map(other => Report.of(other)))
   expect rows.all(row => row.ours != "waiting" and row.theirs != "waiting")
   expect rows.all(row => row.theirs.is_empty() == (scene.rival is none))
   expect rows.sum(row => crowns_in(row.ours)) == scene.map.county.spent
   expect rows.sum(row => crowns_in(row.theirs)) == (scene.rival?.county.spent else 0)
+}
+
+fn verdict_on(scene: World) -> Text {
+  compared(Report.of(scene.map), Report.of(scene.rival else panic("there's one map")))
+}
+
+// Drags the rival's farms into the order that another county has them in.
+fn arrange_as(edit scene: World, model: County) {
+  for to, farm in model.farms {
+    from = scene.rival?.county.farms.find_where(other => other.peg == farm.peg)
+    scene.move_rival_farm(from else panic("the farm is in both"), to)
+  }
+
+  finish(edit scene)
+}
+
+// The same farms in a world that has had this land and this budget from the start.
+fn without_a_past(shire: County) -> World {
+  var map = Sheet(County(shire.roads.land, town, shire.budget))
+  for farm in shire.farms { map.add_farm(farm.name, farm.peg) }
+  World { seed: 0, map }
+}
+
+test "the verdict is the same as in a world with no past, and my own order costs the same" (
+  before: [Event; 4],
+  during: [Event; 4],
+) {
+  set_time_limit(240s)
+  var scene = after([Event.wait(40)] + before + [Event.compare(:reversed, 0)] + during)
+  if scene.rival is none { scene.compare(:reversed, 0) }
+  finish(edit scene)
+
+  var fresh = without_a_past(scene.map.county)
+  fresh.compare(:reversed, 0)
+  arrange_as(edit fresh, scene.rival?.county else panic("there's one map"))
+  expect verdict_on(scene) == verdict_on(fresh)
+
+  arrange_as(edit scene, fresh.map.county)
+  expect verdict_on(scene) == "The two orders cost the same."
 }
