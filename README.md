@@ -25,6 +25,12 @@ Pegs are 20 m apart. A road passes a peg on one of 16 headings and at one of 7 l
 | Tunnel | 6 a meter |
 | Spiral tunnel, which loops to its right to gain height | 10 a meter |
 
+## Comparing
+
+The left map, its caption and its column in the ledger stay as you built them. The verdict sets the other order against **your order built afresh**: the same farms as you placed them, from no roads, on today's land, with today's budget. That one isn't drawn, and is surveyed whenever neither map is. There's no verdict until all three have their answers.
+
+A grant starts both orders again, the other one in the order that it has. A new farm joins the end of both.
+
 ## The rules, and what's proved
 
 These are proved of both maps, whatever farms are added, money is granted or land is sculpted, in any order:
@@ -64,7 +70,6 @@ These are only tested:
 ## Open questions for the owner
 
 - **Should a spiral have to be underground?** Nothing checks that there's rock over it, and nearly all of them break the surface, by up to 70 m in the opening country. The survey takes one whenever that's cheapest, as it is for about one site in eleven there. Refusing them would leave some 630 of that country's 11,238 dry pegs with no price. They could be called viaducts, and drawn as such.
-- **Should the other order replay the sculpting and the grants?** It's built on the land as it is now, with all the money granted so far. So if you sculpted or granted between farms, even your own order may come out differently, and the page puts that down to the order.
 
 ## The code
 

@@ -2,7 +2,7 @@
 import icons { Icon }
 import extra/sortable { Sortable }
 import ../world/orders { Order }
-import ../world/report { Report, compared }
+import ../world/report { Report }
 import ./accounts { Budget }
 import ./hand
 import ./session
@@ -18,10 +18,22 @@ pub view CompareButton(ours: Report) {
   </button>
 }
 
+fn progress(ours: Report, theirs: Report) -> Text {
+  if theirs.is_busy { return theirs.news }
+  if ours.is_busy { return ours.news }
+  "Building your order afresh…"
+}
+
 pub view Comparison(ours: Report, theirs: Report) {
   <section class="comparison">
     <button class="primary" on.click={session.send(:stop_comparing)}>"Back to one map"</button>
-    <p class="news" role="status">{compared(ours, theirs)}</p>
+    <p class="news" role="status">
+      if session.findings is some(found) {
+        {found.verdict()}
+      } else {
+        {progress(ours, theirs)}
+      }
+    </p>
     <Budget facts={ours}/>
   </section>
   <section class="comparison" aria-label="The other order">

@@ -6,6 +6,7 @@ import widgets/toasts
 import ../country/names
 import ../world/orders { Order }
 import ../world/report { Report }
+import ../world/verdict { Findings }
 import ../world/world { Refusal, World }
 import ./hand
 import ./screen
@@ -20,6 +21,7 @@ pub type Command =
 
 pub var ours: Report? = none
 pub var theirs: Report? = none
+pub var findings: Findings? = none
 pub var town_name = ""
 pub var settlers_may_come = true
 var inbox: List<Command> = []
@@ -92,5 +94,7 @@ fn publish(scene: World) {
   (first, second) = (Report.of(scene.map), scene.rival.map(other => Report.of(other)))
   if @ours != first { @ours = first }
   if @theirs != second { @theirs = second }
+  found = Findings.of(scene)
+  if @findings != found { @findings = found }
   @town_name = names.town_name(scene.seed)
 }

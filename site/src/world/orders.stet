@@ -71,3 +71,10 @@ pub fn replay(shire: County, positions: [Size]) -> County {
   prove shire.sites() == first_to_last(shire).map(k => shire.farms[k].site())
   other
 }
+
+pub fn start_again(shire: County) -> County {
+  claim differ_only_in_order(shire, result) and result.is_unsurveyed()
+  claim result.sites() == shire.sites()
+
+  replay(shire, first_to_last(shire))
+}

@@ -118,25 +118,6 @@ fn news(map: Sheet) -> Text {
 
 pub fn Report.meters(self) -> Int { @outlays.sum(part => part.meters) }
 
-// Two totals are only worth comparing if they served the same farms.
-pub fn compared(ours: Report, theirs: Report) -> Text {
-  if theirs.is_busy { return theirs.news }
-  if ours.is_busy { return ours.news }
-
-  (here, there) = (served(ours), served(theirs))
-  if here != there {
-    return "The orders serve different farms. The other reaches {there.size}, and yours {here.size}."
-  }
-
-  difference = theirs.spent - ours.spent
-  if difference == 0 { return "The two orders cost the same." }
-  "The other order costs {in_crowns(difference.abs())} {if difference > 0 { "more" } else { "less" }} than yours."
-}
-
-fn served(facts: Report) -> Set<Peg> {
-  Set.of(facts.farms.filter(farm => not farm.is_refused).map(farm => farm.peg))
-}
-
 pub fn in_crowns(amount: Int) -> Text {
   if amount == 1 { "1 crown" } else { "{amount.with_commas()} crowns" }
 }

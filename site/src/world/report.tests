@@ -39,14 +39,3 @@ fn road_with_headings(headings: [Int]) -> List<Piece> {
 
 expect hairpins(road_with_headings([0, 14, 12, 10, 8, 8, 8, 10, 12, 14, 0, 0])) == 2
 expect hairpins(road_with_headings([0, 1, 2, 3, 4, 5, 6, 7, 8, 6, 8])) == 0
-
-test "two reports are compared by price, unless they serve different farms" {
-  bought = report_on_farm_at(10, 1000)
-  expect compared(bought, bought) == "The two orders cost the same."
-  expect compared(bought, Report { ..bought, spent: 600 })
-    == "The other order costs 20 crowns more than yours."
-  expect compared(bought, Report { ..bought, spent: 579 })
-    == "The other order costs 1 crown less than yours."
-  expect compared(bought, report_on_farm_at(10, 500))
-    == "The orders serve different farms. The other reaches 0, and yours 1."
-}

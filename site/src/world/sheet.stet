@@ -17,6 +17,10 @@ const pegs_built_per_second = 20
 // This keeps a wide survey from holding up the frames.
 const most_stations_per_second = 200_000
 
+pub fn stations_surveyed_in(seconds: F32) -> Size {
+  (seconds * most_stations_per_second).to_int_clamped(1, 10_000)
+}
+
 // `farm` is a position in the county's list, and `began` is the time when the work did. `line` is
 // only the new road, while `journey` follows the pieces all the way `from_town`.
 pub data Road {
@@ -105,6 +109,8 @@ pub fn Sheet.is_building(self) -> Bool { @roads.last() is some(road) and @time <
 
 pub fn Sheet.is_busy(self) -> Bool { @is_building() or @county.next_farm() is not none }
 
+pub fn Sheet.is_surveying(self) -> Bool { @is_busy() and not @is_building() }
+
 pub fn Sheet.has_open_road(self, farm: Size) -> Bool {
   @roads.any(road => road.farm == farm and road.opens() <= @time)
 }
@@ -139,9 +145,8 @@ pub fn Sheet.step(edit self, seconds: F32, haste: F32 = 1) {
   // A survey gathers pace, so that a hopeless one doesn't drag on.
   pace = crowns_surveyed_per_second + F32(@county.survey?.reach else 0) / 2
   crowns = (seconds * haste * pace).to_int_clamped(1, 10_000)
-  stations = (seconds * most_stations_per_second).to_int_clamped(1, 10_000)
   is_fresh = @county.survey is none
-  answered = @county.work(crowns, stations)
+  answered = @county.work(crowns, stations_surveyed_in(seconds))
   if @county.survey is some(search) {
     if is_fresh { @tracery = Tracery() }
     @tracery.follow(search, @time)

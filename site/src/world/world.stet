@@ -6,9 +6,9 @@ import ../country/names { farm_name }
 import ../country/settlers { settlers_choice, solitude }
 import ../rules/county { County }
 import ../rules/grid { Peg }
-import ./orders { Order, differ_only_in_order, first_to_last, keeps_its_terms, replay }
+import ./orders { Order, differ_only_in_order, first_to_last, keeps_its_terms, replay, start_again }
 import ./places { peg_near }
-import ./sheet { Sheet }
+import ./sheet { Sheet, stations_surveyed_in }
 
 const first_budget = 50_000
 pub const grant_size = 5000
@@ -18,12 +18,18 @@ pub type Refusal = off_the_map | in_the_lake | too_close
 // The second map is made this many times as fast as the first.
 const rival_haste = 3
 
-// `rival` is the map that the same farms would have made in another order.
+// `rival` is the map that the same farms would have made in another order. It's judged against
+// `afresh`, which is the person's own order built on the same terms, and is never drawn.
 pub type World {
   pub readonly seed: Size,
   pub readonly map: Sheet,
   pub readonly rival: Sheet? = none,
+  pub readonly afresh: County? = none,
 }
+  claim (@rival is none) == (@afresh is none)
+  claim if @afresh is some(own) {
+    differ_only_in_order(@map.county, own) and own.sites() == @map.county.sites()
+  }
   claim if @rival is some(other) { differ_only_in_order(@map.county, other.county) }
   // No two farms share a peg, which is how the ledger pairs them up.
   claim @map.county.sites().all_distinct(site => site.1)
@@ -32,18 +38,27 @@ pub type World {
   claim every method except [grant] { @map.county.budget == old @map.county.budget }
   claim every method except [step] { @map.county.roads == old @map.county.roads }
   // The rival's roads and farms are permanent too, until it starts again.
-  claim every method except [compare, move_rival_farm] {
+  claim every method except [compare, move_rival_farm, grant] {
     if @rival is some(now) { old @rival is some(was) and now.county.follows(was.county) }
   }
-  // The rival has had today's land and all of today's money since before its first answer.
+  // Both orders have had today's land and all of today's money since before their first answers.
   claim every method {
     if @rival is some(now) { keeps_its_terms(old @rival?.county, now.county) }
+  }
+  claim every method {
+    if @afresh is some(now) { keeps_its_terms(old @afresh, now) }
   }
 
 pub fn World.new(seed: Size) -> World {
   country = new_country(seed)
   World { seed, map: Sheet(County(country.land, country.town, first_budget)) }
 }
+
+pub fn World.is_busy(self) -> Bool {
+  @map.is_busy() or @rival?.is_busy() == true or @afresh?.next_farm() is not none
+}
+
+fn World.shows_a_survey(self) -> Bool { @map.is_surveying() or @rival?.is_surveying() == true }
 
 pub fn World.step(edit self, seconds: F32, held: Brush? = none) {
   claim if held is none {
@@ -52,15 +67,24 @@ pub fn World.step(edit self, seconds: F32, held: Brush? = none) {
       and if old @rival is some(was) { @rival is some(now) and now.has_got_on(was) }
   }
 
+  claim if held is none and old @afresh is some(was) and was.next_farm() is not none {
+    @shows_a_survey() or @afresh is some(now) and now.work_left() < was.work_left()
+  }
+
   if held is some(tool) {
     // The two maps share their land, and the rival's roads wouldn't suit the new shape.
-    @rival = none
+    @stop_comparing()
     @map.sculpt(tool, seconds)
     return
   }
 
   @map.step(seconds)
   if edit @rival is some(other) { other.step(seconds, haste: rival_haste) }
+
+  // The survey that nobody sees waits for a lull, so that it doesn't slow the frames of the others.
+  if not @shows_a_survey() and edit @afresh is some(own) {
+    _ = own.work(10_000, stations_surveyed_in(seconds))
+  }
 }
 
 pub fn World.compare(edit self, order: Order, shuffle_seed: Size) {
@@ -68,6 +92,7 @@ pub fn World.compare(edit self, order: Order, shuffle_seed: Size) {
   claim @rival?.county == replay(@map.county, order.arrange(@map.county, shuffle_seed))
 
   @rival = Sheet(replay(@map.county, order.arrange(@map.county, shuffle_seed)))
+  if @afresh is none { @afresh = start_again(@map.county) }
 }
 
 // Starts the rival again, with one of its farms at another place in the order.
@@ -85,13 +110,19 @@ pub fn World.move_rival_farm(edit self, from: Size, to: Size) {
   @rival = Sheet(replay(other.county, positions))
 }
 
-pub fn World.stop_comparing(edit self) { @rival = none }
+pub fn World.stop_comparing(edit self) { (@rival, @afresh) = (none, none) }
 
+// Both orders start again, so that they have all the money from the start.
 pub fn World.grant(edit self) {
   claim @map.county.budget == old @map.county.budget + grant_size
+  claim @rival?.county.sites() == old @rival?.county.sites()
 
   @map.grant(grant_size)
-  if edit @rival is some(other) { other.grant(grant_size) }
+  if edit @rival is some(other) {
+    other.grant(grant_size)
+    other = Sheet(start_again(other.county))
+    @afresh = start_again(@map.county)
+  }
 }
 
 pub fn World.place_farm(edit self, place: Vec2) {
@@ -124,4 +155,5 @@ fn World.add_farm(edit self, peg: Peg) {
   name = farm_name(@seed, @map.county.farms.size)
   @map.add_farm(name, peg)
   if edit @rival is some(other) { other.add_farm(name, peg) }
+  if edit @afresh is some(own) { own.add_farm(name, peg) }
 }

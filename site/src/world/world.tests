@@ -2,7 +2,8 @@ import shading { vec2 }
 import ../country/brush { Effect }
 import ../rules/islands { island, town }
 import ./ledger
-import ./report { Report, compared }
+import ./report { Report }
+import ./verdict { Findings }
 
 fn three_farms() -> World {
   var scene = World { seed: 0, map: Sheet(County(island(18, 9, peg => 50 + peg.y), town, 1000)) }
@@ -12,7 +13,7 @@ fn three_farms() -> World {
 }
 
 fn finish(edit scene: World) {
-  while scene.map.is_busy() or scene.rival?.is_busy() == true { scene.step(0.1) }
+  while scene.is_busy() { scene.step(0.1) }
 }
 
 fn rival_columns(scene: World) -> List<Int> {
@@ -52,7 +53,28 @@ test "a new farm and a grant go to both maps, and sculpting ends the comparison"
   scene.grant()
   expect rival_columns(scene) == [5, 15, 9, 13] and scene.rival?.county.budget == 6000
   scene.step(0.1, Brush { at: vec2(9, 4), effect: :raise })
-  expect scene.rival is none
+  expect scene.rival is none and scene.afresh is none
+}
+
+test "a grant starts the other map again in the order that it has, and leaves mine standing" {
+  var scene = three_farms()
+  ours = copy scene.map.county.roads
+  scene.compare(:reversed, 0)
+  scene.move_rival_farm(0, 1)
+  finish(edit scene)
+  scene.grant()
+  expect rival_columns(scene) == [15, 5, 9] and scene.rival?.county.spent == 0
+  expect scene.map.county.roads == ours and Findings.of(scene) is none
+}
+
+test "there's no verdict while my order is still being built afresh" {
+  var scene = three_farms()
+  scene.compare(:reversed, 0)
+  finish(edit scene)
+  scene.afresh = start_again(scene.map.county)
+  expect Findings.of(scene) is none
+  finish(edit scene)
+  expect Findings.of(scene) is not none
 }
 
 test "a farm needs dry land, and three pegs between it and the town or a neighbor" {
@@ -109,7 +131,7 @@ test "whatever a person does, both maps come to rest, and their ledgers add up" 
 }
 
 fn verdict_on(scene: World) -> Text {
-  compared(Report.of(scene.map), Report.of(scene.rival else panic("there's one map")))
+  Findings.of(scene)?.verdict() else panic("there's no verdict")
 }
 
 // Drags the rival's farms into the order that another county has them in.

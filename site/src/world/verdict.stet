@@ -1,0 +1,74 @@
+// What a comparison has found, in figures and in words.
+import ../rules/county { County }
+import ../rules/grid { Peg }
+import ../rules/route { price_of }
+import ./report { in_crowns }
+import ./world { World }
+
+// How a second county differs from a first: what more it spent, and the farms that only one serves.
+pub data Difference { extra: Int, only_first: List<Text>, only_second: List<Text> }
+
+pub spec fn Difference.is_between(self, first: County, second: County) -> Bool {
+  @extra == price_of(second.roads.pieces) - price_of(first.roads.pieces)
+    and @only_first == names_only_in(first, second)
+    and @only_second == names_only_in(second, first)
+}
+
+spec fn names_only_in(one: County, other: County) -> List<Text> {
+  one.farms
+    .filter(farm => farm.answer is :served(_) and not serves(other, farm.peg))
+    .map(farm => farm.name)
+}
+
+spec fn serves(shire: County, peg: Peg) -> Bool {
+  any farm in shire.farms { farm.peg == peg and farm.answer is :served(_) }
+}
+
+fn Difference.between(first: County, second: County) -> Difference {
+  claim result.is_between(first, second)
+
+  Difference {
+    extra: second.spent - first.spent,
+    only_first: served_only_by(first, second),
+    only_second: served_only_by(second, first),
+  }
+}
+
+fn served_only_by(one: County, other: County) -> List<Text> {
+  shared = Set.of(other.farms.filter(farm => farm.answer is :served(_)).map(farm => farm.peg))
+  one.farms
+    .filter(farm => farm.answer is :served(_) and not shared.has(farm.peg))
+    .map(farm => farm.name)
+}
+
+fn Difference.has_the_same_farms(self) -> Bool {
+  @only_first.is_empty() and @only_second.is_empty()
+}
+
+// `by_order` goes from the person's order, built afresh, to the other order.
+pub data Findings { by_order: Difference }
+
+pub fn Findings.of(scene: World) -> Findings? {
+  claim (result is none) == (scene.rival is none or scene.is_busy())
+  claim if result is some(found) {
+    scene.afresh is some(afresh)
+      and scene.rival is some(other)
+      and (every farm in afresh.farms { farm.is_answered() })
+      and (every farm in other.county.farms { farm.is_answered() })
+      and found.by_order.is_between(afresh, other.county)
+  }
+
+  if scene.is_busy() { return none }
+  afresh = try scene.afresh
+  other = try scene.rival
+  Findings { by_order: Difference.between(afresh, other.county) }
+}
+
+// Two totals are only worth comparing if they served the same farms.
+pub fn Findings.verdict(self) -> Text {
+  if not @by_order.has_the_same_farms() { return "The orders serve different farms." }
+
+  extra = @by_order.extra
+  if extra == 0 { return "The two orders cost the same." }
+  "The other order costs {in_crowns(extra.abs())} {if extra > 0 { "more" } else { "less" }} than yours."
+}
