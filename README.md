@@ -27,7 +27,7 @@ Pegs are 20 m apart. A road passes a peg on one of 16 headings and at one of 7 l
 
 ## Comparing
 
-The left map, its caption and its column in the ledger stay as you built them. The verdict sets the other order against **your order built afresh**: the same farms as you placed them, from no roads, on today's land, with today's budget. That one isn't drawn, and is surveyed whenever neither map is. There's no verdict until all three have their answers.
+The left map, its caption and its column in the ledger stay as you built them. The verdict sets the other order against **your order built afresh**: the same farms as you placed them, from no roads, on today's land, with today's budget. That one isn't drawn, and is surveyed whenever neither map is. There's no verdict until all three have their answers. If the two orders serve the same farms, it gives the difference in price, and otherwise it names the farms that only one serves.
 
 A grant starts both orders again, the other one in the order that it has. A new farm joins the end of both.
 

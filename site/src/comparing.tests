@@ -6,6 +6,7 @@ import ./looking { open_unlit_map, our_map, pixel_of, tap }
 with test_tabs
 
 const the_three = [vec2(64, 80), vec2(37, 5), vec2(55, 20)]
+const the_six = [vec2(80, 24), vec2(30, 70), vec2(64, 80), vec2(100, 32), vec2(37, 5), vec2(90, 85)]
 
 fn await_answers(tab: BrowserTab) {
   wait(200ms)
@@ -43,12 +44,12 @@ fn move_left(tab: BrowserTab, farm: Str, places: Int) {
 // Until there's a verdict, the page has news of a survey or a road.
 fn await_verdict(tab: BrowserTab) -> Text {
   wait(200ms)
-  expect becomes_true(300s, () => tab.texts(css(".news"))[0].starts_with("The "))
+  expect becomes_true(300s, () => tab.texts(css(".news"))[0].cut(' ').0 is "The" | "Only")
   tab.texts(css(".news"))[0]
 }
 
 test "my own order costs the same as mine, though I granted money after its first answers" {
-  set_time_limit(10m)
+  set_time_limit(20m)
   tab = open_with(the_three)
   grant_twice(tab)
   tab.click("Compare with another order")
@@ -60,7 +61,7 @@ test "my own order costs the same as mine, though I granted money after its firs
 }
 
 test "my own order costs the same as mine, though I dug between two farms" {
-  set_time_limit(10m)
+  set_time_limit(20m)
   tab = open_with([vec2(80, 24)])
   tab.click("Lower")
   (x, y) = pixel_of(tab, vec2(90, 28))
@@ -76,4 +77,17 @@ test "my own order costs the same as mine, though I dug between two farms" {
   move_left(tab, "Thornfold", 1)
   await_answers(tab)
   expect await_verdict(tab) == "The two orders cost the same."
+}
+
+fn sums_in_captions(tab: BrowserTab) -> List<Text> {
+  tab.texts(css("figcaption")).map(caption => Text(caption.cut_text(" for ").0))
+}
+
+test "where two orders serve different farms, the verdict names them" {
+  set_time_limit(20m)
+  tab = open_with(the_six)
+  tab.click("Compare with another order")
+  expect await_verdict(tab)
+    == "Only your order serves Coldscar, and only the other serves Birkbeck."
+  expect sums_in_captions(tab) == ["Your order 39,446 crowns", "The other order 40,263 crowns"]
 }

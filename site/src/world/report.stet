@@ -126,6 +126,11 @@ pub fn as_distance(meters: Int) -> Text {
   if meters < 1000 { "{meters} m" } else { "{(F64(meters) / 1000.0).to_fixed(1)} km" }
 }
 
+pub fn listed(items: [Text]) -> Text {
+  [.., _, last] = items else return items.join("")
+  "{items[..items.size - 1].join(", ")} and {last}"
+}
+
 fn describe(road: [Piece]) -> Text {
   length = "{as_distance(road.sum(piece => piece.meters()))} of road"
   counts = [
@@ -133,14 +138,10 @@ fn describe(road: [Piece]) -> Text {
     (Int(road.count(piece => piece.kind == :bridge)), "bridge"),
     (Int(road.count(piece => piece.kind == :tunnel)), "tunnel"),
   ]
-  match counts
-      .filter(((count, _)) => count > 0)
-      .map(((count, noun)) => count.with_noun(noun, "{noun}s")) {
-    [only] => "{length} with {only}"
-    [first, second] => "{length} with {first} and {second}"
-    [first, second, third] => "{length} with {first}, {second} and {third}"
-    else => length
-  }
+  works = counts
+    .filter(((count, _)) => count > 0)
+    .map(((count, noun)) => count.with_noun(noun, "{noun}s"))
+  if works.is_empty() { length } else { "{length} with {listed(works)}" }
 }
 
 // A hairpin turns through six headings or more, which is about 135 degrees, within four pieces.

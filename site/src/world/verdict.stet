@@ -2,7 +2,7 @@
 import ../rules/county { County }
 import ../rules/grid { Peg }
 import ../rules/route { price_of }
-import ./report { in_crowns }
+import ./report { in_crowns, listed }
 import ./world { World }
 
 // How a second county differs from a first: what more it spent, and the farms that only one serves.
@@ -41,10 +41,6 @@ fn served_only_by(one: County, other: County) -> List<Text> {
     .map(farm => farm.name)
 }
 
-fn Difference.has_the_same_farms(self) -> Bool {
-  @only_first.is_empty() and @only_second.is_empty()
-}
-
 // `by_order` goes from the person's order, built afresh, to the other order.
 pub data Findings { by_order: Difference }
 
@@ -66,9 +62,13 @@ pub fn Findings.of(scene: World) -> Findings? {
 
 // Two totals are only worth comparing if they served the same farms.
 pub fn Findings.verdict(self) -> Text {
-  if not @by_order.has_the_same_farms() { return "The orders serve different farms." }
-
-  extra = @by_order.extra
-  if extra == 0 { return "The two orders cost the same." }
-  "The other order costs {in_crowns(extra.abs())} {if extra > 0 { "more" } else { "less" }} than yours."
+  Difference { extra, only_first, only_second } = @by_order
+  (ours, theirs) = (listed(only_first), listed(only_second))
+  match (only_first.is_empty(), only_second.is_empty()) {
+    (false, false) => "Only your order serves {ours}, and only the other serves {theirs}."
+    (false, true) => "Only your order serves {ours}."
+    (true, false) => "Only the other order serves {theirs}."
+    (true, true) if extra == 0 => "The two orders cost the same."
+    (true, true) => "The other order costs {in_crowns(extra.abs())} {if extra > 0 { "more" } else { "less" }} than yours."
+  }
 }
