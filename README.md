@@ -29,6 +29,8 @@ Pegs are 20 m apart. A road passes a peg on one of 16 headings and at one of 7 l
 
 The left map, its caption and its column in the ledger stay as you built them. The verdict sets the other order against **your order built afresh**: the same farms as you placed them, from no roads, on today's land, with today's budget. That one isn't drawn, and is surveyed whenever neither map is. There's no verdict until all three have their answers. If the two orders serve the same farms, it gives the difference in price, and otherwise it names the farms that only one serves.
 
+If your order built afresh spends a different sum from your map, or serves different farms, the page adds that sculpting or a grant made a difference, with that sum and those farms.
+
 A grant starts both orders again, the other one in the order that it has. A new farm joins the end of both.
 
 ## The rules, and what's proved

@@ -28,10 +28,8 @@ fn open_with(farms: [Vec2]) -> BrowserTab {
 }
 
 fn grant_twice(tab: BrowserTab) {
-  for _ in 0..2 {
-    tab.click("Grant 5,000")
-    await_answers(tab)
-  }
+  for _ in 0..2 { tab.click("Grant 5,000") }
+  await_answers(tab)
 }
 
 fn move_left(tab: BrowserTab, farm: Str, places: Int) {
@@ -48,16 +46,50 @@ fn await_verdict(tab: BrowserTab) -> Text {
   tab.texts(css(".news"))[0]
 }
 
+fn sums_in_captions(tab: BrowserTab) -> List<Text> {
+  tab.texts(css("figcaption")).map(caption => Text(caption.cut_text(" for ").0))
+}
+
+fn our_column(tab: BrowserTab) -> List<Text> {
+  tab.texts(css(".ledger td")).chunks(3).map(row => row[1])
+}
+
+// The three begin reversed.
+fn drag_into_my_order(tab: BrowserTab) {
+  move_left(tab, "Thornfold", 2)
+  move_left(tab, "Ashthwaite", 1)
+}
+
+const after_two_grants = "Sculpting or a grant made a difference, so this compares your order built afresh, which spends 58,252 crowns."
+
 test "my own order costs the same as mine, though I granted money after its first answers" {
   set_time_limit(20m)
   tab = open_with(the_three)
   grant_twice(tab)
   tab.click("Compare with another order")
+  expect await_verdict(tab)
+    == "The other order costs 974 crowns less than yours. {after_two_grants}"
+  expect sums_in_captions(tab) == ["Your order 57,348 crowns", "The other order 57,278 crowns"]
+
+  drag_into_my_order(tab)
+  expect await_verdict(tab) == "The two orders cost the same. {after_two_grants}"
+  expect sums_in_captions(tab) == ["Your order 57,348 crowns", "The other order 58,252 crowns"]
+  expect our_column(tab) == ["27,882", "25,820", "3,646"]
+}
+
+test "my own order costs the same as mine, though I granted money while comparing" {
+  set_time_limit(20m)
+  tab = open_with(the_three)
+  tab.click("Compare with another order")
   wait(200ms)
-  move_left(tab, "Thornfold", 2)
-  move_left(tab, "Ashthwaite", 1)
-  await_answers(tab)
+  drag_into_my_order(tab)
   expect await_verdict(tab) == "The two orders cost the same."
+  expect sums_in_captions(tab) == ["Your order 31,528 crowns", "The other order 31,528 crowns"]
+  expect tab.texts(css(".ledger td"))[3..6] == ["2. Ashthwaite", "7,348 short", "7,348 short"]
+
+  grant_twice(tab)
+  expect await_verdict(tab) == "The two orders cost the same. {after_two_grants}"
+  expect sums_in_captions(tab) == ["Your order 57,348 crowns", "The other order 58,252 crowns"]
 }
 
 test "my own order costs the same as mine, though I dug between two farms" {
@@ -75,12 +107,9 @@ test "my own order costs the same as mine, though I dug between two farms" {
   tab.click("Compare with another order")
   wait(200ms)
   move_left(tab, "Thornfold", 1)
-  await_answers(tab)
-  expect await_verdict(tab) == "The two orders cost the same."
-}
-
-fn sums_in_captions(tab: BrowserTab) -> List<Text> {
-  tab.texts(css("figcaption")).map(caption => Text(caption.cut_text(" for ").0))
+  expect await_verdict(tab)
+    == "The two orders cost the same. Sculpting or a grant made a difference, so this compares your order built afresh, which spends 6,551 crowns."
+  expect sums_in_captions(tab) == ["Your order 6,654 crowns", "The other order 6,551 crowns"]
 }
 
 test "where two orders serve different farms, the verdict names them" {

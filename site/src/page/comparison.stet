@@ -30,6 +30,7 @@ pub view Comparison(ours: Report, theirs: Report) {
     <p class="news" role="status">
       if session.findings is some(found) {
         {found.verdict()}
+        if found.caveat() is some(caveat) { " " <small>{caveat}</small> }
       } else {
         {progress(ours, theirs)}
       }

@@ -59,7 +59,7 @@ pub fn replay(shire: County, positions: [Size]) -> County {
   claim differ_only_in_order(shire, result) and result.is_unsurveyed()
   claim result.sites() == positions.map(k => shire.farms[k].site())
 
-  var other = County(shire.roads.land, shire.roads.town, shire.budget)
+  var other = County(copy shire.roads.land, shire.roads.town, shire.budget)
   for done, k in positions {
     invariant other.budget == shire.budget and other.is_unsurveyed() and other.farms.size == done
     invariant every at, farm in other.farms { farm.site() == shire.farms[positions[at]].site() }

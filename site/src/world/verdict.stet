@@ -41,8 +41,9 @@ fn served_only_by(one: County, other: County) -> List<Text> {
     .map(farm => farm.name)
 }
 
-// `by_order` goes from the person's order, built afresh, to the other order.
-pub data Findings { by_order: Difference }
+// `by_history` goes from the person's map to their order built afresh, and `by_order` goes from
+// that to the other order.
+pub data Findings { spent_afresh: Int, by_history: Difference, by_order: Difference }
 
 pub fn Findings.of(scene: World) -> Findings? {
   claim (result is none) == (scene.rival is none or scene.is_busy())
@@ -51,13 +52,20 @@ pub fn Findings.of(scene: World) -> Findings? {
       and scene.rival is some(other)
       and (every farm in afresh.farms { farm.is_answered() })
       and (every farm in other.county.farms { farm.is_answered() })
+      and (every farm in scene.map.county.farms { farm.is_answered() })
+      and found.spent_afresh == price_of(afresh.roads.pieces)
+      and found.by_history.is_between(scene.map.county, afresh)
       and found.by_order.is_between(afresh, other.county)
   }
 
   if scene.is_busy() { return none }
   afresh = try scene.afresh
   other = try scene.rival
-  Findings { by_order: Difference.between(afresh, other.county) }
+  Findings {
+    spent_afresh: afresh.spent,
+    by_history: Difference.between(scene.map.county, afresh),
+    by_order: Difference.between(afresh, other.county),
+  }
 }
 
 // Two totals are only worth comparing if they served the same farms.
@@ -71,4 +79,27 @@ pub fn Findings.verdict(self) -> Text {
     (true, true) if extra == 0 => "The two orders cost the same."
     (true, true) => "The other order costs {in_crowns(extra.abs())} {if extra > 0 { "more" } else { "less" }} than yours."
   }
+}
+
+// Says why the verdict can't be read off the two maps, if it can't.
+pub fn Findings.caveat(self) -> Text? {
+  claim (result is none)
+    == (@by_history.extra == 0
+      and @by_history.only_first.is_empty()
+      and @by_history.only_second.is_empty())
+
+  Difference { extra, only_first, only_second } = @by_history
+  if extra == 0 and only_first.is_empty() and only_second.is_empty() { return none }
+
+  var said = "Sculpting or a grant made a difference, so this compares your order built afresh, "
+  said.add("which spends {in_crowns(@spent_afresh)}.")
+  if not only_second.is_empty() {
+    said.add(" It serves {listed(only_second)}, and your map doesn't.")
+  }
+
+  if not only_first.is_empty() {
+    said.add(" Your map serves {listed(only_first)}, and it doesn't.")
+  }
+
+  said
 }

@@ -168,3 +168,37 @@ test "the verdict is the same as in a world with no past, and my own order costs
   arrange_as(edit scene, fresh.map.county)
   expect verdict_on(scene) == "The two orders cost the same."
 }
+
+test "without sculpting or a grant, my order built afresh is my map, whenever I began comparing" (
+  events: [Event; 8],
+) {
+  set_time_limit(240s)
+  scene = after(
+    [Event.compare(:reversed, 0)] + events.filter(event => event is not :grant | :sculpt(_, _, _))
+  )
+  expect scene.afresh?.roads == scene.map.county.roads
+  expect Findings.of(scene) is some(found) and found.caveat() is none
+}
+
+test "comparing leaves my map and my money just as they would have been" (events: [Event; 8]) {
+  set_time_limit(240s)
+  one = after([Event.compare(:reversed, 0)] + events).map.county
+  other = after(events.filter(event => event is not :compare(_, _) | :move(_, _))).map.county
+  expect one.roads == other.roads and one.farms == other.farms and one.budget == other.budget
+}
+
+// The roads cost 200 and 100. The second farm has taken half of the money before the last 50 come.
+test "where a late grant changed which farms my map serves, both are named" {
+  var scene = World { seed: 0, map: Sheet(County(island(14, 9, _ => 50), town, 150)) }
+  for place in [vec2(11, 1), vec2(1, 6)] { scene.place_farm(place) }
+  finish(edit scene)
+  scene.map.grant(50)
+  scene.compare(:reversed, 0)
+  finish(edit scene)
+  expect verdict_on(scene)
+    == "Only your order serves Ravengarth, and only the other serves Thornfold."
+  expect Findings.of(scene)?.caveat() is some(caveat)
+    and caveat.ends_with(
+      "spends 200 crowns. It serves Ravengarth, and your map doesn't. Your map serves Thornfold, and it doesn't."
+    )
+}
