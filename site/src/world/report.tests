@@ -26,6 +26,18 @@ test "a report says why a farm has no road" {
   expect report_on_farm_at(20, 500).farms[0].verdict == "no route"
 }
 
+// The pillar is 85 m high, which takes three strides and nine loops, and a plain is all round it.
+test "a spiral up a pillar isn't called a tunnel, or paid for as one" {
+  pillar = Peg { x: 5, y: 1 }
+  var map = Sheet(County(island(8, 5, peg => if peg == pillar { 900 } else { 50 }), town, 20_000))
+  map.add_farm("Top", pillar)
+  while map.is_busy() { map.step(0.1) }
+  bought = Report.of(map)
+  expect bought.news == "Top gets 1.5 km of road with 1 spiral, for 14,750 crowns."
+  expect bought.outlays.map(part => (part.meters, part.crowns))
+    == [(20, 20), (0, 0), (0, 0), (1473, 14_730)]
+}
+
 fn road_with_headings(headings: [Int]) -> List<Piece> {
   stops = headings.map(heading => Station { peg: town, heading, level: 0 })
   List.filled_by(stops.size - 1, k => Piece {
