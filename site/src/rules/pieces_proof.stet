@@ -17,6 +17,15 @@ pub proof fn offers_just_what_is_listed(land: Land, piece: Piece) {
   if catalog.is_spiral(land, piece) { offers_each_spiral(land, piece) }
 }
 
+// Whatever is sold as a tunnel has no loops, and is 3 m underground at every peg that it passes.
+pub proof fn every_tunnel_is_underground(land: Land, from: Station, move: Move) {
+  claim if plan(land, from, move) is some(piece) and piece.kind == :tunnel {
+    piece.loops == 0 and catalog.is_buried(land, piece.from, piece.to, piece.strides, piece.strides)
+  }
+
+  lists_what_is_planned(land, from, move)
+}
+
 proof fn lists_what_is_planned(land: Land, from: Station, move: Move) {
   claim if plan(land, from, move) is some(piece) { catalog.is_listed(land, piece) }
 
