@@ -1,6 +1,6 @@
 # Switchbacks to Every Farm
 
-A shaded relief map of steep country, drawn in the browser by WebGPU. For each new farm, a faint survey spreads from the existing roads, and then the cheapest line is built, with whatever hairpins, bridges and tunnels it needs. Fields are cleared, a cart starts going to market, and the town grows. Roads are permanent, so each one shapes all that come after it.
+A shaded relief map of steep country, drawn in the browser by WebGPU. For each new farm, a faint survey spreads from the existing roads, and then the cheapest line is built, with whatever hairpins, bridges, tunnels and spirals it needs. Fields are cleared, a cart starts going to market, and the town grows. Roads are permanent, so each one shapes all that come after it.
 
 - **Tap** to place a farm. Until you do, settlers choose their own.
 - **Raise, lower or smooth** the land. Streams and woods follow, and the ground under a road stays put.
@@ -23,7 +23,7 @@ Pegs are 20 m apart. A road passes a peg on one of 16 headings and at one of 7 l
 | Road | 1 a meter, and more for a bend, a cutting, a bank or a ledge on a hillside |
 | Bridge | 4 a meter, and 8 for each meter of its piers |
 | Tunnel | 6 a meter |
-| Spiral tunnel, which loops to its right to gain height | 10 a meter |
+| Spiral, part tunnel and part viaduct, which loops to its right to gain height | 10 a meter |
 
 ## Comparing
 
@@ -37,7 +37,7 @@ A grant starts both orders again, the other one in the order that it has. A new 
 
 These are proved of both maps, whatever farms are added, money is granted or land is sculpted, in any order:
 
-- **No road is steeper than 1 in 16.** A piece's run is from peg to peg, less an allowance for rounding the corner that it begins with. That the allowance is enough is only tested, on the drawn line of every corner. Loops count only in a spiral tunnel that has paid for every meter of them.
+- **No road is steeper than 1 in 16.** A piece's run is from peg to peg, less an allowance for rounding the corner that it begins with. That the allowance is enough is only tested, on the drawn line of every corner. Loops count only in a spiral that has paid for every meter of them.
 - **No road turns more tightly than a cart can.** Every change of heading has room for an arc with a radius of 24 m. That includes junctions, since each piece begins at the town or exactly as an earlier one ends. Drawing that arc is only tested.
 - **Only a bridge crosses a lake or a river.** Every peg within 15 m of any other piece is dry, and so is a square of 70 m around a spiral's loops. Sculpting changes none of that ground, nor a bridge's or the town's.
 - **No road leaves the map,** even by a spiral's loops.
@@ -49,7 +49,7 @@ These are proved of both maps, whatever farms are added, money is granted or lan
 - **Roads and farms are permanent.** No piece is taken up, no served farm loses or changes its road, and no farm is dropped, moved or renamed. No command but "New country" undoes your map. The other map lasts until its order changes or the comparison ends.
 - **A map only counts as blank while it has no farms and its land is as it began.** Asking before any other is left is only tested.
 - **The roads that a map has to draw are the pieces that were paid for,** each once, with one road for each served farm. A cart's journey goes from the town to its farm over those pieces, without a break. Painting them is only tested.
-- **The figures for the panel are what was paid.** Each farm's row has its road's price or its shortfall, and the three outlays are the pieces of each kind, and add up to what was spent. Putting them on the page is only tested.
+- **The figures for the panel are what was paid.** Each farm's row has its road's price or its shortfall, and the four outlays are the pieces of each kind, and add up to what was spent. Putting them on the page is only tested.
 - **The other order has the same land, town and budget, and each farm exactly once,** even after more farms, grants and dragging. Reversed, nearest first and highest first are what they say.
 
 The proofs stop at the pegs, so a bridge's clearance and a tunnel's cover are only known there, and a spiral's cover isn't known at all. They're about calls that return: the county's surveying and buying are also proved not to panic, but the code that animates and draws isn't. No rule is left to a check at run time.
@@ -67,11 +67,8 @@ These are only tested:
 - **"No route" is the answer where there's none at any price,** as for a farm that sculpting has put in water, or beyond water that can't be bridged.
 - **A grant isn't set aside for any farm, and new farms are answered first.** A refused farm is surveyed again whenever the land, the roads or the budget change, but a new farm may spend the grant and leave it shorter than before.
 - **Clearance and cover are checked at the pegs only, and a cutting may lie below the lake.** So a slanting bridge can graze a spur, and a tunnel can come out in a gully.
+- **A spiral needs no cover,** and most stand in the open air. A cart is out of sight while it goes round one.
 - **A map isn't saved.** The page asks before one is lost, but a crash or a phone that drops the tab gives no warning.
-
-## Open questions for the owner
-
-- **Should a spiral have to be underground?** Nothing checks that there's rock over it, and nearly all of them break the surface, by up to 70 m in the opening country. The survey takes one whenever that's cheapest, as it is for about one site in eleven there. Refusing them would leave some 630 of that country's 11,238 dry pegs with no price. They could be called viaducts, and drawn as such.
 
 ## The code
 

@@ -70,11 +70,12 @@ h1 span { display: block; font-size: 18px; font-style: italic; font-weight: norm
 .kind-road { --kind: #e3a92b; }
 .kind-bridge { --kind: #3f86ad; }
 .kind-tunnel { --kind: #4a4036; }
+.kind-spiral { --kind: #a8457a; }
 .budget { display: grid; gap: 8px; font-variant-numeric: tabular-nums; }
 .budget header { display: flex; align-items: center; justify-content: space-between; }
 .budget h2 { margin: 0; font-size: 18px; }
 .budget small { display: block; font: 12px var(--font-sans); color: var(--muted-foreground); }
-.budget dl { display: grid; grid-template-columns: repeat(3, 1fr); gap: 0; margin: 0; }
+.budget dl { display: grid; grid-template-columns: repeat(4, 1fr); gap: 0; margin: 0; }
 .budget dt::before { content: "■ "; color: var(--kind); }
 .budget dd { margin: 0; }
 .bar { display: flex; height: 10px; overflow: hidden; border-radius: 5px; background: #e6dcc6; }

@@ -131,9 +131,9 @@ test "the panel accounts for a road, and the map names its farm" {
   expect tab.texts(css(".ledger td")) == ["1. Thornfold", shire.spent.with_commas()]
   expect tab.texts(css(".budget h2"))
     == ["{(50_000 - shire.spent).with_commas()} crowns left of 50,000"]
-  expect tab.texts(css(".budget dt")) == ["Roads", "Bridges", "Tunnels"]
+  expect tab.texts(css(".budget dt")) == ["Roads", "Bridges", "Tunnels", "Spirals"]
   expect tab.texts(css(".budget dd"))
-    == ["{(shire.spent - 448).with_commas()} 1.4 km", "448 80 m", "0 0 m"]
+    == ["{(shire.spent - 448).with_commas()} 1.4 km", "448 80 m", "0 0 m", "0 0 m"]
 
   (x, y) = pixel_of(tab, over_the_river)
   label = tab.bounding_box(css(".label", text: "Thornfold"))

@@ -13,17 +13,20 @@ fn await_answers(tab: BrowserTab) {
   expect becomes_true(300s, () => tab.count(css(".ledger td", text: "waiting")) == 0)
 }
 
+fn place(tab: BrowserTab, farms: [Vec2]) {
+  for farm in farms {
+    tap(tab, farm)
+    await_answers(tab)
+  }
+}
+
 // The window is tall, so that the notice about WebGPU doesn't cover the map.
 fn open_with(farms: [Vec2]) -> BrowserTab {
   tab = open_unlit_map()
   tab.resize(1390, 1200)
   tab.set_frame_rate(10)
   wait(200ms)
-  for place in farms {
-    tap(tab, place)
-    await_answers(tab)
-  }
-
+  place(tab, farms)
   tab
 }
 
@@ -112,9 +115,15 @@ test "my own order costs the same as mine, though I dug between two farms" {
   expect sums_in_captions(tab) == ["Your order 6,654 crowns", "The other order 6,551 crowns"]
 }
 
-test "where two orders serve different farms, the verdict names them" {
+test "six farms have four outlays, and the verdict names those that only one order serves" {
   set_time_limit(20m)
-  tab = open_with(the_six)
+  tab = open_with(the_six[..3])
+  expect tab.texts(css(".news"))[0].ends_with("1 tunnel and 3 spirals, for 25,269 crowns.")
+  place(tab, the_six[3..])
+  expect tab.texts(css(".budget dt")) == ["Roads", "Bridges", "Tunnels", "Spirals"]
+  expect tab.texts(css(".budget dd"))
+    == ["20,282 7.3 km", "624 132 m", "6,600 1.1 km", "11,940 1.2 km"]
+
   tab.click("Compare with another order")
   expect await_verdict(tab)
     == "Only your order serves Coldscar, and only the other serves Birkbeck."

@@ -41,7 +41,7 @@ pub fn draw_roads(edit pass: RenderPass, map: Sheet, pixel_size: F32) {
     paving => Quad.stroke(
       paving.stroke.from,
       paving.stroke.to,
-      if paving.stroke.is_spiral { 3.2 } else { 1.1 },
+      if paving.stroke.kind == :spiral { 3.2 } else { 1.1 },
     ),
     (pixel, paving) => paving.edges(pixel.position_2d(), pixel_size),
   )
@@ -58,14 +58,16 @@ fn Paving.distance(self, at: Vec2) -> F32 {
 }
 
 fn Paving.surface(self, at: Vec2, pixel_size: F32) -> Rgba {
-  @color.with_alpha(if @stroke.kind == :tunnel { 0 } else { coverage(@distance(at), pixel_size) })
+  @color.with_alpha(
+    if @stroke.kind is :tunnel | :spiral { 0 } else { coverage(@distance(at), pixel_size) }
+  )
 }
 
 fn Paving.edges(self, at: Vec2, pixel_size: F32) -> Rgba {
   match @stroke.kind {
     :road => @verges(at, pixel_size)
     :bridge => @parapets(at, pixel_size)
-    :tunnel => @tunnel_walls(at, pixel_size)
+    :tunnel | :spiral => @tunnel_walls(at, pixel_size)
   }
 }
 
@@ -101,7 +103,7 @@ fn Paving.tunnel_walls(self, at: Vec2, pixel_size: F32) -> Rgba {
   from_portal = min((at - @stroke.from).length(), (at - @stroke.to).length())
   portals = coverage(abs(from_portal - 0.45) - 0.13, pixel_size)
   bore = max(walls * dashes(@along(at), 0.6, 0.36, pixel_size), portals)
-  loops: F32 = if @stroke.is_spiral { @loop_walls(at, pen, pixel_size) } else { 0 }
+  loops: F32 = if @stroke.kind == :spiral { @loop_walls(at, pen, pixel_size) } else { 0 }
   coat(transparent, dark_ink, max(bore * coverage(@past_the_end(at), pixel_size), loops))
 }
 

@@ -8,19 +8,20 @@ fn distance_from(piece: Piece, place: Vec2) -> F32 {
   distance_to_stroke(place, place_of(piece.from.peg), place_of(piece.to.peg))
 }
 
-// There's a river and then a ridge, and the last farm is too dear.
+// There's a river, a ridge and then a pillar, and the last farm is too dear.
 test "every piece that was paid for is paved as what it is, and nothing else is paved" {
   country = island(30, 8, peg => match peg.x {
     4 => -50
     8..=10 => 900
+    20 if peg.y == 1 => 900
     else => 50
   })
 
-  var map = Sheet(County(country, town, 2600))
-  for (x, y) in [(15, 1), (15, 5), (28, 6)] { map.add_farm("Farm", Peg { x, y }) }
+  var map = Sheet(County(country, town, 17_300))
+  for (x, y) in [(15, 1), (15, 5), (20, 1), (28, 6)] { map.add_farm("Farm", Peg { x, y }) }
   while map.is_busy() { map.step(0.1) }
   (paid_for, strokes) = (map.county.roads.pieces, pavings(map).map(paving => paving.stroke))
-  expect map.county.farms.map(farm => farm.is_refused()) == [false, false, true]
+  expect map.county.farms.map(farm => farm.is_refused()) == [false, false, false, true]
   expect Set.of(paid_for.map(piece => piece.kind)) == Set.of(Kind.all)
 
   for piece in paid_for {

@@ -11,6 +11,7 @@ table plural(kind: Kind) -> Str {
   :road   => "Roads"
   :bridge => "Bridges"
   :tunnel => "Tunnels"
+  :spiral => "Spirals"
 }
 
 pub view Budget(facts: Report) {

@@ -33,7 +33,7 @@ pub spec fn is_span(land: Land, piece: Piece) -> Bool {
     and piece.loops == 0
     and run_lacking(land, piece) <= 0
     and match piece.kind {
-      :road => false
+      :road | :spiral => false
       :bridge => is_aloft(land, piece.from, piece.to, piece.strides, piece.strides)
         and piece.price
           == 4 * run(piece)

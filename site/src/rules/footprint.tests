@@ -5,7 +5,7 @@ import ./stations { Station }
 fn tunnel_from(start: Peg, heading: grid.Heading, strides: pieces.Strides, loops: u8) -> Piece? {
   from = Station { peg: start, heading, level: 0 }
   to = Station { ..from, peg: try start.ahead(heading, strides) }
-  Piece { from, to, kind: :tunnel, strides, loops, price: 1 }
+  Piece { from, to, kind: if loops > 0 { :spiral } else { :tunnel }, strides, loops, price: 1 }
 }
 
 fn tunnel(heading: grid.Heading, strides: pieces.Strides, loops: u8) -> Piece {

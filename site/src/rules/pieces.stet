@@ -25,13 +25,13 @@ const spiral_price_per_meter = 10
 const clearance = 30
 const deepest_earthworks = 100
 
-// A spiral tunnel gains its height by whole loops inside the mountain. A loop's length is rounded
-// down.
+// A spiral is part tunnel and part viaduct, and gains its height by whole loops. A loop's length is
+// rounded down.
 pub const loop_radius = 25
 const loop_meters = loop_radius * 628 / 100
 claim loop_radius >= grid.turning_radius and loop_meters * 10_000 <= 2 * 31_415 * loop_radius
 
-pub type Kind = road | bridge | tunnel
+pub type Kind = road | bridge | tunnel | spiral
 
 const spiral_strides = 3
 const longest_span = 12
@@ -60,10 +60,10 @@ pub fn Piece.meters(self) -> Int {
 // The rules below have the figures from README.md written out, so that changing one of the code's
 // constants can't change what's claimed.
 
-// Only a tunnel has loops, and every meter of it is paid for at a spiral's price.
+// Only a spiral has loops, and every meter of it is paid for at a spiral's price.
 pub spec fn Piece.is_paid_spiral(self) -> Bool {
   meters = stride(@to.heading).meters * @strides + @loops * 157
-  @kind == :tunnel and @loops > 0 and @price == meters * 10
+  @kind == :spiral and @loops > 0 and @price == meters * 10
 }
 
 // The piece keeps to 1 in 16: whatever run its paid loops don't give it, the distance between its
@@ -80,7 +80,7 @@ pub spec fn Piece.is_straight(self) -> Bool { @from.peg.ahead(@to.heading, @stri
 
 pub spec fn Piece.suits_a_cart(self, land: Land) -> Bool {
   @is_gentle(land)
-    and (@loops == 0 or @is_paid_spiral())
+    and (if @kind == :spiral { @is_paid_spiral() } else { @loops == 0 })
     and cart_can_turn(@from.heading, @to.heading)
     and land.is_dry(@to.peg)
     and @is_straight()
@@ -88,13 +88,13 @@ pub spec fn Piece.suits_a_cart(self, land: Land) -> Bool {
     and (@kind == :bridge or is_over_dry_land(self, land))
 }
 
-// Whatever else a piece says of itself, it only gains more than 2.8 m in a stride if it's a tunnel,
+// Whatever else a piece says of itself, it only gains more than 2.8 m in a stride if it's a spiral,
 // and then each meter of height costs at least as much as 16 m of road.
 pub proof fn no_cliff_is_climbed_for_nothing(piece: Piece, land: Land) {
   require piece.suits_a_cart(land)
 
   spec rise = (piece.to.height(land) - piece.from.height(land)).abs()
-  claim if rise > 28 * piece.strides { piece.kind == :tunnel and piece.price * 10 >= rise * 16 }
+  claim if rise > 28 * piece.strides { piece.kind == :spiral and piece.price * 10 >= rise * 16 }
 
   spec (apart, longest) = (piece.from.peg.squared_distance(piece.to.peg), 448 * piece.strides)
   prove apart * 200 * 200 <= longest * longest
@@ -157,7 +157,7 @@ fn plan_spiral(land: Land, from: Station) -> Piece? {
   proof grid.strides_are_no_shorter(from.peg, to.peg, from.heading, spiral_strides)
   loops = run_lacking.ceil_div(loop_meters * 10)
   price = (straight + loops * loop_meters) * spiral_price_per_meter
-  spiral = Piece { from, to, kind: :tunnel, strides: spiral_strides, loops: u8(loops), price }
+  spiral = Piece { from, to, kind: :spiral, strides: spiral_strides, loops: u8(loops), price }
   if is_on_the_map(spiral) and not crosses_water(spiral, land) { spiral } else { none }
 }
 

@@ -9,7 +9,7 @@ const rest = 8
 
 pub data Cart { at: Vec2, facing: Vec2, is_loaded: Bool }
 
-// This is none while the cart is resting or in a tunnel.
+// This is none while the cart is resting, in a tunnel, or going round a spiral.
 pub fn cart_on(road: Road, time: F32) -> Cart? {
   if time <= road.opens() { return none }
 
@@ -18,7 +18,7 @@ pub fn cart_on(road: Road, time: F32) -> Cart? {
   is_loaded = driven < length + rest
   from_town = if is_loaded { length - driven } else { driven - length - rest }
   stroke = try road.journey.stroke_at(from_town)
-  if from_town > length or stroke.kind == :tunnel { return none }
+  if from_town > length or stroke.kind is :tunnel | :spiral { return none }
   Cart {
     at: stroke.to,
     facing: if is_loaded { -stroke.direction() } else { stroke.direction() },

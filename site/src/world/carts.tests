@@ -14,6 +14,16 @@ test "a cart goes to town loaded, is hidden in the tunnel, rests, and comes back
   expect after[1] is some(cart) and (cart.at - vec2(13.8, 1)).length() < 0.01 and cart.facing.x < 0
 }
 
+test "a cart is out of sight in a spiral, and isn't seen to drive straight past its loops" {
+  pillar = Peg { x: 9, y: 1 }
+  var map = Sheet(County(island(12, 5, peg => if peg == pillar { 900 } else { 50 }), town, 20_000))
+  map.add_farm("Top", pillar)
+  while map.is_busy() { map.step(0.1) }
+  road = map.roads[0]
+  expect [0.1, 0.5, 1].map(seconds => cart_on(road, road.opens() + F32(seconds)) is none)
+    == [false, true, false]
+}
+
 // In a quarter of a second a cart goes 16 m, and a circle of 24 m turns through two thirds of a
 // radian in that. A cart faces along a stroke, which can add one stroke's share of a corner.
 test "a cart never jumps or swerves, on hairpins or where its road leaves another" {

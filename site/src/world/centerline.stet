@@ -7,15 +7,7 @@ import ./places { place_of, stride_of }
 
 // `start` is the distance along the road, and `piece` is a position in the road's list of pieces.
 // `level` is that of a station, and changes gradually from one to the next.
-pub data Stroke {
-  from: Vec2,
-  to: Vec2,
-  start: F32,
-  kind: Kind,
-  level: F32,
-  piece: u32,
-  is_spiral: Bool,
-}
+pub data Stroke { from: Vec2, to: Vec2, start: F32, kind: Kind, level: F32, piece: u32 }
 
 pub fn Stroke.length(self) -> F32 { (@to - @from).length() }
 
@@ -41,12 +33,7 @@ pub fn Centerline.of(pieces: [Piece]) -> Centerline {
     line.round_corner(piece, k)
     end = place_of(piece.to.peg)
     if piece.strides > 1 {
-      line.extend(
-        end - stride_of(piece.to.heading) / 2,
-        k,
-        kind: piece.kind,
-        is_spiral: piece.loops > 0,
-      )
+      line.extend(end - stride_of(piece.to.heading) / 2, k, kind: piece.kind)
     }
 
     if k == pieces.size - 1 { line.extend(end, k) }
@@ -84,15 +71,8 @@ fn Centerline.ease_to(edit self, to: Vec2, piece: Size, level: Level) {
   @extend(to, piece, level: mix(@strokes.last()?.level else 0, F32(level), 0.5))
 }
 
-fn Centerline.extend(
-  edit self,
-  to: Vec2,
-  piece: Size,
-  kind: Kind = :road,
-  level: F32 = 0,
-  is_spiral: Bool = false,
-) {
-  stroke = Stroke { from: @end, to, start: @length, kind, level, piece: u32(piece), is_spiral }
+fn Centerline.extend(edit self, to: Vec2, piece: Size, kind: Kind = :road, level: F32 = 0) {
+  stroke = Stroke { from: @end, to, start: @length, kind, level, piece: u32(piece) }
   @length += stroke.length()
   @end = to
   @strokes.push(stroke)

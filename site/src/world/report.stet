@@ -37,8 +37,8 @@ pub fn Report.of(map: Sheet) -> Report {
   claim result.budget == map.county.budget and result.spent == price_of(paid_for)
   claim result.is_blank == map.is_blank()
 
-  // Each piece is in the outlay for its kind, so the three add up to what was spent.
-  claim result.outlays.map(part => part.kind) == [Kind.road, :bridge, :tunnel]
+  // Each piece is in the outlay for its kind, so the four add up to what was spent.
+  claim result.outlays.map(part => part.kind) == [Kind.road, :bridge, :tunnel, :spiral]
   claim every part in result.outlays { part.is_true_of(paid_for) }
   claim result.outlays.sum(part => part.crowns) == result.spent
   claim result.farms.size == map.county.farms.size
@@ -73,7 +73,10 @@ pub spec fn Outlay.is_true_of(self, built: [Piece]) -> Bool {
 }
 
 proof fn outlays_add_up(built: [Piece]) {
-  claim spent_on(:road, built) + spent_on(:bridge, built) + spent_on(:tunnel, built)
+  claim spent_on(:road, built)
+      + spent_on(:bridge, built)
+      + spent_on(:tunnel, built)
+      + spent_on(:spiral, built)
     == price_of(built)
 
   if built.size > 0 { outlays_add_up(built[..built.size - 1]) }
@@ -137,6 +140,7 @@ fn describe(road: [Piece]) -> Text {
     (hairpins(road), "hairpin"),
     (Int(road.count(piece => piece.kind == :bridge)), "bridge"),
     (Int(road.count(piece => piece.kind == :tunnel)), "tunnel"),
+    (Int(road.count(piece => piece.kind == :spiral)), "spiral"),
   ]
   works = counts
     .filter(((count, _)) => count > 0)

@@ -16,7 +16,8 @@ fn report_on_farm_at(x: Int, budget: Size) -> Report {
 test "a report says what was bought" {
   bought = report_on_farm_at(10, 1000)
   expect bought.news == "Far End gets 180 m of road with 1 tunnel, for 580 crowns."
-  expect bought.outlays.map(part => (part.meters, part.crowns)) == [(100, 100), (0, 0), (80, 480)]
+  expect bought.outlays.map(part => (part.meters, part.crowns))
+    == [(100, 100), (0, 0), (80, 480), (0, 0)]
 }
 
 test "a report says why a farm has no road" {
@@ -51,3 +52,10 @@ fn road_with_headings(headings: [Int]) -> List<Piece> {
 
 expect hairpins(road_with_headings([0, 14, 12, 10, 8, 8, 8, 10, 12, 14, 0, 0])) == 2
 expect hairpins(road_with_headings([0, 1, 2, 3, 4, 5, 6, 7, 8, 6, 8])) == 0
+
+test "the news counts every kind of work, when a road has them all" {
+  bends = road_with_headings([0, 14, 12, 10, 8, 8])
+  works = [Kind.bridge, :tunnel, :spiral, :spiral].map(kind => Piece { ..bends[4], kind })
+  expect describe(bends + works) == "196 m of road with 1 hairpin, 1 bridge, 1 tunnel and 2 spirals"
+  expect describe(bends[4..]) == "20 m of road"
+}
