@@ -70,7 +70,7 @@ h1 span { display: block; font-size: 18px; font-style: italic; font-weight: norm
 .kind-road { --kind: #e3a92b; }
 .kind-bridge { --kind: #3f86ad; }
 .kind-tunnel { --kind: #4a4036; }
-.kind-spiral { --kind: #a8457a; }
+.kind-spiral { --kind: #96507a; }
 .budget { display: grid; gap: 8px; font-variant-numeric: tabular-nums; }
 .budget header { display: flex; align-items: center; justify-content: space-between; }
 .budget h2 { margin: 0; font-size: 18px; }

@@ -2,8 +2,8 @@ import shading { vec2 }
 import test_tabs { BrowserTab, TestColor, becomes_true, css, open_tab, wait }
 import ./forecasts { beside, county_with, longest, middle_of, road_only_in }
 import ./looking {
-  color_of, colors_around, colors_from, draw, is_blue, is_golden, is_green, is_red, is_violet,
-  open_map, open_unlit_map, our_map, pixel_of, tap, while_drawing,
+  color_of, colors_around, colors_from, draw, is_blue, is_golden, is_green, is_mulberry, is_red,
+  is_violet, open_map, open_unlit_map, our_map, pixel_of, tap, while_drawing,
 }
 import ./page/hand { Tool }
 import ./world/centerline { Centerline }
@@ -370,8 +370,10 @@ test "one summit gets a spiral, and the next is told what's missing until that's
   expect tab.texts(css(".label strong")) == ["{missing.with_commas()} short"]
   expect color_of(tab, summits[1]) == debt_color
   expect line.pieces[..30].any(piece => color_of(tab, middle_of(piece)) == debt_color)
-  spiral = shire.roads.pieces.first_where(piece => piece.loops > 0) else panic("there's no spiral")
-  expect colors_around(tab, beside(spiral, 2.5)).any(color => color.b < 70)
+  spiral =
+    shire.roads.pieces.first_where(piece => piece.kind == :spiral) else panic("there's no spiral")
+  expect color_of(tab, middle_of(spiral)) == lane_color
+  expect colors_around(tab, beside(spiral, 2.5)).any(is_mulberry)
 
   for _ in 0..missing.ceil_div(5000) { tab.click("Grant 5,000") }
   wait(200ms)

@@ -82,4 +82,6 @@ pub fn is_red(color: TestColor) -> Bool { color.r > color.g + 60 and color.r > c
 
 pub fn is_violet(color: TestColor) -> Bool { color.b > color.r + 15 and color.r > color.g }
 
+pub fn is_mulberry(color: TestColor) -> Bool { color.r > color.b + 10 and color.b > color.g + 10 }
+
 pub fn is_golden(color: TestColor) -> Bool { color.r > color.g and color.g > color.b + 30 }

@@ -1,7 +1,7 @@
 // Roads, in the symbols of a printed map.
 import gpu
 import graphics { RenderPass }
-import shading { Quad, Rgb, Rgba, Vec2, abs, srgb, transparent, vec2 }
+import shading { Quad, Rgb, Rgba, Vec2, abs, fract, srgb, transparent, vec2 }
 import ../rules/grid { meters_between_pegs }
 import ../rules/pieces { loop_radius }
 import ../world/centerline { Stroke }
@@ -10,6 +10,9 @@ import ./ink { coat, coverage, dark_ink, dashes, distance_to_stroke, shadow_ink 
 
 const earth = srgb(0x7a4f28)
 const stone = srgb(0xb9b0a2)
+const mulberry = srgb(0x96607a)
+
+const coil_radius = F32(loop_radius) / meters_between_pegs
 
 // A road is drawn wider and warmer the more farms depend on it.
 data Paving { stroke: Stroke, color: Rgb, half_width: F32 }
@@ -29,7 +32,8 @@ fn pavings(map: Sheet) -> List<Paving> {
     }
   }
 
-  all.sorted_by(paving => paving.half_width)
+  // A spiral's tower goes under any road that crosses it.
+  all.sorted_by(paving => (paving.stroke.kind != :spiral, paving.half_width))
 }
 
 // Every edge is drawn before any surface, so that roads run together at a junction.
@@ -41,14 +45,18 @@ pub fn draw_roads(edit pass: RenderPass, map: Sheet, pixel_size: F32) {
     paving => Quad.stroke(
       paving.stroke.from,
       paving.stroke.to,
-      if paving.stroke.kind == :spiral { 3.2 } else { 1.1 },
+      if paving.stroke.kind == :spiral { 3.8 } else { 1.1 },
     ),
     (pixel, paving) => paving.edges(pixel.position_2d(), pixel_size),
   )
   pass.draw_quads(
     all,
     :alpha,
-    paving => Quad.stroke(paving.stroke.from, paving.stroke.to, 0.5),
+    paving => Quad.stroke(
+      paving.stroke.from,
+      paving.stroke.to,
+      if paving.stroke.kind == :spiral { 3 } else { 0.5 },
+    ),
     (pixel, paving) => paving.surface(pixel.position_2d(), pixel_size),
   )
 }
@@ -58,16 +66,19 @@ fn Paving.distance(self, at: Vec2) -> F32 {
 }
 
 fn Paving.surface(self, at: Vec2, pixel_size: F32) -> Rgba {
-  @color.with_alpha(
-    if @stroke.kind is :tunnel | :spiral { 0 } else { coverage(@distance(at), pixel_size) }
-  )
+  @color.with_alpha(match @stroke.kind {
+    :road | :bridge => coverage(@distance(at), pixel_size)
+    :tunnel => 0
+    :spiral => coverage(min(@distance(at), @distance_to_coil(at)), pixel_size)
+  })
 }
 
 fn Paving.edges(self, at: Vec2, pixel_size: F32) -> Rgba {
   match @stroke.kind {
     :road => @verges(at, pixel_size)
     :bridge => @parapets(at, pixel_size)
-    :tunnel | :spiral => @tunnel_walls(at, pixel_size)
+    :tunnel => @tunnel_walls(at, pixel_size)
+    :spiral => @tower(at, pixel_size)
   }
 }
 
@@ -103,14 +114,40 @@ fn Paving.tunnel_walls(self, at: Vec2, pixel_size: F32) -> Rgba {
   from_portal = min((at - @stroke.from).length(), (at - @stroke.to).length())
   portals = coverage(abs(from_portal - 0.45) - 0.13, pixel_size)
   bore = max(walls * dashes(@along(at), 0.6, 0.36, pixel_size), portals)
-  loops: F32 = if @stroke.kind == :spiral { @loop_walls(at, pen, pixel_size) } else { 0 }
-  coat(transparent, dark_ink, max(bore * coverage(@past_the_end(at), pixel_size), loops))
+  coat(transparent, dark_ink, bore * coverage(@past_the_end(at), pixel_size))
 }
 
-// A spiral's loops lie one above another, so they're drawn as one circle.
-fn Paving.loop_walls(self, at: Vec2, pen: F32, pixel_size: F32) -> F32 {
-  radius = F32(loop_radius) / meters_between_pegs
-  offset = at - @stroke.from.mix(@stroke.to, 0.5) - @stroke.direction().perpendicular() * radius
-  walls = abs(abs(offset.length() - radius) - @half_width - 0.08) - pen
-  coverage(walls, pixel_size) * dashes(offset.y.atan2(offset.x) * radius, 0.6, 0.36, pixel_size)
+fn Paving.coil_center(self) -> Vec2 {
+  @stroke.from.mix(@stroke.to, 0.5) + @stroke.direction().perpendicular() * coil_radius
+}
+
+// A spiral's loops lie one above another, so they're drawn as a round tower with a stone rim. Its
+// well grows darker toward the middle.
+fn Paving.tower(self, at: Vec2, pixel_size: F32) -> Rgba {
+  (offset, pen) = (at - @coil_center(), 0.05 + pixel_size * 0.5)
+  past_the_rim = offset.length() - coil_radius - 0.36
+  shadow = coverage((offset - vec2(0.45, 0.45)).length() - coil_radius - 0.3, 0.4)
+  well = mulberry * (0.25 + 0.75 * offset.length() / coil_radius)
+  casing = min(@distance(at) - 0.06 - pixel_size * 0.7, @distance_to_coil(at) - 0.05)
+
+  var paint = coat(transparent, shadow_ink, shadow * 0.5)
+  paint = coat(paint, dark_ink, coverage(past_the_rim - pen, pixel_size))
+  paint = coat(paint, stone, coverage(past_the_rim, pixel_size))
+  paint = coat(paint, dark_ink, coverage(past_the_rim + 0.15, pixel_size))
+  paint = coat(paint, well, coverage(past_the_rim + 0.19, pixel_size))
+  coat(paint, dark_ink, coverage(casing, pixel_size))
+}
+
+// On the tower, the road winds to its right like a snail's shell, and tapers toward the middle.
+fn Paving.distance_to_coil(self, at: Vec2) -> F32 {
+  (offset, ahead) = (at - @coil_center(), @stroke.direction())
+  first_pass = fract(offset.dot(ahead).atan2(-ahead.cross(offset)) / 6.2832)
+  var nearest: F32 = 9
+  for whole_turns in 0..2 {
+    wound = (first_pass + F32(whole_turns)) / 2
+    radius = coil_radius * (1 - wound * wound * 0.3 - wound * 0.7)
+    nearest = min(nearest, abs(offset.length() - radius) - @half_width * (0.85 - wound * 0.5))
+  }
+
+  nearest
 }

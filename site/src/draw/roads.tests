@@ -2,7 +2,7 @@ import ../rules/county { County }
 import ../rules/grid { Peg }
 import ../rules/islands { island, town }
 import ../rules/pieces { Kind, Piece }
-import ../world/places { place_of }
+import ../world/places { place_of, stride_of }
 
 fn distance_from(piece: Piece, place: Vec2) -> F32 {
   distance_to_stroke(place, place_of(piece.from.peg), place_of(piece.to.peg))
@@ -37,4 +37,24 @@ test "every piece that was paid for is paved as what it is, and nothing else is 
     expect paid_for.any(piece => distance_from(piece, stroke.to) < 0.25)
       or (stroke.to - place_of(town)).length() < 0.5
   }
+}
+
+// A canvas has from 2 pixels to a peg, on a phone, to 64 on a fine screen at the closest zoom.
+test "a spiral is paved from end to end, and its rim has no gaps, on any heading and at any zoom" {
+  (ahead, pixel_size) = (stride_of(each(0..16)), F32(1) / each(2, 8, 64))
+  stroke = Stroke { from: -ahead, to: ahead, start: 0, kind: :spiral, level: 0, piece: 0 }
+  paving = Paving { stroke, color: stone, half_width: 0.17 }
+  center = stroke.direction().perpendicular() * 1.25
+  for k in 0..=60 {
+    expect paving.surface(stroke.from.mix(stroke.to, F32(k) / 60), pixel_size).a > 0.8
+    around = shading.direction(F32(k) / 9.5)
+    expect paving.edges(center + around * 1.55, pixel_size).a > 0.9
+  }
+
+  // The paint ends before the quads that it's drawn on do.
+  expect paving.edges(center / 1.25 * 3.8, pixel_size).a == 0
+  expect paving.surface(center / 1.25 * 3, pixel_size).a == 0
+
+  // Where a tunnel's portal would be, there's at most the tower's shadow.
+  expect paving.edges(stroke.from - center * 0.36, 1.0 / 64.0).a <= 0.5
 }
