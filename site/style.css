@@ -85,8 +85,17 @@ aside > .ledger { flex: 1 1 0; min-height: 150px; }
 .ledger { --row-background: #faf6ec; --background: #faf6ec; }
 .ledger :is(td, th) { height: auto; padding-block: 4px; }
 
-.key { display: flex; justify-content: space-between; font-size: 12px; }
-.key span::before { content: ""; display: inline-block; width: 22px; height: 6px; margin-right: 5px; border-block: 1px solid var(--ink); background: var(--paving); }
+.key { display: grid; gap: 6px; font-size: 12px; }
+.key p { display: flex; flex-wrap: wrap; justify-content: space-between; margin: 0; }
+.key svg { display: inline; margin-right: 4px; vertical-align: middle; fill: none; stroke: var(--ink); }
+.key :is(.parapets, .portals) { stroke-width: 2; }
+.key .paving { stroke: #fffdf2; stroke-width: 4; }
+.key .bore { stroke-width: 1.4; stroke-dasharray: 2.4 1.6; }
+.key .tower { fill: #7d4f65; }
+.key .casing { stroke-width: 3.6; }
+.key .coil { stroke: #fffdf2; stroke-width: 1.7; }
+.key .unpaid { stroke: #c81e2e; stroke-width: 2.4; stroke-dasharray: 5 3.5; }
+:is(.lane, .byway, .highway)::before { content: ""; display: inline-block; width: 22px; height: 6px; margin-right: 5px; border-block: 1px solid var(--ink); background: var(--paving); }
 .lane { --paving: #fffdf2; }
 .byway { --paving: #ffd34e; }
 .highway { --paving: #ee6a3c; }

@@ -140,6 +140,14 @@ test "the panel accounts for a road, and the map names its farm" {
   expect label.x < x < label.x + label.width and y - 40.0 < label.y < y
 }
 
+test "the key has the three roads, a bridge, a tunnel, a spiral and a short farm's line" {
+  tab = open_tab("/")
+  wait(100ms)
+  expect tab.texts(css(".key span"))
+    == ["1 farm", "2 to 4", "5 or more", "Bridge", "Tunnel", "Spiral", "Short farm"]
+  expect tab.count(css(".key svg")) == 4
+}
+
 test "a farm can't be put in the lake, on the margin or on a neighbor" {
   set_time_limit(8m)
   tab = open_map()

@@ -77,10 +77,32 @@ view Ring(around: Vec2) {
 }
 
 pub view Key() {
-  <p class="key muted">
-    "Road to "
-    <span class="lane">"1 farm"</span> <span class="byway">"2 to 4"</span> <span class="highway">
-      "5 or more"
-    </span>
-  </p>
+  <section class="key muted" aria-label="Key">
+    <p>
+      "Road to "
+      <span class="lane">"1 farm"</span> <span class="byway">"2 to 4"</span> <span class="highway">
+        "5 or more"
+      </span>
+    </p>
+    <p>
+      <Symbol label="Bridge">
+        <path class="parapets" d="M2 2l2 3h14l2-3M2 14l2-3h14l2 3M8 5V3M14 5V3M8 11v2M14 11v2"/>
+        <path class="paving" d="M0 8h22"/>
+      </Symbol>
+      <Symbol label="Tunnel">
+        <path class="portals" d="M1 4a4 4 0 0 1 0 8M21 4a4 4 0 0 0 0 8"/>
+        <path class="bore" d="M6 6h11M6 10h11"/>
+      </Symbol>
+      <Symbol label="Spiral">
+        <circle class="tower" cx="11" cy="8" r="7.5"/>
+        <path class="casing" d="M0 2.5h22"/>
+        <path class="coil" d="M0 2.5h22M11 2.5a5 5 0 0 1 0 10a3.5 3.5 0 0 1 0-7a1.8 1.8 0 0 1 0 3.6"/>
+      </Symbol>
+      <Symbol label="Short farm"><path class="unpaid" d="M0 8h22"/></Symbol>
+    </p>
+  </section>
+}
+
+view Symbol(label: Str, children: view()) {
+  <span><svg viewBox="0 0 22 16" width="22" height="16" aria-hidden="true">children()</svg>{label}</span>
 }
