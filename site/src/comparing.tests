@@ -115,6 +115,15 @@ test "my own order costs the same as mine, though I dug between two farms" {
   expect sums_in_captions(tab) == ["Your order 6,654 crowns", "The other order 6,551 crowns"]
 }
 
+// Whether the verdict and all the outlays are in a window of this size, without scrolling.
+fn shows_the_findings(tab: BrowserTab, width: Int, height: Int) -> Bool {
+  tab.resize(width, height)
+  panel = tab.bounding_box(css("aside"))
+  [tab.bounding_box(css(".news")), tab.bounding_box(css(".budget dl"))].all(box => {
+    panel.y <= box.y and box.y + box.height <= F64(height) and box.x + box.width <= F64(width)
+  })
+}
+
 test "six farms have four outlays, and the verdict names those that only one order serves" {
   set_time_limit(20m)
   tab = open_with(the_six[..3])
@@ -128,4 +137,5 @@ test "six farms have four outlays, and the verdict names those that only one ord
   expect await_verdict(tab)
     == "Only your order serves Coldscar, and only the other serves Birkbeck."
   expect sums_in_captions(tab) == ["Your order 39,446 crowns", "The other order 40,263 crowns"]
+  expect shows_the_findings(tab, 1390, 800)
 }
