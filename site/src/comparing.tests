@@ -30,6 +30,16 @@ fn open_with(farms: [Vec2]) -> BrowserTab {
   tab
 }
 
+fn dig(tab: BrowserTab, spot: Vec2) {
+  tab.click("Lower")
+  (x, y) = pixel_of(tab, spot)
+  tab.point_at(our_map, x, y)
+  tab.pointer_down()
+  wait(2s)
+  tab.pointer_up()
+  tab.click("Farm")
+}
+
 fn grant_twice(tab: BrowserTab) {
   for _ in 0..2 { tab.click("Grant 5,000") }
   await_answers(tab)
@@ -98,15 +108,8 @@ test "my own order costs the same as mine, though I granted money while comparin
 test "my own order costs the same as mine, though I dug between two farms" {
   set_time_limit(20m)
   tab = open_with([vec2(80, 24)])
-  tab.click("Lower")
-  (x, y) = pixel_of(tab, vec2(90, 28))
-  tab.point_at(our_map, x, y)
-  tab.pointer_down()
-  wait(2s)
-  tab.pointer_up()
-  tab.click("Farm")
-  tap(tab, vec2(100, 32))
-  await_answers(tab)
+  dig(tab, vec2(90, 28))
+  place(tab, [vec2(100, 32)])
   tab.click("Compare with another order")
   wait(200ms)
   move_left(tab, "Thornfold", 1)
@@ -138,4 +141,17 @@ test "six farms have four outlays, and the verdict names those that only one ord
     == "Only your order serves Coldscar, and only the other serves Birkbeck."
   expect sums_in_captions(tab) == ["Your order 39,446 crowns", "The other order 40,263 crowns"]
   expect shows_the_findings(tab, 1390, 800)
+}
+
+test "on any desktop, the outlays and a verdict that mentions sculpting are in sight" {
+  set_time_limit(20m)
+  tab = open_with([
+    vec2(80, 24), vec2(62, 56), vec2(66, 36), vec2(84, 52), vec2(56, 54), vec2(75, 48),
+  ])
+  dig(tab, vec2(68, 27))
+  tab.click("Compare with another order")
+  expect await_verdict(tab).contains("Sculpting") and our_column(tab).size == 6
+  for width in [1280, 1390, 1920, 2560] {
+    for height in [600, 720, 800, 1080] { expect shows_the_findings(tab, width, height) }
+  }
 }
