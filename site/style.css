@@ -75,7 +75,7 @@ h1 span { display: block; font-size: 18px; font-style: italic; font-weight: norm
 .budget header { display: flex; align-items: center; justify-content: space-between; }
 .budget h2 { margin: 0; font-size: 18px; }
 .budget small { display: block; font: 12px var(--font-sans); color: var(--muted-foreground); }
-.budget dl { display: grid; grid-template-columns: repeat(4, 1fr); gap: 0; margin: 0; }
+.budget dl { display: grid; grid-template-columns: repeat(auto-fit, minmax(64px, 1fr)); gap: 0; margin: 0; }
 .budget dt::before { content: "■ "; color: var(--kind); }
 .budget dd { margin: 0; }
 .bar { display: flex; height: 10px; overflow: hidden; border-radius: 5px; background: #e6dcc6; }
@@ -100,7 +100,7 @@ aside > .ledger { flex: 1 1 0; min-height: 150px; }
 .byway { --paving: #ffd34e; }
 .highway { --paving: #ee6a3c; }
 
-.comparison { display: grid; gap: 10px; align-content: start; }
+.comparison { display: grid; grid-auto-rows: max-content; gap: 10px; align-content: start; }
 .orders { display: flex; flex-wrap: wrap; gap: 4px; }
 .orders button { flex: auto; }
 .comparison ul { gap: 4px; }
@@ -112,6 +112,14 @@ aside > .ledger { flex: 1 1 0; min-height: 150px; }
   .comparing aside { flex-direction: row; gap: 32px; border-left: none; border-top: 1px solid var(--rule); }
   .comparing aside > * { flex: 1 1 0; min-width: 0; align-content: start; }
   .comparing h1 { display: none; }
+}
+
+/* Where there's room, the verdict has a column of its own, so that it can't push the outlays down. */
+@media (orientation: landscape) and (min-height: 560px) and (min-width: 1250px) {
+  .comparing aside > .findings { flex: 2 1 32px; grid-template: max-content 1fr / 1fr 1fr; column-gap: 32px; }
+  .comparing aside > .ledger { flex: 0 0 max(380px, 24%); }
+  .findings .news { grid-area: 1 / 1 / 3; align-self: start; }
+  .findings .budget { align-self: start; }
 }
 
 @media (orientation: portrait) {

@@ -152,6 +152,17 @@ test "on any desktop, the outlays and a verdict that mentions sculpting are in s
   tab.click("Compare with another order")
   expect await_verdict(tab).contains("Sculpting") and our_column(tab).size == 6
   for width in [1280, 1390, 1920, 2560] {
-    for height in [600, 720, 800, 1080] { expect shows_the_findings(tab, width, height) }
+    for height in [600, 720, 800, 1080] {
+      expect shows_the_findings(tab, width, height)
+      ledger = tab.bounding_box(css(".ledger"))
+      last = tab.bounding_box(css(".ledger th", text: "The other"))
+      expect last.x + last.width <= ledger.x + ledger.width
+    }
+  }
+
+  // A smaller panel scrolls, and the verdict isn't printed over the budget.
+  for (width, height) in [(740, 560), (932, 600), (740, 360), (390, 800)] {
+    tab.resize(width, height)
+    expect not tab.bounding_box(css(".news small")).overlaps(tab.bounding_box(css(".budget")))
   }
 }

@@ -7,6 +7,10 @@ import ../world/report { Report, as_distance, in_crowns }
 import ../world/world { grant_size }
 import ./session
 
+// There's room for "12. Heatherthwaite" and for "999,999 short".
+const names_width = 140
+const figures_width = 110
+
 table plural(kind: Kind) -> Str {
   :road   => "Roads"
   :bridge => "Bridges"
@@ -47,11 +51,12 @@ pub view Budget(facts: Report) {
 pub view Ledger(ours: Report, theirs: Report?) {
   live entries = ledger.entries(ours, theirs)
   live columns = [
-    data_table.column("name", "Farm", sortable: false),
+    data_table.column("name", "Farm", sortable: false, width: names_width),
     data_table.column(
       "ours",
       if theirs is none { "Crowns" } else { "Your order" },
       sortable: false,
+      width: figures_width,
       numeric: true,
     ),
     data_table.column(
@@ -59,6 +64,7 @@ pub view Ledger(ours: Report, theirs: Report?) {
       "The other",
       sortable: false,
       hidden: theirs is none,
+      width: figures_width,
       numeric: true,
     ),
   ]

@@ -25,7 +25,7 @@ fn progress(ours: Report, theirs: Report) -> Text {
 }
 
 pub view Comparison(ours: Report, theirs: Report) {
-  <section class="comparison">
+  <section class="comparison findings">
     <button class="primary" on.click={session.send(:stop_comparing)}>"Back to one map"</button>
     <p class="news" role="status">
       if session.findings is some(found) {
