@@ -96,7 +96,10 @@ pub view Key() {
       <Symbol label="Spiral">
         <circle class="tower" cx="11" cy="8" r="7.5"/>
         <path class="casing" d="M0 2.5h22"/>
-        <path class="coil" d="M0 2.5h22M11 2.5a5 5 0 0 1 0 10a3.5 3.5 0 0 1 0-7a1.8 1.8 0 0 1 0 3.6"/>
+        <path
+          class="coil"
+          d="M0 2.5h22M11 2.5a5 5 0 0 1 0 10a3.5 3.5 0 0 1 0-7a1.8 1.8 0 0 1 0 3.6"
+        />
       </Symbol>
       <Symbol label="Short farm"><path class="unpaid" d="M0 8h22"/></Symbol>
     </p>
@@ -104,5 +107,7 @@ pub view Key() {
 }
 
 view Symbol(label: Str, children: view()) {
-  <span><svg viewBox="0 0 22 16" width="22" height="16" aria-hidden="true">children()</svg>{label}</span>
+  <span>
+    <svg viewBox="0 0 22 16" width="22" height="16" aria-hidden="true">children()</svg>{label}
+  </span>
 }

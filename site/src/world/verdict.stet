@@ -35,7 +35,10 @@ fn Difference.between(first: County, second: County) -> Difference {
 }
 
 fn served_only_by(one: County, other: County) -> List<Text> {
+  claim result == names_only_in(one, other)
+
   shared = Set.of(other.farms.filter(farm => farm.answer is :served(_)).map(farm => farm.peg))
+  prove every peg: Peg { shared.has(peg) == serves(other, peg) }
   one.farms
     .filter(farm => farm.answer is :served(_) and not shared.has(farm.peg))
     .map(farm => farm.name)

@@ -110,7 +110,11 @@ pub fn World.move_rival_farm(edit self, from: Size, to: Size) {
   @rival = Sheet(replay(other.county, positions))
 }
 
-pub fn World.stop_comparing(edit self) { (@rival, @afresh) = (none, none) }
+pub fn World.stop_comparing(edit self) {
+  claim identical(@map, old @map)
+
+  (@rival, @afresh) = (none, none)
+}
 
 // Both orders start again, so that they have all the money from the start.
 pub fn World.grant(edit self) {
