@@ -29,9 +29,9 @@ Pegs are 20 m apart. A road passes a peg on one of 16 headings and at one of 7 l
 
 The left map, its caption and its column in the ledger stay as you built them. The verdict sets the other order against **your order built afresh**: the same farms as you placed them, from no roads, on today's land, with today's budget. That one isn't drawn, and is surveyed whenever neither map is. There's no verdict until all three have their answers. If the two orders serve the same farms, it gives the difference in price, and otherwise it names the farms that only one serves.
 
-If your order built afresh spends a different sum from your map, or serves different farms, the page adds that sculpting or a grant made a difference, with that sum and those farms.
+If your order built afresh spends a different sum from your map, or serves different farms, the page adds that sculpting or a grant made a difference, with that sum and those farms. The outlays are always your own map's.
 
-A grant starts both orders again, the other one in the order that it has. A new farm joins the end of both.
+A grant starts both orders again, the other one in the order that it has. A new farm joins the end of both. In a window at least 1250 pixels wide, the verdict has a column of its own, and in a smaller one the panel may have to be scrolled.
 
 ## The rules, and what's proved
 
@@ -40,17 +40,21 @@ These are proved of both maps, whatever farms are added, money is granted or lan
 - **No road is steeper than 1 in 16.** A piece's run is from peg to peg, less an allowance for rounding the corner that it begins with. That the allowance is enough is only tested, on the drawn line of every corner. Loops count only in a spiral that has paid for every meter of them.
 - **No road turns more tightly than a cart can.** Every change of heading has room for an arc with a radius of 24 m. That includes junctions, since each piece begins at the town or exactly as an earlier one ends. Drawing that arc is only tested.
 - **Only a bridge crosses a lake or a river.** Every peg within 15 m of any other piece is dry, and so is a square of 70 m around a spiral's loops. Sculpting changes none of that ground, nor a bridge's or the town's.
+- **A tunnel is underground,** by 3 m at every peg that it passes. Only a spiral has loops.
 - **No road leaves the map,** even by a spiral's loops.
 - **A farm's road is the cheapest on the survey grid,** from the roads and the land as they were when it was built. From any dry peg, the survey is offered exactly the pieces and prices in rules/catalog.stet, which spells out the table above.
 - **A farm that's refused is told the truth.** What's missing is the price of its cheapest route, less the money that's left. "No route" means that there's none at any price.
-- **Every survey ends, and every farm gets an answer.** The work that's left can't fall for ever, and it falls at each step of the world, unless a road is being built or the brush is held. That building comes to an end is only tested.
+- **Every survey ends, and every farm gets an answer.** The work that's left can't fall for ever, and it falls at each step of the world, unless a road is being built or the brush is held. Your order built afresh also waits while either map is surveying. That building comes to an end is only tested.
 - **Farms get their first answers in the order that they came.** Refused ones are then tried again, in that order too.
 - **Money spent equals the sum of the pieces built,** and of the farms' roads, and is never more than the budget. Only a grant changes the budget.
-- **Roads and farms are permanent.** No piece is taken up, no served farm loses or changes its road, and no farm is dropped, moved or renamed. No command but "New country" undoes your map. The other map lasts until its order changes or the comparison ends.
+- **Roads and farms are permanent.** No piece is taken up, no served farm loses or changes its road, and no farm is dropped, moved or renamed. No command but "New country" undoes your map. The other map lasts until its order changes, money is granted or the comparison ends.
 - **A map only counts as blank while it has no farms and its land is as it began.** Asking before any other is left is only tested.
 - **The roads that a map has to draw are the pieces that were paid for,** each once, with one road for each served farm. A cart's journey goes from the town to its farm over those pieces, without a break. Painting them is only tested.
 - **The figures for the panel are what was paid.** Each farm's row has its road's price or its shortfall, and the four outlays are the pieces of each kind, and add up to what was spent. Putting them on the page is only tested.
-- **The other order has the same land, town and budget, and each farm exactly once,** even after more farms, grants and dragging. Reversed, nearest first and highest first are what they say.
+- **The other order has the same land, town and budget, and each farm exactly once,** even after more farms, grants and dragging. Reversed, nearest first and highest first are what they say. Your order built afresh has them too, with the farms as you placed them.
+- **Both orders have had today's land and budget since before their first answers.** That the same order always buys the same roads, however fast it's surveyed and whenever its last farms joined, is only tested.
+- **The verdict's figures and names come from those two orders alone,** once every farm has its answer: the difference in what they spent, and the farms that only one serves. Sculpting or a grant is mentioned just when your map and your order built afresh differ in one of those ways. The wording is only tested.
+- **Beginning, rearranging or ending a comparison leaves your map and money as they were.** That your map goes on just as it would have meanwhile is only tested.
 
 The proofs stop at the pegs, so a bridge's clearance and a tunnel's cover are only known there, and a spiral's cover isn't known at all. They're about calls that return: the county's surveying and buying are also proved not to panic, but the code that animates and draws isn't. No rule is left to a check at run time.
 
@@ -58,6 +62,7 @@ These are only tested:
 
 - That the line that's drawn, and that carts follow, is unbroken and keeps to 24 m. It's measured for every heading and every two turns in a row, and it's proved that no line is made from any other turns.
 - That the pegs that count as under a piece take in its line and its loops, and the measuring of strides, slopes, a piece's length and how near its loops come to the edge. The claims share those with the code.
+- That the verdict never depends on when you sculpted, granted or began comparing, so that your own order costs the same as yours. Drawn histories are set against a world that had today's land and budget from the start.
 - Making country, with its town on dry land and a route to every dry peg, and the brush, the settlers, where a farm may be put, and how carts move.
 - The words and the picture, and the loop that passes commands to the world and its reports to the views. The page's tests read the panel, and look in the picture for the lake, woods, streams, snow, clouds, survey, pins, roads, bridges, tunnels, spirals, buildings, fields and carts. They use a software GPU, so the frame rate on a real one hasn't been measured.
 
