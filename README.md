@@ -40,7 +40,7 @@ These are proved of both maps, whatever farms are added, money is granted or lan
 - **No road is steeper than 1 in 16.** A piece's run is from peg to peg, less an allowance for rounding the corner that it begins with. That the allowance is enough is only tested, on the drawn line of every corner. Loops count only in a spiral that has paid for every meter of them.
 - **No road turns more tightly than a cart can.** Every change of heading has room for an arc with a radius of 24 m. That includes junctions, since each piece begins at the town or exactly as an earlier one ends. Drawing that arc is only tested.
 - **Only a bridge crosses a lake or a river.** Every peg within 15 m of any other piece is dry, and so is a square of 70 m around a spiral's loops. Sculpting changes none of that ground, nor a bridge's or the town's.
-- **A tunnel is underground,** by 3 m at every peg that it passes. Only a spiral has loops.
+- **Whatever is sold as a tunnel is underground,** by 3 m at every peg that it passes. Only a spiral has loops.
 - **No road leaves the map,** even by a spiral's loops.
 - **A farm's road is the cheapest on the survey grid,** from the roads and the land as they were when it was built. From any dry peg, the survey is offered exactly the pieces and prices in rules/catalog.stet, which spells out the table above.
 - **A farm that's refused is told the truth.** What's missing is the price of its cheapest route, less the money that's left. "No route" means that there's none at any price.
