@@ -5,7 +5,8 @@ A shaded relief map of steep country, drawn in the browser by WebGPU. For each n
 - **Tap** to place a farm. Until you do, settlers choose their own.
 - **Raise, lower or smooth** the land. Streams and woods follow, and the ground under a road stays put.
 - **Compare** your map with the one that the same farms make in another order: reversed, nearest first, highest first, shuffled, or dragged into an order of your own. You can't sculpt while comparing.
-- **Grant** more money when a farm is short, or move to a **new country**. Nothing is saved, so the page asks before you leave a map that has farms or has been sculpted.
+- **Grant** more money when a farm is short, or move to a **new country**, which asks first unless your map is blank.
+- The browser keeps your map. **Save a copy** to pass it on, **open a map** that someone has saved, or **save a picture** to print.
 - Drag to pan, and scroll or pinch to zoom. When the map has the focus, the arrow keys aim, a peg at a time with Shift, and the view follows. Enter uses the tool.
 
 ```
@@ -32,6 +33,18 @@ The left map, its caption and its column in the ledger stay as you built them. T
 If your order built afresh spends a different sum from your map, or serves different farms, the page adds that sculpting or a grant made a difference, with that sum and those farms. The outlays are always your own map's.
 
 A grant starts both orders again, the other one in the order that it has. A new farm joins the end of both. In a window at least 1250 pixels wide, the verdict has a column of its own, and in a smaller one the panel may have to be scrolled.
+
+## Keeping, copies and pictures
+
+**The browser keeps your map:** the land, the names, the farms in their order, every road as it was bought, the money, and whether settlers may come. A farm, a road or a grant is kept as soon as it shows, and a brush stroke when it ends. A comparison and the zoom aren't kept. Roads come back finished, and are never surveyed or priced again. Farms without a road are surveyed again, new ones first.
+
+Once another tab has changed the kept map, this one keeps nothing until it's reloaded. While your map isn't being kept, for that reason or because storage is full, the page says so and asks before you leave. If the kept map can't be read or breaks a rule, the page says so and opens as on a first visit.
+
+**A copy** is all of that in one file, named for the town. Opening one asks first unless your map is blank, and makes it the kept map. A file that isn't a whole map, or that breaks a rule, is refused with a reason before any question, and changes nothing. The land may have changed since a road was bought, so **a file is trusted for what each piece cost, and for each road having been the cheapest.**
+
+**A picture** is a PNG of the whole map, at least 2,400 pixels wide, whatever the window or the zoom. It has every name, every bought road in full and each short farm's line, and no survey, clouds or carts. Its margin has the town's name, the key, a scale of 500 m, and the crowns spent and the length built.
+
+None of the three is offered while comparing.
 
 ## The rules, and what's proved
 
@@ -68,12 +81,13 @@ These are only tested:
 
 ## Other rules and limits
 
-- **A crossing is free, needs no headroom, and isn't a junction.** Roads cross streams, each other and themselves, sometimes only 2.5 m apart in height. A crossing is drawn like a junction, but no cart turns there.
+- **A crossing is free, needs no headroom, and isn't a junction.** Roads cross streams, each other and themselves, sometimes only 2.5 m apart in height. The higher one is drawn over the lower with its edges unbroken, or the later one if they're level.
 - **"No route" is the answer where there's none at any price,** as for a farm that sculpting has put in water, or beyond water that can't be bridged.
 - **A grant isn't set aside for any farm, and new farms are answered first.** A refused farm is surveyed again whenever the land, the roads or the budget change, but a new farm may spend the grant and leave it shorter than before.
 - **Clearance and cover are checked at the pegs only, and a cutting may lie below the lake.** So a slanting bridge can graze a spur, and a tunnel can come out in a gully.
 - **A spiral needs no cover,** and most stand in the open air. It's drawn as a round tower with the road coiled on it, however many loops it has. A cart is out of sight while it goes round one.
-- **A map isn't saved.** The page asks before one is lost, but a crash or a phone that drops the tab gives no warning.
+- **A name goes on a side of its place that's clear of roads and other names,** where there is one, and is at least 12 pixels high.
+- **No button covers the map.**
 
 ## The code
 
