@@ -67,6 +67,11 @@ pub spec fn Network.could_serve(self, goal: Peg, route: Route) -> Bool {
   @reaches(route.start) and route.is_buildable(@land) and route.end().is_stop_at(goal)
 }
 
+// The same, whatever the pieces cost.
+pub spec fn Network.could_have_served(self, goal: Peg, route: Route) -> Bool {
+  @reaches(route.start) and route.lies_on(@land) and route.end().is_stop_at(goal)
+}
+
 pub spec fn Network.is_cheapest(self, goal: Peg, route: Route) -> Bool {
   @could_serve(goal, route) and every other: Route {
     if @could_serve(goal, other) { price_of(route.pieces) <= price_of(other.pieces) }

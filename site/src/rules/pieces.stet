@@ -57,6 +57,12 @@ pub fn Piece.meters(self) -> Int {
   Int(stride(@to.heading).meters) * @strides + Int(@loops) * loop_meters
 }
 
+// It's the piece that's offered, whatever it cost. But a spiral's loops only count toward its run
+// if they were paid for, so that has to have its price too.
+pub fn Piece.matches(self, offered: Piece) -> Bool {
+  self == if @kind == :spiral { offered } else { Piece { ..offered, price: @price } }
+}
+
 // The rules below have the figures from README.md written out, so that changing one of the code's
 // constants can't change what's claimed.
 
@@ -169,7 +175,7 @@ fn can_join(land: Land, from: Station, to: Station, meters: Int) -> Bool {
 }
 
 // The decimeters that it takes to climb from one station to the other, and to round the corner.
-fn run_needed(land: Land, from: Station, to: Station) -> Int {
+pub fn run_needed(land: Land, from: Station, to: Station) -> Int {
   (to.height(land) - from.height(land)).abs() * run_per_rise + corner_cut(from.heading, to.heading)
 }
 

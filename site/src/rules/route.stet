@@ -31,6 +31,11 @@ pub spec fn Route.is_buildable(self, land: Land) -> Bool {
   every k, piece in @pieces { piece.from == @station_after(k) and is_allowed(land, piece) }
 }
 
+// The same, but the prices may be those of an earlier day.
+pub spec fn Route.lies_on(self, land: Land) -> Bool {
+  every k, piece in @pieces { piece.from == @station_after(k) and fits(land, piece) }
+}
+
 // Each piece goes on from the one before it, by a turn that a cart can make.
 pub spec fn is_drivable(pieces: [Piece]) -> Bool {
   every k, piece in pieces {
@@ -42,6 +47,10 @@ pub spec fn is_drivable(pieces: [Piece]) -> Bool {
 
 pub spec fn is_allowed(land: Land, piece: Piece) -> Bool {
   any move: Move { plan(land, piece.from, move) == piece }
+}
+
+pub spec fn fits(land: Land, piece: Piece) -> Bool {
+  any move: Move { plan(land, piece.from, move) is some(offered) and piece.matches(offered) }
 }
 
 pub proof fn allows_what_is_planned(land: Land, from: Station, move: Move) {
