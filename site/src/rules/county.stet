@@ -1,6 +1,7 @@
 // The county has one budget, and buys each farm its road in turn.
 import ./farms { Farm, are_kept }
 import ./grid { Peg }
+import ./inspection { Flaw, flaw_in }
 import ./land { Land }
 import ./network { Network }
 import ./route { Route, price_of }
@@ -44,6 +45,75 @@ pub fn County.new(take country: Land, town: Peg, budget: Size) -> County {
   claim result.roads.pieces.is_empty() and result.farms.is_empty()
 
   County { roads: Network(country, town), budget }
+}
+
+// `farm` is a position in the county's list.
+pub data Purchase { farm: Size, route: Route }
+
+pub type Breach = flawed_road(farm: Size, flaw: Flaw) | spare_road | overspent
+
+// The county that made these purchases, in this order. The first `answered` of its farms have had
+// an answer, so those of them that have no road are surveyed after any that are new.
+pub fn County.restored(
+  take country: Land,
+  town: Peg,
+  budget: Size,
+  sites: [(Text, Peg)],
+  answered: Size,
+  bought: [Purchase],
+) -> County {
+  proved require answered <= sites.size
+  claim if succeeds {
+    result.roads.land == old country
+      and result.roads.town == town
+      and result.budget == budget
+      and result.sites() == sites
+      and result.has_answered(answered)
+      and result.has_bought(bought)
+  }
+
+  farms = List.filled_by(sites.size, k => Farm {
+    name: sites[k].0,
+    peg: sites[k].1,
+    answer: if k < answered { :reopened } else { :waiting },
+  })
+
+  var shire = County { roads: Network(country, town), budget, farms }
+  for done, purchase in bought {
+    invariant shire.roads.land == old country and shire.roads.town == town
+    invariant shire.budget == budget and shire.sites() == sites
+    invariant shire.has_answered(answered) and shire.has_bought(bought[..done])
+
+    Purchase { farm: k, route: road } = purchase
+    if shire.farms.get(k)?.answer != :reopened { fail Breach.spare_road }
+    if flaw_in(road, shire.roads, shire.farms[k].peg) is some(flaw) {
+      fail Breach.flawed_road(k, flaw)
+    }
+
+    if road.price() > shire.funds() { fail Breach.overspent }
+    shire.buy(k, road)
+  }
+
+  shire
+}
+
+pub spec fn County.has_answered(self, count: Int) -> Bool {
+  every k, farm in @farms { (farm.answer is :waiting) == (k >= count) }
+}
+
+// These are all of its roads, in the order that they were built, and each is for a different farm.
+pub spec fn County.has_bought(self, bought: [Purchase]) -> Bool {
+  @roads.pieces == bought.flat_map(purchase => purchase.route.pieces)
+    and (every later, purchase in bought {
+      @farms.get(purchase.farm)?.answer == :served(purchase.route)
+        and route.is_drivable(purchase.route.pieces)
+        and every earlier in 0..later { bought[earlier].farm != purchase.farm }
+    })
+    and every k, farm in @farms {
+      if farm.answer is :served(_) {
+        any purchase in bought { purchase.farm == k }
+      }
+    }
 }
 
 pub spec fn County.sites(self) -> List<(Text, Peg)> { @farms.map(farm => farm.site()) }
@@ -162,7 +232,7 @@ pub fn answer_every_farm(edit shire: County) {
 }
 
 fn County.buy(edit self, k: Size, road: Route) {
-  proved require k < @farms.size and @roads.could_serve(@farms[k].peg, road)
+  proved require k < @farms.size and @roads.could_have_served(@farms[k].peg, road)
   proved require price_of(road.pieces) <= @budget - @spent
   proved require not @farms[k].is_answered()
   proved require every earlier in 0..k { @farms[earlier].answer is not :waiting }

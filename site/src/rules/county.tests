@@ -115,3 +115,39 @@ test "whatever happens, and in whatever order, every farm gets an answer" (event
   expect shire.farms.all(farm => farm.is_refused() or farm.paid() is not none)
   expect shire.spent == shire.farms.sum(farm => farm.paid() else 0)
 }
+
+fn restored(budget: Size, answered: Size, bought: [Purchase]) -> County {
+  sites = [(11, 1), (1, 5), (5, 1)].map(((x, y)) => (Text("Farm"), Peg { x, y }))
+  County.restored(island(16, 8, _ => 50), town, budget, sites, answered, bought)
+}
+
+fn purchase_for(shire: County, farm: Size) -> Purchase {
+  :served(road) = shire.farms[farm].answer else panic("it has no road")
+  Purchase { farm, route: road }
+}
+
+// The last farm is on the first one's road, and costs nothing.
+test "a county is restored from its purchases, unless they don't add up" {
+  var shire = plain(280)
+  for (x, y) in [(11, 1), (1, 5), (5, 1)] { settle(edit shire, x, y) }
+  (far, south, on_the_way) =
+    (purchase_for(shire, 0), purchase_for(shire, 1), purchase_for(shire, 2))
+  again = restored(280, 3, [far, south, on_the_way])
+  expect again.roads == shire.roads and again.farms == shire.farms and again.spent == 280
+
+  expect restored(279, 3, [far, south]) fails Breach.overspent
+  expect restored(999, 3, [far, far]) fails Breach.spare_road
+  expect restored(999, 1, [south]) fails Breach.spare_road
+  expect restored(999, 3, [Purchase { ..far, farm: 3 }]) fails Breach.spare_road
+  expect restored(999, 3, [on_the_way, far]) fails Breach.flawed_road(2, :joined_to_nothing)
+  expect restored(999, 3, [Purchase { ..far, farm: 1 }]) fails Breach.flawed_road(
+    1,
+    :ends_elsewhere,
+  )
+}
+
+test "in a restored county, a new farm still goes before one that was refused" {
+  var shire = restored(200, 1, [])
+  answer_every_farm(edit shire)
+  expect shire.farms.map(farm => farm.paid()) == [none, some(80), some(80)]
+}

@@ -83,7 +83,7 @@ pub spec fn Network.has_no_route(self, goal: Peg) -> Bool {
 }
 
 pub fn Network.build(edit self, route: Route) {
-  proved require @reaches(route.start) and route.is_buildable(@land)
+  proved require @reaches(route.start) and route.lies_on(@land)
   claim @pieces == old @pieces + route.pieces and @land == old @land and @town == old @town
 
   @pieces.extend(route.pieces)
