@@ -9,6 +9,9 @@ import ../world/places { place_of }
 pub const brush_radius = 13
 const decimeters_per_second = 420
 
+// The brush rounds heights in the same way again after this many dabs.
+pub const dabs_per_round = 144
+
 pub type Effect = raise | lower | smooth
 pub data Brush { at: Vec2, effect: Effect }
 
@@ -19,7 +22,7 @@ pub fn Brush.sculpt(self, roads: Network, seconds: F32, dab: Size) -> Land {
   // Heights are whole numbers, and one frame's change is often less than one. Rounding at a point
   // that varies lets those changes add up, and steps of the golden ratio spread those points
   // evenly.
-  rounding = (F32(dab % 144 * 89 % 144) + 0.5) / 144
+  rounding = (F32(dab % dabs_per_round * 89 % dabs_per_round) + 0.5) / dabs_per_round
   Land.shaped_by(peg => {
     (place, height) = (place_of(peg), roads.land.height(peg))
     nearness = saturate(1 - (place - @at).length() / brush_radius)

@@ -3,7 +3,7 @@ import gpu
 import graphics { Grid, RenderPass }
 import shading { Quad, Rgb, Rgba, Vec2, floor, random, sin, smoothstep, srgb, vec2 }
 import ../world/places { map_size }
-import ../world/sheet { Sheet }
+import ../world/sheet { Sheet, seconds_to_settle }
 import ./ground { Ground, ground_at }
 import ./ink { coverage, distance_to_box }
 import ./relief { distance_off_map, light, rockiness }
@@ -19,7 +19,7 @@ pub fn draw_fields(edit pass: RenderPass, map: Sheet, cells: Grid<Ground>, pixel
   clearings = map.roads.map(road => Clearing {
     at: road.end(),
     grain: road.last_direction(),
-    radius: smoothstep(0, 4, map.time - road.opens()) * 4.7,
+    radius: smoothstep(0, seconds_to_settle, map.time - road.opens()) * 4.7,
     seed: u16(road.route.end().peg.index()),
   })
 

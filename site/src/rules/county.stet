@@ -124,6 +124,13 @@ pub spec fn County.is_unsurveyed(self) -> Bool {
 
 pub fn County.funds(self) -> Int { @budget - @spent }
 
+// How many farms have had their first answer.
+pub fn County.farms_answered(self) -> Size {
+  claim result <= @farms.size and @has_answered(result)
+
+  @farms.find_where(farm => farm.answer is :waiting) else @farms.size
+}
+
 pub fn County.add_farm(edit self, name: Str, peg: Peg) {
   claim @farms == old @farms + [Farm { name, peg, answer: :waiting }]
 

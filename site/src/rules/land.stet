@@ -1,4 +1,5 @@
 // The height of the ground at every peg.
+import json { Json }
 import ./grid { Peg, columns, peg_count, rows }
 
 // Heights are in decimeters above the lake, so any ground below zero is under water.
@@ -7,6 +8,7 @@ pub const highest = 5000
 pub type Height = Int where lowest <= it <= highest
 
 pub type Land { pub readonly heights: List<Height> } where heights.size == peg_count
+pub Land is Json
 
 pub fn Land.shaped_by(height_at: fn(Peg) -> Int) -> Land {
   heights =

@@ -1,7 +1,7 @@
 // One map as it unfolds in time: the survey spreads, and then the road creeps along its line.
 import shading { Vec2 }
-import ../country/brush { Brush }
-import ../rules/county { County }
+import ../country/brush { Brush, dabs_per_round }
+import ../rules/county { County, Purchase }
 import ../rules/farms { Farm }
 import ../rules/grid { Peg }
 import ../rules/pieces { Piece }
@@ -13,6 +13,9 @@ import ./tracery { Tracery }
 
 const crowns_surveyed_per_second = 700
 const pegs_built_per_second = 20
+
+// A farm's fields are all cleared this long after its road opens.
+pub const seconds_to_settle = 4
 
 // This keeps a wide survey from holding up the frames.
 const most_stations_per_second = 200_000
@@ -32,6 +35,18 @@ pub data Road {
   began: F32,
 }
 
+fn Road.of(purchase: Purchase, shire: County, began: F32) -> Road {
+  proved require is_drivable(purchase.route.pieces) and shire.roads.reaches(purchase.route.end())
+
+  from_town = shire.roads.way_to(purchase.route.end())
+  (line, journey) = (Centerline.of(purchase.route.pieces), Centerline.of(from_town))
+  Road { farm: purchase.farm, route: purchase.route, line, from_town, journey, began }
+}
+
+fn Road.add_traffic(self, edit journeys_through: Map<StationIndex, Int>) {
+  for piece in @from_town { journeys_through.get_or_insert(piece.to.index(), 0) += 1 }
+}
+
 pub fn Road.end(self) -> Vec2 { place_of(@route.end().peg) }
 
 pub fn Road.last_direction(self) -> Vec2 { stride_of(@route.end().heading).normalize_or_zero() }
@@ -40,14 +55,17 @@ pub fn Road.opens(self) -> F32 { @began + @line.length / pegs_built_per_second }
 
 pub fn Road.length_built(self, time: F32) -> F32 { (time - @began) * pegs_built_per_second }
 
+// The brush's dabs are counted from 1 to 144 and round again, so only unsculpted land has none.
+pub type Dabs = Int where 0 <= it <= dabs_per_round
+
 pub type Sheet {
   pub readonly county: County,
   pub readonly roads: List<Road> = [],
   pub readonly time: F32 = 0,
   pub readonly tracery: Tracery = Tracery(),
   pub readonly last_answered: Size? = none,
+  pub readonly dabs: Dabs = 0,
   clock: F64 = 0,
-  dabs: Size = 0,
   journeys_through: Map<StationIndex, Int> = Map(),
 }
   // The roads that are drawn are made of the pieces that were paid for, each exactly once.
@@ -89,6 +107,21 @@ pub fn Sheet.new(take shire: County) -> Sheet {
   Sheet { county: shire }
 }
 
+// Every road has been open for a while, so it has its fields and its cart.
+pub fn Sheet.restored(take shire: County, bought: [Purchase], dabs: Dabs) -> Sheet {
+  proved require shire.has_bought(bought)
+  claim result.county == shire and result.dabs == dabs
+
+  roads = bought.map(purchase => {
+    new = Road.of(purchase, shire, 0)
+    Road { ..new, began: -new.opens() - seconds_to_settle }
+  })
+
+  var journeys_through = Map<StationIndex, Int>()
+  for road in roads { road.add_traffic(edit journeys_through) }
+  Sheet { county: shire, roads, dabs, journeys_through }
+}
+
 pub fn Sheet.add_farm(edit self, name: Str, peg: Peg) {
   claim @county.farms == old @county.farms + [Farm { name, peg }]
   claim @county.sites() == old @county.sites() + [Farm { name, peg }.site()]
@@ -125,7 +158,7 @@ fn Sheet.pass_time(edit self, seconds: F32) {
 pub fn Sheet.sculpt(edit self, held: Brush, seconds: F32) {
   @pass_time(seconds)
   @county.reshape(held.sculpt(@county.roads, seconds, @dabs))
-  @dabs += 1
+  @dabs = @dabs % dabs_per_round + 1
 }
 
 // Unless a road is being built or there was nothing to do, the farms are nearer to their answers.
@@ -155,10 +188,9 @@ pub fn Sheet.step(edit self, seconds: F32, haste: F32 = 1) {
   farm = answered else return
   @last_answered = farm
   :served(bought) = @county.farms[farm].answer else return
-  from_town = @county.roads.way_to(bought.end())
-  for piece in from_town { @journeys_through.get_or_insert(piece.to.index(), 0) += 1 }
-  (line, journey) = (Centerline.of(bought.pieces), Centerline.of(from_town))
-  @roads.push(Road { farm, route: bought, line, from_town, journey, began: @time })
+  road = Road.of(Purchase { farm, route: bought }, @county, @time)
+  road.add_traffic(edit @journeys_through)
+  @roads.push(road)
 }
 
 // The number of farms whose carts go over a piece.

@@ -10,8 +10,11 @@ import ./orders { Order, differ_only_in_order, first_to_last, keeps_its_terms, r
 import ./places { peg_near }
 import ./sheet { Sheet, stations_surveyed_in }
 
-const first_budget = 50_000
+pub const first_budget = 50_000
 pub const grant_size = 5000
+
+// A farm is at least this many pegs from the town and from any other.
+pub const least_solitude = 3
 
 pub type Refusal = off_the_map | in_the_lake | too_close
 
@@ -52,6 +55,12 @@ pub type World {
 pub fn World.new(seed: Size) -> World {
   country = new_country(seed)
   World { seed, map: Sheet(County(country.land, country.town, first_budget)) }
+}
+
+pub fn World.restored(seed: Size, take map: Sheet) -> World {
+  proved require map.county.sites().all_distinct(site => site.1)
+
+  World { seed, map }
 }
 
 pub fn World.is_busy(self) -> Bool {
@@ -140,7 +149,7 @@ pub fn World.place_farm(edit self, place: Vec2) {
   peg = peg_near(place) else fail Refusal.off_the_map
   shire = @map.county
   if not shire.roads.land.is_dry(peg) { fail Refusal.in_the_lake }
-  if solitude(shire, peg) < 3 { fail Refusal.too_close }
+  if solitude(shire, peg) < least_solitude { fail Refusal.too_close }
   @add_farm(peg)
 }
 

@@ -1,0 +1,134 @@
+// A map as it's kept in the browser, and as it's saved in a file.
+import json { Json }
+import ../country/names { farm_name }
+import ../rules/county { Breach, County, Purchase }
+import ../rules/grid { Peg }
+import ../rules/inspection { Flaw }
+import ../rules/land { Land }
+import ./sheet { Dabs, Sheet }
+import ./world { World, first_budget, grant_size, least_solitude }
+
+// The names come from the seed. The first `answered` farms have had an answer, and the roads are in
+// the order that they were bought.
+pub data SavedMap {
+  seed: Size,
+  settlers_may_come: Bool,
+  budget: Size,
+  town: Peg,
+  farms: List<Peg>,
+  answered: Size,
+  roads: List<Purchase>,
+  dabs: Dabs,
+  land: Land,
+}
+
+pub SavedMap is Json { is_saved = true }
+
+pub type Fault =
+  | not_a_map
+  | town_in_the_water
+  | farms_too_close
+  | flawed_road(farm: Text, flaw: Flaw)
+  | spare_road
+  | overspent
+  | budget_not_granted
+
+// The world has just this land, money, farms and roads.
+pub spec fn SavedMap.describes(self, scene: World) -> Bool {
+  shire = scene.map.county
+  @seed == scene.seed
+    and @land == shire.roads.land
+    and @dabs == scene.map.dabs
+    and @town == shire.roads.town
+    and @budget == shire.budget
+    and @farms == shire.farms.map(farm => farm.peg)
+    and shire.has_answered(@answered)
+    and shire.has_bought(@roads)
+}
+
+pub fn SavedMap.of(scene: World, settlers_may_come: Bool) -> SavedMap {
+  claim result.describes(scene) and result.settlers_may_come == settlers_may_come
+
+  shire = scene.map.county
+  SavedMap {
+    seed: scene.seed,
+    settlers_may_come,
+    budget: shire.budget,
+    town: shire.roads.town,
+    farms: shire.farms.map(farm => farm.peg),
+    answered: shire.farms_answered(),
+    roads: scene.map.roads.map(road => Purchase { farm: road.farm, route: road.route }),
+    dabs: scene.map.dabs,
+    land: shire.roads.land,
+  }
+}
+
+pub fn SavedMap.text(self) -> Text {
+  claim SavedMap.read(result) returns again and again == self
+
+  json.encode(self)
+}
+
+pub fn SavedMap.read(text: Str) -> SavedMap {
+  json.try_decode<SavedMap>(text) else fail Fault.not_a_map
+}
+
+// The roads come back finished, and the farms that have none are still to be surveyed.
+pub fn SavedMap.open(self) -> World {
+  claim if succeeds { @describes(result) and result.rival is none }
+  claim if succeeds {
+    @land.is_dry(@town) and @budget >= 50_000 and (@budget - 50_000) % 5000 == 0
+  }
+
+  if @answered > @farms.size { fail Fault.not_a_map }
+  if not @land.is_dry(@town) { fail Fault.town_in_the_water }
+  if not are_apart(@town, @farms) { fail Fault.farms_too_close }
+
+  sites = List.filled_by(@farms.size, k => (farm_name(@seed, k), @farms[k]))
+  shire = County.restored(copy @land, @town, @budget, sites, @answered, @roads) catch breach {
+    fail match breach {
+      :flawed_road(farm, flaw) => Fault.flawed_road(farm_name(@seed, farm), flaw)
+      :spare_road => Fault.spare_road
+      :overspent => Fault.overspent
+    }
+  }
+
+  if @budget < first_budget or (@budget - first_budget) % grant_size != 0 {
+    fail Fault.budget_not_granted
+  }
+
+  World.restored(@seed, Sheet.restored(shire, @roads, @dabs))
+}
+
+fn are_apart(town: Peg, farms: [Peg]) -> Bool {
+  claim if result { farms.all_distinct(peg => peg) }
+
+  least = least_solitude * least_solitude
+  for k, peg in farms {
+    if peg.squared_distance(town) < least { return false }
+    if farms[..k].any(earlier => peg.squared_distance(earlier) < least) { return false }
+  }
+
+  true
+}
+
+pub fn Fault.reason(self) -> Text {
+  match self {
+    :not_a_map => "It isn't a whole map."
+    :town_in_the_water => "Its town is in the water."
+    :farms_too_close => "One of its farms is too close to a neighbor."
+    :flawed_road(farm, flaw) => "The road to {farm} {in_words(flaw)}."
+    :spare_road => "It has a road that no farm was waiting for."
+    :overspent => "It spends more than its budget."
+    :budget_not_granted => "Its budget isn't one that grants could have made."
+  }
+}
+
+table in_words(flaw: Flaw) -> Str {
+  :too_steep         => "is too steep"
+  :turns_too_tightly => "turns too tightly"
+  :in_the_water      => "is in the water"
+  :joined_to_nothing => "has a piece that's joined to nothing"
+  :ends_elsewhere    => "ends somewhere else"
+  :not_on_offer      => "has a piece that couldn't have been built there"
+}

@@ -1,0 +1,134 @@
+import shading { Vec2, vec2 }
+import ../country/brush { Brush, Effect }
+import ../rules/islands { island, town }
+import ./carts { cart_on }
+import ./report { Report }
+
+// There's a river and a ridge. Each of the two pillars takes a spiral, and there's only money for
+// one of them.
+fn rugged() -> World {
+  country = island(13, 7, peg => match (peg.x, peg.y) {
+    (3, _) => -50
+    (6, _) => 300
+    (11, 1) | (11, 5) => 1700
+    else => 50 + peg.y
+  })
+
+  World.restored(7, Sheet(County(country, town, first_budget)))
+}
+
+fn finish(edit scene: World) {
+  while scene.is_busy() { scene.step(0.1) }
+}
+
+fn settled() -> World {
+  var scene = rugged()
+  for place in [vec2(8, 3), vec2(11, 1), vec2(11, 5), vec2(1, 5)] { scene.place_farm(place) }
+  finish(edit scene)
+  scene
+}
+
+fn reopened(scene: World) -> World { SavedMap.read(SavedMap.of(scene, false).text()).open() }
+
+test "roads come back finished, with their carts and their traffic, and a short farm is surveyed" {
+  before = settled()
+  var after = reopened(before)
+  expect after.map.county.roads == before.map.county.roads and not after.map.is_building()
+  expect after.map.roads.all(road => road.opens() <= after.map.time - 3.99)
+  expect after.map.roads.any(road => cart_on(road, after.map.time) is not none)
+  expect before.map.county.roads.pieces.all(
+    piece => after.map.traffic(piece) == before.map.traffic(piece)
+  )
+  expect after.map.county.next_farm() == 2
+  finish(edit after)
+  expect Report.of(after.map).farms == Report.of(before.map).farms
+  expect after.map.county.farms.map(farm => farm.is_refused()) == [false, false, true, false]
+}
+
+test "a map is blank when it comes back just if it was blank" {
+  var scene = rugged()
+  expect reopened(scene).map.is_blank()
+  for _ in 0..each(1, 144, 145) { scene.step(0.01, Brush { at: vec2(9, 4), effect: :raise }) }
+  expect not reopened(scene).map.is_blank()
+}
+
+type Event = farm(u8, u8) | pillar(Bool) | grant | sculpt(u8, u8, Effect) | wait(u8) | settle
+
+fn spot(x: u8, y: u8) -> Vec2 { vec2(F32(x % 13), F32(y % 7)) }
+
+fn live_through(edit scene: World, events: [Event]) {
+  for event in events {
+    match event {
+      :farm(x, y) => scene.place_farm(spot(x, y)) catch _ { continue }
+      :pillar(is_north) => scene.place_farm(vec2(11, if is_north { 1 } else { 5 })) catch _ {
+        continue
+      }
+      :grant => scene.grant()
+      :sculpt(x, y, effect) => scene.step(0.1, Brush { at: spot(x, y), effect })
+      :wait(frames) => for _ in 0..frames { scene.step(0.02) }
+      :settle => finish(edit scene)
+    }
+  }
+}
+
+// A survey begins again when a map comes back, so what follows waits for the answers each time.
+test "a map that's kept at any moment comes back, and buys the roads that it would have" (
+  before: [Event; 6],
+  after: [Event; 3],
+) {
+  set_time_limit(240s)
+  var one = rugged()
+  live_through(edit one, before)
+  var other = reopened(one)
+  expect SavedMap.of(other, false) == SavedMap.of(one, false)
+  for event in [Event.settle] + after[..] {
+    live_through(edit one, [event, :settle])
+    live_through(edit other, [event, :settle])
+    expect other.map.county.roads == one.map.county.roads
+    expect other.map.county.farms == one.map.county.farms
+  }
+}
+
+fn reason_against(saved: SavedMap) -> Text {
+  _ = SavedMap.read(saved.text()).open() catch fault { return fault.reason() }
+  "It opens."
+}
+
+test "a map that breaks a rule is refused, and the reason names the rule" {
+  saved = SavedMap.of(settled(), false)
+  expect reason_against(SavedMap { ..saved, budget: 55_000 }) == "It opens."
+  expect reason_against(SavedMap { ..saved, budget: 1000 }) == "It spends more than its budget."
+  expect reason_against(SavedMap { ..saved, budget: each(45_000, 50_001) })
+    == "Its budget isn't one that grants could have made."
+  expect reason_against(SavedMap { ..saved, answered: 5 }) == "It isn't a whole map."
+  expect reason_against(SavedMap { ..saved, answered: 3 })
+    == "It has a road that no farm was waiting for."
+  expect reason_against(SavedMap { ..saved, town: Peg { x: 3, y: 1 } })
+    == "Its town is in the water."
+  expect reason_against(SavedMap { ..saved, town: Peg { x: 0, y: 0 } })
+    == "The road to Hawkside has a piece that's joined to nothing."
+  expect reason_against(SavedMap { ..saved, farms: [Peg { x: 8, y: 4 }] + saved.farms[1..] })
+    == "The road to Hawkside ends somewhere else."
+  for neighbor in [town, saved.farms[1], Peg { x: 6, y: 1 }] {
+    expect reason_against(SavedMap { ..saved, farms: saved.farms + [neighbor] })
+      == "One of its farms is too close to a neighbor."
+  }
+}
+
+test "text that isn't a whole map is refused" {
+  whole = SavedMap.of(settled(), false).text()
+  for text in ["", "\{}", "[]", "null", whole[..whole.size / 2], whole[..whole.size - 1]] {
+    expect SavedMap.read(text) fails Fault.not_a_map
+  }
+
+  for (from, to) in [
+    (`"heights":[50,`, `"heights":[`),
+    (`"heights":[50,`, `"heights":[5001,`),
+    (`"x":8,`, `"x":128,`),
+    (`"price":`, `"price":-`),
+    (`"seed":7`, `"seed":1e99`),
+    (`"answered":4,`, ""),
+  ] {
+    expect SavedMap.read(whole.replace(from, to)) fails Fault.not_a_map
+  }
+}
