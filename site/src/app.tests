@@ -265,14 +265,6 @@ test "a mountain that was raised isn't given up for a new country without asking
   expect tab.is_visible("Wethermere")
 }
 
-test "a reload asks before it loses a farm" {
-  set_time_limit(8m)
-  tab = open_unlit_map()
-  hold_on(tab, on_a_meadow)
-  tab.reload()
-  expect tab.browser_messages() == ["Leave site?"]
-}
-
 // This is whether New country asks first, and whether a reload does.
 fn asks_before_leaving(tab: BrowserTab) -> (Bool, Bool) {
   tab.click("New country")
@@ -283,13 +275,13 @@ fn asks_before_leaving(tab: BrowserTab) -> (Bool, Bool) {
   (has_dialog, tab.browser_messages() == ["Leave site?"])
 }
 
-test "each way of leaving asks first once any tool has been used, and not before" {
+test "New country asks first once any tool has been used, and not before, and a reload never does" {
   set_time_limit(8m)
   (tool, is_used) = (each(Tool.all), each(true, false))
   tab = open_unlit_map()
   tab.click(tool.label)
   if is_used { hold_on(tab, on_a_meadow) }
-  expect asks_before_leaving(tab) == (is_used, is_used)
+  expect asks_before_leaving(tab) == (is_used, false)
 }
 
 test "the same farms in another order are drawn beside the first map, and priced" {

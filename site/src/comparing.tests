@@ -1,44 +1,9 @@
 // What the page says of two orders, in the country that it opens with.
-import shading { Vec2, vec2 }
+import shading { vec2 }
 import test_tabs { BrowserTab, becomes_true, css, wait }
-import ./looking { open_unlit_map, our_map, pixel_of, tap }
+import ./playing { await_answers, open_with, place, sculpt, the_six, the_three }
 
 with test_tabs
-
-const the_three = [vec2(64, 80), vec2(37, 5), vec2(55, 20)]
-const the_six = [vec2(80, 24), vec2(30, 70), vec2(64, 80), vec2(100, 32), vec2(37, 5), vec2(90, 85)]
-
-fn await_answers(tab: BrowserTab) {
-  wait(200ms)
-  expect becomes_true(300s, () => tab.count(css(".ledger td", text: "waiting")) == 0)
-}
-
-fn place(tab: BrowserTab, farms: [Vec2]) {
-  for farm in farms {
-    tap(tab, farm)
-    await_answers(tab)
-  }
-}
-
-// The window is tall, so that the notice about WebGPU doesn't cover the map.
-fn open_with(farms: [Vec2]) -> BrowserTab {
-  tab = open_unlit_map()
-  tab.resize(1390, 1200)
-  tab.set_frame_rate(10)
-  wait(200ms)
-  place(tab, farms)
-  tab
-}
-
-fn dig(tab: BrowserTab, spot: Vec2) {
-  tab.click("Lower")
-  (x, y) = pixel_of(tab, spot)
-  tab.point_at(our_map, x, y)
-  tab.pointer_down()
-  wait(2s)
-  tab.pointer_up()
-  tab.click("Farm")
-}
 
 fn grant_twice(tab: BrowserTab) {
   for _ in 0..2 { tab.click("Grant 5,000") }
@@ -108,7 +73,7 @@ test "my own order costs the same as mine, though I granted money while comparin
 test "my own order costs the same as mine, though I dug between two farms" {
   set_time_limit(20m)
   tab = open_with([vec2(80, 24)])
-  dig(tab, vec2(90, 28))
+  sculpt(tab, "Lower", vec2(90, 28))
   place(tab, [vec2(100, 32)])
   tab.click("Compare with another order")
   wait(200ms)
@@ -148,7 +113,7 @@ test "on any desktop, the outlays and a verdict that mentions sculpting are in s
   tab = open_with([
     vec2(80, 24), vec2(62, 56), vec2(66, 36), vec2(84, 52), vec2(56, 54), vec2(75, 48),
   ])
-  dig(tab, vec2(68, 27))
+  sculpt(tab, "Lower", vec2(68, 27))
   tab.click("Compare with another order")
   expect await_verdict(tab).contains("Sculpting") and our_column(tab).size == 6
   for width in [1280, 1390, 1920, 2560] {

@@ -1,14 +1,15 @@
 // Runs the world. It's large and changes at every frame, so it isn't in a var: the views send it
 // commands, and it sends them reports.
-import router
 import shading { Vec2 }
 import widgets/toasts
 import ../country/names
 import ../world/orders { Order }
 import ../world/report { Report }
+import ../world/saved_map { SavedMap }
 import ../world/verdict { Findings }
 import ../world/world { Refusal, World }
 import ./hand
+import ./keeping
 import ./screen
 
 pub type Command =
@@ -26,12 +27,17 @@ pub var town_name = ""
 pub var settlers_may_come = true
 var inbox: List<Command> = []
 
+// The map as of the last frame. This lets it be kept between frames, which a hidden tab never gets.
+var latest: SavedMap? = none
+
 pub fn send(command: Command) { @inbox.push(command) }
 
 pub fn invite_settlers(may_come: Bool) { @settlers_may_come = may_come }
 
 task play {
-  var scene = World(1), last_frame = await Window.next_frame()
+  (opening, may_come) = keeping.bring_back() else (World(1), true)
+  @settlers_may_come = may_come
+  var scene = opening, last_frame = await Window.next_frame()
   loop {
     now = await Window.next_frame()
     for command in replace(edit @inbox, []) { obey(edit scene, command) }
@@ -39,16 +45,30 @@ task play {
     // A hidden tab gets no frames, so the gap is limited.
     advance(edit scene, F32(min(now - last_frame, 100.0) / 1000.0))
     last_frame = now
+    record(scene)
     publish(scene)
     screen.draw(scene)
   }
 }
 
-// Nothing is saved, so a reload or a closed tab would lose the map.
-task guard_the_map {
-  run while @ours?.is_blank == false
+// A farm, a road or a grant is kept before it's shown.
+fn record(scene: World) {
+  has_grown = @latest?.is_abreast_of(scene) != true
+  if has_grown or hand.held_brush() is not none { @latest = SavedMap.of(scene, @settlers_may_come) }
+  if has_grown { keep() }
+}
 
-  await router.ask_before_leaving("Leave this country?")
+// A brush stroke is kept when it ends.
+task keep_between_strokes {
+  run while hand.held_brush() is none
+  restart on @settlers_may_come
+
+  keep()
+}
+
+fn keep() {
+  if edit @latest is some(saved) { saved.settlers_may_come = @settlers_may_come }
+  if @latest is some(saved) { keeping.keep(saved) }
 }
 
 // Settlers stop coming as soon as the person does something to the map.
@@ -73,7 +93,7 @@ fn obey(edit scene: World, command: Command) {
       scene.place_farm(place) catch refusal { toasts.show(explain(refusal)) }
     }
     :grant => scene.grant()
-    :new_country(seed) => scene = World(seed)
+    :new_country(seed) => (scene, @latest) = (World(seed), none)
     :compare(order, seed) => {
       @settlers_may_come = false
       scene.compare(order, seed)

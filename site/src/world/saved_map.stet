@@ -63,6 +63,14 @@ pub fn SavedMap.of(scene: World, settlers_may_come: Bool) -> SavedMap {
   }
 }
 
+// Farms, answers, roads and money are only ever added, so counting them shows whether the world
+// that this was made of has changed, other than by sculpting.
+pub fn SavedMap.is_abreast_of(self, scene: World) -> Bool {
+  shire = scene.map.county
+  (@farms.size, @answered, @roads.size, @budget)
+    == (shire.farms.size, shire.farms_answered(), scene.map.roads.size, shire.budget)
+}
+
 pub fn SavedMap.text(self) -> Text {
   claim SavedMap.read(result) returns again and again == self
 

@@ -1,0 +1,130 @@
+// What the browser keeps of a map, in the country that the page opens with.
+import shading { vec2 }
+import test_tabs { BrowserTab, becomes_true, css, open_blank_tab, wait }
+import ./looking { our_map, pixel_of, tap }
+import ./playing { await_answers, money, open_with, place, prices, reload, sculpt, the_six }
+import ./rules/grid { Peg }
+import ./world/saved_map { SavedMap }
+import ./world/world { World }
+
+with test_tabs
+
+fn kept(tab: BrowserTab) -> SavedMap {
+  SavedMap.read(tab.stored(:local, "map") else panic("nothing is kept"))
+}
+
+test "six farms come back through two reloads, and the short one is served after three grants" {
+  set_time_limit(20m)
+  tab = open_with(the_six[..3])
+  reload(tab)
+  for _ in 0..20 {
+    expect not tab.has_text(css(".news"), "Surveying")
+    wait(200ms)
+  }
+
+  expect prices(tab) == ["1,511", "2,763", "25,269"] and not tab.is_checked("Let settlers come")
+  expect money(tab) == "20,457 crowns left of 50,000"
+
+  place(tab, the_six[3..])
+  reload(tab)
+  expect tab.texts(css(".news")) == ["Surveying for Birkbeck…"]
+  await_answers(tab)
+  expect prices(tab)[3..] == ["4,934", "14,237 short", "4,969"]
+
+  for _ in 0..3 { tab.click("Grant 5,000") }
+  await_answers(tab)
+  expect prices(tab)[4] == "24,791" and money(tab) == "763 crowns left of 65,000"
+  expect tab.browser_messages().is_empty()
+}
+
+fn after_a_hill(is_reloaded: Bool) -> SavedMap {
+  tab = open_with([vec2(80, 24)])
+  before = kept(tab)
+  sculpt(tab, "Raise", vec2(66, 30))
+  if is_reloaded { reload(tab) }
+  hill = Peg { x: 66, y: 30 }
+  expect kept(tab).land.height(hill) > before.land.height(hill) + 300
+  expect kept(tab).roads == before.roads and prices(tab) == ["1,511"]
+
+  place(tab, [vec2(100, 32)])
+  after = kept(tab)
+  tab.store(:local, "map", none)
+  tab.close()
+  after
+}
+
+test "a hill comes back, and the next farm gets the road that it would have without the reload" {
+  set_time_limit(20m)
+  reloaded = after_a_hill(true)
+  expect reloaded.roads.size == 2 and reloaded == after_a_hill(false)
+}
+
+test "a stroke is kept the moment that it ends, and New country still asks before it's lost" {
+  set_time_limit(8m)
+  tab = open_with([])
+  before = kept(tab)
+  tab.click("Raise")
+  (x, y) = pixel_of(tab, vec2(66, 30))
+  tab.point_at(our_map, x, y)
+  tab.pointer_down()
+  wait(2s)
+  expect kept(tab) == before
+  tab.pointer_up()
+  reload(tab)
+  expect kept(tab).land != before.land
+  tab.click("New country")
+  expect tab.is_visible("Leave this country?")
+}
+
+test "a reload during the survey, and another while the road creeps, leave one farm and one road" {
+  set_time_limit(20m)
+  tab = open_with([])
+  tap(tab, vec2(64, 80))
+  wait(1s)
+  reload(tab)
+  expect prices(tab) == ["waiting"]
+  expect becomes_true(300s, () => prices(tab) == ["27,882"])
+  reload(tab)
+  expect prices(tab) == ["27,882"] and money(tab) == "22,118 crowns left of 50,000"
+
+  // The next survey would have to wait for a road that wasn't finished.
+  tap(tab, vec2(80, 24))
+  wait(200ms)
+  expect tab.texts(css(".news")) == ["Surveying for Ashthwaite…"] and kept(tab).roads.size == 1
+}
+
+test "a grant, a new country and the settlers' switch are kept, and a comparison isn't" {
+  set_time_limit(8m)
+  tab = open_with([])
+  tab.click("New country")
+  wait(200ms)
+  town = tab.texts(css(".label"))
+  tab.click("Grant 5,000")
+  wait(200ms)
+  tab.click("Let settlers come")
+  reload(tab)
+  expect tab.texts(css(".label")) == town and town != ["Wethermere"]
+  expect tab.is_checked("Let settlers come") and money(tab) == "55,000 crowns left of 55,000"
+
+  expect becomes_true(120s, () => prices(tab).size == 2)
+  tab.click("Compare with another order")
+  wait(200ms)
+  expect tab.count(css("canvas")) == 2
+  reload(tab)
+  expect tab.count(css("canvas")) == 1 and prices(tab).size == 2
+}
+
+test "a kept map that can't be read, or that breaks a rule, gives way to a first visit" {
+  set_time_limit(8m)
+  forged = SavedMap { ..SavedMap.of(World(5), false), budget: 1000 }
+  (text, reason) = each(
+    (Text("\{"), "It isn't a whole map."),
+    (forged.text(), "Its budget isn't one that grants could have made."),
+  )
+  tab = open_blank_tab()
+  tab.store(:local, "map", text)
+  tab.visit("/")
+  wait(1s)
+  expect tab.is_visible("The kept map couldn't be opened. {reason}")
+  expect tab.texts(css(".label")) == ["Wethermere", "Thornfold"]
+}

@@ -1,0 +1,51 @@
+// Helpers for the tests that play through a map, and read the panel.
+import shading { Vec2, vec2 }
+import test_tabs { BrowserTab, becomes_true, css, wait }
+import ./looking { open_unlit_map, our_map, pixel_of, tap }
+
+pub const the_three = [vec2(64, 80), vec2(37, 5), vec2(55, 20)]
+pub const the_six = [
+  vec2(80, 24), vec2(30, 70), vec2(64, 80), vec2(100, 32), vec2(37, 5), vec2(90, 85),
+]
+
+pub fn await_answers(tab: BrowserTab) {
+  wait(200ms)
+  expect becomes_true(300s, () => tab.count(css(".ledger td", text: "waiting")) == 0)
+}
+
+pub fn place(tab: BrowserTab, farms: [Vec2]) {
+  for farm in farms {
+    tap(tab, farm)
+    await_answers(tab)
+  }
+}
+
+// The window is tall, so that the notice about WebGPU doesn't cover the map.
+pub fn open_with(farms: [Vec2]) -> BrowserTab {
+  tab = open_unlit_map()
+  tab.resize(1390, 1200)
+  tab.set_frame_rate(10)
+  wait(200ms)
+  place(tab, farms)
+  tab
+}
+
+pub fn sculpt(tab: BrowserTab, tool: Str, spot: Vec2) {
+  tab.click(tool)
+  (x, y) = pixel_of(tab, spot)
+  tab.point_at(our_map, x, y)
+  tab.pointer_down()
+  wait(2s)
+  tab.pointer_up()
+  tab.click("Farm")
+}
+
+pub fn reload(tab: BrowserTab) {
+  tab.reload()
+  wait(200ms)
+}
+
+// What each farm's road cost, or why it has none.
+pub fn prices(tab: BrowserTab) -> List<Text> { tab.texts(css(".ledger td:nth-child(2)")) }
+
+pub fn money(tab: BrowserTab) -> Text { tab.texts(css(".budget h2"))[0] }
