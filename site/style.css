@@ -64,6 +64,7 @@ h1 span { display: block; font-size: 18px; font-style: italic; font-weight: norm
 .tools { display: grid; gap: 6px; }
 .tools .segmented { display: flex; width: auto; }
 .tools button { flex: auto; gap: 4px; padding-inline: 6px; }
+.lapse { display: block; margin: 0; padding: 8px 12px; }
 .news { min-height: 4.2em; padding-left: 12px; border-left: 3px solid #5b3fa8; font: italic 15px / 1.4 var(--serif); }
 .news small { display: block; margin-top: 6px; font: 12px / 1.4 var(--font-sans); }
 

@@ -4,7 +4,7 @@ import widgets/dialog
 import widgets/toasts
 import ./page/accounts { Budget, Ledger }
 import ./page/comparison { CompareButton, Comparison }
-import ./page/controls { Beginnings, Tools }
+import ./page/controls { Beginnings, KeepingNotice, Tools }
 import ./page/map_view { Key, MapView }
 import ./page/screen
 import ./page/session
@@ -42,6 +42,7 @@ view Panel(ours: Report) {
     if session.theirs is some(theirs) {
       <Comparison ours={ours} theirs={theirs}/>
     } else {
+      <KeepingNotice/>
       <Tools/>
       <p class="news" role="status">{ours.news}</p>
       <Budget facts={ours}/>

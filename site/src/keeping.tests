@@ -1,9 +1,12 @@
 // What the browser keeps of a map, in the country that the page opens with.
 import shading { vec2 }
-import test_tabs { BrowserTab, becomes_true, css, open_blank_tab, wait }
+import test_tabs { BrowserTab, becomes_true, css, open_blank_tab, open_tab, wait }
 import ./looking { our_map, pixel_of, tap }
-import ./playing { await_answers, money, open_with, place, prices, reload, sculpt, the_six }
+import ./playing {
+  await_answers, made_tall, money, open_with, place, prices, reload, sculpt, the_six,
+}
 import ./rules/grid { Peg }
+import ./world/places { peg_near }
 import ./world/saved_map { SavedMap }
 import ./world/world { World }
 
@@ -127,4 +130,68 @@ test "a kept map that can't be read, or that breaks a rule, gives way to a first
   wait(1s)
   expect tab.is_visible("The kept map couldn't be opened. {reason}")
   expect tab.texts(css(".label")) == ["Wethermere", "Thornfold"]
+}
+
+const overtaken = "Your map isn't being kept. Another tab has changed the kept map."
+
+fn warnings(tab: BrowserTab) -> List<Text> { tab.texts(css(".lapse")) }
+
+test "once another tab has changed the kept map, this one says so, goes on, and keeps nothing" {
+  set_time_limit(20m)
+  first = open_with([vec2(80, 24)])
+  second = made_tall(open_tab("/"))
+  expect prices(second) == ["1,511"] and warnings(first).is_empty() and warnings(second).is_empty()
+
+  place(first, [vec2(30, 70)])
+  expect warnings(second) == [overtaken]
+  place(second, [vec2(100, 32)])
+  expect prices(second) == ["1,511", "4,934"] and warnings(first).is_empty()
+
+  third = made_tall(open_tab("/"))
+  expect prices(third) == ["1,511", "2,763"] and money(third) == "45,726 crowns left of 50,000"
+  reload(second)
+  expect second.browser_messages() == ["Leave site?"]
+  expect prices(second) == ["1,511", "2,763"] and warnings(second).is_empty()
+}
+
+test "of several tabs that change the map in the same frame, just one goes on keeping it" {
+  set_time_limit(8m)
+  tabs = [open_with([]), made_tall(open_tab("/")), made_tall(open_tab("/"))]
+  for k, tab in tabs { tap(tab, the_six[k]) }
+  wait(1s)
+  expect tabs.count(tab => warnings(tab) == [overtaken]) == 2
+  for k, tab in tabs {
+    expect warnings(tab).is_empty() == (kept(tab).farms.last() == peg_near(the_six[k]))
+  }
+}
+
+test "a tab that never heard of another's change doesn't write over it, and warns while comparing" {
+  set_time_limit(8m)
+  tab = open_with([])
+  theirs = SavedMap.of(World(5), false)
+  tab.store(:local, "map", theirs.text(), is_heard: false)
+  for farm in the_six[..2] { tap(tab, farm) }
+  wait(200ms)
+  tab.click("Compare with another order")
+  wait(200ms)
+  expect warnings(tab) == [overtaken] and kept(tab) == theirs
+}
+
+test "with storage full, the page warns at the next farm, until there's room to keep it again" {
+  set_time_limit(8m)
+  tab = open_with([])
+  tab.set_storage_full(true)
+  wait(200ms)
+  expect warnings(tab).is_empty()
+  place(tab, [vec2(80, 24)])
+  expect warnings(tab)
+    == ["Your map isn't being kept. This browser's storage is full, or turned off."]
+
+  has_room = each(true, false)
+  tab.set_storage_full(not has_room)
+  tab.click("Grant 5,000")
+  wait(200ms)
+  expect warnings(tab).is_empty() == has_room
+  reload(tab)
+  expect tab.browser_messages().is_empty() == has_room and prices(tab).is_empty() != has_room
 }

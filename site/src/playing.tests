@@ -20,13 +20,17 @@ pub fn place(tab: BrowserTab, farms: [Vec2]) {
   }
 }
 
-// The window is tall, so that the notice about WebGPU doesn't cover the map.
 pub fn open_with(farms: [Vec2]) -> BrowserTab {
-  tab = open_unlit_map()
+  tab = made_tall(open_unlit_map())
+  place(tab, farms)
+  tab
+}
+
+// The window is tall, so that the notice about WebGPU doesn't cover the map.
+pub fn made_tall(tab: BrowserTab) -> BrowserTab {
   tab.resize(1390, 1200)
   tab.set_frame_rate(10)
   wait(200ms)
-  place(tab, farms)
   tab
 }
 

@@ -4,6 +4,7 @@ import extra/sortable { Sortable }
 import ../world/orders { Order }
 import ../world/report { Report }
 import ./accounts { Budget }
+import ./controls { KeepingNotice }
 import ./hand
 import ./session
 
@@ -38,6 +39,7 @@ pub view Comparison(ours: Report, theirs: Report) {
     <Budget facts={ours}/>
   </section>
   <section class="comparison" aria-label="The other order">
+    <KeepingNotice/>
     <div class="orders">
       for order in Order.all {
         <button class="small" on.click={compare(order)}>{order.label}</button>

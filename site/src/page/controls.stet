@@ -2,6 +2,7 @@
 import icons { Icon }
 import widgets/dialog
 import ./hand { Tool }
+import ./keeping
 import ./session
 
 table icon_for(tool: Tool) -> icons.Drawing {
@@ -54,4 +55,12 @@ pub view Beginnings(is_blank: Bool) {
       <Icon name={icons.dices}/>"New country"
     </button>
   </footer>
+}
+
+pub view KeepingNotice() {
+  if keeping.lapse is some(lapse) {
+    <p class="alert warning lapse" role="alert">
+      <b>"Your map isn't being kept."</b>" {lapse.reason}"
+    </p>
+  }
 }

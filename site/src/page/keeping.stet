@@ -1,9 +1,19 @@
 // Keeps the map in the browser, from one visit to the next.
+import router
+import storage
 import widgets/toasts
 import ../world/saved_map { SavedMap }
 import ../world/world { World }
 
 const key = "map"
+
+pub table Lapse | reason: Str {
+  another_tab | "Another tab has changed the kept map."
+  no_room | "This browser's storage is full, or turned off."
+}
+
+// Why the map isn't being kept, if it isn't.
+pub var lapse: Lapse? = none
 
 // What the browser held when this tab last read or wrote it.
 var stored: Text? = none
@@ -22,6 +32,24 @@ pub fn bring_back() -> (World, Bool)? {
 }
 
 pub fn keep(saved: SavedMap) {
+  // Another tab's map is never written over, even if this tab hasn't heard of it yet.
+  claim never uses Storage.set except [Storage.set_if_unchanged]
+
+  if @lapse == :another_tab { return }
   text = saved.text()
-  if text != @stored and Storage.set(:local, key, text) { @stored = text }
+  if text == @stored or Storage.set_if_unchanged(:local, key, @stored, text) { @stored = text }
+  @lapse = if @stored == text { none } else { :no_room }
+  look_for_another_tab()
+}
+
+live other_tabs = storage.watch(key, on.outside_change: look_for_another_tab())
+
+fn look_for_another_tab() {
+  if Storage.get(:local, key) != @stored { @lapse = :another_tab }
+}
+
+task guard_the_map {
+  run while @lapse is not none
+
+  await router.ask_before_leaving("Leave this country?")
 }
