@@ -5,6 +5,7 @@ import widgets/toasts
 import ./page/accounts { Budget, Ledger }
 import ./page/comparison { CompareButton, Comparison }
 import ./page/controls { Beginnings, KeepingNotice, Tools }
+import ./page/copies { Copies }
 import ./page/map_view { Key, MapView }
 import ./page/screen
 import ./page/session
@@ -51,7 +52,8 @@ view Panel(ours: Report) {
     if session.theirs is none {
       <Key/>
       <CompareButton ours={ours}/>
-      <Beginnings is_blank={ours.is_blank}/>
+      <Copies/>
+      <Beginnings/>
     }
   </aside>
 }

@@ -146,6 +146,8 @@ test "once another tab has changed the kept map, this one says so, goes on, and 
   expect warnings(second) == [overtaken]
   place(second, [vec2(100, 32)])
   expect prices(second) == ["1,511", "4,934"] and warnings(first).is_empty()
+  second.click("Save a copy")
+  expect SavedMap.read(second.downloads()[0].text()).farms.last() == Peg { x: 100, y: 32 }
 
   third = made_tall(open_tab("/"))
   expect prices(third) == ["1,511", "2,763"] and money(third) == "45,726 crowns left of 50,000"

@@ -53,3 +53,9 @@ pub fn reload(tab: BrowserTab) {
 pub fn prices(tab: BrowserTab) -> List<Text> { tab.texts(css(".ledger td:nth-child(2)")) }
 
 pub fn money(tab: BrowserTab) -> Text { tab.texts(css(".budget h2"))[0] }
+
+pub fn choose_file(tab: BrowserTab, contents: [u8]) {
+  tab.add_file("chosen.json", "application/json", contents)
+  tab.type(css("input[type=file]"), "chosen.json")
+  wait(300ms)
+}

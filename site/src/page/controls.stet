@@ -25,20 +25,20 @@ pub view Tools() {
   </section>
 }
 
-pub view Beginnings(is_blank: Bool) {
+// Asks before the map is replaced, unless it's blank.
+pub fn may_leave() -> Bool {
+  session.ours?.is_blank == true or await dialog.confirm(
+    "Leave this country?",
+    detail: "Its mountains, farms and roads will be lost.",
+    accept: "Leave",
+  )
+}
+
+pub view Beginnings() {
   action start_again() {
     skip if running
 
-    if not is_blank
-        and not await dialog.confirm(
-          "Leave this country?",
-          detail: "Its mountains, farms and roads will be lost.",
-          accept: "Leave",
-        ) {
-      return
-    }
-
-    session.send(:new_country(2 + Random.below(1_000_000)))
+    if await may_leave() { session.send(:new_country(2 + Random.below(1_000_000))) }
   }
 
   <footer class="row">

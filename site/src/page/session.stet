@@ -16,6 +16,7 @@ pub type Command =
   | place_farm(Vec2)
   | grant
   | new_country(seed: Size)
+  | open(scene: World, settlers_may_come: Bool)
   | compare(order: Order, seed: Size)
   | move_rival_farm(from: Size, to: Size)
   | stop_comparing
@@ -67,9 +68,10 @@ task keep_between_strokes {
 }
 
 fn keep() {
-  if edit @latest is some(saved) { saved.settlers_may_come = @settlers_may_come }
-  if @latest is some(saved) { keeping.keep(saved) }
+  if saved_map() is some(saved) { keeping.keep(saved) }
 }
+
+pub fn saved_map() -> SavedMap? { SavedMap { ..try @latest, settlers_may_come: @settlers_may_come } }
 
 // Settlers stop coming as soon as the person does something to the map.
 fn advance(edit scene: World, seconds: F32) {
@@ -83,8 +85,8 @@ fn advance(edit scene: World, seconds: F32) {
 }
 
 fn obey(edit scene: World, command: Command) {
-  claim command is :new_country(_) or scene.map.county.follows(old scene.map.county)
-  claim command is :new_country(_) | :grant
+  claim command is :new_country(_) | :open(_, _) or scene.map.county.follows(old scene.map.county)
+  claim command is :new_country(_) | :open(_, _) | :grant
     or scene.map.county.budget == old scene.map.county.budget
 
   match command {
@@ -94,6 +96,7 @@ fn obey(edit scene: World, command: Command) {
     }
     :grant => scene.grant()
     :new_country(seed) => (scene, @latest) = (World(seed), none)
+    :open(other, may_come) => (scene, @latest, @settlers_may_come) = (other, none, may_come)
     :compare(order, seed) => {
       @settlers_may_come = false
       scene.compare(order, seed)

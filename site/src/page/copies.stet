@@ -1,0 +1,47 @@
+// Saving the map in a file, and opening one.
+import uploads
+import widgets/toasts
+import ../world/saved_map { Fault, SavedMap }
+import ../world/world { World }
+import ./controls { may_leave }
+import ./session
+
+fn save_a_copy() {
+  saved = session.saved_map() else return
+  Files.download(Files.from_bytes("{session.town_name}.json", "application/json", saved.text()))
+}
+
+fn read_map(file: File) -> (World, Bool) {
+  saved = SavedMap.read(await Files.read_text(file) else fail Fault.not_a_map)
+  (saved.open(), saved.settlers_may_come)
+}
+
+var chosen: File? = none
+
+// This isn't an action, because the button's field is replaced once it has been used, and a
+// question that it had led to would be withdrawn.
+task open_a_map {
+  restart on @chosen
+
+  file = @chosen else return
+  (scene, settlers_may_come) = await read_map(file) catch fault {
+    toasts.show("That file couldn't be opened. {fault.reason()}", kind: :error, duration: 10s)
+    return
+  }
+
+  if await may_leave() { session.send(:open(scene, settlers_may_come)) }
+}
+
+pub view Copies() {
+  <div class="copies">
+    <button class="small" on.click={save_a_copy()}>"Save a copy"</button>
+    <uploads.FileButton
+      class="small"
+      accept=".json"
+      multiple={false}
+      on.files={@chosen = value.first()}
+    >
+      "Open a map"
+    </uploads.FileButton>
+  </div>
+}
