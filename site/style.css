@@ -59,7 +59,12 @@ aside {
   background: #faf6ec;
 }
 aside > * { flex: none; margin: 0; }
-h1 { font-size: 28px; line-height: 1.1; }
+.masthead, .way-back { display: flex; align-items: center; justify-content: space-between; gap: 8px; }
+.way-back { flex-wrap: wrap; }
+.way-back > button { flex: auto; }
+.zoom { flex: none; }
+.zoom > * { position: static; }
+h1 { margin: 0; font-size: 28px; line-height: 1.1; }
 h1 span { display: block; font-size: 18px; font-style: italic; font-weight: normal; }
 .tools { display: grid; gap: 6px; }
 .tools .segmented { display: flex; width: auto; }
@@ -115,7 +120,7 @@ aside > .ledger { flex: 1 1 0; min-height: 150px; }
   .comparing { grid-template: minmax(0, 1fr) max(240px, 30dvh) / minmax(0, 1fr); }
   .comparing aside { flex-direction: row; gap: 32px; border-left: none; border-top: 1px solid var(--rule); }
   .comparing aside > * { flex: 1 1 0; min-width: 0; align-content: start; }
-  .comparing h1 { display: none; }
+  .comparing .masthead { display: none; }
 }
 
 /* Where there's room, the verdict has a column of its own, so that it can't push the outlays down. */

@@ -1,15 +1,13 @@
 // The page: one map or two, and a panel. page/session.stet runs the world that they show.
-import extra/zoomable/buttons
 import widgets/dialog
 import widgets/toasts
 import ./page/accounts { Budget, Ledger }
 import ./page/comparison { CompareButton, Comparison }
-import ./page/controls { Beginnings, KeepingNotice, Tools }
+import ./page/controls { Beginnings, KeepingNotice, Tools, ZoomButtons }
 import ./page/copies { Copies }
 import ./page/map_view { Key, MapView }
 import ./page/screen
 import ./page/session
-import ./page/viewport { closest_zoom }
 import ./world/report { Report }
 
 view Page() {
@@ -28,18 +26,16 @@ view Maps(ours: Report) {
   <div class="maps">
     <MapView side={:ours} facts={ours}/>
     if session.theirs is some(theirs) { <MapView side={:theirs} facts={theirs}/> }
-    <buttons.Buttons
-      can_zoom_in={screen.shown.zoom.scale < closest_zoom}
-      can_zoom_out={screen.shown.zoom.scale > 1.0}
-      on.zoom={screen.zoom_by(value)}
-    />
     if screen.has_gpu == false { <p class="alert no-gpu">"This page needs WebGPU."</p> }
   </div>
 }
 
 view Panel(ours: Report) {
   <aside>
-    <h1>"Switchbacks " <span>"to Every Farm"</span></h1>
+    <header class="masthead">
+      <h1>"Switchbacks " <span>"to Every Farm"</span></h1>
+      if session.theirs is none { <ZoomButtons/> }
+    </header>
     if session.theirs is some(theirs) {
       <Comparison ours={ours} theirs={theirs}/>
     } else {

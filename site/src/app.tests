@@ -358,6 +358,24 @@ test "in any window, nothing spills sideways, and the two maps are the same size
   }
 }
 
+test "in any window, no button covers a map, and both maps can be enlarged" {
+  set_time_limit(8m)
+  tab = open_comparison()
+  for count in [2, 1] {
+    for (width, height) in [(320, 568), (740, 360), (740, 560), (1920, 1080), (1390, 800)] {
+      tab.resize(width, height)
+      maps = tab.bounding_boxes(css("canvas"))
+      expect maps.size == count and not tab.overflows_horizontally(css("html"))
+      expect tab.bounding_boxes(css("button"))
+        .all(button => maps.all(map => not button.overlaps(map)))
+    }
+
+    for step in ["Zoom in", "Show all"] { tab.click(step) }
+    if count == 2 { tab.click("Back to one map") }
+    wait(100ms)
+  }
+}
+
 test "one summit gets a spiral, and the next is told what's missing until that's granted" {
   set_time_limit(10m)
   summits = [vec2(64, 80), vec2(37, 5)]

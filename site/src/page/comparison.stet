@@ -4,7 +4,7 @@ import extra/sortable { Sortable }
 import ../world/orders { Order }
 import ../world/report { Report }
 import ./accounts { Budget }
-import ./controls { KeepingNotice }
+import ./controls { KeepingNotice, ZoomButtons }
 import ./hand
 import ./session
 
@@ -27,7 +27,10 @@ fn progress(ours: Report, theirs: Report) -> Text {
 
 pub view Comparison(ours: Report, theirs: Report) {
   <section class="comparison findings">
-    <button class="primary" on.click={session.send(:stop_comparing)}>"Back to one map"</button>
+    <div class="way-back">
+      <button class="primary" on.click={session.send(:stop_comparing)}>"Back to one map"</button>
+      <ZoomButtons/>
+    </div>
     <p class="news" role="status">
       if session.findings is some(found) {
         {found.verdict()}

@@ -1,9 +1,12 @@
 // The buttons in the panel.
 import icons { Icon }
 import widgets/dialog
+import extra/zoomable/buttons
 import ./hand { Tool }
 import ./keeping
+import ./screen
 import ./session
+import ./viewport { closest_zoom }
 
 table icon_for(tool: Tool) -> icons.Drawing {
   :farm   => icons.house
@@ -23,6 +26,17 @@ pub view Tools() {
     </div>
     <small class="muted">{hand.tool.hint}</small>
   </section>
+}
+
+// They're in the panel, since the whole map leaves no corner free for them.
+pub view ZoomButtons() {
+  <div class="zoom">
+    <buttons.Buttons
+      can_zoom_in={screen.shown.zoom.scale < closest_zoom}
+      can_zoom_out={screen.shown.zoom.scale > 1.0}
+      on.zoom={screen.zoom_by(value)}
+    />
+  </div>
 }
 
 // Asks before the map is replaced, unless it's blank.
