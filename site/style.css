@@ -28,24 +28,27 @@ figcaption b { margin-right: 0.5em; }
   figcaption b { display: block; margin: 0; }
 }
 
-.map { position: relative; flex: 1; overflow: hidden; container-type: size; user-select: none; }
+.map { position: relative; flex: 1; overflow: hidden; user-select: none; }
 .map canvas { position: absolute; width: 100%; height: 100%; touch-action: none; cursor: crosshair; }
 .no-gpu { position: absolute; inset: 2rem 2rem auto; }
 
 .ring { position: absolute; aspect-ratio: 1; border: 1.5px dashed var(--ink); border-radius: 50%; opacity: 0.6; pointer-events: none; }
 
+/* Names are measured for their places in src/page/typeface.stet, which has to agree with this. */
 .label {
   position: absolute;
   display: grid;
   justify-items: center;
-  font: 600 clamp(9px, 1.7cqmin, 16px) / 1.2 var(--serif);
+  translate: -50% -50%;
+  font: 600 1em / 1.2 var(--serif);
   color: var(--ink);
   text-shadow: 0 0 2px var(--paper), 0 0 3px var(--paper), 0 0 4px var(--paper), 0 0 5px var(--paper);
   white-space: nowrap;
   pointer-events: none;
 }
+.label :is(b, strong) { font-weight: inherit; }
 .label b { letter-spacing: 0.16em; text-transform: uppercase; }
-.label strong { padding: 0 0.35em; border-radius: 3px; font-size: 0.85em; color: white; background: #b41a29; text-shadow: none; }
+.label strong { padding: 0 0.35em; border-radius: 3px; color: white; background: #b41a29; text-shadow: none; }
 
 /* The panel */
 

@@ -3,6 +3,7 @@ import shading { Vec2 }
 import ./rules/county { County, answer_every_farm }
 import ./rules/pieces { Kind, Piece }
 import ./world/places { place_of, stride_of }
+import ./world/saved_map { SavedMap }
 import ./world/world { World }
 
 // The county as it will be once farms at these places have had their answers.
@@ -33,4 +34,12 @@ pub fn road_only_in(shire: County, other: County) -> Vec2 {
         .min()
       else 0
   }) else panic("there are no roads")
+}
+
+// The map that those farms make, as the browser would keep it.
+pub fn saved_map_with(farms: [Vec2]) -> SavedMap {
+  var scene = World(1)
+  for place in farms { scene.place_farm(place) }
+  while scene.is_busy() { scene.step(1) }
+  SavedMap.of(scene, false)
 }

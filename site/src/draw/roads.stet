@@ -2,17 +2,13 @@
 import gpu
 import graphics { RenderPass }
 import shading { Quad, Rgb, Rgba, Vec2, abs, fract, srgb, transparent, vec2 }
-import ../rules/grid { meters_between_pegs }
-import ../rules/pieces { loop_radius }
-import ../world/centerline { Stroke }
+import ../world/centerline { Stroke, coil_radius, tower_radius }
 import ../world/sheet { Sheet }
 import ./ink { coat, coverage, dark_ink, dashes, distance_to_stroke, shadow_ink }
 
 const earth = srgb(0x7a4f28)
 const stone = srgb(0xb9b0a2)
 const mulberry = srgb(0x96607a)
-
-const coil_radius = F32(loop_radius) / meters_between_pegs
 
 // A road is drawn wider and warmer the more farms depend on it.
 data Paving { stroke: Stroke, color: Rgb, half_width: F32 }
@@ -117,15 +113,11 @@ fn Paving.tunnel_walls(self, at: Vec2, pixel_size: F32) -> Rgba {
   coat(transparent, dark_ink, bore * coverage(@past_the_end(at), pixel_size))
 }
 
-fn Paving.coil_center(self) -> Vec2 {
-  @stroke.from.mix(@stroke.to, 0.5) + @stroke.direction().perpendicular() * coil_radius
-}
-
 // A spiral's loops lie one above another, so they're drawn as a round tower with a stone rim. Its
 // well grows darker toward the middle.
 fn Paving.tower(self, at: Vec2, pixel_size: F32) -> Rgba {
-  (offset, pen) = (at - @coil_center(), 0.05 + pixel_size * 0.5)
-  past_the_rim = offset.length() - coil_radius - 0.36
+  (offset, pen) = (at - @stroke.coil_center(), 0.05 + pixel_size * 0.5)
+  past_the_rim = offset.length() - tower_radius
   shadow = coverage((offset - vec2(0.45, 0.45)).length() - coil_radius - 0.3, 0.4)
   well = mulberry * (0.25 + 0.75 * offset.length() / coil_radius)
   casing = min(@distance(at) - 0.06 - pixel_size * 0.7, @distance_to_coil(at) - 0.05)
@@ -140,7 +132,7 @@ fn Paving.tower(self, at: Vec2, pixel_size: F32) -> Rgba {
 
 // On the tower, the road winds to its right like a snail's shell, and tapers toward the middle.
 fn Paving.distance_to_coil(self, at: Vec2) -> F32 {
-  (offset, ahead) = (at - @coil_center(), @stroke.direction())
+  (offset, ahead) = (at - @stroke.coil_center(), @stroke.direction())
   first_pass = fract(offset.dot(ahead).atan2(-ahead.cross(offset)) / 6.2832)
   var nearest: F32 = 9
   for whole_turns in 0..2 {

@@ -2,7 +2,7 @@
 import browser
 import shading { Vec2 }
 import ../country/brush { brush_radius }
-import ../world/places { place_of }
+import ../world/lettering { Label }
 import ../world/report { Report, as_distance, in_crowns }
 import ./hand
 import ./screen { Side }
@@ -15,11 +15,11 @@ pub view MapView(side: Side, facts: Report) {
         <b>{side.title}</b>" {in_crowns(facts.spent)} for {as_distance(facts.meters())}"
       </figcaption>
     }
-    <Picture side={side} facts={facts}/>
+    <Picture side={side}/>
   </figure>
 }
 
-view Picture(side: Side, facts: Report) {
+view Picture(side: Side) {
   <div class="map {side.name}">
     <canvas
       role="application"
@@ -37,34 +37,26 @@ view Picture(side: Side, facts: Report) {
       on.wheel.prevent={hand.turn_wheel(event)}
     ></canvas>
     if hand.aim is some(place) { <Ring around={place}/> }
-    <Label above={place_of(facts.town)} clearance={5}><b>{session.town_name}</b></Label>
-    for k, farm in facts.farms key k {
-      <Label above={place_of(farm.peg)} clearance={2.1}>
-        <i>
-          if session.theirs is not none { "{k + 1}. " }
-          {farm.name}
-        </i>
-        if farm.is_refused { <strong>{farm.verdict}</strong> }
-      </Label>
-    }
+    for k, label in session.labels.get(side) else [] key k { <Name label={label}/> }
   </div>
 }
 
-// A label is `clearance` pegs above its place, or below one that's at the top of the map. It's
-// shifted toward the middle, so that it doesn't run off either side.
-view Label(above: Vec2, clearance: F32, children: view()) {
-  is_below = above.y < clearance + 5
-  at = screen.shown.fraction_at(
-    above + shading.vec2(0, if is_below { clearance } else { -clearance })
-  ) * 100
+view Name(label: Label) {
+  at = screen.shown.fraction_at(label.area.middle) * 100
 
   <div
     class="label"
     style.left="{at.x}%"
     style.top="{at.y}%"
-    style.translate="{-10 - at.x * 0.8}% {if is_below { 0 } else { -100 }}%"
+    style.font-size="{screen.shown.type_size()}px"
   >
-    children()
+    for line in label.lines key line.face {
+      match line.face {
+        :town => <b>{line.text}</b>
+        :farm => <i>{line.text}</i>
+        :refusal => <strong>{line.text}</strong>
+      }
+    }
   </div>
 }
 

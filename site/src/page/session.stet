@@ -3,6 +3,7 @@
 import shading { Vec2 }
 import widgets/toasts
 import ../country/names
+import ../world/lettering { Label }
 import ../world/orders { Order }
 import ../world/report { Report }
 import ../world/saved_map { SavedMap }
@@ -10,7 +11,8 @@ import ../world/verdict { Findings }
 import ../world/world { Refusal, World }
 import ./hand
 import ./keeping
-import ./screen
+import ./screen { Side }
+import ./typeface { set_labels }
 
 pub type Command =
   | place_farm(Vec2)
@@ -24,9 +26,13 @@ pub type Command =
 pub var ours: Report? = none
 pub var theirs: Report? = none
 pub var findings: Findings? = none
+pub var labels = Map<Side, List<Label>>()
 pub var town_name = ""
 pub var settlers_may_come = true
 var inbox: List<Command> = []
+
+// The size of type that the labels were placed for, or none if they have to be placed again.
+var lettered_for: F32? = none
 
 // The map as of the last frame. This lets it be kept between frames, which a hidden tab never gets.
 var latest: SavedMap? = none
@@ -49,6 +55,7 @@ task play {
     record(scene)
     publish(scene)
     screen.draw(scene)
+    letter(scene)
   }
 }
 
@@ -95,8 +102,11 @@ fn obey(edit scene: World, command: Command) {
       scene.place_farm(place) catch refusal { toasts.show(explain(refusal)) }
     }
     :grant => scene.grant()
-    :new_country(seed) => (scene, @latest) = (World(seed), none)
-    :open(other, may_come) => (scene, @latest, @settlers_may_come) = (other, none, may_come)
+    :new_country(seed) => move_to(edit scene, World(seed))
+    :open(other, may_come) => {
+      @settlers_may_come = may_come
+      move_to(edit scene, other)
+    }
     :compare(order, seed) => {
       @settlers_may_come = false
       scene.compare(order, seed)
@@ -104,6 +114,10 @@ fn obey(edit scene: World, command: Command) {
     :move_rival_farm(from, to) => scene.move_rival_farm(from, to)
     :stop_comparing => scene.stop_comparing()
   }
+}
+
+fn move_to(edit scene: World, take other: World) {
+  (scene, @latest, @lettered_for) = (other, none, none)
 }
 
 table explain(refusal: Refusal) -> Str {
@@ -115,9 +129,19 @@ table explain(refusal: Refusal) -> Str {
 // The views are only disturbed when there's something new.
 fn publish(scene: World) {
   (first, second) = (Report.of(scene.map), scene.rival.map(other => Report.of(other)))
+  if @ours != first or @theirs != second { @lettered_for = none }
   if @ours != first { @ours = first }
   if @theirs != second { @theirs = second }
   found = Findings.of(scene)
   if @findings != found { @findings = found }
   @town_name = names.town_name(scene.seed)
+}
+
+fn letter(scene: World) {
+  em = screen.shown.em()
+  if @lettered_for == em { return }
+
+  @lettered_for = em
+  @labels[:ours] = set_labels(scene.map, @town_name, scene.rival is not none, em)
+  if scene.rival is some(other) { @labels[:theirs] = set_labels(other, @town_name, true, em) }
 }

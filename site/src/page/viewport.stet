@@ -19,6 +19,14 @@ fn Viewport.extents(self) -> (Extent, Extent) {
   (Extent(@width, sheet.x * fit), Extent(@height, sheet.y * fit))
 }
 
+// The size of the names' type, in pixels.
+pub fn Viewport.type_size(self) -> F64 { (min(@width, @height) * 0.017).clamp(12.0, 16.0) }
+
+// The same in pegs.
+pub fn Viewport.em(self) -> F32 {
+  F32(@type_size() / (@extents().0.picture * @zoom.scale)) * sheet_size.x
+}
+
 pub fn Viewport.follow(edit self, motion: Motion) {
   (across, down) = @extents()
   @zoom.follow(motion, across, down, closest_zoom)

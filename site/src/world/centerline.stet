@@ -1,6 +1,7 @@
 // The line down the middle of a road, with its corners rounded, as short straight strokes.
 import shading { Vec2, direction, mix }
-import ../rules/pieces { Kind, Piece }
+import ../rules/grid { meters_between_pegs }
+import ../rules/pieces { Kind, Piece, loop_radius }
 import ../rules/route { is_drivable }
 import ../rules/stations { Level }
 import ./places { place_of, stride_of }
@@ -12,6 +13,14 @@ pub data Stroke { from: Vec2, to: Vec2, start: F32, kind: Kind, level: F32, piec
 pub fn Stroke.length(self) -> F32 { (@to - @from).length() }
 
 pub fn Stroke.direction(self) -> Vec2 { (@to - @from).normalize_or_zero() }
+
+// A spiral's loops are on the right of its stroke, and are drawn on a tower that's a little wider.
+pub const coil_radius = F32(loop_radius) / meters_between_pegs
+pub const tower_radius = coil_radius + 0.36
+
+pub fn Stroke.coil_center(self) -> Vec2 {
+  @from.mix(@to, 0.5) + @direction().perpendicular() * coil_radius
+}
 
 pub type Centerline {
   pub readonly strokes: List<Stroke> = [],
