@@ -4,6 +4,7 @@ import test_tabs { BrowserTab, becomes_true, css, wait }
 import ./looking { open_unlit_map, our_map, pixel_of, tap }
 
 pub const the_three = [vec2(64, 80), vec2(37, 5), vec2(55, 20)]
+
 pub const the_six = [
   vec2(80, 24), vec2(30, 70), vec2(64, 80), vec2(100, 32), vec2(37, 5), vec2(90, 85),
 ]

@@ -1,7 +1,7 @@
 // The buttons in the panel.
 import icons { Icon }
-import widgets/dialog
 import extra/zoomable/buttons
+import widgets/dialog
 import ./hand { Tool }
 import ./keeping
 import ./screen
@@ -41,11 +41,12 @@ pub view ZoomButtons() {
 
 // Asks before the map is replaced, unless it's blank.
 pub fn may_leave() -> Bool {
-  session.ours?.is_blank == true or await dialog.confirm(
-    "Leave this country?",
-    detail: "Its mountains, farms and roads will be lost.",
-    accept: "Leave",
-  )
+  session.ours?.is_blank == true
+    or await dialog.confirm(
+      "Leave this country?",
+      detail: "Its mountains, farms and roads will be lost.",
+      accept: "Leave",
+    )
 }
 
 pub view Beginnings() {

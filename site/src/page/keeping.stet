@@ -8,8 +8,8 @@ import ../world/world { World }
 const key = "map"
 
 pub table Lapse | reason: Str {
-  another_tab | "Another tab has changed the kept map."
-  no_room | "This browser's storage is full, or turned off."
+  another_tab   | "Another tab has changed the kept map."
+  no_room       | "This browser's storage is full, or turned off."
 }
 
 // Why the map isn't being kept, if it isn't.

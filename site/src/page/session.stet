@@ -78,7 +78,9 @@ fn keep() {
   if saved_map() is some(saved) { keeping.keep(saved) }
 }
 
-pub fn saved_map() -> SavedMap? { SavedMap { ..try @latest, settlers_may_come: @settlers_may_come } }
+pub fn saved_map() -> SavedMap? {
+  SavedMap { ..try @latest, settlers_may_come: @settlers_may_come }
+}
 
 // Settlers stop coming as soon as the person does something to the map.
 fn advance(edit scene: World, seconds: F32) {

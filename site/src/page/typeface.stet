@@ -8,8 +8,7 @@ pub const town_spacing = 0.16
 const tag_padding = 0.35
 
 pub fn serif() -> Text {
-  window.get_computed_style(document.element("body"))
-    .get_property_value("--serif")
+  window.get_computed_style(document.element("body")).get_property_value("--serif")
 }
 
 pub fn font_of(face: Face, pixels: F64, family: Str) -> Text {

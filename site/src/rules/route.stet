@@ -50,7 +50,9 @@ pub spec fn is_allowed(land: Land, piece: Piece) -> Bool {
 }
 
 pub spec fn fits(land: Land, piece: Piece) -> Bool {
-  any move: Move { plan(land, piece.from, move) is some(offered) and piece.matches(offered) }
+  any move: Move {
+    plan(land, piece.from, move) is some(offered) and piece.matches(offered)
+  }
 }
 
 pub proof fn allows_what_is_planned(land: Land, from: Station, move: Move) {
