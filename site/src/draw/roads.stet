@@ -10,8 +10,14 @@ const earth = srgb(0x7a4f28)
 const stone = srgb(0xb9b0a2)
 const mulberry = srgb(0x96607a)
 
-// A road is drawn wider and warmer the more farms depend on it.
-data Paving { stroke: Stroke, color: Rgb, half_width: F32 }
+// A run of a list's items.
+data Span { start: u32 = 0, end: u32 = 0 }
+
+// A road is drawn wider and warmer the more farms depend on it. `covers` is a span of the layout's.
+data Paving { stroke: Stroke, color: Rgb, half_width: F32, covers: Span = Span {} }
+
+// Each of the `covers` is a span of the pavings, which passes over some other one.
+data Layout { pavings: List<Paving> = [], covers: List<Span> = [] }
 
 table style(farms: Int) -> (u32, F32) {
   0..=1 => (0xfffdf2, 0.17)
@@ -19,42 +25,94 @@ table style(farms: Int) -> (u32, F32) {
   else  => (0xee6a3c, 0.25)
 }
 
-fn pavings(map: Sheet) -> List<Paving> {
-  var all = List<Paving>()
+fn layout_of(map: Sheet) -> Layout {
+  var all = Layout {}, legs = List<Span>()
   for road in map.roads {
+    first_leg = legs.size
+    legs.grow_by(road.route.pieces.size, Span {})
     for stroke in road.line.up_to(road.length_built(map.time)) {
       (color, half_width) = style(map.traffic(road.route.pieces[stroke.piece]))
-      all.push(Paving { stroke, color: srgb(color), half_width })
+      edit leg = legs[first_leg + stroke.piece]
+      if leg.end == 0 { leg.start = u32(all.pavings.size) }
+      all.pavings.push(Paving { stroke, color: srgb(color), half_width })
+      leg.end = u32(all.pavings.size)
     }
   }
 
-  // A spiral's tower goes under any road that crosses it.
-  all.sorted_by(paving => (paving.stroke.kind != :spiral, paving.half_width))
+  for k, leg in legs {
+    start = u32(all.covers.size)
+    for higher in map.crossings.above[k] { all.covers.push(legs[higher]) }
+    for at in leg.start..leg.end {
+      all.pavings[at].covers = Span { start, end: u32(all.covers.size) }
+    }
+  }
+
+  all
 }
 
-// Every edge is drawn before any surface, so that roads run together at a junction.
+// Every edge is drawn before any surface, so that roads run together at a junction. At a crossing,
+// the lower road is left out wherever the higher one lies.
 pub fn draw_roads(edit pass: RenderPass, map: Sheet, pixel_size: F32) {
-  all = gpu.Buffer.of(pavings(map))
+  layout = layout_of(map)
+  (pavings, covers) = (gpu.Buffer.of(layout.pavings), gpu.Buffer.of(layout.covers))
+
+  // A spiral's tower goes under any road that forks from it.
+  in_order = gpu.Buffer.of(
+    layout.pavings.sorted_by(paving => (paving.stroke.kind != :spiral, paving.half_width))
+  )
   pass.draw_quads(
-    all,
+    in_order,
     :premultiplied,
     paving => Quad.stroke(
       paving.stroke.from,
       paving.stroke.to,
       if paving.stroke.kind == :spiral { 3.8 } else { 1.1 },
     ),
-    (pixel, paving) => paving.edges(pixel.position_2d(), pixel_size),
+    (pixel, paving) => {
+      at = pixel.position_2d()
+      room = paving.room_at(at, pavings.items(), covers.items(), pixel_size)
+      paving.edges(at, pixel_size) * coverage(-room - pixel_size, pixel_size)
+    },
   )
   pass.draw_quads(
-    all,
-    :alpha,
+    in_order,
+    :premultiplied,
     paving => Quad.stroke(
       paving.stroke.from,
       paving.stroke.to,
       if paving.stroke.kind == :spiral { 3 } else { 0.5 },
     ),
-    (pixel, paving) => paving.surface(pixel.position_2d(), pixel_size),
+    (pixel, paving) => {
+      at = pixel.position_2d()
+      room = paving.room_at(at, pavings.items(), covers.items(), pixel_size)
+      paving.surface(at, pixel_size) * coverage(-room, pixel_size)
+    },
   )
+}
+
+// How far a place is outside every road that passes over this one.
+fn Paving.room_at(self, at: Vec2, pavings: [Paving], covers: [Span], pixel_size: F32) -> F32 {
+  var room: F32 = 9
+  for k in @covers.start..@covers.end {
+    for higher in covers[k].start..covers[k].end {
+      room = min(room, pavings[higher].past_the_edges(at, pixel_size))
+    }
+  }
+
+  room
+}
+
+fn Paving.past_the_edges(self, at: Vec2, pixel_size: F32) -> F32 {
+  past_the_casing = @distance(at) - 0.06 - pixel_size * 0.7
+  match @stroke.kind {
+    :road => past_the_casing
+    :bridge => @distance(at) - 0.28
+    :tunnel => max(@past_the_side(at) - 0.14 - pixel_size * 0.5, @past_the_end(at))
+    :spiral => min(
+      past_the_casing,
+      (at - @stroke.coil_center()).length() - tower_radius - 0.05 - pixel_size * 0.5,
+    )
+  }
 }
 
 fn Paving.distance(self, at: Vec2) -> F32 {
@@ -62,7 +120,7 @@ fn Paving.distance(self, at: Vec2) -> F32 {
 }
 
 fn Paving.surface(self, at: Vec2, pixel_size: F32) -> Rgba {
-  @color.with_alpha(match @stroke.kind {
+  coat(transparent, @color, match @stroke.kind {
     :road | :bridge => coverage(@distance(at), pixel_size)
     :tunnel => 0
     :spiral => coverage(min(@distance(at), @distance_to_coil(at)), pixel_size)

@@ -2,6 +2,7 @@ import ../rules/county { County }
 import ../rules/grid { Peg }
 import ../rules/islands { island, town }
 import ../rules/pieces { Kind, Piece }
+import ../world/drafts { flat_map_with, hook, straight }
 import ../world/places { place_of, stride_of }
 
 fn distance_from(piece: Piece, place: Vec2) -> F32 {
@@ -20,7 +21,8 @@ test "every piece that was paid for is paved as what it is, and nothing else is 
   var map = Sheet(County(country, town, 17_300))
   for (x, y) in [(15, 1), (15, 5), (20, 1), (28, 6)] { map.add_farm("Farm", Peg { x, y }) }
   while map.is_busy() { map.step(0.1) }
-  (paid_for, strokes) = (map.county.roads.pieces, pavings(map).map(paving => paving.stroke))
+  (paid_for, strokes) =
+    (map.county.roads.pieces, layout_of(map).pavings.map(paving => paving.stroke))
   expect map.county.farms.map(farm => farm.is_refused()) == [false, false, false, true]
   expect Set.of(paid_for.map(piece => piece.kind)) == Set.of(Kind.all)
 
@@ -57,4 +59,24 @@ test "a spiral is paved from end to end, and its rim has no gaps, on any heading
 
   // Where a tunnel's portal would be, there's at most the tower's shadow.
   expect paving.edges(stroke.from - center * 0.36, 1.0 / 64.0).a <= 0.5
+}
+
+test "where level roads cross, the later one's edges are unbroken, and at a fork neither's are" {
+  map = flat_map_with([hook(0), straight(0)])
+  layout = layout_of(map)
+
+  // This is a little to the side of the later road, and on the earlier one.
+  expect paving_at(layout, vec2(10, 10.23)) < 0.01 and paving_at(layout, vec2(10, 10.5)) > 0.99
+  expect paving_at(layout, vec2(10.23, 10)) > 0.99
+  expect paving_at(layout, vec2(5.3, 10.23)) > 0.99
+}
+
+fn paving_at(layout: Layout, at: Vec2) -> F32 {
+  layout.pavings
+      .map(paving => {
+        room = paving.room_at(at, layout.pavings, layout.covers, 0.02)
+        paving.surface(at, 0.02).a * coverage(-room, 0.02)
+      })
+      .max()
+    else 0
 }

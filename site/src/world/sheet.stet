@@ -8,6 +8,7 @@ import ../rules/pieces { Piece }
 import ../rules/route { Route, is_drivable }
 import ../rules/stations { StationIndex }
 import ./centerline { Centerline }
+import ./crossings { Crossings }
 import ./places { place_of, stride_of }
 import ./tracery { Tracery }
 
@@ -63,6 +64,7 @@ pub type Sheet {
   pub readonly roads: List<Road> = [],
   pub readonly time: F32 = 0,
   pub readonly tracery: Tracery = Tracery(),
+  pub readonly crossings: Crossings = Crossings(),
   pub readonly last_answered: Size? = none,
   pub readonly dabs: Dabs = 0,
   clock: F64 = 0,
@@ -117,9 +119,13 @@ pub fn Sheet.restored(take shire: County, bought: [Purchase], dabs: Dabs) -> She
     Road { ..new, began: -new.opens() - seconds_to_settle }
   })
 
-  var journeys_through = Map<StationIndex, Int>()
-  for road in roads { road.add_traffic(edit journeys_through) }
-  Sheet { county: shire, roads, dabs, journeys_through }
+  var journeys_through = Map<StationIndex, Int>(), crossings = Crossings()
+  for road in roads {
+    road.add_traffic(edit journeys_through)
+    crossings.add_road(road.route.pieces, road.line, shire.roads.land)
+  }
+
+  Sheet { county: shire, roads, crossings, dabs, journeys_through }
 }
 
 pub fn Sheet.add_farm(edit self, name: Str, peg: Peg) {
@@ -190,6 +196,7 @@ pub fn Sheet.step(edit self, seconds: F32, haste: F32 = 1) {
   :served(bought) = @county.farms[farm].answer else return
   road = Road.of(Purchase { farm, route: bought }, @county, @time)
   road.add_traffic(edit @journeys_through)
+  @crossings.add_road(bought.pieces, road.line, @county.roads.land)
   @roads.push(road)
 }
 
