@@ -28,7 +28,7 @@ pub fn Backdrop.new(country: Land) -> Backdrop {
   }
 }
 
-fn blank(width: Extent, height: Extent) -> Texture {
+pub fn blank(width: Extent, height: Extent) -> Texture {
   graphics.create_texture_by_drawing(
     width,
     height,

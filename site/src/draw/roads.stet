@@ -25,16 +25,20 @@ table style(farms: Int) -> (u32, F32) {
   else  => (0xee6a3c, 0.25)
 }
 
+fn Paving.of(stroke: Stroke, farms: Int) -> Paving {
+  (color, half_width) = style(farms)
+  Paving { stroke, color: srgb(color), half_width }
+}
+
 fn layout_of(map: Sheet) -> Layout {
   var all = Layout {}, legs = List<Span>()
   for road in map.roads {
     first_leg = legs.size
     legs.grow_by(road.route.pieces.size, Span {})
     for stroke in road.line.up_to(road.length_built(map.time)) {
-      (color, half_width) = style(map.traffic(road.route.pieces[stroke.piece]))
       edit leg = legs[first_leg + stroke.piece]
       if leg.end == 0 { leg.start = u32(all.pavings.size) }
-      all.pavings.push(Paving { stroke, color: srgb(color), half_width })
+      all.pavings.push(Paving.of(stroke, map.traffic(road.route.pieces[stroke.piece])))
       leg.end = u32(all.pavings.size)
     }
   }
@@ -50,10 +54,19 @@ fn layout_of(map: Sheet) -> Layout {
   all
 }
 
+pub fn draw_roads(edit pass: RenderPass, map: Sheet, pixel_size: F32) {
+  draw_layout(edit pass, layout_of(map), pixel_size)
+}
+
+// Each stroke comes with the number of farms that it's to be drawn for.
+pub fn draw_sample_roads(edit pass: RenderPass, samples: [(Stroke, Int)], pixel_size: F32) {
+  pavings = samples.map(((stroke, farms)) => Paving.of(stroke, farms))
+  draw_layout(edit pass, Layout { pavings }, pixel_size)
+}
+
 // Every edge is drawn before any surface, so that roads run together at a junction. At a crossing,
 // the lower road is left out wherever the higher one lies.
-pub fn draw_roads(edit pass: RenderPass, map: Sheet, pixel_size: F32) {
-  layout = layout_of(map)
+fn draw_layout(edit pass: RenderPass, layout: Layout, pixel_size: F32) {
   (pavings, covers) = (gpu.Buffer.of(layout.pavings), gpu.Buffer.of(layout.covers))
 
   // A spiral's tower goes under any road that forks from it.
@@ -85,7 +98,7 @@ pub fn draw_roads(edit pass: RenderPass, map: Sheet, pixel_size: F32) {
     (pixel, paving) => {
       at = pixel.position_2d()
       room = paving.room_at(at, pavings.items(), covers.items(), pixel_size)
-      paving.surface(at, pixel_size) * coverage(-room, pixel_size)
+      paving.surface(at, pixel_size) * coverage(pixel_size / 2 - room, pixel_size)
     },
   )
 }

@@ -63,6 +63,10 @@ pub fn draw_unpaid_lines(edit pass: RenderPass, map: Sheet, pixel_size: F32) {
     if farm.answer is :short(line, _) { strokes.extend(Centerline.of(line.pieces).strokes) }
   }
 
+  draw_unpaid_strokes(edit pass, strokes, pixel_size)
+}
+
+pub fn draw_unpaid_strokes(edit pass: RenderPass, strokes: [Stroke], pixel_size: F32) {
   pass.draw_quads(
     gpu.Buffer.of(strokes),
     :alpha,
@@ -79,10 +83,11 @@ pub fn draw_unpaid_lines(edit pass: RenderPass, map: Sheet, pixel_size: F32) {
 // `ripple` goes from 0 to 1 as a ring spreads from the pin and fades.
 data Pin { at: Vec2, color: Rgb, ripple: F32 = 1 }
 
-pub fn draw_pins(edit pass: RenderPass, map: Sheet, pixel_size: F32) {
+pub fn draw_pins(edit pass: RenderPass, map: Sheet, pixel_size: F32, is_still: Bool = false) {
+  ripple: F32 = if is_still { 1 } else { fract(map.time * 0.8) }
   var pins = List<Pin>()
   for k, farm in map.county.farms {
-    if not map.has_open_road(k) { pins.push(pin_for(farm, map.time)) }
+    if not map.has_open_road(k) { pins.push(pin_for(farm, ripple)) }
   }
 
   pass.draw_quads(
@@ -93,12 +98,12 @@ pub fn draw_pins(edit pass: RenderPass, map: Sheet, pixel_size: F32) {
   )
 }
 
-fn pin_for(farm: Farm, time: F32) -> Pin {
+fn pin_for(farm: Farm, ripple: F32) -> Pin {
   at = place_of(farm.peg)
   match farm.answer {
     :short(_, _) => Pin { at, color: debt_ink }
     :cut_off => Pin { at, color: dark_ink }
-    else => Pin { at, color: survey_ink, ripple: fract(time * 0.8) }
+    else => Pin { at, color: survey_ink, ripple }
   }
 }
 

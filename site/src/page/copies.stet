@@ -1,9 +1,10 @@
-// Saving the map in a file, and opening one.
+// Saving the map in a file, opening one, and asking for a picture.
 import uploads
 import widgets/toasts
 import ../world/saved_map { Fault, SavedMap }
 import ../world/world { World }
 import ./controls { may_leave }
+import ./screen
 import ./session
 
 fn save_a_copy() {
@@ -43,5 +44,8 @@ pub view Copies() {
     >
       "Open a map"
     </uploads.FileButton>
+    <button class="small" disabled={screen.has_gpu != true} on.click={session.send(:save_picture)}>
+      "Save a picture"
+    </button>
   </div>
 }

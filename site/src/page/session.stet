@@ -11,6 +11,7 @@ import ../world/verdict { Findings }
 import ../world/world { Refusal, World }
 import ./hand
 import ./keeping
+import ./printing
 import ./screen { Side }
 import ./typeface { set_labels }
 
@@ -22,6 +23,7 @@ pub type Command =
   | compare(order: Order, seed: Size)
   | move_rival_farm(from: Size, to: Size)
   | stop_comparing
+  | save_picture
 
 pub var ours: Report? = none
 pub var theirs: Report? = none
@@ -97,6 +99,7 @@ fn obey(edit scene: World, command: Command) {
   claim command is :new_country(_) | :open(_, _) or scene.map.county.follows(old scene.map.county)
   claim command is :new_country(_) | :open(_, _) | :grant
     or scene.map.county.budget == old scene.map.county.budget
+  claim if command is :save_picture { identical(scene, old scene) }
 
   match command {
     :place_farm(place) => {
@@ -115,6 +118,7 @@ fn obey(edit scene: World, command: Command) {
     }
     :move_rival_farm(from, to) => scene.move_rival_farm(from, to)
     :stop_comparing => scene.stop_comparing()
+    :save_picture => printing.save_picture(scene.map.once_settled(), names.town_name(scene.seed))
   }
 }
 

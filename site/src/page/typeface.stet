@@ -5,7 +5,7 @@ import ../world/sheet { Sheet }
 
 // In ems. The town's letters are spaced out, and a refusal is on a tag that's wider than it is.
 pub const town_spacing = 0.16
-const tag_padding = 0.35
+pub const tag_padding = 0.35
 
 pub fn serif() -> Text {
   window.get_computed_style(document.element("body")).get_property_value("--serif")

@@ -154,6 +154,14 @@ pub fn Sheet.has_open_road(self, farm: Size) -> Bool {
   @roads.any(road => road.farm == farm and road.opens() <= @time)
 }
 
+// The same map, at a time when every road has been finished and has its fields.
+pub fn Sheet.once_settled(self) -> Sheet {
+  claim result.county == @county
+
+  time = max(@time, @roads.last()?.opens() else 0) + seconds_to_settle
+  Sheet { ..self, time, clock: F64(time) }
+}
+
 // After some days, one frame would be too short to add to an F32, and no road would ever open.
 fn Sheet.pass_time(edit self, seconds: F32) {
   @clock += F64(seconds)
