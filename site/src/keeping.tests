@@ -3,7 +3,7 @@ import shading { vec2 }
 import test_tabs { BrowserTab, becomes_true, css, open_blank_tab, open_tab, wait }
 import ./looking { our_map, pixel_of, tap }
 import ./playing {
-  await_answers, made_tall, money, open_with, place, prices, reload, sculpt, the_six,
+  await_answers, choose_file, made_tall, money, open_with, place, prices, reload, sculpt, the_six,
 }
 import ./rules/grid { Peg }
 import ./world/places { peg_near }
@@ -196,4 +196,16 @@ test "with storage full, the page warns at the next farm, until there's room to 
   expect warnings(tab).is_empty() == has_room
   reload(tab)
   expect tab.browser_messages().is_empty() == has_room and prices(tab).is_empty() != has_room
+}
+
+test "a map that grows too large to be opened again doesn't take the place of the one that's kept" {
+  set_time_limit(8m)
+  greatest = SavedMap { ..SavedMap.of(World(1), false), seed: 1 << 56, budget: 1_000_000_000_000 }
+  tab = open_with([])
+  choose_file(tab, greatest.text())
+  tab.click("Grant 5,000")
+  tab.click("Let settlers come")
+  wait(1s)
+  expect warnings(tab) == ["Your map isn't being kept. It has grown too large to be opened again."]
+  expect kept(tab).budget == greatest.budget and prices(tab).size == 1
 }

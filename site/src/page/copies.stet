@@ -1,7 +1,7 @@
 // Saving the map in a file, opening one, and asking for a picture.
 import uploads
 import widgets/toasts
-import ../world/saved_map { Fault, SavedMap }
+import ../world/saved_map { Fault, SavedMap, most_bytes }
 import ../world/world { World }
 import ./controls { may_leave }
 import ./screen
@@ -13,6 +13,7 @@ fn save_a_copy() {
 }
 
 fn read_map(file: File) -> (World, Bool) {
+  if Files.size(file) > most_bytes { fail Fault.too_large }
   saved = SavedMap.read(await Files.read_text(file) else fail Fault.not_a_map)
   (saved.open(), saved.settlers_may_come)
 }

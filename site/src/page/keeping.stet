@@ -10,6 +10,7 @@ const key = "map"
 pub table Lapse | reason: Str {
   another_tab   | "Another tab has changed the kept map."
   no_room       | "This browser's storage is full, or turned off."
+  too_large     | "It has grown too large to be opened again."
 }
 
 // Why the map isn't being kept, if it isn't.
@@ -36,6 +37,11 @@ pub fn keep(saved: SavedMap) {
   claim never uses Storage.set except [Storage.set_if_unchanged]
 
   if @lapse == :another_tab { return }
+  if saved.is_too_large() {
+    @lapse = :too_large
+    return
+  }
+
   text = saved.text()
   if text == @stored or Storage.set_if_unchanged(:local, key, @stored, text) { @stored = text }
   @lapse = if @stored == text { none } else { :no_room }

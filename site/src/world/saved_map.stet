@@ -5,8 +5,16 @@ import ../rules/county { Breach, County, Purchase }
 import ../rules/grid { Peg }
 import ../rules/inspection { Flaw }
 import ../rules/land { Land }
+import ../rules/stations { StationIndex }
 import ./sheet { Dabs, Sheet }
 import ./world { World, first_budget, grant_size, least_solitude }
+
+// These keep a forged file from using up the page's memory, or overflowing its sums. A country with
+// 872 farms, and no room for another, took 1 MB, with 4,859 pieces and 70,305 in its journeys.
+pub const most_bytes = 20_000_000
+const most_pieces = 15_000
+const most_pieces_in_journeys = 300_000
+const greatest_budget = 1_000_000_000_000
 
 // The names come from the seed. The first `answered` farms have had an answer, and the roads are in
 // the order that they were bought.
@@ -26,6 +34,7 @@ pub SavedMap is Json { is_saved = true }
 
 pub type Fault =
   | not_a_map
+  | too_large
   | town_in_the_water
   | farms_too_close
   | flawed_road(farm: Text, flaw: Flaw)
@@ -88,6 +97,7 @@ pub fn SavedMap.open(self) -> World {
     @land.is_dry(@town) and @budget >= 50_000 and (@budget - 50_000) % 5000 == 0
   }
 
+  if @is_too_large() { fail Fault.too_large }
   if @answered > @farms.size { fail Fault.not_a_map }
   if not @land.is_dry(@town) { fail Fault.town_in_the_water }
   if not are_apart(@town, @farms) { fail Fault.farms_too_close }
@@ -108,6 +118,22 @@ pub fn SavedMap.open(self) -> World {
   World.restored(@seed, Sheet.restored(shire, @roads, @dabs))
 }
 
+pub fn SavedMap.is_too_large(self) -> Bool {
+  if @budget > greatest_budget or @roads.sum(road => road.route.pieces.size) > most_pieces {
+    return true
+  }
+
+  var pieces_from_town = Map<StationIndex, Int>()
+  for road in @roads {
+    for piece in road.route.pieces {
+      pieces_from_town[piece.to.index()] = (pieces_from_town.get(piece.from.index()) else 0) + 1
+    }
+  }
+
+  @roads.sum(road => pieces_from_town.get(road.route.end().index()) else 0)
+    > most_pieces_in_journeys
+}
+
 fn are_apart(town: Peg, farms: [Peg]) -> Bool {
   claim if result { farms.all_distinct(peg => peg) }
 
@@ -123,6 +149,7 @@ fn are_apart(town: Peg, farms: [Peg]) -> Bool {
 pub fn Fault.reason(self) -> Text {
   match self {
     :not_a_map => "It isn't a whole map."
+    :too_large => "It's larger than a map can be."
     :town_in_the_water => "Its town is in the water."
     :farms_too_close => "One of its farms is too close to a neighbor."
     :flawed_road(farm, flaw) => "The road to {farm} {in_words(flaw)}."

@@ -1,7 +1,11 @@
 import shading { Vec2, vec2 }
 import ../country/brush { Brush, Effect }
+import ../rules/grid { Heading }
 import ../rules/islands { island, town }
+import ../rules/stations { Level }
 import ./carts { cart_on }
+import ./drafts { market, route_by }
+import ./lettering { labels_for }
 import ./report { Report }
 
 // There's a river and a ridge. Each of the two pillars takes a spiral, and there's only money for
@@ -130,5 +134,73 @@ test "text that isn't a whole map is refused" {
     (`"answered":4,`, ""),
   ] {
     expect SavedMap.read(whole.replace(from, to)) fails Fault.not_a_map
+  }
+}
+
+// One road goes round and round, and then east past a row of farms, which all use it.
+fn roundabout(laps: Int, farms: Int) -> SavedMap {
+  steps: List<(Heading, Level)> =
+    List.filled_by(laps * 8, k => (Heading((k + 1) * 2 % 16), Level(0))) + List.filled(120, (0, 0))
+  long = route_by(market, steps)
+  stops = List.filled_by(farms, k => long.pieces[long.pieces.size - 1 - k * 3].to)
+  SavedMap {
+    ..SavedMap.of(rugged(), false),
+    land: Land.shaped_by(_ => 50),
+    town: market.peg,
+    farms: stops.map(stop => stop.peg),
+    answered: farms,
+    roads: List.filled_by(farms, k => Purchase {
+      farm: k,
+      route: if k == 0 { long } else { route_by(stops[k], []) },
+    }),
+  }
+}
+
+test "a map that's too large to open is refused before it's built" {
+  expect reason_against(roundabout(10, 38)) == "It opens."
+  rich = SavedMap { ..roundabout(0, 1), budget: 1_000_000_005_000 }
+  for saved in [roundabout(1861, 1), roundabout(1000, 38), rich] {
+    expect reason_against(saved) == "It's larger than a map can be."
+  }
+}
+
+// A number in the text, other than a height, is counted from the start and given another value.
+fn forged(text: Str, position: Int, value: Int) -> Text {
+  fields = text.split(':').list()
+  numbered = List.filled_by(fields.size, k => k).filter(k => fields[k][0].is_digit())
+  chosen = numbered[position % numbered.size]
+  rest = fields[chosen].bytes.skip(0, digits)
+  "{fields[..chosen].join(":")}:{value}{fields[chosen][rest..]}:{fields[chosen + 1..].join(":")}"
+}
+
+const digits = ascii_set("0123456789")
+
+test "the greatest seed and budget can be played on, but such a map isn't kept after a grant" {
+  greatest = SavedMap { ..SavedMap.of(settled(), true), seed: 1 << 56, budget: 1_000_000_000_000 }
+  var scene = SavedMap.read(greatest.text()).open()
+  scene.grant()
+  scene.place_farm(vec2(5, 6))
+  scene.compare(:shuffled, 0)
+  finish(edit scene)
+  scene.welcome_settlers()
+  expect Report.of(scene.map).farms.size == 5 and SavedMap.of(scene, true).is_too_large()
+}
+
+test "whatever number in a file is changed, it's refused, or it opens and can be played on" (
+  position: u16,
+  small: u8,
+  large: Size,
+) {
+  set_time_limit(240s)
+  whole = SavedMap.of(settled(), true).text()
+  for value in [Int(small) % 16, large] {
+    var scene = SavedMap.read(forged(whole, position, value)).open() catch _ { continue }
+    scene.grant()
+    scene.welcome_settlers()
+    scene.step(0.1, Brush { at: vec2(9, 4), effect: :raise })
+    scene.compare(:reversed, 0)
+    scene.step(0.1)
+    expect labels_for(scene.map, "Town", false, 1.7, _ => 5).size == scene.map.county.farms.size + 1
+    expect Report.of(scene.map).spent <= scene.map.county.budget
   }
 }
