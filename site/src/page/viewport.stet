@@ -22,9 +22,11 @@ fn Viewport.extents(self) -> (Extent, Extent) {
 // The size of the names' type, in pixels.
 pub fn Viewport.type_size(self) -> F64 { (min(@width, @height) * 0.017).clamp(12.0, 16.0) }
 
-// The same in pegs.
+// The same in pegs, or a little more. It changes in steps, so that the names aren't placed again at
+// every frame of a pinch.
 pub fn Viewport.em(self) -> F32 {
-  F32(@type_size() / (@extents().0.picture * @zoom.scale)) * sheet_size.x
+  scale = (@zoom.scale * 4.0).floor() / 4.0
+  F32(@type_size() / (@extents().0.picture * scale)) * sheet_size.x
 }
 
 pub fn Viewport.follow(edit self, motion: Motion) {

@@ -27,3 +27,14 @@ test "any peg can be brought into view, and the view only moves if it has to" (
     expect (port.camera().top_left - seen.top_left).length() < 0.01
   }
 }
+
+test "names are 12 pixels or more, and are given at least that much room, at any size and zoom" (
+  width: u8,
+  height: u8,
+  zoom: u8,
+) {
+  var port = Viewport { width: 100.0 + F64(width) * 8.0, height: 100.0 + F64(height) * 4.0 }
+  port.follow(Motion { x: 0, y: 0, scale: 1.0 + F64(zoom) / 80.0 })
+  room = F64(port.em() / port.camera().size.x) * port.width
+  expect port.type_size() >= 12.0 and 0.999 < room / port.type_size() < 1.25
+}
