@@ -109,7 +109,7 @@ aside > .ledger { flex: 1 1 0; min-height: 150px; }
 .byway { --paving: #ffd34e; }
 .highway { --paving: #ee6a3c; }
 
-.copies { display: flex; gap: 4px; }
+.copies { display: flex; flex-wrap: wrap; gap: 4px; }
 .copies button { flex: auto; padding-inline: 6px; }
 
 .comparison { display: grid; grid-auto-rows: max-content; gap: 10px; align-content: start; }
