@@ -109,7 +109,7 @@ pub spec fn pier_meters(
   range_list(1, until).sum(k => gap(land, from, to, strides, k).abs() / 10)
 }
 
-spec fn ground(land: Land, from: Station, k: Int) -> Int {
+pub spec fn ground(land: Land, from: Station, k: Int) -> Int {
   if 0 <= k <= 12 and from.peg.ahead(from.heading, u8(k)) is some(peg) {
     land.height(peg)
   } else {

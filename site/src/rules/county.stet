@@ -63,6 +63,8 @@ pub fn County.restored(
   bought: [Purchase],
 ) -> County {
   proved require answered <= sites.size
+  proved require every purchase in bought { purchase.route.pieces.size <= 1_000_000 }
+  claim never panics
   claim if succeeds {
     result.roads.land == old country
       and result.roads.town == town
@@ -70,6 +72,7 @@ pub fn County.restored(
       and result.sites() == sites
       and result.has_answered(answered)
       and result.has_bought(bought)
+      and every piece in result.roads.pieces { route.fits(result.roads.land, piece) }
   }
 
   farms = List.filled_by(sites.size, k => Farm {
@@ -83,6 +86,7 @@ pub fn County.restored(
     invariant shire.roads.land == old country and shire.roads.town == town
     invariant shire.budget == budget and shire.sites() == sites
     invariant shire.has_answered(answered) and shire.has_bought(bought[..done])
+    invariant every piece in shire.roads.pieces { route.fits(shire.roads.land, piece) }
 
     Purchase { farm: k, route: road } = purchase
     if shire.farms.get(k)?.answer != :reopened { fail Breach.spare_road }

@@ -1,11 +1,14 @@
 // Whether a road that's said to have been bought could have been. The land beside it may have
 // changed since, and with it the prices, but the ground under it can't have.
-import ./footprint { crosses_water }
-import ./grid { Peg, turned }
+import ./catalog
+import ./footprint { crosses_water, passes_over }
+import ./grid { Peg, stride, turned }
 import ./land { Land }
 import ./network { Network }
-import ./pieces { Piece, move_count, plan, run_needed }
+import ./pieces { Move, Piece, move_count, plan, run_needed }
 import ./route { Route }
+
+part inspection_proof
 
 pub type Flaw =
   | too_steep

@@ -5,6 +5,7 @@ import ../rules/county { Breach, County, Purchase }
 import ../rules/grid { Peg }
 import ../rules/inspection { Flaw }
 import ../rules/land { Land }
+import ../rules/route
 import ../rules/stations { StationIndex }
 import ./sheet { Dabs, Sheet }
 import ./world { World, first_budget, grant_size, least_solitude }
@@ -58,7 +59,9 @@ pub spec fn SavedMap.describes(self, scene: World) -> Bool {
 pub fn SavedMap.of(scene: World, settlers_may_come: Bool) -> SavedMap {
   claim result.describes(scene) and result.settlers_may_come == settlers_may_come
 
-  shire = scene.map.county
+  (shire, drawn) = (scene.map.county, scene.map.roads)
+  roads = drawn.map(road => Purchase { farm: road.farm, route: road.route })
+  proof flat_map_same(drawn, road => road.route.pieces, roads, purchase => purchase.route.pieces)
   SavedMap {
     seed: scene.seed,
     settlers_may_come,
@@ -66,7 +69,7 @@ pub fn SavedMap.of(scene: World, settlers_may_come: Bool) -> SavedMap {
     town: shire.roads.town,
     farms: shire.farms.map(farm => farm.peg),
     answered: shire.farms_answered(),
-    roads: scene.map.roads.map(road => Purchase { farm: road.farm, route: road.route }),
+    roads,
     dabs: scene.map.dabs,
     land: shire.roads.land,
   }
@@ -87,6 +90,8 @@ pub fn SavedMap.text(self) -> Text {
 }
 
 pub fn SavedMap.read(text: Str) -> SavedMap {
+  claim never panics
+
   json.try_decode<SavedMap>(text) else fail Fault.not_a_map
 }
 
@@ -95,6 +100,10 @@ pub fn SavedMap.open(self) -> World {
   claim if succeeds { @describes(result) and result.rival is none }
   claim if succeeds {
     @land.is_dry(@town) and @budget >= 50_000 and (@budget - 50_000) % 5000 == 0
+  }
+
+  claim if succeeds {
+    every piece in result.map.county.roads.pieces { route.fits(@land, piece) }
   }
 
   if @is_too_large() { fail Fault.too_large }
@@ -118,7 +127,24 @@ pub fn SavedMap.open(self) -> World {
   World.restored(@seed, Sheet.restored(shire, @roads, @dabs))
 }
 
+// So a map that comes back is the one that was kept, except that refusals have to be made again.
+pub proof fn describes_one_map(saved: SavedMap, kept: World, back: World) {
+  require saved.describes(kept) and saved.describes(back)
+
+  spec (before, after) = (kept.map.county, back.map.county)
+  claim after.roads == before.roads
+    and after.budget == before.budget
+    and after.spent == before.spent
+  claim back.map.is_blank() == kept.map.is_blank()
+  claim after.farms.size == before.farms.size and every k, farm in before.farms {
+    after.farms[k].peg == farm.peg
+      and after.farms[k].reconsidered().answer == farm.reconsidered().answer
+  }
+}
+
 pub fn SavedMap.is_too_large(self) -> Bool {
+  claim result or every road in @roads { road.route.pieces.size <= most_pieces }
+
   if @budget > greatest_budget or @roads.sum(road => road.route.pieces.size) > most_pieces {
     return true
   }

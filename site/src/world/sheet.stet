@@ -38,6 +38,7 @@ pub data Road {
 
 fn Road.of(purchase: Purchase, shire: County, began: F32) -> Road {
   proved require is_drivable(purchase.route.pieces) and shire.roads.reaches(purchase.route.end())
+  claim result.farm == purchase.farm and result.route == purchase.route
 
   from_town = shire.roads.way_to(purchase.route.end())
   (line, journey) = (Centerline.of(purchase.route.pieces), Centerline.of(from_town))
@@ -125,6 +126,7 @@ pub fn Sheet.restored(take shire: County, bought: [Purchase], dabs: Dabs) -> She
     crossings.add_road(road.route.pieces, road.line, shire.roads.land)
   }
 
+  proof flat_map_same(roads, road => road.route.pieces, bought, purchase => purchase.route.pieces)
   Sheet { county: shire, roads, crossings, dabs, journeys_through }
 }
 
