@@ -38,11 +38,13 @@ A grant starts both orders again, the other one in the order that it has. A new 
 
 **The browser keeps your map:** the land, the names, the farms in their order, every road as it was bought, the money, and whether settlers may come. A farm, a road or a grant is kept as soon as it shows, and a brush stroke when it ends. A comparison and the zoom aren't kept. Roads come back finished, and are never surveyed or priced again. Farms without a road are surveyed again, new ones first.
 
-Once another tab has changed the kept map, this one keeps nothing until it's reloaded. While your map isn't being kept, for that reason or because storage is full, the page says so and asks before you leave. If the kept map can't be read or breaks a rule, the page says so and opens as on a first visit.
+Once another tab has changed the kept map, this one keeps nothing until it's reloaded, not even a new country or a map that it opens. While your map isn't being kept, for that reason or because storage is full, the page says so and asks before you leave. If the kept map can't be read or breaks a rule, the page says so and opens as on a first visit, whose map then takes its place. A browser that's killed can lose its last minute of changes.
 
-**A copy** is all of that in one file, named for the town. Opening one asks first unless your map is blank, and makes it the kept map. A file that isn't a whole map, or that breaks a rule, is refused with a reason before any question, and changes nothing. The land may have changed since a road was bought, so **a file is trusted for what each piece cost, and for each road having been the cheapest.**
+**A copy** is all of that in one file, named for the town. Opening one asks first unless your map is blank, and makes it the kept map. A file that isn't a whole map, or that breaks a rule, is refused with a reason before any question, and changes nothing. The land may have changed since a road was bought, so **a file is trusted for what each piece cost, and for each road having been the cheapest.** A spiral's price is the exception, since its loops only count toward 1 in 16 if they're paid for. A file is also refused if its town is in the water, its farms are too close, or its budget isn't 50,000 and some whole grants.
 
-**A picture** is a PNG of the whole map, at least 2,400 pixels wide, whatever the window or the zoom. It has every name, every bought road in full and each short farm's line, and no survey, clouds or carts. Its margin has the town's name, the key, a scale of 500 m, and the crowns spent and the length built.
+So that no file can use up the page's memory, a map may have 15,000 pieces, 300,000 in all its carts' journeys, and a budget of a trillion, and a file may be 20 MB. The opening country, with 872 farms and no room for another, had under a third of each. A map that grows beyond those isn't kept, and the page says so.
+
+**A picture** is a PNG of the whole map, 2,740 by 2,500 pixels at a pixel to a meter, whatever the window or the zoom. It has every name, every bought road in full and each short farm's line, and no survey, clouds or carts. Its margin has the town's name, the key, a scale of 500 m, and the crowns spent and the length built. A farm that's still being surveyed has only its pin and its name. It needs WebGPU.
 
 None of the three is offered while comparing.
 
@@ -55,44 +57,49 @@ These are proved of both maps, whatever farms are added, money is granted or lan
 - **Only a bridge crosses a lake or a river.** Every peg within 15 m of any other piece is dry, and so is a square of 70 m around a spiral's loops. Sculpting changes none of that ground, nor a bridge's or the town's.
 - **Whatever is sold as a tunnel is underground,** by 3 m at every peg that it passes. Only a spiral has loops.
 - **No road leaves the map,** even by a spiral's loops.
-- **A farm's road is the cheapest on the survey grid,** from the roads and the land as they were when it was built. From any dry peg, the survey is offered exactly the pieces and prices in rules/catalog.stet, which spells out the table above.
+- **A farm's road is the cheapest on the survey grid,** from the roads and the land as they were when it was built, unless it came in a forged file. From any dry peg, the survey is offered exactly the pieces and prices in rules/catalog.stet, which spells out the table above.
 - **A farm that's refused is told the truth.** What's missing is the price of its cheapest route, less the money that's left. "No route" means that there's none at any price.
 - **Every survey ends, and every farm gets an answer.** The work that's left can't fall for ever, and it falls at each step of the world, unless a road is being built or the brush is held. Your order built afresh also waits while either map is surveying. That building comes to an end is only tested.
 - **Farms get their first answers in the order that they came.** Refused ones are then tried again, in that order too.
 - **Money spent equals the sum of the pieces built,** and of the farms' roads, and is never more than the budget. Only a grant changes the budget.
-- **Roads and farms are permanent.** No piece is taken up, no served farm loses or changes its road, and no farm is dropped, moved or renamed. No command but "New country" undoes your map. The other map lasts until its order changes, money is granted or the comparison ends.
-- **A map only counts as blank while it has no farms and its land is as it began.** Asking before any other is left is only tested.
+- **Roads and farms are permanent.** No piece is taken up, no served farm loses or changes its road, and no farm is dropped, moved or renamed. No command but "New country" and "Open a map" undoes your map. The other map lasts until its order changes, money is granted or the comparison ends.
+- **A map only counts as blank while it has no farms and its land is as it began.** A file is trusted to say whether it was sculpted. Asking before any other is left is only tested.
 - **The roads that a map has to draw are the pieces that were paid for,** each once, with one road for each served farm. A cart's journey goes from the town to its farm over those pieces, without a break. Painting them is only tested.
 - **The figures for the panel are what was paid.** Each farm's row has its road's price or its shortfall, and the four outlays are the pieces of each kind, and add up to what was spent. Putting them on the page is only tested.
 - **The other order has the same land, town and budget, and each farm exactly once,** even after more farms, grants and dragging. Reversed, nearest first and highest first are what they say. Your order built afresh has them too, with the farms as you placed them.
 - **Both orders have had today's land and budget since before their first answers.** That the same order always buys the same roads, however fast it's surveyed and whenever its last farms joined, is only tested.
 - **The verdict's figures and names come from those two orders alone,** once every farm has its answer: the difference in what they spent, and the farms that only one serves. Sculpting or a grant is mentioned just when your map and your order built afresh differ in one of those ways. The wording is only tested.
 - **Beginning, rearranging or ending a comparison leaves your map and money as they were.** That your map goes on just as it would have meanwhile is only tested.
+- **A map that comes back is the map that was kept.** Its text reads back unchanged, and if that opens, it has the same land, town, budget, pieces and prices, and the same farms in the same places and order, each with its road, or still new, or still to be tried again. That it does open, has the same names, and goes on to buy the same roads is only tested. But it's proved that no sculpting can make a piece that was bought fail the check.
+- **No file brings in a map that breaks the rules on roads and money.** They're checked each time that one is opened, and it's proved that whatever passes has only pieces that its land allows, keeps the rules above on gradients, turns, water, tunnels, the map's edge and money, and has each served farm at the end of its road. Reading a file, and checking its roads and its spending, can't panic. That the page goes on well afterward is only tested, on files with a number changed, and by hand on the largest.
+- **Saving a picture leaves your map as it was.** The code that keeps it and saves a copy is never given the map to change.
 
-The proofs stop at the pegs, so a bridge's clearance and a tunnel's cover are only known there, and a spiral's cover isn't known at all. They're about calls that return: the county's surveying and buying are also proved not to panic, but the code that animates and draws isn't. No rule is left to a check at run time.
+The proofs stop at the pegs, so a bridge's clearance and a tunnel's cover are only known there, and a spiral's cover isn't known at all. They're about calls that return: the county's surveying and buying are also proved not to panic, but the code that animates and draws isn't. No rule is left to a check at run time, except on a map that's being opened.
 
 These are only tested:
 
 - That the line that's drawn, and that carts follow, is unbroken and keeps to 24 m. It's measured for every heading and every two turns in a row, and it's proved that no line is made from any other turns.
 - That the pegs that count as under a piece take in its line and its loops, and the measuring of strides, slopes, a piece's length and how near its loops come to the edge. The claims share those with the code.
 - That the verdict never depends on when you sculpted, granted or began comparing, so that your own order costs the same as yours. Drawn histories are set against a world that had today's land and budget from the start.
+- When the map is kept, the warnings and questions, what happens with several tabs or full storage, and the reason that's given for a refused file.
+- Where names go, which road is on top at a crossing, and what's in a saved picture, whose pixels the tests read.
 - Making country, with its town on dry land and a route to every dry peg, and the brush, the settlers, where a farm may be put, and how carts move.
 - The words and the picture, and the loop that passes commands to the world and its reports to the views. The page's tests read the panel, and look in the picture for the lake, woods, streams, snow, clouds, survey, pins, roads, bridges, tunnels, spirals, buildings, fields and carts. They use a software GPU, so the frame rate on a real one hasn't been measured.
 
 ## Other rules and limits
 
-- **A crossing is free, needs no headroom, and isn't a junction.** Roads cross streams, each other and themselves, sometimes only 2.5 m apart in height. The higher one is drawn over the lower with its edges unbroken, or the later one if they're level.
+- **A crossing is free, needs no headroom, and isn't a junction.** Roads cross streams, each other and themselves, sometimes only 2.5 m apart in height. The higher one is drawn over the lower with its edges unbroken, or the later one if they're level. Two roads that fork are drawn as a junction until they first come apart. A spiral's tower counts as part of its road. A piece is only sorted against the first 64 that it meets.
 - **"No route" is the answer where there's none at any price,** as for a farm that sculpting has put in water, or beyond water that can't be bridged.
 - **A grant isn't set aside for any farm, and new farms are answered first.** A refused farm is surveyed again whenever the land, the roads or the budget change, but a new farm may spend the grant and leave it shorter than before.
 - **Clearance and cover are checked at the pegs only, and a cutting may lie below the lake.** So a slanting bridge can graze a spur, and a tunnel can come out in a gully.
 - **A spiral needs no cover,** and most stand in the open air. It's drawn as a round tower with the road coiled on it, however many loops it has. A cart is out of sight while it goes round one.
-- **A name goes on a side of its place that's clear of roads and other names,** where there is one, and is at least 12 pixels high.
-- **No button covers the map.**
+- **A name goes on a side of its place that's clear of roads and other names,** where there is one, and its type is at least 12 pixels in any window. It tries twelve sides at three distances, and keeps off farms and red lines too if it can. So it may move when a road is bought or the zoom changes.
+- **No button covers the map,** so the zoom buttons are in the panel.
 
 ## The code
 
-It's all in site/src. rules/ is in whole numbers and has most of the claims, so start with county.stet and survey.stet there. country/ makes and sculpts the land, world/ sets the rules going in time and has the claims about what's shown, draw/ has the shaders, and page/ has the views.
+It's all in site/src. rules/ is in whole numbers and has most of the claims, so start with county.stet and survey.stet there. country/ makes and sculpts the land, world/ sets the rules going in time and has the claims about what's shown and saved, draw/ has the shaders, and page/ has the views. saved/ records the layout of a kept map and a copy, so run `stet accept` after changing it.
 
 The relief is kept in a texture until the land or the view changes. So to take a picture in a test, have the GPU drawing during any step that sculpts, zooms, resizes or compares, as `while_drawing` in looking.tests does.
 
-The page uses Stet's look, icons, dialog, toasts, data_table, sortable and gestures, and the rules and buttons of zoomable. It leaves out the `Zoomable` view, because the map is drawn afresh at each scale and a drag may be a brush stroke. It leaves out panes, because two maps have to be the same size to be compared, and shortcuts, because its only keys belong to the map.
+The page uses Stet's look, icons, dialog, toasts, data_table, sortable and gestures, the file button of uploads, and the rules and buttons of zoomable. It leaves out the `Zoomable` view, because the map is drawn afresh at each scale and a drag may be a brush stroke. It leaves out panes, because two maps have to be the same size to be compared, and shortcuts, because its only keys belong to the map. It leaves out `storage.slot`, which takes on another tab's value and saves over it, where this page has to do neither.
