@@ -6,14 +6,6 @@ pub proof fn passes_only_buried_tunnels(country: Land, piece: Piece) {
   require route.fits(country, piece) and piece.kind == :tunnel
 
   claim catalog.is_buried(country, piece.from, piece.to, piece.strides, piece.strides)
-
-  prove every move: Move {
-    if plan(country, piece.from, move) is some(offered) and piece.matches(offered) {
-      catalog.is_buried(country, piece.from, piece.to, piece.strides, piece.strides)
-    }
-  } by {
-    pieces.every_tunnel_is_underground(country, piece.from, move)
-  }
 }
 
 spec fn has_the_same_ground(piece: Piece, then: Land, now: Land) -> Bool {
@@ -41,12 +33,7 @@ pub proof fn passes_whatever_was_bought(piece: Piece, then: Land, now: Land) {
     prove catalog.is_road(now, today)
     pieces.offers_just_what_is_listed(now, today)
   } else {
-    if piece.kind == :spiral {
-      prove catalog.is_spiral(now, piece)
-    } else {
-      is_still_a_span(piece, then, now)
-    }
-
+    if piece.kind != :spiral { is_still_a_span(piece, then, now) }
     pieces.offers_just_what_is_listed(now, piece)
   }
 }
@@ -57,9 +44,7 @@ proof fn passes_over_the_pegs_halfway(piece: Piece) {
   spec (a, b) = (piece.from.peg, piece.to.peg)
   spec (half_x, half_y) = ((b.x - a.x) / 2, (b.y - a.y) / 2)
   claim passes_over(piece, Peg { x: a.x + half_x, y: b.y - half_y })
-      and passes_over(piece, Peg { x: b.x - half_x, y: a.y + half_y }) by {
-    cases piece.to.heading
-  }
+    and passes_over(piece, Peg { x: b.x - half_x, y: a.y + half_y })
 }
 
 proof fn is_still_a_span(piece: Piece, then: Land, now: Land) {
@@ -78,9 +63,5 @@ proof fn is_still_a_span(piece: Piece, then: Land, now: Land) {
 proof fn passes_over_its_line(piece: Piece, strides: u8) {
   require piece.is_straight() and strides <= piece.strides
 
-  claim if piece.from.peg.ahead(piece.to.heading, strides) is some(peg) {
-    passes_over(piece, peg)
-  } by {
-    cases piece.to.heading
-  }
+  claim if piece.from.peg.ahead(piece.to.heading, strides) is some(peg) { passes_over(piece, peg) }
 }
