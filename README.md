@@ -3,7 +3,7 @@
 A shaded relief map of steep country, drawn in the browser by WebGPU. For each new farm, a faint survey spreads from the existing roads, and then the cheapest line is built, with whatever hairpins, bridges, tunnels and spirals it needs. Fields are cleared, a cart starts going to market, and the town grows. Roads are permanent, so each one shapes all that come after it.
 
 - **Tap** to place a farm. Until you do, settlers choose their own.
-- **Raise, lower or smooth** the land. Streams and woods follow, and the ground under a road stays put.
+- **Raise, lower or smooth** the land. Streams and woods follow, and the ground under a road stays put. **Undo**, Ctrl+Z or Cmd+Z takes back your latest stroke.
 - **Compare** your map with the one that the same farms make in another order: reversed, nearest first, highest first, shuffled, or dragged into an order of your own. You can't sculpt while comparing.
 - **Grant** more money when a farm is short, or move to a **new country**, which asks first unless your map is blank.
 - The browser keeps your map. **Save a copy** to pass it on, **open a map** that someone has saved, or **save a picture** to print.
@@ -26,6 +26,14 @@ Pegs are 20 m apart. A road passes a peg on one of 16 headings and at one of 7 l
 | Tunnel | 6 a meter |
 | Spiral, part tunnel and part viaduct, which loops to its right to gain height | 10 a meter |
 
+## Undoing a stroke
+
+A stroke lasts from pressing to letting go, by pointer or by Enter, however far it's dragged. A press that leaves every height as it was isn't one. Undo puts the land back as it was before your latest stroke, and then the one before, for the last 20. There's no redo. It works with any tool, but not while the brush is held or while you're comparing.
+
+**The ground under a road stays put, even if the road was bought after the stroke.** Roads are permanent, and have to suit their ground. So a road over a hill that's undone is left on a narrow ridge, and one through a hollow is left in a trench. All the rest of the stroke is taken back.
+
+Undo takes back no farm and no grant, so a farm without a road may be left in the water. As after a stroke, refused farms are surveyed again, settlers stop coming, and the map is kept. It doesn't count as blank again. The list of strokes outlasts a comparison, but isn't kept or copied, so a reload, a new country or an opened map has nothing to undo.
+
 ## Comparing
 
 The left map, its caption and its column in the ledger stay as you built them. The verdict sets the other order against **your order built afresh**: the same farms as you placed them, from no roads, on today's land, with today's budget. That one isn't drawn, and is surveyed whenever neither map is. There's no verdict until all three have their answers. If the two orders serve the same farms, it gives the difference in price, and otherwise it names the farms that only one serves.
@@ -36,7 +44,7 @@ A grant starts both orders again, the other one in the order that it has. A new 
 
 ## Keeping, copies and pictures
 
-**The browser keeps your map:** the land, the names, the farms in their order, every road as it was bought, the money, and whether settlers may come. A farm, a road or a grant is kept as soon as it shows, and a brush stroke when it ends. A comparison and the zoom aren't kept. Roads come back finished, and are never surveyed or priced again. Farms without a road are surveyed again, new ones first.
+**The browser keeps your map:** the land, the names, the farms in their order, every road as it was bought, the money, and whether settlers may come. A farm, a road, a grant or an undo is kept as soon as it shows, and a brush stroke when it ends. A comparison and the zoom aren't kept. Roads come back finished, and are never surveyed or priced again. Farms without a road are surveyed again, new ones first.
 
 Once another tab has changed the kept map, this one keeps nothing until it's reloaded, not even a new country or a map that it opens. While your map isn't being kept, for that reason or because storage is full, the page says so and asks before you leave. If the kept map can't be read or breaks a rule, the page says so and opens as on a first visit, whose map then takes its place. A browser that's killed can lose its last minute of changes.
 
