@@ -4,6 +4,7 @@ import ../country/brush { Brush, dabs_per_round }
 import ../rules/county { County, Purchase }
 import ../rules/farms { Farm }
 import ../rules/grid { Peg }
+import ../rules/land { Land }
 import ../rules/pieces { Piece }
 import ../rules/route { Route, is_drivable }
 import ../rules/stations { StationIndex }
@@ -95,7 +96,7 @@ pub type Sheet {
   claim every method { @county.follows(old @county) }
   claim every method except [add_farm] { @county.farms.size == old @county.farms.size }
   claim every method except [grant] { @county.budget == old @county.budget }
-  claim every method except [sculpt] { @county.roads.land == old @county.roads.land }
+  claim every method except [sculpt, reshape] { @county.roads.land == old @county.roads.land }
   // A map only counts as blank while it has no farms, and its land is as it began.
   claim every method {
     if @is_blank() {
@@ -173,7 +174,12 @@ fn Sheet.pass_time(edit self, seconds: F32) {
 // Time passes, but nothing can be surveyed while the ground is moving.
 pub fn Sheet.sculpt(edit self, held: Brush, seconds: F32) {
   @pass_time(seconds)
-  @county.reshape(held.sculpt(@county.roads, seconds, @dabs))
+  @reshape(held.sculpt(@county.roads, seconds, @dabs))
+}
+
+// An undo counts as a dab too, so the map is never blank again.
+pub fn Sheet.reshape(edit self, take wanted: Land) {
+  @county.reshape(wanted)
   @dabs = @dabs % dabs_per_round + 1
 }
 

@@ -6,6 +6,8 @@ import ../country/names { farm_name }
 import ../country/settlers { settlers_choice, solitude }
 import ../rules/county { County }
 import ../rules/grid { Peg }
+import ../rules/land { Land }
+import ./history { History }
 import ./orders { Order, differ_only_in_order, first_to_last, keeps_its_terms, replay, start_again }
 import ./places { peg_near }
 import ./sheet { Sheet, stations_surveyed_in }
@@ -28,6 +30,7 @@ pub type World {
   pub readonly map: Sheet,
   pub readonly rival: Sheet? = none,
   pub readonly afresh: County? = none,
+  history: History = History(),
 }
   claim (@rival is none) == (@afresh is none)
   claim if @afresh is some(own) {
@@ -39,7 +42,8 @@ pub type World {
   // No method can put another map in this one's place.
   claim every method { @map.county.follows(old @map.county) }
   claim every method except [grant] { @map.county.budget == old @map.county.budget }
-  claim every method except [step] { @map.county.roads == old @map.county.roads }
+  claim every method except [step] { @map.county.roads.pieces == old @map.county.roads.pieces }
+  claim every method except [step, undo] { @map.county.roads == old @map.county.roads }
   // The rival's roads and farms are permanent too, until it starts again.
   claim every method except [compare, move_rival_farm, grant] {
     if @rival is some(now) { old @rival is some(was) and now.county.follows(was.county) }
@@ -63,6 +67,8 @@ pub fn World.restored(seed: Size, take map: Sheet) -> World {
   World { seed, map }
 }
 
+fn World.land(self) -> read Land { @map.county.roads.land }
+
 pub fn World.is_busy(self) -> Bool {
   @map.is_busy() or @rival?.is_busy() == true or @afresh?.next_farm() is not none
 }
@@ -83,6 +89,7 @@ pub fn World.step(edit self, seconds: F32, held: Brush? = none) {
   if held is some(tool) {
     // The two maps share their land, and the rival's roads wouldn't suit the new shape.
     @stop_comparing()
+    @history.note_dab(@land())
     @map.sculpt(tool, seconds)
     return
   }
@@ -94,6 +101,16 @@ pub fn World.step(edit self, seconds: F32, held: Brush? = none) {
   if not @shows_a_survey() and edit @afresh is some(own) {
     _ = own.work(10_000, stations_surveyed_in(seconds))
   }
+}
+
+// A stroke is all that the brush does from one press until the next, or until an undo.
+pub fn World.begin_stroke(edit self) { @history.close_stroke(@land()) }
+
+pub fn World.can_undo(self) -> Bool { @rival is none and @history.has_a_stroke(@land()) }
+
+// Takes back the latest stroke, except under any road that has been bought since.
+pub fn World.undo(edit self) {
+  if @can_undo() { @map.reshape(@history.take_back(@land())) }
 }
 
 pub fn World.compare(edit self, order: Order, shuffle_seed: Size) {

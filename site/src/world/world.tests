@@ -90,6 +90,7 @@ type Event =
   | farm(u8, u8)
   | grant
   | sculpt(u8, u8, Effect)
+  | undo
   | compare(Order, u8)
   | move(u8, u8)
   | wait(u8)
@@ -107,7 +108,14 @@ fn after(events: [Event]) -> World {
     match event {
       :farm(x, y) => scene.place_farm(spot(x, y)) catch _ { continue }
       :grant => scene.grant()
-      :sculpt(x, y, effect) => scene.step(0.1, Brush { at: spot(x, y), effect })
+      :sculpt(x, y, effect) => {
+        scene.begin_stroke()
+        scene.step(0.1, Brush { at: spot(x, y), effect })
+      }
+      :undo => {
+        scene.stop_comparing()
+        scene.undo()
+      }
       :compare(order, seed) => scene.compare(order, seed)
       :move(from, to) => scene.move_rival_farm(Int(from) % count, Int(to) % count)
       :wait(frames) => for _ in 0..frames { scene.step(0.01) }
@@ -174,7 +182,8 @@ test "without sculpting or a grant, my order built afresh is my map, whenever I 
 ) {
   set_time_limit(240s)
   scene = after(
-    [Event.compare(:reversed, 0)] + events.filter(event => event is not :grant | :sculpt(_, _, _))
+    [Event.compare(:reversed, 0)]
+      + events.filter(event => event is not :grant | :sculpt(_, _, _) | :undo)
   )
   expect scene.afresh?.roads == scene.map.county.roads
   expect Findings.of(scene) is some(found) and found.caveat() is none
