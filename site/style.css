@@ -69,9 +69,11 @@ aside > * { flex: none; margin: 0; }
 .zoom > * { position: static; }
 h1 { margin: 0; font-size: 28px; line-height: 1.1; }
 h1 span { display: block; font-size: 18px; font-style: italic; font-weight: normal; }
-.tools { display: grid; gap: 6px; }
+.tools { display: grid; grid-template-columns: 1fr auto; gap: 6px; }
 .tools .segmented { display: flex; width: auto; }
-.tools button { flex: auto; gap: 4px; padding-inline: 6px; }
+.tools button { flex: auto; flex-direction: column; gap: 2px; height: auto; padding: 4px 6px; line-height: 1.1; }
+.tools > button { padding-inline: 10px; }
+.tools small { grid-column: 1 / -1; }
 .lapse { display: block; margin: 0; padding: 8px 12px; }
 .news { min-height: 4.2em; padding-left: 12px; border-left: 3px solid #5b3fa8; font: italic 15px / 1.4 var(--serif); }
 .news small { display: block; margin-top: 6px; font: 12px / 1.4 var(--font-sans); }

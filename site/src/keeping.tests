@@ -3,7 +3,7 @@ import shading { vec2 }
 import test_tabs { BrowserTab, becomes_true, css, open_blank_tab, open_tab, wait }
 import ./looking { our_map, pixel_of, tap }
 import ./playing {
-  await_answers, choose_file, made_tall, money, open_with, place, prices, reload, sculpt, the_six,
+  await_answers, choose_file, kept, made_tall, money, open_with, place, prices, reload, sculpt, the_six,
 }
 import ./rules/grid { Peg }
 import ./world/places { peg_near }
@@ -11,10 +11,6 @@ import ./world/saved_map { SavedMap }
 import ./world/world { World }
 
 with test_tabs
-
-fn kept(tab: BrowserTab) -> SavedMap {
-  SavedMap.read(tab.stored(:local, "map") else panic("nothing is kept"))
-}
 
 test "six farms come back through two reloads, and the short one is served after three grants" {
   set_time_limit(20m)

@@ -2,6 +2,7 @@
 import shading { Vec2, vec2 }
 import test_tabs { BrowserTab, becomes_true, css, wait }
 import ./looking { open_unlit_map, our_map, pixel_of, tap }
+import ./world/saved_map { SavedMap }
 
 pub const the_three = [vec2(64, 80), vec2(37, 5), vec2(55, 20)]
 
@@ -48,6 +49,10 @@ pub fn sculpt(tab: BrowserTab, tool: Str, spot: Vec2) {
 pub fn reload(tab: BrowserTab) {
   tab.reload()
   wait(200ms)
+}
+
+pub fn kept(tab: BrowserTab) -> SavedMap {
+  SavedMap.read(tab.stored(:local, "map") else panic("nothing is kept"))
 }
 
 // What each farm's road cost, or why it has none.

@@ -65,6 +65,7 @@ test "the six farms' names are clear of the roads and each other, and 12 pixels 
     (tab.bounding_box(css(".ledger")), tab.bounding_box(css(".ledger td", text: "4,969")))
   expect last_row.y + last_row.height <= ledger.y + ledger.height and is_in_sight(ledger)
   expect tab.texts(css(".copies button")) == ["Save a copy", "Open a map", "Save a picture"]
+  expect tab.texts(css(".tools button")) == ["Farm", "Raise", "Lower", "Smooth", "Undo"]
   expect tab.bounding_boxes(css("aside button")).all(is_in_sight)
 
   tab.click("Compare with another order")

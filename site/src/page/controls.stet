@@ -24,6 +24,9 @@ pub view Tools() {
         </button>
       }
     </div>
+    <button disabled={not hand.can_undo} on.click={session.send(:undo)}>
+      <Icon name={icons.undo_2}/>"Undo"
+    </button>
     <small class="muted">{hand.tool.hint}</small>
   </section>
 }

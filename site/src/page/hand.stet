@@ -26,12 +26,15 @@ pub fn held_brush() -> Brush? {
   if @is_held { Brush { at: try @aim, effect: try @tool.effect } } else { none }
 }
 
+pub live can_undo = session.can_undo and held_brush() is none
+
 // ## The pointer
 
 pub fn press(event: PointerEvent) {
   if event.button != 0 { return }
   @pointers.press(event)
   @aim = screen.shown.place_under(event.x, event.y)
+  if not @is_held { session.send(:begin_stroke) }
 
   // A second finger makes it a pinch.
   @is_held = @pointers.count() == 1
@@ -69,7 +72,11 @@ pub fn press_key(event: KeyEvent) {
     "ArrowRight" => nudge(vec2(pegs, 0))
     "ArrowUp" => nudge(vec2(0, -pegs))
     "ArrowDown" => nudge(vec2(0, pegs))
-    "Enter" => if not replace(edit @is_held, true) { tap() }
+    "Enter" => if not replace(edit @is_held, true) {
+      // The pointer may have left the map and come back, while the key stayed down.
+      if not event.repeat { session.send(:begin_stroke) }
+      tap()
+    }
     else => return
   }
 

@@ -17,6 +17,8 @@ import ./typeface { set_labels }
 
 pub type Command =
   | place_farm(Vec2)
+  | begin_stroke
+  | undo
   | grant
   | new_country(seed: Size)
   | open(scene: World, settlers_may_come: Bool)
@@ -31,6 +33,7 @@ pub var findings: Findings? = none
 pub var labels = Map<Side, List<Label>>()
 pub var town_name = ""
 pub var settlers_may_come = true
+pub var can_undo = false
 var inbox: List<Command> = []
 
 // The size of type that the labels were placed for, or none if they have to be placed again.
@@ -61,7 +64,7 @@ task play {
   }
 }
 
-// A farm, a road or a grant is kept before it's shown.
+// A farm, a road, a grant or an undo is kept before it's shown.
 fn record(scene: World) {
   has_grown = @latest?.is_abreast_of(scene) != true
   if has_grown or hand.held_brush() is not none { @latest = SavedMap.of(scene, @settlers_may_come) }
@@ -106,6 +109,11 @@ fn obey(edit scene: World, command: Command) {
       @settlers_may_come = false
       scene.place_farm(place) catch refusal { toasts.show(explain(refusal)) }
     }
+    :begin_stroke => scene.begin_stroke()
+    :undo => if scene.can_undo() {
+      (@settlers_may_come, @latest) = (false, none)
+      scene.undo()
+    }
     :grant => scene.grant()
     :new_country(seed) => move_to(edit scene, World(seed))
     :open(other, may_come) => {
@@ -141,6 +149,7 @@ fn publish(scene: World) {
   found = Findings.of(scene)
   if @findings != found { @findings = found }
   @town_name = names.town_name(scene.seed)
+  @can_undo = scene.can_undo()
 }
 
 fn letter(scene: World) {

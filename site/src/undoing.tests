@@ -1,0 +1,185 @@
+// Taking back brush strokes, in the country that the page opens with.
+import shading { Vec2, vec2 }
+import test_tabs { BrowserTab, css, wait }
+import ./looking { color_of, draw, open_map, our_map, pixel_of, while_drawing }
+import ./playing {
+  await_answers, choose_file, kept, money, open_with, place, prices, reload, sculpt,
+}
+import ./rules/grid { Peg }
+import ./rules/land { Land }
+
+with test_tabs
+
+const by_the_town = vec2(66, 30)
+const far_from_roads = vec2(100, 75)
+
+fn heights(tab: BrowserTab) -> Land { kept(tab).land }
+
+fn undo(tab: BrowserTab) {
+  tab.click("Undo")
+  await_answers(tab)
+}
+
+fn aim_at(tab: BrowserTab, spot: Vec2) {
+  (x, y) = pixel_of(tab, spot)
+  tab.point_at(our_map, x, y)
+}
+
+fn press_briefly(tab: BrowserTab) {
+  tab.pointer_down()
+  wait(200ms)
+  tab.pointer_up()
+}
+
+test "an undone hill leaves every height as it began, and a map that isn't blank" {
+  set_time_limit(8m)
+  tab = open_with([])
+  opening = heights(tab)
+  expect tab.is_disabled("Undo")
+  sculpt(tab, "Raise", by_the_town)
+  expect heights(tab) != opening
+  undo(tab)
+  expect heights(tab) == opening and tab.is_disabled("Undo")
+
+  if each(false, true) { reload(tab) }
+  tab.click("New country")
+  expect tab.is_visible("Leave this country?")
+  tab.click("Cancel")
+  place(tab, [vec2(80, 24)])
+  expect prices(tab) == ["1,511"]
+}
+
+// Clouds drift over the land, so a place's color is never quite the same twice.
+fn places_changed(tab: BrowserTab, places: [Vec2], greens: [F64]) -> Int {
+  List
+    .filled_by(places.size, k => (greenness(tab, places[k]) - greens[k]).abs())
+    .count(by => by > 0.02)
+}
+
+fn greenness(tab: BrowserTab, spot: Vec2) -> F64 {
+  color = color_of(tab, spot)
+  F64(color.g) / F64(color.r + color.g + color.b)
+}
+
+test "the hill goes from the picture, and the woods and streams come back" {
+  set_time_limit(8m)
+  tab = open_map()
+  places = List.filled_by(100, k => by_the_town + vec2(F32(k % 10), F32(k / 10)) * 1.5 - 7)
+  greens = places.map(spot => greenness(tab, spot))
+  tab.click("Raise")
+  aim_at(tab, by_the_town)
+  tab.pointer_down()
+  wait(2s)
+  draw(tab)
+  tab.pointer_up()
+  expect places_changed(tab, places, greens) > 20
+  while_drawing(tab, () => tab.click("Undo"))
+  expect places_changed(tab, places, greens) == 0
+}
+
+test "a farm after an undo is priced on the land without the hill" {
+  set_time_limit(20m)
+  tab = open_with([vec2(80, 24)])
+  sculpt(tab, "Raise", by_the_town)
+  undo(tab)
+  place(tab, [vec2(100, 32)])
+  expect prices(tab) == ["1,511", "4,934"]
+}
+
+test "an undo passes over a farm and a grant, with the Farm tool chosen, and stops the settlers" {
+  set_time_limit(8m)
+  tab = open_with([])
+  opening = heights(tab)
+  sculpt(tab, "Raise", far_from_roads)
+  place(tab, [vec2(80, 24)])
+  tab.click("Grant 5,000")
+  tab.click("Let settlers come")
+  expect tab.attribute("Farm", "aria-pressed") == "true" and kept(tab).settlers_may_come
+  undo(tab)
+  expect heights(tab) == opening and tab.texts(css(".ledger td")) == ["1. Thornfold", "1,511"]
+  expect money(tab) == "53,489 crowns left of 55,000"
+  expect not tab.is_checked("Let settlers come") and not kept(tab).settlers_may_come
+}
+
+test "a short farm is surveyed again after an undo, and is as short as it was" {
+  set_time_limit(20m)
+  tab = open_with([vec2(64, 80), vec2(37, 5)])
+  expect prices(tab) == ["27,882", "6,975 short"]
+  sculpt(tab, "Raise", vec2(37, 5))
+  await_answers(tab)
+  expect prices(tab)[1].replace(",", "").strip_suffix(" short")?.to_int() is some(missing)
+    and missing > 14_000
+
+  tab.click("Undo")
+  wait(200ms)
+  expect tab.texts(css(".news")) == ["Surveying for Ashthwaite…"]
+  await_answers(tab)
+  expect prices(tab) == ["27,882", "6,975 short"]
+}
+
+// No frame comes between one stroke's end and the next one's beginning.
+test "of 21 brief strokes, the last 20 can be undone, even after a press that changed nothing" {
+  set_time_limit(8m)
+  tab = open_with([])
+  tab.click("Raise")
+  aim_at(tab, far_from_roads)
+  var lands = List<Land>()
+  for _ in 0..21 {
+    press_briefly(tab)
+    lands.push(heights(tab))
+  }
+
+  // This is in the window, but the brush reaches no peg from it.
+  aim_at(tab, vec2(100, 115))
+  press_briefly(tab)
+  for k in reverse 0..20 {
+    undo(tab)
+    expect heights(tab) == lands[k] and lands[k] != lands[k + 1]
+  }
+
+  expect tab.is_disabled("Undo")
+}
+
+test "a reload, an opened map and a new country have nothing to undo" {
+  set_time_limit(8m)
+  tab = open_with([])
+  sculpt(tab, "Raise", by_the_town)
+  one_hill = heights(tab)
+  sculpt(tab, "Raise", far_from_roads)
+  undo(tab)
+  reload(tab)
+  expect heights(tab) == one_hill and tab.is_disabled("Undo")
+
+  for is_opened in [true, false] {
+    sculpt(tab, "Raise", far_from_roads)
+    tab.click("Save a copy")
+    expect tab.is_enabled("Undo")
+    if is_opened { choose_file(tab, tab.downloads()[0].body) } else { tab.click("New country") }
+    tab.click("Leave")
+    wait(200ms)
+    expect tab.is_disabled("Undo")
+  }
+}
+
+test "a drag that goes over the panel and comes back is one stroke, and can't be undone midway" {
+  set_time_limit(8m)
+  tab = open_with([])
+  opening = heights(tab)
+  by_key = each(false, true)
+  tab.click("Raise")
+  aim_at(tab, far_from_roads)
+  tab.focus(our_map)
+  if by_key { tab.key_down("enter") } else { tab.pointer_down() }
+  wait(500ms)
+  expect tab.is_disabled("Undo")
+  tab.point_at(css(".budget"), 20, 20)
+  wait(500ms)
+  aim_at(tab, by_the_town)
+  if by_key { tab.key_repeat("enter") }
+  wait(500ms)
+  expect tab.is_disabled("Undo")
+  if by_key { tab.key_up("enter") } else { tab.pointer_up() }
+  expect heights(tab).height(Peg { x: 66, y: 30 }) > opening.height(Peg { x: 66, y: 30 })
+  undo(tab)
+  expect heights(tab) == opening and tab.is_disabled("Undo")
+}
