@@ -5,13 +5,14 @@ import ./page/accounts { Budget, Ledger }
 import ./page/comparison { CompareButton, Comparison }
 import ./page/controls { Beginnings, KeepingNotice, Tools, ZoomButtons }
 import ./page/copies { Copies }
+import ./page/hand
 import ./page/map_view { Key, MapView }
 import ./page/screen
 import ./page/session
 import ./world/report { Report }
 
 view Page() {
-  <main class="light" class.comparing={session.theirs is not none}>
+  <main class="light" class.comparing={session.theirs is not none} on.keydown={hand.press_shortcut(event)}>
     if session.ours is some(ours) {
       <Maps ours={ours}/>
       // The key makes the panel start at its top when a comparison begins or ends.

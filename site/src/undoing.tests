@@ -183,3 +183,94 @@ test "a drag that goes over the panel and comes back is one stroke, and can't be
   undo(tab)
   expect heights(tab) == opening and tab.is_disabled("Undo")
 }
+
+fn press_keys(tab: BrowserTab, keys: Str) {
+  tab.press(keys)
+  wait(200ms)
+}
+
+test "the keys undo a held, a keyed and a dragged stroke, latest first, but not during one" {
+  set_time_limit(8m)
+  keys = each("ctrl+z", "meta+z")
+  tab = open_with([])
+  var lands: List<Land> = [heights(tab)]
+  sculpt(tab, "Raise", by_the_town)
+  lands.push(heights(tab))
+
+  tab.click("Lower")
+  aim_at(tab, vec2(70, 26))
+  tab.focus(our_map)
+  tab.key_down("enter")
+  for _ in 0..4 {
+    wait(500ms)
+    tab.key_repeat("enter")
+  }
+
+  tab.key_up("enter")
+  lands.push(heights(tab))
+
+  tab.click("Smooth")
+  aim_at(tab, vec2(90, 28))
+  tab.pointer_down()
+  for k in 1..=10 {
+    wait(200ms)
+    aim_at(tab, vec2(90, 28).mix(vec2(100, 32), F32(k) / 10))
+    if k == 5 { tab.press(keys) }
+  }
+
+  tab.pointer_up()
+  for before in lands.reversed() {
+    expect heights(tab) != before
+    press_keys(tab, keys)
+    expect heights(tab) == before
+  }
+
+  // An undo would have stopped the settlers.
+  tab.click("Let settlers come")
+  press_keys(tab, keys)
+  expect heights(tab) == lands[0] and tab.is_checked("Let settlers come")
+}
+
+test "the keys work wherever the focus is, even before the next frame, and no others undo" {
+  set_time_limit(8m)
+  tab = open_with([vec2(80, 24)])
+  opening = heights(tab)
+  tab.click("Raise")
+  aim_at(tab, far_from_roads)
+  for target in [our_map, Text("Raise"), Text("Let settlers come"), Text("Undo")] {
+    press_briefly(tab)
+    tab.press_in(target, "ctrl+z")
+    wait(200ms)
+    expect heights(tab) == opening
+  }
+
+  press_briefly(tab)
+  tab.click(css(".ledger td", text: "1,511"))
+  for keys in ["z", "ctrl+shift+z", "ctrl+y"] { press_keys(tab, keys) }
+  tab.click("New country")
+  press_keys(tab, "ctrl+z")
+  tab.click("Cancel")
+  expect heights(tab) != opening
+  tab.click(css(".ledger td", text: "1,511"))
+  press_keys(tab, "ctrl+z")
+  expect heights(tab) == opening
+}
+
+test "there's no undo while comparing, and a stroke can still be undone afterward" {
+  set_time_limit(20m)
+  tab = open_with([vec2(80, 24), vec2(100, 32)])
+  opening = heights(tab)
+  sculpt(tab, "Raise", far_from_roads)
+  hill = heights(tab)
+
+  // The first press comes before the frame that shows the comparison.
+  tab.click("Compare with another order")
+  for _ in 0..2 { press_keys(tab, "ctrl+z") }
+  expect not tab.is_visible("Undo") and tab.count(css("canvas")) == 2 and heights(tab) == hill
+
+  tab.click("Back to one map")
+  wait(200ms)
+  expect tab.is_visible("Undo") and heights(tab) == hill
+  if each(true, false) { undo(tab) } else { press_keys(tab, "ctrl+z") }
+  expect heights(tab) == opening and money(tab) == "43,555 crowns left of 50,000"
+}

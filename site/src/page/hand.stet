@@ -1,6 +1,7 @@
 // What the pointer and the keys do to the map.
 import shading { Vec2, vec2 }
 import extra/gestures { Pointers }
+import widgets/shortcuts
 import ../country/brush { Brush, Effect }
 import ../world/places { map_size }
 import ./screen
@@ -64,6 +65,14 @@ fn tap() {
 }
 
 // ## The keys
+
+const undo_shortcut = shortcuts.Command { id: session.Command.undo, label: "Undo", keys: "mod+z" }
+var listener = shortcuts.Listener()
+
+// These work wherever the focus is.
+pub fn press_shortcut(event: KeyEvent) {
+  if @can_undo and @listener.press(event, [undo_shortcut]) is some(command) { session.send(command) }
+}
 
 pub fn press_key(event: KeyEvent) {
   pegs: F32 = if event.shift { 1 } else { 2 }
