@@ -12,7 +12,11 @@ import ./page/session
 import ./world/report { Report }
 
 view Page() {
-  <main class="light" class.comparing={session.theirs is not none} on.keydown={hand.press_shortcut(event)}>
+  <main
+    class="light"
+    class.comparing={session.theirs is not none}
+    on.keydown={hand.press_shortcut(event)}
+  >
     if session.ours is some(ours) {
       <Maps ours={ours}/>
       // The key makes the panel start at its top when a comparison begins or ends.

@@ -3,7 +3,8 @@ import shading { vec2 }
 import test_tabs { BrowserTab, becomes_true, css, open_blank_tab, open_tab, wait }
 import ./looking { our_map, pixel_of, tap }
 import ./playing {
-  await_answers, choose_file, kept, made_tall, money, open_with, place, prices, reload, sculpt, the_six,
+  await_answers, choose_file, kept, made_tall, money, open_with, place, prices, reload, sculpt,
+  the_six,
 }
 import ./rules/grid { Peg }
 import ./world/places { peg_near }

@@ -66,12 +66,12 @@ fn tap() {
 
 // ## The keys
 
-const undo_shortcut = shortcuts.Command { id: session.Command.undo, label: "Undo", keys: "mod+z" }
 var listener = shortcuts.Listener()
 
 // These work wherever the focus is.
 pub fn press_shortcut(event: KeyEvent) {
-  if @can_undo and @listener.press(event, [undo_shortcut]) is some(command) { session.send(command) }
+  undo = shortcuts.Command { id: session.Command.undo, label: "Undo", keys: "mod+z" }
+  if @can_undo and @listener.press(event, [undo]) is some(command) { session.send(command) }
 }
 
 pub fn press_key(event: KeyEvent) {

@@ -37,3 +37,12 @@ pub fn Land.set_height(edit self, peg: Peg, height: Height) {
 
   @heights[peg.index()] = height
 }
+
+pub proof fn is_known_by_its_heights(one: Land, other: Land) {
+  require every peg: Peg { one.height(peg) == other.height(peg) }
+  claim one == other
+
+  prove every k in 0..peg_count { one.heights[k] == other.heights[k] } by {
+    prove one.height(Peg.numbered(k)) == other.height(Peg.numbered(k))
+  }
+}

@@ -1,5 +1,7 @@
 // The brush strokes that can still be taken back.
+import ../rules/grid { Peg }
 import ../rules/land { Land }
+import ../rules/network { Network }
 
 const most_strokes = 20
 
@@ -9,8 +11,31 @@ pub data Change { before: Land, after: ProofOnly<Land> }
 // `strokes` has the oldest first. `began` is the land from before a stroke that isn't listed yet,
 // because the brush may add to it.
 pub type History { strokes: List<Change> = [], began: Land? = none }
+  claim @strokes.size <= most_strokes
 
 pub fn History.new() -> History { History {} }
+
+// The stroke that an undo would take back, if the land is now like this.
+pub spec fn History.latest(self, land: Land) -> Change? {
+  if @began is some(before) and before != land {
+    Change { before, after: proof_only(land) }
+  } else {
+    @strokes.last()
+  }
+}
+
+// The land from before the stroke that the brush may add to.
+pub spec fn History.land_before(self, land: Land) -> Land { @began else land }
+
+// The ground is as each stroke left it until the next begins, except where a road holds it.
+pub spec fn History.leads_to(self, roads: Network) -> Bool {
+  every k, stroke in @strokes {
+    next = if k + 1 < @strokes.size { @strokes[k + 1].before } else { @land_before(roads.land) }
+    every peg: Peg {
+      roads.stands_on(peg) or stroke.after.height(peg) == next.height(peg)
+    }
+  }
+}
 
 // Call this with the land as it is before each dab of the brush.
 pub fn History.note_dab(edit self, land: Land) {
@@ -19,6 +44,8 @@ pub fn History.note_dab(edit self, land: Land) {
 
 // Any more dabs will be another stroke. A press that changed no height doesn't take up a place.
 pub fn History.close_stroke(edit self, land: Land) {
+  claim @latest(land) == (old self).latest(land)
+
   before = @began.take() else return
   if before == land { return }
   if @strokes.size == most_strokes { _ = @strokes.remove(0) }
@@ -26,12 +53,15 @@ pub fn History.close_stroke(edit self, land: Land) {
 }
 
 pub fn History.has_a_stroke(self, land: Land) -> Bool {
+  claim result == (@latest(land) is not none)
+
   not @strokes.is_empty() or @began is some(before) and before != land
 }
 
 // Forgets the latest stroke, and returns the land from before it.
 pub fn History.take_back(edit self, land: Land) -> Land {
   proved require @has_a_stroke(land)
+  claim result == (old self).latest(land)?.before
 
   @close_stroke(land)
   @strokes.remove(@strokes.size - 1).before

@@ -6,7 +6,7 @@ import ../country/names { farm_name }
 import ../country/settlers { settlers_choice, solitude }
 import ../rules/county { County }
 import ../rules/grid { Peg }
-import ../rules/land { Land }
+import ../rules/land { Land, is_known_by_its_heights }
 import ./history { History }
 import ./orders { Order, differ_only_in_order, first_to_last, keeps_its_terms, replay, start_again }
 import ./places { peg_near }
@@ -39,6 +39,9 @@ pub type World {
   claim if @rival is some(other) { differ_only_in_order(@map.county, other.county) }
   // No two farms share a peg, which is how the ledger pairs them up.
   claim @map.county.sites().all_distinct(site => site.1)
+  claim @history.leads_to(@map.county.roads)
+  // Farms, grants and comparisons leave the strokes to be undone.
+  claim every method except [step, begin_stroke, undo] { @history == old @history }
   // No method can put another map in this one's place.
   claim every method { @map.county.follows(old @map.county) }
   claim every method except [grant] { @map.county.budget == old @map.county.budget }
@@ -78,6 +81,7 @@ fn World.shows_a_survey(self) -> Bool { @map.is_surveying() or @rival?.is_survey
 pub fn World.step(edit self, seconds: F32, held: Brush? = none) {
   claim if held is none {
     @map.county.roads.land == old @map.county.roads.land
+      and @history == old @history
       and @map.has_got_on(old @map)
       and if old @rival is some(was) { @rival is some(now) and now.has_got_on(was) }
   }
@@ -110,7 +114,47 @@ pub fn World.can_undo(self) -> Bool { @rival is none and @history.has_a_stroke(@
 
 // Takes back the latest stroke, except under any road that has been bought since.
 pub fn World.undo(edit self) {
+  spec was = old @map.county
+  spec latest = (old @history).latest(old @land())
+  claim if old @rival is not none or latest is none { identical(self, old self) }
+  claim if old @rival is none and latest is some(stroke) {
+    not @map.is_blank()
+      and @map.county.farms == was.farms.map(farm => farm.reconsidered())
+      and every peg: Peg {
+        wanted = if was.roads.stands_on(peg) { was.roads.land } else { stroke.before }
+        @land().height(peg) == wanted.height(peg)
+      }
+  }
+
+  // It moves no ground that its stroke didn't.
+  claim every peg: Peg {
+    @land().height(peg) == was.roads.land.height(peg)
+      or latest is some(stroke) and stroke.before.height(peg) != stroke.after.height(peg)
+  }
+
   if @can_undo() { @map.reshape(@history.take_back(@land())) }
+}
+
+// Undoing a stroke as soon as it ends gives back exactly the land from before it. The page makes
+// the same calls, with a dab at each frame.
+pub fn sculpt_and_undo(edit scene: World, dabs: [(Brush, F32)]) {
+  claim scene.land() == old scene.land()
+
+  scene.begin_stroke()
+  before = copy scene.land()
+  for (held, seconds) in dabs {
+    invariant scene.map.county.follows(old scene.map.county)
+    invariant scene.map.county.roads.pieces == old scene.map.county.roads.pieces
+    invariant scene.history.land_before(scene.land()) == before
+    invariant scene.rival is none or scene.land() == before
+
+    scene.step(seconds, held)
+  }
+
+  if scene.land() == before { return }
+  scene.undo()
+  prove every peg: Peg { scene.land().height(peg) == before.height(peg) }
+  proof is_known_by_its_heights(scene.land(), before)
 }
 
 pub fn World.compare(edit self, order: Order, shuffle_seed: Size) {
