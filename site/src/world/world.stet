@@ -153,7 +153,6 @@ pub fn sculpt_and_undo(edit scene: World, dabs: [(Brush, F32)]) {
 
   if scene.land() == before { return }
   scene.undo()
-  prove every peg: Peg { scene.land().height(peg) == before.height(peg) }
   proof is_known_by_its_heights(scene.land(), before)
 }
 
