@@ -28,7 +28,7 @@ Pegs are 20 m apart. A road passes a peg on one of 16 headings and at one of 7 l
 
 ## Undoing a stroke
 
-A stroke lasts from pressing to letting go, by pointer or by Enter, however far it's dragged. A press that leaves every height as it was isn't one. Undo puts the land back as it was before your latest stroke, and then the one before, for the last 20. There's no redo. It works with any tool, but not while the brush is held or while you're comparing.
+A stroke lasts from pressing to letting go, by pointer or by Enter, however far it's dragged. A press that leaves every height as it was isn't one. Undo puts the land back as it was before your latest stroke, and then the one before, for the last 20. There's no redo. It works with any tool, but not while the brush is held or while you're comparing. If the pointer leaves the map while Enter is down, the brush is lifted until it comes back, and then goes on with the same stroke.
 
 **The ground under a road stays put, even if the road was bought after the stroke.** Roads are permanent, and have to suit their ground. So a road over a hill that's undone is left on a narrow ridge, and one through a hollow is left in a trench. All the rest of the stroke is taken back.
 
@@ -58,7 +58,7 @@ None of the three is offered while comparing.
 
 ## The rules, and what's proved
 
-These are proved of both maps, whatever farms are added, money is granted or land is sculpted, in any order:
+These are proved of both maps, whatever farms are added, money is granted or land is sculpted or a stroke undone, in any order:
 
 - **No road is steeper than 1 in 16.** A piece's run is from peg to peg, less an allowance for rounding the corner that it begins with. That the allowance is enough is only tested, on the drawn line of every corner. Loops count only in a spiral that has paid for every meter of them.
 - **No road turns more tightly than a cart can.** Every change of heading has room for an arc with a radius of 24 m. That includes junctions, since each piece begins at the town or exactly as an earlier one ends. Drawing that arc is only tested.
@@ -70,7 +70,9 @@ These are proved of both maps, whatever farms are added, money is granted or lan
 - **Every survey ends, and every farm gets an answer.** The work that's left can't fall for ever, and it falls at each step of the world, unless a road is being built or the brush is held. Your order built afresh also waits while either map is surveying. That building comes to an end is only tested.
 - **Farms get their first answers in the order that they came.** Refused ones are then tried again, in that order too.
 - **Money spent equals the sum of the pieces built,** and of the farms' roads, and is never more than the budget. Only a grant changes the budget.
-- **Roads and farms are permanent.** No piece is taken up, no served farm loses or changes its road, and no farm is dropped, moved or renamed. No command but "New country" and "Open a map" undoes your map. The other map lasts until its order changes, money is granted or the comparison ends.
+- **Roads and farms are permanent.** No piece is taken up, no served farm loses or changes its road, and no farm is dropped, moved or renamed. No command but "New country" and "Open a map" replaces your map. The other map lasts until its order changes, money is granted or the comparison ends.
+- **Undoing a stroke as soon as it ends gives back exactly the land from before it,** however many dabs of the brush it had. That's before any road is bought. After one, every peg still goes back but those under a road.
+- **An undo moves no ground that its stroke didn't,** whatever came in between. It takes back no farm, road or grant, has refused farms tried again, never leaves the map blank, and does nothing while you compare. Farms, grants, roads and comparisons leave the list of strokes as it was. That the list has the last 20, and gives up the earlier ones in order, is only tested.
 - **A map only counts as blank while it has no farms and its land is as it began.** A file is trusted to say whether it was sculpted. Asking before any other is left is only tested.
 - **The roads that a map has to draw are the pieces that were paid for,** each once, with one road for each served farm. A cart's journey goes from the town to its farm over those pieces, without a break. Painting them is only tested.
 - **The figures for the panel are what was paid.** Each farm's row has its road's price or its shortfall, and the four outlays are the pieces of each kind, and add up to what was spent. Putting them on the page is only tested.
@@ -89,6 +91,7 @@ These are only tested:
 - That the line that's drawn, and that carts follow, is unbroken and keeps to 24 m. It's measured for every heading and every two turns in a row, and it's proved that no line is made from any other turns.
 - That the pegs that count as under a piece take in its line and its loops, and the measuring of strides, slopes, a piece's length and how near its loops come to the edge. The claims share those with the code.
 - That the verdict never depends on when you sculpted, granted or began comparing, so that your own order costs the same as yours. Drawn histories are set against a world that had today's land and budget from the start.
+- Which presses and drags make one stroke, when the Undo button and its keys work, that an undo stops the settlers, and that a reload, a new country or an opened map has nothing to undo.
 - When the map is kept, the warnings and questions, what happens with several tabs or full storage, and the reason that's given for a refused file.
 - Where names go, which road is on top at a crossing, and what's in a saved picture, whose pixels the tests read.
 - Making country, with its town on dry land and a route to every dry peg, and the brush, the settlers, where a farm may be put, and how carts move.
@@ -110,4 +113,4 @@ It's all in site/src. rules/ is in whole numbers and has most of the claims, so 
 
 The relief is kept in a texture until the land or the view changes. So to take a picture in a test, have the GPU drawing during any step that sculpts, zooms, resizes or compares, as `while_drawing` in looking.tests does.
 
-The page uses Stet's look, icons, dialog, toasts, data_table, sortable and gestures, the file button of uploads, and the rules and buttons of zoomable. It leaves out the `Zoomable` view, because the map is drawn afresh at each scale and a drag may be a brush stroke. It leaves out panes, because two maps have to be the same size to be compared, and shortcuts, because its only keys belong to the map. It leaves out `storage.slot`, which takes on another tab's value and saves over it, where this page has to do neither.
+The page uses Stet's look, icons, dialog, toasts, data_table, sortable, gestures and shortcuts, the file button of uploads, and the rules and buttons of zoomable. It leaves out the `Zoomable` view, because the map is drawn afresh at each scale and a drag may be a brush stroke. It leaves out panes, because two maps have to be the same size to be compared. It leaves out `storage.slot`, which takes on another tab's value and saves over it, where this page has to do neither.
