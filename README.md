@@ -58,33 +58,55 @@ None of the three is offered while comparing.
 
 ## The rules, and what's proved
 
-These are proved of both maps, whatever farms are added, money is granted or land is sculpted or a stroke undone, in any order:
+Each rule is proved, except for any part that's said to be only tested. The rules on roads and money hold for both maps, whatever farms, grants, strokes and undos come, in any order.
 
-- **No road is steeper than 1 in 16.** A piece's run is from peg to peg, less an allowance for rounding the corner that it begins with. That the allowance is enough is only tested, on the drawn line of every corner. Loops count only in a spiral that has paid for every meter of them.
-- **No road turns more tightly than a cart can.** Every change of heading has room for an arc with a radius of 24 m. That includes junctions, since each piece begins at the town or exactly as an earlier one ends. Drawing that arc is only tested.
-- **Only a bridge crosses a lake or a river.** Every peg within 15 m of any other piece is dry, and so is a square of 70 m around a spiral's loops. Sculpting changes none of that ground, nor a bridge's or the town's.
+### Roads
+
+- **No road is steeper than 1 in 16.** That's measured from peg to peg, less an allowance for rounding the corner. A spiral's loops only count if every meter of them was paid for. That the allowance is enough is only tested, on the drawn line of every corner.
+- **No road turns more tightly than a cart can.** Every change of heading, even at a junction, has room for an arc with a radius of 24 m.
+- **Only a bridge crosses a lake or a river.** Every peg within 15 m of any other piece is dry, and so is a square of 70 m around a spiral's loops. No stroke or undo moves that ground, nor a bridge's or the town's.
 - **Whatever is sold as a tunnel is underground,** by 3 m at every peg that it passes. Only a spiral has loops.
 - **No road leaves the map,** even by a spiral's loops.
-- **A farm's road is the cheapest on the survey grid,** from the roads and the land as they were when it was built, unless it came in a forged file. From any dry peg, the survey is offered exactly the pieces and prices in rules/catalog.stet, which spells out the table above.
+- **Roads and farms are permanent.** No piece is taken up, no served farm loses or changes its road, and no farm is dropped, moved or renamed. Only "New country" and "Open a map" replace your map. The other map lasts until its order changes, money is granted or the comparison ends.
+- **The roads that a map has to draw are the pieces that were paid for,** each once, with one road for each served farm. A cart's journey goes from the town to its farm over those pieces, without a break.
+
+### Farms and money
+
+- **A farm's road is the cheapest on the survey grid,** given the roads and the land when it was bought. The survey chooses among exactly the pieces and prices in rules/catalog.stet, which spells out the table above.
 - **A farm that's refused is told the truth.** What's missing is the price of its cheapest route, less the money that's left. "No route" means that there's none at any price.
-- **Every survey ends, and every farm gets an answer.** The work that's left can't fall for ever, and it falls at each step of the world, unless a road is being built or the brush is held. Your order built afresh also waits while either map is surveying. That building comes to an end is only tested.
+- **Every survey ends, and every farm gets an answer.** A survey only pauses while a road is being built or the brush is held. Your order built afresh also waits while either map is surveying. That building comes to an end is only tested.
 - **Farms get their first answers in the order that they came.** Refused ones are then tried again, in that order too.
 - **Money spent equals the sum of the pieces built,** and of the farms' roads, and is never more than the budget. Only a grant changes the budget.
-- **Roads and farms are permanent.** No piece is taken up, no served farm loses or changes its road, and no farm is dropped, moved or renamed. No command but "New country" and "Open a map" replaces your map. The other map lasts until its order changes, money is granted or the comparison ends.
-- **Undoing a stroke as soon as it ends gives back exactly the land from before it,** however many dabs of the brush it had. That's before any road is bought. After one, every peg still goes back but those under a road.
-- **An undo moves no ground that its stroke didn't,** whatever came in between. It takes back no farm, road or grant, has refused farms tried again, never leaves the map blank, and does nothing while you compare. Farms, grants, roads and comparisons leave the list of strokes as it was. That the list has the last 20, and gives up the earlier ones in order, is only tested.
-- **A map only counts as blank while it has no farms and its land is as it began.** A file is trusted to say whether it was sculpted. Asking before any other is left is only tested.
-- **The roads that a map has to draw are the pieces that were paid for,** each once, with one road for each served farm. A cart's journey goes from the town to its farm over those pieces, without a break. Painting them is only tested.
-- **The figures for the panel are what was paid.** Each farm's row has its road's price or its shortfall, and the four outlays are the pieces of each kind, and add up to what was spent. Putting them on the page is only tested.
-- **The other order has the same land, town and budget, and each farm exactly once,** even after more farms, grants and dragging. Reversed, nearest first and highest first are what they say. Your order built afresh has them too, with the farms as you placed them.
-- **Both orders have had today's land and budget since before their first answers.** That the same order always buys the same roads, however fast it's surveyed and whenever its last farms joined, is only tested.
-- **The verdict's figures and names come from those two orders alone,** once every farm has its answer: the difference in what they spent, and the farms that only one serves. Sculpting or a grant is mentioned just when your map and your order built afresh differ in one of those ways. The wording is only tested.
+- **The figures for the panel are what was paid.** Each farm's row has its road's price or its shortfall. The outlays on roads, bridges, tunnels and spirals are the pieces of each kind, and add up to what was spent.
+
+### Undo
+
+- **Undoing a stroke as soon as it ends gives back exactly the land from before it.** That's proved if the brush stayed down for the whole stroke. It can fail if the pointer leaves the map while Enter is held, since a road may be bought meanwhile (see REVIEWS.md).
+- **A later undo puts back every peg that isn't under a road.** A farm that's waiting or short may buy its road within seconds of a stroke, and that ground then stays as the stroke left it.
+- **An undo moves no ground that its stroke didn't,** whatever came in between.
+- **An undo takes back no farm, road or grant.** It has refused farms tried again, never leaves the map blank, and does nothing while you compare.
+- **Farms, grants, roads and comparisons leave your strokes to be undone.** That the last 20 are remembered through later presses on the map, and come back latest first, is only tested.
+
+### The two orders
+
+- **The other order has the same land, town and budget, and each farm exactly once,** even after more farms, grants and dragging. So does your order built afresh, with the farms as you placed them. Reversed, nearest first and highest first are what they say, for the farms that you have when you choose them.
+- **Both orders are built from start to finish on today's land, with today's budget.** That the same order always buys the same roads, however fast it's surveyed and whenever its last farms joined, is only tested.
+- **The verdict comes from those two orders alone,** once every farm has its answer. It has the difference in what they spent, and the farms that only one serves. Sculpting or a grant is mentioned just when your map and your order built afresh differ in one of those ways.
 - **Beginning, rearranging or ending a comparison leaves your map and money as they were.** That your map goes on just as it would have meanwhile is only tested.
-- **A map that comes back is the map that was kept.** Its text reads back unchanged, and if that opens, it has the same land, town, budget, pieces and prices, and the same farms in the same places and order, each with its road, or still new, or still to be tried again. That it does open, has the same names, and goes on to buy the same roads is only tested. But it's proved that no sculpting can make a piece that was bought fail the check.
-- **No file brings in a map that breaks the rules on roads and money.** They're checked each time that one is opened, and it's proved that whatever passes has only pieces that its land allows, keeps the rules above on gradients, turns, water, tunnels, the map's edge and money, and has each served farm at the end of its road. Reading a file, and checking its roads and its spending, can't panic. That the page goes on well afterward is only tested, on files with a number changed, and by hand on the largest.
+
+### Kept maps and files
+
+A file is trusted for three things: what each piece but a spiral cost, that each road was the cheapest, and whether the land was sculpted. So a forged file can make any rule false that rests on those.
+
+- **A map that comes back is the map that was kept.** It has the same land, town, budget, pieces and prices, and the same farms in the same places and order. Each farm has its road, or is still new, or is still to be tried again. That the map does open, has the same names, and goes on to buy the same roads is only tested. But it's proved that no later sculpting can get a bought piece refused.
+- **No file brings in a road that breaks the rules, or spends more than its budget.** Every map is checked as it's opened. One that passes has only pieces that its land allows, keeps the rules on gradients, turns, water, tunnels and the map's edge, and has each served farm at the end of its road.
+- **Reading a file, and checking its roads and its spending, can't panic.** That the page goes on well afterward is only tested, on files with a number changed, and by hand on the largest.
+- **A map only counts as blank while it has no farms and its land is as it began.**
 - **Saving a picture leaves your map as it was.** The code that keeps it and saves a copy is never given the map to change.
 
-The proofs stop at the pegs, so a bridge's clearance and a tunnel's cover are only known there, and a spiral's cover isn't known at all. They're about calls that return: the county's surveying and buying are also proved not to panic, but the code that animates and draws isn't. No rule is left to a check at run time, except on a map that's being opened.
+### Where the proofs stop
+
+They stop at the pegs, so a bridge's clearance and a tunnel's cover are only known there, and a spiral's cover isn't known at all. They're about calls that return: surveying and buying are also proved not to panic, but the code that animates and draws isn't. No rule is left to a check at run time, except on a map that's being opened.
 
 These are only tested:
 
@@ -92,10 +114,10 @@ These are only tested:
 - That the pegs that count as under a piece take in its line and its loops, and the measuring of strides, slopes, a piece's length and how near its loops come to the edge. The claims share those with the code.
 - That the verdict never depends on when you sculpted, granted or began comparing, so that your own order costs the same as yours. Drawn histories are set against a world that had today's land and budget from the start.
 - Which presses and drags make one stroke, when the Undo button and its keys work, that an undo stops the settlers, and that a reload, a new country or an opened map has nothing to undo.
-- When the map is kept, the warnings and questions, what happens with several tabs or full storage, and the reason that's given for a refused file.
+- When the map is kept, the warnings, asking before a map that isn't blank is left, what happens with several tabs or full storage, and the reason that's given for a refused file.
 - Where names go, which road is on top at a crossing, and what's in a saved picture, whose pixels the tests read.
 - Making country, with its town on dry land and a route to every dry peg, and the brush, the settlers, where a farm may be put, and how carts move.
-- The words and the picture, and the loop that passes commands to the world and its reports to the views. The page's tests read the panel, and look in the picture for the lake, woods, streams, snow, clouds, survey, pins, roads, bridges, tunnels, spirals, buildings, fields and carts. They use a software GPU, so the frame rate on a real one hasn't been measured.
+- All that reaches the screen: the words, the figures and the picture, and the loop that passes commands to the world and its reports to the views. The page's tests read the panel, and look in the picture for the lake, woods, streams, snow, clouds, survey, pins, roads, bridges, tunnels, spirals, buildings, fields and carts. They use a software GPU, so the frame rate on a real one hasn't been measured.
 
 ## Other rules and limits
 
