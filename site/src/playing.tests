@@ -2,6 +2,7 @@
 import shading { Vec2, vec2 }
 import test_tabs { BrowserTab, becomes_true, css, wait }
 import ./looking { open_unlit_map, our_map, pixel_of, tap }
+import ./rules/land { Land }
 import ./world/saved_map { SavedMap }
 
 pub const the_three = [vec2(64, 80), vec2(37, 5), vec2(55, 20)]
@@ -53,6 +54,13 @@ pub fn reload(tab: BrowserTab) {
 
 pub fn kept(tab: BrowserTab) -> SavedMap {
   SavedMap.read(tab.stored(:local, "map") else panic("nothing is kept"))
+}
+
+pub fn heights(tab: BrowserTab) -> Land { kept(tab).land }
+
+pub fn undo(tab: BrowserTab) {
+  tab.click("Undo")
+  await_answers(tab)
 }
 
 // What each farm's road cost, or why it has none.

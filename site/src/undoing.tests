@@ -3,7 +3,7 @@ import shading { Vec2, vec2 }
 import test_tabs { BrowserTab, css, wait }
 import ./looking { color_of, draw, open_map, our_map, pixel_of, while_drawing }
 import ./playing {
-  await_answers, choose_file, kept, money, open_with, place, prices, reload, sculpt,
+  await_answers, choose_file, heights, kept, money, open_with, place, prices, reload, sculpt, undo,
 }
 import ./rules/grid { Peg }
 import ./rules/land { Land }
@@ -12,13 +12,6 @@ with test_tabs
 
 const by_the_town = vec2(66, 30)
 const far_from_roads = vec2(100, 75)
-
-fn heights(tab: BrowserTab) -> Land { kept(tab).land }
-
-fn undo(tab: BrowserTab) {
-  tab.click("Undo")
-  await_answers(tab)
-}
 
 fn aim_at(tab: BrowserTab, spot: Vec2) {
   (x, y) = pixel_of(tab, spot)

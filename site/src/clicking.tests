@@ -1,0 +1,92 @@
+// Double clicks on buttons that go from under the pointer.
+import shading { vec2 }
+import test_tabs { BrowserTab, css, wait }
+import ./looking { tap }
+import ./playing { await_answers, heights, kept, money, open_with, prices, the_six }
+import ./rules/grid { Peg }
+
+with test_tabs
+
+const window = css("html")
+
+fn open_two_farms(width: Int, height: Int) -> BrowserTab {
+  tab = open_with(the_six[..2])
+  tab.resize(width, height)
+  tab.set_frame_rate(20)
+  wait(200ms)
+  tab
+}
+
+fn compare(tab: BrowserTab) {
+  tab.click("Compare with another order")
+  wait(1s)
+}
+
+// Returns the point of the window that was clicked.
+fn click(tab: BrowserTab, button: Str, by_finger: Bool = false) -> (F64, F64) {
+  box = tab.bounding_box(button)
+  if by_finger { tab.tap(button) } else { tab.click(button) }
+  (box.x + box.width / 2.0, box.y + box.height / 2.0)
+}
+
+// Presses whatever is at this point of the window.
+fn press_at(tab: BrowserTab, at: (F64, F64), by_finger: Bool = false, held: Duration = 0s) {
+  if by_finger {
+    tab.finger_down(window, at.0, at.1)
+  } else {
+    tab.point_at(window, at.0, at.1)
+    tab.pointer_down()
+  }
+
+  wait(held)
+  if by_finger { tab.finger_up() } else { tab.pointer_up() }
+}
+
+test "a double click on Back to one map buys nothing, and a click there a second later does" {
+  set_time_limit(20m)
+  tab = open_two_farms(1390, 800)
+  var button = (0.0, 0.0)
+  for (gap, by_finger) in [(80ms, false), (150ms, false), (400ms, false), (150ms, true)] {
+    compare(tab)
+    button = click(tab, "Back to one map", by_finger: by_finger)
+    wait(gap)
+    press_at(tab, button, by_finger: by_finger)
+    wait(1s)
+    expect tab.count(css("canvas")) == 1 and prices(tab) == ["1,511", "2,763"]
+    expect money(tab) == "45,726 crowns left of 50,000"
+  }
+
+  press_at(tab, button)
+  await_answers(tab)
+  expect tab.texts(css(".ledger td"))[4..] == ["3. Coldscar", "8,512"]
+  expect kept(tab).farms.last() == Peg { x: 51, y: 72 }
+  expect money(tab) == "37,214 crowns left of 50,000"
+}
+
+test "a tap elsewhere on the map places a farm, just after a click on Back to one map" {
+  set_time_limit(20m)
+  tab = open_two_farms(1390, 800)
+  compare(tab)
+  tab.click("Back to one map")
+  wait(150ms)
+  tap(tab, vec2(100, 32))
+  await_answers(tab)
+  expect tab.texts(css(".ledger td"))[4..] == ["3. Coldscar", "4,934"]
+  expect money(tab) == "40,792 crowns left of 50,000"
+}
+
+test "a double click on Cancel places no farm and raises no land" {
+  set_time_limit(20m)
+  tab = open_two_farms(1920, 1080)
+  opening = heights(tab)
+  for tool in ["Farm", "Raise"] {
+    tab.click(tool)
+    tab.click("New country")
+    button = click(tab, "Cancel")
+    wait(100ms)
+    press_at(tab, button, held: 100ms)
+    wait(200ms)
+    expect prices(tab) == ["1,511", "2,763"] and money(tab) == "45,726 crowns left of 50,000"
+    expect heights(tab) == opening and tab.is_disabled("Undo")
+  }
+}
