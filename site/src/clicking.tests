@@ -2,7 +2,7 @@
 import shading { vec2 }
 import test_tabs { BrowserTab, css, wait }
 import ./looking { tap }
-import ./playing { await_answers, heights, kept, money, open_with, prices, the_six }
+import ./playing { await_answers, choose_file, heights, kept, money, open_with, prices, the_six }
 import ./rules/grid { Peg }
 
 with test_tabs
@@ -88,5 +88,41 @@ test "a double click on Cancel places no farm and raises no land" {
     wait(200ms)
     expect prices(tab) == ["1,511", "2,763"] and money(tab) == "45,726 crowns left of 50,000"
     expect heights(tab) == opening and tab.is_disabled("Undo")
+  }
+}
+
+// Each of these has the map under it. "Dismiss" is on a message, such as a refused file's or
+// farm's.
+fn bring_up(tab: BrowserTab, button: Str) {
+  match button {
+    "Back to one map" => compare(tab)
+    "Dismiss" => choose_file(tab, "")
+    else => tab.click("New country")
+  }
+}
+
+// How long after the click each press comes, in milliseconds, and how far across and down from it.
+const presses = [(0, 0, 0), (490, 12, -14), (100, -19, 0), (510, 0, 0), (100, 15, -16)]
+
+test "whatever the button, the tool or the pointer, a press counts unless it's soon after and near" {
+  set_time_limit(20m)
+  button = each("Back to one map", "Cancel", "Dismiss")
+  tab = open_two_farms(1920, 1080)
+  for (tool, by_finger) in [("Farm", false), ("Farm", true), ("Raise", false), ("Smooth", true)] {
+    for (gap, across, down) in presses {
+      before = kept(tab)
+      tab.click(tool)
+      bring_up(tab, button)
+      (x, y) = click(tab, button, by_finger: by_finger)
+      wait(Duration.from_ms(gap))
+      press_at(tab, (x + F64(across), y + F64(down)), by_finger: by_finger, held: 600ms)
+      wait(200ms)
+
+      is_refused = tab.is_visible("Dismiss")
+      was_used = is_refused or kept(tab).farms != before.farms or heights(tab) != before.land
+      expect was_used == (gap > 500 or across * across + down * down > 20 * 20)
+      if is_refused { tab.click("Dismiss") }
+      wait(600ms)
+    }
   }
 }
