@@ -127,6 +127,7 @@ These are only tested:
 - **Clearance and cover are checked at the pegs only, and a cutting may lie below the lake.** So a slanting bridge can graze a spur, and a tunnel can come out in a gully.
 - **A spiral needs no cover,** and most stand in the open air. It's drawn as a round tower with the road coiled on it, however many loops it has. A cart is out of sight while it goes round one.
 - **A name goes on a side of its place that's clear of roads and other names,** where there is one, and its type is at least 12 pixels in any window. It tries twelve sides at three distances, and keeps off farms and red lines too if it can. So it may move when a road is bought or the zoom changes.
+- **A double click on a button doesn't use the tool.** A press on the map within half a second and 20 pixels of a click or tap on any button places no farm and sculpts nothing, however long it's held. It can still pan or zoom.
 - **No button covers the map,** so the zoom buttons are in the panel.
 
 ## The code

@@ -12,7 +12,6 @@ const window = css("html")
 fn open_two_farms(width: Int, height: Int) -> BrowserTab {
   tab = open_with(the_six[..2])
   tab.resize(width, height)
-  tab.set_frame_rate(20)
   wait(200ms)
   tab
 }
@@ -45,6 +44,7 @@ fn press_at(tab: BrowserTab, at: (F64, F64), by_finger: Bool = false, held: Dura
 test "a double click on Back to one map buys nothing, and a click there a second later does" {
   set_time_limit(20m)
   tab = open_two_farms(1390, 800)
+  tab.set_frame_rate(20)
   var button = (0.0, 0.0)
   for (gap, by_finger) in [(80ms, false), (150ms, false), (400ms, false), (150ms, true)] {
     compare(tab)

@@ -4,6 +4,7 @@ import extra/gestures { Pointers }
 import widgets/shortcuts
 import ../country/brush { Brush, Effect }
 import ../world/places { map_size }
+import ./clicks
 import ./screen
 import ./session
 
@@ -21,6 +22,9 @@ pub var aim: Vec2? = none
 var is_held = false
 var pointers = Pointers()
 
+// The latest press wasn't meant for the tool, though it may still pan or zoom.
+var is_stray = false
+
 pub fn choose(chosen: Tool) { @tool = chosen }
 
 pub fn held_brush() -> Brush? {
@@ -35,10 +39,11 @@ pub fn press(event: PointerEvent) {
   if event.button != 0 { return }
   @pointers.press(event)
   @aim = screen.shown.place_under(event.x, event.y)
+  @is_stray = clicks.is_part_of_one(event)
   if not @is_held { session.send(:begin_stroke) }
 
   // A second finger makes it a pinch.
-  @is_held = @pointers.count() == 1
+  @is_held = @pointers.count() == 1 and not @is_stray
 }
 
 pub fn move(event: PointerEvent) {
@@ -48,7 +53,7 @@ pub fn move(event: PointerEvent) {
 
 pub fn lift(event: PointerEvent) {
   @is_held = false
-  if @pointers.lift(event) { tap() }
+  if @pointers.lift(event) and not @is_stray { tap() }
 }
 
 pub fn cancel(event: PointerEvent) {
