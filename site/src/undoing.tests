@@ -1,7 +1,7 @@
 // Taking back brush strokes, in the country that the page opens with.
 import shading { Vec2, vec2 }
 import test_tabs { BrowserTab, css, wait }
-import ./looking { color_of, draw, open_map, our_map, pixel_of, while_drawing }
+import ./looking { color_of, draw, open_map, our_map, pixel_of, tap, while_drawing }
 import ./playing {
   await_answers, choose_file, heights, kept, money, open_with, place, prices, reload, sculpt, undo,
 }
@@ -180,6 +180,34 @@ test "a drag that goes over the panel and comes back is one stroke, and can't be
 fn press_keys(tab: BrowserTab, keys: Str) {
   tab.press(keys)
   wait(200ms)
+}
+
+test "a stroke by Enter buys no road and can't be undone, while the pointer is over the panel" {
+  set_time_limit(8m)
+  comes_back = each(true, false)
+  tab = open_with([])
+  opening = heights(tab)
+  tap(tab, vec2(80, 24))
+  tab.click("Raise")
+  tab.focus(our_map)
+  aim_at(tab, vec2(78, 27))
+  tab.key_down("enter")
+  wait(2s)
+  tab.point_at(css(".budget"), 20, 20)
+  wait(6s)
+  press_keys(tab, "ctrl+z")
+  expect prices(tab) == ["waiting"] and tab.is_disabled("Undo")
+
+  // An undo would have been kept at once, and counts as a dab.
+  expect kept(tab).dabs == 0
+  if comes_back { aim_at(tab, vec2(78, 27)) }
+  wait(200ms)
+  tab.key_up("enter")
+  expect heights(tab) != opening
+  tab.press("ctrl+z")
+  await_answers(tab)
+  expect heights(tab) == opening and tab.is_disabled("Undo")
+  expect prices(tab) == ["1,511"] and money(tab) == "48,489 crowns left of 50,000"
 }
 
 test "the keys undo a held, a keyed and a dragged stroke, latest first, but not during one" {
