@@ -1,4 +1,5 @@
 // Taking back brush strokes, in the country that the page opens with.
+import random
 import shading { Vec2, vec2 }
 import test_tabs { BrowserTab, css, wait }
 import ./looking { color_of, draw, open_map, our_map, pixel_of, tap, while_drawing }
@@ -208,6 +209,60 @@ test "a stroke by Enter buys no road and can't be undone, while the pointer is o
   await_answers(tab)
   expect heights(tab) == opening and tab.is_disabled("Undo")
   expect prices(tab) == ["1,511"] and money(tab) == "48,489 crowns left of 50,000"
+}
+
+type Distraction = leave | come_back | click | touch | cancel_touch | pinch | repeat | arrow | undo
+
+fn distract(tab: BrowserTab, distraction: Distraction) {
+  match distraction {
+    :leave => tab.point_at(css(".budget"), 20, 20)
+    :come_back => aim_at(tab, by_the_town)
+    :click => tab.click(our_map)
+    :touch => tab.tap(our_map)
+    :cancel_touch => {
+      tab.finger_down(our_map, 500, 500)
+      tab.cancel_touch()
+    }
+    :pinch => {
+      for finger in 1..=2 {
+        tab.finger_down(our_map, F64(finger * 300), 500, finger: finger)
+      }
+
+      for finger in 1..=2 { tab.finger_up(finger: finger) }
+    }
+    :repeat => tab.key_repeat("enter")
+    :arrow => tab.press("left")
+    :undo => tab.press("ctrl+z")
+  }
+}
+
+// The farm's survey would take under two seconds, and each stroke starts it again.
+test "whatever else is done, a stroke by Enter lasts until it's let go or the map loses the focus" {
+  set_time_limit(20m)
+  tab = open_with([])
+  opening = heights(tab)
+  tap(tab, vec2(80, 24))
+  tab.click("Raise")
+  var rng = random.new(1), distractions: List<Distraction> = Distraction.all
+  for round in 0..6 {
+    aim_at(tab, vec2(78, 27))
+    tab.focus(our_map)
+    tab.key_down("enter")
+    wait(200ms)
+    rng.shuffle(edit distractions)
+    for distraction in distractions {
+      distract(tab, distraction)
+      wait(2s)
+      expect prices(tab) == ["waiting"] and tab.is_disabled("Undo")
+    }
+
+    loses_focus = round % 2 == 1
+    if loses_focus { tab.focus("Raise") } else { tab.key_up("enter") }
+    expect heights(tab) != opening and tab.is_enabled("Undo")
+    press_keys(tab, "ctrl+z")
+    expect heights(tab) == opening and tab.is_disabled("Undo")
+    if loses_focus { tab.key_up("enter") }
+  }
 }
 
 test "the keys undo a held, a keyed and a dragged stroke, latest first, but not during one" {

@@ -136,13 +136,13 @@ pub fn World.undo(edit self) {
 }
 
 // Undoing a stroke as soon as it ends gives back exactly the land from before it. The page makes
-// the same calls, with a dab at each frame.
-pub fn sculpt_and_undo(edit scene: World, dabs: [(Brush, F32)]) {
+// the same calls, and has no brush for a frame when the pointer is off the map.
+pub fn sculpt_and_undo(edit scene: World, frames: [(Brush?, F32)]) {
   claim scene.land() == old scene.land()
 
   scene.begin_stroke()
   before = copy scene.land()
-  for (held, seconds) in dabs {
+  for (held, seconds) in frames {
     invariant scene.map.county.follows(old scene.map.county)
     invariant scene.map.county.roads.pieces == old scene.map.county.roads.pieces
     invariant scene.history.land_before(scene.land()) == before
