@@ -28,7 +28,9 @@ Pegs are 20 m apart. A road passes a peg on one of 16 headings and at one of 7 l
 
 ## Undoing a stroke
 
-A stroke lasts from pressing to letting go, by pointer or by Enter, however far it's dragged. A press that leaves every height as it was isn't one. Undo puts the land back as it was before your latest stroke, and then the one before, for the last 20. There's no redo. It works with any tool, but not while the brush is held or while you're comparing. If the pointer leaves the map while Enter is down, the brush is lifted until it comes back, and then goes on with the same stroke.
+A stroke lasts from pressing to letting go, however far it's dragged. One by Enter lasts until Enter is let go or the map loses the focus, wherever the pointer is, though the brush does nothing while it's off the map. No road is bought during a stroke. A press that leaves every height as it was isn't one.
+
+Undo puts the land back as it was before your latest stroke, and then the one before, for the last 20. There's no redo. It works with any tool, but not during a stroke or while you're comparing.
 
 **The ground under a road stays put, even if the road was bought after the stroke.** Roads are permanent, and have to suit their ground. So a road over a hill that's undone is left on a narrow ridge, and one through a hollow is left in a trench. All the rest of the stroke is taken back.
 
@@ -74,14 +76,14 @@ Each rule is proved, except for any part that's said to be only tested. The rule
 
 - **A farm's road is the cheapest on the survey grid,** given the roads and the land when it was bought. The survey chooses among exactly the pieces and prices in rules/catalog.stet, which spells out the table above.
 - **A farm that's refused is told the truth.** What's missing is the price of its cheapest route, less the money that's left. "No route" means that there's none at any price.
-- **Every survey ends, and every farm gets an answer.** A survey only pauses while a road is being built or the brush is held. Your order built afresh also waits while either map is surveying. That building comes to an end is only tested.
+- **Every survey ends, and every farm gets an answer.** A survey only pauses while a road is being built or a stroke lasts. Your order built afresh also waits while either map is surveying. That building comes to an end is only tested.
 - **Farms get their first answers in the order that they came.** Refused ones are then tried again, in that order too.
 - **Money spent equals the sum of the pieces built,** and of the farms' roads, and is never more than the budget. Only a grant changes the budget.
 - **The figures for the panel are what was paid.** Each farm's row has its road's price or its shortfall. The outlays on roads, bridges, tunnels and spirals are the pieces of each kind, and add up to what was spent.
 
 ### Undo
 
-- **Undoing a stroke as soon as it ends gives back exactly the land from before it.** That's proved if the brush stayed down for the whole stroke. It can fail if the pointer leaves the map while Enter is held, since a road may be bought meanwhile (see REVIEWS.md).
+- **Undoing a stroke as soon as it ends gives back exactly the land from before it.** No road is bought during a stroke, even while the brush is off the map.
 - **A later undo puts back every peg that isn't under a road.** A farm that's waiting or short may buy its road within seconds of a stroke, and that ground then stays as the stroke left it.
 - **An undo moves no ground that its stroke didn't,** whatever came in between.
 - **An undo takes back no farm, road or grant.** It has refused farms tried again, never leaves the map blank, and does nothing while you compare.

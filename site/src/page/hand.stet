@@ -19,19 +19,39 @@ pub var tool = Tool.farm
 
 // The place that the tool is over.
 pub var aim: Vec2? = none
-var is_held = false
+var is_held_by_key = false
+var is_held_by_pointer = false
 var pointers = Pointers()
 
 // The latest press wasn't meant for the tool, though it may still pan or zoom.
 var is_stray = false
 
-pub fn choose(chosen: Tool) { @tool = chosen }
-
-pub fn held_brush() -> Brush? {
-  if @is_held { Brush { at: try @aim, effect: try @tool.effect } } else { none }
+pub fn choose(chosen: Tool) {
+  let_go()
+  @tool = chosen
 }
 
-pub live can_undo = session.can_undo and held_brush() is none
+// A stroke lasts while anything holds the brush, whether or not it's over the map.
+pub live is_sculpting = @tool.effect is not none and (@is_held_by_key or @is_held_by_pointer)
+
+fn hold(by_key: Bool, by_pointer: Bool) {
+  was_sculpting = @is_sculpting
+  (@is_held_by_key, @is_held_by_pointer) = (by_key, by_pointer)
+  if @is_sculpting and not was_sculpting { session.send(:begin_stroke) }
+  if was_sculpting and not @is_sculpting { session.send(:end_stroke) }
+}
+
+fn hold_by_key(is_held: Bool) { hold(is_held, @is_held_by_pointer) }
+
+fn hold_by_pointer(is_held: Bool) { hold(@is_held_by_key, is_held) }
+
+pub fn let_go() { hold(false, false) }
+
+pub fn held_brush() -> Brush? {
+  if @is_sculpting { Brush { at: try @aim, effect: try @tool.effect } } else { none }
+}
+
+pub live can_undo = session.can_undo and not @is_sculpting
 
 // ## The pointer
 
@@ -40,19 +60,19 @@ pub fn press(event: PointerEvent) {
   @pointers.press(event)
   @aim = screen.shown.place_under(event.x, event.y)
   @is_stray = clicks.is_part_of_one(event)
-  if not @is_held { session.send(:begin_stroke) }
 
   // A second finger makes it a pinch.
-  @is_held = @pointers.count() == 1 and not @is_stray
+  hold_by_pointer(@pointers.count() == 1 and not @is_stray)
 }
 
 pub fn move(event: PointerEvent) {
-  if @pointers.move(event) is some(motion) and held_brush() is none { screen.follow(motion) }
+  drags_the_brush = @is_sculpting and @is_held_by_pointer
+  if @pointers.move(event) is some(motion) and not drags_the_brush { screen.follow(motion) }
   @aim = screen.shown.place_under(event.x, event.y)
 }
 
 pub fn lift(event: PointerEvent) {
-  @is_held = false
+  hold_by_pointer(false)
   if @pointers.lift(event) and not @is_stray { tap() }
 }
 
@@ -61,7 +81,10 @@ pub fn cancel(event: PointerEvent) {
   leave()
 }
 
-pub fn leave() { (@aim, @is_held) = (none, false) }
+pub fn leave() {
+  hold_by_pointer(false)
+  @aim = none
+}
 
 pub fn turn_wheel(event: PointerEvent) { screen.follow(gestures.wheel(event, always_zooms: true)) }
 
@@ -86,9 +109,8 @@ pub fn press_key(event: KeyEvent) {
     "ArrowRight" => nudge(vec2(pegs, 0))
     "ArrowUp" => nudge(vec2(0, -pegs))
     "ArrowDown" => nudge(vec2(0, pegs))
-    "Enter" => if not replace(edit @is_held, true) {
-      // The pointer may have left the map and come back, while the key stayed down.
-      if not event.repeat { session.send(:begin_stroke) }
+    "Enter" => if not event.repeat {
+      hold_by_key(true)
       tap()
     }
     else => return
@@ -98,7 +120,9 @@ pub fn press_key(event: KeyEvent) {
   event.prevent_default()
 }
 
-pub fn let_go() { @is_held = false }
+pub fn lift_key(event: KeyEvent) {
+  if event.key == "Enter" { hold_by_key(false) }
+}
 
 fn nudge(offset: Vec2) {
   seen = screen.shown.camera()

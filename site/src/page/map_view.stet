@@ -32,7 +32,7 @@ view Picture(side: Side) {
       on.pointercancel={hand.cancel(event)}
       on.pointerleave={hand.leave()}
       on.keydown={hand.press_key(event)}
-      on.keyup={if event.key == "Enter" { hand.let_go() }}
+      on.keyup={hand.lift_key(event)}
       on.blur={hand.let_go()}
       on.wheel.prevent={hand.turn_wheel(event)}
     ></canvas>

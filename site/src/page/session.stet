@@ -18,6 +18,7 @@ import ./typeface { set_labels }
 pub type Command =
   | place_farm(Vec2)
   | begin_stroke
+  | end_stroke
   | undo
   | grant
   | new_country(seed: Size)
@@ -67,13 +68,13 @@ task play {
 // A farm, a road, a grant or an undo is kept before it's shown.
 fn record(scene: World) {
   has_grown = @latest?.is_abreast_of(scene) != true
-  if has_grown or hand.held_brush() is not none { @latest = SavedMap.of(scene, @settlers_may_come) }
+  if has_grown or hand.is_sculpting { @latest = SavedMap.of(scene, @settlers_may_come) }
   if has_grown { keep() }
 }
 
 // A brush stroke is kept when it ends.
 task keep_between_strokes {
-  run while hand.held_brush() is none
+  run while not hand.is_sculpting
   restart on @settlers_may_come
 
   keep()
@@ -92,10 +93,13 @@ fn advance(edit scene: World, seconds: F32) {
   claim scene.map.county.follows(old scene.map.county)
   claim scene.map.county.budget == old scene.map.county.budget
 
-  held = hand.held_brush()
-  if held is not none { @settlers_may_come = false }
-  if @settlers_may_come { scene.welcome_settlers() }
-  scene.step(seconds, held)
+  if hand.held_brush() is some(held) {
+    @settlers_may_come = false
+    scene.dab(held, seconds)
+  }
+
+  if @settlers_may_come and not hand.is_sculpting { scene.welcome_settlers() }
+  scene.step(seconds)
 }
 
 fn obey(edit scene: World, command: Command) {
@@ -110,6 +114,7 @@ fn obey(edit scene: World, command: Command) {
       scene.place_farm(place) catch refusal { toasts.show(explain(refusal)) }
     }
     :begin_stroke => scene.begin_stroke()
+    :end_stroke => scene.end_stroke()
     :undo => if scene.can_undo() {
       (@settlers_may_come, @latest) = (false, none)
       scene.undo()

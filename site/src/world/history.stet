@@ -37,8 +37,10 @@ pub spec fn History.leads_to(self, roads: Network) -> Bool {
   }
 }
 
-// Call this with the land as it is before each dab of the brush.
-pub fn History.note_dab(edit self, land: Land) {
+pub fn History.is_in_a_stroke(self) -> Bool { @began is not none }
+
+// This does nothing if a stroke is open already.
+pub fn History.open_stroke(edit self, land: Land) {
   if @began is none { @began = land }
 }
 

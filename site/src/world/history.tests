@@ -19,7 +19,8 @@ fn land_of(scene: World) -> Land { scene.map.county.roads.land }
 
 fn stroke(edit scene: World, effect: Effect, path: [Vec2]) {
   scene.begin_stroke()
-  for at in path { scene.step(0.05, Brush { at, effect }) }
+  for at in path { scene.dab(Brush { at, effect }, 0.05) }
+  scene.end_stroke()
 }
 
 fn finish(edit scene: World) {

@@ -52,7 +52,7 @@ test "roads come back finished, with their carts and their traffic, and a short 
 test "a map is blank when it comes back just if it was blank" {
   var scene = rugged()
   expect reopened(scene).map.is_blank()
-  for _ in 0..each(1, 144, 145) { scene.step(0.01, Brush { at: vec2(9, 4), effect: :raise }) }
+  for _ in 0..each(1, 144, 145) { scene.dab(Brush { at: vec2(9, 4), effect: :raise }, 0.01) }
   expect not reopened(scene).map.is_blank()
 }
 
@@ -68,7 +68,10 @@ fn live_through(edit scene: World, events: [Event]) {
         continue
       }
       :grant => scene.grant()
-      :sculpt(x, y, effect) => scene.step(0.1, Brush { at: spot(x, y), effect })
+      :sculpt(x, y, effect) => {
+        scene.dab(Brush { at: spot(x, y), effect }, 0.1)
+        scene.end_stroke()
+      }
       :wait(frames) => for _ in 0..frames { scene.step(0.02) }
       :settle => finish(edit scene)
     }
@@ -197,7 +200,8 @@ test "whatever number in a file is changed, it's refused, or it opens and can be
     var scene = SavedMap.read(forged(whole, position, value)).open() catch _ { continue }
     scene.grant()
     scene.welcome_settlers()
-    scene.step(0.1, Brush { at: vec2(9, 4), effect: :raise })
+    scene.dab(Brush { at: vec2(9, 4), effect: :raise }, 0.1)
+    scene.end_stroke()
     scene.compare(:reversed, 0)
     scene.step(0.1)
     expect labels_for(scene.map, "Town", false, 1.7, _ => 5).size == scene.map.county.farms.size + 1

@@ -166,14 +166,12 @@ pub fn Sheet.once_settled(self) -> Sheet {
 }
 
 // After some days, one frame would be too short to add to an F32, and no road would ever open.
-fn Sheet.pass_time(edit self, seconds: F32) {
+pub fn Sheet.pass_time(edit self, seconds: F32) {
   @clock += F64(seconds)
   @time = F32(@clock)
 }
 
-// Time passes, but nothing can be surveyed while the ground is moving.
 pub fn Sheet.sculpt(edit self, held: Brush, seconds: F32) {
-  @pass_time(seconds)
   @reshape(held.sculpt(@county.roads, seconds, @dabs))
 }
 

@@ -40,13 +40,13 @@ pub type World {
   // No two farms share a peg, which is how the ledger pairs them up.
   claim @map.county.sites().all_distinct(site => site.1)
   claim @history.leads_to(@map.county.roads)
-  // Farms, grants and comparisons leave the strokes to be undone.
-  claim every method except [step, begin_stroke, undo] { @history == old @history }
+  // Farms, grants, roads and comparisons leave the strokes to be undone.
+  claim every method except [begin_stroke, dab, end_stroke, undo] { @history == old @history }
   // No method can put another map in this one's place.
   claim every method { @map.county.follows(old @map.county) }
   claim every method except [grant] { @map.county.budget == old @map.county.budget }
   claim every method except [step] { @map.county.roads.pieces == old @map.county.roads.pieces }
-  claim every method except [step, undo] { @map.county.roads == old @map.county.roads }
+  claim every method except [step, dab, undo] { @map.county.roads == old @map.county.roads }
   // The rival's roads and farms are permanent too, until it starts again.
   claim every method except [compare, move_rival_farm, grant] {
     if @rival is some(now) { old @rival is some(was) and now.county.follows(was.county) }
@@ -78,25 +78,23 @@ pub fn World.is_busy(self) -> Bool {
 
 fn World.shows_a_survey(self) -> Bool { @map.is_surveying() or @rival?.is_surveying() == true }
 
-pub fn World.step(edit self, seconds: F32, held: Brush? = none) {
-  claim if held is none {
-    @map.county.roads.land == old @map.county.roads.land
-      and @history == old @history
-      and @map.has_got_on(old @map)
+pub fn World.step(edit self, seconds: F32) {
+  claim @land() == old @land()
+  claim if @history.is_in_a_stroke() {
+    @map.county == old @map.county
+  } else {
+    @map.has_got_on(old @map)
       and if old @rival is some(was) { @rival is some(now) and now.has_got_on(was) }
   }
 
-  claim if held is none and old @afresh is some(was) and was.next_farm() is not none {
+  claim if not @history.is_in_a_stroke()
+      and old @afresh is some(was)
+      and was.next_farm() is not none {
     @shows_a_survey() or @afresh is some(now) and now.work_left() < was.work_left()
   }
 
-  if held is some(tool) {
-    // The two maps share their land, and the rival's roads wouldn't suit the new shape.
-    @stop_comparing()
-    @history.note_dab(@land())
-    @map.sculpt(tool, seconds)
-    return
-  }
+  // A road would hold its ground as the stroke has left it so far, where no undo could move it.
+  if @history.is_in_a_stroke() { return @map.pass_time(seconds) }
 
   @map.step(seconds)
   if edit @rival is some(other) { other.step(seconds, haste: rival_haste) }
@@ -107,8 +105,21 @@ pub fn World.step(edit self, seconds: F32, held: Brush? = none) {
   }
 }
 
-// A stroke is all that the brush does from one press until the next, or until an undo.
-pub fn World.begin_stroke(edit self) { @history.close_stroke(@land()) }
+// Nothing is surveyed from now until the stroke ends, whether or not the brush is on the land.
+pub fn World.begin_stroke(edit self) {
+  @history.close_stroke(@land())
+  @history.open_stroke(@land())
+}
+
+// Sculpts as much as the brush does in this long. Time itself only passes in `step`.
+pub fn World.dab(edit self, held: Brush, seconds: F32) {
+  // The two maps share their land, and the rival's roads wouldn't suit the new shape.
+  @stop_comparing()
+  @history.open_stroke(@land())
+  @map.sculpt(held, seconds)
+}
+
+pub fn World.end_stroke(edit self) { @history.close_stroke(@land()) }
 
 pub fn World.can_undo(self) -> Bool { @rival is none and @history.has_a_stroke(@land()) }
 
@@ -145,12 +156,15 @@ pub fn sculpt_and_undo(edit scene: World, frames: [(Brush?, F32)]) {
   for (held, seconds) in frames {
     invariant scene.map.county.follows(old scene.map.county)
     invariant scene.map.county.roads.pieces == old scene.map.county.roads.pieces
+    invariant scene.history.is_in_a_stroke()
     invariant scene.history.land_before(scene.land()) == before
     invariant scene.rival is none or scene.land() == before
 
-    scene.step(seconds, held)
+    if held is some(tool) { scene.dab(tool, seconds) }
+    scene.step(seconds)
   }
 
+  scene.end_stroke()
   if scene.land() == before { return }
   scene.undo()
   proof is_known_by_its_heights(scene.land(), before)

@@ -52,7 +52,7 @@ test "a new farm and a grant go to both maps, and sculpting ends the comparison"
   scene.place_farm(vec2(13, 5))
   scene.grant()
   expect rival_columns(scene) == [5, 15, 9, 13] and scene.rival?.county.budget == 6000
-  scene.step(0.1, Brush { at: vec2(9, 4), effect: :raise })
+  scene.dab(Brush { at: vec2(9, 4), effect: :raise }, 0.1)
   expect scene.rival is none and scene.afresh is none
 }
 
@@ -110,7 +110,9 @@ fn after(events: [Event]) -> World {
       :grant => scene.grant()
       :sculpt(x, y, effect) => {
         scene.begin_stroke()
-        scene.step(0.1, Brush { at: spot(x, y), effect })
+        scene.dab(Brush { at: spot(x, y), effect }, 0.1)
+        scene.step(0.1)
+        scene.end_stroke()
       }
       :undo => {
         scene.stop_comparing()
