@@ -130,6 +130,7 @@ These are only tested:
 - **A spiral needs no cover,** and most stand in the open air. It's drawn as a round tower with the road coiled on it, however many loops it has. A cart is out of sight while it goes round one.
 - **A name goes on a side of its place that's clear of roads and other names,** where there is one, and its type is at least 12 pixels in any window. It tries twelve sides at three distances, and keeps off farms and red lines too if it can. So it may move when a road is bought or the zoom changes.
 - **A double click on a button doesn't use the tool.** A press on the map within half a second and 20 pixels of a click or tap on any button places no farm and sculpts nothing, however long it's held. It can still pan or zoom.
+- **A pinch doesn't use the tool.** If a second finger lands within a quarter of a second of the first, even off the map, the touch is a pinch. It places no farm, leaves every height as it was, and isn't a stroke. So a finger's sculpting only shows after that time, or when it lifts, and none of it is lost. One finger sculpts, however briefly, and a later second finger ends its stroke.
 - **No button covers the map,** so the zoom buttons are in the panel.
 
 ## The code

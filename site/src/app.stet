@@ -15,6 +15,8 @@ view Page() {
   <main
     class="light"
     class.comparing={session.theirs is not none}
+    on.pointerdown={hand.land_finger(event)}
+    on.pointerup={hand.lift_finger(event)}
     on.keydown={hand.press_shortcut(event)}
   >
     if session.ours is some(ours) {

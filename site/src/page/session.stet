@@ -2,6 +2,7 @@
 // commands, and it sends them reports.
 import shading { Vec2 }
 import widgets/toasts
+import ../country/brush { Brush }
 import ../country/names
 import ../world/lettering { Label }
 import ../world/orders { Order }
@@ -18,6 +19,7 @@ import ./typeface { set_labels }
 pub type Command =
   | place_farm(Vec2)
   | begin_stroke
+  | dab(held: Brush, seconds: F32)
   | end_stroke
   | undo
   | grant
@@ -53,10 +55,12 @@ task play {
   var scene = opening, last_frame = await Window.next_frame()
   loop {
     now = await Window.next_frame()
-    for command in replace(edit @inbox, []) { obey(edit scene, command) }
 
     // A hidden tab gets no frames, so the gap is limited.
-    advance(edit scene, F32(min(now - last_frame, 100.0) / 1000.0))
+    seconds = F32(min(now - last_frame, 100.0) / 1000.0)
+    hand.use_brush(seconds, last_frame)
+    for command in replace(edit @inbox, []) { obey(edit scene, command) }
+    advance(edit scene, seconds)
     last_frame = now
     record(scene)
     publish(scene)
@@ -88,20 +92,15 @@ pub fn saved_map() -> SavedMap? {
   SavedMap { ..try @latest, settlers_may_come: @settlers_may_come }
 }
 
-// Settlers stop coming as soon as the person does something to the map.
 fn advance(edit scene: World, seconds: F32) {
   claim scene.map.county.follows(old scene.map.county)
   claim scene.map.county.budget == old scene.map.county.budget
-
-  if hand.held_brush() is some(held) {
-    @settlers_may_come = false
-    scene.dab(held, seconds)
-  }
 
   if @settlers_may_come and not hand.is_sculpting { scene.welcome_settlers() }
   scene.step(seconds)
 }
 
+// Settlers stop coming as soon as the person does something to the map.
 fn obey(edit scene: World, command: Command) {
   claim command is :new_country(_) | :open(_, _) or scene.map.county.follows(old scene.map.county)
   claim command is :new_country(_) | :open(_, _) | :grant
@@ -114,6 +113,13 @@ fn obey(edit scene: World, command: Command) {
       scene.place_farm(place) catch refusal { toasts.show(explain(refusal)) }
     }
     :begin_stroke => scene.begin_stroke()
+    :dab(held, seconds) => {
+      @settlers_may_come = false
+      scene.dab(held, seconds)
+
+      // A brief touch has ended before its dabs come, so the map has to be kept again.
+      if not hand.is_sculpting { @latest = none }
+    }
     :end_stroke => scene.end_stroke()
     :undo => if scene.can_undo() {
       (@settlers_may_come, @latest) = (false, none)
