@@ -54,7 +54,7 @@ Once another tab has changed the kept map, this one keeps nothing until it's rel
 
 So that no file can use up the page's memory, a map may have 15,000 pieces, 300,000 in all its carts' journeys, and a budget of a trillion, and a file may be 20 MB. The opening country, with 872 farms and no room for another, had under a third of each. A map that grows beyond those isn't kept, and the page says so.
 
-**A picture** is a PNG of the whole map, 2,740 by 2,500 pixels at a pixel to a meter, whatever the window or the zoom. It has every name, every bought road in full and each short farm's line, and no survey, clouds or carts. Its margin has the town's name, the key, a scale of 500 m, and the crowns spent and the length built. A farm that's still being surveyed has only its pin and its name. It needs WebGPU.
+**A picture** is a PNG of the whole map, 2,740 by 2,500 pixels at a pixel to a meter, whatever the window or the zoom. It has every name, every bought road in full and each short farm's line, and no survey, clouds or carts. Its margin has the town's name, the key, a scale of 500 m, and the crowns spent and the length built. A farm that's still being surveyed has only its pin and its name. It needs WebGPU. If the GPU is lost before the picture is finished, the page says that it couldn't make it, and you can try again once the GPU is back.
 
 None of the three is offered while comparing.
 

@@ -42,6 +42,15 @@ pub action save_picture(map: Sheet, town_name: Text) {
   Files.download(File([png], "{town_name}.png", type: "image/png"))
 }
 
+// A read from a GPU that's been lost never returns, and would hold up every later picture.
+task give_up_the_picture {
+  run while screen.has_gpu != true
+
+  if not save_picture.running { return }
+  save_picture.stop()
+  apologize()
+}
+
 fn apologize() {
   toasts.show("This browser couldn't make the picture.", kind: :error)
 }
