@@ -25,6 +25,13 @@ function findFaults(mustFit) {
   return [...cut.map(cell => cell.textContent), ...scrolling];
 }
 
+// No map that's quick to make is so short of money, so this writes over the ledger's cells.
+function writeLongestRows() {
+  for (const cell of document.querySelectorAll(".ledger td")) {
+    cell.lastChild.data = cell.cellIndex === 0 ? "Heatherthwaite" : "999,999 short";
+  }
+}
+
 await inChromium([], async tab => {
   const setTouch = enabled => tab.send("Emulation.setTouchEmulationEnabled", { enabled });
 
@@ -38,10 +45,26 @@ await inChromium([], async tab => {
     });
   }
 
-  async function expectWhole(width, height) {
+  async function expectWhole(width, height, prepare = () => {}) {
     await tab.resize(width, height);
+    await tab.run(prepare);
     const faults = await tab.run(findFaults, width >= 1250);
     assert.ok(faults.length === 0, `at ${width} by ${height}: ${faults.join(" | ")}`);
+  }
+
+  // There are enough farms for a scroll bar, and the lowest windows give the panel one too.
+  for (const hasTouch of [true, false]) {
+    await setTouch(hasTouch);
+    await tab.openWith(Array.from({ length: 20 }, (_, k) => [37 + k * 3, 5]));
+    for (const maps of [1, 2]) {
+      if (maps === 2) await tab.click("Compare with another order");
+      await until("the columns", 60, async () => (await tab.texts(".ledger th")).length > maps);
+      for (const width of [320, 740, 1024, 1249, 1250, 1390, 1920]) {
+        for (const height of [400, 600, 800, 1400]) {
+          await expectWhole(width, height, writeLongestRows);
+        }
+      }
+    }
   }
 
   await compare([[80, 24], [100, 32], [30, 70], [60, 30], [85, 15], [50, 62], [90, 60]]);
