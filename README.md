@@ -131,6 +131,7 @@ These are only tested:
 - **A name goes on a side of its place that's clear of roads and other names,** where there is one, and its type is at least 12 pixels in any window. It tries twelve sides at three distances, and keeps off farms and red lines too if it can. So it may move when a road is bought or the zoom changes.
 - **A double click on a button doesn't use the tool.** A press on the map within half a second and 20 pixels of a click or tap on any button places no farm and sculpts nothing, however long it's held. It can still pan or zoom.
 - **A pinch doesn't use the tool.** If a second finger lands within a quarter of a second of the first, even off the map, the touch is a pinch. It places no farm, leaves every height as it was, and isn't a stroke. So a finger's sculpting only shows after that time, or when it lifts, and none of it is lost. One finger sculpts, however briefly, and a later second finger ends its stroke.
+- **The ledger cuts nothing off.** In a window at least 1250 pixels wide, every heading, price and shortfall up to "999,999 short" shows whole with no sideways scrolling, and a name wraps if it has to. A narrower one may have to be scrolled.
 - **No button covers the map,** so the zoom buttons are in the panel.
 
 ## The code

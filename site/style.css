@@ -69,9 +69,10 @@ aside > * { flex: none; margin: 0; }
 .zoom > * { position: static; }
 h1 { margin: 0; font-size: 28px; line-height: 1.1; }
 h1 span { display: block; font-size: 18px; font-style: italic; font-weight: normal; }
-.tools { display: grid; grid-template-columns: 1fr auto; gap: 6px; }
+.tools { display: grid; grid-template-columns: minmax(0, 1fr) auto; gap: 6px; }
 .tools .segmented { display: flex; width: auto; }
 .tools button { flex: auto; flex-direction: column; gap: 2px; height: auto; padding: 4px 6px; line-height: 1.1; }
+.tools .segmented button { min-width: 0; }
 .tools > button { padding-inline: 10px; }
 .tools small { grid-column: 1 / -1; }
 .lapse { display: block; margin: 0; padding: 8px 12px; }
@@ -95,6 +96,14 @@ h1 span { display: block; font-size: 18px; font-style: italic; font-weight: norm
 aside > .ledger { flex: 1 1 0; min-height: 150px; }
 .ledger { --row-background: #faf6ec; --background: #faf6ec; }
 .ledger :is(td, th) { height: auto; padding-block: 4px; }
+
+/* The columns give and take, so that nothing is cut off by larger type or a scroll bar. If they
+   still don't fit, a wide window wraps the names, and a narrow one scrolls. */
+.ledger table { table-layout: auto; min-width: 0; }
+.ledger td { max-width: none; }
+@media (min-width: 1250px) {
+  .ledger td:first-child { white-space: normal; overflow-wrap: anywhere; }
+}
 
 .key { display: grid; gap: 6px; font-size: 12px; }
 .key p { display: flex; flex-wrap: wrap; justify-content: space-between; margin: 0; }
@@ -134,6 +143,11 @@ aside > .ledger { flex: 1 1 0; min-height: 150px; }
   .comparing aside > .ledger { flex: 0 0 max(380px, 24%); }
   .findings .news { grid-area: 1 / 1 / 3; align-self: start; }
   .findings .budget { align-self: start; }
+}
+
+/* A wide window that's too low for that has room at the side for the ledger's third column. */
+@media (height < 560px) and (min-width: 1250px) {
+  .comparing { grid-template-columns: minmax(0, 1fr) 450px; }
 }
 
 @media (orientation: portrait) {

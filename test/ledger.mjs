@@ -28,6 +28,7 @@ function findFaults(mustFit) {
 // No map that's quick to make is so short of money, so this writes over the ledger's cells.
 function writeLongestRows() {
   for (const cell of document.querySelectorAll(".ledger td")) {
+    for (const node of cell.childNodes) if (node instanceof Text) node.data = "";
     cell.lastChild.data = cell.cellIndex === 0 ? "Heatherthwaite" : "999,999 short";
   }
 }

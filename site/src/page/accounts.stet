@@ -7,7 +7,7 @@ import ../world/report { Report, as_distance, in_crowns }
 import ../world/world { grant_size }
 import ./session
 
-// There's room for "12. Heatherthwaite" and for "999,999 short".
+// These keep the columns still as their figures change. style.css lets them give way to fit.
 const names_width = 140
 const figures_width = 110
 
