@@ -15,6 +15,8 @@ stet prove    # proves the claims
 stet test     # runs the tests, some of them in Chromium
 ```
 
+`stet test --scripts` also runs the scripts in test/, which need node and drive Chromium in real time. To run the one in slow/, set SITE to the folder that `stet build` makes.
+
 ## The survey grid
 
 Pegs are 20 m apart. A road passes a peg on one of 16 headings and at one of 7 levels, from a cutting 7.5 m deep to a bank as high. A new road leaves the town in any direction, or leaves another road the way that a cart from the town is facing.
@@ -115,9 +117,11 @@ These are only tested:
 - That the line that's drawn, and that carts follow, is unbroken and keeps to 24 m. It's measured for every heading and every two turns in a row, and it's proved that no line is made from any other turns.
 - That the pegs that count as under a piece take in its line and its loops, and the measuring of strides, slopes, a piece's length and how near its loops come to the edge. The claims share those with the code.
 - That the verdict never depends on when you sculpted, granted or began comparing, so that your own order costs the same as yours. Drawn histories are set against a world that had today's land and budget from the start.
-- Which presses and drags make one stroke, when the Undo button and its keys work, that an undo stops the settlers, and that a reload, a new country or an opened map has nothing to undo.
+- Telling a double click or a pinch from a use of the tool.
+- Which presses and drags make one stroke, when it ends, when the Undo button and its keys work, that an undo stops the settlers, and that a reload, a new country or an opened map has nothing to undo.
 - When the map is kept, the warnings, asking before a map that isn't blank is left, what happens with several tabs or full storage, and the reason that's given for a refused file.
 - Where names go, which road is on top at a crossing, and what's in a saved picture, whose pixels the tests read.
+- What becomes of a picture that loses its GPU, and that the ledger's figures show whole.
 - Making country, with its town on dry land and a route to every dry peg, and the brush, the settlers, where a farm may be put, and how carts move.
 - All that reaches the screen: the words, the figures and the picture, and the loop that passes commands to the world and its reports to the views. The page's tests read the panel, and look in the picture for the lake, woods, streams, snow, clouds, survey, pins, roads, bridges, tunnels, spirals, buildings, fields and carts. They use a software GPU, so the frame rate on a real one hasn't been measured.
 
