@@ -15,7 +15,7 @@ stet prove    # proves the claims
 stet test     # runs the tests, some of them in Chromium
 ```
 
-`stet test --scripts` also runs the scripts in test/, which need node and drive Chromium in real time. To run the one in slow/, set SITE to the folder that `stet build` makes.
+`stet test --scripts` also runs the scripts in test/, which need node and drive Chromium in real time. To run those in slow/, set SITE to the folder that `stet build` makes.
 
 ## The survey grid
 
