@@ -57,7 +57,11 @@ pub fn use_brush(seconds: F32, last_frame: F64) {
 
 fn dab(seconds: F32) {
   held = held_brush() else return
-  if edit @undecided is some(touch) { touch.dabs.push((held, seconds)) } else { session.send(:dab(held, seconds)) }
+  if edit @undecided is some(touch) {
+    touch.dabs.push((held, seconds))
+  } else {
+    session.send(:dab(held, seconds))
+  }
 }
 
 fn held_brush() -> Brush? {
