@@ -1,11 +1,13 @@
 import shading { vec2 }
-import test_tabs { BrowserTab, TestColor, becomes_true, css, open_tab, wait }
-import ./forecasts { beside, county_with, longest, middle_of, road_only_in }
-import ./looking {
-  color_of, colors_around, colors_from, draw, is_blue, is_golden, is_green, is_mulberry, is_red,
-  is_violet, open_map, open_unlit_map, our_map, pixel_of, tap, while_drawing,
-}
+import test_tabs { BrowserTab, TestColor, becomes_true, css, wait }
 import ./page/hand { Tool }
+import ./support/forecasts { beside, county_with, longest, middle_of, road_only_in }
+import ./support/looking {
+  color_of, colors_around, colors_from, draw, is_blue, is_golden, is_green, is_mulberry, is_red,
+  is_violet, our_map, pixel_of, tap, while_drawing,
+}
+import ./support/opening { open_map, open_page }
+import ./support/playing { await_answers, compare, place }
 import ./world/centerline { Centerline }
 import ./world/places { place_of }
 
@@ -28,7 +30,7 @@ const debt_color = TestColor { r: 200, g: 30, b: 46, a: 255 }
 
 test "the map has a lake, meadows, woods, streams, snow and a margin, even after losing the GPU" {
   set_time_limit(8m)
-  tab = open_map()
+  tab = open_map(has_gpu: true)
   for _ in 0..2 {
     expect is_blue(color_of(tab, in_the_lake))
     expect is_green(color_of(tab, on_a_meadow))
@@ -44,15 +46,14 @@ test "the map has a lake, meadows, woods, streams, snow and a margin, even after
 }
 
 test "without a GPU, the page says what it needs" {
-  tab = open_tab("/")
-  wait(100ms)
+  tab = open_page()
   expect tab.is_visible("This page needs WebGPU.")
 }
 
 test "roads are drawn where they were bought, with parapets on a bridge and no surface in a tunnel" {
   set_time_limit(8m)
   shire = county_with([over_the_river, among_the_crags])
-  tab = open_map()
+  tab = open_map(has_gpu: true)
   tap(tab, over_the_river)
   tap(tab, among_the_crags)
   wait(25s)
@@ -70,7 +71,7 @@ test "roads are drawn where they were bought, with parapets on a bridge and no s
 
 test "a new farm gets a pin, and a survey spreads from the town and not from the farm" {
   set_time_limit(8m)
-  tab = open_map()
+  tab = open_map(has_gpu: true)
   (near_town, near_farm) = (vec2(75, 40), vec2(94, 86))
   expect not colors_from(tab, near_town, 60).any(is_violet)
   tap(tab, far_south)
@@ -86,7 +87,7 @@ test "the town has its hall, and a farm gets a house and fields when its road ar
   shire = county_with([over_the_river])
   last = shire.roads.pieces[shire.roads.pieces.size - 1]
   aside = beside(last, 1) - middle_of(last)
-  tab = open_map()
+  tab = open_map(has_gpu: true)
   hall = color_of(tab, place_of(shire.roads.town))
   expect hall.g > hall.r + 60 and hall.b > hall.r + 50
   around_the_farm = List.filled_by(24, k => over_the_river + shading.direction(F32(k) * 0.26) * 2.4)
@@ -110,7 +111,7 @@ fn hay_along(tab: BrowserTab, line: Centerline) -> F32? {
 test "a cart takes hay down the road toward the town" {
   set_time_limit(8m)
   line = Centerline.of(county_with([over_the_river]).roads.pieces)
-  tab = open_map()
+  tab = open_map(has_gpu: true)
   tap(tab, over_the_river)
   wait(8s)
   draw(tab)
@@ -123,7 +124,7 @@ test "a cart takes hay down the road toward the town" {
 test "the panel accounts for a road, and the map names its farm" {
   set_time_limit(8m)
   shire = county_with([over_the_river])
-  tab = open_map()
+  tab = open_map(has_gpu: true)
   tap(tab, over_the_river)
   wait(200ms)
   expect tab.texts(css(".news")) == ["Surveying for Thornfold…"]
@@ -141,8 +142,7 @@ test "the panel accounts for a road, and the map names its farm" {
 }
 
 test "the key has the three roads, a bridge, a tunnel, a spiral and a short farm's line" {
-  tab = open_tab("/")
-  wait(100ms)
+  tab = open_page()
   expect tab.texts(css(".key span"))
     == ["1 farm", "2 to 4", "5 or more", "Bridge", "Tunnel", "Spiral", "Short farm"]
   expect tab.count(css(".key svg")) == 4
@@ -150,7 +150,7 @@ test "the key has the three roads, a bridge, a tunnel, a spiral and a short farm
 
 test "a farm can't be put in the lake, on the margin or on a neighbor" {
   set_time_limit(8m)
-  tab = open_map()
+  tab = open_map(has_gpu: true)
   for place in [in_the_lake, vec2(-2, 40), over_the_river, over_the_river + 1] { tap(tab, place) }
   wait(200ms)
   expect tab.is_visible("A farm needs dry land.")
@@ -161,7 +161,7 @@ test "a farm can't be put in the lake, on the margin or on a neighbor" {
 
 test "holding the pointer digs a lake, and raising the ground dries it again" {
   set_time_limit(8m)
-  tab = open_map()
+  tab = open_map(has_gpu: true)
   for (tool, time) in [("Lower", 1s), ("Raise", 2s)] {
     tab.click(tool)
     (x, y) = pixel_of(tab, on_a_meadow)
@@ -178,7 +178,7 @@ test "holding the pointer digs a lake, and raising the ground dries it again" {
 
 test "a farm can be placed with the keys" {
   set_time_limit(8m)
-  tab = open_map()
+  tab = open_map(has_gpu: true)
   for key in ["down", "down", "down", "enter"] { tab.press_in(our_map, key) }
   wait(200ms)
   expect tab.texts(css(".news")) == ["Surveying for Thornfold…"]
@@ -192,7 +192,7 @@ fn shows_the_aim(tab: BrowserTab) -> Bool {
 
 test "an enlarged map follows the arrow keys" {
   set_time_limit(8m)
-  tab = open_unlit_map()
+  tab = open_map()
   tab.click("Zoom in")
   for _ in 0..25 { tab.press_in(our_map, "left") }
   expect shows_the_aim(tab)
@@ -201,7 +201,7 @@ test "an enlarged map follows the arrow keys" {
 // The zoom changes between one key and the next, as it does when someone tabs to its buttons.
 test "the aim is in sight after any of the map's keys, at every edge and at any zoom" {
   set_time_limit(8m)
-  tab = open_unlit_map()
+  tab = open_map()
   for key in ["left", "up", "right", "down"] {
     for _ in 0..2 {
       tab.click("Zoom in")
@@ -221,7 +221,7 @@ test "the aim is in sight after any of the map's keys, at every edge and at any 
 
 test "with Shift, the arrow keys aim at the very next peg" {
   set_time_limit(8m)
-  tab = open_unlit_map()
+  tab = open_map()
   tab.press_in(our_map, "down")
   before = tab.bounding_box(css(".ring"))
   tab.press("shift+right")
@@ -232,7 +232,7 @@ test "with Shift, the arrow keys aim at the very next peg" {
 
 test "settlers come until the person places a farm, and a new country starts afresh" {
   set_time_limit(8m)
-  tab = open_tab("/")
+  tab = open_page()
   wait(1s)
   expect tab.texts(css(".label")) == ["Wethermere", "Thornfold"]
   tap(tab, over_the_river)
@@ -255,7 +255,7 @@ fn hold_on(tab: BrowserTab, place: shading.Vec2) {
 
 test "a mountain that was raised isn't given up for a new country without asking" {
   set_time_limit(8m)
-  tab = open_unlit_map()
+  tab = open_map()
   tab.click("Raise")
   hold_on(tab, on_a_meadow)
   tab.click("New country")
@@ -278,7 +278,7 @@ fn asks_before_leaving(tab: BrowserTab) -> (Bool, Bool) {
 test "New country asks first once any tool has been used, and not before, and a reload never does" {
   set_time_limit(8m)
   (tool, is_used) = (each(Tool.all), each(true, false))
-  tab = open_unlit_map()
+  tab = open_map()
   tab.click(tool.label)
   if is_used { hold_on(tab, on_a_meadow) }
   expect asks_before_leaving(tab) == (is_used, false)
@@ -287,7 +287,7 @@ test "New country asks first once any tool has been used, and not before, and a 
 test "the same farms in another order are drawn beside the first map, and priced" {
   set_time_limit(8m)
   (ours, theirs) = (county_with([up_north, further_north]), county_with([further_north, up_north]))
-  tab = open_map()
+  tab = open_map(has_gpu: true)
   tap(tab, up_north)
   expect tab.is_disabled("Compare with another order")
   tap(tab, further_north)
@@ -327,19 +327,11 @@ test "the same farms in another order are drawn beside the first map, and priced
   expect tab.count(css("canvas")) == 1
 }
 
-// Both maps have finished, so their captions have long figures.
-fn open_comparison() -> BrowserTab {
-  tab = open_unlit_map()
-  for place in [over_the_river, up_north] { tap(tab, place) }
-  wait(100ms)
-  tab.click("Compare with another order")
-  expect becomes_true(30s, () => not tab.is_visible("waiting"))
-  tab
-}
-
 test "on a phone that's held sideways, the two captions don't run into each other" {
   set_time_limit(8m)
-  tab = open_comparison()
+  tab = open_map([over_the_river, up_north])
+  compare(tab)
+  await_answers(tab)
   tab.resize(740, 360)
   expect not tab.overflows_horizontally(css("figcaption"))
 }
@@ -347,7 +339,9 @@ test "on a phone that's held sideways, the two captions don't run into each othe
 // The maps share a backdrop and a viewport, so they have to be the same size.
 test "in any window, nothing spills sideways, and the two maps are the same size" {
   set_time_limit(8m)
-  tab = open_comparison()
+  tab = open_map([over_the_river, up_north])
+  compare(tab)
+  await_answers(tab)
   for width in [320, 390, 568, 740, 932, 1390] {
     for height in [320, 430, 559, 560, 800, 1200] {
       tab.resize(width, height)
@@ -360,7 +354,9 @@ test "in any window, nothing spills sideways, and the two maps are the same size
 
 test "in any window, no button covers a map, and both maps can be enlarged" {
   set_time_limit(8m)
-  tab = open_comparison()
+  tab = open_map([over_the_river, up_north])
+  compare(tab)
+  await_answers(tab)
   for count in [2, 1] {
     for (width, height) in [(320, 568), (740, 360), (740, 560), (1920, 1080), (1390, 800)] {
       tab.resize(width, height)
@@ -381,7 +377,7 @@ test "one summit gets a spiral, and the next is told what's missing until that's
   summits = [vec2(64, 80), vec2(37, 5)]
   shire = county_with(summits)
   :short(line, missing) = shire.farms[1].answer else panic("two summits cost more than the budget")
-  tab = open_map()
+  tab = open_map(has_gpu: true)
   for summit in summits { tap(tab, summit) }
   expect becomes_true(60s, () => tab.count(css(".label strong")) == 1)
   draw(tab)
@@ -405,7 +401,7 @@ test "a road that two farms share turns yellow, and the map can be enlarged" {
   set_time_limit(8m)
   farms = [over_the_river, vec2(56, 54)]
   bridge = middle_of(longest(county_with(farms), :bridge))
-  tab = open_map()
+  tab = open_map(has_gpu: true)
   for farm in farms { tap(tab, farm) }
   wait(8s)
   while_drawing(tab, () => tab.click("Zoom in"))
@@ -418,7 +414,7 @@ test "a road that two farms share turns yellow, and the map can be enlarged" {
 
 test "the shadows of clouds drift over the land" {
   set_time_limit(8m)
-  tab = open_map()
+  tab = open_map(has_gpu: true)
   places = List.filled_by(192, k => vec2(F32(k % 16), F32(k / 16)) * 7.5 + 6)
   before = places.map(place => color_of(tab, place).r)
   wait(10s)

@@ -1,25 +1,16 @@
 // Double clicks on buttons that go from under the pointer.
 import shading { vec2 }
 import test_tabs { BrowserTab, css, wait }
-import ./looking { tap }
-import ./playing { await_answers, choose_file, heights, kept, money, open_with, prices, the_six }
 import ./rules/grid { Peg }
+import ./support/looking { tap }
+import ./support/opening { open_map, resize }
+import ./support/playing {
+  await_answers, choose_file, compare, heights, kept, money, prices, the_six,
+}
 
 with test_tabs
 
 const window = css("html")
-
-fn open_two_farms(width: Int, height: Int) -> BrowserTab {
-  tab = open_with(the_six[..2])
-  tab.resize(width, height)
-  wait(200ms)
-  tab
-}
-
-fn compare(tab: BrowserTab) {
-  tab.click("Compare with another order")
-  wait(1s)
-}
 
 // Returns the point of the window that was clicked.
 fn click(tab: BrowserTab, button: Str, by_finger: Bool = false) -> (F64, F64) {
@@ -43,7 +34,8 @@ fn press_at(tab: BrowserTab, at: (F64, F64), by_finger: Bool = false, held: Dura
 
 test "a double click on Back to one map buys nothing, and a click there a second later does" {
   set_time_limit(20m)
-  tab = open_two_farms(1390, 800)
+  tab = open_map(the_six[..2])
+  resize(tab, 1390, 800)
   tab.set_frame_rate(20)
   var button = (0.0, 0.0)
   for (gap, by_finger) in [(80ms, false), (150ms, false), (400ms, false), (150ms, true)] {
@@ -65,7 +57,8 @@ test "a double click on Back to one map buys nothing, and a click there a second
 
 test "a tap elsewhere on the map places a farm, just after a click on Back to one map" {
   set_time_limit(20m)
-  tab = open_two_farms(1390, 800)
+  tab = open_map(the_six[..2])
+  resize(tab, 1390, 800)
   compare(tab)
   tab.click("Back to one map")
   wait(150ms)
@@ -77,7 +70,8 @@ test "a tap elsewhere on the map places a farm, just after a click on Back to on
 
 test "a double click on Cancel places no farm and raises no land" {
   set_time_limit(20m)
-  tab = open_two_farms(1920, 1080)
+  tab = open_map(the_six[..2])
+  resize(tab, 1920, 1080)
   opening = heights(tab)
   for tool in ["Farm", "Raise"] {
     tab.click(tool)
@@ -107,7 +101,8 @@ const presses = [(0, 0, 0), (490, 12, -14), (100, -19, 0), (510, 0, 0), (100, 15
 test "whatever the button, the tool or the pointer, a press counts unless it's soon after and near" {
   set_time_limit(20m)
   button = each("Back to one map", "Cancel", "Dismiss")
-  tab = open_two_farms(1920, 1080)
+  tab = open_map(the_six[..2])
+  resize(tab, 1920, 1080)
   for (tool, by_finger) in [("Farm", false), ("Farm", true), ("Raise", false), ("Smooth", true)] {
     for (gap, across, down) in presses {
       before = kept(tab)

@@ -1,7 +1,8 @@
 // What the page says of two orders, in the country that it opens with.
 import shading { vec2 }
 import test_tabs { BrowserTab, becomes_true, css, wait }
-import ./playing { await_answers, open_with, place, sculpt, the_six, the_three }
+import ./support/opening { open_map }
+import ./support/playing { await_answers, compare, place, sculpt, the_six, the_three }
 
 with test_tabs
 
@@ -42,7 +43,7 @@ const after_two_grants = "Sculpting or a grant made a difference, so this compar
 
 test "my own order costs the same as mine, though I granted money after its first answers" {
   set_time_limit(20m)
-  tab = open_with(the_three)
+  tab = open_map(the_three)
   grant_twice(tab)
   tab.click("Compare with another order")
   expect await_verdict(tab)
@@ -57,9 +58,8 @@ test "my own order costs the same as mine, though I granted money after its firs
 
 test "my own order costs the same as mine, though I granted money while comparing" {
   set_time_limit(20m)
-  tab = open_with(the_three)
-  tab.click("Compare with another order")
-  wait(200ms)
+  tab = open_map(the_three)
+  compare(tab)
   drag_into_my_order(tab)
   expect await_verdict(tab) == "The two orders cost the same."
   expect sums_in_captions(tab) == ["Your order 31,528 crowns", "The other order 31,528 crowns"]
@@ -72,11 +72,10 @@ test "my own order costs the same as mine, though I granted money while comparin
 
 test "my own order costs the same as mine, though I dug between two farms" {
   set_time_limit(20m)
-  tab = open_with([vec2(80, 24)])
+  tab = open_map([vec2(80, 24)])
   sculpt(tab, "Lower", vec2(90, 28))
   place(tab, [vec2(100, 32)])
-  tab.click("Compare with another order")
-  wait(200ms)
+  compare(tab)
   move_left(tab, "Thornfold", 1)
   expect await_verdict(tab)
     == "The two orders cost the same. Sculpting or a grant made a difference, so this compares your order built afresh, which spends 6,551 crowns."
@@ -94,7 +93,7 @@ fn shows_the_findings(tab: BrowserTab, width: Int, height: Int) -> Bool {
 
 test "six farms have four outlays, and the verdict names those that only one order serves" {
   set_time_limit(20m)
-  tab = open_with(the_six[..3])
+  tab = open_map(the_six[..3])
   expect tab.texts(css(".news"))[0].ends_with("1 tunnel and 3 spirals, for 25,269 crowns.")
   place(tab, the_six[3..])
   expect tab.texts(css(".budget dt")) == ["Roads", "Bridges", "Tunnels", "Spirals"]
@@ -110,7 +109,7 @@ test "six farms have four outlays, and the verdict names those that only one ord
 
 test "on any desktop, the outlays and a verdict that mentions sculpting are in sight" {
   set_time_limit(20m)
-  tab = open_with([
+  tab = open_map([
     vec2(80, 24), vec2(62, 56), vec2(66, 36), vec2(84, 52), vec2(56, 54), vec2(75, 48),
   ])
   sculpt(tab, "Lower", vec2(68, 27))

@@ -1,9 +1,8 @@
 // Saving a copy of a map, and opening one.
 import shading { vec2 }
-import test_tabs { BrowserTab, css, open_tab, wait }
-import ./playing {
-  await_answers, choose_file, made_tall, money, open_with, place, prices, reload, the_three,
-}
+import test_tabs { BrowserTab, css, wait }
+import ./support/opening { open_map, open_page, reload }
+import ./support/playing { await_answers, choose_file, money, place, prices, the_three }
 import ./world/saved_map { SavedMap }
 
 with test_tabs
@@ -17,7 +16,7 @@ fn shows_the_three(tab: BrowserTab) -> Bool {
 
 test "a copy has its roads at the prices that were paid, here, after a reload and in another browser" {
   set_time_limit(20m)
-  tab = open_with(the_three)
+  tab = open_map(the_three)
   for _ in 0..2 { tab.click("Grant 5,000") }
   await_answers(tab)
   tab.click("Save a copy")
@@ -34,7 +33,7 @@ test "a copy has its roads at the prices that were paid, here, after a reload an
   expect shows_the_three(tab)
 
   // A settler has come to this one, so it asks.
-  other = made_tall(open_tab("/", browser: "other"))
+  other = open_page(browser: "other")
   wait(1s)
   for answer in ["Cancel", "Leave"] {
     choose_file(other, file.body)
@@ -49,7 +48,7 @@ const png_signature: [u8] = [137, 80, 78, 71, 13, 10, 26, 10]
 
 test "a file that isn't a whole map, or breaks a rule, is refused unasked and changes nothing" {
   set_time_limit(20m)
-  tab = open_with([vec2(80, 24)])
+  tab = open_map([vec2(80, 24)])
   tab.click("Save a copy")
   whole = tab.downloads()[0].text()
   place(tab, [vec2(30, 70)])

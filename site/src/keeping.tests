@@ -1,12 +1,12 @@
 // What the browser keeps of a map, in the country that the page opens with.
 import shading { vec2 }
-import test_tabs { BrowserTab, becomes_true, css, open_blank_tab, open_tab, wait }
-import ./looking { our_map, pixel_of, tap }
-import ./playing {
-  await_answers, choose_file, kept, made_tall, money, open_with, place, prices, reload, sculpt,
-  the_six,
-}
+import test_tabs { BrowserTab, becomes_true, css, wait }
 import ./rules/grid { Peg }
+import ./support/looking { our_map, pixel_of, tap }
+import ./support/opening { open_map, open_page, reload }
+import ./support/playing {
+  await_answers, choose_file, compare, kept, money, place, prices, sculpt, the_six,
+}
 import ./world/places { peg_near }
 import ./world/saved_map { SavedMap }
 import ./world/world { World }
@@ -15,7 +15,7 @@ with test_tabs
 
 test "six farms come back through two reloads, and the short one is served after three grants" {
   set_time_limit(20m)
-  tab = open_with(the_six[..3])
+  tab = open_map(the_six[..3])
   reload(tab)
   for _ in 0..20 {
     expect not tab.has_text(css(".news"), "Surveying")
@@ -38,7 +38,7 @@ test "six farms come back through two reloads, and the short one is served after
 }
 
 fn after_a_hill(is_reloaded: Bool) -> SavedMap {
-  tab = open_with([vec2(80, 24)])
+  tab = open_map([vec2(80, 24)])
   before = kept(tab)
   sculpt(tab, "Raise", vec2(66, 30))
   if is_reloaded { reload(tab) }
@@ -61,7 +61,7 @@ test "a hill comes back, and the next farm gets the road that it would have with
 
 test "a stroke is kept the moment that it ends, and New country still asks before it's lost" {
   set_time_limit(8m)
-  tab = open_with([])
+  tab = open_map()
   before = kept(tab)
   tab.click("Raise")
   (x, y) = pixel_of(tab, vec2(66, 30))
@@ -78,7 +78,7 @@ test "a stroke is kept the moment that it ends, and New country still asks befor
 
 test "a reload during the survey, and another while the road creeps, leave one farm and one road" {
   set_time_limit(20m)
-  tab = open_with([])
+  tab = open_map()
   tap(tab, vec2(64, 80))
   wait(1s)
   reload(tab)
@@ -95,7 +95,7 @@ test "a reload during the survey, and another while the road creeps, leave one f
 
 test "a grant, a new country and the settlers' switch are kept, and a comparison isn't" {
   set_time_limit(8m)
-  tab = open_with([])
+  tab = open_map()
   tab.click("New country")
   wait(200ms)
   town = tab.texts(css(".label"))
@@ -107,8 +107,7 @@ test "a grant, a new country and the settlers' switch are kept, and a comparison
   expect tab.is_checked("Let settlers come") and money(tab) == "55,000 crowns left of 55,000"
 
   expect becomes_true(120s, () => prices(tab).size == 2)
-  tab.click("Compare with another order")
-  wait(200ms)
+  compare(tab)
   expect tab.count(css("canvas")) == 2
   reload(tab)
   expect tab.count(css("canvas")) == 1 and prices(tab).size == 2
@@ -121,9 +120,7 @@ test "a kept map that can't be read, or that breaks a rule, gives way to a first
     (Text("\{"), "It isn't a whole map."),
     (forged.text(), "Its budget isn't one that grants could have made."),
   )
-  tab = open_blank_tab()
-  tab.store(:local, "map", text)
-  tab.visit("/")
+  tab = open_page(stored: text)
   wait(1s)
   expect tab.is_visible("The kept map couldn't be opened. {reason}")
   expect tab.texts(css(".label")) == ["Wethermere", "Thornfold"]
@@ -135,8 +132,8 @@ fn warnings(tab: BrowserTab) -> List<Text> { tab.texts(css(".lapse")) }
 
 test "once another tab has changed the kept map, this one says so, goes on, and keeps nothing" {
   set_time_limit(20m)
-  first = open_with([vec2(80, 24)])
-  second = made_tall(open_tab("/"))
+  first = open_map([vec2(80, 24)])
+  second = open_page()
   expect prices(second) == ["1,511"] and warnings(first).is_empty() and warnings(second).is_empty()
 
   place(first, [vec2(30, 70)])
@@ -146,7 +143,7 @@ test "once another tab has changed the kept map, this one says so, goes on, and 
   second.click("Save a copy")
   expect SavedMap.read(second.downloads()[0].text()).farms.last() == Peg { x: 100, y: 32 }
 
-  third = made_tall(open_tab("/"))
+  third = open_page()
   expect prices(third) == ["1,511", "2,763"] and money(third) == "45,726 crowns left of 50,000"
   reload(second)
   expect second.browser_messages() == ["Leave site?"]
@@ -155,7 +152,7 @@ test "once another tab has changed the kept map, this one says so, goes on, and 
 
 test "of several tabs that change the map in the same frame, just one goes on keeping it" {
   set_time_limit(8m)
-  tabs = [open_with([]), made_tall(open_tab("/")), made_tall(open_tab("/"))]
+  tabs = [open_map(), open_page(), open_page()]
   for k, tab in tabs { tap(tab, the_six[k]) }
   wait(1s)
   expect tabs.count(tab => warnings(tab) == [overtaken]) == 2
@@ -166,19 +163,18 @@ test "of several tabs that change the map in the same frame, just one goes on ke
 
 test "a tab that never heard of another's change doesn't write over it, and warns while comparing" {
   set_time_limit(8m)
-  tab = open_with([])
+  tab = open_map()
   theirs = SavedMap.of(World(5), false)
   tab.store(:local, "map", theirs.text(), is_heard: false)
   for farm in the_six[..2] { tap(tab, farm) }
   wait(200ms)
-  tab.click("Compare with another order")
-  wait(200ms)
+  compare(tab)
   expect warnings(tab) == [overtaken] and kept(tab) == theirs
 }
 
 test "with storage full, the page warns at the next farm, until there's room to keep it again" {
   set_time_limit(8m)
-  tab = open_with([])
+  tab = open_map()
   tab.set_storage_full(true)
   wait(200ms)
   expect warnings(tab).is_empty()
@@ -198,7 +194,7 @@ test "with storage full, the page warns at the next farm, until there's room to 
 test "a map that grows too large to be opened again doesn't take the place of the one that's kept" {
   set_time_limit(8m)
   greatest = SavedMap { ..SavedMap.of(World(1), false), seed: 1 << 56, budget: 1_000_000_000_000 }
-  tab = open_with([])
+  tab = open_map()
   choose_file(tab, greatest.text())
   tab.click("Grant 5,000")
   tab.click("Let settlers come")

@@ -1,10 +1,11 @@
 // Telling a pinch from a stroke or a tap.
 import shading { vec2 }
 import test_tabs { BrowserTab, css, wait }
-import ./looking { our_map, pixel_of }
 import ./page/hand { Tool }
-import ./playing { heights, kept, open_with, sculpt, undo }
 import ./rules/grid { Peg }
+import ./support/looking { our_map, pixel_of }
+import ./support/opening { open_map }
+import ./support/playing { heights, kept, sculpt, undo }
 
 with test_tabs
 
@@ -13,7 +14,7 @@ fn is_zoomed_in(tab: BrowserTab) -> Bool { tab.attribute("Zoom out", "aria-disab
 test "a pinch only zooms, but a second finger that comes a second late ends a stroke" {
   set_time_limit(8m)
   gap = each(50ms, 1s)
-  tab = open_with([])
+  tab = open_map()
   opening = heights(tab)
   sculpt(tab, "Raise", vec2(100, 75))
   one_hill = heights(tab)
@@ -51,7 +52,7 @@ fn land_on(tab: BrowserTab, target: Str, finger: Int) {
 
 test "no pinch changes anything that's kept, whatever the tool and wherever its fingers land" {
   set_time_limit(20m)
-  tab = open_with([])
+  tab = open_map()
   before = kept(tab)
   for tool in Tool.all {
     tab.click(tool.label)
@@ -84,7 +85,7 @@ type Ending = lifted | canceled | joined
 
 test "one finger sculpts just as the mouse does, however briefly and however it ends" {
   set_time_limit(20m)
-  tab = open_with([])
+  tab = open_map()
   (opening, top) = (heights(tab), Peg { x: 85, y: 24 })
   (x, y) = pixel_of(tab, vec2(85, 24))
   tab.click("Raise")

@@ -1,30 +1,16 @@
 // How the six farms' map looks, on the page and in a picture.
 import shading { Vec2, vec2 }
-import test_tabs { BoundingBox, BrowserTab, TestColor, becomes_true, css, open_blank_tab, wait }
-import ./forecasts { middle_of, saved_map_with }
-import ./looking { is_blue, is_red, our_map, pixel_of, tap }
-import ./playing { await_answers, money, prices, reload, the_six }
-import ./png { Png }
+import test_tabs { BoundingBox, BrowserTab, TestColor, becomes_true, css, wait }
 import ./rules/county { answer_every_farm }
+import ./support/forecasts { middle_of, saved_map_with }
+import ./support/looking { is_blue, is_red, our_map, pixel_of, tap }
+import ./support/opening { open_map, open_page, reload, resize }
+import ./support/playing { await_answers, compare, money, place, prices, the_six }
+import ./support/png { Png }
 import ./world/saved_map { SavedMap }
 import ./world/sheet { Road }
 
 with test_tabs
-
-// Surveying is far slower in a test's browser, so the map is made here, and the browser has it
-// kept.
-fn open_kept(saved: SavedMap, has_gpu: Bool) -> BrowserTab {
-  tab = open_blank_tab()
-  if has_gpu { tab.add_gpu() }
-  tab.resize(1390, 800)
-  tab.set_frame_rate(10)
-  tab.store(:local, "map", saved.text())
-  tab.visit("/")
-  wait(300ms)
-  if has_gpu { tab.set_gpu_drawing(false) }
-  await_answers(tab)
-  tab
-}
 
 // Places along every road, less than a quarter of a peg apart, and round each spiral's tower.
 fn along_the_roads(saved: SavedMap) -> List<Vec2> {
@@ -59,7 +45,9 @@ fn is_in_sight(box: BoundingBox) -> Bool {
 test "the six farms' names are clear of the roads and each other, and 12 pixels high in a comparison" {
   set_time_limit(20m)
   saved = saved_map_with(the_six)
-  tab = open_kept(saved, false)
+  tab = open_page(stored: saved.text())
+  resize(tab, 1390, 800)
+  await_answers(tab)
   expect_clear_names(tab, along_the_roads(saved))
   (ledger, last_row) =
     (tab.bounding_box(css(".ledger")), tab.bounding_box(css(".ledger td", text: "4,969")))
@@ -68,8 +56,7 @@ test "the six farms' names are clear of the roads and each other, and 12 pixels 
   expect tab.texts(css(".tools button")) == ["Farm", "Raise", "Lower", "Smooth", "Undo"]
   expect tab.bounding_boxes(css("aside button")).all(is_in_sight)
 
-  tab.click("Compare with another order")
-  wait(300ms)
+  compare(tab)
   expect_clear_names(tab, along_the_roads(saved))
 
   // A line is 1.2 times as high as its type.
@@ -127,7 +114,8 @@ fn edges_across(picture: Png, road: Road, place: Vec2, radius: F32) -> Int {
 test "a picture of the enlarged map has all of it, with its names, its red line and its margin" {
   set_time_limit(20m)
   saved = saved_map_with(the_six)
-  tab = open_kept(saved, true)
+  tab = open_page(has_gpu: true, stored: saved.text())
+  await_answers(tab)
 
   // In this window, the names are the size that they are in the picture.
   (left, top) = pixel_of(tab, vec2(0, 0))
@@ -178,7 +166,7 @@ test "a picture of the enlarged map has all of it, with its names, its red line 
 // So it has no survey, clouds or carts, and a road that's being built is there in full.
 test "a picture is the same while a road creeps as it is later, in another window and zoom" {
   set_time_limit(20m)
-  tab = open_kept(saved_map_with([]), true)
+  tab = open_map(has_gpu: true)
   tap(tab, vec2(80, 24))
   await_answers(tab)
   first = save_a_picture(tab)

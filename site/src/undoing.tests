@@ -2,12 +2,13 @@
 import random
 import shading { Vec2, vec2 }
 import test_tabs { BrowserTab, css, wait }
-import ./looking { color_of, draw, open_map, our_map, pixel_of, tap, while_drawing }
-import ./playing {
-  await_answers, choose_file, heights, kept, money, open_with, place, prices, reload, sculpt, undo,
-}
 import ./rules/grid { Peg }
 import ./rules/land { Land }
+import ./support/looking { color_of, draw, our_map, pixel_of, tap, while_drawing }
+import ./support/opening { open_map, reload }
+import ./support/playing {
+  await_answers, choose_file, heights, kept, money, place, prices, sculpt, undo,
+}
 
 with test_tabs
 
@@ -27,7 +28,7 @@ fn press_briefly(tab: BrowserTab) {
 
 test "an undone hill leaves every height as it began, and a map that isn't blank" {
   set_time_limit(8m)
-  tab = open_with([])
+  tab = open_map()
   opening = heights(tab)
   expect tab.is_disabled("Undo")
   sculpt(tab, "Raise", by_the_town)
@@ -57,7 +58,7 @@ fn greenness(tab: BrowserTab, spot: Vec2) -> F64 {
 
 test "the hill goes from the picture, and the woods and streams come back" {
   set_time_limit(8m)
-  tab = open_map()
+  tab = open_map(has_gpu: true)
   places = List.filled_by(100, k => by_the_town + vec2(F32(k % 10), F32(k / 10)) * 1.5 - 7)
   greens = places.map(spot => greenness(tab, spot))
   tab.click("Raise")
@@ -73,7 +74,7 @@ test "the hill goes from the picture, and the woods and streams come back" {
 
 test "a farm after an undo is priced on the land without the hill" {
   set_time_limit(20m)
-  tab = open_with([vec2(80, 24)])
+  tab = open_map([vec2(80, 24)])
   sculpt(tab, "Raise", by_the_town)
   undo(tab)
   place(tab, [vec2(100, 32)])
@@ -82,7 +83,7 @@ test "a farm after an undo is priced on the land without the hill" {
 
 test "an undo passes over a farm and a grant, with the Farm tool chosen, and stops the settlers" {
   set_time_limit(8m)
-  tab = open_with([])
+  tab = open_map()
   opening = heights(tab)
   sculpt(tab, "Raise", far_from_roads)
   place(tab, [vec2(80, 24)])
@@ -97,7 +98,7 @@ test "an undo passes over a farm and a grant, with the Farm tool chosen, and sto
 
 test "a short farm is surveyed again after an undo, and is as short as it was" {
   set_time_limit(20m)
-  tab = open_with([vec2(64, 80), vec2(37, 5)])
+  tab = open_map([vec2(64, 80), vec2(37, 5)])
   expect prices(tab) == ["27,882", "6,975 short"]
   sculpt(tab, "Raise", vec2(37, 5))
   await_answers(tab)
@@ -114,7 +115,7 @@ test "a short farm is surveyed again after an undo, and is as short as it was" {
 // No frame comes between one stroke's end and the next one's beginning.
 test "of 21 brief strokes, the last 20 can be undone, even after a press that changed nothing" {
   set_time_limit(8m)
-  tab = open_with([])
+  tab = open_map()
   tab.click("Raise")
   aim_at(tab, far_from_roads)
   var lands = List<Land>()
@@ -136,7 +137,7 @@ test "of 21 brief strokes, the last 20 can be undone, even after a press that ch
 
 test "a reload, an opened map and a new country have nothing to undo" {
   set_time_limit(8m)
-  tab = open_with([])
+  tab = open_map()
   sculpt(tab, "Raise", by_the_town)
   one_hill = heights(tab)
   sculpt(tab, "Raise", far_from_roads)
@@ -157,7 +158,7 @@ test "a reload, an opened map and a new country have nothing to undo" {
 
 test "a drag that goes over the panel and comes back is one stroke, and can't be undone midway" {
   set_time_limit(8m)
-  tab = open_with([])
+  tab = open_map()
   opening = heights(tab)
   by_key = each(false, true)
   tab.click("Raise")
@@ -186,7 +187,7 @@ fn press_keys(tab: BrowserTab, keys: Str) {
 test "a stroke by Enter buys no road and can't be undone, while the pointer is over the panel" {
   set_time_limit(8m)
   comes_back = each(true, false)
-  tab = open_with([])
+  tab = open_map()
   opening = heights(tab)
   tap(tab, vec2(80, 24))
   tab.click("Raise")
@@ -239,7 +240,7 @@ fn distract(tab: BrowserTab, distraction: Distraction) {
 // The farm's survey would take under two seconds, and each stroke starts it again.
 test "whatever else is done, a stroke by Enter lasts until it's let go or the map loses the focus" {
   set_time_limit(20m)
-  tab = open_with([])
+  tab = open_map()
   opening = heights(tab)
   tap(tab, vec2(80, 24))
   tab.click("Raise")
@@ -268,7 +269,7 @@ test "whatever else is done, a stroke by Enter lasts until it's let go or the ma
 test "the keys undo a held, a keyed and a dragged stroke, latest first, but not during one" {
   set_time_limit(8m)
   keys = each("ctrl+z", "meta+z")
-  tab = open_with([])
+  tab = open_map()
   var lands: List<Land> = [heights(tab)]
   sculpt(tab, "Raise", by_the_town)
   lands.push(heights(tab))
@@ -309,7 +310,7 @@ test "the keys undo a held, a keyed and a dragged stroke, latest first, but not 
 
 test "the keys work wherever the focus is, even before the next frame, and no others undo" {
   set_time_limit(8m)
-  tab = open_with([vec2(80, 24)])
+  tab = open_map([vec2(80, 24)])
   opening = heights(tab)
   tab.click("Raise")
   aim_at(tab, far_from_roads)
@@ -334,7 +335,7 @@ test "the keys work wherever the focus is, even before the next frame, and no ot
 
 test "there's no undo while comparing, and a stroke can still be undone afterward" {
   set_time_limit(20m)
-  tab = open_with([vec2(80, 24), vec2(100, 32)])
+  tab = open_map([vec2(80, 24), vec2(100, 32)])
   opening = heights(tab)
   sculpt(tab, "Raise", far_from_roads)
   hill = heights(tab)

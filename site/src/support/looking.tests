@@ -1,30 +1,8 @@
 // Helpers for the tests that look at the page.
 import shading { Vec2 }
-import test_tabs { BrowserTab, TestColor, css, open_blank_tab, open_tab, wait }
+import test_tabs { BrowserTab, TestColor, css, wait }
 
 pub const our_map = css(".ours canvas")
-
-// The map has no farms, and no settlers are coming. Drawing in software is slow, so it's only
-// turned on by `draw`.
-pub fn open_map() -> BrowserTab {
-  tab = open_blank_tab()
-  tab.add_gpu()
-  tab.resize(1390, 800)
-  tab.set_frame_rate(20)
-  tab.visit("/")
-  wait(100ms)
-  tab.click("Let settlers come")
-  draw(tab)
-  tab
-}
-
-// The same with no GPU, which is much quicker for a test that doesn't look at the picture.
-pub fn open_unlit_map() -> BrowserTab {
-  tab = open_tab("/")
-  wait(100ms)
-  tab.click("Let settlers come")
-  tab
-}
 
 // The relief is only drawn when it changes, and is kept after that. So a step that changes it has
 // to be taken in here.

@@ -1,9 +1,9 @@
 // Helpers for the tests that play through a map, and read the panel.
 import shading { Vec2, vec2 }
 import test_tabs { BrowserTab, becomes_true, css, wait }
-import ./looking { open_unlit_map, our_map, pixel_of, tap }
-import ./rules/land { Land }
-import ./world/saved_map { SavedMap }
+import ../rules/land { Land }
+import ../world/saved_map { SavedMap }
+import ./looking { our_map, pixel_of, tap }
 
 pub const the_three = [vec2(64, 80), vec2(37, 5), vec2(55, 20)]
 
@@ -23,20 +23,6 @@ pub fn place(tab: BrowserTab, farms: [Vec2]) {
   }
 }
 
-pub fn open_with(farms: [Vec2]) -> BrowserTab {
-  tab = made_tall(open_unlit_map())
-  place(tab, farms)
-  tab
-}
-
-// The window is tall, so that the notice about WebGPU doesn't cover the map.
-pub fn made_tall(tab: BrowserTab) -> BrowserTab {
-  tab.resize(1390, 1200)
-  tab.set_frame_rate(10)
-  wait(200ms)
-  tab
-}
-
 pub fn sculpt(tab: BrowserTab, tool: Str, spot: Vec2) {
   tab.click(tool)
   (x, y) = pixel_of(tab, spot)
@@ -47,16 +33,16 @@ pub fn sculpt(tab: BrowserTab, tool: Str, spot: Vec2) {
   tab.click("Farm")
 }
 
-pub fn reload(tab: BrowserTab) {
-  tab.reload()
-  wait(200ms)
-}
-
 pub fn kept(tab: BrowserTab) -> SavedMap {
   SavedMap.read(tab.stored(:local, "map") else panic("nothing is kept"))
 }
 
 pub fn heights(tab: BrowserTab) -> Land { kept(tab).land }
+
+pub fn compare(tab: BrowserTab) {
+  tab.click("Compare with another order")
+  wait(200ms)
+}
 
 pub fn undo(tab: BrowserTab) {
   tab.click("Undo")

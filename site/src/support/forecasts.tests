@@ -1,10 +1,10 @@
 // Helpers that work out where the page's roads should be, so that a test knows where to look.
 import shading { Vec2 }
-import ./rules/county { County, answer_every_farm }
-import ./rules/pieces { Kind, Piece }
-import ./world/places { place_of, stride_of }
-import ./world/saved_map { SavedMap }
-import ./world/world { World }
+import ../rules/county { County, answer_every_farm }
+import ../rules/pieces { Kind, Piece }
+import ../world/places { place_of, stride_of }
+import ../world/saved_map { SavedMap }
+import ../world/world { World }
 
 // The county as it will be once farms at these places have had their answers.
 pub fn county_with(farms: [Vec2]) -> County {
@@ -36,7 +36,8 @@ pub fn road_only_in(shire: County, other: County) -> Vec2 {
   }) else panic("there are no roads")
 }
 
-// The map that those farms make, as the browser would keep it.
+// The map that those farms make, as the browser would keep it. Surveying is far slower in a test's
+// browser than it is here.
 pub fn saved_map_with(farms: [Vec2]) -> SavedMap {
   var scene = World(1)
   for place in farms { scene.place_farm(place) }
