@@ -4,10 +4,11 @@ import ./page/hand { Tool }
 import ./support/forecasts { beside, county_with, longest, middle_of, road_only_in }
 import ./support/looking {
   color_of, colors_around, colors_from, draw, is_blue, is_golden, is_green, is_mulberry, is_red,
-  is_violet, our_map, pixel_of, tap, while_drawing,
+  is_violet, our_map, pixel_of, while_drawing,
 }
 import ./support/opening { open_map, open_page }
-import ./support/playing { await_answers, compare, place }
+import ./support/panel { await_answers, cells, money, news, outlays, prices, their_prices }
+import ./support/playing { compare, press, while_pressing }
 import ./world/centerline { Centerline }
 import ./world/places { place_of }
 
@@ -54,8 +55,8 @@ test "roads are drawn where they were bought, with parapets on a bridge and no s
   set_time_limit(8m)
   shire = county_with([over_the_river, among_the_crags])
   tab = open_map(has_gpu: true)
-  tap(tab, over_the_river)
-  tap(tab, among_the_crags)
+  press(tab, over_the_river)
+  press(tab, among_the_crags)
   wait(25s)
   draw(tab)
   for k in 3..shire.roads.pieces.size - 2 by 7 {
@@ -74,7 +75,7 @@ test "a new farm gets a pin, and a survey spreads from the town and not from the
   tab = open_map(has_gpu: true)
   (near_town, near_farm) = (vec2(75, 40), vec2(94, 86))
   expect not colors_from(tab, near_town, 60).any(is_violet)
-  tap(tab, far_south)
+  press(tab, far_south)
   wait(1500ms)
   draw(tab)
   expect color_of(tab, far_south) == TestColor { r: 91, g: 63, b: 168, a: 255 }
@@ -93,7 +94,7 @@ test "the town has its hall, and a farm gets a house and fields when its road ar
   around_the_farm = List.filled_by(24, k => over_the_river + shading.direction(F32(k) * 0.26) * 2.4)
   expect not around_the_farm.any(place => is_golden(color_of(tab, place)))
 
-  tap(tab, over_the_river)
+  press(tab, over_the_river)
   wait(10s)
   draw(tab)
   expect is_red(color_of(tab, over_the_river + aside))
@@ -112,7 +113,7 @@ test "a cart takes hay down the road toward the town" {
   set_time_limit(8m)
   line = Centerline.of(county_with([over_the_river]).roads.pieces)
   tab = open_map(has_gpu: true)
-  tap(tab, over_the_river)
+  press(tab, over_the_river)
   wait(8s)
   draw(tab)
   first = hay_along(tab, line) else panic("there's no cart")
@@ -125,16 +126,18 @@ test "the panel accounts for a road, and the map names its farm" {
   set_time_limit(8m)
   shire = county_with([over_the_river])
   tab = open_map(has_gpu: true)
-  tap(tab, over_the_river)
+  press(tab, over_the_river)
   wait(200ms)
-  expect tab.texts(css(".news")) == ["Surveying for Thornfold…"]
+  expect news(tab) == "Surveying for Thornfold…"
   wait(5s)
-  expect tab.texts(css(".ledger td")) == ["1. Thornfold", shire.spent.with_commas()]
-  expect tab.texts(css(".budget h2"))
-    == ["{(50_000 - shire.spent).with_commas()} crowns left of 50,000"]
-  expect tab.texts(css(".budget dt")) == ["Roads", "Bridges", "Tunnels", "Spirals"]
-  expect tab.texts(css(".budget dd"))
-    == ["{(shire.spent - 448).with_commas()} 1.4 km", "448 80 m", "0 0 m", "0 0 m"]
+  expect cells(tab) == ["1. Thornfold", shire.spent.with_commas()]
+  expect money(tab) == "{(50_000 - shire.spent).with_commas()} crowns left of 50,000"
+  expect outlays(tab) == [
+    "Roads {(shire.spent - 448).with_commas()} 1.4 km",
+    "Bridges 448 80 m",
+    "Tunnels 0 0 m",
+    "Spirals 0 0 m",
+  ]
 
   (x, y) = pixel_of(tab, over_the_river)
   label = tab.bounding_box(css(".label", text: "Thornfold"))
@@ -151,12 +154,12 @@ test "the key has the three roads, a bridge, a tunnel, a spiral and a short farm
 test "a farm can't be put in the lake, on the margin or on a neighbor" {
   set_time_limit(8m)
   tab = open_map(has_gpu: true)
-  for place in [in_the_lake, vec2(-2, 40), over_the_river, over_the_river + 1] { tap(tab, place) }
+  for place in [in_the_lake, vec2(-2, 40), over_the_river, over_the_river + 1] { press(tab, place) }
   wait(200ms)
   expect tab.is_visible("A farm needs dry land.")
   expect tab.is_visible("That's off the edge of the map.")
   expect tab.is_visible("That's too close to a neighbor.")
-  expect tab.texts(css(".ledger td")) == ["1. Thornfold", "waiting"]
+  expect cells(tab) == ["1. Thornfold", "waiting"]
 }
 
 test "holding the pointer digs a lake, and raising the ground dries it again" {
@@ -164,12 +167,11 @@ test "holding the pointer digs a lake, and raising the ground dries it again" {
   tab = open_map(has_gpu: true)
   for (tool, time) in [("Lower", 1s), ("Raise", 2s)] {
     tab.click(tool)
-    (x, y) = pixel_of(tab, on_a_meadow)
-    tab.point_at(our_map, x, y)
-    tab.pointer_down()
-    wait(time)
-    draw(tab)
-    tab.pointer_up()
+    while_pressing(tab, on_a_meadow, () => {
+      wait(time)
+      draw(tab)
+    })
+
     expect is_blue(color_of(tab, on_a_meadow - 2)) == (tool == "Lower")
   }
 
@@ -181,7 +183,7 @@ test "a farm can be placed with the keys" {
   tab = open_map(has_gpu: true)
   for key in ["down", "down", "down", "enter"] { tab.press_in(our_map, key) }
   wait(200ms)
-  expect tab.texts(css(".news")) == ["Surveying for Thornfold…"]
+  expect news(tab) == "Surveying for Thornfold…"
 }
 
 fn shows_the_aim(tab: BrowserTab) -> Bool {
@@ -235,7 +237,7 @@ test "settlers come until the person places a farm, and a new country starts afr
   tab = open_page()
   wait(1s)
   expect tab.texts(css(".label")) == ["Wethermere", "Thornfold"]
-  tap(tab, over_the_river)
+  press(tab, over_the_river)
   wait(100ms)
   expect not tab.is_checked("Let settlers come")
   tab.click("New country")
@@ -244,20 +246,12 @@ test "settlers come until the person places a farm, and a new country starts afr
   expect tab.is_visible("No farms yet.") and not tab.is_visible("Wethermere")
 }
 
-fn hold_on(tab: BrowserTab, place: shading.Vec2) {
-  (x, y) = pixel_of(tab, place)
-  tab.point_at(our_map, x, y)
-  tab.pointer_down()
-  wait(200ms)
-  tab.pointer_up()
-  wait(100ms)
-}
-
 test "a mountain that was raised isn't given up for a new country without asking" {
   set_time_limit(8m)
   tab = open_map()
   tab.click("Raise")
-  hold_on(tab, on_a_meadow)
+  press(tab, on_a_meadow, held: 200ms)
+  wait(100ms)
   tab.click("New country")
   expect tab.is_visible("Leave this country?")
   tab.click("Cancel")
@@ -280,7 +274,8 @@ test "New country asks first once any tool has been used, and not before, and a 
   (tool, is_used) = (each(Tool.all), each(true, false))
   tab = open_map()
   tab.click(tool.label)
-  if is_used { hold_on(tab, on_a_meadow) }
+  if is_used { press(tab, on_a_meadow, held: 200ms) }
+  wait(100ms)
   expect asks_before_leaving(tab) == (is_used, false)
 }
 
@@ -288,9 +283,9 @@ test "the same farms in another order are drawn beside the first map, and priced
   set_time_limit(8m)
   (ours, theirs) = (county_with([up_north, further_north]), county_with([further_north, up_north]))
   tab = open_map(has_gpu: true)
-  tap(tab, up_north)
+  press(tab, up_north)
   expect tab.is_disabled("Compare with another order")
-  tap(tab, further_north)
+  press(tab, further_north)
   wait(100ms)
   while_drawing(tab, () => tab.click("Compare with another order"))
   wait(15s)
@@ -305,13 +300,11 @@ test "the same farms in another order are drawn beside the first map, and priced
     expect (tab.color_at(css(".theirs canvas"), x, y).r > 220) != is_ours
   }
 
-  expect tab.texts(css(".news"))
-    == ["The other order costs {theirs.spent - ours.spent} crowns more than yours."]
-  cells = tab.texts(css(".ledger td"))
-  expect cells.size == 6
+  expect news(tab) == "The other order costs {theirs.spent - ours.spent} crowns more than yours."
+  expect cells(tab).size == 6
   for k in 0..2 {
-    expect cells[k * 3 + 1] == ours.farms[k].paid()?.with_commas()
-    expect cells[k * 3 + 2] == theirs.farms[1 - k].paid()?.with_commas()
+    expect prices(tab)[k] == ours.farms[k].paid()?.with_commas()
+    expect their_prices(tab)[k] == theirs.farms[1 - k].paid()?.with_commas()
   }
 
   captions = tab.texts(css("figcaption"))
@@ -321,7 +314,7 @@ test "the same farms in another order are drawn beside the first map, and priced
   tab.press("left")
   tab.press("space")
   wait(8s)
-  expect tab.texts(css(".news")) == ["The two orders cost the same."]
+  expect news(tab) == "The two orders cost the same."
   tab.click("Back to one map")
   wait(100ms)
   expect tab.count(css("canvas")) == 1
@@ -378,7 +371,7 @@ test "one summit gets a spiral, and the next is told what's missing until that's
   shire = county_with(summits)
   :short(line, missing) = shire.farms[1].answer else panic("two summits cost more than the budget")
   tab = open_map(has_gpu: true)
-  for summit in summits { tap(tab, summit) }
+  for summit in summits { press(tab, summit) }
   expect becomes_true(60s, () => tab.count(css(".label strong")) == 1)
   draw(tab)
   expect tab.texts(css(".label strong")) == ["{missing.with_commas()} short"]
@@ -391,10 +384,10 @@ test "one summit gets a spiral, and the next is told what's missing until that's
 
   for _ in 0..missing.ceil_div(5000) { tab.click("Grant 5,000") }
   wait(200ms)
-  expect tab.texts(css(".news")) == ["Surveying for Ashthwaite…"]
+  expect news(tab) == "Surveying for Ashthwaite…"
   expect becomes_true(30s, () => not tab.is_visible("waiting"))
   expect tab.count(css(".label strong")) == 0
-  expect tab.texts(css(".ledger td"))[3] == line.price().with_commas()
+  expect prices(tab)[1] == line.price().with_commas()
 }
 
 test "a road that two farms share turns yellow, and the map can be enlarged" {
@@ -402,7 +395,7 @@ test "a road that two farms share turns yellow, and the map can be enlarged" {
   farms = [over_the_river, vec2(56, 54)]
   bridge = middle_of(longest(county_with(farms), :bridge))
   tab = open_map(has_gpu: true)
-  for farm in farms { tap(tab, farm) }
+  for farm in farms { press(tab, farm) }
   wait(8s)
   while_drawing(tab, () => tab.click("Zoom in"))
 

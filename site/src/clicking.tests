@@ -2,11 +2,9 @@
 import shading { vec2 }
 import test_tabs { BrowserTab, css, wait }
 import ./rules/grid { Peg }
-import ./support/looking { tap }
 import ./support/opening { open_map, resize }
-import ./support/playing {
-  await_answers, choose_file, compare, heights, kept, money, prices, the_six,
-}
+import ./support/panel { await_answers, cells, money, prices }
+import ./support/playing { choose_file, compare, heights, kept, press, the_six }
 
 with test_tabs
 
@@ -50,7 +48,7 @@ test "a double click on Back to one map buys nothing, and a click there a second
 
   press_at(tab, button)
   await_answers(tab)
-  expect tab.texts(css(".ledger td"))[4..] == ["3. Coldscar", "8,512"]
+  expect cells(tab)[4..] == ["3. Coldscar", "8,512"]
   expect kept(tab).farms.last() == Peg { x: 51, y: 72 }
   expect money(tab) == "37,214 crowns left of 50,000"
 }
@@ -62,9 +60,9 @@ test "a tap elsewhere on the map places a farm, just after a click on Back to on
   compare(tab)
   tab.click("Back to one map")
   wait(150ms)
-  tap(tab, vec2(100, 32))
+  press(tab, vec2(100, 32))
   await_answers(tab)
-  expect tab.texts(css(".ledger td"))[4..] == ["3. Coldscar", "4,934"]
+  expect cells(tab)[4..] == ["3. Coldscar", "4,934"]
   expect money(tab) == "40,792 crowns left of 50,000"
 }
 

@@ -1,8 +1,9 @@
 // What the page says of two orders, in the country that it opens with.
 import shading { vec2 }
-import test_tabs { BrowserTab, becomes_true, css, wait }
+import test_tabs { BrowserTab, css, wait }
 import ./support/opening { open_map }
-import ./support/playing { await_answers, compare, place, sculpt, the_six, the_three }
+import ./support/panel { await_answers, await_verdict, cells, news, outlays, prices }
+import ./support/playing { compare, place, sculpt, the_six, the_three }
 
 with test_tabs
 
@@ -18,19 +19,8 @@ fn move_left(tab: BrowserTab, farm: Str, places: Int) {
   wait(200ms)
 }
 
-// Until there's a verdict, the page has news of a survey or a road.
-fn await_verdict(tab: BrowserTab) -> Text {
-  wait(200ms)
-  expect becomes_true(300s, () => tab.texts(css(".news"))[0].cut(' ').0 is "The" | "Only")
-  tab.texts(css(".news"))[0]
-}
-
 fn sums_in_captions(tab: BrowserTab) -> List<Text> {
   tab.texts(css("figcaption")).map(caption => Text(caption.cut_text(" for ").0))
-}
-
-fn our_column(tab: BrowserTab) -> List<Text> {
-  tab.texts(css(".ledger td")).chunks(3).map(row => row[1])
 }
 
 // The three begin reversed.
@@ -45,7 +35,7 @@ test "my own order costs the same as mine, though I granted money after its firs
   set_time_limit(20m)
   tab = open_map(the_three)
   grant_twice(tab)
-  tab.click("Compare with another order")
+  compare(tab)
   expect await_verdict(tab)
     == "The other order costs 974 crowns less than yours. {after_two_grants}"
   expect sums_in_captions(tab) == ["Your order 57,348 crowns", "The other order 57,278 crowns"]
@@ -53,7 +43,7 @@ test "my own order costs the same as mine, though I granted money after its firs
   drag_into_my_order(tab)
   expect await_verdict(tab) == "The two orders cost the same. {after_two_grants}"
   expect sums_in_captions(tab) == ["Your order 57,348 crowns", "The other order 58,252 crowns"]
-  expect our_column(tab) == ["27,882", "25,820", "3,646"]
+  expect prices(tab) == ["27,882", "25,820", "3,646"]
 }
 
 test "my own order costs the same as mine, though I granted money while comparing" {
@@ -63,7 +53,7 @@ test "my own order costs the same as mine, though I granted money while comparin
   drag_into_my_order(tab)
   expect await_verdict(tab) == "The two orders cost the same."
   expect sums_in_captions(tab) == ["Your order 31,528 crowns", "The other order 31,528 crowns"]
-  expect tab.texts(css(".ledger td"))[3..6] == ["2. Ashthwaite", "7,348 short", "7,348 short"]
+  expect cells(tab)[3..6] == ["2. Ashthwaite", "7,348 short", "7,348 short"]
 
   grant_twice(tab)
   expect await_verdict(tab) == "The two orders cost the same. {after_two_grants}"
@@ -94,13 +84,12 @@ fn shows_the_findings(tab: BrowserTab, width: Int, height: Int) -> Bool {
 test "six farms have four outlays, and the verdict names those that only one order serves" {
   set_time_limit(20m)
   tab = open_map(the_six[..3])
-  expect tab.texts(css(".news"))[0].ends_with("1 tunnel and 3 spirals, for 25,269 crowns.")
+  expect news(tab).ends_with("1 tunnel and 3 spirals, for 25,269 crowns.")
   place(tab, the_six[3..])
-  expect tab.texts(css(".budget dt")) == ["Roads", "Bridges", "Tunnels", "Spirals"]
-  expect tab.texts(css(".budget dd"))
-    == ["20,282 7.3 km", "624 132 m", "6,600 1.1 km", "11,940 1.2 km"]
+  expect outlays(tab)
+    == ["Roads 20,282 7.3 km", "Bridges 624 132 m", "Tunnels 6,600 1.1 km", "Spirals 11,940 1.2 km"]
 
-  tab.click("Compare with another order")
+  compare(tab)
   expect await_verdict(tab)
     == "Only your order serves Coldscar, and only the other serves Birkbeck."
   expect sums_in_captions(tab) == ["Your order 39,446 crowns", "The other order 40,263 crowns"]
@@ -113,8 +102,8 @@ test "on any desktop, the outlays and a verdict that mentions sculpting are in s
     vec2(80, 24), vec2(62, 56), vec2(66, 36), vec2(84, 52), vec2(56, 54), vec2(75, 48),
   ])
   sculpt(tab, "Lower", vec2(68, 27))
-  tab.click("Compare with another order")
-  expect await_verdict(tab).contains("Sculpting") and our_column(tab).size == 6
+  compare(tab)
+  expect await_verdict(tab).contains("Sculpting") and prices(tab).size == 6
   for width in [1280, 1390, 1920, 2560] {
     for height in [600, 720, 800, 1080] {
       expect shows_the_findings(tab, width, height)

@@ -2,7 +2,8 @@
 import shading { vec2 }
 import test_tabs { BrowserTab, css, wait }
 import ./support/opening { open_map, open_page, reload }
-import ./support/playing { await_answers, choose_file, money, place, prices, the_three }
+import ./support/panel { await_answers, money, prices }
+import ./support/playing { choose_file, place, the_three }
 import ./world/saved_map { SavedMap }
 
 with test_tabs

@@ -2,10 +2,10 @@
 import shading { vec2 }
 import test_tabs { BrowserTab, becomes_true, css, wait }
 import ./rules/grid { Peg }
-import ./support/looking { our_map, pixel_of, tap }
 import ./support/opening { open_map, open_page, reload }
+import ./support/panel { await_answers, money, news, prices }
 import ./support/playing {
-  await_answers, choose_file, compare, kept, money, place, prices, sculpt, the_six,
+  choose_file, compare, kept, place, press, sculpt, the_six, while_pressing,
 }
 import ./world/places { peg_near }
 import ./world/saved_map { SavedMap }
@@ -18,7 +18,7 @@ test "six farms come back through two reloads, and the short one is served after
   tab = open_map(the_six[..3])
   reload(tab)
   for _ in 0..20 {
-    expect not tab.has_text(css(".news"), "Surveying")
+    expect not news(tab).contains("Surveying")
     wait(200ms)
   }
 
@@ -27,7 +27,7 @@ test "six farms come back through two reloads, and the short one is served after
 
   place(tab, the_six[3..])
   reload(tab)
-  expect tab.texts(css(".news")) == ["Surveying for Birkbeck…"]
+  expect news(tab) == "Surveying for Birkbeck…"
   await_answers(tab)
   expect prices(tab)[3..] == ["4,934", "14,237 short", "4,969"]
 
@@ -64,12 +64,11 @@ test "a stroke is kept the moment that it ends, and New country still asks befor
   tab = open_map()
   before = kept(tab)
   tab.click("Raise")
-  (x, y) = pixel_of(tab, vec2(66, 30))
-  tab.point_at(our_map, x, y)
-  tab.pointer_down()
-  wait(2s)
-  expect kept(tab) == before
-  tab.pointer_up()
+  while_pressing(tab, vec2(66, 30), () => {
+    wait(2s)
+    expect kept(tab) == before
+  })
+
   reload(tab)
   expect kept(tab).land != before.land
   tab.click("New country")
@@ -79,7 +78,7 @@ test "a stroke is kept the moment that it ends, and New country still asks befor
 test "a reload during the survey, and another while the road creeps, leave one farm and one road" {
   set_time_limit(20m)
   tab = open_map()
-  tap(tab, vec2(64, 80))
+  press(tab, vec2(64, 80))
   wait(1s)
   reload(tab)
   expect prices(tab) == ["waiting"]
@@ -88,9 +87,9 @@ test "a reload during the survey, and another while the road creeps, leave one f
   expect prices(tab) == ["27,882"] and money(tab) == "22,118 crowns left of 50,000"
 
   // The next survey would have to wait for a road that wasn't finished.
-  tap(tab, vec2(80, 24))
+  press(tab, vec2(80, 24))
   wait(200ms)
-  expect tab.texts(css(".news")) == ["Surveying for Ashthwaite…"] and kept(tab).roads.size == 1
+  expect news(tab) == "Surveying for Ashthwaite…" and kept(tab).roads.size == 1
 }
 
 test "a grant, a new country and the settlers' switch are kept, and a comparison isn't" {
@@ -153,7 +152,7 @@ test "once another tab has changed the kept map, this one says so, goes on, and 
 test "of several tabs that change the map in the same frame, just one goes on keeping it" {
   set_time_limit(8m)
   tabs = [open_map(), open_page(), open_page()]
-  for k, tab in tabs { tap(tab, the_six[k]) }
+  for k, tab in tabs { press(tab, the_six[k]) }
   wait(1s)
   expect tabs.count(tab => warnings(tab) == [overtaken]) == 2
   for k, tab in tabs {
@@ -166,7 +165,7 @@ test "a tab that never heard of another's change doesn't write over it, and warn
   tab = open_map()
   theirs = SavedMap.of(World(5), false)
   tab.store(:local, "map", theirs.text(), is_heard: false)
-  for farm in the_six[..2] { tap(tab, farm) }
+  for farm in the_six[..2] { press(tab, farm) }
   wait(200ms)
   compare(tab)
   expect warnings(tab) == [overtaken] and kept(tab) == theirs

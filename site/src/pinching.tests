@@ -5,7 +5,7 @@ import ./page/hand { Tool }
 import ./rules/grid { Peg }
 import ./support/looking { our_map, pixel_of }
 import ./support/opening { open_map }
-import ./support/playing { heights, kept, sculpt, undo }
+import ./support/playing { heights, kept, press, sculpt, undo }
 
 with test_tabs
 
@@ -90,10 +90,7 @@ test "one finger sculpts just as the mouse does, however briefly and however it 
   (x, y) = pixel_of(tab, vec2(85, 24))
   tab.click("Raise")
   for time in [0ms, 100ms, 200ms, 300ms, 1s] {
-    tab.point_at(our_map, x, y)
-    tab.pointer_down()
-    wait(time)
-    tab.pointer_up()
+    press(tab, vec2(85, 24), held: time)
     by_mouse = heights(tab).height(top)
     if time > 0ms { undo(tab) }
 

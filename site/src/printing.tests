@@ -3,9 +3,10 @@ import shading { Vec2, vec2 }
 import test_tabs { BoundingBox, BrowserTab, TestColor, becomes_true, css, wait }
 import ./rules/county { answer_every_farm }
 import ./support/forecasts { middle_of, saved_map_with }
-import ./support/looking { is_blue, is_red, our_map, pixel_of, tap }
+import ./support/looking { is_blue, is_red, our_map, pixel_of }
 import ./support/opening { open_map, open_page, reload, resize }
-import ./support/playing { await_answers, compare, money, place, prices, the_six }
+import ./support/panel { await_answers, money, prices }
+import ./support/playing { compare, press, the_six }
 import ./support/png { Png }
 import ./world/saved_map { SavedMap }
 import ./world/sheet { Road }
@@ -167,7 +168,7 @@ test "a picture of the enlarged map has all of it, with its names, its red line 
 test "a picture is the same while a road creeps as it is later, in another window and zoom" {
   set_time_limit(20m)
   tab = open_map(has_gpu: true)
-  tap(tab, vec2(80, 24))
+  press(tab, vec2(80, 24))
   await_answers(tab)
   first = save_a_picture(tab)
   wait(6s)

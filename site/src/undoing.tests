@@ -4,27 +4,17 @@ import shading { Vec2, vec2 }
 import test_tabs { BrowserTab, css, wait }
 import ./rules/grid { Peg }
 import ./rules/land { Land }
-import ./support/looking { color_of, draw, our_map, pixel_of, tap, while_drawing }
+import ./support/looking { color_of, draw, our_map, while_drawing }
 import ./support/opening { open_map, reload }
+import ./support/panel { await_answers, cells, money, news, prices }
 import ./support/playing {
-  await_answers, choose_file, heights, kept, money, place, prices, sculpt, undo,
+  aim_at, choose_file, heights, kept, place, press, sculpt, undo, while_pressing,
 }
 
 with test_tabs
 
 const by_the_town = vec2(66, 30)
 const far_from_roads = vec2(100, 75)
-
-fn aim_at(tab: BrowserTab, spot: Vec2) {
-  (x, y) = pixel_of(tab, spot)
-  tab.point_at(our_map, x, y)
-}
-
-fn press_briefly(tab: BrowserTab) {
-  tab.pointer_down()
-  wait(200ms)
-  tab.pointer_up()
-}
 
 test "an undone hill leaves every height as it began, and a map that isn't blank" {
   set_time_limit(8m)
@@ -62,11 +52,11 @@ test "the hill goes from the picture, and the woods and streams come back" {
   places = List.filled_by(100, k => by_the_town + vec2(F32(k % 10), F32(k / 10)) * 1.5 - 7)
   greens = places.map(spot => greenness(tab, spot))
   tab.click("Raise")
-  aim_at(tab, by_the_town)
-  tab.pointer_down()
-  wait(2s)
-  draw(tab)
-  tab.pointer_up()
+  while_pressing(tab, by_the_town, () => {
+    wait(2s)
+    draw(tab)
+  })
+
   expect places_changed(tab, places, greens) > 20
   while_drawing(tab, () => tab.click("Undo"))
   expect places_changed(tab, places, greens) == 0
@@ -91,7 +81,7 @@ test "an undo passes over a farm and a grant, with the Farm tool chosen, and sto
   tab.click("Let settlers come")
   expect tab.attribute("Farm", "aria-pressed") == "true" and kept(tab).settlers_may_come
   undo(tab)
-  expect heights(tab) == opening and tab.texts(css(".ledger td")) == ["1. Thornfold", "1,511"]
+  expect heights(tab) == opening and cells(tab) == ["1. Thornfold", "1,511"]
   expect money(tab) == "53,489 crowns left of 55,000"
   expect not tab.is_checked("Let settlers come") and not kept(tab).settlers_may_come
 }
@@ -107,7 +97,7 @@ test "a short farm is surveyed again after an undo, and is as short as it was" {
 
   tab.click("Undo")
   wait(200ms)
-  expect tab.texts(css(".news")) == ["Surveying for Ashthwaite…"]
+  expect news(tab) == "Surveying for Ashthwaite…"
   await_answers(tab)
   expect prices(tab) == ["27,882", "6,975 short"]
 }
@@ -117,16 +107,14 @@ test "of 21 brief strokes, the last 20 can be undone, even after a press that ch
   set_time_limit(8m)
   tab = open_map()
   tab.click("Raise")
-  aim_at(tab, far_from_roads)
   var lands = List<Land>()
   for _ in 0..21 {
-    press_briefly(tab)
+    press(tab, far_from_roads, held: 200ms)
     lands.push(heights(tab))
   }
 
   // This is in the window, but the brush reaches no peg from it.
-  aim_at(tab, vec2(100, 115))
-  press_briefly(tab)
+  press(tab, vec2(100, 115), held: 200ms)
   for k in reverse 0..20 {
     undo(tab)
     expect heights(tab) == lands[k] and lands[k] != lands[k + 1]
@@ -189,7 +177,7 @@ test "a stroke by Enter buys no road and can't be undone, while the pointer is o
   comes_back = each(true, false)
   tab = open_map()
   opening = heights(tab)
-  tap(tab, vec2(80, 24))
+  press(tab, vec2(80, 24))
   tab.click("Raise")
   tab.focus(our_map)
   aim_at(tab, vec2(78, 27))
@@ -242,7 +230,7 @@ test "whatever else is done, a stroke by Enter lasts until it's let go or the ma
   set_time_limit(20m)
   tab = open_map()
   opening = heights(tab)
-  tap(tab, vec2(80, 24))
+  press(tab, vec2(80, 24))
   tab.click("Raise")
   var rng = random.new(1), distractions: List<Distraction> = Distraction.all
   for round in 0..6 {
@@ -287,15 +275,14 @@ test "the keys undo a held, a keyed and a dragged stroke, latest first, but not 
   lands.push(heights(tab))
 
   tab.click("Smooth")
-  aim_at(tab, vec2(90, 28))
-  tab.pointer_down()
-  for k in 1..=10 {
-    wait(200ms)
-    aim_at(tab, vec2(90, 28).mix(vec2(100, 32), F32(k) / 10))
-    if k == 5 { tab.press(keys) }
-  }
+  while_pressing(tab, vec2(90, 28), () => {
+    for k in 1..=10 {
+      wait(200ms)
+      aim_at(tab, vec2(90, 28).mix(vec2(100, 32), F32(k) / 10))
+      if k == 5 { tab.press(keys) }
+    }
+  })
 
-  tab.pointer_up()
   for before in lands.reversed() {
     expect heights(tab) != before
     press_keys(tab, keys)
@@ -313,15 +300,14 @@ test "the keys work wherever the focus is, even before the next frame, and no ot
   tab = open_map([vec2(80, 24)])
   opening = heights(tab)
   tab.click("Raise")
-  aim_at(tab, far_from_roads)
   for target in [our_map, Text("Raise"), Text("Let settlers come"), Text("Undo")] {
-    press_briefly(tab)
+    press(tab, far_from_roads, held: 200ms)
     tab.press_in(target, "ctrl+z")
     wait(200ms)
     expect heights(tab) == opening
   }
 
-  press_briefly(tab)
+  press(tab, far_from_roads, held: 200ms)
   tab.click(css(".ledger td", text: "1,511"))
   for keys in ["z", "ctrl+shift+z", "ctrl+y"] { press_keys(tab, keys) }
   tab.click("New country")

@@ -45,13 +45,6 @@ pub fn colors_from(tab: BrowserTab, place: Vec2, count: Size) -> List<TestColor>
   List.filled_by(count, k => tab.color_at(our_map, x + F64(k), y))
 }
 
-pub fn tap(tab: BrowserTab, place: Vec2) {
-  (x, y) = pixel_of(tab, place)
-  tab.point_at(our_map, x, y)
-  tab.pointer_down()
-  tab.pointer_up()
-}
-
 pub fn is_blue(color: TestColor) -> Bool { color.b > color.r + 30 and color.b >= color.g }
 
 pub fn is_green(color: TestColor) -> Bool { color.g > color.r and color.g > color.b + 10 }

@@ -1,9 +1,10 @@
-// Helpers for the tests that play through a map, and read the panel.
+// Helpers for the tests that play through a map.
 import shading { Vec2, vec2 }
-import test_tabs { BrowserTab, becomes_true, css, wait }
+import test_tabs { BrowserTab, css, wait }
 import ../rules/land { Land }
 import ../world/saved_map { SavedMap }
-import ./looking { our_map, pixel_of, tap }
+import ./looking { our_map, pixel_of }
+import ./panel { await_answers }
 
 pub const the_three = [vec2(64, 80), vec2(37, 5), vec2(55, 20)]
 
@@ -11,26 +12,36 @@ pub const the_six = [
   vec2(80, 24), vec2(30, 70), vec2(64, 80), vec2(100, 32), vec2(37, 5), vec2(90, 85),
 ]
 
-pub fn await_answers(tab: BrowserTab) {
-  wait(200ms)
-  expect becomes_true(300s, () => tab.count(css(".ledger td", text: "waiting")) == 0)
+pub fn aim_at(tab: BrowserTab, spot: Vec2, map: Str = our_map) {
+  (x, y) = pixel_of(tab, spot)
+  tab.point_at(map, x, y)
+}
+
+// Holds the mouse button down on the map while `steps` are taken.
+pub fn while_pressing(tab: BrowserTab, spot: Vec2, steps: fn(), map: Str = our_map) {
+  aim_at(tab, spot, map: map)
+  tab.pointer_down()
+  steps()
+  tab.pointer_up()
+}
+
+// This is a tap, unless it's held.
+pub fn press(tab: BrowserTab, spot: Vec2, held: Duration = 0s, map: Str = our_map) {
+  while_pressing(tab, spot, () => if held > 0s { wait(held) }, map: map)
+}
+
+// Makes one long stroke, and goes back to the Farm tool.
+pub fn sculpt(tab: BrowserTab, tool: Str, spot: Vec2) {
+  tab.click(tool)
+  press(tab, spot, held: 2s)
+  tab.click("Farm")
 }
 
 pub fn place(tab: BrowserTab, farms: [Vec2]) {
   for farm in farms {
-    tap(tab, farm)
+    press(tab, farm)
     await_answers(tab)
   }
-}
-
-pub fn sculpt(tab: BrowserTab, tool: Str, spot: Vec2) {
-  tab.click(tool)
-  (x, y) = pixel_of(tab, spot)
-  tab.point_at(our_map, x, y)
-  tab.pointer_down()
-  wait(2s)
-  tab.pointer_up()
-  tab.click("Farm")
 }
 
 pub fn kept(tab: BrowserTab) -> SavedMap {
@@ -48,11 +59,6 @@ pub fn undo(tab: BrowserTab) {
   tab.click("Undo")
   await_answers(tab)
 }
-
-// What each farm's road cost, or why it has none.
-pub fn prices(tab: BrowserTab) -> List<Text> { tab.texts(css(".ledger td:nth-child(2)")) }
-
-pub fn money(tab: BrowserTab) -> Text { tab.texts(css(".budget h2"))[0] }
 
 pub fn choose_file(tab: BrowserTab, contents: [u8]) {
   tab.add_file("chosen.json", "application/json", contents)
