@@ -2,9 +2,10 @@
 import shading { vec2 }
 import test_tabs { BrowserTab, css, wait }
 import ./rules/grid { Peg }
+import ./support/landmarks { the_six }
 import ./support/opening { open_map, resize }
 import ./support/panel { await_answers, cells, money, prices }
-import ./support/playing { choose_file, compare, heights, kept, press, the_six }
+import ./support/playing { choose_file, compare, heights, kept, press }
 
 with test_tabs
 

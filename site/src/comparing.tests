@@ -1,9 +1,12 @@
 // What the page says of two orders, in the country that it opens with.
 import shading { vec2 }
 import test_tabs { BrowserTab, css, wait }
+import ./support/forecasts { county_with, road_only_in }
+import ./support/landmarks { further_north, the_six, the_three, up_north }
+import ./support/looking { draw, pixel_of, while_drawing }
 import ./support/opening { open_map }
-import ./support/panel { await_answers, await_verdict, cells, news, outlays, prices }
-import ./support/playing { compare, place, sculpt, the_six, the_three }
+import ./support/panel { await_answers, await_verdict, cells, news, outlays, prices, their_prices }
+import ./support/playing { compare, place, press, sculpt }
 
 with test_tabs
 
@@ -27,6 +30,47 @@ fn sums_in_captions(tab: BrowserTab) -> List<Text> {
 fn drag_into_my_order(tab: BrowserTab) {
   move_left(tab, "Thornfold", 2)
   move_left(tab, "Ashthwaite", 1)
+}
+
+test "the same farms in another order are drawn beside the first map, and priced" {
+  set_time_limit(8m)
+  (ours, theirs) = (county_with([up_north, further_north]), county_with([further_north, up_north]))
+  tab = open_map(has_gpu: true)
+  press(tab, up_north)
+  expect tab.is_disabled("Compare with another order")
+  press(tab, further_north)
+  wait(100ms)
+  while_drawing(tab, () => tab.click("Compare with another order"))
+  wait(15s)
+  draw(tab)
+
+  for (place, is_ours) in [
+    (road_only_in(ours, theirs), true),
+    (road_only_in(theirs, ours), false),
+  ] {
+    (x, y) = pixel_of(tab, place)
+    expect (tab.color_at(css(".ours canvas"), x, y).r > 220) == is_ours
+    expect (tab.color_at(css(".theirs canvas"), x, y).r > 220) != is_ours
+  }
+
+  expect news(tab) == "The other order costs {theirs.spent - ours.spent} crowns more than yours."
+  expect cells(tab).size == 6
+  for k in 0..2 {
+    expect prices(tab)[k] == ours.farms[k].paid()?.with_commas()
+    expect their_prices(tab)[k] == theirs.farms[1 - k].paid()?.with_commas()
+  }
+
+  captions = tab.texts(css("figcaption"))
+  expect captions[0].starts_with("Your order {ours.spent.with_commas()} crowns")
+  expect captions[1].starts_with("The other order {theirs.spent.with_commas()} crowns")
+  tab.press_in("Move Thornfold", "space")
+  tab.press("left")
+  tab.press("space")
+  wait(8s)
+  expect news(tab) == "The two orders cost the same."
+  tab.click("Back to one map")
+  wait(100ms)
+  expect tab.count(css("canvas")) == 1
 }
 
 const after_two_grants = "Sculpting or a grant made a difference, so this compares your order built afresh, which spends 58,252 crowns."

@@ -1,9 +1,10 @@
 // Saving a copy of a map, and opening one.
 import shading { vec2 }
 import test_tabs { BrowserTab, css, wait }
+import ./support/landmarks { the_three }
 import ./support/opening { open_map, open_page, reload }
 import ./support/panel { await_answers, money, prices }
-import ./support/playing { choose_file, place, the_three }
+import ./support/playing { choose_file, place }
 import ./world/saved_map { SavedMap }
 
 with test_tabs

@@ -2,11 +2,10 @@
 import shading { vec2 }
 import test_tabs { BrowserTab, becomes_true, css, wait }
 import ./rules/grid { Peg }
+import ./support/landmarks { the_six }
 import ./support/opening { open_map, open_page, reload }
 import ./support/panel { await_answers, money, news, prices }
-import ./support/playing {
-  choose_file, compare, kept, place, press, sculpt, the_six, while_pressing,
-}
+import ./support/playing { choose_file, compare, kept, place, press, sculpt, while_pressing }
 import ./world/places { peg_near }
 import ./world/saved_map { SavedMap }
 import ./world/world { World }

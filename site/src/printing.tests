@@ -3,10 +3,11 @@ import shading { Vec2, vec2 }
 import test_tabs { BoundingBox, BrowserTab, TestColor, becomes_true, css, wait }
 import ./rules/county { answer_every_farm }
 import ./support/forecasts { middle_of, saved_map_with }
+import ./support/landmarks { the_six }
 import ./support/looking { is_blue, is_red, our_map, pixel_of }
 import ./support/opening { open_map, open_page, reload, resize }
 import ./support/panel { await_answers, money, prices }
-import ./support/playing { compare, press, the_six }
+import ./support/playing { compare, press }
 import ./support/png { Png }
 import ./world/saved_map { SavedMap }
 import ./world/sheet { Road }

@@ -1,16 +1,10 @@
 // Helpers for the tests that play through a map.
-import shading { Vec2, vec2 }
+import shading { Vec2 }
 import test_tabs { BrowserTab, css, wait }
 import ../rules/land { Land }
 import ../world/saved_map { SavedMap }
 import ./looking { our_map, pixel_of }
 import ./panel { await_answers }
-
-pub const the_three = [vec2(64, 80), vec2(37, 5), vec2(55, 20)]
-
-pub const the_six = [
-  vec2(80, 24), vec2(30, 70), vec2(64, 80), vec2(100, 32), vec2(37, 5), vec2(90, 85),
-]
 
 pub fn aim_at(tab: BrowserTab, spot: Vec2, map: Str = our_map) {
   (x, y) = pixel_of(tab, spot)
