@@ -1,8 +1,11 @@
 // Aiming and using the tool by the keys.
+import shading { vec2 }
 import test_tabs { BrowserTab, css, wait }
+import ./rules/grid { Peg }
 import ./support/looking { our_map }
 import ./support/opening { open_map }
-import ./support/panel { news }
+import ./support/panel { await_answers, cells, news }
+import ./support/playing { aim_at, kept }
 
 with test_tabs
 
@@ -12,6 +15,25 @@ test "a farm can be placed with the keys" {
   for key in ["down", "down", "down", "enter"] { tab.press_in(our_map, key) }
   wait(200ms)
   expect news(tab) == "Surveying for Thornfold…"
+}
+
+test "holding Enter places one farm, wherever the pointer goes while it repeats" {
+  set_time_limit(8m)
+  tab = open_map()
+  tab.focus(our_map)
+  aim_at(tab, vec2(80, 24))
+  tab.key_down("enter")
+  aim_at(tab, vec2(100, 32))
+  for _ in 0..5 {
+    wait(100ms)
+    tab.key_repeat("enter")
+  }
+
+  tab.key_up("enter")
+  wait(200ms)
+  expect tab.count(css(".toast")) == 0
+  await_answers(tab)
+  expect cells(tab) == ["1. Thornfold", "1,511"] and kept(tab).farms == [Peg { x: 80, y: 24 }]
 }
 
 fn shows_the_aim(tab: BrowserTab) -> Bool {

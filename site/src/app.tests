@@ -1,13 +1,14 @@
-// The panel, and placing farms.
+// The panel, and what the mouse and the settlers do to the map.
 import shading { vec2 }
-import test_tabs { BrowserTab, css, wait }
+import test_tabs { BrowserTab, becomes_true, css, wait }
 import ./page/hand { Tool }
 import ./support/forecasts { county_with }
 import ./support/landmarks { in_the_lake, on_a_meadow, over_the_river }
-import ./support/looking { pixel_of }
+import ./support/looking { our_map, pixel_of }
 import ./support/opening { open_map, open_page }
-import ./support/panel { cells, money, news, outlays }
-import ./support/playing { press }
+import ./support/panel { cells, is_zoomed_in, money, news, outlays, prices }
+import ./support/playing { kept, press, while_pressing }
+import ./world/places { place_of }
 
 with test_tabs
 
@@ -54,6 +55,45 @@ test "a farm can't be put in the lake, on the margin or on a neighbor" {
   expect tab.is_visible("That's off the edge of the map.")
   expect tab.is_visible("That's too close to a neighbor.")
   expect cells(tab) == ["1. Thornfold", "waiting"]
+}
+
+test "a right click uses no tool, and nor does a drag, which pans the map that the wheel enlarged" {
+  set_time_limit(8m)
+  tab = open_map()
+  opening = kept(tab)
+  for tool in ["Farm", "Raise"] {
+    tab.click(tool)
+    tab.right_click(our_map)
+    wait(500ms)
+    expect tab.is_visible("No farms yet.") and tab.count(css(".toast")) == 0
+    expect kept(tab) == opening and tab.is_disabled("Undo")
+  }
+
+  tab.click("Farm")
+  expect not is_zoomed_in(tab)
+  tab.scroll_by(our_map, 0, -300)
+  wait(200ms)
+  expect is_zoomed_in(tab)
+
+  town = css(".label", text: "Wethermere")
+  (before, (x, y)) = (tab.bounding_box(town), pixel_of(tab, on_a_meadow))
+  while_pressing(tab, on_a_meadow, () => tab.point_at(our_map, x - 100.0, y))
+  wait(200ms)
+  after = tab.bounding_box(town)
+  expect (before.x - after.x).round() == 100.0 and after.y == before.y
+  expect tab.is_visible("No farms yet.") and tab.count(css(".toast")) == 0
+}
+
+test "on a first visit, settlers place their farms one after another" {
+  set_time_limit(20m)
+  tab = open_page()
+  expect becomes_true(300s, () => prices(tab).size == 4)
+  expect cells(tab) == [
+    "1. Thornfold", "9,355", "2. Ashthwaite", "6,780", "3. Coldscar", "1,597", "4. Hartrigg",
+    "waiting",
+  ]
+  expect kept(tab).farms.map(place_of) == [vec2(8, 89), vec2(99, 9), vec2(68, 7), vec2(86, 87)]
+  expect money(tab) == "32,268 crowns left of 50,000"
 }
 
 test "settlers come until the person places a farm, and a new country starts afresh" {

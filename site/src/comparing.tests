@@ -3,9 +3,11 @@ import shading { vec2 }
 import test_tabs { BrowserTab, css, wait }
 import ./support/forecasts { county_with, road_only_in }
 import ./support/landmarks { further_north, the_six, the_three, up_north }
-import ./support/looking { draw, pixel_of, while_drawing }
+import ./support/looking { draw, our_map, pixel_of, their_map, while_drawing }
 import ./support/opening { open_map }
-import ./support/panel { await_answers, await_verdict, cells, news, outlays, prices, their_prices }
+import ./support/panel {
+  await_answers, await_verdict, cells, money, news, outlays, prices, their_prices,
+}
 import ./support/playing { compare, place, press, sculpt }
 
 with test_tabs
@@ -49,8 +51,8 @@ test "the same farms in another order are drawn beside the first map, and priced
     (road_only_in(theirs, ours), false),
   ] {
     (x, y) = pixel_of(tab, place)
-    expect (tab.color_at(css(".ours canvas"), x, y).r > 220) == is_ours
-    expect (tab.color_at(css(".theirs canvas"), x, y).r > 220) != is_ours
+    expect (tab.color_at(our_map, x, y).r > 220) == is_ours
+    expect (tab.color_at(their_map, x, y).r > 220) != is_ours
   }
 
   expect news(tab) == "The other order costs {theirs.spent - ours.spent} crowns more than yours."
@@ -71,6 +73,50 @@ test "the same farms in another order are drawn beside the first map, and priced
   tab.click("Back to one map")
   wait(100ms)
   expect tab.count(css("canvas")) == 1
+}
+
+// The other map's names are numbered in its order.
+fn their_order(tab: BrowserTab) -> List<Text> { tab.texts(css(".theirs .label i")) }
+
+test "nearest first and highest first put the farms in those orders, and price them" {
+  set_time_limit(20m)
+  tab = open_map([vec2(100, 32), vec2(60, 30), vec2(80, 24), vec2(85, 15)])
+  expect prices(tab) == ["6,075", "657", "765", "172"]
+  compare(tab)
+
+  tab.click("Nearest first")
+  expect await_verdict(tab) == "The other order costs 126 crowns less than yours."
+  expect their_order(tab) == ["1. Ashthwaite", "2. Coldscar", "3. Hartrigg", "4. Thornfold"]
+  expect their_prices(tab) == ["2,424", "2,601", "963", "1,555"]
+
+  tab.click("Highest first")
+  expect await_verdict(tab) == "The two orders cost the same."
+  expect their_order(tab) == ["1. Thornfold", "2. Hartrigg", "3. Ashthwaite", "4. Coldscar"]
+  expect their_prices(tab) == ["6,075", "657", "765", "172"] and prices(tab) == their_prices(tab)
+}
+
+test "a tap on the other map adds a farm to the end of both orders" {
+  set_time_limit(20m)
+  tab = open_map(the_six[..2])
+  compare(tab)
+  _ = await_verdict(tab)
+  press(tab, vec2(100, 32), map: their_map)
+  _ = await_verdict(tab)
+  expect cells(tab)[6..] == ["3. Coldscar", "4,934", "4,934"]
+  expect their_order(tab) == ["1. Ashthwaite", "2. Thornfold", "3. Coldscar"]
+  expect money(tab) == "40,792 crowns left of 50,000"
+  expect tab.texts(css("figcaption"))
+    == ["Your order 9,208 crowns for 3.6 km", "The other order 9,175 crowns for 3.6 km"]
+}
+
+test "a farm that's already on the road costs nothing, though it pays if it comes first" {
+  set_time_limit(20m)
+  tab = open_map([vec2(80, 24), vec2(71, 31)])
+  expect news(tab) == "Ashthwaite is already on the road, and costs nothing."
+  expect prices(tab) == ["1,511", "0"] and money(tab) == "48,489 crowns left of 50,000"
+  compare(tab)
+  expect await_verdict(tab) == "The two orders cost the same."
+  expect their_prices(tab) == ["453", "1,058"]
 }
 
 const after_two_grants = "Sculpting or a grant made a difference, so this compares your order built afresh, which spends 58,252 crowns."

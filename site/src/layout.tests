@@ -1,7 +1,7 @@
 // How the maps and the panel fit windows of every size.
 import test_tabs { css, wait }
 import ./support/landmarks { over_the_river, up_north }
-import ./support/looking { our_map }
+import ./support/looking { our_map, their_map }
 import ./support/opening { open_map }
 import ./support/panel { await_answers }
 import ./support/playing { compare }
@@ -27,7 +27,7 @@ test "in any window, nothing spills sideways, and the two maps are the same size
     for height in [320, 430, 559, 560, 800, 1200] {
       tab.resize(width, height)
       for part in ["html", "figcaption"] { expect not tab.overflows_horizontally(css(part)) }
-      (ours, theirs) = (tab.bounding_box(our_map), tab.bounding_box(css(".theirs canvas")))
+      (ours, theirs) = (tab.bounding_box(our_map), tab.bounding_box(their_map))
       expect (ours.width - theirs.width).abs() < 1.0 and (ours.height - theirs.height).abs() < 1.0
     }
   }

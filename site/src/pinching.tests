@@ -5,11 +5,10 @@ import ./page/hand { Tool }
 import ./rules/grid { Peg }
 import ./support/looking { our_map, pixel_of }
 import ./support/opening { open_map }
+import ./support/panel { is_zoomed_in }
 import ./support/playing { heights, kept, press, sculpt, undo }
 
 with test_tabs
-
-fn is_zoomed_in(tab: BrowserTab) -> Bool { tab.attribute("Zoom out", "aria-disabled") != "true" }
 
 test "a pinch only zooms, but a second finger that comes a second late ends a stroke" {
   set_time_limit(8m)
@@ -42,7 +41,7 @@ test "a pinch only zooms, but a second finger that comes a second late ends a st
   expect heights(tab) == opening and tab.is_disabled("Undo")
 }
 
-const panel = css(".budget")
+const off_the_map = css(".budget")
 
 // Each finger lands on the map, or misses it.
 fn land_on(tab: BrowserTab, target: Str, finger: Int) {
@@ -56,7 +55,7 @@ test "no pinch changes anything that's kept, whatever the tool and wherever its 
   before = kept(tab)
   for tool in Tool.all {
     tab.click(tool.label)
-    for (first, second) in [(our_map, our_map), (our_map, panel), (panel, our_map)] {
+    for (first, second) in [(our_map, our_map), (our_map, off_the_map), (off_the_map, our_map)] {
       for (gap, lifts) in [(0ms, [1, 2]), (120ms, [2, 1]), (245ms, [1, 2])] {
         land_on(tab, first, 1)
         wait(gap)

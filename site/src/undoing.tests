@@ -4,6 +4,7 @@ import shading { Vec2, vec2 }
 import test_tabs { BrowserTab, css, wait }
 import ./rules/grid { Peg }
 import ./rules/land { Land }
+import ./support/landmarks { in_the_lake }
 import ./support/looking { color_of, draw, our_map, while_drawing }
 import ./support/opening { open_map, reload }
 import ./support/panel { await_answers, cells, money, news, prices }
@@ -100,6 +101,29 @@ test "a short farm is surveyed again after an undo, and is as short as it was" {
   expect news(tab) == "Surveying for Ashthwaite…"
   await_answers(tab)
   expect prices(tab) == ["27,882", "6,975 short"]
+}
+
+fn expect_no_route(tab: BrowserTab) {
+  await_answers(tab)
+  expect news(tab) == "Thornfold is cut off by water, and no road can reach it at any price."
+  expect cells(tab) == ["1. Thornfold", "no route"]
+  expect tab.texts(css(".label strong")) == ["no route"]
+}
+
+test "a farm that an undo leaves in the lake has no route, even after a grant or a reload" {
+  set_time_limit(20m)
+  tab = open_map()
+  sculpt(tab, "Raise", in_the_lake)
+  press(tab, in_the_lake)
+  tab.press("ctrl+z")
+  expect_no_route(tab)
+  expect money(tab) == "50,000 crowns left of 50,000"
+
+  tab.click("Grant 5,000")
+  expect_no_route(tab)
+  reload(tab)
+  expect_no_route(tab)
+  expect money(tab) == "55,000 crowns left of 55,000"
 }
 
 // No frame comes between one stroke's end and the next one's beginning.

@@ -3,6 +3,7 @@ import shading { Vec2 }
 import test_tabs { BrowserTab, TestColor, css, wait }
 
 pub const our_map = css(".ours canvas")
+pub const their_map = css(".theirs canvas")
 
 // The relief is only drawn when it changes, and is kept after that. So a step that changes it has
 // to be taken in here.

@@ -25,6 +25,10 @@ pub fn prices(tab: BrowserTab) -> List<Text> { tab.texts(css(".ledger td:nth-chi
 
 pub fn their_prices(tab: BrowserTab) -> List<Text> { tab.texts(css(".ledger td:nth-child(3)")) }
 
+pub fn is_zoomed_in(tab: BrowserTab) -> Bool {
+  tab.attribute("Zoom out", "aria-disabled") != "true"
+}
+
 pub fn await_answers(tab: BrowserTab) {
   wait(200ms)
   expect becomes_true(300s, () => tab.count(css(".ledger td", text: "waiting")) == 0)
