@@ -1,31 +1,18 @@
-import shading { Vec2, vec2 }
-import ../country/brush { Brush, Effect }
+import shading { vec2 }
 import ../rules/county { County }
 import ../rules/footprint { pegs_under }
 import ../rules/grid { Peg }
 import ../rules/islands { island, town }
+import ./deeds { Deed, Setting, finish, off_the_map, stroke }
 import ./saved_map { SavedMap }
 import ./sheet { Sheet }
 import ./world { World, first_budget }
-
-// The brush reaches no peg from here.
-const off_the_map = vec2(-20, -20)
 
 fn plain(width: Int, depth: Int) -> World {
   World.restored(0, Sheet(County(island(width, depth, _ => 50), town, first_budget)))
 }
 
 fn land_of(scene: World) -> Land { scene.map.county.roads.land }
-
-fn stroke(edit scene: World, effect: Effect, path: [Vec2]) {
-  scene.begin_stroke()
-  for at in path { scene.dab(Brush { at, effect }, 0.05) }
-  scene.end_stroke()
-}
-
-fn finish(edit scene: World) {
-  while scene.is_busy() { scene.step(0.1) }
-}
 
 test "the last 20 strokes are undone, latest first, and a press that changed nothing isn't one" {
   var scene = plain(20, 20), lands = List<Land>()
@@ -79,48 +66,45 @@ test "a farm that's left in the water has no route, and its map still opens" {
   expect SavedMap.of(scene, false).open() succeeds
 }
 
-type Deed = sculpt(Effect, u8, u8) | miss | farm(u8, u8) | grant | compare | stop_comparing | undo
-
-fn spot(x: u8, y: u8) -> Vec2 { vec2(F32(x % 12), F32(y % 8)) }
+// The world settles after each of these, so there's no need to wait.
+type UntimedDeed = Deed
+  where it is :drag(_, _, _)
+    | :miss
+    | :farm(_, _)
+    | :grant
+    | :compare(_, _)
+    | :stop_comparing
+    | :undo
 
 // The model lists the pegs that each stroke moved, with the heights that they had.
 test "whatever came between, an undo puts back just the pegs that its stroke moved, but for roads'" (
-  deeds: [Deed; 10],
+  history: [UntimedDeed; 10],
 ) {
   set_time_limit(240s)
   var scene = plain(12, 8), moved = List<List<(Peg, Int)>>()
-  for deed in deeds[..] + [Deed.stop_comparing, :undo, :undo] {
-    before = copy scene.map.county
-    match deed {
-      :sculpt(effect, x, y) => {
-        stroke(edit scene, effect, [spot(x, y), spot(y, x)])
-        var pegs = List<(Peg, Int)>()
-        for k, height in before.roads.land.heights {
-          if scene.map.county.roads.land.heights[k] != height {
-            pegs.push((Peg.numbered(k), height))
-          }
-        }
-
-        if not pegs.is_empty() { moved.push(pegs) }
+  for deed in history[..] + [Deed.stop_comparing, :undo, :undo] {
+    (before, was_comparing) = (copy scene.map.county, scene.rival is not none)
+    Setting { width: 12, depth: 8 }.play(edit scene, deed)
+    if deed is :drag(_, _, _) {
+      var pegs = List<(Peg, Int)>()
+      for k, height in before.roads.land.heights {
+        if scene.map.county.roads.land.heights[k] != height { pegs.push((Peg.numbered(k), height)) }
       }
-      :miss => stroke(edit scene, :lower, [off_the_map])
-      :farm(x, y) => scene.place_farm(spot(x, y)) catch _ { continue }
-      :grant => scene.grant()
-      :compare => scene.compare(:reversed, 0)
-      :stop_comparing => scene.stop_comparing()
-      :undo => {
-        var expected = copy before.roads.land
-        under = before.roads.pieces.flat_map(pegs_under)
-        if scene.rival is none and moved.pop() is some(pegs) {
-          for (peg, height) in pegs {
-            if not under.has(peg) { expected.set_height(peg, height) }
-          }
-        }
 
-        scene.undo()
-        expect land_of(scene) == expected
-        expect SavedMap.of(scene, false).open().map.county.roads == scene.map.county.roads
+      if not pegs.is_empty() { moved.push(pegs) }
+    }
+
+    if deed is :undo {
+      var expected = copy before.roads.land
+      under = before.roads.pieces.flat_map(pegs_under)
+      if not was_comparing and moved.pop() is some(pegs) {
+        for (peg, height) in pegs {
+          if not under.has(peg) { expected.set_height(peg, height) }
+        }
       }
+
+      expect land_of(scene) == expected
+      expect SavedMap.of(scene, false).open().map.county.roads == scene.map.county.roads
     }
 
     finish(edit scene)

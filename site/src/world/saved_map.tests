@@ -1,9 +1,9 @@
-import shading { Vec2, vec2 }
-import ../country/brush { Brush, Effect }
+import shading { vec2 }
 import ../rules/grid { Heading }
 import ../rules/islands { island, town }
 import ../rules/stations { Level }
 import ./carts { cart_on }
+import ./deeds { Deed, Setting, finish, stroke }
 import ./drafts { market, route_by }
 import ./lettering { labels_for }
 import ./report { Report }
@@ -19,10 +19,6 @@ fn rugged() -> World {
   })
 
   World.restored(7, Sheet(County(country, town, first_budget)))
-}
-
-fn finish(edit scene: World) {
-  while scene.is_busy() { scene.step(0.1) }
 }
 
 fn settled() -> World {
@@ -52,45 +48,34 @@ test "roads come back finished, with their carts and their traffic, and a short 
 test "a map is blank when it comes back just if it was blank" {
   var scene = rugged()
   expect reopened(scene).map.is_blank()
-  for _ in 0..each(1, 144, 145) { scene.dab(Brush { at: vec2(9, 4), effect: :raise }, 0.01) }
+  stroke(edit scene, :raise, List.filled(each(1, 144, 145), vec2(9, 4)), frame: 0.01)
   expect not reopened(scene).map.is_blank()
 }
 
-type Event = farm(u8, u8) | pillar(Bool) | grant | sculpt(u8, u8, Effect) | wait(u8) | settle
+// A map comes back with no comparison and nothing to undo, so those are left out.
+type KeptDeed = Deed
+  where it is :farm(_, _) | :corner_farm(_) | :grant | :press(_, _, _) | :wait(_) | :settle
 
-fn spot(x: u8, y: u8) -> Vec2 { vec2(F32(x % 13), F32(y % 7)) }
-
-fn live_through(edit scene: World, events: [Event]) {
-  for event in events {
-    match event {
-      :farm(x, y) => scene.place_farm(spot(x, y)) catch _ { continue }
-      :pillar(is_north) => scene.place_farm(vec2(11, if is_north { 1 } else { 5 })) catch _ {
-        continue
-      }
-      :grant => scene.grant()
-      :sculpt(x, y, effect) => {
-        scene.dab(Brush { at: spot(x, y), effect }, 0.1)
-        scene.end_stroke()
-      }
-      :wait(frames) => for _ in 0..frames { scene.step(0.02) }
-      :settle => finish(edit scene)
-    }
+// The two corners are the pillars.
+fn live_through(edit scene: World, history: [Deed]) {
+  for deed in history {
+    Setting { width: 13, depth: 7, frame: 0.02 }.play(edit scene, deed)
   }
 }
 
 // A survey begins again when a map comes back, so what follows waits for the answers each time.
 test "a map that's kept at any moment comes back, and buys the roads that it would have" (
-  before: [Event; 6],
-  after: [Event; 3],
+  before: [KeptDeed; 6],
+  after: [KeptDeed; 3],
 ) {
   set_time_limit(240s)
   var one = rugged()
   live_through(edit one, before)
   var other = reopened(one)
   expect SavedMap.of(other, false) == SavedMap.of(one, false)
-  for event in [Event.settle] + after[..] {
-    live_through(edit one, [event, :settle])
-    live_through(edit other, [event, :settle])
+  for deed in [Deed.settle] + after[..] {
+    live_through(edit one, [deed, :settle])
+    live_through(edit other, [deed, :settle])
     expect other.map.county.roads == one.map.county.roads
     expect other.map.county.farms == one.map.county.farms
   }
@@ -200,8 +185,7 @@ test "whatever number in a file is changed, it's refused, or it opens and can be
     var scene = SavedMap.read(forged(whole, position, value)).open() catch _ { continue }
     scene.grant()
     scene.welcome_settlers()
-    scene.dab(Brush { at: vec2(9, 4), effect: :raise }, 0.1)
-    scene.end_stroke()
+    stroke(edit scene, :raise, [vec2(9, 4)], frame: 0.1)
     scene.compare(:reversed, 0)
     scene.step(0.1)
     expect labels_for(scene.map, "Town", false, 1.7, _ => 5).size == scene.map.county.farms.size + 1

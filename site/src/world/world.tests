@@ -1,6 +1,6 @@
 import shading { vec2 }
-import ../country/brush { Effect }
 import ../rules/islands { island, town }
+import ./deeds { Deed, Setting, finish, stroke }
 import ./ledger
 import ./report { Report }
 import ./verdict { Findings }
@@ -10,10 +10,6 @@ fn three_farms() -> World {
   for place in [vec2(9, 7), vec2(15, 1), vec2(5, 4)] { scene.place_farm(place) }
   finish(edit scene)
   scene
-}
-
-fn finish(edit scene: World) {
-  while scene.is_busy() { scene.step(0.1) }
 }
 
 fn rival_columns(scene: World) -> List<Int> {
@@ -52,7 +48,7 @@ test "a new farm and a grant go to both maps, and sculpting ends the comparison"
   scene.place_farm(vec2(13, 5))
   scene.grant()
   expect rival_columns(scene) == [5, 15, 9, 13] and scene.rival?.county.budget == 6000
-  scene.dab(Brush { at: vec2(9, 4), effect: :raise }, 0.1)
+  stroke(edit scene, :raise, [vec2(9, 4)])
   expect scene.rival is none and scene.afresh is none
 }
 
@@ -86,53 +82,32 @@ test "a farm needs dry land, and three pegs between it and the town or a neighbo
   expect scene.map.county.farms.size == 4 and scene.map.county.farms[3].peg == Peg { x: 12, y: 7 }
 }
 
-type Event =
-  | farm(u8, u8)
-  | grant
-  | sculpt(u8, u8, Effect)
-  | undo
-  | compare(Order, u8)
-  | move(u8, u8)
-  | wait(u8)
-
-fn spot(x: u8, y: u8) -> Vec2 { vec2(F32(x % 9), F32(y % 7)) }
+// Each of these does the same to my map, whether or not there's a comparison.
+type AnyTimeDeed = Deed
+  where it is :farm(_, _)
+    | :grant
+    | :press(_, _, _)
+    | :go_back_and_undo
+    | :compare(_, _)
+    | :move(_, _)
+    | :wait(_)
 
 fn crowns_in(cell: Str) -> Int { cell.replace(",", "").to_int() else 0 }
 
 // There isn't the money for both of the first two farms.
-fn after(events: [Event]) -> World {
+fn after(history: [Deed]) -> World {
   var scene = World { seed: 0, map: Sheet(County(island(9, 7, peg => 50 + peg.y), town, 200)) }
   for place in [vec2(7, 5), vec2(6, 1)] { scene.place_farm(place) }
-  for event in events {
-    count = scene.map.county.farms.size
-    match event {
-      :farm(x, y) => scene.place_farm(spot(x, y)) catch _ { continue }
-      :grant => scene.grant()
-      :sculpt(x, y, effect) => {
-        scene.begin_stroke()
-        scene.dab(Brush { at: spot(x, y), effect }, 0.1)
-        scene.step(0.1)
-        scene.end_stroke()
-      }
-      :undo => {
-        scene.stop_comparing()
-        scene.undo()
-      }
-      :compare(order, seed) => scene.compare(order, seed)
-      :move(from, to) => scene.move_rival_farm(Int(from) % count, Int(to) % count)
-      :wait(frames) => for _ in 0..frames { scene.step(0.01) }
-    }
-  }
-
+  for deed in history { Setting { width: 9, depth: 7 }.play(edit scene, deed) }
   finish(edit scene)
   scene
 }
 
 test "whatever a person does, both maps come to rest, and their ledgers add up" (
-  events: [Event; 8],
+  history: [AnyTimeDeed; 8],
 ) {
   set_time_limit(240s)
-  scene = after(events)
+  scene = after(history)
   rows = ledger.entries(Report.of(scene.map), scene.rival.map(other => Report.of(other)))
   expect rows.all(row => row.ours != "waiting" and row.theirs != "waiting")
   expect rows.all(row => row.theirs.is_empty() == (scene.rival is none))
@@ -162,11 +137,11 @@ fn without_a_past(shire: County) -> World {
 }
 
 test "the verdict is the same as in a world with no past, and my own order costs the same" (
-  before: [Event; 4],
-  during: [Event; 4],
+  before: [AnyTimeDeed; 4],
+  during: [AnyTimeDeed; 4],
 ) {
   set_time_limit(240s)
-  var scene = after([Event.wait(40)] + before + [Event.compare(:reversed, 0)] + during)
+  var scene = after([Deed.wait(40)] + before + [Deed.compare(:reversed, 0)] + during)
   if scene.rival is none { scene.compare(:reversed, 0) }
   finish(edit scene)
 
@@ -180,21 +155,23 @@ test "the verdict is the same as in a world with no past, and my own order costs
 }
 
 test "without sculpting or a grant, my order built afresh is my map, whenever I began comparing" (
-  events: [Event; 8],
+  history: [AnyTimeDeed; 8],
 ) {
   set_time_limit(240s)
   scene = after(
-    [Event.compare(:reversed, 0)]
-      + events.filter(event => event is not :grant | :sculpt(_, _, _) | :undo)
+    [Deed.compare(:reversed, 0)]
+      + history.filter(deed => deed is not :grant | :press(_, _, _) | :go_back_and_undo)
   )
   expect scene.afresh?.roads == scene.map.county.roads
   expect Findings.of(scene) is some(found) and found.caveat() is none
 }
 
-test "comparing leaves my map and my money just as they would have been" (events: [Event; 8]) {
+test "comparing leaves my map and my money just as they would have been" (
+  history: [AnyTimeDeed; 8],
+) {
   set_time_limit(240s)
-  one = after([Event.compare(:reversed, 0)] + events).map.county
-  other = after(events.filter(event => event is not :compare(_, _) | :move(_, _))).map.county
+  one = after([Deed.compare(:reversed, 0)] + history).map.county
+  other = after(history.filter(deed => deed is not :compare(_, _) | :move(_, _))).map.county
   expect one.roads == other.roads and one.farms == other.farms and one.budget == other.budget
 }
 
