@@ -91,8 +91,8 @@ test "the town has its hall, and a farm gets a house and fields when its road ar
 // How far along the line there's a load of hay, if it's within twenty pegs of the end.
 fn hay_along(tab: BrowserTab, line: Centerline) -> F32? {
   List.filled_by(80, k => line.length - F32(k) / 4).first_where(distance => {
-    line.stroke_at(distance) is some(stroke)
-      and color_of(tab, stroke.to) == TestColor { r: 246, g: 221, b: 122, a: 255 }
+    line.segment_at(distance) is some(segment)
+      and color_of(tab, segment.to) == TestColor { r: 246, g: 221, b: 122, a: 255 }
   })
 }
 

@@ -16,11 +16,11 @@ with test_tabs
 
 // Places along every road, less than a quarter of a peg apart, and round each spiral's tower.
 fn along_the_roads(saved: SavedMap) -> List<Vec2> {
-  saved.open().map.roads.flat_map(road => road.line.strokes).flat_map(stroke => {
-    steps = (stroke.length() * 4).to_int_clamped(0, 999) + 1
-    line = List.filled_by(steps, k => stroke.from.mix(stroke.to, F32(k) / F32(steps)))
-    tower = List.filled_by(32, k => stroke.coil_center() + shading.direction(F32(k) / 5) * 1.4)
-    if stroke.kind == :spiral { line + tower } else { line }
+  saved.open().map.roads.flat_map(road => road.line.segments).flat_map(segment => {
+    steps = (segment.length() * 4).to_int_clamped(0, 999) + 1
+    line = List.filled_by(steps, k => segment.from.mix(segment.to, F32(k) / F32(steps)))
+    tower = List.filled_by(32, k => segment.coil_center() + shading.direction(F32(k) / 5) * 1.4)
+    if segment.kind == :spiral { line + tower } else { line }
   })
 }
 
@@ -94,22 +94,22 @@ fn is_ink(color: TestColor) -> Bool { max(color.r, color.g) < 120 }
 
 fn is_paved(color: TestColor) -> Bool { color.r == 255 and color.g >= 211 }
 
-fn strokes_of_ink(colors: [TestColor]) -> Int {
+fn lines_of_ink(colors: [TestColor]) -> Int {
   List
     .filled_by(colors.size - 1, k => is_ink(colors[k + 1]) and not is_ink(colors[k]))
     .count(begins => begins)
 }
 
-fn strokes_across(picture: Png, from: Vec2, to: Vec2) -> Int {
-  strokes_of_ink(colors_along(picture, from, to))
+fn lines_across(picture: Png, from: Vec2, to: Vec2) -> Int {
+  lines_of_ink(colors_along(picture, from, to))
 }
 
 // How many other roads' edges cross the middle of this one, near a place. A slanting edge is thin,
 // so this takes short steps.
 fn edges_across(picture: Png, road: Road, place: Vec2, radius: F32) -> Int {
-  near = road.line.strokes.filter(stroke => (stroke.to - place).length() < radius)
-  strokes_of_ink(
-    near.flat_map(stroke => colors_along(picture, stroke.from, stroke.to, per_peg: 80))
+  near = road.line.segments.filter(segment => (segment.to - place).length() < radius)
+  lines_of_ink(
+    near.flat_map(segment => colors_along(picture, segment.from, segment.to, per_peg: 80))
   )
 }
 
@@ -138,7 +138,7 @@ test "a picture of the enlarged map has all of it, with its names, its red line 
 
   // The seventh line is the tag that says what Birkbeck is short of.
   expect names.size == 8 and colors_along(picture, names[6].0, names[6].1).count(is_red) > 60
-  for (from, to) in names[..6] + names[7..] { expect strokes_across(picture, from, to) >= 8 }
+  for (from, to) in names[..6] + names[7..] { expect lines_across(picture, from, to) >= 8 }
 
   // A few of the pieces are under a house or the market hall.
   var shire = saved.open().map.county
@@ -158,9 +158,9 @@ test "a picture of the enlarged map has all of it, with its names, its red line 
   for road in [coldscar, stonecote] { expect edges_across(picture, road, vec2(36, 90), 4) == 0 }
 
   // The title, the key's words, the figures and the scale.
-  expect strokes_across(picture, vec2(40, -7), vec2(87, -7)) >= 10
-  expect strokes_across(picture, vec2(0, 101.7), vec2(127, 101.7)) >= 60
-  expect strokes_across(picture, vec2(80, 107), vec2(127, 107)) >= 35
+  expect lines_across(picture, vec2(40, -7), vec2(87, -7)) >= 10
+  expect lines_across(picture, vec2(0, 101.7), vec2(127, 101.7)) >= 60
+  expect lines_across(picture, vec2(80, 107), vec2(127, 107)) >= 35
   scale = colors_along(picture, vec2(-2, 107), vec2(26, 107))
   expect (scale.find_where(is_ink), scale.find_last_where(is_ink)) == (some(40), some(40 + 499))
 }

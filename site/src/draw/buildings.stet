@@ -6,7 +6,7 @@ import shading {
 }
 import ../world/places { place_of }
 import ../world/sheet { Road, Sheet }
-import ./ink { coat, coverage, dark_ink, distance_to_box, distance_to_stroke, shadow_ink }
+import ./ink { coat, coverage, dark_ink, distance_to_box, distance_to_segment, shadow_ink }
 
 const tiles = srgb(0xc8452c)
 const shingles = srgb(0x8a6a4a)
@@ -50,7 +50,7 @@ fn farmstead(road: Road, time: F32) -> List<Building> {
 fn town(map: Sheet) -> List<Building> {
   (country, center) = (map.county.roads.land, place_of(map.county.roads.town))
   streets = map.roads.flat_map(
-    road => road.line.strokes.filter(stroke => (stroke.from - center).length() < 8)
+    road => road.line.segments.filter(segment => (segment.from - center).length() < 8)
   )
   var all: List<Building> = [
     Building { at: center, ridge: direction(-0.3), half_size: vec2(1.15, 0.8), roof: copper },
@@ -59,7 +59,7 @@ fn town(map: Sheet) -> List<Building> {
     outward = direction(F32(k) * 2.4)
     at = center + outward * (F32(k + 7).sqrt() * 0.74)
     if not places.is_dry_around(country, at)
-        or streets.any(street => distance_to_stroke(at, street.from, street.to) < 0.7) {
+        or streets.any(street => distance_to_segment(at, street.from, street.to) < 0.7) {
       continue
     }
 

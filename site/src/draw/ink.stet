@@ -7,7 +7,7 @@ pub const shadow_ink = srgb(0x1c2a44)
 // How much of a pixel a shape covers, given how far outside the shape the pixel's center is.
 pub fn coverage(distance: F32, pixel_size: F32) -> F32 { saturate(0.5 - distance / pixel_size) }
 
-pub fn distance_to_stroke(at: Vec2, from: Vec2, to: Vec2) -> F32 {
+pub fn distance_to_segment(at: Vec2, from: Vec2, to: Vec2) -> F32 {
   along = saturate((at - from).dot(to - from) / max((to - from).length_squared(), 0.000001))
   (at - from.mix(to, along)).length()
 }

@@ -4,12 +4,12 @@ import graphics { RenderPass }
 import shading { Camera2d, Quad, Vec2, fract, step, vec2, white }
 import ../rules/grid { meters_between_pegs }
 import ../rules/pieces { Kind }
-import ../world/centerline { Stroke }
+import ../world/centerline { Segment }
 import ../world/places { map_size }
 import ../world/report { Report, as_distance, in_crowns }
 import ./ink { coverage, dark_ink, distance_to_box }
 import ./roads { draw_sample_roads }
-import ./surveying { draw_unpaid_strokes }
+import ./surveying { draw_unpaid_segments }
 
 pub const whole_page = Camera2d { top_left: vec2(-5, -14), size: map_size + vec2(10, 30) }
 
@@ -52,15 +52,15 @@ pub fn captions(town_name: Str, facts: Report) -> List<Caption> {
 
 // The key's symbols are drawn just as the map's are.
 pub fn draw_margin(edit pass: RenderPass, pixel_size: F32) {
-  samples = Symbol.all.map(symbol => (symbol.stroke(), symbol.farms))
+  samples = Symbol.all.map(symbol => (symbol.segment(), symbol.farms))
   draw_sample_roads(edit pass, samples.filter(((_, farms)) => farms > 0), pixel_size)
-  draw_unpaid_strokes(edit pass, [Symbol.unpaid.stroke()], pixel_size)
+  draw_unpaid_segments(edit pass, [Symbol.unpaid.segment()], pixel_size)
   draw_scale(edit pass, pixel_size)
 }
 
-fn Symbol.stroke(self) -> Stroke {
+fn Symbol.segment(self) -> Segment {
   from = vec2(@left, key_line - if @kind == :spiral { 1.25 } else { 0 })
-  Stroke { from, to: from + vec2(symbol_length, 0), start: 0, kind: @kind, level: 0, piece: 0 }
+  Segment { from, to: from + vec2(symbol_length, 0), start: 0, kind: @kind, level: 0, piece: 0 }
 }
 
 // It's checkered in lengths of 100 m.

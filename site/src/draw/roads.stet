@@ -2,9 +2,9 @@
 import gpu
 import graphics { RenderPass }
 import shading { Quad, Rgb, Rgba, Vec2, abs, fract, srgb, transparent, vec2 }
-import ../world/centerline { Stroke, coil_radius, tower_radius }
+import ../world/centerline { Segment, coil_radius, tower_radius }
 import ../world/sheet { Sheet }
-import ./ink { coat, coverage, dark_ink, dashes, distance_to_stroke, shadow_ink }
+import ./ink { coat, coverage, dark_ink, dashes, distance_to_segment, shadow_ink }
 
 const earth = srgb(0x7a4f28)
 const stone = srgb(0xb9b0a2)
@@ -14,7 +14,7 @@ const mulberry = srgb(0x96607a)
 data Span { start: u32 = 0, end: u32 = 0 }
 
 // A road is drawn wider and warmer the more farms depend on it. `covers` is a span of the layout's.
-data Paving { stroke: Stroke, color: Rgb, half_width: F32, covers: Span = Span {} }
+data Paving { segment: Segment, color: Rgb, half_width: F32, covers: Span = Span {} }
 
 // Each of the `covers` is a span of the pavings, which passes over some other one.
 data Layout { pavings: List<Paving> = [], covers: List<Span> = [] }
@@ -25,9 +25,9 @@ table style(farms: Int) -> (u32, F32) {
   else  => (0xee6a3c, 0.25)
 }
 
-fn Paving.of(stroke: Stroke, farms: Int) -> Paving {
+fn Paving.of(segment: Segment, farms: Int) -> Paving {
   (color, half_width) = style(farms)
-  Paving { stroke, color: srgb(color), half_width }
+  Paving { segment, color: srgb(color), half_width }
 }
 
 fn layout_of(map: Sheet) -> Layout {
@@ -35,10 +35,10 @@ fn layout_of(map: Sheet) -> Layout {
   for road in map.roads {
     first_leg = legs.size
     legs.grow_by(road.route.pieces.size, Span {})
-    for stroke in road.line.up_to(road.length_built(map.time)) {
-      edit leg = legs[first_leg + stroke.piece]
+    for segment in road.line.up_to(road.length_built(map.time)) {
+      edit leg = legs[first_leg + segment.piece]
       if leg.end == 0 { leg.start = u32(all.pavings.size) }
-      all.pavings.push(Paving.of(stroke, map.traffic(road.route.pieces[stroke.piece])))
+      all.pavings.push(Paving.of(segment, map.traffic(road.route.pieces[segment.piece])))
       leg.end = u32(all.pavings.size)
     }
   }
@@ -58,9 +58,9 @@ pub fn draw_roads(edit pass: RenderPass, map: Sheet, pixel_size: F32) {
   draw_layout(edit pass, layout_of(map), pixel_size)
 }
 
-// Each stroke comes with the number of farms that it's to be drawn for.
-pub fn draw_sample_roads(edit pass: RenderPass, samples: [(Stroke, Int)], pixel_size: F32) {
-  pavings = samples.map(((stroke, farms)) => Paving.of(stroke, farms))
+// Each segment comes with the number of farms that it's to be drawn for.
+pub fn draw_sample_roads(edit pass: RenderPass, samples: [(Segment, Int)], pixel_size: F32) {
+  pavings = samples.map(((segment, farms)) => Paving.of(segment, farms))
   draw_layout(edit pass, Layout { pavings }, pixel_size)
 }
 
@@ -71,15 +71,15 @@ fn draw_layout(edit pass: RenderPass, layout: Layout, pixel_size: F32) {
 
   // A spiral's tower goes under any road that forks from it.
   in_order = gpu.Buffer.of(
-    layout.pavings.sorted_by(paving => (paving.stroke.kind != :spiral, paving.half_width))
+    layout.pavings.sorted_by(paving => (paving.segment.kind != :spiral, paving.half_width))
   )
   pass.draw_quads(
     in_order,
     :premultiplied,
     paving => Quad.stroke(
-      paving.stroke.from,
-      paving.stroke.to,
-      if paving.stroke.kind == :spiral { 3.8 } else { 1.1 },
+      paving.segment.from,
+      paving.segment.to,
+      if paving.segment.kind == :spiral { 3.8 } else { 1.1 },
     ),
     (pixel, paving) => {
       at = pixel.position_2d()
@@ -91,9 +91,9 @@ fn draw_layout(edit pass: RenderPass, layout: Layout, pixel_size: F32) {
     in_order,
     :premultiplied,
     paving => Quad.stroke(
-      paving.stroke.from,
-      paving.stroke.to,
-      if paving.stroke.kind == :spiral { 3 } else { 0.5 },
+      paving.segment.from,
+      paving.segment.to,
+      if paving.segment.kind == :spiral { 3 } else { 0.5 },
     ),
     (pixel, paving) => {
       at = pixel.position_2d()
@@ -117,23 +117,23 @@ fn Paving.room_at(self, at: Vec2, pavings: [Paving], covers: [Span], pixel_size:
 
 fn Paving.past_the_edges(self, at: Vec2, pixel_size: F32) -> F32 {
   past_the_casing = @distance(at) - 0.06 - pixel_size * 0.7
-  match @stroke.kind {
+  match @segment.kind {
     :road => past_the_casing
     :bridge => @distance(at) - 0.28
     :tunnel => max(@past_the_side(at) - 0.14 - pixel_size * 0.5, @past_the_end(at))
     :spiral => min(
       past_the_casing,
-      (at - @stroke.coil_center()).length() - tower_radius - 0.05 - pixel_size * 0.5,
+      (at - @segment.coil_center()).length() - tower_radius - 0.05 - pixel_size * 0.5,
     )
   }
 }
 
 fn Paving.distance(self, at: Vec2) -> F32 {
-  distance_to_stroke(at, @stroke.from, @stroke.to) - @half_width
+  distance_to_segment(at, @segment.from, @segment.to) - @half_width
 }
 
 fn Paving.surface(self, at: Vec2, pixel_size: F32) -> Rgba {
-  coat(transparent, @color, match @stroke.kind {
+  coat(transparent, @color, match @segment.kind {
     :road | :bridge => coverage(@distance(at), pixel_size)
     :tunnel => 0
     :spiral => coverage(min(@distance(at), @distance_to_coil(at)), pixel_size)
@@ -141,7 +141,7 @@ fn Paving.surface(self, at: Vec2, pixel_size: F32) -> Rgba {
 }
 
 fn Paving.edges(self, at: Vec2, pixel_size: F32) -> Rgba {
-  match @stroke.kind {
+  match @segment.kind {
     :road => @verges(at, pixel_size)
     :bridge => @parapets(at, pixel_size)
     :tunnel => @tunnel_walls(at, pixel_size)
@@ -149,18 +149,18 @@ fn Paving.edges(self, at: Vec2, pixel_size: F32) -> Rgba {
   }
 }
 
-fn Paving.along(self, at: Vec2) -> F32 { (at - @stroke.from).dot(@stroke.direction()) }
+fn Paving.along(self, at: Vec2) -> F32 { (at - @segment.from).dot(@segment.direction()) }
 
 fn Paving.past_the_side(self, at: Vec2) -> F32 {
-  abs((at - @stroke.from).cross(@stroke.direction())) - @half_width
+  abs((at - @segment.from).cross(@segment.direction())) - @half_width
 }
 
-fn Paving.past_the_end(self, at: Vec2) -> F32 { max(-@along(at), @along(at) - @stroke.length()) }
+fn Paving.past_the_end(self, at: Vec2) -> F32 { max(-@along(at), @along(at) - @segment.length()) }
 
 // Hachures show how wide a cutting or a bank is.
 fn Paving.verges(self, at: Vec2, pixel_size: F32) -> Rgba {
-  earthworks = max(@past_the_side(at) - abs(@stroke.level) * 0.18, @past_the_end(at))
-  hachures = dashes(@stroke.start + @along(at), 0.3, 0.11, pixel_size)
+  earthworks = max(@past_the_side(at) - abs(@segment.level) * 0.18, @past_the_end(at))
+  hachures = dashes(@segment.start + @along(at), 0.3, 0.11, pixel_size)
   dug = coat(transparent, earth, hachures * coverage(earthworks, pixel_size) * 0.85)
   coat(dug, dark_ink, coverage(@distance(at) - 0.06 - pixel_size * 0.7, pixel_size))
 }
@@ -178,7 +178,7 @@ fn Paving.parapets(self, at: Vec2, pixel_size: F32) -> Rgba {
 fn Paving.tunnel_walls(self, at: Vec2, pixel_size: F32) -> Rgba {
   pen = 0.06 + pixel_size * 0.5
   walls = coverage(abs(@past_the_side(at) - 0.08) - pen, pixel_size)
-  from_portal = min((at - @stroke.from).length(), (at - @stroke.to).length())
+  from_portal = min((at - @segment.from).length(), (at - @segment.to).length())
   portals = coverage(abs(from_portal - 0.45) - 0.13, pixel_size)
   bore = max(walls * dashes(@along(at), 0.6, 0.36, pixel_size), portals)
   coat(transparent, dark_ink, bore * coverage(@past_the_end(at), pixel_size))
@@ -187,7 +187,7 @@ fn Paving.tunnel_walls(self, at: Vec2, pixel_size: F32) -> Rgba {
 // A spiral's loops lie one above another, so they're drawn as a round tower with a stone rim. Its
 // well grows darker toward the middle.
 fn Paving.tower(self, at: Vec2, pixel_size: F32) -> Rgba {
-  (offset, pen) = (at - @stroke.coil_center(), 0.05 + pixel_size * 0.5)
+  (offset, pen) = (at - @segment.coil_center(), 0.05 + pixel_size * 0.5)
   past_the_rim = offset.length() - tower_radius
   shadow = coverage((offset - vec2(0.45, 0.45)).length() - coil_radius - 0.3, 0.4)
   well = mulberry * (0.25 + 0.75 * offset.length() / coil_radius)
@@ -203,7 +203,7 @@ fn Paving.tower(self, at: Vec2, pixel_size: F32) -> Rgba {
 
 // On the tower, the road winds to its right like a snail's shell, and tapers toward the middle.
 fn Paving.distance_to_coil(self, at: Vec2) -> F32 {
-  (offset, ahead) = (at - @stroke.coil_center(), @stroke.direction())
+  (offset, ahead) = (at - @segment.coil_center(), @segment.direction())
   first_pass = fract(offset.dot(ahead).atan2(-ahead.cross(offset)) / 6.2832)
   var nearest: F32 = 9
   for whole_turns in 0..2 {

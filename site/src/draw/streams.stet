@@ -7,7 +7,7 @@ import ../rules/grid { Peg, PegIndex }
 import ../rules/land { Land }
 import ../world/places { place_of }
 import ./ground { Ground, ground_at }
-import ./ink { coverage, distance_to_stroke }
+import ./ink { coverage, distance_to_segment }
 import ./relief { distance_off_map, water_ink }
 
 // A stream begins where it carries the rain of this many pegs.
@@ -54,7 +54,7 @@ pub fn draw_streams(
     rill => Quad.stroke(rill.from, rill.to, rill.half_width + pixel_size),
     (pixel, rill) => {
       at = pixel.position_2d()
-      line = coverage(distance_to_stroke(at, rill.from, rill.to) - rill.half_width, pixel_size)
+      line = coverage(distance_to_segment(at, rill.from, rill.to) - rill.half_width, pixel_size)
       water_ink.with_alpha(
         line * smoothstep(-0.2, 0, ground_at(cells, at).height) * step(distance_off_map(at), 0)
       )

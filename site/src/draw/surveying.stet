@@ -6,11 +6,11 @@ import shading {
   Quad, Rgb, Rgba, Vec2, abs, exp, fract, smoothstep, srgb, step, transparent, white,
 }
 import ../rules/farms { Farm }
-import ../world/centerline { Centerline, Stroke }
+import ../world/centerline { Centerline, Segment }
 import ../world/places { map_size, place_of }
 import ../world/sheet { Sheet }
 import ../world/tracery { watched_columns, watched_rows }
-import ./ink { coat, coverage, dark_ink, dashes, distance_to_stroke }
+import ./ink { coat, coverage, dark_ink, dashes, distance_to_segment }
 import ./relief { distance_off_map }
 
 const survey_ink = srgb(0x5b3fa8)
@@ -49,7 +49,7 @@ fn draw_threads(edit pass: RenderPass, map: Sheet, strength: F32, pixel_size: F3
     thread => Quad.stroke(thread.from, thread.to, 0.15 + pixel_size),
     (pixel, thread) => {
       freshness = exp((thread.found_at - time) * 5)
-      distance = distance_to_stroke(pixel.position_2d(), thread.from, thread.to)
+      distance = distance_to_segment(pixel.position_2d(), thread.from, thread.to)
       line = coverage(distance - min(0.06, pixel_size) * (1 + freshness), pixel_size)
       survey_ink.mix(white, freshness * freshness)
         .with_alpha(line * strength * (0.62 + freshness * 0.38))
@@ -58,23 +58,23 @@ fn draw_threads(edit pass: RenderPass, map: Sheet, strength: F32, pixel_size: F3
 }
 
 pub fn draw_unpaid_lines(edit pass: RenderPass, map: Sheet, pixel_size: F32) {
-  var strokes = List<Stroke>()
+  var segments = List<Segment>()
   for farm in map.county.farms {
-    if farm.answer is :short(line, _) { strokes.extend(Centerline.of(line.pieces).strokes) }
+    if farm.answer is :short(line, _) { segments.extend(Centerline.of(line.pieces).segments) }
   }
 
-  draw_unpaid_strokes(edit pass, strokes, pixel_size)
+  draw_unpaid_segments(edit pass, segments, pixel_size)
 }
 
-pub fn draw_unpaid_strokes(edit pass: RenderPass, strokes: [Stroke], pixel_size: F32) {
+pub fn draw_unpaid_segments(edit pass: RenderPass, segments: [Segment], pixel_size: F32) {
   pass.draw_quads(
-    gpu.Buffer.of(strokes),
+    gpu.Buffer.of(segments),
     :alpha,
-    stroke => Quad.stroke(stroke.from, stroke.to, 0.15 + pixel_size),
-    (pixel, stroke) => {
+    segment => Quad.stroke(segment.from, segment.to, 0.15 + pixel_size),
+    (pixel, segment) => {
       at = pixel.position_2d()
-      along = stroke.start + (at - stroke.from).dot(stroke.direction())
-      line = coverage(distance_to_stroke(at, stroke.from, stroke.to) - 0.13, pixel_size)
+      along = segment.start + (at - segment.from).dot(segment.direction())
+      line = coverage(distance_to_segment(at, segment.from, segment.to) - 0.13, pixel_size)
       debt_ink.with_alpha(line * dashes(along, 0.9, 0.5, pixel_size))
     },
   )

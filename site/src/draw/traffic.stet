@@ -4,7 +4,7 @@ import graphics { RenderPass }
 import shading { Quad, Rgba, Vec2, srgb, transparent, vec2 }
 import ../world/carts { Cart, cart_on }
 import ../world/sheet { Sheet }
-import ./ink { coat, coverage, distance_to_box, distance_to_stroke }
+import ./ink { coat, coverage, distance_to_box, distance_to_segment }
 
 const chestnut = srgb(0x4a2a16)
 const wagon_blue = srgb(0x17408b)
@@ -25,8 +25,8 @@ pub fn draw_carts(edit pass: RenderPass, map: Sheet, pixel_size: F32) {
 fn cart_color(cart: Cart, offset: Vec2, pixel_size: F32) -> Rgba {
   at = vec2(cart.facing.dot(offset), cart.facing.cross(offset))
   horse = min(
-    distance_to_stroke(at, vec2(0.66, 0), vec2(0.92, 0)) - 0.13,
-    distance_to_stroke(at, vec2(0.4, 0), vec2(1.18, 0)) - 0.06,
+    distance_to_segment(at, vec2(0.66, 0), vec2(0.92, 0)) - 0.13,
+    distance_to_segment(at, vec2(0.4, 0), vec2(1.18, 0)) - 0.06,
   )
   wheels = distance_to_box(at.abs() - vec2(0.23, 0.33), vec2(0.16, 0.05))
   wagon = distance_to_box(at, vec2(0.44, 0.28))

@@ -17,11 +17,11 @@ pub fn cart_on(road: Road, time: F32) -> Cart? {
   driven = modulo((time - road.opens()) * pegs_per_second, (length + rest) * 2)
   is_loaded = driven < length + rest
   from_town = if is_loaded { length - driven } else { driven - length - rest }
-  stroke = try road.journey.stroke_at(from_town)
-  if from_town > length or stroke.kind is :tunnel | :spiral { return none }
+  segment = try road.journey.segment_at(from_town)
+  if from_town > length or segment.kind is :tunnel | :spiral { return none }
   Cart {
-    at: stroke.to,
-    facing: if is_loaded { -stroke.direction() } else { stroke.direction() },
+    at: segment.to,
+    facing: if is_loaded { -segment.direction() } else { segment.direction() },
     is_loaded,
   }
 }

@@ -25,7 +25,7 @@ test "a cart is out of sight in a spiral, and isn't seen to drive straight past 
 }
 
 // In a quarter of a second a cart goes 16 m, and a circle of 24 m turns through two thirds of a
-// radian in that. A cart faces along a stroke, which can add one stroke's share of a corner.
+// radian in that. A cart faces along a segment, which can add one segment's share of a corner.
 test "a cart never jumps or swerves, on hairpins or where its road leaves another" {
   var map = Sheet(County(island(12, 16, peg => peg.y * 35), town, 50_000))
   map.add_farm("High", Peg { x: 1, y: 14 })

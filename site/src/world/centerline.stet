@@ -1,4 +1,4 @@
-// The line down the middle of a road, with its corners rounded, as short straight strokes.
+// The line down the middle of a road, with its corners rounded, as short straight segments.
 import shading { Vec2, direction, mix }
 import ../rules/grid { meters_between_pegs }
 import ../rules/pieces { Kind, Piece, loop_radius }
@@ -8,27 +8,27 @@ import ./places { place_of, stride_of }
 
 // `start` is the distance along the road, and `piece` is a position in the road's list of pieces.
 // `level` is that of a station, and changes gradually from one to the next.
-pub data Stroke { from: Vec2, to: Vec2, start: F32, kind: Kind, level: F32, piece: u32 }
+pub data Segment { from: Vec2, to: Vec2, start: F32, kind: Kind, level: F32, piece: u32 }
 
-pub fn Stroke.length(self) -> F32 { (@to - @from).length() }
+pub fn Segment.length(self) -> F32 { (@to - @from).length() }
 
-pub fn Stroke.direction(self) -> Vec2 { (@to - @from).normalize_or_zero() }
+pub fn Segment.direction(self) -> Vec2 { (@to - @from).normalize_or_zero() }
 
-// A spiral's loops are on the right of its stroke, and are drawn on a tower that's a little wider.
+// A spiral's loops are on the right of its segment, and are drawn on a tower that's a little wider.
 pub const coil_radius = F32(loop_radius) / meters_between_pegs
 pub const tower_radius = coil_radius + 0.36
 
-pub fn Stroke.coil_center(self) -> Vec2 {
+pub fn Segment.coil_center(self) -> Vec2 {
   @from.mix(@to, 0.5) + @direction().perpendicular() * coil_radius
 }
 
 pub type Centerline {
-  pub readonly strokes: List<Stroke> = [],
+  pub readonly segments: List<Segment> = [],
   pub readonly length: F32 = 0,
   end: Vec2,
 }
 
-const strokes_per_corner = 4
+const segments_per_corner = 4
 
 // A corner is rounded from halfway along one stride to halfway along the next. So a line begins on
 // the road that it leaves, and curves away from it.
@@ -61,8 +61,8 @@ fn Centerline.round_corner(edit self, piece: Piece, k: Size) {
   bend = before.cross(after).atan2(before.dot(after))
 
   if before.length() > reach { @ease_to(entry, k, piece.from.level) }
-  for part in 1..=strokes_per_corner {
-    @ease_to(along_arc(entry, exit, bend, F32(part) / strokes_per_corner), k, piece.from.level)
+  for part in 1..=segments_per_corner {
+    @ease_to(along_arc(entry, exit, bend, F32(part) / segments_per_corner), k, piece.from.level)
   }
 
   if after.length() > reach { @ease_to(corner + after, k, piece.from.level) }
@@ -77,26 +77,26 @@ fn along_arc(entry: Vec2, exit: Vec2, bend: F32, fraction: F32) -> Vec2 {
 }
 
 fn Centerline.ease_to(edit self, to: Vec2, piece: Size, level: Level) {
-  @extend(to, piece, level: mix(@strokes.last()?.level else 0, F32(level), 0.5))
+  @extend(to, piece, level: mix(@segments.last()?.level else 0, F32(level), 0.5))
 }
 
 fn Centerline.extend(edit self, to: Vec2, piece: Size, kind: Kind = :road, level: F32 = 0) {
-  stroke = Stroke { from: @end, to, start: @length, kind, level, piece: u32(piece) }
-  @length += stroke.length()
+  segment = Segment { from: @end, to, start: @length, kind, level, piece: u32(piece) }
+  @length += segment.length()
   @end = to
-  @strokes.push(stroke)
+  @segments.push(segment)
 }
 
-// The stroke that's so far along the line, cut off there. It's none before the line begins.
-pub fn Centerline.stroke_at(self, distance: F32) -> Stroke? {
-  stroke = try @strokes.get(@strokes.partition_point(each => each.start < distance) - 1)
-  Stroke {
-    ..stroke,
-    to: stroke.from + stroke.direction() * min(distance - stroke.start, stroke.length()),
+// The segment that's so far along the line, cut off there. It's none before the line begins.
+pub fn Centerline.segment_at(self, distance: F32) -> Segment? {
+  segment = try @segments.get(@segments.partition_point(each => each.start < distance) - 1)
+  Segment {
+    ..segment,
+    to: segment.from + segment.direction() * min(distance - segment.start, segment.length()),
   }
 }
 
-pub fn Centerline.up_to(self, distance: F32) -> List<Stroke> {
-  tip = @stroke_at(distance) else return []
-  @strokes.filter(stroke => stroke.start < tip.start) + [tip]
+pub fn Centerline.up_to(self, distance: F32) -> List<Segment> {
+  tip = @segment_at(distance) else return []
+  @segments.filter(segment => segment.start < tip.start) + [tip]
 }

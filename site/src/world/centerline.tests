@@ -16,11 +16,11 @@ fn bridge_and_bend() -> Centerline {
 }
 
 test "a line is unbroken and smooth, and ends at its farm" {
-  strokes = bridge_and_bend().strokes
-  expect strokes.last()?.to == vec2(7, 3)
-  for k in 1..strokes.size {
-    expect strokes[k].from == strokes[k - 1].to
-    expect strokes[k].direction().dot(strokes[k - 1].direction()) > 0.96
+  segments = bridge_and_bend().segments
+  expect segments.last()?.to == vec2(7, 3)
+  for k in 1..segments.size {
+    expect segments[k].from == segments[k - 1].to
+    expect segments[k].direction().dot(segments[k - 1].direction()) > 0.96
   }
 }
 
@@ -28,7 +28,7 @@ test "part of a line stops at the right place, even halfway over a bridge" {
   line = bridge_and_bend()
   tip = line.up_to(2.5).last()
   expect tip?.to == vec2(4, 2) and tip?.kind == :bridge
-  expect line.up_to(0).is_empty() and line.up_to(99).size == line.strokes.size
+  expect line.up_to(0).is_empty() and line.up_to(99).size == line.segments.size
 }
 
 expect Centerline.of([]).up_to(1).is_empty()
@@ -47,12 +47,12 @@ fn winding_road(start: Peg, heading: Heading, turns: [Turn]) -> List<Piece> {
   road
 }
 
-// The radius of the tightest bend, in meters. Two strokes that meet are taken for chords of one
+// The radius of the tightest bend, in meters. Two segments that meet are taken for chords of one
 // circle, both as short as the shorter, so a long straight can't hide a kink.
 fn tightest_radius(line: Centerline) -> F32 {
   var tightest: F32 = 1_000_000
-  for k in 1..line.strokes.size {
-    (before, after) = (line.strokes[k - 1], line.strokes[k])
+  for k in 1..line.segments.size {
+    (before, after) = (line.segments[k - 1], line.segments[k])
     expect after.from == before.to and after.start == before.start + before.length()
     swerve = max((after.direction() - before.direction()).length(), 0.000001)
     tightest = min(tightest, min(before.length(), after.length()) * 20 / swerve)
@@ -87,13 +87,13 @@ test "the sharpest corner is the arc that the rule about headings supposes" {
 // That's where a branch begins, so it leaves its road without a gap or a kink.
 test "a line passes through the middle of every stride, on that stride's heading" {
   road = winding_road(Peg { x: 9, y: 9 }, each(0..16), [each(-2..3), each(-2..3)])
-  strokes = Centerline.of(road).strokes
+  segments = Centerline.of(road).segments
   for station in [road[0].from, road[0].to, road[1].to] {
     way = stride_of(station.heading)
     middle = place_of(station.peg) - way / 2
-    expect strokes.any(stroke => {
-      (stroke.from - middle).length() < 0.001
-        and stroke.direction().dot(way.normalize_or_zero()) > 0.99
+    expect segments.any(segment => {
+      (segment.from - middle).length() < 0.001
+        and segment.direction().dot(way.normalize_or_zero()) > 0.99
     })
   }
 }

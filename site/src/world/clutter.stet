@@ -1,7 +1,7 @@
 // What a name would hide, wherever it was put.
 import shading { Vec2, vec2 }
 import ../rules/grid { columns, rows }
-import ./centerline { Centerline, Stroke, tower_radius }
+import ./centerline { Centerline, Segment, tower_radius }
 import ./places { place_of }
 import ./sheet { Sheet }
 
@@ -25,24 +25,24 @@ pub fn Clutter.of(map: Sheet) -> Clutter {
   for farm in map.county.farms {
     all.mark(place_of(farm.peg), farmstead_reach, :symbol)
     if farm.answer is :short(line, _) {
-      for stroke in Centerline.of(line.pieces).strokes { all.mark_along(stroke, :symbol) }
+      for segment in Centerline.of(line.pieces).segments { all.mark_along(segment, :symbol) }
     }
   }
 
   for road in map.roads {
-    for stroke in road.line.strokes {
-      all.mark_along(stroke, :road)
-      if stroke.kind == :spiral { all.mark(stroke.coil_center(), tower_radius + 0.2, :road) }
+    for segment in road.line.segments {
+      all.mark_along(segment, :road)
+      if segment.kind == :spiral { all.mark(segment.coil_center(), tower_radius + 0.2, :road) }
     }
   }
 
   all
 }
 
-fn Clutter.mark_along(edit self, stroke: Stroke, cover: Cover) {
-  steps = (stroke.length() * cells_per_peg).ceil().to_int_clamped(1, 999)
+fn Clutter.mark_along(edit self, segment: Segment, cover: Cover) {
+  steps = (segment.length() * cells_per_peg).ceil().to_int_clamped(1, 999)
   for step in 0..=steps {
-    @mark(stroke.from.mix(stroke.to, F32(step) / F32(steps)), road_reach, cover)
+    @mark(segment.from.mix(segment.to, F32(step) / F32(steps)), road_reach, cover)
   }
 }
 

@@ -1,10 +1,10 @@
-// Which road is drawn over which, where two meet without a junction. A leg is the strokes of one
+// Which road is drawn over which, where two meet without a junction. A leg is the segments of one
 // piece, and legs are numbered as the county's pieces are.
 import shading { Vec2, mix, saturate }
 import ../rules/land { Land }
 import ../rules/pieces { Piece }
 import ../rules/stations { StationIndex }
-import ./centerline { Centerline, Stroke, tower_radius }
+import ./centerline { Centerline, Segment, tower_radius }
 import ./places { place_of, stride_of }
 
 // In pegs. Two legs that are further apart than this can't overlap, however thick the pen is.
@@ -45,7 +45,7 @@ pub fn Crossings.new() -> Crossings { Crossings {} }
 
 pub fn Crossings.add_road(edit self, pieces: [Piece], line: Centerline, country: Land) {
   var bands = List.filled(pieces.size, List<Band>()), found = Map<(Size, Size), Meeting>()
-  for stroke in line.strokes { bands[stroke.piece].extend(bands_of(stroke)) }
+  for segment in line.segments { bands[segment.piece].extend(bands_of(segment)) }
   for k, piece in pieces {
     @add_leg(piece, bands[k], country)
     @meet_earlier_legs(edit found)
@@ -60,11 +60,11 @@ pub fn Crossings.add_road(edit self, pieces: [Piece], line: Centerline, country:
   }
 }
 
-fn bands_of(stroke: Stroke) -> List<Band> {
-  radius: F32 = if stroke.kind == :bridge { 0.5 } else { 0.25 }
-  line = Band { from: stroke.from, to: stroke.to, radius }
-  tower = Band { from: stroke.coil_center(), to: stroke.coil_center(), radius: tower_radius }
-  if stroke.kind == :spiral { [line, tower] } else { [line] }
+fn bands_of(segment: Segment) -> List<Band> {
+  radius: F32 = if segment.kind == :bridge { 0.5 } else { 0.25 }
+  line = Band { from: segment.from, to: segment.to, radius }
+  tower = Band { from: segment.coil_center(), to: segment.coil_center(), radius: tower_radius }
+  if segment.kind == :spiral { [line, tower] } else { [line] }
 }
 
 fn Crossings.add_leg(edit self, piece: Piece, bands: [Band], country: Land) {

@@ -6,19 +6,19 @@ import ../rules/network { Network }
 const most_strokes = 20
 
 // The land as a stroke found it, and as it left it.
-pub data Change { before: Land, after: ProofOnly<Land> }
+pub data Stroke { before: Land, after: ProofOnly<Land> }
 
 // `strokes` has the oldest first. `began` is the land from before a stroke that isn't listed yet,
 // because the brush may add to it.
-pub type History { strokes: List<Change> = [], began: Land? = none }
+pub type History { strokes: List<Stroke> = [], began: Land? = none }
   claim @strokes.size <= most_strokes
 
 pub fn History.new() -> History { History {} }
 
 // The stroke that an undo would take back, if the land is now like this.
-pub spec fn History.latest(self, land: Land) -> Change? {
+pub spec fn History.latest(self, land: Land) -> Stroke? {
   if @began is some(before) and before != land {
-    Change { before, after: proof_only(land) }
+    Stroke { before, after: proof_only(land) }
   } else {
     @strokes.last()
   }
@@ -51,7 +51,7 @@ pub fn History.close_stroke(edit self, land: Land) {
   before = @began.take() else return
   if before == land { return }
   if @strokes.size == most_strokes { _ = @strokes.remove(0) }
-  @strokes.push(Change { before, after: proof_only(land) })
+  @strokes.push(Stroke { before, after: proof_only(land) })
 }
 
 pub fn History.has_a_stroke(self, land: Land) -> Bool {
