@@ -162,12 +162,12 @@ test "of several tabs that change the map in the same frame, just one goes on ke
 test "a tab that never heard of another's change doesn't write over it, and warns while comparing" {
   set_time_limit(8m)
   tab = open_map()
-  theirs = SavedMap.of(World(5), false)
-  tab.store(:local, "map", theirs.text(), is_heard: false)
+  unheard_of = SavedMap.of(World(5), false)
+  tab.store(:local, "map", unheard_of.text(), is_heard: false)
   for farm in the_six[..2] { press(tab, farm) }
   wait(200ms)
   compare(tab)
-  expect warnings(tab) == [overtaken] and kept(tab) == theirs
+  expect warnings(tab) == [overtaken] and kept(tab) == unheard_of
 }
 
 test "with storage full, the page warns at the next farm, until there's room to keep it again" {

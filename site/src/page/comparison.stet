@@ -55,7 +55,7 @@ pub view Comparison(ours: Report, theirs: Report) {
       name={farm => farm.name}
       label="Farms in the other order"
       flow={:across}
-      on.move={session.send(:move_rival_farm(value.from.index, value.to.index))}
+      on.move={session.send(:move_their_farm(value.from.index, value.to.index))}
     >
       view row(farm) { {farm.name} }
     </Sortable>

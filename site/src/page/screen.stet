@@ -17,7 +17,7 @@ pub table Side | title: Str {
 pub var has_gpu: Bool? = none
 pub var shown = Viewport {}
 var canvases = Map<Side, HTMLCanvasElement>()
-var kept: Backdrop? = none
+var backdrop: Backdrop? = none
 
 // A browser may take its GPU away, as after a long sleep, and then have none for a while.
 task find_gpu {
@@ -25,7 +25,7 @@ task find_gpu {
     @has_gpu = await gpu.start()
     if @has_gpu == true {
       await gpu.lost()
-      (@has_gpu, @kept) = (none, none)
+      (@has_gpu, @backdrop) = (none, none)
     }
 
     await sleep(2s)
@@ -50,13 +50,13 @@ pub fn draw(scene: World) {
   if @has_gpu != true { return }
 
   graphics.resize_to_display(element)
-  var scenery = @kept.take() else Backdrop(scene.map.county.roads.land)
+  var scenery = @backdrop.take() else Backdrop(scene.map.county.roads.land)
   draw_map(element, scene.map, @shown.camera(), edit scenery)
-  if scene.rival is some(other) and @canvases.get(:theirs) is some(second) {
+  if scene.theirs is some(other) and @canvases.get(:theirs) is some(second) {
     if second.width != element.width { second.width = element.width }
     if second.height != element.height { second.height = element.height }
     draw_map(second, other, @shown.camera(), edit scenery)
   }
 
-  @kept = scenery
+  @backdrop = scenery
 }

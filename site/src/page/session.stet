@@ -26,7 +26,7 @@ pub type Command =
   | new_country(seed: Size)
   | open(scene: World, settlers_may_come: Bool)
   | compare(order: Order, seed: Size)
-  | move_rival_farm(from: Size, to: Size)
+  | move_their_farm(from: Size, to: Size)
   | stop_comparing
   | save_picture
 
@@ -135,7 +135,7 @@ fn obey(edit scene: World, command: Command) {
       @settlers_may_come = false
       scene.compare(order, seed)
     }
-    :move_rival_farm(from, to) => scene.move_rival_farm(from, to)
+    :move_their_farm(from, to) => scene.move_their_farm(from, to)
     :stop_comparing => scene.stop_comparing()
     :save_picture => printing.save_picture(scene.map.once_settled(), names.town_name(scene.seed))
   }
@@ -153,7 +153,7 @@ table explain(refusal: Refusal) -> Str {
 
 // The views are only disturbed when there's something new.
 fn publish(scene: World) {
-  (first, second) = (Report.of(scene.map), scene.rival.map(other => Report.of(other)))
+  (first, second) = (Report.of(scene.map), scene.theirs.map(other => Report.of(other)))
   if @ours != first or @theirs != second { @lettered_for = none }
   if @ours != first { @ours = first }
   if @theirs != second { @theirs = second }
@@ -168,6 +168,6 @@ fn letter(scene: World) {
   if @lettered_for == em { return }
 
   @lettered_for = em
-  @labels[:ours] = set_labels(scene.map, @town_name, scene.rival is not none, em)
-  if scene.rival is some(other) { @labels[:theirs] = set_labels(other, @town_name, true, em) }
+  @labels[:ours] = set_labels(scene.map, @town_name, scene.theirs is not none, em)
+  if scene.theirs is some(other) { @labels[:theirs] = set_labels(other, @town_name, true, em) }
 }

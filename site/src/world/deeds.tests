@@ -64,7 +64,7 @@ pub fn Setting.play(self, edit scene: World, deed: Deed) {
       scene.undo()
     }
     :compare(order, seed) => scene.compare(order, seed)
-    :move(from, to) => scene.move_rival_farm(Int(from) % count, Int(to) % count)
+    :move(from, to) => scene.move_their_farm(Int(from) % count, Int(to) % count)
     :stop_comparing => scene.stop_comparing()
     :wait(frames) => for _ in 0..frames { scene.step(@frame) }
     :settle => finish(edit scene)

@@ -83,7 +83,7 @@ test "whatever came between, an undo puts back just the pegs that its stroke mov
   set_time_limit(240s)
   var scene = plain(12, 8), moved = List<List<(Peg, Int)>>()
   for deed in history[..] + [Deed.stop_comparing, :undo, :undo] {
-    (before, was_comparing) = (copy scene.map.county, scene.rival is not none)
+    (before, was_comparing) = (copy scene.map.county, scene.theirs is not none)
     Setting { width: 12, depth: 8 }.play(edit scene, deed)
     if deed is :drag(_, _, _) {
       var pegs = List<(Peg, Int)>()
@@ -108,6 +108,6 @@ test "whatever came between, an undo puts back just the pegs that its stroke mov
     }
 
     finish(edit scene)
-    expect scene.can_undo() == (scene.rival is none and not moved.is_empty())
+    expect scene.can_undo() == (scene.theirs is none and not moved.is_empty())
   }
 }

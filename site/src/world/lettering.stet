@@ -44,7 +44,7 @@ pub fn labels_for(
   ]
   for k, farm in facts.farms {
     name = Line { face: :farm, text: if is_numbered { "{k + 1}. {farm.name}" } else { farm.name } }
-    refusal = Line { face: :refusal, text: farm.verdict }
+    refusal = Line { face: :refusal, text: farm.cell }
     wanted.push(
       (if farm.is_refused { [name, refusal] } else { [name] }, place_of(farm.peg), farm_clearance)
     )

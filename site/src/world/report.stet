@@ -6,8 +6,8 @@ import ../rules/route { price_of }
 import ./places { place_of }
 import ./sheet { Sheet }
 
-// `verdict` is the price of the farm's road, or else why it has none.
-pub data FarmReport { name: Text, peg: Peg, verdict: Text, is_refused: Bool }
+// `cell` is what the ledger shows: the price of the farm's road, or else why it has none.
+pub data FarmReport { name: Text, peg: Peg, cell: Text, is_refused: Bool }
 
 pub data Outlay { kind: Kind, meters: Int, crowns: Int }
 
@@ -25,10 +25,10 @@ pub data Report {
 // The row is about this farm, and gives the sum of its road's pieces, or what it's short of.
 pub spec fn FarmReport.is_true_of(self, farm: Farm) -> Bool {
   @name == farm.name and @peg == farm.peg and match farm.answer {
-    :waiting | :reopened => not @is_refused and @verdict == "waiting"
-    :served(road) => not @is_refused and @verdict == road.price().with_commas()
-    :short(_, missing) => @is_refused and @verdict == "{missing.with_commas()} short"
-    :cut_off => @is_refused and @verdict == "no route"
+    :waiting | :reopened => not @is_refused and @cell == "waiting"
+    :served(road) => not @is_refused and @cell == road.price().with_commas()
+    :short(_, missing) => @is_refused and @cell == "{missing.with_commas()} short"
+    :cut_off => @is_refused and @cell == "no route"
   }
 }
 
@@ -54,7 +54,7 @@ pub fn Report.of(map: Sheet) -> Report {
     farms: shire.farms.map(farm => FarmReport {
       name: farm.name,
       peg: farm.peg,
-      verdict: verdict(farm),
+      cell: cell_for(farm),
       is_refused: farm.is_refused(),
     }),
     news: news(map),
@@ -93,7 +93,7 @@ fn outlay(built: [Piece], kind: Kind) -> Outlay {
   }
 }
 
-fn verdict(farm: Farm) -> Text {
+fn cell_for(farm: Farm) -> Text {
   match farm.answer {
     :waiting | :reopened => "waiting"
     :served(road) => road.price().with_commas()

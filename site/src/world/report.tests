@@ -23,8 +23,8 @@ test "a report says what was bought" {
 test "a report says why a farm has no road" {
   expect report_on_farm_at(10, 500).news
     == "The road to Far End would cost 580 crowns, which is 80 more than is left."
-  expect report_on_farm_at(10, 500).farms[0].verdict == "80 short"
-  expect report_on_farm_at(20, 500).farms[0].verdict == "no route"
+  expect report_on_farm_at(10, 500).farms[0].cell == "80 short"
+  expect report_on_farm_at(20, 500).farms[0].cell == "no route"
 }
 
 // The pillar is 85 m high, which takes three strides and nine loops, and a plain is all round it.

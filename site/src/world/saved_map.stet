@@ -97,7 +97,7 @@ pub fn SavedMap.read(text: Str) -> SavedMap {
 
 // The roads come back finished, and the farms that have none are still to be surveyed.
 pub fn SavedMap.open(self) -> World {
-  claim if succeeds { @describes(result) and result.rival is none }
+  claim if succeeds { @describes(result) and result.theirs is none }
   claim if succeeds {
     @land.is_dry(@town) and @budget >= 50_000 and (@budget - 50_000) % 5000 == 0
   }

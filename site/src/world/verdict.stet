@@ -49,10 +49,10 @@ fn served_only_by(one: County, other: County) -> List<Text> {
 pub data Findings { spent_afresh: Int, by_history: Difference, by_order: Difference }
 
 pub fn Findings.of(scene: World) -> Findings? {
-  claim (result is none) == (scene.rival is none or scene.is_busy())
+  claim (result is none) == (scene.theirs is none or scene.is_busy())
   claim if result is some(found) {
     scene.afresh is some(afresh)
-      and scene.rival is some(other)
+      and scene.theirs is some(other)
       and (every farm in afresh.farms { farm.is_answered() })
       and (every farm in other.county.farms { farm.is_answered() })
       and (every farm in scene.map.county.farms { farm.is_answered() })
@@ -63,7 +63,7 @@ pub fn Findings.of(scene: World) -> Findings? {
 
   if scene.is_busy() { return none }
   afresh = try scene.afresh
-  other = try scene.rival
+  other = try scene.theirs
   Findings {
     spent_afresh: afresh.spent,
     by_history: Difference.between(scene.map.county, afresh),

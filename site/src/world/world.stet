@@ -20,23 +20,23 @@ pub const least_solitude = 3
 
 pub type Refusal = off_the_map | in_the_lake | too_close
 
-// The second map is made this many times as fast as the first.
-const rival_haste = 3
+// The other map is made this many times as fast as the first.
+const their_haste = 3
 
-// `rival` is the map that the same farms would have made in another order. It's judged against
+// `theirs` is the other map, which the same farms make in another order. It's judged against
 // `afresh`, which is the person's own order built on the same terms, and is never drawn.
 pub type World {
   pub readonly seed: Size,
   pub readonly map: Sheet,
-  pub readonly rival: Sheet? = none,
+  pub readonly theirs: Sheet? = none,
   pub readonly afresh: County? = none,
   history: History = History(),
 }
-  claim (@rival is none) == (@afresh is none)
+  claim (@theirs is none) == (@afresh is none)
   claim if @afresh is some(own) {
     differ_only_in_order(@map.county, own) and own.sites() == @map.county.sites()
   }
-  claim if @rival is some(other) { differ_only_in_order(@map.county, other.county) }
+  claim if @theirs is some(other) { differ_only_in_order(@map.county, other.county) }
   // No two farms share a peg, which is how the ledger pairs them up.
   claim @map.county.sites().all_distinct(site => site.1)
   claim @history.leads_to(@map.county.roads)
@@ -47,13 +47,13 @@ pub type World {
   claim every method except [grant] { @map.county.budget == old @map.county.budget }
   claim every method except [step] { @map.county.roads.pieces == old @map.county.roads.pieces }
   claim every method except [step, dab, undo] { @map.county.roads == old @map.county.roads }
-  // The rival's roads and farms are permanent too, until it starts again.
-  claim every method except [compare, move_rival_farm, grant] {
-    if @rival is some(now) { old @rival is some(was) and now.county.follows(was.county) }
+  // The other map's roads and farms are permanent too, until it starts again.
+  claim every method except [compare, move_their_farm, grant] {
+    if @theirs is some(now) { old @theirs is some(was) and now.county.follows(was.county) }
   }
   // Both orders have had today's land and all of today's money since before their first answers.
   claim every method {
-    if @rival is some(now) { keeps_its_terms(old @rival?.county, now.county) }
+    if @theirs is some(now) { keeps_its_terms(old @theirs?.county, now.county) }
   }
   claim every method {
     if @afresh is some(now) { keeps_its_terms(old @afresh, now) }
@@ -73,10 +73,10 @@ pub fn World.restored(seed: Size, take map: Sheet) -> World {
 fn World.land(self) -> read Land { @map.county.roads.land }
 
 pub fn World.is_busy(self) -> Bool {
-  @map.is_busy() or @rival?.is_busy() == true or @afresh?.next_farm() is not none
+  @map.is_busy() or @theirs?.is_busy() == true or @afresh?.next_farm() is not none
 }
 
-fn World.shows_a_survey(self) -> Bool { @map.is_surveying() or @rival?.is_surveying() == true }
+fn World.shows_a_survey(self) -> Bool { @map.is_surveying() or @theirs?.is_surveying() == true }
 
 pub fn World.step(edit self, seconds: F32) {
   claim @land() == old @land()
@@ -84,7 +84,7 @@ pub fn World.step(edit self, seconds: F32) {
     @map.county == old @map.county
   } else {
     @map.has_got_on(old @map)
-      and if old @rival is some(was) { @rival is some(now) and now.has_got_on(was) }
+      and if old @theirs is some(was) { @theirs is some(now) and now.has_got_on(was) }
   }
 
   claim if not @history.is_in_a_stroke()
@@ -97,7 +97,7 @@ pub fn World.step(edit self, seconds: F32) {
   if @history.is_in_a_stroke() { return @map.pass_time(seconds) }
 
   @map.step(seconds)
-  if edit @rival is some(other) { other.step(seconds, haste: rival_haste) }
+  if edit @theirs is some(other) { other.step(seconds, haste: their_haste) }
 
   // The survey that nobody sees waits for a lull, so that it doesn't slow the frames of the others.
   if not @shows_a_survey() and edit @afresh is some(own) {
@@ -113,7 +113,7 @@ pub fn World.begin_stroke(edit self) {
 
 // Sculpts as much as the brush does in this long. Time itself only passes in `step`.
 pub fn World.dab(edit self, held: Brush, seconds: F32) {
-  // The two maps share their land, and the rival's roads wouldn't suit the new shape.
+  // The two maps share their land, and the other's roads wouldn't suit the new shape.
   @stop_comparing()
   @history.open_stroke(@land())
   @map.sculpt(held, seconds)
@@ -121,14 +121,14 @@ pub fn World.dab(edit self, held: Brush, seconds: F32) {
 
 pub fn World.end_stroke(edit self) { @history.close_stroke(@land()) }
 
-pub fn World.can_undo(self) -> Bool { @rival is none and @history.has_a_stroke(@land()) }
+pub fn World.can_undo(self) -> Bool { @theirs is none and @history.has_a_stroke(@land()) }
 
 // Takes back the latest stroke, except under any road that has been bought since.
 pub fn World.undo(edit self) {
   spec was = old @map.county
   spec latest = (old @history).latest(old @land())
-  claim if old @rival is not none or latest is none { identical(self, old self) }
-  claim if old @rival is none and latest is some(stroke) {
+  claim if old @theirs is not none or latest is none { identical(self, old self) }
+  claim if old @theirs is none and latest is some(stroke) {
     not @map.is_blank()
       and @map.county.farms == was.farms.map(farm => farm.reconsidered())
       and every peg: Peg {
@@ -158,7 +158,7 @@ pub fn sculpt_and_undo(edit scene: World, frames: [(Brush?, F32)]) {
     invariant scene.map.county.roads.pieces == old scene.map.county.roads.pieces
     invariant scene.history.is_in_a_stroke()
     invariant scene.history.land_before(scene.land()) == before
-    invariant scene.rival is none or scene.land() == before
+    invariant scene.theirs is none or scene.land() == before
 
     if held is some(tool) { scene.dab(tool, seconds) }
     scene.step(seconds)
@@ -172,40 +172,40 @@ pub fn sculpt_and_undo(edit scene: World, frames: [(Brush?, F32)]) {
 
 pub fn World.compare(edit self, order: Order, shuffle_seed: Size) {
   claim identical(@map, old @map)
-  claim @rival?.county == replay(@map.county, order.arrange(@map.county, shuffle_seed))
+  claim @theirs?.county == replay(@map.county, order.arrange(@map.county, shuffle_seed))
 
-  @rival = Sheet(replay(@map.county, order.arrange(@map.county, shuffle_seed)))
+  @theirs = Sheet(replay(@map.county, order.arrange(@map.county, shuffle_seed)))
   if @afresh is none { @afresh = start_again(@map.county) }
 }
 
-// Starts the rival again, with one of its farms at another place in the order.
-pub fn World.move_rival_farm(edit self, from: Size, to: Size) {
+// Starts the other map again, with one of its farms at another place in the order.
+pub fn World.move_their_farm(edit self, from: Size, to: Size) {
   claim identical(@map, old @map)
-  claim if old @rival is some(was) {
-    @rival is some(now)
+  claim if old @theirs is some(was) {
+    @theirs is some(now)
       and now.county.sites()[to] == was.county.sites()[from]
       and now.county.sites().without(to) == was.county.sites().without(from)
   }
 
-  other = @rival else return
+  other = @theirs else return
   var positions = first_to_last(other.county)
   positions.insert(to, positions.remove(from))
-  @rival = Sheet(replay(other.county, positions))
+  @theirs = Sheet(replay(other.county, positions))
 }
 
 pub fn World.stop_comparing(edit self) {
   claim identical(@map, old @map)
 
-  (@rival, @afresh) = (none, none)
+  (@theirs, @afresh) = (none, none)
 }
 
 // Both orders start again, so that they have all the money from the start.
 pub fn World.grant(edit self) {
   claim @map.county.budget == old @map.county.budget + grant_size
-  claim @rival?.county.sites() == old @rival?.county.sites()
+  claim @theirs?.county.sites() == old @theirs?.county.sites()
 
   @map.grant(grant_size)
-  if edit @rival is some(other) {
+  if edit @theirs is some(other) {
     other.grant(grant_size)
     other = Sheet(start_again(other.county))
     @afresh = start_again(@map.county)
@@ -241,6 +241,6 @@ fn World.add_farm(edit self, peg: Peg) {
 
   name = farm_name(@seed, @map.county.farms.size)
   @map.add_farm(name, peg)
-  if edit @rival is some(other) { other.add_farm(name, peg) }
+  if edit @theirs is some(other) { other.add_farm(name, peg) }
   if edit @afresh is some(own) { own.add_farm(name, peg) }
 }

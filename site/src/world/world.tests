@@ -12,8 +12,8 @@ fn three_farms() -> World {
   scene
 }
 
-fn rival_columns(scene: World) -> List<Int> {
-  scene.rival?.county.farms.map(farm => Int(farm.peg.x)) else []
+fn their_columns(scene: World) -> List<Int> {
+  scene.theirs?.county.farms.map(farm => Int(farm.peg.x)) else []
 }
 
 test "each order arranges the farms as it says" {
@@ -24,9 +24,9 @@ test "each order arranges the farms as it says" {
     (Order.highest_first, [9, 5, 15]),
   )
   scene.compare(order, 0)
-  expect rival_columns(scene) == columns
+  expect their_columns(scene) == columns
   scene.compare(:shuffled, 1)
-  expect rival_columns(scene).sorted() == [5, 9, 15]
+  expect their_columns(scene).sorted() == [5, 9, 15]
 }
 
 test "another order builds other roads, and the same order builds the same ones" {
@@ -34,12 +34,12 @@ test "another order builds other roads, and the same order builds the same ones"
   ours = copy scene.map.county.roads
   scene.compare(:reversed, 0)
   finish(edit scene)
-  expect scene.map.county.roads == ours and scene.rival?.county.spent != scene.map.county.spent
+  expect scene.map.county.roads == ours and scene.theirs?.county.spent != scene.map.county.spent
 
-  scene.move_rival_farm(2, 0)
-  scene.move_rival_farm(1, 2)
+  scene.move_their_farm(2, 0)
+  scene.move_their_farm(1, 2)
   finish(edit scene)
-  expect scene.rival?.county.roads == ours
+  expect scene.theirs?.county.roads == ours
 }
 
 test "a new farm and a grant go to both maps, and sculpting ends the comparison" {
@@ -47,19 +47,19 @@ test "a new farm and a grant go to both maps, and sculpting ends the comparison"
   scene.compare(:reversed, 0)
   scene.place_farm(vec2(13, 5))
   scene.grant()
-  expect rival_columns(scene) == [5, 15, 9, 13] and scene.rival?.county.budget == 6000
+  expect their_columns(scene) == [5, 15, 9, 13] and scene.theirs?.county.budget == 6000
   stroke(edit scene, :raise, [vec2(9, 4)])
-  expect scene.rival is none and scene.afresh is none
+  expect scene.theirs is none and scene.afresh is none
 }
 
 test "a grant starts the other map again in the order that it has, and leaves mine standing" {
   var scene = three_farms()
   ours = copy scene.map.county.roads
   scene.compare(:reversed, 0)
-  scene.move_rival_farm(0, 1)
+  scene.move_their_farm(0, 1)
   finish(edit scene)
   scene.grant()
-  expect rival_columns(scene) == [15, 5, 9] and scene.rival?.county.spent == 0
+  expect their_columns(scene) == [15, 5, 9] and scene.theirs?.county.spent == 0
   expect scene.map.county.roads == ours and Findings.of(scene) is none
 }
 
@@ -108,22 +108,22 @@ test "whatever a person does, both maps come to rest, and their ledgers add up" 
 ) {
   set_time_limit(240s)
   scene = after(history)
-  rows = ledger.entries(Report.of(scene.map), scene.rival.map(other => Report.of(other)))
+  rows = ledger.entries(Report.of(scene.map), scene.theirs.map(other => Report.of(other)))
   expect rows.all(row => row.ours != "waiting" and row.theirs != "waiting")
-  expect rows.all(row => row.theirs.is_empty() == (scene.rival is none))
+  expect rows.all(row => row.theirs.is_empty() == (scene.theirs is none))
   expect rows.sum(row => crowns_in(row.ours)) == scene.map.county.spent
-  expect rows.sum(row => crowns_in(row.theirs)) == (scene.rival?.county.spent else 0)
+  expect rows.sum(row => crowns_in(row.theirs)) == (scene.theirs?.county.spent else 0)
 }
 
 fn verdict_on(scene: World) -> Text {
   Findings.of(scene)?.verdict() else panic("there's no verdict")
 }
 
-// Drags the rival's farms into the order that another county has them in.
+// Drags the other map's farms into the order that another county has them in.
 fn arrange_as(edit scene: World, model: County) {
   for to, farm in model.farms {
-    from = scene.rival?.county.farms.find_where(other => other.peg == farm.peg)
-    scene.move_rival_farm(from else panic("the farm is in both"), to)
+    from = scene.theirs?.county.farms.find_where(other => other.peg == farm.peg)
+    scene.move_their_farm(from else panic("the farm is in both"), to)
   }
 
   finish(edit scene)
@@ -142,12 +142,12 @@ test "the verdict is the same as in a world with no past, and my own order costs
 ) {
   set_time_limit(240s)
   var scene = after([Deed.wait(40)] + before + [Deed.compare(:reversed, 0)] + during)
-  if scene.rival is none { scene.compare(:reversed, 0) }
+  if scene.theirs is none { scene.compare(:reversed, 0) }
   finish(edit scene)
 
   var fresh = without_a_past(scene.map.county)
   fresh.compare(:reversed, 0)
-  arrange_as(edit fresh, scene.rival?.county else panic("there's one map"))
+  arrange_as(edit fresh, scene.theirs?.county else panic("there's one map"))
   expect verdict_on(scene) == verdict_on(fresh)
 
   arrange_as(edit scene, fresh.map.county)
