@@ -5,12 +5,14 @@ import test_tabs { BrowserTab, css, wait }
 import ./rules/grid { Peg }
 import ./rules/land { Land }
 import ./support/landmarks { in_the_lake }
-import ./support/looking { color_of, draw, our_map, while_drawing }
+import ./support/looking { color_of, draw, our_map, pixel_of, while_drawing }
 import ./support/opening { open_map, reload }
 import ./support/panel { await_answers, cells, money, news, prices }
 import ./support/playing {
   aim_at, choose_file, heights, kept, place, press, sculpt, undo, while_pressing,
 }
+import ./world/saved_map { SavedMap }
+import ./world/world { World }
 
 with test_tabs
 
@@ -166,6 +168,25 @@ test "a reload, an opened map and a new country have nothing to undo" {
     wait(200ms)
     expect tab.is_disabled("Undo")
   }
+}
+
+test "a stroke that's held while a map is opened goes on in that map, and can be undone there" {
+  set_time_limit(8m)
+  tab = open_map()
+  other = SavedMap.of(World(5), false)
+  tab.click("Raise")
+  (x, y) = pixel_of(tab, far_from_roads)
+  tab.finger_down(our_map, x, y)
+  wait(500ms)
+  choose_file(tab, other.text())
+  tab.press_in("Leave", "enter")
+  wait(500ms)
+  expect kept(tab).seed == other.seed and tab.is_disabled("Undo")
+
+  tab.finger_up()
+  expect heights(tab) != other.land
+  undo(tab)
+  expect heights(tab) == other.land and tab.is_disabled("Undo")
 }
 
 test "a drag that goes over the panel and comes back is one stroke, and can't be undone midway" {

@@ -68,7 +68,7 @@ fn held_brush() -> Brush? {
   if @is_sculpting { Brush { at: try @aim, effect: try @tool.effect } } else { none }
 }
 
-pub live can_undo = session.can_undo and not @is_sculpting
+pub live can_undo = session.has_a_stroke_to_undo and not @is_sculpting
 
 // ## The pointer
 

@@ -36,7 +36,7 @@ pub var findings: Findings? = none
 pub var labels = Map<Side, List<Label>>()
 pub var town_name = ""
 pub var settlers_may_come = true
-pub var can_undo = false
+pub var has_a_stroke_to_undo = false
 var inbox: List<Command> = []
 
 // The size of type that the labels were placed for, or none if they have to be placed again.
@@ -142,6 +142,8 @@ fn obey(edit scene: World, command: Command) {
 }
 
 fn move_to(edit scene: World, take other: World) {
+  // The brush may still be held, and then its stroke goes on in the new country.
+  if scene.is_in_a_stroke() { other.begin_stroke() }
   (scene, @latest, @lettered_for) = (other, none, none)
 }
 
@@ -160,7 +162,7 @@ fn publish(scene: World) {
   found = Findings.of(scene)
   if @findings != found { @findings = found }
   @town_name = names.town_name(scene.seed)
-  @can_undo = scene.can_undo()
+  @has_a_stroke_to_undo = scene.has_a_stroke_to_undo()
 }
 
 fn letter(scene: World) {

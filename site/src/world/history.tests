@@ -1,4 +1,5 @@
 import shading { vec2 }
+import ../country/brush { Brush }
 import ../rules/county { County }
 import ../rules/footprint { pegs_under }
 import ../rules/grid { Peg }
@@ -31,6 +32,21 @@ test "the last 20 strokes are undone, latest first, and a press that changed not
   expect not scene.can_undo()
   scene.undo()
   expect land_of(scene) == lands[3]
+}
+
+test "a stroke can't be undone until it ends, and nor can the one before it" {
+  var scene = plain(20, 20)
+  stroke(edit scene, :raise, [vec2(10, 10)])
+  one_hill = land_of(scene)
+  scene.begin_stroke()
+  scene.dab(Brush { at: vec2(15, 10), effect: :raise }, 0.05)
+  two_hills = land_of(scene)
+  scene.undo()
+  expect land_of(scene) == two_hills and two_hills != one_hill and not scene.can_undo()
+
+  scene.end_stroke()
+  scene.undo()
+  expect land_of(scene) == one_hill
 }
 
 test "smoothing a plain leaves nothing to undo" {

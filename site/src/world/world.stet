@@ -41,7 +41,11 @@ pub type World {
   claim @map.county.sites().all_distinct(site => site.1)
   claim @history.leads_to(@map.county.roads)
   // Farms, grants, roads and comparisons leave the strokes to be undone.
-  claim every method except [begin_stroke, dab, end_stroke, undo] { @history == old @history }
+  claim every method except [begin_stroke, end_stroke, undo] { @history == old @history }
+  // A stroke has one way to begin, and one way to end.
+  claim every method except [begin_stroke, end_stroke] {
+    @is_in_a_stroke() == old @is_in_a_stroke()
+  }
   // No method can put another map in this one's place.
   claim every method { @map.county.follows(old @map.county) }
   claim every method except [grant] { @map.county.budget == old @map.county.budget }
@@ -80,21 +84,19 @@ fn World.shows_a_survey(self) -> Bool { @map.is_surveying() or @theirs?.is_surve
 
 pub fn World.step(edit self, seconds: F32) {
   claim @land() == old @land()
-  claim if @history.is_in_a_stroke() {
+  claim if @is_in_a_stroke() {
     @map.county == old @map.county
   } else {
     @map.has_got_on(old @map)
       and if old @theirs is some(was) { @theirs is some(now) and now.has_got_on(was) }
   }
 
-  claim if not @history.is_in_a_stroke()
-      and old @afresh is some(was)
-      and was.next_farm() is not none {
+  claim if not @is_in_a_stroke() and old @afresh is some(was) and was.next_farm() is not none {
     @shows_a_survey() or @afresh is some(now) and now.work_left() < was.work_left()
   }
 
   // A road would hold its ground as the stroke has left it so far, where no undo could move it.
-  if @history.is_in_a_stroke() { return @map.pass_time(seconds) }
+  if @is_in_a_stroke() { return @map.pass_time(seconds) }
 
   @map.step(seconds)
   if edit @theirs is some(other) { other.step(seconds, haste: their_haste) }
@@ -105,30 +107,45 @@ pub fn World.step(edit self, seconds: F32) {
   }
 }
 
-// Nothing is surveyed from now until the stroke ends, whether or not the brush is on the land.
+// A stroke is one `begin_stroke`, any number of dabs, and one `end_stroke`. Nothing is surveyed or
+// undone in between, whether or not the brush is on the land.
+pub fn World.is_in_a_stroke(self) -> Bool { @history.is_in_a_stroke() }
+
 pub fn World.begin_stroke(edit self) {
-  @history.close_stroke(@land())
-  @history.open_stroke(@land())
+  require not @is_in_a_stroke()
+
+  @history.begin_stroke(@land())
 }
 
 // Sculpts as much as the brush does in this long. Time itself only passes in `step`.
 pub fn World.dab(edit self, held: Brush, seconds: F32) {
+  require @is_in_a_stroke()
+
   // The two maps share their land, and the other's roads wouldn't suit the new shape.
   @stop_comparing()
-  @history.open_stroke(@land())
   @map.sculpt(held, seconds)
 }
 
-pub fn World.end_stroke(edit self) { @history.close_stroke(@land()) }
+pub fn World.end_stroke(edit self) {
+  require @is_in_a_stroke()
 
-pub fn World.can_undo(self) -> Bool { @theirs is none and @history.has_a_stroke(@land()) }
+  @history.end_stroke(@land())
+}
+
+// This is true during a stroke too, if there would be one as soon as it ended.
+pub fn World.has_a_stroke_to_undo(self) -> Bool {
+  @theirs is none and @history.has_a_stroke(@land())
+}
+
+pub fn World.can_undo(self) -> Bool { @has_a_stroke_to_undo() and not @is_in_a_stroke() }
 
 // Takes back the latest stroke, except under any road that has been bought since.
 pub fn World.undo(edit self) {
   spec was = old @map.county
-  spec latest = (old @history).latest(old @land())
-  claim if old @theirs is not none or latest is none { identical(self, old self) }
-  claim if old @theirs is none and latest is some(stroke) {
+  spec latest = (old @history).latest()
+  spec is_barred = old @theirs is not none or old @is_in_a_stroke()
+  claim if is_barred or latest is none { identical(self, old self) }
+  claim if not is_barred and latest is some(stroke) {
     not @map.is_blank()
       and @map.county.farms == was.farms.map(farm => farm.reconsidered())
       and every peg: Peg {
@@ -143,12 +160,13 @@ pub fn World.undo(edit self) {
       or latest is some(stroke) and stroke.before.height(peg) != stroke.after.height(peg)
   }
 
-  if @can_undo() { @map.reshape(@history.take_back(@land())) }
+  if @can_undo() { @map.reshape(@history.take_back()) }
 }
 
 // Undoing a stroke as soon as it ends gives back exactly the land from before it. The page makes
 // the same calls, and has no brush for a frame when the pointer is off the map.
 pub fn sculpt_and_undo(edit scene: World, frames: [(Brush?, F32)]) {
+  require not scene.is_in_a_stroke()
   claim scene.land() == old scene.land()
 
   scene.begin_stroke()
@@ -156,7 +174,7 @@ pub fn sculpt_and_undo(edit scene: World, frames: [(Brush?, F32)]) {
   for (held, seconds) in frames {
     invariant scene.map.county.follows(old scene.map.county)
     invariant scene.map.county.roads.pieces == old scene.map.county.roads.pieces
-    invariant scene.history.is_in_a_stroke()
+    invariant scene.is_in_a_stroke()
     invariant scene.history.land_before(scene.land()) == before
     invariant scene.theirs is none or scene.land() == before
 
