@@ -9,27 +9,30 @@ import ../world/places { place_of }
 pub const brush_radius = 13
 const decimeters_per_second = 420
 
-// The brush rounds heights in the same way again after this many dabs.
-pub const dabs_per_round = 144
+// The brush has this many ways to round heights, and takes them in turn.
+pub const rounding_count = 144
+pub type Rounding = Int where 0 <= it < rounding_count
+
+pub fn next_rounding(rounding: Rounding) -> Rounding { (rounding + 1) % rounding_count }
 
 pub type Effect = raise | lower | smooth
 pub data Brush { at: Vec2, effect: Effect }
 
-// The land as the brush leaves it after so many seconds. `dab` counts the calls so far.
-pub fn Brush.sculpt(self, roads: Network, seconds: F32, dab: Size) -> Land {
+// The land as the brush leaves it after so many seconds.
+pub fn Brush.sculpt(self, roads: Network, seconds: F32, rounding: Rounding) -> Land {
   fixed = fixed_places(roads).filter(place => (place - @at).length() < brush_radius + 5)
 
   // Heights are whole numbers, and one frame's change is often less than one. Rounding at a point
   // that varies lets those changes add up, and steps of the golden ratio spread those points
   // evenly.
-  rounding = (F32(dab % dabs_per_round * 89 % dabs_per_round) + 0.5) / dabs_per_round
+  bias = (F32(rounding * 89 % rounding_count) + 0.5) / rounding_count
   Land.shaped_by(peg => {
     (place, height) = (place_of(peg), roads.land.height(peg))
     nearness = saturate(1 - (place - @at).length() / brush_radius)
     if nearness == 0 { return height }
 
     change = @rate(roads.land, peg, nearness) * seconds * freedom(place, fixed)
-    height + (change + rounding).floor().to_int_clamped(-999, 999)
+    height + (change + bias).floor().to_int_clamped(-999, 999)
   })
 }
 

@@ -35,5 +35,5 @@ pub fn flat_map_with(roads: [Route]) -> Sheet {
   sites = roads.map(road => (Text("Farm"), road.end().peg))
   bought = List.filled_by(roads.size, k => Purchase { farm: k, route: roads[k] })
   shire = County.restored(Land.shaped_by(_ => 50), market.peg, 50_000, sites, sites.size, bought)
-  Sheet.restored(shire, bought, 0)
+  Sheet.restored(shire, bought)
 }

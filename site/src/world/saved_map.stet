@@ -1,5 +1,6 @@
 // A map as it's kept in the browser, and as it's saved in a file.
 import json { Json }
+import ../country/brush { Rounding, rounding_count }
 import ../country/names { farm_name }
 import ../rules/county { Breach, County, Purchase }
 import ../rules/grid { Peg }
@@ -7,7 +8,7 @@ import ../rules/inspection { Flaw }
 import ../rules/land { Land }
 import ../rules/route
 import ../rules/stations { StationIndex }
-import ./sheet { Dabs, Sheet }
+import ./sheet { Sheet }
 import ./world { World, first_budget, grant_size, least_solitude }
 
 // These keep a forged file from using up the page's memory, or overflowing its sums. A country with
@@ -16,6 +17,14 @@ pub const most_bytes = 20_000_000
 const most_pieces = 15_000
 const most_pieces_in_journeys = 300_000
 const greatest_budget = 1_000_000_000_000
+
+// A file has one number for whether the land was sculpted and for the brush's rounding. It's 0 if
+// the land wasn't, and otherwise it's the rounding, with 144 in place of 0.
+pub type Dabs = Int where 0 <= it <= rounding_count
+
+fn dabs_of(map: Sheet) -> Dabs {
+  if map.is_sculpted and map.rounding == 0 { rounding_count } else { map.rounding }
+}
 
 // The names come from the seed. The first `answered` farms have had an answer, and the roads are in
 // the order that they were bought.
@@ -48,7 +57,8 @@ pub spec fn SavedMap.describes(self, scene: World) -> Bool {
   shire = scene.map.county
   @seed == scene.seed
     and @land == shire.roads.land
-    and @dabs == scene.map.dabs
+    and (@dabs > 0) == scene.map.is_sculpted
+    and @dabs % rounding_count == scene.map.rounding
     and @town == shire.roads.town
     and @budget == shire.budget
     and @farms == shire.farms.map(farm => farm.peg)
@@ -70,7 +80,7 @@ pub fn SavedMap.of(scene: World, settlers_may_come: Bool) -> SavedMap {
     farms: shire.farms.map(farm => farm.peg),
     answered: shire.farms_answered(),
     roads,
-    dabs: scene.map.dabs,
+    dabs: dabs_of(scene.map),
     land: shire.roads.land,
   }
 }
@@ -124,7 +134,8 @@ pub fn SavedMap.open(self) -> World {
     fail Fault.budget_not_granted
   }
 
-  World.restored(@seed, Sheet.restored(shire, @roads, @dabs))
+  map = Sheet.restored(shire, @roads, is_sculpted: @dabs > 0, rounding: @dabs % rounding_count)
+  World.restored(@seed, map)
 }
 
 // So a map that comes back is the one that was kept, except that refusals have to be made again.
@@ -135,7 +146,7 @@ pub proof fn describes_one_map(saved: SavedMap, kept: World, back: World) {
   claim after.roads == before.roads
     and after.budget == before.budget
     and after.spent == before.spent
-  claim back.map.is_blank() == kept.map.is_blank()
+  claim back.map.is_blank() == kept.map.is_blank() and back.map.rounding == kept.map.rounding
   claim after.farms.size == before.farms.size and every k, farm in before.farms {
     after.farms[k].peg == farm.peg
       and after.farms[k].reconsidered().answer == farm.reconsidered().answer

@@ -52,6 +52,17 @@ test "a map is blank when it comes back just if it was blank" {
   expect not reopened(scene).map.is_blank()
 }
 
+test "a file counts dabs and undos together, from 1 to 144 and round again" {
+  var scene = rugged()
+  expect SavedMap.of(scene, false).dabs == 0
+  stroke(edit scene, :raise, List.filled(142, vec2(9, 4)), frame: 0.01)
+  for dabs in [143, 144, 1] {
+    if dabs == 144 { scene.undo() } else { stroke(edit scene, :raise, [vec2(9, 4)]) }
+    expect SavedMap.of(scene, false).text().contains("\"dabs\":{dabs},")
+    expect SavedMap.of(reopened(scene), false).dabs == dabs
+  }
+}
+
 // A map comes back with no comparison and nothing to undo, so those are left out.
 type KeptDeed = Deed
   where it is :farm(_, _) | :corner_farm(_) | :grant | :press(_, _, _) | :wait(_) | :settle

@@ -1,6 +1,6 @@
 // One map as it unfolds in time: the survey spreads, and then the road creeps along its line.
 import shading { Vec2 }
-import ../country/brush { Brush, dabs_per_round }
+import ../country/brush { Brush, Rounding, next_rounding }
 import ../rules/county { County, Purchase }
 import ../rules/farms { Farm }
 import ../rules/grid { Peg }
@@ -58,9 +58,6 @@ pub fn Road.opens(self) -> F32 { @began + @line.length / pegs_built_per_second }
 
 pub fn Road.length_built(self, time: F32) -> F32 { (time - @began) * pegs_built_per_second }
 
-// The brush's dabs are counted from 1 to 144 and round again, so only unsculpted land has none.
-pub type Dabs = Int where 0 <= it <= dabs_per_round
-
 pub type Sheet {
   pub readonly county: County,
   pub readonly roads: List<Road> = [],
@@ -68,7 +65,8 @@ pub type Sheet {
   pub readonly tracery: Tracery = Tracery(),
   pub readonly crossings: Crossings = Crossings(),
   pub readonly last_answered: Size? = none,
-  pub readonly dabs: Dabs = 0,
+  pub readonly is_sculpted: Bool = false,
+  pub readonly rounding: Rounding = 0,
   clock: F64 = 0,
   journeys_through: Map<StationIndex, Int> = Map(),
 }
@@ -92,6 +90,7 @@ pub type Sheet {
   claim every later, road in @roads {
     every earlier in 0..later { @roads[earlier].farm != road.farm }
   }
+  claim @is_sculpted or @rounding == 0
   // No method can put another county in this one's place.
   claim every method { @county.follows(old @county) }
   claim every method except [add_farm] { @county.farms.size == old @county.farms.size }
@@ -112,9 +111,15 @@ pub fn Sheet.new(take shire: County) -> Sheet {
 }
 
 // Every road has been open for a while, so it has its fields and its cart.
-pub fn Sheet.restored(take shire: County, bought: [Purchase], dabs: Dabs) -> Sheet {
+pub fn Sheet.restored(
+  take shire: County,
+  bought: [Purchase],
+  is_sculpted: Bool = false,
+  rounding: Rounding = 0,
+) -> Sheet {
+  proved require is_sculpted or rounding == 0
   proved require shire.has_bought(bought)
-  claim result.county == shire and result.dabs == dabs
+  claim result.county == shire and result.is_sculpted == is_sculpted and result.rounding == rounding
 
   roads = bought.map(purchase => {
     new = Road.of(purchase, shire, 0)
@@ -128,7 +133,7 @@ pub fn Sheet.restored(take shire: County, bought: [Purchase], dabs: Dabs) -> She
   }
 
   proof flat_map_same(roads, road => road.route.pieces, bought, purchase => purchase.route.pieces)
-  Sheet { county: shire, roads, crossings, dabs, journeys_through }
+  Sheet { county: shire, roads, crossings, is_sculpted, rounding, journeys_through }
 }
 
 pub fn Sheet.add_farm(edit self, name: Str, peg: Peg) {
@@ -145,7 +150,7 @@ pub fn Sheet.grant(edit self, crowns: Size) {
 }
 
 // Nothing would be lost by leaving it.
-pub fn Sheet.is_blank(self) -> Bool { @county.farms.is_empty() and @dabs == 0 }
+pub fn Sheet.is_blank(self) -> Bool { @county.farms.is_empty() and not @is_sculpted }
 
 pub fn Sheet.is_building(self) -> Bool { @roads.last() is some(road) and @time < road.opens() }
 
@@ -172,13 +177,14 @@ pub fn Sheet.pass_time(edit self, seconds: F32) {
 }
 
 pub fn Sheet.sculpt(edit self, held: Brush, seconds: F32) {
-  @reshape(held.sculpt(@county.roads, seconds, @dabs))
+  @reshape(held.sculpt(@county.roads, seconds, @rounding))
 }
 
-// An undo counts as a dab too, so the map is never blank again.
+// This is for an undo as well as a dab, so a map is never blank again after either.
 pub fn Sheet.reshape(edit self, take wanted: Land) {
   @county.reshape(wanted)
-  @dabs = @dabs % dabs_per_round + 1
+  @is_sculpted = true
+  @rounding = next_rounding(@rounding)
 }
 
 // Unless a road is being built or there was nothing to do, the farms are nearer to their answers.
