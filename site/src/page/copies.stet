@@ -4,11 +4,12 @@ import widgets/toasts
 import ../world/saved_map { Fault, SavedMap, most_bytes }
 import ../world/world { World }
 import ./controls { may_leave }
+import ./keeping
 import ./screen
 import ./session
 
 fn save_a_copy() {
-  saved = session.saved_map() else return
+  saved = keeping.saved_map() else return
   Files.download(Files.from_bytes("{session.town_name}.json", "application/json", saved.text()))
 }
 

@@ -7,7 +7,6 @@ import ../country/names
 import ../world/lettering { Label }
 import ../world/orders { Order }
 import ../world/report { Report }
-import ../world/saved_map { SavedMap }
 import ../world/verdict { Findings }
 import ../world/world { Refusal, World }
 import ./hand
@@ -30,6 +29,11 @@ pub type Command =
   | stop_comparing
   | save_picture
 
+// Settlers stop coming as soon as the person does something to the map.
+fn Command.stops_the_settlers(self) -> Bool {
+  self is :place_farm(_) | :dab(_, _) | :undo | :compare(_, _)
+}
+
 pub var ours: Report? = none
 pub var theirs: Report? = none
 pub var findings: Findings? = none
@@ -41,9 +45,6 @@ var inbox: List<Command> = []
 
 // The size of type that the labels were placed for, or none if they have to be placed again.
 var lettered_for: F32? = none
-
-// The map as of the last frame. This lets it be kept between frames, which a hidden tab never gets.
-var latest: SavedMap? = none
 
 pub fn send(command: Command) { @inbox.push(command) }
 
@@ -59,37 +60,14 @@ task play {
     // A hidden tab gets no frames, so the gap is limited.
     seconds = F32(min(now - last_frame, 100.0) / 1000.0)
     hand.use_brush(seconds, last_frame)
-    for command in replace(edit @inbox, []) { obey(edit scene, command) }
+    obeyed = obey_inbox(edit scene)
     advance(edit scene, seconds)
     last_frame = now
-    record(scene)
+    keeping.catch_up(scene, obeyed)
     publish(scene)
     screen.draw(scene)
     letter(scene)
   }
-}
-
-// A farm, a road, a grant or an undo is kept before it's shown.
-fn record(scene: World) {
-  has_grown = @latest?.is_abreast_of(scene) != true
-  if has_grown or hand.is_sculpting { @latest = SavedMap.of(scene, @settlers_may_come) }
-  if has_grown { keep() }
-}
-
-// A brush stroke is kept when it ends.
-task keep_between_strokes {
-  run while not hand.is_sculpting
-  restart on @settlers_may_come
-
-  keep()
-}
-
-fn keep() {
-  if saved_map() is some(saved) { keeping.keep(saved) }
-}
-
-pub fn saved_map() -> SavedMap? {
-  SavedMap { ..try @latest, settlers_may_come: @settlers_may_come }
 }
 
 fn advance(edit scene: World, seconds: F32) {
@@ -100,7 +78,19 @@ fn advance(edit scene: World, seconds: F32) {
   scene.step(seconds)
 }
 
-// Settlers stop coming as soon as the person does something to the map.
+// Returns the commands that counted. The keys can ask for an undo when there's none to be had.
+fn obey_inbox(edit scene: World) -> List<Command> {
+  var obeyed = List<Command>()
+  for command in replace(edit @inbox, []) {
+    if command is :undo and not scene.can_undo() { continue }
+    if command.stops_the_settlers() { @settlers_may_come = false }
+    obey(edit scene, command)
+    obeyed.push(command)
+  }
+
+  obeyed
+}
+
 fn obey(edit scene: World, command: Command) {
   claim command is :new_country(_) | :open(_, _) or scene.map.county.follows(old scene.map.county)
   claim command is :new_country(_) | :open(_, _) | :grant
@@ -108,33 +98,18 @@ fn obey(edit scene: World, command: Command) {
   claim if command is :save_picture { identical(scene, old scene) }
 
   match command {
-    :place_farm(place) => {
-      @settlers_may_come = false
-      scene.place_farm(place) catch refusal { toasts.show(explain(refusal)) }
-    }
+    :place_farm(place) => scene.place_farm(place) catch refusal { toasts.show(explain(refusal)) }
     :begin_stroke => scene.begin_stroke()
-    :dab(held, seconds) => {
-      @settlers_may_come = false
-      scene.dab(held, seconds)
-
-      // A brief touch has ended before its dabs come, so the map has to be kept again.
-      if not hand.is_sculpting { @latest = none }
-    }
+    :dab(held, seconds) => scene.dab(held, seconds)
     :end_stroke => scene.end_stroke()
-    :undo => if scene.can_undo() {
-      (@settlers_may_come, @latest) = (false, none)
-      scene.undo()
-    }
+    :undo => scene.undo()
     :grant => scene.grant()
     :new_country(seed) => move_to(edit scene, World(seed))
     :open(other, may_come) => {
       @settlers_may_come = may_come
       move_to(edit scene, other)
     }
-    :compare(order, seed) => {
-      @settlers_may_come = false
-      scene.compare(order, seed)
-    }
+    :compare(order, seed) => scene.compare(order, seed)
     :move_their_farm(from, to) => scene.move_their_farm(from, to)
     :stop_comparing => scene.stop_comparing()
     :save_picture => printing.save_picture(scene.map.once_settled(), names.town_name(scene.seed))
@@ -144,7 +119,7 @@ fn obey(edit scene: World, command: Command) {
 fn move_to(edit scene: World, take other: World) {
   // The brush may still be held, and then its stroke goes on in the new country.
   if scene.is_in_a_stroke() { other.begin_stroke() }
-  (scene, @latest, @lettered_for) = (other, none, none)
+  (scene, @lettered_for) = (other, none)
 }
 
 table explain(refusal: Refusal) -> Str {
