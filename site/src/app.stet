@@ -5,8 +5,10 @@ import ./page/accounts { Budget, Ledger }
 import ./page/comparison { CompareButton, Comparison }
 import ./page/controls { Beginnings, KeepingNotice, Tools, ZoomButtons }
 import ./page/copies { Copies }
-import ./page/hand
+import ./page/keys
 import ./page/map_view { Key, MapView }
+import ./page/pinches
+import ./page/pointer
 import ./page/screen
 import ./page/session
 import ./world/report { Report }
@@ -15,9 +17,9 @@ view Page() {
   <main
     class="light"
     class.comparing={session.theirs is not none}
-    on.pointerdown={hand.land_finger(event)}
-    on.pointerup={hand.lift_finger(event)}
-    on.keydown={hand.press_shortcut(event)}
+    on.pointerdown={pointer.press_anywhere(event)}
+    on.pointerup={pinches.note_lift(event)}
+    on.keydown={keys.press_anywhere(event)}
   >
     if session.ours is some(ours) {
       <Maps ours={ours}/>

@@ -5,6 +5,8 @@ import ../country/brush { brush_radius }
 import ../world/lettering { Label }
 import ../world/report { Report, as_distance, in_crowns }
 import ./hand
+import ./keys
+import ./pointer
 import ./screen { Side }
 import ./session
 
@@ -26,15 +28,15 @@ view Picture(side: Side) {
       tabindex="0"
       aria-label="A shaded relief map of {session.town_name}. The arrow keys aim, more finely with Shift, and Enter uses the tool."
       on.mount={screen.attach(side, element)}
-      on.pointerdown={hand.press(event)}
-      on.pointermove={hand.move(event)}
-      on.pointerup={hand.lift(event)}
-      on.pointercancel={hand.cancel(event)}
-      on.pointerleave={hand.leave()}
-      on.keydown={hand.press_key(event)}
-      on.keyup={hand.lift_key(event)}
+      on.pointerdown={pointer.press(event)}
+      on.pointermove={pointer.move(event)}
+      on.pointerup={pointer.lift(event)}
+      on.pointercancel={pointer.cancel(event)}
+      on.pointerleave={pointer.leave()}
+      on.keydown={keys.press(event)}
+      on.keyup={keys.lift(event)}
       on.blur={hand.let_go()}
-      on.wheel.prevent={hand.turn_wheel(event)}
+      on.wheel.prevent={pointer.turn_wheel(event)}
     ></canvas>
     if hand.aim is some(place) { <Ring around={place}/> }
     for k, label in session.labels.get(side) else [] key k { <Name label={label}/> }

@@ -11,6 +11,7 @@ import ../world/verdict { Findings }
 import ../world/world { Refusal, World }
 import ./hand
 import ./keeping
+import ./pointer
 import ./printing
 import ./screen { Side }
 import ./typeface { set_labels }
@@ -59,7 +60,7 @@ task play {
 
     // A hidden tab gets no frames, so the gap is limited.
     seconds = F32(min(now - last_frame, 100.0) / 1000.0)
-    hand.use_brush(seconds, last_frame)
+    pointer.use_brush(seconds, last_frame)
     obeyed = obey_inbox(edit scene)
     advance(edit scene, seconds)
     last_frame = now
