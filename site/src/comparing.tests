@@ -119,6 +119,15 @@ test "a farm that's already on the road costs nothing, though it pays if it come
   expect their_prices(tab) == ["453", "1,058"]
 }
 
+test "there are no tools, copies or pictures while comparing" {
+  set_time_limit(8m)
+  tab = open_map([up_north, further_north])
+  buttons = ["Raise", "Lower", "Smooth", "Save a copy", "Open a map", "Save a picture"]
+  expect buttons.all(button => tab.is_visible(button))
+  compare(tab)
+  expect not buttons.any(button => tab.is_visible(button))
+}
+
 const after_two_grants = "Sculpting or a grant made a difference, so this compares your order built afresh, which spends 58,252 crowns."
 
 test "my own order costs the same as mine, though I granted money after its first answers" {

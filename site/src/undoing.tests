@@ -299,6 +299,35 @@ test "whatever else is done, a stroke by Enter lasts until it's let go or the ma
   }
 }
 
+test "choosing a tool ends a stroke, and Enter's repeats don't begin another" {
+  set_time_limit(8m)
+  tab = open_map()
+  opening = heights(tab)
+  tab.click("Raise")
+  (x, y) = pixel_of(tab, far_from_roads)
+  tab.finger_down(our_map, x, y)
+  wait(500ms)
+  tab.press_in("Lower", "space")
+  hill = heights(tab)
+  expect hill != opening and tab.is_enabled("Undo")
+  wait(500ms)
+  tab.finger_up()
+
+  // Enter is still down when the map gets the focus back.
+  tab.point_at(css(".budget"), 20, 20)
+  tab.focus(our_map)
+  tab.key_down("enter")
+  tab.focus("Lower")
+  tab.focus(our_map)
+  aim_at(tab, far_from_roads)
+  tab.key_repeat("enter")
+  wait(500ms)
+  tab.key_up("enter")
+  expect heights(tab) == hill
+  undo(tab)
+  expect heights(tab) == opening and tab.is_disabled("Undo")
+}
+
 test "the keys undo a held, a keyed and a dragged stroke, latest first, but not during one" {
   set_time_limit(8m)
   keys = each("ctrl+z", "meta+z")
