@@ -81,8 +81,9 @@ fn advance(edit scene: World, seconds: F32) {
 
 // Returns the commands that counted. The keys can ask for an undo when there's none to be had.
 fn obey_inbox(edit scene: World) -> List<Command> {
+  commands = replace(edit @inbox, [])
   var obeyed = List<Command>()
-  for command in replace(edit @inbox, []) {
+  for command in take commands {
     if command is :undo and not scene.can_undo() { continue }
     if command.stops_the_settlers() { @settlers_may_come = false }
     obey(edit scene, command)
