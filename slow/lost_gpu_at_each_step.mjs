@@ -12,14 +12,18 @@ const steps = [
   ["OffscreenCanvas", "convertToBlob"],
 ];
 
-function pauseAtNextCall(type, method) {
+// An ordinary frame may copy a texture too, and a pause there would keep the click from being made.
+function pauseAfterClickAt(type, method) {
   const { prototype } = window[type];
   const original = prototype[method];
-  prototype[method] = function (...values) {
+
+  function pauseOnce(...values) {
     prototype[method] = original;
     debugger;
     return original.apply(this, values);
-  };
+  }
+
+  document.addEventListener("click", () => prototype[method] = pauseOnce, { once: true, capture: true });
 }
 
 await withTwoFarms(async ({ tab, browser, savePicture, crashGpu }) => {
@@ -27,7 +31,7 @@ await withTwoFarms(async ({ tab, browser, savePicture, crashGpu }) => {
   await tab.send("Debugger.enable");
   for (const [type, method] of steps) {
     console.log(`losing the GPU at ${method}`);
-    await tab.run(pauseAtNextCall, type, method);
+    await tab.run(pauseAfterClickAt, type, method);
     await tab.click("Save a picture");
     await until(method, 120, () =>
       browser.events.splice(0).some(event => event.method === "Debugger.paused"));
